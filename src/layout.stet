@@ -1,0 +1,42 @@
+// A layout is what one function writes or reads in one version: its steps, in the stream's order.
+
+pub type Order = big | little | unordered
+
+// How many times a group repeats, or how many bytes a field has.
+pub type Count =
+  | fixed(Size)
+  | field(names: List<Text>)  // the value of an earlier field
+  | unwritten(name: Text)     // a number that the writer knows, and hasn't put in the stream
+
+pub type Width =
+  | bits(Size)
+  | bytes(Count)
+  | delimited(encoding: Text)  // the field marks its own end, as a varint does
+
+// What a field holds. A writer's field has at most one name, which is where it comes from. A
+// reader's has a name for each place where it ends up, and a constant if it's checked against one.
+pub type Content =
+  | value(names: List<Text>, constant: Text?)
+  | filler       // padding that's written, or bits that are skipped on purpose
+  | overwritten  // read into the record, and then replaced by a later field
+  | unknown(reason: Text)
+
+pub data Field { width: Width, order: Order, content: Content }
+
+pub type Shape =
+  | field(Field)
+  | repeat(Count)
+  | end(start: Size)  // closes the group that the `repeat` at position `start` opened
+  | refusal           // the function fails here, whatever the record holds
+  | unknown(reason: Text)
+
+pub data Site { file: Text, line: Int }
+pub data Step { shape: Shape, site: Site }
+
+// Why this step couldn't be interpreted, if it couldn't.
+pub fn Step.doubt(self) -> Text? {
+  match @shape {
+    :unknown(reason) | :field(Field { content: :unknown(reason), .. }) => reason
+    :field(_) | :repeat(_) | :end(_) | :refusal => none
+  }
+}

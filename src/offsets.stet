@@ -1,0 +1,63 @@
+// Works out where each step of a layout starts.
+import ./layout { Step }
+
+// Returns the offset in bits of each step, and then that of the layout's end. Inside a group, it's
+// the offset in the first round. There's none after a part whose length isn't fixed.
+pub fn of(steps: [Step]) -> List<Size?> {
+  claim result.size == steps.size + 1 and result[0] == 0
+  claim every at in 0..steps.size { follows(steps, result, at) }
+
+  var offsets: List<Size?> = [0]
+  for at in 0..steps.size {
+    invariant offsets.size == at + 1 and offsets[0] == 0
+    invariant every done in 0..at { follows(steps, offsets, done) }
+
+    offsets.push(offset_after(steps, offsets, at))
+  }
+
+  offsets
+}
+
+fn offset_after(steps: [Step], offsets: [Size?], at: Size) -> Size? {
+  require at < steps.size, at < offsets.size
+
+  here = try offsets[at]
+  match steps[at].shape {
+    :field(field) => if field.width is :bits(bits) { Size.of(here + bits) } else { none }
+    :repeat(count) => if count is :fixed(_) { here } else { none }
+    :end(start) => {
+      if start >= at { return none }
+      :repeat(:fixed(rounds)) = steps[start].shape else return none
+      first = try offsets[start]
+      Size.of(try first.checked_add(try (here - first).checked_mul(rounds)))
+    }
+    :refusal | :unknown(_) => none
+  }
+}
+
+// The offset after the step at `at` is its own offset plus its length, if that's fixed.
+spec fn follows(steps: [Step], offsets: [Size?], at: Int) -> Bool {
+  next = offsets[at + 1]
+  here = offsets[at] else return next is none
+  match steps[at].shape {
+    :field(field) => if field.width is :bits(bits) {
+      is_exactly(next, here + bits)
+    } else {
+      next is none
+    }
+    :repeat(count) => if count is :fixed(_) { next == here } else { next is none }
+    :end(start) => if start < at
+        and steps[start].shape is :repeat(:fixed(rounds))
+        and offsets[start] is some(first) {
+      is_exactly(next, first + rounds * (here - first))
+    } else {
+      next is none
+    }
+    :refusal | :unknown(_) => next is none
+  }
+}
+
+// An offset is left out, and never wrapped, if it's past what a Size holds.
+spec fn is_exactly(offset: Size?, bits: Int) -> Bool {
+  if offset is some(given) { given == bits } else { not (0 <= bits <= 1 << 56) }
+}
