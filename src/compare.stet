@@ -1,0 +1,133 @@
+// Decides whether a writer's layout and a reader's agree, and where they stop agreeing.
+import ./layout { Content, Count, Field, Order, Step, Width }
+
+// `at` is the position of the first step that has no match. Both layouts match before it.
+pub type Verdict = agree | differ(at: Size) | unclear(at: Size)
+
+pub fn verdict(writer: [Step], reader: [Step]) -> Verdict {
+  claim (result is :agree)
+    == (writer.size == reader.size and match_up_to(writer, reader, writer.size))
+  claim if result is :differ(at) | :unclear(at) {
+    match_up_to(writer, reader, at) and not match_at(writer, reader, at)
+  }
+
+  for at in 0..max(writer.size, reader.size) {
+    invariant match_up_to(writer, reader, at)
+
+    if at < writer.size and at < reader.size and steps_match(writer[at], reader[at]) { continue }
+    return if is_doubtful(writer, at) or is_doubtful(reader, at) {
+      :unclear(at)
+    } else {
+      :differ(at)
+    }
+  }
+
+  :agree
+}
+
+fn is_doubtful(steps: [Step], at: Size) -> Bool {
+  at < steps.size and steps[at].doubt() is not none
+}
+
+pub fn steps_match(written: Step, expected: Step) -> Bool {
+  match written.shape {
+    :field(put) => expected.shape is :field(got)
+      and contents_match(put.content, got.content)
+      and widths_match(put.width, got.width)
+      and orders_match(put, got)
+    :repeat(put) => expected.shape is :repeat(got) and counts_match(put, got)
+    :end(_) => expected.shape is :end(_)
+    :refusal | :unknown(_) => false
+  }
+}
+
+// A reader may skip a constant or padding, but not a part of the record.
+pub fn contents_match(put: Content, got: Content) -> Bool {
+  match put {
+    :value(names, constant) => if names.is_empty() {
+      got is :filler or (got is :value(_, checked) and checked is not none and checked == constant)
+    } else {
+      got is :value(places, _) and places.has(names[0])
+    }
+    :filler => got is :filler
+    :overwritten | :unknown(_) => false
+  }
+}
+
+pub fn widths_match(put: Width, got: Width) -> Bool {
+  match put {
+    :bits(_) | :delimited(_) => put == got
+    :bytes(count) => got is :bytes(other) and counts_match(count, other)
+  }
+}
+
+// Skipped bits have no order, and nor has a single byte. But two helpers that both give an order
+// for a few bits may pack them from different ends.
+pub fn orders_match(put: Field, got: Field) -> Bool {
+  if put.order == got.order or got.content is :filler { return true }
+  put.width is :bits(bits) and bits <= 8 and (put.order is :unordered or got.order is :unordered)
+}
+
+pub fn counts_match(put: Count, got: Count) -> Bool {
+  match put {
+    :fixed(_) => put == got
+    :field(names) => not names.is_empty() and got is :field(places) and places.has(names[0])
+    :unwritten(_) => false
+  }
+}
+
+spec fn match_at(writer: [Step], reader: [Step], at: Int) -> Bool {
+  0 <= at < writer.size and at < reader.size and steps_match(writer[at], reader[at])
+}
+
+spec fn match_up_to(writer: [Step], reader: [Step], end: Int) -> Bool {
+  every at in 0..end { match_at(writer, reader, at) }
+}
+
+// The rules below say what must never happen, without using the matching rules above.
+
+spec fn is_uninterpreted(step: Step) -> Bool {
+  step.shape is :unknown(_) or (step.shape is :field(field) and field.content is :unknown(_))
+}
+
+pub proof fn an_uninterpreted_step_never_agrees(writer: [Step], reader: [Step], at: Size) {
+  require (at < writer.size and is_uninterpreted(writer[at]))
+    or (at < reader.size and is_uninterpreted(reader[at]))
+  claim verdict(writer, reader) is not :agree
+}
+
+spec fn holds_only(step: Step, name: Text) -> Bool {
+  step.shape is :field(field) and field.content is :value(names, _) and names == [name]
+}
+
+// Whatever their widths, and whatever lies between them, they're reported no later than the first.
+pub proof fn swapped_fields_never_agree(
+  writer: [Step],
+  reader: [Step],
+  first: Size,
+  second: Size,
+  a: Text,
+  b: Text,
+) {
+  require first < second < writer.size, second < reader.size, a != b
+  require holds_only(writer[first], a), holds_only(writer[second], b)
+  require holds_only(reader[first], b), holds_only(reader[second], a)
+  claim verdict(writer, reader) is :differ(at) | :unclear(at) and at <= first
+}
+
+pub proof fn a_field_is_read_as_it_was_written(
+  writer: [Step],
+  reader: [Step],
+  at: Size,
+  name: Text,
+) {
+  require at < writer.size, holds_only(writer[at], name)
+  claim if verdict(writer, reader) is :agree and writer[at].shape is :field(put) {
+    reader[at].shape is :field(got)
+      and got.content is :value(places, _)
+      and places.has(name)
+      and (if put.width is :bits(bits) {
+        got.width == :bits(bits) and (bits <= 8 or got.order == put.order)
+      })
+  }
+}
