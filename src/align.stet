@@ -1,0 +1,209 @@
+// Lines two layouts up in rows, and marks what's wrong in each. The verdict doesn't depend on this.
+import ./compare
+import ./layout { Content, Count, Step }
+
+pub table Mark      | label: Str {
+  swapped           | "swapped"
+  missing_in_reader | "missing in the reader"
+  missing_in_writer | "missing in the writer"
+  other_field       | "different field"
+  other_size        | "different size"
+  other_order       | "different byte order"
+  other_count       | "different count"
+  refused           | "version refused"
+  uninterpreted     | "not interpreted"
+}
+
+// `writer` and `reader` are positions in the two layouts.
+pub data Row { writer: Size?, reader: Size?, marks: List<Mark> }
+
+pub fn rows(writer: [Step], reader: [Step]) -> List<Row> {
+  // Every step is shown once, in its own order.
+  claim result.filter_map(row => row.writer) == range_list(0, writer.size)
+  claim result.filter_map(row => row.reader) == range_list(0, reader.size)
+
+  partners = find_partners(writer, reader)
+  var rows = List<Row>(), left: Size = 0, right: Size = 0
+  while left < writer.size or right < reader.size {
+    invariant left <= writer.size and rows.filter_map(row => row.writer) == range_list(0, left)
+    invariant right <= reader.size and rows.filter_map(row => row.reader) == range_list(0, right)
+
+    layout = if right == reader.size {
+      Placing.writer_alone
+    } else if left == writer.size {
+      :reader_alone
+    } else {
+      place(writer[left], reader[right], partners.writer[left], partners.reader[right])
+    }
+
+    match layout {
+      :writer_alone => {
+        rows.push(Row {
+          writer: left,
+          reader: none,
+          marks: [lone(writer[left], :missing_in_reader)],
+        })
+
+        left += 1
+      }
+      :reader_alone => {
+        rows.push(Row {
+          writer: none,
+          reader: right,
+          marks: [lone(reader[right], :missing_in_writer)],
+        })
+
+        right += 1
+      }
+      :together | :swapped => {
+        marks = if layout is :swapped {
+          [Mark.swapped]
+        } else {
+          differences(writer[left], reader[right])
+        }
+
+        rows.push(Row { writer: left, reader: right, marks })
+        left += 1
+        right += 1
+      }
+    }
+  }
+
+  rows
+}
+
+type Placing = together | swapped | writer_alone | reader_alone
+
+// A step "has a partner" if the other layout has the same field or group, anywhere.
+fn place(put: Step, got: Step, put_has_partner: Bool, got_has_partner: Bool) -> Placing {
+  if is_same_subject(put, got) { return :together }
+  if put_has_partner and got_has_partner { return :swapped }
+  if put_has_partner { return :reader_alone }
+  if got_has_partner { return :writer_alone }
+
+  match (put.shape, got.shape) {
+    (:field(_), :field(_)) | (:repeat(_), :repeat(_)) => :together
+    (:unknown(_), :unknown(_)) | (:refusal, :refusal) => :together
+    (:unknown(_), _) => :writer_alone
+    (_, :unknown(_)) | (:end(_), _) => :reader_alone
+    else => :writer_alone
+  }
+}
+
+fn is_same_subject(put: Step, got: Step) -> Bool {
+  match (put.shape, got.shape) {
+    (:field(a), :field(b)) => compare.contents_match(a.content, b.content)
+    else => compare.steps_match(put, got)
+  }
+}
+
+fn lone(step: Step, missing: Mark) -> Mark {
+  if step.doubt() is not none {
+    :uninterpreted
+  } else if step.shape is :refusal {
+    :refused
+  } else {
+    missing
+  }
+}
+
+fn differences(put: Step, got: Step) -> List<Mark> {
+  claim result.is_empty() == compare.steps_match(put, got)
+
+  var marks = List<Mark>()
+  if compare.steps_match(put, got) { return marks }
+  if put.doubt() is not none or got.doubt() is not none { marks.push(:uninterpreted) }
+
+  match (put.shape, got.shape) {
+    (:field(a), :field(b)) => {
+      if marks.is_empty() and not compare.contents_match(a.content, b.content) {
+        marks.push(
+          if b.content is :filler | :overwritten { :missing_in_reader } else { :other_field }
+        )
+      }
+
+      if not compare.widths_match(a.width, b.width) { marks.push(:other_size) }
+      if not compare.orders_match(a, b) and (a.width == b.width or marks.is_empty()) {
+        marks.push(:other_order)
+      }
+    }
+    (:repeat(_), :repeat(_)) => marks.push(:other_count)
+    (:refusal, _) => marks.push(:refused)
+    else => if marks.is_empty() { marks.push(:other_field) }
+  }
+
+  marks
+}
+
+data Partners { writer: List<Bool>, reader: List<Bool> }
+
+// What two steps have in common if they're about the same thing.
+type Subject = place(Text) | constant(Text) | rounds(Size) | counted_by(Text)
+
+fn subjects(step: Step) -> List<Subject> {
+  match step.shape {
+    :field(field) => {
+      :value(names, constant) = field.content else return []
+      var found = names.map(name => Subject.place(name))
+      if constant is some(text) { found.push(:constant(text)) }
+      found
+    }
+    :repeat(:fixed(rounds)) => [:rounds(rounds)]
+    :repeat(:field(names)) => names.map(name => Subject.counted_by(name))
+    :repeat(:unwritten(_)) | :end(_) | :refusal | :unknown(_) => []
+  }
+}
+
+fn find_partners(writer: [Step], reader: [Step]) -> Partners {
+  // The positions are in reverse, so that `pop` gives the earliest.
+  var waiting = Map<Subject, List<Size>>()
+  for at, step in reverse reader {
+    for subject in subjects(step) { waiting.get_or_insert(subject, []).push(at) }
+  }
+
+  var partners = Partners {
+    writer: List.filled(writer.size, false),
+    reader: List.filled(reader.size, false),
+  }
+
+  for at, step in writer {
+    [subject, ..] = subjects(step) else continue
+    edit candidates = waiting.get(subject) else continue
+    while candidates.pop() is some(other) {
+      if partners.reader[other] { continue }
+      partners.writer[at] = true
+      partners.reader[other] = true
+      break
+    }
+  }
+
+  // Skipped bits have no name, so they only have partners if each side has as many left over.
+  padding = left_over(writer, partners.writer, content => content is :filler | :value([], _))
+  skipped = left_over(reader, partners.reader, content => content is :filler)
+  if padding.size == skipped.size {
+    for at in padding { partners.writer[at] = true }
+    for at in skipped { partners.reader[at] = true }
+  }
+
+  share_with_ends(writer, edit partners.writer)
+  share_with_ends(reader, edit partners.reader)
+  partners
+}
+
+fn left_over(steps: [Step], has_partner: [Bool], is_wanted: fn(Content) -> Bool) -> List<Size> {
+  var found = List<Size>()
+  for at, step in steps {
+    if not has_partner[at] and step.shape is :field(field) and is_wanted(field.content) {
+      found.push(at)
+    }
+  }
+
+  found
+}
+
+// The end of a group has a partner if its start has.
+fn share_with_ends(steps: [Step], edit has_partner: [Bool]) {
+  for at, step in steps {
+    if step.shape is :end(start) { has_partner[at] = has_partner[start] }
+  }
+}
