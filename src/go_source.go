@@ -7,6 +7,7 @@ import (
 	"errors"
 	"go/ast"
 	"go/build"
+	"go/constant"
 	"go/parser"
 	"go/token"
 	"go/types"
@@ -25,7 +26,7 @@ func Load(sources []SourceFile) (Package, error) {
 		return Package{}, errors.New(strings.ToValidUTF8(err.Error(), "?"))
 	}
 
-	l := &lowering{fset: fset, info: info, ids: map[types.Object]int{}}
+	l := &lowering{fset: fset, info: info, ids: map[types.Object]int{}, sentinels: findSentinels(info, files)}
 	for _, file := range files {
 		for _, decl := range file.Decls {
 			l.declaration(decl)
@@ -82,10 +83,11 @@ func checkTypes(fset *token.FileSet, files []*ast.File) (*types.Info, error) {
 }
 
 type lowering struct {
-	fset *token.FileSet
-	info *types.Info
-	ids  map[types.Object]int
-	out  Package
+	fset      *token.FileSet
+	info      *types.Info
+	ids       map[types.Object]int
+	sentinels map[types.Object]bool
+	out       Package
 }
 
 func (l *lowering) site(node ast.Node) Site {
@@ -98,7 +100,7 @@ func (l *lowering) site(node ast.Node) Site {
 func (l *lowering) declaration(decl ast.Decl) {
 	switch decl := decl.(type) {
 	case *ast.FuncDecl:
-		l.function(decl.Name, decl.Type)
+		l.function(decl.Name, decl.Type, decl.Body)
 	case *ast.GenDecl:
 		// An interface's methods may be helpers too.
 		for _, spec := range decl.Specs {
@@ -114,12 +116,12 @@ func (l *lowering) declaration(decl ast.Decl) {
 func (l *lowering) interfaceMethods(methods *ast.InterfaceType) {
 	for _, method := range methods.Methods.List {
 		if signature, ok := method.Type.(*ast.FuncType); ok && len(method.Names) == 1 {
-			l.function(method.Names[0], signature)
+			l.function(method.Names[0], signature, nil)
 		}
 	}
 }
 
-func (l *lowering) function(name *ast.Ident, written *ast.FuncType) {
+func (l *lowering) function(name *ast.Ident, written *ast.FuncType, body *ast.BlockStmt) {
 	object, ok := l.info.Defs[name].(*types.Func)
 	if !ok {
 		return
@@ -150,6 +152,9 @@ func (l *lowering) function(name *ast.Ident, written *ast.FuncType) {
 	for index := range signature.Results().Len() {
 		function.Results = append(function.Results, l.variable(signature.Results().At(index)))
 	}
+	if body != nil {
+		function.Body = some(l.statement(body))
+	}
 	l.out.Functions = append(l.out.Functions, function)
 }
 
@@ -165,6 +170,399 @@ func (l *lowering) variable(object types.Object) Variable {
 		l.ids[object] = len(l.ids)
 	}
 	return Variable{ID: l.ids[object], Name: object.Name(), Type: lowerType(object.Type())}
+}
+
+// findSentinels returns the package-level variables that are set to a new error.
+func findSentinels(info *types.Info, files []*ast.File) map[types.Object]bool {
+	found := map[types.Object]bool{}
+	for _, file := range files {
+		for _, decl := range file.Decls {
+			group, ok := decl.(*ast.GenDecl)
+			if !ok || group.Tok != token.VAR {
+				continue
+			}
+			for _, spec := range group.Specs {
+				spec := spec.(*ast.ValueSpec)
+				for index, value := range spec.Values {
+					if index < len(spec.Names) && isNewError(info, value) {
+						found[info.Defs[spec.Names[index]]] = true
+					}
+				}
+			}
+		}
+	}
+	return found
+}
+
+func isNewError(info *types.Info, value ast.Expr) bool {
+	switch value := ast.Unparen(value).(type) {
+	case *ast.CallExpr:
+		if name := importedName(info, value.Fun); name == "errors.New" || name == "fmt.Errorf" {
+			return true
+		}
+		if !info.Types[value.Fun].IsType() {
+			return false
+		}
+	case *ast.CompositeLit, *ast.UnaryExpr:
+	default:
+		return false
+	}
+	t := info.TypeOf(value)
+	return t != nil && !types.IsInterface(t) && types.NewMethodSet(t).Lookup(nil, "Error") != nil
+}
+
+// importedName returns a name such as "io.EOF", or "" if the expression isn't one.
+func importedName(info *types.Info, expr ast.Expr) string {
+	if selector, ok := ast.Unparen(expr).(*ast.SelectorExpr); ok {
+		if name, ok := selector.X.(*ast.Ident); ok {
+			if imported, ok := info.Uses[name].(*types.PkgName); ok {
+				return imported.Imported().Path() + "." + selector.Sel.Name
+			}
+		}
+	}
+	return ""
+}
+
+func some(position int) *int { return &position }
+
+// Statements
+
+func (l *lowering) addStatement(node ast.Node, action Action) int {
+	l.out.Statements = append(l.out.Statements, Statement{Action: action, Site: l.site(node)})
+	return len(l.out.Statements) - 1
+}
+
+func (l *lowering) statement(stmt ast.Stmt) int { return l.addStatement(stmt, l.action(stmt)) }
+
+func (l *lowering) statements(list []ast.Stmt) (lowered []int) {
+	for _, stmt := range list {
+		if stmt != nil {
+			lowered = append(lowered, l.statement(stmt))
+		}
+	}
+	return lowered
+}
+
+func (l *lowering) action(stmt ast.Stmt) Action {
+	switch stmt := stmt.(type) {
+	case *ast.EmptyStmt:
+		return ActionBlock{}
+	case *ast.BlockStmt:
+		return ActionBlock{l.statements(stmt.List)}
+	case *ast.ExprStmt:
+		return ActionEvaluate{l.expression(stmt.X)}
+	case *ast.ReturnStmt:
+		return ActionFinish{l.expressions(stmt.Results)}
+	case *ast.DeclStmt:
+		var parts []int
+		if group := stmt.Decl.(*ast.GenDecl); group.Tok == token.VAR {
+			for _, spec := range group.Specs {
+				spec := spec.(*ast.ValueSpec)
+				var names []ast.Expr
+				for _, name := range spec.Names {
+					names = append(names, name)
+				}
+				parts = append(parts, l.assignment(spec, names, spec.Values)...)
+			}
+		}
+		return ActionBlock{parts}
+	case *ast.AssignStmt:
+		if stmt.Tok == token.ASSIGN || stmt.Tok == token.DEFINE {
+			return ActionBlock{l.assignment(stmt, stmt.Lhs, stmt.Rhs)}
+		}
+		return l.update(stmt.Lhs[0], stmt.Tok, l.expression(stmt.Rhs[0]))
+	case *ast.IncDecStmt:
+		return l.update(stmt.X, stmt.Tok, l.add(stmt, l.info.TypeOf(stmt.X), FormInteger{1}))
+	case *ast.DeferStmt:
+		return ActionUnsupported{"a defer"}
+	case *ast.BranchStmt:
+		return ActionUnsupported{"a jump by " + stmt.Tok.String()}
+	case *ast.LabeledStmt:
+		return ActionUnsupported{"a labeled statement"}
+	}
+	return ActionUnsupported{"this kind of statement"}
+}
+
+// assignment declares the variables that are new, and then assigns the values if there are any.
+func (l *lowering) assignment(node ast.Node, targets, values []ast.Expr) (parts []int) {
+	var places []*int
+	for _, target := range targets {
+		name, isName := ast.Unparen(target).(*ast.Ident)
+		if isName && name.Name == "_" {
+			places = append(places, nil)
+			continue
+		}
+		if isName && l.info.Defs[name] != nil {
+			parts = append(parts, l.addStatement(name, ActionDeclare{l.variable(l.info.Defs[name])}))
+		}
+		places = append(places, some(l.expression(target)))
+	}
+	if len(values) == 0 {
+		return parts
+	}
+	return append(parts, l.addStatement(node, ActionAssign{Targets: places, Values: l.expressions(values)}))
+}
+
+// update turns x += y into x = x + y, which is only the same if x has no call in it.
+func (l *lowering) update(target ast.Expr, symbol token.Token, operand int) Action {
+	hasCall := false
+	ast.Inspect(target, func(node ast.Node) bool {
+		_, isCall := node.(*ast.CallExpr)
+		hasCall = hasCall || isCall
+		return true
+	})
+	if hasCall {
+		return ActionUnsupported{symbol.String() + " with a call on its left"}
+	}
+	place := l.expression(target)
+	value := l.add(target, l.info.TypeOf(target), FormBinary{operator(symbol), place, operand})
+	return ActionAssign{Targets: []*int{some(place)}, Values: []int{value}}
+}
+
+// Expressions
+
+func (l *lowering) add(node ast.Node, t types.Type, form Form) int {
+	l.out.Expressions = append(l.out.Expressions, Expression{Form: form, Type: lowerType(t), Site: l.site(node)})
+	return len(l.out.Expressions) - 1
+}
+
+func (l *lowering) expression(expr ast.Expr) int {
+	return l.add(expr, l.info.TypeOf(expr), l.form(expr))
+}
+
+func (l *lowering) expressions(list []ast.Expr) (lowered []int) {
+	for _, expr := range list {
+		lowered = append(lowered, l.expression(expr))
+	}
+	return lowered
+}
+
+func (l *lowering) form(expr ast.Expr) Form {
+	if value := l.info.Types[expr].Value; value != nil && value.Kind() != constant.Unknown {
+		return constantForm(value)
+	}
+	switch expr := expr.(type) {
+	case *ast.ParenExpr:
+		return l.form(expr.X)
+	case *ast.Ident:
+		return l.name(expr)
+	case *ast.SelectorExpr:
+		return l.selector(expr)
+	case *ast.StarExpr:
+		return FormFollow{l.expression(expr.X)}
+	case *ast.IndexExpr:
+		return FormIndex{Of: l.sequence(expr.X), At: l.expression(expr.Index)}
+	case *ast.SliceExpr:
+		if expr.Slice3 || (expr.Low != nil && !l.isZero(expr.Low)) {
+			return FormUnsupported{"a slice that isn't x[:] or x[:n]"}
+		}
+		if expr.High == nil {
+			return FormPrefix{Of: l.sequence(expr.X)}
+		}
+		return FormPrefix{Of: l.sequence(expr.X), End: some(l.expression(expr.High))}
+	case *ast.UnaryExpr:
+		switch expr.Op {
+		case token.AND:
+			return FormAddress{l.expression(expr.X)}
+		case token.NOT:
+			return FormInvert{l.expression(expr.X)}
+		case token.ARROW:
+			return FormUnsupported{"a channel"}
+		}
+		return FormBinary{operator(expr.Op), l.add(expr, l.info.TypeOf(expr), FormZero{}), l.expression(expr.X)}
+	case *ast.BinaryExpr:
+		return FormBinary{operator(expr.Op), l.expression(expr.X), l.expression(expr.Y)}
+	case *ast.CompositeLit:
+		return l.composite(expr)
+	case *ast.CallExpr:
+		return l.call(expr)
+	case *ast.FuncLit:
+		return FormUnsupported{"a function literal"}
+	}
+	return FormUnsupported{"this kind of expression"}
+}
+
+func constantForm(value constant.Value) Form {
+	switch value.Kind() {
+	case constant.Bool:
+		return FormBoolean{constant.BoolVal(value)}
+	case constant.String:
+		return FormLiteral{Text: value.ExactString(), Size: some(len(constant.StringVal(value)))}
+	case constant.Int:
+		if number, fits := constant.Int64Val(value); fits {
+			return FormInteger{int(number)}
+		}
+	}
+	return FormLiteral{Text: value.ExactString()}
+}
+
+func (l *lowering) isZero(expr ast.Expr) bool {
+	value := l.info.Types[expr].Value
+	return value != nil && constantForm(value) == FormInteger{0}
+}
+
+func operator(symbol token.Token) Operator {
+	switch symbol {
+	case token.ADD, token.ADD_ASSIGN, token.INC:
+		return OperatorPlus
+	case token.SUB, token.SUB_ASSIGN, token.DEC:
+		return OperatorMinus
+	case token.MUL, token.MUL_ASSIGN:
+		return OperatorTimes
+	case token.QUO, token.QUO_ASSIGN:
+		return OperatorDivided
+	case token.EQL:
+		return OperatorEqual
+	case token.NEQ:
+		return OperatorUnequal
+	case token.LSS:
+		return OperatorLess
+	case token.LEQ:
+		return OperatorAtMost
+	case token.GTR:
+		return OperatorGreater
+	case token.GEQ:
+		return OperatorAtLeast
+	case token.LAND:
+		return OperatorBoth
+	case token.LOR:
+		return OperatorEither
+	}
+	return OperatorOther
+}
+
+func (l *lowering) name(name *ast.Ident) Form {
+	switch object := l.info.ObjectOf(name).(type) {
+	case *types.Nil:
+		return FormNil{}
+	case *types.Const: // It's worked out from an import.
+		return FormGlobal{name.Name}
+	case *types.Var:
+		if l.sentinels[object] {
+			return FormSentinel{}
+		}
+		if object.Parent() == object.Pkg().Scope() {
+			return FormGlobal{name.Name}
+		}
+		return FormVariable{l.variable(object)}
+	}
+	return FormUnsupported{name.Name + " as a value"}
+}
+
+func (l *lowering) selector(expr *ast.SelectorExpr) Form {
+	if name := importedName(l.info, expr); name != "" {
+		if name == "io.EOF" || strings.HasPrefix(expr.Sel.Name, "Err") {
+			return FormSentinel{}
+		}
+		return FormGlobal{name}
+	}
+	selection := l.info.Selections[expr]
+	if selection == nil || selection.Kind() != types.FieldVal {
+		return FormUnsupported{types.ExprString(expr) + " as a value"}
+	}
+	field, _ := l.fields(expr.X, selection.Index())
+	return l.out.Expressions[field].Form
+}
+
+// fields selects a path of fields, each given by its index, and follows pointers on the way.
+func (l *lowering) fields(base ast.Expr, path []int) (int, types.Type) {
+	position, t := l.expression(base), l.info.TypeOf(base)
+	for _, index := range path {
+		position, t = l.followed(base, position, t)
+		field := t.Underlying().(*types.Struct).Field(index)
+		name := FieldName{Owner: typeName(t), Name: field.Name()}
+		position, t = l.add(base, field.Type(), FormField{Of: position, Name: name}), field.Type()
+	}
+	return position, t
+}
+
+// followed follows the value if it's a pointer, and otherwise leaves it alone.
+func (l *lowering) followed(node ast.Node, position int, t types.Type) (int, types.Type) {
+	if t != nil {
+		if pointer, ok := t.Underlying().(*types.Pointer); ok {
+			return l.add(node, pointer.Elem(), FormFollow{position}), pointer.Elem()
+		}
+	}
+	return position, t
+}
+
+// sequence lowers something that has items. A pointer to an array stands for the array.
+func (l *lowering) sequence(expr ast.Expr) int {
+	position, _ := l.followed(expr, l.expression(expr), l.info.TypeOf(expr))
+	return position
+}
+
+func (l *lowering) composite(literal *ast.CompositeLit) Form {
+	t := l.info.TypeOf(literal)
+	if t == nil {
+		return FormUnsupported{"a literal of an imported type"}
+	}
+	switch shape := t.Underlying().(type) {
+	case *types.Struct:
+		var members []Member
+		for index, element := range literal.Elts {
+			name := FieldName{Owner: typeName(t)}
+			if pair, ok := element.(*ast.KeyValueExpr); ok {
+				name.Name, element = types.ExprString(pair.Key), pair.Value
+			} else {
+				name.Name = shape.Field(index).Name()
+			}
+			members = append(members, Member{Name: name, Value: l.expression(element)})
+		}
+		return FormMembers{members}
+	case *types.Array, *types.Slice:
+		// An item with a key is lowered as unsupported.
+		return FormItems{l.expressions(literal.Elts)}
+	}
+	return FormUnsupported{"this kind of literal"}
+}
+
+func (l *lowering) call(call *ast.CallExpr) Form {
+	callee := ast.Unparen(call.Fun)
+	if l.info.Types[callee].IsType() && len(call.Args) == 1 {
+		return FormConvert{l.expression(call.Args[0])}
+	}
+	if name := importedName(l.info, callee); name != "" {
+		return FormImportedCall{Function: name, Arguments: l.expressions(call.Args)}
+	}
+	switch callee := callee.(type) {
+	case *ast.Ident:
+		switch object := l.info.Uses[callee].(type) {
+		case *types.Builtin:
+			return l.builtin(object.Name(), call)
+		case *types.Func:
+			return FormCall{Function: functionName(object), Arguments: l.expressions(call.Args)}
+		}
+	case *ast.SelectorExpr:
+		if selection := l.info.Selections[callee]; selection != nil && selection.Kind() == types.MethodVal {
+			arguments := append([]int{l.receiver(callee.X, selection)}, l.expressions(call.Args)...)
+			return FormCall{Function: functionName(selection.Obj().(*types.Func)), Arguments: arguments}
+		}
+	}
+	return FormUnsupported{"a call of " + types.ExprString(callee)}
+}
+
+func (l *lowering) receiver(base ast.Expr, method *types.Selection) int {
+	position, t := l.fields(base, method.Index()[:len(method.Index())-1])
+	wanted := method.Obj().(*types.Func).Signature().Recv().Type()
+	if _, wantsPointer := wanted.Underlying().(*types.Pointer); !wantsPointer {
+		position, _ = l.followed(base, position, t)
+	} else if _, isPointer := t.Underlying().(*types.Pointer); !isPointer {
+		position = l.add(base, wanted, FormAddress{position})
+	}
+	return position
+}
+
+func (l *lowering) builtin(name string, call *ast.CallExpr) Form {
+	switch {
+	case name == "new" && l.info.Types[call.Args[0]].IsType():
+		return FormAddress{l.add(call, l.info.TypeOf(call.Args[0]), FormZero{})}
+	case name == "make":
+		return FormBuiltin{Function: name, Arguments: l.expressions(call.Args[1:])}
+	case call.Ellipsis.IsValid():
+		name += "..."
+	}
+	return FormBuiltin{Function: name, Arguments: l.expressions(call.Args)}
 }
 
 // Types

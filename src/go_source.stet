@@ -9,7 +9,13 @@ pub port GoSource {
   load(files: [SourceFile]) readonly -> Package fails glue.LibraryError
 }
 
-pub data Package { functions: List<Function> }
+// Expressions and statements refer to each other by their positions in these lists, because a deep
+// tree can't be passed from Go.
+pub data Package {
+  functions: List<Function>,
+  expressions: List<Expression>,
+  statements: List<Statement>,
+}
 
 pub data Function {
   name: Text,  // a method is Type.Method
@@ -18,6 +24,7 @@ pub data Function {
   is_variadic: Bool,
   parameters: List<Variable>,  // the receiver comes first
   results: List<Variable>,
+  body: Size?,
 }
 
 pub data Variable { id: Int, name: Text, type: Type }
@@ -39,3 +46,59 @@ pub type Kind =
   | interface
   | imported  // from another package, which isn't read
   | other
+
+pub data Expression { form: Form, type: Type, site: Site }
+
+// What Go does implicitly is spelled out: following a pointer, taking a receiver's address and
+// passing through an embedded field. Constant expressions are already worked out.
+pub type Form =
+  | integer(Int)
+  | boolean(Bool)
+  | literal(text: Text, size: Size?)  // any other constant, with its size if it's a string
+  | nil
+  | zero
+  | variable(Variable)
+  | global(name: Text)
+  | sentinel  // a package-level error, such as io.EOF
+  | field(of: Size, name: FieldName)
+  | index(of: Size, at: Size)
+  | prefix(of: Size, end: Size?)  // x[:] or x[:end]
+  | follow(pointer: Size)
+  | address(of: Size)
+  | convert(of: Size)
+  | invert(of: Size)
+  | binary(operator: Operator, left: Size, right: Size)
+  | members(List<Member>)                        // a struct literal
+  | items(List<Size>)                            // an array or slice literal
+  | call(function: Text, arguments: List<Size>)  // a receiver is the first argument
+  | imported_call(function: Text, arguments: List<Size>)
+  | builtin(function: Text, arguments: List<Size>)
+  | unsupported(what: Text)
+
+pub data FieldName { owner: Text, name: Text }
+pub data Member { name: FieldName, value: Size }
+
+pub type Operator =
+  | plus
+  | minus
+  | times
+  | divided
+  | equal
+  | unequal
+  | less
+  | at_most
+  | greater
+  | at_least
+  | both
+  | either
+  | other
+
+pub data Statement { action: Action, site: Site }
+
+pub type Action =
+  | evaluate(Size)
+  | declare(Variable)
+  | assign(targets: List<Size?>, values: List<Size>)  // `_` is none, and one call may give all
+  | finish(values: List<Size>)                        // return
+  | block(List<Size>)
+  | unsupported(what: Text)

@@ -47,3 +47,48 @@ test "a file that the build would leave out is left out" {
   expect complaint([file("a.go", "package p"), file("b.go", "//go:build ignore\n\npackage main")])
     == "accepted"
 }
+
+// Writes out the last expression of a function's body.
+fn lowered(expression: Str) -> Text {
+  package = load("""
+    import ("errors"; "io")
+    const Size = 2 * 4
+    var ErrBad, limit = errors.New("bad"), 3
+    type Head struct\{ N int }
+    func (h *Head) Count() int \{ return h.N }
+    type Frame struct\{ Head; Tag *[4]byte }
+    func last(f *Frame, g func() int) \{ _ = any({expression}) }
+    """)
+  :convert(inner) = package.expressions[package.expressions.size - 1].form else return "?"
+  show(package, inner)
+}
+
+fn show(package: Package, at: Size) -> Text {
+  match package.expressions[at].form {
+    :variable(variable) => variable.name
+    :field(of, name) => "{show(package, of)}.{name.owner}:{name.name}"
+    :index(of, item) => "{show(package, of)}[{show(package, item)}]"
+    :follow(of) => "(*{show(package, of)})"
+    :address(of) => "&{show(package, of)}"
+    :call(name, arguments) => "{name}({arguments.map(each => show(package, each)).join(", ")})"
+    :integer(number) => "{number}"
+    :unsupported(what) => "unsupported: {what}"
+    :global(name) => "global {name}"
+    :sentinel => "sentinel"
+    :zero => "zero"
+    else => "?"
+  }
+}
+
+test lowered {
+  "Size + len(f.Tag)" => "12"
+  "f.N"               => "(*f).Frame:Head.Head:N"
+  "f.Count()"         => "Head.Count(&(*f).Frame:Head)"
+  "f.Tag[1]"          => "(*(*f).Frame:Tag)[1]"
+  "new(Head)"         => "&zero"
+  "ErrBad"            => "sentinel"
+  "io.EOF"            => "sentinel"
+  "limit"             => "global limit"
+  "g()"               => "unsupported: a call of g"
+  "f.Tag[1:]"         => "unsupported: a slice that isn't x[:] or x[:n]"
+}
