@@ -1,0 +1,104 @@
+// The values that a function is traced with, and the memory that holds them. A value says where a
+// number comes from, and seldom what it is.
+
+pub type Value =
+  | unknown
+  | zero   // the zero value of whatever its type is
+  | blank  // a part of the reader's record that it hasn't filled in yet
+  | nil
+  | integer(Int)
+  | boolean(Bool)
+  | literal(text: Text, size: Size?)
+  | input(path: Text)  // a part of the writer's record, or a pointer to one
+  | slot(at: Size)     // what the reader's step at this position read
+  | scaled(Value)      // an input or a slot, in other units
+  | pointer(Address)
+  | parts(Map<Key, Value>, rest: Value)  // a struct or an array
+
+pub type Key = field(Text) | item(Int)
+
+pub data Address { cell: Size, keys: List<Key> = [] }
+
+pub type Memory { cells: List<Value> = [] }
+
+pub fn Memory.new() -> Memory { Memory {} }
+
+pub fn Memory.allocate(edit self, take value: Value) -> Address {
+  @cells.push(value)
+  Address { cell: @cells.size - 1 }
+}
+
+pub fn Memory.load(self, address: Address) -> Value { select(@cells[address.cell], address.keys) }
+
+// Returns false, and stores nothing, if the address is inside a value that has no parts to change.
+pub fn Memory.store(edit self, address: Address, take value: Value) -> Bool {
+  update(edit @cells[address.cell], address.keys, value)
+}
+
+fn select(whole: Value, keys: [Key]) -> Value {
+  [key, ..] = keys else return whole
+  match whole {
+    :parts(parts, rest) => if parts.get(key) is some(part) { select(part, keys[1..]) } else { rest }
+    :input(path) => select(:input(join(path, key)), keys[1..])
+    :zero | :blank => whole
+    else => :unknown
+  }
+}
+
+fn update(edit whole: Value, keys: [Key], take value: Value) -> Bool {
+  [key, ..] = keys else {
+    whole = value
+    return true
+  }
+
+  if whole is :zero | :blank | :unknown { whole = :parts(Map(), whole) }
+  :parts(parts, rest) = edit whole else return false
+  update(edit parts.get_or_insert(key, rest), keys[1..], value)
+}
+
+// A pointer to one part of what `place` points to.
+pub fn inside(place: Value, take key: Key) -> Value {
+  match place {
+    :pointer(address) => :pointer(Address { ..address, keys: address.keys + [key] })
+    :input(path) => :input(join(path, key))
+    else => :unknown
+  }
+}
+
+// Names a part of the record, as in Samples[2].Value. The record itself has the empty path.
+pub fn join(path: Str, key: Key) -> Text {
+  match key {
+    :field(name) => if path.is_empty() { name } else { "{path}.{name}" }
+    :item(number) => "{path}[{number}]"
+  }
+}
+
+// Lists each slot that can be reached from `value`, with its path from there.
+pub fn Memory.slots_in(self, value: Value, path: Str) -> List<(Size, Text)> {
+  var found = List<(Size, Text)>(), above = List<Address>()
+  @search(value, path, edit above, edit found)
+  found
+}
+
+// `above` has the pointers that led here, since they may form a cycle.
+fn Memory.search(
+  self,
+  value: Value,
+  path: Str,
+  edit above: List<Address>,
+  edit found: List<(Size, Text)>,
+) {
+  match value {
+    :slot(at) => found.push((at, path))
+    :scaled(inner) => @search(inner, path, edit above, edit found)
+    :parts(parts, _) => for key, part in parts {
+      @search(part, join(path, key), edit above, edit found)
+    }
+    :pointer(address) => if not above.has(address) {
+      above.push(address)
+      @search(@load(address), path, edit above, edit found)
+      _ = above.pop()
+    }
+    else => {}
+  }
+}
