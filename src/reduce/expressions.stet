@@ -1,0 +1,98 @@
+// Works out the values of expressions, and the places that they name.
+part of reduce
+
+fn Tracer.evaluate(edit self, position: Size) -> Value {
+  expression = @catalog.package.expressions[position]
+  site = expression.site
+  value: Value = match expression.form {
+    :integer(number) => :integer(number)
+    :boolean(truth) => :boolean(truth)
+    :literal(text, size) => :literal(text, size)
+    :nil => :nil
+    :zero => :zero
+    :global(_) => :unknown
+    :variable(_) | :field(_, _) | :follow(_) => @load(@place(position), expression)
+    :address(of) => @place(of)
+    :members(members) => @build(members)
+    :call(name, arguments) => match take @call(name, arguments, site) {
+      [only] => only
+      else => @lost(site, "can't interpret several results as arguments")
+    }
+    :unsupported(what) => @lost(site, "can't interpret {what}")
+    else => @lost(site, "can't interpret this kind of expression")
+  }
+
+  settle(value, expression.type)
+}
+
+// A call that's alone gives all of its results.
+fn Tracer.evaluate_all(edit self, positions: [Size]) -> List<Value> {
+  if positions is [only] {
+    expression = @catalog.package.expressions[only]
+    if expression.form is :call(name, arguments) { return @call(name, arguments, expression.site) }
+  }
+
+  @evaluate_each(positions)
+}
+
+fn Tracer.evaluate_each(edit self, positions: [Size]) -> List<Value> {
+  var values = List<Value>()
+  for position in positions { values.push(@evaluate(position)) }
+  values
+}
+
+// Gives a zero value the form that its type has.
+fn settle(take value: Value, type: Type) -> Value {
+  if value is not :zero { return value }
+  match type.kind {
+    :integer(_, _) => :integer(0)
+    :boolean => :boolean(false)
+    :float => :literal("0", none)
+    :string => :literal(`""`, 0)
+    :pointer(_) | :slice | :byte_slice | :error | :interface => :nil
+    :array(_) | :struct | :imported | :other => :zero
+  }
+}
+
+// Returns a pointer to what the expression names.
+fn Tracer.place(edit self, position: Size) -> Value {
+  match @catalog.package.expressions[position].form {
+    :variable(variable) => :pointer(@address_of(variable))
+    :global(_) | :sentinel => :unknown
+    :follow(pointer) => @evaluate(pointer)
+    :field(of, field) => memory.inside(@place(of), :field(field.name))
+    else => :pointer(@allocate(@evaluate(position)))
+  }
+}
+
+fn Tracer.load(edit self, place: Value, expression: Expression) -> Value {
+  match place {
+    :pointer(address) if @state.stream == address.cell => @load_from_stream(address, expression)
+    :pointer(address) => @state.memory.load(address)
+    :input(_) => place
+    else => :unknown
+  }
+}
+
+// The trace follows a run in which no helper fails, so the stream holds no error.
+fn Tracer.load_from_stream(edit self, address: Address, expression: Expression) -> Value {
+  if address.keys.is_empty() { return @lost(expression.site, "this copies the stream") }
+  if expression.type.kind is :error { :nil } else { :unknown }
+}
+
+fn Tracer.build(edit self, members: [Member]) -> Value {
+  var parts = Map<Key, Value>()
+  for member in members { parts[:field(member.name.name)] = @evaluate(member.value) }
+  :parts(parts, :zero)
+}
+
+fn Tracer.call(edit self, name: Str, positions: [Size], site: Site) -> List<Value> {
+  arguments = @evaluate_each(positions)
+  function = @catalog.function(name) else return [@lost(site, "can't interpret a call of {name}")]
+  if arguments.size == function.parameters.size and @catalog.helpers.get(name) is some(helper) {
+    return @transfer(function, helper, arguments, site)
+  }
+
+  @give_up(site, "can't interpret a call of {name}")
+  unknowns(function.results.size)
+}

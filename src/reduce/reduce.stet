@@ -1,0 +1,109 @@
+// Reduces a Go function to its layout in one version, by tracing it with symbolic values.
+//
+// Whatever the trace can't follow becomes an unknown step, which never matches anything. The trace
+// then carries on as well as it can, so that later differences are shown too.
+part statements, expressions, transfers
+
+import ../catalog { Catalog, Helper }
+import ../go_source { Expression, Function, Kind, Member, Type, Variable }
+import ../helper_table { Side }
+import ../layout { Content, Field, Shape, Site, Step, Width }
+import ../memory { Address, Key, Memory, Value }
+
+type Tracer { catalog: read Catalog, side: Side, version: Int, state: State = State {} }
+
+type State {
+  steps: List<Step> = [],
+  memory: Memory = Memory.new(),
+  frames: List<Frame> = [],
+  stream: Size? = none,  // the cell that the helpers have to be given
+}
+
+// One call that's under way.
+type Frame { cells: Map<Int, Size> = Map() }
+
+pub fn layout_of(catalog: Catalog, function: Function, side: Side, version: Int) -> List<Step> {
+  var tracer = Tracer { catalog, side, version }
+  tracer.run_top(function)
+  tracer.state.steps
+}
+
+// Where a function has its record. Results count on from the parameters.
+fn Tracer.record_position(self, function: Function) -> Size? {
+  var found = List<Size>()
+  for at, variable in function.parameters + function.results {
+    is_result = at >= function.parameters.size
+    can_be_record = match variable.type.kind {
+      :pointer(_) => @side is :read or not is_result
+      :struct | :slice | :byte_slice | :array(_) => is_result == (@side is :read)
+      else => false
+    }
+
+    if can_be_record and not @is_stream(variable) { found.push(at) }
+  }
+
+  if found.size == 2 and function.has_receiver and found[0] == 0 { return found[1] }
+  if found.size == 1 { found[0] } else { none }
+}
+
+fn Tracer.is_stream(self, variable: Variable) -> Bool {
+  catalog.is_reference(variable.type.kind) and @catalog.stream_types.has(variable.type.name)
+}
+
+fn Tracer.run_top(edit self, function: Function) {
+  record_at = @record_position(function)
+    else return @give_up(function.site, "can't tell which parameter or result is the record")
+
+  var arguments = List<Value>()
+  for at, parameter in function.parameters {
+    arguments.push(@argument_for(parameter, at == record_at))
+  }
+
+  if @state.stream is none {
+    return @give_up(function.site, "no parameter is the helpers' stream")
+  }
+
+  results = @run_function(function, arguments, function.site)
+  if @side is :read {
+    variables = function.parameters + function.results
+    @name_slots((arguments + results)[record_at], root_path(variables[record_at].type))
+  }
+}
+
+fn Tracer.argument_for(edit self, parameter: Variable, is_record: Bool) -> Value {
+  if is_record {
+    return if @side is :write {
+      :input(root_path(parameter.type))
+    } else {
+      :pointer(@allocate(:blank))
+    }
+  }
+
+  if @is_stream(parameter) and @state.stream is none {
+    address = @allocate(:unknown)
+    @state.stream = address.cell
+    return :pointer(address)
+  }
+
+  :unknown
+}
+
+// A struct's fields are names enough.
+fn root_path(record: Type) -> Text {
+  if record.kind is :struct | :pointer(:struct) { "" } else { "record" }
+}
+
+fn Tracer.allocate(edit self, take value: Value) -> Address { @state.memory.allocate(value) }
+
+fn Tracer.emit(edit self, take shape: Shape, site: Site) -> Size {
+  @state.steps.push(Step { shape, site })
+  @state.steps.size - 1
+}
+
+fn Tracer.give_up(edit self, site: Site, reason: Str) { _ = @emit(:unknown(reason), site) }
+
+// Gives up on something that has a value.
+fn Tracer.lost(edit self, site: Site, reason: Str) -> Value {
+  @give_up(site, reason)
+  :unknown
+}

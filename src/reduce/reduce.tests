@@ -1,0 +1,108 @@
+import ../go_source { GoSource, SourceFile }
+import ../helper_table
+import ../report
+
+const prelude = `
+  package p
+  import ("errors"; "fmt"; "math"; "sort")
+  var ErrBad = errors.New("bad")
+  var global uint8
+  type W struct{ buf []byte; err error; version int }
+  func (w *W) U8(v uint8) {}
+  func (w *W) U16(v uint16) error { return nil }
+  func (w *W) Varint(v int) {}
+  type R struct{ buf []byte; pos int; err error }
+  func (r *R) U8() uint8 { return 0 }
+  func (r *R) U16() (uint16, error) { return 0, nil }
+  func (r *R) Into(v *uint8) {}
+  type Point struct{ X, Y uint8 }
+  type Frame struct {
+    Version, A, B, N uint8
+    Wide uint16
+    Volts float32
+    On bool
+    Name string
+    Data []byte
+    Tag [4]byte
+    Table [20]uint8
+    Grid [10][10]uint8
+    Pos Point
+    Next *Point
+    Points, Others []Point
+    Rows [][]uint8
+  }
+  `
+
+const helpers = `
+  write W.U8 8
+  write W.U16 16 big
+  write W.Varint delimited:varint
+  read R.U8 8
+  read R.U16 16 big
+  read R.Into 8
+  pair F F 1
+  `
+
+// The layout of the function F in `source`, on one line.
+fn reduced(source: Str, side: Side, version: Int = 1) -> Text {
+  package = GoSource.load([SourceFile { name: "a.go", contents: "{prelude}\n{source}".bytes }])
+  found = Catalog(package, helper_table.parse(helpers))
+  function = found.function("F") else panic("the source has an F")
+  layout_of(found, function, side, version).map(step => brief(step)).join("; ")
+}
+
+fn brief(step: Step) -> Text {
+  subject = if step.doubt() is some(reason) { "?({reason})" } else { report.subject(step) }
+  if step.shape is :field(field) { "{subject}:{report.size(field)}" } else { subject }
+}
+
+// `more` is for other declarations.
+fn writes(body: Str, more: Str = "", version: Int = 1) -> Text {
+  reduced(
+    "func F(w *W, f *Frame, version uint8) error \{\n{body}\nreturn nil }\n{more}",
+    :write,
+    version,
+  )
+}
+
+fn reads(body: Str, more: Str = "", version: Int = 1) -> Text {
+  reduced("func F(r *R, f *Frame) error \{\n{body}\nreturn nil }\n{more}", :read, version)
+}
+
+test "a writer's fields are named after where they come from" {
+  expect writes("w.U8(f.A); w.U16(f.Wide); w.U8(f.Pos.X); w.U8(f.Next.Y)")
+    == "A:8; Wide:16 big; Pos.X:8; Next.Y:8"
+  expect writes("a, b := f.A, f.B; a, b = b, a; w.U8(a); w.U8(b)") == "B:8; A:8"
+  expect writes("p := &f.Pos; q := f.Pos; w.U8(p.X); w.U8(q.Y)") == "Pos.X:8; Pos.Y:8"
+  expect writes("var z uint8; w.U16(0xCAFE); w.U8(z); w.Varint(-1)")
+    == "= 0xcafe:16 big; = 0:8; = -1:varint"
+}
+
+test "a reader's fields are named after where they end up" {
+  expect reads("f.A = r.U8(); f.Wide, _ = r.U16(); r.Into(&f.Pos.X)") == "A:8; Wide:16 big; Pos.X:8"
+  expect reads("a := r.U8(); b := r.U8(); f.B, f.A = a, b") == "B:8; A:8"
+  expect reads("f.A = r.U8(); f.B = r.U8(); f.A, f.B = f.B, f.A") == "B:8; A:8"
+  expect reads(`f.Next = &Point{Y: r.U8(), X: r.U8()}`) == "Next.Y:8; Next.X:8"
+  expect reads("f.A = r.U8(); f.B = f.A") == "A, B:8"
+  expect reads("r.U8(); _ = r.U8()") == "(unused):8; (unused):8"
+  expect reads("f.A = r.U8(); f.A = r.U8()") == "(overwritten):8; A:8"
+}
+
+test "a reader may return its record" {
+  expect reduced(`func F(r *R) Point { return Point{r.U8(), r.U8()} }`, :read) == "X:8; Y:8"
+  expect reduced(`func F(r *R) (p *Point) { p = new(Point); p.Y = r.U8(); return }`, :read) == "Y:8"
+  expect reduced(`func F(r *R, p Point) { p.X = r.U8() }`, :read)
+    == "?(can't tell which parameter or result is the record)"
+}
+
+test "what can't be followed is an unknown step, and the trace goes on" {
+  expect writes("defer w.U8(f.A); w.U8(f.B)") == "?(can't interpret a defer); B:8"
+  expect writes("w.U8(global)") == "?(can't tell which part of the record is written):8"
+  expect writes("f.A = f.B; w.U8(f.A)") == "?(the writer changes its record); A:8"
+  expect writes("w.buf = nil") == "?(this changes the stream without a helper)"
+  expect writes("other := *w").starts_with("?(this copies the stream)")
+  expect writes("new(W).U8(f.A)") == "?(can't tell that W.U8 is given the record's stream)"
+  expect writes("new(R).U8()") == "?(R.U8 is a helper for the other direction)"
+  expect reads("global = r.U8()") == "?({not_kept}):8; ?(can't tell what this changes)"
+  expect reads("p := f.Pos; p.X = r.U8()") == "?({not_kept}):8"
+}

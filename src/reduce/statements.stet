@@ -1,0 +1,94 @@
+// Runs functions and their statements.
+part of reduce
+
+// How a statement ends.
+type Flow = onward | returned(List<Value>)
+
+fn Tracer.run_function(
+  edit self,
+  function: Function,
+  arguments: [Value],
+  site: Site,
+) -> List<Value> {
+  body = function.body else {
+    @give_up(site, "{function.name} has no body here, and isn't in the table")
+    return unknowns(function.results.size)
+  }
+
+  @state.frames.push(Frame {})
+  for at, parameter in function.parameters { @declare(parameter, arguments[at]) }
+  for variable in function.results { @declare(variable, :zero) }
+
+  flow = @run(body)
+  var results = List<Value>()
+  for at, variable in function.results {
+    value = match flow {
+      :returned(values) if values.size == function.results.size => copy values[at]
+      :returned([]) | :onward => @state.memory.load(@address_of(variable))
+      :returned(_) => :unknown
+    }
+
+    results.push(settle(value, variable.type))
+  }
+
+  _ = @state.frames.pop()
+  results
+}
+
+fn unknowns(count: Size) -> List<Value> { List.filled(count, Value.unknown) }
+
+fn Tracer.declare(edit self, variable: Variable, take value: Value) {
+  address = @allocate(settle(value, variable.type))
+  @state.frames[@state.frames.size - 1].cells[variable.id] = address.cell
+}
+
+fn Tracer.address_of(self, variable: Variable) -> Address {
+  cells = @state.frames[@state.frames.size - 1].cells
+  Address { cell: cells.get(variable.id) else panic("a variable is declared before it's used") }
+}
+
+fn Tracer.run(edit self, position: Size) -> Flow {
+  statement = @catalog.package.statements[position]
+  match statement.action {
+    :evaluate(expression) => for value in @evaluate_all([expression]) { @discard(value) }
+    :declare(variable) => @declare(variable, :zero)
+    :assign(targets, values) => @assign(targets, values, statement.site)
+    :finish(values) => return :returned(@evaluate_all(values))
+    :block(statements) => for each in statements {
+      flow = @run(each)
+      if flow is not :onward { return flow }
+    }
+    :unsupported(what) => @give_up(statement.site, "can't interpret {what}")
+  }
+
+  :onward
+}
+
+// As in Go, all the places and values are worked out before anything is stored.
+fn Tracer.assign(edit self, targets: [Size?], sources: [Size], site: Site) {
+  var places = List<Value?>()
+  for target in targets {
+    places.push(if target is some(expression) { @place(expression) } else { none })
+  }
+
+  var values = @evaluate_all(sources)
+  if values.size != targets.size {
+    if values != [Value.unknown] { @give_up(site, "can't interpret this assignment") }
+    values = unknowns(targets.size)
+  }
+
+  for at, value in values {
+    if places[at] is some(place) { @store(place, value, site) } else { @discard(value) }
+  }
+}
+
+fn Tracer.store(edit self, place: Value, take value: Value, site: Site) {
+  if place is :input(_) { return @give_up(site, "the writer changes its record") }
+  :pointer(address) = place else return @give_up(site, "can't tell what this changes")
+  if @state.stream == address.cell {
+    return @give_up(site, "this changes the stream without a helper")
+  }
+
+  if not address.keys.is_empty() { @note_overwrite(address, value) }
+  if not @state.memory.store(address, value) { @give_up(site, "can't tell what this changes") }
+}
