@@ -53,7 +53,7 @@ fn update(edit whole: Value, keys: [Key], take value: Value) -> Bool {
 
   if whole is :zero | :blank | :unknown { whole = :parts(Map(), whole) }
   :parts(parts, rest) = edit whole else return false
-  update(edit parts.get_or_insert(key, rest), keys[1..], value)
+  update(edit parts.get_or_insert(key, copy rest), keys[1..], value)
 }
 
 // A pointer to one part of what `place` points to.
