@@ -24,10 +24,10 @@ pub fn Catalog.new(take package: Package, declared: Table) -> Catalog {
 
   var catalog = Catalog { package, positions, version_holders: declared.version_holders }
   for name, entry in declared.entries {
-    function = catalog.function(name) else fail no_such_function(name, entry.line)
     match entry.role {
-      :ignored => catalog.ignored.add(name)
+      :ignored => catalog.ignored.add(name)  // It may be an imported function.
       :transfer(side, extent, order) => {
+        function = catalog.function(name) else fail no_such_function(name, entry.line)
         helper = bind(function, side, extent, order) catch misfit {
           fail TableError { line: entry.line, message: "{name} {misfit.message}" }
         }

@@ -11,9 +11,19 @@ fn Tracer.evaluate(edit self, position: Size) -> Value {
     :nil => :nil
     :zero => :zero
     :global(_) => :unknown
+    :sentinel => :failure
     :variable(_) | :field(_, _) | :follow(_) => @load(@place(position), expression)
     :address(of) => @place(of)
     :members(members) => @build(members)
+    :convert(of) => {
+      converted = @evaluate(of)
+      @convert(converted, @type_of(of), expression.type)
+    }
+    :binary(operator, left, right) if operator is not :both | :either => {
+      operands = @evaluate_each([left, right])
+      @operate(operator, operands[0], operands[1], expression.type)
+    }
+    :imported_call(name, arguments) => @call_imported(name, arguments, site)
     :call(name, arguments) => match take @call(name, arguments, site) {
       [only] => only
       else => @lost(site, "can't interpret several results as arguments")
@@ -24,6 +34,8 @@ fn Tracer.evaluate(edit self, position: Size) -> Value {
 
   settle(value, expression.type)
 }
+
+fn Tracer.type_of(self, position: Size) -> Type { @catalog.package.expressions[position].type }
 
 // A call that's alone gives all of its results.
 fn Tracer.evaluate_all(edit self, positions: [Size]) -> List<Value> {
@@ -84,15 +96,4 @@ fn Tracer.build(edit self, members: [Member]) -> Value {
   var parts = Map<Key, Value>()
   for member in members { parts[:field(member.name.name)] = @evaluate(member.value) }
   :parts(parts, :zero)
-}
-
-fn Tracer.call(edit self, name: Str, positions: [Size], site: Site) -> List<Value> {
-  arguments = @evaluate_each(positions)
-  function = @catalog.function(name) else return [@lost(site, "can't interpret a call of {name}")]
-  if arguments.size == function.parameters.size and @catalog.helpers.get(name) is some(helper) {
-    return @transfer(function, helper, arguments, site)
-  }
-
-  @give_up(site, "can't interpret a call of {name}")
-  unknowns(function.results.size)
 }

@@ -2,10 +2,10 @@
 //
 // Whatever the trace can't follow becomes an unknown step, which never matches anything. The trace
 // then carries on as well as it can, so that later differences are shown too.
-part statements, expressions, transfers
+part statements, expressions, numbers, calls, transfers
 
 import ../catalog { Catalog, Helper }
-import ../go_source { Expression, Function, Kind, Member, Type, Variable }
+import ../go_source { Expression, Function, Kind, Member, Operator, Type, Variable }
 import ../helper_table { Side }
 import ../layout { Content, Field, Shape, Site, Step, Width }
 import ../memory { Address, Key, Memory, Value }
@@ -16,11 +16,12 @@ type State {
   steps: List<Step> = [],
   memory: Memory = Memory.new(),
   frames: List<Frame> = [],
-  stream: Size? = none,  // the cell that the helpers have to be given
+  used: Set<Size> = Set(),  // slots that were computed with, and so weren't just skipped
+  stream: Size? = none,     // the cell that the helpers have to be given
 }
 
 // One call that's under way.
-type Frame { cells: Map<Int, Size> = Map() }
+type Frame { function: Text, cells: Map<Int, Size> = Map() }
 
 pub fn layout_of(catalog: Catalog, function: Function, side: Side, version: Int) -> List<Step> {
   var tracer = Tracer { catalog, side, version }

@@ -11,10 +11,14 @@ const prelude = `
   func (w *W) U8(v uint8) {}
   func (w *W) U16(v uint16) error { return nil }
   func (w *W) Varint(v int) {}
+  func (w *W) Bits(v uint64, n int) {}
+  func (w *W) Pad(n int) {}
+  func (w *W) Flush() error { w.buf = nil; return nil }
   type R struct{ buf []byte; pos int; err error }
   func (r *R) U8() uint8 { return 0 }
   func (r *R) U16() (uint16, error) { return 0, nil }
   func (r *R) Into(v *uint8) {}
+  func (r *R) Bits(n int) uint64 { return 0 }
   type Point struct{ X, Y uint8 }
   type Frame struct {
     Version, A, B, N uint8
@@ -40,6 +44,11 @@ const helpers = `
   read R.U8 8
   read R.U16 16 big
   read R.Into 8
+  write W.Bits arg2 big
+  write W.Pad arg1
+  read R.Bits arg1 big
+  ignore W.Flush
+  ignore fmt.Println
   pair F F 1
   `
 
@@ -105,4 +114,46 @@ test "what can't be followed is an unknown step, and the trace goes on" {
   expect writes("new(R).U8()") == "?(R.U8 is a helper for the other direction)"
   expect reads("global = r.U8()") == "?({not_kept}):8; ?(can't tell what this changes)"
   expect reads("p := f.Pos; p.X = r.U8()") == "?({not_kept}):8"
+}
+
+test "a width may be an argument, if it's the same in every run" {
+  expect writes("n := 3; w.Bits(uint64(f.A), n+2); w.Pad(n)") == "A:5 big; (unused):3"
+  expect reads("f.A = uint8(r.Bits(5))") == "A:5 big"
+  expect writes("w.Bits(1, int(f.N))") == "?(can't tell how many bits W.Bits uses)"
+  expect writes("w.Bits(4, 2)") == "?(4 doesn't fit in 2 bits):2 big"
+  expect writes("n := uint8(200); w.Pad(int(n + n))") == "?(can't tell how many bits W.Pad uses)"
+}
+
+test "a field keeps its name in other units, but not when it's packed or mixed" {
+  expect writes("w.U16(uint16(f.Volts*100 + 0.5))") == "Volts:16 big"
+  expect writes("w.Bits(uint64(math.Float32bits(f.Volts)), 32)") == "Volts:32 big"
+  expect reads("f.Volts = float32(r.U8()) / 10") == "Volts:8"
+  expect reads("f.Volts = math.Float32frombits(uint32(r.Bits(32)))") == "Volts:32 big"
+
+  mixed = each("f.A + f.B", "f.A<<4 | f.B", "uint8(f.Wide >> 8)", "^f.A")
+  expect writes("w.U8({mixed})") == "?(can't tell which part of the record is written):8"
+  expect reads("f.A = r.U8() & 15") == "?({not_kept}):8"
+}
+
+test "the package's own functions are followed" {
+  put = `func (p Point) put(w *W) { w.U8(p.X); w.U8(p.Y) }`
+  expect writes("f.Pos.put(w); f.Next.put(w)", put) == "Pos.X:8; Pos.Y:8; Next.X:8; Next.Y:8"
+  expect reads(
+    "f.B, f.A = two(r)",
+    `func two(r *R) (a, b uint8) { b = r.U8(); a = r.U8(); return }`,
+  ) == "A:8; B:8"
+  expect reads("f.Pos.get(r)", `func (p *Point) get(r *R) { p.X = r.U8() }`) == "Pos.X:8"
+
+  // With a value receiver, the field is read into a copy.
+  expect reads("f.Pos.get(r)", `func (p Point) get(r *R) { p.X = r.U8() }`) == "?({not_kept}):8"
+}
+
+test "a call that can't be followed is an unknown step, unless the table ignores it" {
+  expect writes("F(w, f, 1)") == "?(F is recursive)"
+  expect writes("sort.Sort(nil)") == "?(can't interpret a call of sort.Sort)"
+  expect writes("hook(w)", "var hook func(*W)") == "?(can't interpret a call of hook)"
+  expect writes("all(1, 2)", `func all(...int) {}`) == "?(can't interpret the arguments of all)"
+  expect writes("s.Put()", `type S interface{ Put() }; var s S`)
+    == "?(S.Put has no body here, and isn't in the table)"
+  expect writes("w.Flush(); fmt.Println(f)") == ""
 }

@@ -15,7 +15,7 @@ fn Tracer.run_function(
     return unknowns(function.results.size)
   }
 
-  @state.frames.push(Frame {})
+  @state.frames.push(Frame { function: function.name })
   for at, parameter in function.parameters { @declare(parameter, arguments[at]) }
   for variable in function.results { @declare(variable, :zero) }
 

@@ -10,13 +10,12 @@ fn Tracer.transfer(
   arguments: [Value],
   site: Site,
 ) -> List<Value> {
-  var results =
-    function.results.map(each => if each.type.kind is :error { Value.nil } else { :unknown })
+  var results = on_success(function)
   if helper.side != @side {
     @give_up(site, "{function.name} is a helper for the other direction")
   } else if not @is_the_stream(arguments[0]) {
     @give_up(site, "can't tell that {function.name} is given the record's stream")
-  } else if @width_of(helper) is some(width) {
+  } else if @width_of(helper, arguments) is some(width) {
     content: Content = match helper.payload {
       :argument(at) => @content_written(arguments[at], width)
       :result | :destination(_) => :unknown(not_kept)
@@ -37,9 +36,10 @@ fn Tracer.is_the_stream(self, value: Value) -> Bool {
   value is :pointer(address) and address.keys.is_empty() and @state.stream == address.cell
 }
 
-fn Tracer.width_of(self, helper: Helper) -> Width? {
+fn Tracer.width_of(self, helper: Helper, arguments: [Value]) -> Width? {
   match helper.extent {
     :bits(bits) => :bits(bits)
+    :bits_in_argument(at) => :bits(try Size.of(try @number(arguments[at])))
     :delimited(encoding) => :delimited(encoding)
     else => none
   }
@@ -51,7 +51,7 @@ fn Tracer.content_written(self, value: Value, width: Width) -> Content {
   }
 
   match value {
-    :input(path) => :value([path], none)
+    :input(path) | :scaled(:input(path)) => :value([path], none)
     else => if constant_text(value) is some(text) {
       :value([], text)
     } else {
@@ -79,10 +79,14 @@ fn Tracer.set_content(edit self, slot: Size, take content: Content) {
   field.content = content
 }
 
+fn Tracer.note_use(edit self, value: Value) {
+  if value is :slot(slot) { @state.used.add(slot) }
+}
+
 // The next two only matter if the slot doesn't end up in the record after all.
 
 fn Tracer.discard(edit self, value: Value) {
-  if value is :slot(slot) { @set_content(slot, :filler) }
+  if value is :slot(slot) and not @state.used.has(slot) { @set_content(slot, :filler) }
 }
 
 fn Tracer.note_overwrite(edit self, address: Address, value: Value) {
