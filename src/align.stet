@@ -84,8 +84,8 @@ fn place(put: Step, got: Step, put_has_partner: Bool, got_has_partner: Bool) -> 
   match (put.shape, got.shape) {
     (:field(_), :field(_)) | (:repeat(_), :repeat(_)) => :together
     (:unknown(_), :unknown(_)) | (:refusal, :refusal) => :together
-    (:unknown(_), _) => :writer_alone
-    (_, :unknown(_)) | (:end(_), _) => :reader_alone
+    (:unknown(_) | :refusal, _) => :writer_alone
+    (_, :unknown(_) | :refusal) | (:end(_), _) => :reader_alone
     else => :writer_alone
   }
 }

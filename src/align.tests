@@ -90,3 +90,7 @@ test "the first marked row is where the verdict says" (
     :differ(at) | :unclear(at) => expect first_marked == at
   }
 }
+
+test "a refusal comes before the fields that it leaves unread" {
+  expect marks_of(bytes_named("A"), [step(:refusal)]) == [[:refused], [:missing_in_reader]]
+}

@@ -12,6 +12,7 @@ import (
 	"go/token"
 	"go/types"
 	"io"
+	"slices"
 	"strings"
 )
 
@@ -194,8 +195,12 @@ func findSentinels(info *types.Info, files []*ast.File) map[types.Object]bool {
 	return found
 }
 
+func isImportedError(name string) bool { return name == "io.EOF" || strings.Contains(name, ".Err") }
+
 func isNewError(info *types.Info, value ast.Expr) bool {
 	switch value := ast.Unparen(value).(type) {
+	case *ast.SelectorExpr:
+		return isImportedError(importedName(info, value))
 	case *ast.CallExpr:
 		if name := importedName(info, value.Fun); name == "errors.New" || name == "fmt.Errorf" {
 			return true
@@ -273,14 +278,81 @@ func (l *lowering) action(stmt ast.Stmt) Action {
 		return l.update(stmt.Lhs[0], stmt.Tok, l.expression(stmt.Rhs[0]))
 	case *ast.IncDecStmt:
 		return l.update(stmt.X, stmt.Tok, l.add(stmt, l.info.TypeOf(stmt.X), FormInteger{1}))
+	case *ast.IfStmt:
+		parts := l.statements([]ast.Stmt{stmt.Init})
+		branch := ActionBranch{Condition: l.expression(stmt.Cond), Then: l.statement(stmt.Body)}
+		if stmt.Else != nil {
+			branch.Otherwise = some(l.statement(stmt.Else))
+		}
+		return ActionBlock{append(parts, l.addStatement(stmt, branch))}
+	case *ast.SwitchStmt:
+		return l.switchAction(stmt)
 	case *ast.DeferStmt:
 		return ActionUnsupported{"a defer"}
 	case *ast.BranchStmt:
+		if stmt.Tok == token.BREAK && stmt.Label == nil {
+			return ActionLeave{}
+		}
 		return ActionUnsupported{"a jump by " + stmt.Tok.String()}
 	case *ast.LabeledStmt:
 		return ActionUnsupported{"a labeled statement"}
 	}
 	return ActionUnsupported{"this kind of statement"}
+}
+
+// switchAction turns a switch into a chain of branches, with the default at its end.
+func (l *lowering) switchAction(stmt *ast.SwitchStmt) Action {
+	parts := l.statements([]ast.Stmt{stmt.Init})
+	boolean := types.Typ[types.Bool]
+	test := l.expression
+	if stmt.Tag != nil {
+		t := l.info.TypeOf(stmt.Tag)
+		tag := l.variable(types.NewVar(token.NoPos, nil, "", t))
+		use := l.add(stmt, t, FormVariable{tag})
+		set := ActionAssign{Targets: []*int{some(use)}, Values: []int{l.expression(stmt.Tag)}}
+		parts = append(parts, l.addStatement(stmt, ActionDeclare{tag}), l.addStatement(stmt, set))
+		test = func(value ast.Expr) int {
+			return l.add(value, boolean, FormBinary{OperatorEqual, use, l.expression(value)})
+		}
+	}
+
+	var chain *int
+	bodies := l.clauseBodies(stmt.Body.List)
+	for index, clause := range stmt.Body.List {
+		if clause.(*ast.CaseClause).List == nil {
+			chain = some(bodies[index])
+		}
+	}
+	for index, clause := range slices.Backward(stmt.Body.List) {
+		if values := clause.(*ast.CaseClause).List; values != nil {
+			condition := test(values[0])
+			for _, value := range values[1:] {
+				condition = l.add(value, boolean, FormBinary{OperatorEither, condition, test(value)})
+			}
+			chain = some(l.addStatement(clause, ActionBranch{condition, bodies[index], chain}))
+		}
+	}
+	if chain != nil {
+		parts = append(parts, l.addStatement(stmt, ActionBreakable{*chain}))
+	}
+	return ActionBlock{parts}
+}
+
+// clauseBodies puts the next clause's body in place of each fallthrough.
+func (l *lowering) clauseBodies(clauses []ast.Stmt) []int {
+	bodies := make([]int, len(clauses))
+	for index, clause := range slices.Backward(clauses) {
+		var parts []int
+		for _, stmt := range clause.(*ast.CaseClause).Body {
+			if jump, ok := stmt.(*ast.BranchStmt); ok && jump.Tok == token.FALLTHROUGH {
+				parts = append(parts, bodies[index+1])
+			} else {
+				parts = append(parts, l.statement(stmt))
+			}
+		}
+		bodies[index] = l.addStatement(clause, ActionBlock{parts})
+	}
+	return bodies
 }
 
 // assignment declares the variables that are new, and then assigns the values if there are any.
@@ -451,7 +523,7 @@ func (l *lowering) name(name *ast.Ident) Form {
 
 func (l *lowering) selector(expr *ast.SelectorExpr) Form {
 	if name := importedName(l.info, expr); name != "" {
-		if name == "io.EOF" || strings.HasPrefix(expr.Sel.Name, "Err") {
+		if isImportedError(name) {
 			return FormSentinel{}
 		}
 		return FormGlobal{name}

@@ -101,4 +101,7 @@ pub type Action =
   | assign(targets: List<Size?>, values: List<Size>)  // `_` is none, and one call may give all
   | finish(values: List<Size>)                        // return
   | block(List<Size>)
+  | branch(condition: Size, then: Size, otherwise: Size?)
+  | breakable(Size)  // the branches that a switch turns into
+  | leave            // break
   | unsupported(what: Text)

@@ -6,6 +6,7 @@ pub type Value =
   | zero   // the zero value of whatever its type is
   | blank  // a part of the reader's record that it hasn't filled in yet
   | nil
+  | version  // the version that's being traced
   | failure  // an error that isn't nil
   | integer(Int)
   | boolean(Bool)

@@ -10,18 +10,25 @@ fn Tracer.evaluate(edit self, position: Size) -> Value {
     :literal(text, size) => :literal(text, size)
     :nil => :nil
     :zero => :zero
-    :global(_) => :unknown
+    :global(name) => if @holds_version(name) { :version } else { :unknown }
     :sentinel => :failure
     :variable(_) | :field(_, _) | :follow(_) => @load(@place(position), expression)
     :address(of) => @place(of)
-    :members(members) => @build(members)
+    :members(members) => @build(members, site)
     :convert(of) => {
       converted = @evaluate(of)
       @convert(converted, @type_of(of), expression.type)
     }
-    :binary(operator, left, right) if operator is not :both | :either => {
+    :invert(of) => inverted(@evaluate(of))
+    :binary(operator, left, right) if operator is :both | :either =>
+      @short_circuit(left, right, operator is :either, site)
+    :binary(operator, left, right) => {
       operands = @evaluate_each([left, right])
-      @operate(operator, operands[0], operands[1], expression.type)
+      if is_comparison(operator) {
+        @test(operator, operands[0], operands[1])
+      } else {
+        @operate(operator, operands[0], operands[1], expression.type)
+      }
     }
     :imported_call(name, arguments) => @call_imported(name, arguments, site)
     :call(name, arguments) => match take @call(name, arguments, site) {
@@ -69,15 +76,19 @@ fn settle(take value: Value, type: Type) -> Value {
 // Returns a pointer to what the expression names.
 fn Tracer.place(edit self, position: Size) -> Value {
   match @catalog.package.expressions[position].form {
-    :variable(variable) => :pointer(@address_of(variable))
+    :variable(variable) => @noted(:pointer(@address_of(variable)), @holds_version(variable.name))
     :global(_) | :sentinel => :unknown
     :follow(pointer) => @evaluate(pointer)
-    :field(of, field) => memory.inside(@place(of), :field(field.name))
+    :field(of, field) => {
+      whole = @place(of)
+      @noted(memory.inside(whole, :field(field.name)), @is_version_field(field))
+    }
     else => :pointer(@allocate(@evaluate(position)))
   }
 }
 
 fn Tracer.load(edit self, place: Value, expression: Expression) -> Value {
+  if @given_version(place, expression) is some(given) { return given }
   match place {
     :pointer(address) if @state.stream == address.cell => @load_from_stream(address, expression)
     :pointer(address) => @state.memory.load(address)
@@ -92,8 +103,13 @@ fn Tracer.load_from_stream(edit self, address: Address, expression: Expression) 
   if expression.type.kind is :error { :nil } else { :unknown }
 }
 
-fn Tracer.build(edit self, members: [Member]) -> Value {
+fn Tracer.build(edit self, members: [Member], site: Site) -> Value {
   var parts = Map<Key, Value>()
-  for member in members { parts[:field(member.name.name)] = @evaluate(member.value) }
+  for member in members {
+    value = @evaluate(member.value)
+    if @is_version_field(member.name) { @note_version(value, site) }
+    parts[:field(member.name.name)] = value
+  }
+
   :parts(parts, :zero)
 }

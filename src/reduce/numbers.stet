@@ -3,7 +3,12 @@ part of reduce
 
 // The value's number, if that's the same in every run.
 fn Tracer.number(self, value: Value) -> Int? {
-  if value is :integer(number) { number } else { none }
+  match value {
+    :integer(number) => number
+    :version => @version
+    :slot(_) if @state.version_source == value => @version
+    else => none
+  }
 }
 
 fn Tracer.operate(edit self, operator: Operator, left: Value, right: Value, type: Type) -> Value {
@@ -45,11 +50,15 @@ fn scaled(take value: Value) -> Value {
   }
 }
 
-fn Tracer.convert(self, take value: Value, from: Type, to: Type) -> Value {
+fn Tracer.convert(edit self, take value: Value, from: Type, to: Type) -> Value {
   match (from.kind, to.kind) {
     (:integer(_, _), :integer(bits, _)) => match value {
       :integer(number) => as_type(number, to)
-      :slot(slot) if @is_wider(slot, bits) => scaled(value)
+      :version => if as_type(@version, to) is :unknown { :unknown } else { value }
+      :slot(slot) if @is_wider(slot, bits) => {
+        @state.narrowed.add(slot)
+        value
+      }
       else => value
     }
     (:integer(_, _) | :float | :imported, :integer(_, _) | :float) => scaled(value)
@@ -57,7 +66,6 @@ fn Tracer.convert(self, take value: Value, from: Type, to: Type) -> Value {
   }
 }
 
-// Then a conversion may cut the number short, and it's no longer the count that was read.
 fn Tracer.is_wider(self, slot: Size, bits: Size) -> Bool {
   @state.steps[slot].shape is :field(Field { width: :bits(width), .. }) and width > bits
 }

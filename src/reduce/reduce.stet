@@ -2,10 +2,10 @@
 //
 // Whatever the trace can't follow becomes an unknown step, which never matches anything. The trace
 // then carries on as well as it can, so that later differences are shown too.
-part statements, expressions, numbers, calls, transfers
+part statements, expressions, numbers, calls, transfers, versions, branches
 
 import ../catalog { Catalog, Helper }
-import ../go_source { Expression, Function, Kind, Member, Operator, Type, Variable }
+import ../go_source { Expression, FieldName, Function, Kind, Member, Operator, Type, Variable }
 import ../helper_table { Side }
 import ../layout { Content, Field, Shape, Site, Step, Width }
 import ../memory { Address, Key, Memory, Value }
@@ -16,8 +16,11 @@ type State {
   steps: List<Step> = [],
   memory: Memory = Memory.new(),
   frames: List<Frame> = [],
+  narrowed: Set<Size> = Set(),  // slots that a conversion may have cut short, which can't be counts
+  version_places: List<Value> = [],  // pointers to the holders that have been seen
+  version_source: Value? = none,  // the input or the slot that's the version
   used: Set<Size> = Set(),  // slots that were computed with, and so weren't just skipped
-  stream: Size? = none,     // the cell that the helpers have to be given
+  stream: Size? = none,  // the cell that the helpers have to be given
 }
 
 // One call that's under way.
@@ -65,13 +68,30 @@ fn Tracer.run_top(edit self, function: Function) {
   }
 
   results = @run_function(function, arguments, function.site)
+  if ends_in_error(function) {
+    if is_failure(results[results.size - 1]) { return @refuse(function.site) }
+    if results[results.size - 1] is not :nil {
+      @give_up(function.site, "can't tell whether this succeeds")
+    }
+  }
+
   if @side is :read {
     variables = function.parameters + function.results
     @name_slots((arguments + results)[record_at], root_path(variables[record_at].type))
   }
+
+  @name_version()
+}
+
+// A function that always fails in this version has no layout. If part of it wasn't understood,
+// though, it may not always fail.
+fn Tracer.refuse(edit self, site: Site) {
+  if @state.steps.any(step => step.shape is :unknown(_)) { return }
+  @state.steps = [Step { shape: :refusal, site }]
 }
 
 fn Tracer.argument_for(edit self, parameter: Variable, is_record: Bool) -> Value {
+  if @holds_version(parameter.name) { return :version }
   if is_record {
     return if @side is :write {
       :input(root_path(parameter.type))

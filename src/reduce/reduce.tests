@@ -48,6 +48,7 @@ const helpers = `
   write W.Pad arg1
   read R.Bits arg1 big
   ignore W.Flush
+  version-in version Frame.Version W.version
   ignore fmt.Println
   pair F F 1
   `
@@ -156,4 +157,61 @@ test "a call that can't be followed is an unknown step, unless the table ignores
   expect writes("s.Put()", `type S interface{ Put() }; var s S`)
     == "?(S.Put has no body here, and isn't in the table)"
   expect writes("w.Flush(); fmt.Println(f)") == ""
+}
+
+test "a writer's version is a parameter, a field of the record or a field of the stream" {
+  holder = each("version", "f.Version", "w.version", "g.Version")
+  body = "g := *f; w.U8(uint8({holder})); if {holder} >= 2 \{ w.U8(f.A) } else \{ w.U8(f.B) }"
+  expect writes(body, version: 1) == "<version> = 1:8; B:8"
+  expect writes(body, version: 2) == "<version> = 2:8; A:8"
+}
+
+test "a field that's put in a holder is the version, even if it was written before" {
+  expect writes("w.U8(f.A); version = f.A; w.U8(version)") == "<version> = 1:8; <version> = 1:8"
+}
+
+test "a reader's version is the field that it puts in a holder" {
+  start = each(
+    "f.Version = r.U8(); v := f.Version",
+    "v := r.U8(); f.Version = v",
+    "version := r.U8(); v := int(version)",
+    "r.Into(&f.Version); v := f.Version",
+    `*f = Frame{Version: r.U8()}; v := f.Version`,
+  )
+  body = "{start}; if v > 1 && !(v == 3) \{ f.A = r.U8() }"
+  expect reads(body, version: 1) == "<version> = 1:8"
+  expect reads(body, version: 2) == "<version> = 2:8; A:8"
+  expect reads(body, version: 3) == "<version> = 3:8"
+}
+
+test "the version isn't known before it's read, or if it could be either of two fields" {
+  expect reads(`if f.Version > 1 { r.U8() }`).starts_with("?(this branch depends")
+  expect reads("f.Version = r.U8(); version := r.U8()")
+    .ends_with("?(more than one field holds the version)")
+  expect reads("f.Version = r.U8() + 1").ends_with("?(the version is computed from what's read)")
+  expect writes(`if version-2 > 5 { w.U8(f.A) }`).starts_with("?(this branch depends")
+}
+
+test "a switch, with its default, fallthrough and break" {
+  body = `
+    switch version {
+    default: return fmt.Errorf("version %d", version)
+    case 3: w.U8(f.A); fallthrough
+    case 1, 2: w.U8(f.B); if version == 2 { break }; w.U8(f.N)
+    case 4: return nil
+    }
+    w.U8(0)
+    `
+  expect writes(body, version: 1) == "B:8; N:8; = 0:8"
+  expect writes(body, version: 2) == "B:8; = 0:8"
+  expect writes(body, version: 3) == "A:8; B:8; N:8; = 0:8"
+  expect writes(body, version: 4) == ""
+  expect writes(body, version: 5) == "(refuses)"
+}
+
+test "the trace follows the run in which the helpers succeed" {
+  expect writes(`if err := w.U16(f.Wide); err != nil { return err }; w.U8(f.A)`)
+    == "Wide:16 big; A:8"
+  expect reads("f.A = r.U8(); return r.err") == "A:8"
+  expect reads("return other", "var other error") == "?(can't tell whether this succeeds)"
 }

@@ -2,7 +2,7 @@
 part of reduce
 
 // How a statement ends.
-type Flow = onward | returned(List<Value>)
+type Flow = onward | left | returned(List<Value>)
 
 fn Tracer.run_function(
   edit self,
@@ -16,7 +16,11 @@ fn Tracer.run_function(
   }
 
   @state.frames.push(Frame { function: function.name })
-  for at, parameter in function.parameters { @declare(parameter, arguments[at]) }
+  for at, parameter in function.parameters {
+    if @holds_version(parameter.name) { @note_version(arguments[at], site) }
+    @declare(parameter, arguments[at])
+  }
+
   for variable in function.results { @declare(variable, :zero) }
 
   flow = @run(body)
@@ -24,7 +28,7 @@ fn Tracer.run_function(
   for at, variable in function.results {
     value = match flow {
       :returned(values) if values.size == function.results.size => copy values[at]
-      :returned([]) | :onward => @state.memory.load(@address_of(variable))
+      :returned([]) | :onward | :left => @state.memory.load(@address_of(variable))
       :returned(_) => :unknown
     }
 
@@ -33,6 +37,15 @@ fn Tracer.run_function(
 
   _ = @state.frames.pop()
   results
+}
+
+fn ends_in_error(function: Function) -> Bool {
+  function.results.last() is some(last) and last.type.kind is :error
+}
+
+// Whether this value, as an error, can't be nil.
+fn is_failure(value: Value) -> Bool {
+  value is :failure | :pointer(_) | :parts(_, _) | :literal(_, _) | :integer(_)
 }
 
 fn unknowns(count: Size) -> List<Value> { List.filled(count, Value.unknown) }
@@ -58,6 +71,13 @@ fn Tracer.run(edit self, position: Size) -> Flow {
       flow = @run(each)
       if flow is not :onward { return flow }
     }
+    :branch(condition, then, otherwise) =>
+      return @run_branch(condition, then, otherwise, statement.site)
+    :breakable(inner) => {
+      flow = @run(inner)
+      if flow is not :left { return flow }
+    }
+    :leave => return :left
     :unsupported(what) => @give_up(statement.site, "can't interpret {what}")
   }
 
@@ -89,6 +109,7 @@ fn Tracer.store(edit self, place: Value, take value: Value, site: Site) {
     return @give_up(site, "this changes the stream without a helper")
   }
 
+  if @state.version_places.has(place) { @note_version(value, site) }
   if not address.keys.is_empty() { @note_overwrite(address, value) }
   if not @state.memory.store(address, value) { @give_up(site, "can't tell what this changes") }
 }

@@ -46,11 +46,12 @@ fn Tracer.width_of(self, helper: Helper, arguments: [Value]) -> Width? {
 }
 
 fn Tracer.content_written(self, value: Value, width: Width) -> Content {
-  if value is :integer(number) and width is :bits(bits) and not fits(number, bits) {
+  if @number(value) is some(number) and width is :bits(bits) and not fits(number, bits) {
     return :unknown("{number} doesn't fit in {bits} bits")
   }
 
   match value {
+    :version => @version_content()
     :input(path) | :scaled(:input(path)) => :value([path], none)
     else => if constant_text(value) is some(text) {
       :value([], text)

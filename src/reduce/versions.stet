@@ -1,0 +1,64 @@
+// The table names the variables and fields that hold the version. Whatever is in one of them is
+// taken to be the version that's being traced.
+part of reduce
+
+// Both sides give the version this name, since one may have it in a field and the other not.
+const version_name = "<version>"
+
+fn Tracer.holds_version(self, name: Str) -> Bool { @catalog.version_holders.has(name) }
+
+fn Tracer.is_version_field(self, field: FieldName) -> Bool {
+  @holds_version("{field.owner}.{field.name}")
+}
+
+// Remembers the holders' places, since a value may get into one through a pointer.
+fn Tracer.noted(edit self, take place: Value, is_holder: Bool) -> Value {
+  if is_holder and place is not :unknown { @state.version_places.push_unique(place) }
+  place
+}
+
+// Returns the version if the place is a holder that the function's caller filled in.
+fn Tracer.given_version(edit self, place: Value, expression: Expression) -> Value? {
+  match place {
+    :input(_) if @state.version_places.has(place) => @take_as_version(place, expression.site)
+    :pointer(address) if @state.stream != address.cell => {
+      if not @state.version_places.has(place) { return none }
+      value = @state.memory.load(address)
+      if value is :input(_) { @take_as_version(value, expression.site) } else { none }
+    }
+    else => if expression.form is :field(_, field) and @is_version_field(field) {
+      :version
+    } else {
+      none
+    }
+  }
+}
+
+// Called with each value that's put in a holder.
+fn Tracer.note_version(edit self, value: Value, site: Site) {
+  if value is :slot(_) { _ = @take_as_version(value, site) }
+  if value is :scaled(:slot(_)) { @give_up(site, "the version is computed from what's read") }
+}
+
+// Only one field can be the version, or a swap of two of them would go unseen.
+fn Tracer.take_as_version(edit self, source: Value, site: Site) -> Value {
+  if @state.version_source is some(earlier) and earlier != source {
+    return @lost(site, "more than one field holds the version")
+  }
+
+  @state.version_source = source
+  :version
+}
+
+// The field may have been written or read before it was put in a holder.
+fn Tracer.name_version(edit self) {
+  source = @state.version_source else return
+  for at in 0..@state.steps.size {
+    :field(field) = @state.steps[at].shape else continue
+    if source == :slot(at) or (source is :input(path) and field.content == :value([path], none)) {
+      @set_content(at, @version_content())
+    }
+  }
+}
+
+fn Tracer.version_content(self) -> Content { :value([version_name], "{@version}") }
