@@ -15,7 +15,14 @@ pub type Value =
   | slot(at: Size)     // what the reader's step at this position read
   | scaled(Value)      // an input or a slot, in other units
   | pointer(Address)
+  | error(check: Size)  // an error that's nil unless a called function's check fails
+  | test(if_true: List<Fact>, if_false: List<Fact>)  // a Bool, and what each outcome would show
   | parts(Map<Key, Value>, rest: Value)  // a struct or an array
+
+// A number that may differ from one record to the next.
+pub type Amount = input(name: Text) | slot(at: Size)
+
+pub type Fact = equals(Amount, Value) | passed(check: Size) | failed(check: Size)
 
 pub type Key = field(Text) | item(Int)
 
@@ -24,6 +31,8 @@ pub data Address { cell: Size, keys: List<Key> = [] }
 pub type Memory { cells: List<Value> = [] }
 
 pub fn Memory.new() -> Memory { Memory {} }
+
+pub fn Memory.size(self) -> Size { @cells.size }
 
 pub fn Memory.allocate(edit self, take value: Value) -> Address {
   @cells.push(value)
@@ -92,6 +101,9 @@ fn Memory.search(
 ) {
   match value {
     :slot(at) => found.push((at, path))
+    :test(if_true, if_false) => if if_true + if_false is [:equals(:slot(at), _)] {
+      found.push((at, path))
+    }
     :scaled(inner) => @search(inner, path, edit above, edit found)
     :parts(parts, _) => for key, part in parts {
       @search(part, join(path, key), edit above, edit found)

@@ -1,64 +1,134 @@
-// Conditions and branches.
+// Branches. One that depends on the record is understood only if it's a check, which either rejects
+// the record or carries on. The layout is then that of the records that pass.
 part of reduce
 
-fn Tracer.run_branch(edit self, condition: Size, then: Size, otherwise: Size?, site: Site) -> Flow {
-  :boolean(is_true) = @evaluate(condition) else {
-    @give_up(site, "this branch depends on something other than the version")
-    return :onward
+// A panic in the traced code.
+type Panic { site: Site }
+
+// The error that a function with a check returns. Its caller has to reject the record in turn, or
+// the rest would be written or read after a part was cut short.
+type Check { function: Text, site: Site, outcome: CheckOutcome = :open }
+type CheckOutcome = open | passed | failed
+
+// Where one side of a branch leads. `flow` is none if it panics.
+type Attempt { flow: Flow?, rejects: Bool, has_worked: Bool }
+
+fn Tracer.run_branch(edit self, test: Size, then: Size, otherwise: Size?, site: Site) -> Flow {
+  condition = @condition(test)
+  if condition.truth is some(truth) {
+    return if truth { @run(then) } else { @run_optional(otherwise) }
   }
 
-  if is_true { @run(then) } else { @run_optional(otherwise) }
+  before = copy @state
+  first = @attempt(condition.if_true, then, site)
+  if first.rejects and condition.skips_work_if != false {
+    @state = before
+    @note_rejection(first)
+    @learn(condition.if_false, site)
+    return @run_optional(otherwise)
+  }
+
+  after_first = replace(edit @state, copy before)
+  second = @attempt(condition.if_false, otherwise, site)
+  if second.rejects and condition.skips_work_if != true and first.flow is some(flow) {
+    @state = after_first
+    @note_rejection(second)
+    return flow
+  }
+
+  may_fail = @frame().may_fail or after_first.frames[after_first.frames.size - 1].may_fail
+  @state = before
+  if first.flow == second.flow
+      and first.flow is some(flow)
+      and not first.has_worked
+      and not second.has_worked
+      and condition.skips_work_if is none {
+    @frame().may_fail = may_fail
+    return flow
+  }
+
+  @give_up(site, "this branch depends on something other than the version")
+  if first.flow == :onward { @run(then) } else { :onward }
 }
 
 fn Tracer.run_optional(edit self, statement: Size?) -> Flow {
   if statement is some(position) { @run(position) } else { :onward }
 }
 
-// For `left || right` if `stop_on` is true, and for `left && right` if it's false.
-fn Tracer.short_circuit(edit self, left: Size, right: Size, stop_on: Bool, site: Site) -> Value {
-  :boolean(truth) = @evaluate(left) else return @lost(site, "can't interpret this condition")
-  if truth == stop_on { :boolean(truth) } else { @evaluate(right) }
-}
+fn Tracer.attempt(edit self, facts: [Fact], statement: Size?, site: Site) -> Attempt {
+  @learn(facts, site)
+  start = @mark()
+  var flow: Flow? = none
+  { flow = @run_optional(statement) } catch Panic(_) {}
 
-fn inverted(value: Value) -> Value {
-  if value is :boolean(truth) { :boolean(not truth) } else { :unknown }
-}
-
-fn Tracer.test(edit self, operator: Operator, left: Value, right: Value) -> Value {
-  if @number(left) is some(a) and @number(right) is some(b) {
-    return :boolean(compares(operator, a, b))
+  is_understood = not @state.steps[start.steps..].any(step => step.shape is :unknown(_))
+  fails_here = match flow {
+    none => true
+    some(:returned(values)) =>
+      @frame().ends_in_error and is_failure(@resolved(values[values.size - 1]))
+    some(_) => false
   }
 
-  @note_use(left)
-  @note_use(right)
-  match operator {
-    :equal => @test_equal(left, right)
-    :unequal => inverted(@test_equal(left, right))
-    else => :unknown
+  Attempt { flow, rejects: is_understood and fails_here, has_worked: @has_worked_since(start) }
+}
+
+fn Tracer.note_rejection(edit self, rejected: Attempt) {
+  if rejected.flow is not none { @frame().may_fail = true }
+}
+
+fn Tracer.learn(edit self, facts: [Fact], site: Site) {
+  for fact in facts {
+    match fact {
+      :passed(id) => @state.checks[id].outcome = :passed
+      :failed(id) => @state.checks[id].outcome = :failed
+      :equals(:slot(at), :version) => _ = @take_as_version(:slot(at), site)
+      :equals(source, constant) => @state.known[source] = constant
+    }
   }
 }
 
-fn Tracer.test_equal(self, left: Value, right: Value) -> Value {
-  match (left, right) {
-    (:nil, :nil) => :boolean(true)
-    (:failure | :pointer(_), :nil) | (:nil, :failure | :pointer(_)) => :boolean(false)
-    (:boolean(a), :boolean(b)) => :boolean(a == b)
-    else => :unknown
+// A function's error, as far as the branches that were taken have settled it.
+fn Tracer.resolved(self, value: Value) -> Value {
+  :error(id) = value else return value
+  match @state.checks[id].outcome {
+    :open => value
+    :passed => :nil
+    :failed => :failure
   }
 }
 
-fn is_comparison(operator: Operator) -> Bool {
-  operator is :equal | :unequal | :less | :at_most | :greater | :at_least
+// What a function with a check in it returns, in place of the error that it returned in the trace.
+fn Tracer.open_check(edit self, returned: Value, function: Str, site: Site) -> Value {
+  if returned is :error(_) { return returned }  // That already has to be passed on.
+  @state.checks.push(Check { function, site })
+  :error(@state.checks.size - 1)
 }
 
-fn compares(operator: Operator, a: Int, b: Int) -> Bool {
-  match operator {
-    :equal => a == b
-    :unequal => a != b
-    :less => a < b
-    :at_most => a <= b
-    :greater => a > b
-    :at_least => a >= b
-    else => panic("it's only given comparisons")
+fn Tracer.demand_checked(edit self, first: Size) {
+  for id in first..@state.checks.size {
+    check = @state.checks[id]
+    if check.outcome is :open {
+      @give_up(check.site, "{check.function} may stop early, and its error isn't passed on")
+      @state.checks[id].outcome = :passed
+    }
   }
+}
+
+// How far the trace had got at some point.
+type Mark { steps: Size, cells: Size, stores: Size, checks: Size }
+
+fn Tracer.mark(self) -> Mark {
+  Mark {
+    steps: @state.steps.size,
+    cells: @state.memory.size(),
+    stores: @state.stores.size,
+    checks: @state.checks.size,
+  }
+}
+
+// Whether anything was done since then that the rest of the trace depends on.
+fn Tracer.has_worked_since(self, start: Mark) -> Bool {
+  @state.steps.size > start.steps
+    or @state.stores[start.stores..].any(address => address.cell < start.cells)
+    or @state.checks[start.checks..].any(check => check.outcome is :open)
 }

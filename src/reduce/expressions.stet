@@ -20,8 +20,7 @@ fn Tracer.evaluate(edit self, position: Size) -> Value {
       @convert(converted, @type_of(of), expression.type)
     }
     :invert(of) => inverted(@evaluate(of))
-    :binary(operator, left, right) if operator is :both | :either =>
-      @short_circuit(left, right, operator is :either, site)
+    :binary(:both | :either, _, _) => @condition_value(position, site)
     :binary(operator, left, right) => {
       operands = @evaluate_each([left, right])
       if is_comparison(operator) {
@@ -30,6 +29,7 @@ fn Tracer.evaluate(edit self, position: Size) -> Value {
         @operate(operator, operands[0], operands[1], expression.type)
       }
     }
+    :builtin(name, arguments) => @call_builtin(name, arguments, site)
     :imported_call(name, arguments) => @call_imported(name, arguments, site)
     :call(name, arguments) => match take @call(name, arguments, site) {
       [only] => only

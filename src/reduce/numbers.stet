@@ -7,7 +7,7 @@ fn Tracer.number(self, value: Value) -> Int? {
     :integer(number) => number
     :version => @version
     :slot(_) if @state.version_source == value => @version
-    else => none
+    else => @number(try @state.known.get(try source_of(value)))
   }
 }
 

@@ -2,13 +2,13 @@
 //
 // Whatever the trace can't follow becomes an unknown step, which never matches anything. The trace
 // then carries on as well as it can, so that later differences are shown too.
-part statements, expressions, numbers, calls, transfers, versions, branches
+part statements, expressions, numbers, calls, transfers, versions, conditions, branches
 
 import ../catalog { Catalog, Helper }
 import ../go_source { Expression, FieldName, Function, Kind, Member, Operator, Type, Variable }
 import ../helper_table { Side }
 import ../layout { Content, Field, Shape, Site, Step, Width }
-import ../memory { Address, Key, Memory, Value }
+import ../memory { Address, Amount, Fact, Key, Memory, Value }
 
 type Tracer { catalog: read Catalog, side: Side, version: Int, state: State = State {} }
 
@@ -16,6 +16,9 @@ type State {
   steps: List<Step> = [],
   memory: Memory = Memory.new(),
   frames: List<Frame> = [],
+  stores: List<Address> = [],  // in the order that they were made
+  checks: List<Check> = [],
+  known: Map<Amount, Value> = Map(),  // the constants that checks have held numbers to
   narrowed: Set<Size> = Set(),  // slots that a conversion may have cut short, which can't be counts
   version_places: List<Value> = [],  // pointers to the holders that have been seen
   version_source: Value? = none,  // the input or the slot that's the version
@@ -24,11 +27,17 @@ type State {
 }
 
 // One call that's under way.
-type Frame { function: Text, cells: Map<Int, Size> = Map() }
+type Frame {
+  function: Text,
+  ends_in_error: Bool,
+  results: List<Variable>,
+  may_fail: Bool = false,  // it has passed a check that returns an error
+  cells: Map<Int, Size> = Map(),
+}
 
 pub fn layout_of(catalog: Catalog, function: Function, side: Side, version: Int) -> List<Step> {
   var tracer = Tracer { catalog, side, version }
-  tracer.run_top(function)
+  tracer.run_top(function) catch Panic(stop) { tracer.refuse(stop.site) }
   tracer.state.steps
 }
 
@@ -69,11 +78,15 @@ fn Tracer.run_top(edit self, function: Function) {
 
   results = @run_function(function, arguments, function.site)
   if ends_in_error(function) {
-    if is_failure(results[results.size - 1]) { return @refuse(function.site) }
-    if results[results.size - 1] is not :nil {
-      @give_up(function.site, "can't tell whether this succeeds")
+    match results[results.size - 1] {
+      :nil => {}
+      :error(id) => @state.checks[id].outcome = :passed
+      :failure => return @refuse(function.site)
+      else => @give_up(function.site, "can't tell whether this succeeds")
     }
   }
+
+  @demand_checked(0)
 
   if @side is :read {
     variables = function.parameters + function.results
@@ -113,6 +126,8 @@ fn Tracer.argument_for(edit self, parameter: Variable, is_record: Bool) -> Value
 fn root_path(record: Type) -> Text {
   if record.kind is :struct | :pointer(:struct) { "" } else { "record" }
 }
+
+fn Tracer.frame(self) -> edit Frame { @state.frames[@state.frames.size - 1] }
 
 fn Tracer.allocate(edit self, take value: Value) -> Address { @state.memory.allocate(value) }
 

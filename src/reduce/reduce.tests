@@ -215,3 +215,52 @@ test "the trace follows the run in which the helpers succeed" {
   expect reads("f.A = r.U8(); return r.err") == "A:8"
   expect reads("return other", "var other error") == "?(can't tell whether this succeeds)"
 }
+
+const on_data = "?(this branch depends on something other than the version)"
+
+test "a check that rejects some records isn't part of the layout" {
+  reject = each("return ErrBad", `return fmt.Errorf("%v", f)`, "return &Bad\{}", `panic("bad")`)
+  bad = `type Bad struct{}; func (*Bad) Error() string { return "" }`
+  expect writes("if f.A > 9 \{ {reject} }; w.U8(f.A)", bad) == "A:8"
+  expect writes("if f.A <= 9 \{ w.U8(f.A) } else \{ {reject} }", bad) == "A:8"
+  expect writes("if f.A > 1 \{ if f.B > 2 && f.On \{ {reject} } }; w.U8(f.A)", bad) == "A:8"
+}
+
+test "a check tells which constant a reader expects" {
+  expect reads(`if r.U8() != 7 { return ErrBad }`) == "= 7:8"
+  expect reads(`if r.U8() != 'F' || 'D' != r.U8() { return ErrBad }`) == "= 70:8; = 68:8"
+  expect reads(`f.A = r.U8(); ok := f.A == 7; if !ok { return ErrBad }`) == "A = 7:8"
+  expect reads(`switch r.U8() { case 7: default: return ErrBad }`) == "= 7:8"
+  expect reads(`if m := r.U8(); m != 7 && m != 8 { return ErrBad }`) == "?({not_kept}):8"
+  expect reads(`f.On = r.U8() != 0`) == "On:8"
+  expect reduced(
+    `func F(r *R, f *Frame, version uint8) { if r.U8() != version { panic(0) } }`,
+    :read,
+  ) == "<version> = 1:8"
+}
+
+test "any other branch on the record is an unknown step" {
+  expect writes(`if f.On { w.U8(f.A); w.U8(f.B) }`) == "{on_data}; A:8; B:8"
+  expect writes(`if f.On { return nil }; w.U8(f.A)`) == "{on_data}; A:8"
+  expect writes(`a := f.A; if f.On { a = f.B }; w.U8(a)`) == "{on_data}; B:8"
+  expect writes(`if f.On { goto end; return ErrBad }; end:`).starts_with(on_data)
+  expect reads(`if global > 1 && r.U8() != 7 { return ErrBad }`).contains(on_data)
+  expect reads(`f.On = global > 1 || r.U8() == 7`).contains(partly_run)
+  expect reads(`if (global > 1 || r.U8() == 7) && global > 2 { return ErrBad }`)
+    .contains(partly_run)
+}
+
+test "a called function's check counts only if its error is passed on" {
+  put = `func put(w *W, p Point) error { if p.X > 9 { return ErrBad }; w.U8(p.X); return nil }`
+  expect writes(`if err := put(w, f.Pos); err != nil { return err }; w.U8(f.A)`, put)
+    == "Pos.X:8; A:8"
+  expect writes("return put(w, f.Pos)", put) == "Pos.X:8"
+  expect writes("put(w, f.Pos); w.U8(f.A)", put)
+    == "Pos.X:8; A:8; ?(put may stop early, and its error isn't passed on)"
+  expect writes(`if put(w, f.Pos) != nil { return nil }; w.U8(f.A)`, put).contains(on_data)
+  expect writes(`if f.On { put(w, Point{X: 1}) }`, put).starts_with(on_data)
+}
+
+test "a version that always panics is refused" {
+  expect writes(`w.U8(f.A); if version > 1 { panic("too new") }`, version: 2) == "(refuses)"
+}

@@ -15,7 +15,12 @@ fn Tracer.run_function(
     return unknowns(function.results.size)
   }
 
-  @state.frames.push(Frame { function: function.name })
+  @state.frames.push(Frame {
+    function: function.name,
+    ends_in_error: ends_in_error(function),
+    results: function.results,
+  })
+
   for at, parameter in function.parameters {
     if @holds_version(parameter.name) { @note_version(arguments[at], site) }
     @declare(parameter, arguments[at])
@@ -23,20 +28,32 @@ fn Tracer.run_function(
 
   for variable in function.results { @declare(variable, :zero) }
 
-  flow = @run(body)
-  var results = List<Value>()
-  for at, variable in function.results {
-    value = match flow {
-      :returned(values) if values.size == function.results.size => copy values[at]
-      :returned([]) | :onward | :left => @state.memory.load(@address_of(variable))
-      :returned(_) => :unknown
+  var results = if @run(body) is :returned(values) { copy values } else { @results_from([]) }
+  if @frame().ends_in_error {
+    last = results.size - 1
+    error = @resolved(results[last])
+    results[last] = if is_failure(error) {
+      :failure
+    } else if @frame().may_fail {
+      @open_check(error, function.name, site)
+    } else {
+      error
     }
-
-    results.push(settle(value, variable.type))
   }
 
   _ = @state.frames.pop()
   results
+}
+
+// What a return statement gives, with one value for each of the function's results.
+fn Tracer.results_from(edit self, sources: [Size]) -> List<Value> {
+  values = @evaluate_all(sources)
+  variables = @frame().results
+  if sources.is_empty() {
+    return variables.map(each => @state.memory.load(@address_of(each)))
+  }
+
+  if values.size == variables.size { values } else { unknowns(variables.size) }
 }
 
 fn ends_in_error(function: Function) -> Bool {
@@ -52,12 +69,13 @@ fn unknowns(count: Size) -> List<Value> { List.filled(count, Value.unknown) }
 
 fn Tracer.declare(edit self, variable: Variable, take value: Value) {
   address = @allocate(settle(value, variable.type))
-  @state.frames[@state.frames.size - 1].cells[variable.id] = address.cell
+  @frame().cells[variable.id] = address.cell
 }
 
 fn Tracer.address_of(self, variable: Variable) -> Address {
-  cells = @state.frames[@state.frames.size - 1].cells
-  Address { cell: cells.get(variable.id) else panic("a variable is declared before it's used") }
+  Address {
+    cell: @frame().cells.get(variable.id) else panic("a variable is declared before it's used"),
+  }
 }
 
 fn Tracer.run(edit self, position: Size) -> Flow {
@@ -66,7 +84,7 @@ fn Tracer.run(edit self, position: Size) -> Flow {
     :evaluate(expression) => for value in @evaluate_all([expression]) { @discard(value) }
     :declare(variable) => @declare(variable, :zero)
     :assign(targets, values) => @assign(targets, values, statement.site)
-    :finish(values) => return :returned(@evaluate_all(values))
+    :finish(values) => return :returned(@results_from(values))
     :block(statements) => for each in statements {
       flow = @run(each)
       if flow is not :onward { return flow }
@@ -111,5 +129,6 @@ fn Tracer.store(edit self, place: Value, take value: Value, site: Site) {
 
   if @state.version_places.has(place) { @note_version(value, site) }
   if not address.keys.is_empty() { @note_overwrite(address, value) }
+  @state.stores.push(address)
   if not @state.memory.store(address, value) { @give_up(site, "can't tell what this changes") }
 }

@@ -105,5 +105,17 @@ fn Tracer.name_slots(edit self, record: Value, root: Str) {
     names.get_or_insert(slot, []).push_unique(path)
   }
 
-  for slot, places in names { @set_content(slot, :value(places, none)) }
+  for source, _ in @state.known {
+    if source is :slot(slot) and not names.has(slot) { names[slot] = [] }
+  }
+
+  for slot, places in names {
+    constant = if @state.known.get(:slot(slot)) is some(value) {
+      constant_text(value)
+    } else {
+      none
+    }
+
+    @set_content(slot, :value(places, constant))
+  }
 }

@@ -1,0 +1,124 @@
+// Works out conditions, and what each of their outcomes would show.
+part of reduce
+
+type Condition {
+  truth: Bool? = none,  // if it's the same in every run
+  if_true: List<Fact> = [],
+  if_false: List<Fact> = [],
+  skips_work_if: Bool? = none,  // the outcome in which && or || may have skipped a read or a store
+}
+
+fn Condition.negated(take self) -> Condition {
+  Condition {
+    truth: @truth.map(truth => not truth),
+    if_true: @if_false,
+    if_false: @if_true,
+    skips_work_if: @skips_work_if.map(outcome => not outcome),
+  }
+}
+
+fn Tracer.condition(edit self, position: Size) -> Condition {
+  expression = @catalog.package.expressions[position]
+  match expression.form {
+    :invert(of) => @condition(of).negated()
+    :binary(:either, left, right) => @either(left, right, false, expression.site)
+    :binary(:both, left, right) => @either(left, right, true, expression.site).negated()
+    else => match take @evaluate(position) {
+      :boolean(truth) => Condition { truth }
+      :test(if_true, if_false) => Condition { if_true, if_false }
+      else => Condition {}
+    }
+  }
+}
+
+// Works out `left || right`, or with `negate`, `!left || !right`.
+fn Tracer.either(edit self, left: Size, right: Size, negate: Bool, site: Site) -> Condition {
+  first = @operand(left, negate)
+  if first.truth == true { return first }
+
+  start = @mark()
+  second = @operand(right, negate)
+  if first.truth == false { return second }
+
+  if first.skips_work_if == false or second.skips_work_if == false { @give_up(site, partly_run) }
+  if @has_worked_since(start) or first.skips_work_if == true or second.skips_work_if == true {
+    return Condition { if_false: first.if_false + second.if_false, skips_work_if: true }
+  }
+
+  if second.truth == true {
+    second
+  } else {
+    Condition { if_false: first.if_false + second.if_false }
+  }
+}
+
+const partly_run = "part of this condition is only run for some records"
+
+fn Tracer.operand(edit self, position: Size, negate: Bool) -> Condition {
+  condition = @condition(position)
+  if negate { condition.negated() } else { condition }
+}
+
+// For a condition whose outcome is kept, and not branched on at once.
+fn Tracer.condition_value(edit self, position: Size, site: Site) -> Value {
+  condition = @condition(position)
+  if condition.skips_work_if is not none { return @lost(site, partly_run) }
+  if condition.truth is some(truth) { :boolean(truth) } else { :unknown }
+}
+
+fn inverted(take value: Value) -> Value {
+  match take value {
+    :boolean(truth) => :boolean(not truth)
+    :test(if_true, if_false) => :test(if_false, if_true)
+    else => :unknown
+  }
+}
+
+fn Tracer.test(edit self, operator: Operator, left: Value, right: Value) -> Value {
+  if @number(left) is some(a) and @number(right) is some(b) {
+    return :boolean(compares(operator, a, b))
+  }
+
+  @note_use(left)
+  @note_use(right)
+  if operator is not :equal | :unequal { return :unknown }
+  is_equal = @test_equal(left, right) else @test_equal(right, left) else return :unknown
+  if operator is :equal { is_equal } else { inverted(is_equal) }
+}
+
+fn Tracer.test_equal(self, subject: Value, other: Value) -> Value? {
+  match other {
+    :nil => match @resolved(subject) {
+      :nil => :boolean(true)
+      :error(id) => :test([:passed(id)], [:failed(id)])
+      else => if is_failure(@resolved(subject)) { :boolean(false) } else { none }
+    }
+    :boolean(truth) if subject is :boolean(same) => :boolean(truth == same)
+    :integer(_) | :literal(_, _) | :version => :test([:equals(try source_of(subject), other)], [])
+    else => none
+  }
+}
+
+fn source_of(value: Value) -> Amount? {
+  match value {
+    :slot(at) => :slot(at)
+    :input(path) => :input(path)
+    else => none
+  }
+}
+
+fn is_comparison(operator: Operator) -> Bool {
+  operator is :equal | :unequal | :less | :at_most | :greater | :at_least
+}
+
+fn compares(operator: Operator, a: Int, b: Int) -> Bool {
+  match operator {
+    :equal => a == b
+    :unequal => a != b
+    :less => a < b
+    :at_most => a <= b
+    :greater => a > b
+    :at_least => a >= b
+    else => panic("it's only given comparisons")
+  }
+}
