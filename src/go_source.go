@@ -677,7 +677,7 @@ func kindOf(t types.Type) Kind {
 		}
 		return KindSlice{}
 	case *types.Array:
-		if t.Len() < 0 { // Its length is an imported constant.
+		if t.Len() < 0 || t.Len() > 1<<56 { // Its length is an imported constant, or too large to be real.
 			return KindImported{}
 		}
 		return KindArray{Length: int(t.Len())}

@@ -39,7 +39,7 @@ pub type Kind =
   | string
   | byte_slice
   | slice
-  | array(length: Int)
+  | array(length: Size)
   | struct
   | pointer(target: Kind)
   | error

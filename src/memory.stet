@@ -15,12 +15,14 @@ pub type Value =
   | slot(at: Size)     // what the reader's step at this position read
   | scaled(Value)      // an input or a slot, in other units
   | pointer(Address)
+  | slice(array: Value, length: Amount?)  // `array` is a pointer
+  | raw_bytes(steps: Size)  // the stream's buffer, as it is after this many steps
   | error(check: Size)  // an error that's nil unless a called function's check fails
   | test(if_true: List<Fact>, if_false: List<Fact>)  // a Bool, and what each outcome would show
   | parts(Map<Key, Value>, rest: Value)  // a struct or an array
 
-// A number that may differ from one record to the next.
-pub type Amount = input(name: Text) | slot(at: Size)
+// A number that something may be counted by.
+pub type Amount = fixed(Size) | input(name: Text) | slot(at: Size)
 
 pub type Fact = equals(Amount, Value) | passed(check: Size) | failed(check: Size)
 
@@ -103,6 +105,10 @@ fn Memory.search(
     :slot(at) => found.push((at, path))
     :test(if_true, if_false) => if if_true + if_false is [:equals(:slot(at), _)] {
       found.push((at, path))
+    }
+    :slice(array, length) => {
+      @search(array, path, edit above, edit found)
+      if length is some(:slot(at)) { found.push((at, "len({path})")) }
     }
     :scaled(inner) => @search(inner, path, edit above, edit found)
     :parts(parts, _) => for key, part in parts {

@@ -42,9 +42,3 @@ fn is_rescaling(name: Str) -> Bool {
   name is "math.Float32bits" | "math.Float32frombits" | "math.Float64bits" | "math.Float64frombits"
     | "math.Round"
 }
-
-fn Tracer.call_builtin(edit self, name: Str, positions: [Size], site: Site) -> Value {
-  _ = @evaluate_each(positions)
-  if name == "panic" { fail Panic { site } }
-  @lost(site, "can't interpret a call of {name}")
-}

@@ -94,7 +94,8 @@ fn Tracer.test_equal(self, subject: Value, other: Value) -> Value? {
       else => if is_failure(@resolved(subject)) { :boolean(false) } else { none }
     }
     :boolean(truth) if subject is :boolean(same) => :boolean(truth == same)
-    :integer(_) | :literal(_, _) | :version => :test([:equals(try source_of(subject), other)], [])
+    :integer(_) | :literal(_, _) | :version =>
+      :test([:equals(try source_of(@contents(subject)), other)], [])
     else => none
   }
 }

@@ -12,9 +12,11 @@ fn Tracer.evaluate(edit self, position: Size) -> Value {
     :zero => :zero
     :global(name) => if @holds_version(name) { :version } else { :unknown }
     :sentinel => :failure
-    :variable(_) | :field(_, _) | :follow(_) => @load(@place(position), expression)
+    :variable(_) | :field(_, _) | :index(_, _) | :follow(_) => @load(@place(position), expression)
     :address(of) => @place(of)
     :members(members) => @build(members, site)
+    :items(items) => @build_items(items, expression.type)
+    :prefix(of, end) => @prefix(of, end, site)
     :convert(of) => {
       converted = @evaluate(of)
       @convert(converted, @type_of(of), expression.type)
@@ -29,14 +31,13 @@ fn Tracer.evaluate(edit self, position: Size) -> Value {
         @operate(operator, operands[0], operands[1], expression.type)
       }
     }
-    :builtin(name, arguments) => @call_builtin(name, arguments, site)
+    :builtin(name, arguments) => @call_builtin(name, arguments, expression)
     :imported_call(name, arguments) => @call_imported(name, arguments, site)
     :call(name, arguments) => match take @call(name, arguments, site) {
       [only] => only
       else => @lost(site, "can't interpret several results as arguments")
     }
     :unsupported(what) => @lost(site, "can't interpret {what}")
-    else => @lost(site, "can't interpret this kind of expression")
   }
 
   settle(value, expression.type)
@@ -75,10 +76,12 @@ fn settle(take value: Value, type: Type) -> Value {
 
 // Returns a pointer to what the expression names.
 fn Tracer.place(edit self, position: Size) -> Value {
-  match @catalog.package.expressions[position].form {
+  expression = @catalog.package.expressions[position]
+  match expression.form {
     :variable(variable) => @noted(:pointer(@address_of(variable)), @holds_version(variable.name))
     :global(_) | :sentinel => :unknown
     :follow(pointer) => @evaluate(pointer)
+    :index(of, at) => @item_place(of, at, expression.site)
     :field(of, field) => {
       whole = @place(of)
       @noted(memory.inside(whole, :field(field.name)), @is_version_field(field))
@@ -100,7 +103,11 @@ fn Tracer.load(edit self, place: Value, expression: Expression) -> Value {
 // The trace follows a run in which no helper fails, so the stream holds no error.
 fn Tracer.load_from_stream(edit self, address: Address, expression: Expression) -> Value {
   if address.keys.is_empty() { return @lost(expression.site, "this copies the stream") }
-  if expression.type.kind is :error { :nil } else { :unknown }
+  match expression.type.kind {
+    :error => :nil
+    :byte_slice | :slice | :string | :array(_) => :raw_bytes(@state.steps.size)
+    else => :unknown
+  }
 }
 
 fn Tracer.build(edit self, members: [Member], site: Site) -> Value {

@@ -62,7 +62,13 @@ fn Tracer.convert(edit self, take value: Value, from: Type, to: Type) -> Value {
       else => value
     }
     (:integer(_, _) | :float | :imported, :integer(_, _) | :float) => scaled(value)
-    else => if from.kind == to.kind or to.kind is :error | :interface { value } else { :unknown }
+    (:string, :byte_slice) | (:byte_slice, :string) => @copied(value)
+    (:byte_slice, :array(length)) if length_of(value) == :fixed(length) => @contents(value)
+    else => if from.kind == to.kind or value is :nil or to.kind is :error | :interface {
+      value
+    } else {
+      :unknown
+    }
   }
 }
 

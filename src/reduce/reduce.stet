@@ -2,12 +2,12 @@
 //
 // Whatever the trace can't follow becomes an unknown step, which never matches anything. The trace
 // then carries on as well as it can, so that later differences are shown too.
-part statements, expressions, numbers, calls, transfers, versions, conditions, branches
+part statements, expressions, numbers, calls, transfers, versions, conditions, branches, slices
 
 import ../catalog { Catalog, Helper }
 import ../go_source { Expression, FieldName, Function, Kind, Member, Operator, Type, Variable }
 import ../helper_table { Side }
-import ../layout { Content, Field, Shape, Site, Step, Width }
+import ../layout { Content, Count, Field, Shape, Site, Step, Width }
 import ../memory { Address, Amount, Fact, Key, Memory, Value }
 
 type Tracer { catalog: read Catalog, side: Side, version: Int, state: State = State {} }
@@ -16,7 +16,9 @@ type State {
   steps: List<Step> = [],
   memory: Memory = Memory.new(),
   frames: List<Frame> = [],
-  stores: List<Address> = [],  // in the order that they were made
+  written: Set<Text> = Set(),           // the inputs that are in the stream as they are
+  counted_by: Map<Size, Size> = Map(),  // for a reader's step, the slot that has its count
+  stores: List<Address> = [],           // in the order that they were made
   checks: List<Check> = [],
   known: Map<Amount, Value> = Map(),  // the constants that checks have held numbers to
   narrowed: Set<Size> = Set(),  // slots that a conversion may have cut short, which can't be counts

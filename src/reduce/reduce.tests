@@ -13,11 +13,14 @@ const prelude = `
   func (w *W) Varint(v int) {}
   func (w *W) Bits(v uint64, n int) {}
   func (w *W) Pad(n int) {}
+  func (w *W) Raw(data []byte) {}
   func (w *W) Flush() error { w.buf = nil; return nil }
   type R struct{ buf []byte; pos int; err error }
   func (r *R) U8() uint8 { return 0 }
   func (r *R) U16() (uint16, error) { return 0, nil }
   func (r *R) Into(v *uint8) {}
+  func (r *R) Raw(n int) []byte { return nil }
+  func (r *R) Fill(into []byte) {}
   func (r *R) Bits(n int) uint64 { return 0 }
   type Point struct{ X, Y uint8 }
   type Frame struct {
@@ -44,6 +47,9 @@ const helpers = `
   read R.U8 8
   read R.U16 16 big
   read R.Into 8
+  write W.Raw bytes
+  read R.Raw arg1*8
+  read R.Fill bytes
   write W.Bits arg2 big
   write W.Pad arg1
   read R.Bits arg1 big
@@ -263,4 +269,51 @@ test "a called function's check counts only if its error is passed on" {
 
 test "a version that always panics is refused" {
   expect writes(`w.U8(f.A); if version > 1 { panic("too new") }`, version: 2) == "(refuses)"
+}
+
+test "a writer's bytes have a fixed length, or one that it has written" {
+  expect writes(`w.Raw([]byte("FDR")); w.Raw(f.Tag[:]); w.Raw(make([]byte, 2))`)
+    == `= "FDR":24; Tag:32; (unused):16`
+  expect writes("w.U8(uint8(len(f.Name))); w.Raw([]byte(f.Name))")
+    == "len(Name):8; Name:8 * len(Name)"
+  expect writes("w.U8(f.N); w.Raw(f.Data[:f.N])") == "N:8; Data:8 * N"
+  expect writes(`if len(f.Data) != 6 { return ErrBad }; w.Raw(f.Data)`) == "Data:48"
+  expect writes("w.U8(uint8(len(f.Data) + 1)); w.Raw(f.Data)")
+    == "len(Data):8; Data:8 * len(Data) (not written)"
+}
+
+test "a reader's bytes are counted by an earlier field" {
+  body = each(
+    "f.Name = string(r.Raw(int(r.U8())))",
+    "b := make([]byte, r.U8()); r.Fill(b); f.Name = string(b)",
+    "n := int(r.U8()); f.Name = string(append([]byte(nil), r.Raw(n)...))",
+  )
+  expect reads(body) == "len(Name):8; Name:8 * len(Name)"
+}
+
+test "a reader's bytes of a fixed length" {
+  expect reads(each("r.Fill(f.Tag[:])", "copy(f.Tag[:], r.Raw(4))", "f.Tag = [4]byte(r.Raw(4))"))
+    == "Tag:32"
+  expect reads(`if string(r.Raw(3)) != "FDR" { return ErrBad }; r.Raw(1)`)
+    == `= "FDR":24; (unused):8`
+  expect reads("b := make([]byte, 1); r.Fill(b); f.Name = string(b); r.Fill(b); f.Data = b")
+    == "Name:8; Data:8"
+}
+
+test "single items" {
+  expect writes("w.U8(f.Tag[1]); w.U8(f.Points[0].X)") == "Tag[1]:8; Points[0].X:8"
+  expect reads(`f.Tag[1] = r.U8(); f.Data = []byte{0, r.U8()}`) == "Tag[1]:8; Data[1]:8"
+  expect reads("f.Data = append(f.Data[:0], r.U8()); f.Data = append(f.Data, r.U8())")
+    == "Data[0]:8; Data[1]:8"
+}
+
+test "uses of bytes that can't be followed" {
+  expect reads("f.A = r.buf[r.pos]") == "?(this uses the stream's bytes without a helper)"
+  expect reads("f.Data = r.Raw(4)[:2]") == "?({not_kept}):32"
+  expect reads("copy(f.Tag[:], r.Raw(5))")
+    .ends_with("?(can't tell that this copies the whole slice)")
+  expect reads("n, _ := r.U16(); f.Data = r.Raw(int(uint8(n)))")
+    .ends_with("?(can't tell how many bits R.Raw uses)")
+  expect reads("a := make([]byte, 0, 9); f.Data = append(a, r.U8()); a = append(a, 1)")
+    .ends_with("?(can't tell what this append changes)")
 }

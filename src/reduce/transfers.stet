@@ -17,14 +17,22 @@ fn Tracer.transfer(
     @give_up(site, "can't tell that {function.name} is given the record's stream")
   } else if @width_of(helper, arguments) is some(width) {
     content: Content = match helper.payload {
-      :argument(at) => @content_written(arguments[at], width)
+      :argument(at) => @content_written(@contents(arguments[at]), width)
       :result | :destination(_) => :unknown(not_kept)
       :padding => :filler
     }
 
     slot = @emit(:field(Field { width, order: helper.order, content }), site)
-    if helper.payload is :result { results[0] = :slot(slot) }
-    if helper.payload is :destination(at) { @store(arguments[at], :slot(slot), site) }
+    match helper.payload {
+      :argument(at) => if arguments[at] is :input(path) { @state.written.add(path) }
+      :result => results[0] = @as_read(slot, function.results[0].type, @bytes_of(helper, arguments))
+      :destination(at) => @store(
+        if arguments[at] is :slice(array, _) { array } else { arguments[at] },
+        :slot(slot),
+        site,
+      )
+      :padding => {}
+    }
   } else {
     @give_up(site, "can't tell how many bits {function.name} uses")
   }
@@ -36,12 +44,48 @@ fn Tracer.is_the_stream(self, value: Value) -> Bool {
   value is :pointer(address) and address.keys.is_empty() and @state.stream == address.cell
 }
 
-fn Tracer.width_of(self, helper: Helper, arguments: [Value]) -> Width? {
+fn Tracer.width_of(edit self, helper: Helper, arguments: [Value]) -> Width? {
   match helper.extent {
     :bits(bits) => :bits(bits)
     :bits_in_argument(at) => :bits(try Size.of(try @number(arguments[at])))
     :delimited(encoding) => :delimited(encoding)
+    :bytes_in_argument(_) | :whole_slice => match take @count_next_step(
+      try @bytes_of(helper, arguments)
+    ) {
+      :fixed(bytes) => :bits(try Size.of(8 * bytes))
+      count => :bytes(count)
+    }
+  }
+}
+
+// How many bytes a helper uses, if that's how its width is given.
+fn Tracer.bytes_of(self, helper: Helper, arguments: [Value]) -> Amount? {
+  match (helper.extent, helper.payload) {
+    (:bytes_in_argument(at), _) => @amount_of(arguments[at])
+    (:whole_slice, :argument(at) | :destination(at)) => length_of(arguments[at])
     else => none
+  }
+}
+
+// The count of the step that's about to be emitted. A reader's gets its names at the end.
+fn Tracer.count_next_step(edit self, amount: Amount) -> Count {
+  if @fixed(amount) is some(number) { return :fixed(number) }
+  match amount {
+    :fixed(number) => :fixed(number)
+    :input(name) => if @state.written.has(name) { :field([name]) } else { :unwritten(name) }
+    :slot(slot) => {
+      @state.used.add(slot)
+      @state.counted_by[@state.steps.size] = slot
+      :field([])
+    }
+  }
+}
+
+fn Tracer.as_read(edit self, slot: Size, type: Type, bytes: Amount?) -> Value {
+  if type.kind is :string | :byte_slice and bytes is not none {
+    @new_slice(:slot(slot), bytes)
+  } else {
+    :slot(slot)
   }
 }
 
@@ -51,6 +95,7 @@ fn Tracer.content_written(self, value: Value, width: Width) -> Content {
   }
 
   match value {
+    :zero => :filler
     :version => @version_content()
     :input(path) | :scaled(:input(path)) => :value([path], none)
     else => if constant_text(value) is some(text) {
@@ -81,13 +126,13 @@ fn Tracer.set_content(edit self, slot: Size, take content: Content) {
 }
 
 fn Tracer.note_use(edit self, value: Value) {
-  if value is :slot(slot) { @state.used.add(slot) }
+  if @contents(value) is :slot(slot) { @state.used.add(slot) }
 }
 
 // The next two only matter if the slot doesn't end up in the record after all.
 
 fn Tracer.discard(edit self, value: Value) {
-  if value is :slot(slot) and not @state.used.has(slot) { @set_content(slot, :filler) }
+  if @contents(value) is :slot(slot) and not @state.used.has(slot) { @set_content(slot, :filler) }
 }
 
 fn Tracer.note_overwrite(edit self, address: Address, value: Value) {
@@ -117,5 +162,13 @@ fn Tracer.name_slots(edit self, record: Value, root: Str) {
     }
 
     @set_content(slot, :value(places, constant))
+  }
+
+  for step, slot in @state.counted_by {
+    count = Count.field(names.get(slot) else continue)
+    match edit @state.steps[step].shape {
+      :field(field) => field.width = :bytes(count)
+      else => panic("only a field has a count")
+    }
   }
 }

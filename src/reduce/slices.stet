@@ -1,0 +1,142 @@
+// Arrays, slices and strings, and the built-in functions that work on them.
+part of reduce
+
+fn Tracer.amount_of(self, value: Value) -> Amount? {
+  if value is :slot(at) and @state.narrowed.has(at) { return none }
+  source_of(value) else :fixed(try Size.of(try @number(value)))
+}
+
+fn value_of(amount: Amount) -> Value {
+  match amount {
+    :fixed(number) => :integer(number)
+    :input(name) => :input(name)
+    :slot(at) => :slot(at)
+  }
+}
+
+// The amount, if it's the same in every run.
+fn Tracer.fixed(self, amount: Amount) -> Size? { Size.of(try @number(value_of(amount))) }
+
+fn length_of(list: Value) -> Amount? {
+  match list {
+    :nil => :fixed(0)
+    :literal(_, size) => :fixed(try size)
+    :slice(_, length) => length
+    :input(path) => :input("len({path})")
+    else => none
+  }
+}
+
+// A pointer to the array that's behind a slice.
+fn Tracer.array_behind(edit self, list: Value, site: Site) -> Value {
+  match list {
+    :slice(array, _) => array
+    :input(_) => list
+    :raw_bytes(_) => @lost(site, "this uses the stream's bytes without a helper")
+    else => :unknown
+  }
+}
+
+// All of a slice's items as one value.
+fn Tracer.contents(self, list: Value) -> Value {
+  match list {
+    :slice(:pointer(address), _) => @state.memory.load(address)
+    :slice(array, _) => array
+    else => list
+  }
+}
+
+fn Tracer.new_slice(edit self, take contents: Value, length: Amount?) -> Value {
+  :slice(:pointer(@allocate(contents)), length)
+}
+
+fn Tracer.copied(edit self, take list: Value) -> Value {
+  :slice(:pointer(address), length) = list else return list
+  @new_slice(@state.memory.load(address), length)
+}
+
+// Evaluates an array as a slice of all of it, and anything else as it is.
+fn Tracer.evaluate_list(edit self, position: Size) -> Value {
+  :array(length) = @type_of(position).kind else return @evaluate(position)
+  array = @place(position)
+  if array is :pointer(address) and @state.stream == address.cell {
+    return :raw_bytes(@state.steps.size)
+  }
+
+  :slice(array, :fixed(length))
+}
+
+fn Tracer.item_place(edit self, of: Size, at: Size, site: Site) -> Value {
+  array = @array_behind(@evaluate_list(of), site)
+  index = @evaluate(at)
+  if @number(index) is some(number) { return memory.inside(array, :item(number)) }
+  @note_use(index)
+  :unknown
+}
+
+fn Tracer.prefix(edit self, of: Size, end: Size?, site: Site) -> Value {
+  list = @evaluate_list(of)
+  array = @array_behind(list, site)
+  some(position) = end else return if list is :raw_bytes(_) { :unknown } else { list }
+  length = @amount_of(@evaluate(position))
+  if length is not none and length == length_of(list) { return list }
+  if length == :fixed(0) and list is :nil | :blank { return :nil }
+
+  // Cutting a slice that's already filled in would drop fields that were read.
+  if @contents(list) is :zero | :blank | :input(_) { :slice(array, length) } else { :unknown }
+}
+
+fn Tracer.build_items(edit self, positions: [Size], type: Type) -> Value {
+  var parts = Map<Key, Value>()
+  for at, item in @evaluate_each(positions) { parts[:item(at)] = item }
+  array = Value.parts(parts, :zero)
+  if type.kind is :array(_) { array } else { @new_slice(array, :fixed(positions.size)) }
+}
+
+fn Tracer.call_builtin(edit self, name: Str, positions: [Size], expression: Expression) -> Value {
+  site = expression.site
+  arguments = @evaluate_each(positions)
+  match (name, arguments[..]) {
+    ("panic", _) => fail Panic { site }
+    ("len", [list]) => if length_of(list) is some(length) { value_of(length) } else { :unknown }
+    ("make", [length, ..]) if expression.type.kind is :slice | :byte_slice =>
+      @new_slice(:zero, @amount_of(length))
+    ("append", [list, ..]) => @append(list, arguments[1..], site)
+    ("append...", [start, list]) if is_empty(start) => @copied(list)
+    ("copy", [target, source]) => @copy_into(target, source, site)
+    ("make" | "cap" | "min" | "max", _) => {
+      for argument in arguments { @note_use(argument) }
+      :unknown
+    }
+    else => @lost(site, "can't interpret this use of {name}")
+  }
+}
+
+// The reader's record is taken to start out empty.
+fn is_empty(list: Value) -> Bool { list is :blank or length_of(list) == :fixed(0) }
+
+fn Tracer.append(edit self, list: Value, items: [Value], site: Site) -> Value {
+  start = if list is :nil | :blank { @new_slice(:zero, :fixed(0)) } else { list }
+  :slice(:pointer(array), some(:fixed(length))) = start else return :unknown
+  for at, item in items {
+    address = Address { ..array, keys: array.keys + [Key.item(length + at)] }
+
+    // Whether a shared array is overwritten depends on its capacity, which isn't traced.
+    if @state.memory.load(address) is not :zero | :blank {
+      return @lost(site, "can't tell what this append changes")
+    }
+
+    @store(:pointer(address), item, site)
+  }
+
+  :slice(:pointer(array), :fixed(length + items.size))
+}
+
+fn Tracer.copy_into(edit self, target: Value, source: Value, site: Site) -> Value {
+  if length_of(target) is none or length_of(target) != length_of(source) {
+    return @lost(site, "can't tell that this copies the whole slice")
+  }
+
+  @store(@array_behind(target, site), @contents(source), site)
+  :unknown
+}
