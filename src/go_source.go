@@ -287,17 +287,70 @@ func (l *lowering) action(stmt ast.Stmt) Action {
 		return ActionBlock{append(parts, l.addStatement(stmt, branch))}
 	case *ast.SwitchStmt:
 		return l.switchAction(stmt)
+	case *ast.ForStmt:
+		return l.countedLoop(stmt)
+	case *ast.RangeStmt:
+		if stmt.Tok == token.ASSIGN {
+			return ActionUnsupported{"a range that assigns to existing variables"}
+		}
+		loop := Loop{Counter: l.declared(stmt.Key), Item: l.declared(stmt.Value), Over: l.sequence(stmt.X)}
+		loop.Body = l.statement(stmt.Body)
+		return ActionRepeat{loop}
 	case *ast.DeferStmt:
 		return ActionUnsupported{"a defer"}
 	case *ast.BranchStmt:
 		if stmt.Tok == token.BREAK && stmt.Label == nil {
 			return ActionLeave{}
 		}
+		if stmt.Tok == token.CONTINUE && stmt.Label == nil {
+			return ActionSkip{}
+		}
 		return ActionUnsupported{"a jump by " + stmt.Tok.String()}
 	case *ast.LabeledStmt:
 		return ActionUnsupported{"a labeled statement"}
 	}
 	return ActionUnsupported{"this kind of statement"}
+}
+
+func (l *lowering) countedLoop(stmt *ast.ForStmt) Action {
+	unsupported := ActionUnsupported{"a loop that isn't a range or for i := 0; i < n; i++"}
+	start, _ := stmt.Init.(*ast.AssignStmt)
+	test, _ := ast.Unparen(stmt.Cond).(*ast.BinaryExpr)
+	step, _ := stmt.Post.(*ast.IncDecStmt)
+	if start == nil || test == nil || step == nil || len(start.Lhs) != 1 {
+		return unsupported
+	}
+	counter := l.declared(start.Lhs[0])
+	isCounter := func(expr ast.Expr) bool {
+		name, ok := expr.(*ast.Ident)
+		return ok && l.info.Uses[name] == l.info.Defs[start.Lhs[0].(*ast.Ident)]
+	}
+	if counter == nil || !l.isZero(start.Rhs[0]) ||
+		test.Op != token.LSS || !isCounter(test.X) || step.Tok != token.INC || !isCounter(step.X) ||
+		has(test.Y, isCounter) {
+		return unsupported
+	}
+	return ActionRepeat{Loop{Counter: counter, Over: l.expression(test.Y), IsRetested: true, Body: l.statement(stmt.Body)}}
+}
+
+// declared returns the variable that this name declares, if it's a name that does.
+func (l *lowering) declared(expr ast.Expr) *Variable {
+	name, ok := expr.(*ast.Ident)
+	if !ok || name.Name == "_" || l.info.Defs[name] == nil {
+		return nil
+	}
+	variable := l.variable(l.info.Defs[name])
+	return &variable
+}
+
+// has tells whether any part of the expression passes the test.
+func has(whole ast.Expr, test func(ast.Expr) bool) bool {
+	for node := range ast.Preorder(whole) {
+		if part, ok := node.(ast.Expr); ok && test(part) {
+			return true
+		}
+	}
+	return false
 }
 
 // switchAction turns a switch into a chain of branches, with the default at its end.
@@ -377,13 +430,7 @@ func (l *lowering) assignment(node ast.Node, targets, values []ast.Expr) (parts 
 
 // update turns x += y into x = x + y, which is only the same if x has no call in it.
 func (l *lowering) update(target ast.Expr, symbol token.Token, operand int) Action {
-	hasCall := false
-	ast.Inspect(target, func(node ast.Node) bool {
-		_, isCall := node.(*ast.CallExpr)
-		hasCall = hasCall || isCall
-		return true
-	})
-	if hasCall {
+	if has(target, func(part ast.Expr) bool { _, isCall := part.(*ast.CallExpr); return isCall }) {
 		return ActionUnsupported{symbol.String() + " with a call on its left"}
 	}
 	place := l.expression(target)

@@ -104,4 +104,9 @@ pub type Action =
   | branch(condition: Size, then: Size, otherwise: Size?)
   | breakable(Size)  // the branches that a switch turns into
   | leave            // break
+  | skip             // continue
+  | repeat(Loop)
   | unsupported(what: Text)
+
+// A range loop, or `for i := 0; i < over; i++`, which works `over` out again before each round.
+pub data Loop { counter: Variable?, item: Variable?, over: Size, is_retested: Bool, body: Size }

@@ -15,6 +15,9 @@ pub type Value =
   | slot(at: Size)     // what the reader's step at this position read
   | scaled(Value)      // an input or a slot, in other units
   | pointer(Address)
+  | round(Key)  // a loop's counter
+  | earlier(Address)  // what the loop's last round left there
+  | appended(Address, item: Value)  // that list, with one more item
   | slice(array: Value, length: Amount?)  // `array` is a pointer
   | raw_bytes(steps: Size)  // the stream's buffer, as it is after this many steps
   | error(check: Size)  // an error that's nil unless a called function's check fails
@@ -26,7 +29,8 @@ pub type Amount = fixed(Size) | input(name: Text) | slot(at: Size)
 
 pub type Fact = equals(Amount, Value) | passed(check: Size) | failed(check: Size)
 
-pub type Key = field(Text) | item(Int)
+// `round` stands for each item that a loop visits. `depth` is the number of loops around that loop.
+pub type Key = field(Text) | item(Int) | round(depth: Size, rounds: Amount)
 
 pub data Address { cell: Size, keys: List<Key> = [] }
 
@@ -51,7 +55,10 @@ pub fn Memory.store(edit self, address: Address, take value: Value) -> Bool {
 fn select(whole: Value, keys: [Key]) -> Value {
   [key, ..] = keys else return whole
   match whole {
-    :parts(parts, rest) => if parts.get(key) is some(part) { select(part, keys[1..]) } else { rest }
+    :parts(parts, rest) => match parts.get(key) {
+      some(part) => select(part, keys[1..])
+      none => if may_overlap(parts, key) { :unknown } else { rest }
+    }
     :input(path) => select(:input(join(path, key)), keys[1..])
     :zero | :blank => whole
     else => :unknown
@@ -64,9 +71,18 @@ fn update(edit whole: Value, keys: [Key], take value: Value) -> Bool {
     return true
   }
 
+  if whole is :earlier(_) | :appended(_, _) { whole = :unknown }
   if whole is :zero | :blank | :unknown { whole = :parts(Map(), whole) }
   :parts(parts, rest) = edit whole else return false
+  if not parts.has(key) and may_overlap(parts, key) { return false }
   update(edit parts.get_or_insert(key, copy rest), keys[1..], value)
+}
+
+// Whether a new key could be another name for a part that's there. A round could be any item, so
+// it's never kept beside another key, and looking at the first one is enough.
+fn may_overlap(parts: Map<Key, Value>, key: Key) -> Bool {
+  for other, _ in parts { return key is :round(_, _) or other is :round(_, _) }
+  false
 }
 
 // A pointer to one part of what `place` points to.
@@ -83,6 +99,11 @@ pub fn join(path: Str, key: Key) -> Text {
   match key {
     :field(name) => if path.is_empty() { name } else { "{path}.{name}" }
     :item(number) => "{path}[{number}]"
+    :round(depth, _) => if depth < 3 {
+      "{path}[{"ijk"[depth..depth + 1]}]"
+    } else {
+      "{path}[i{depth + 1}]"
+    }
   }
 }
 

@@ -2,10 +2,21 @@
 //
 // Whatever the trace can't follow becomes an unknown step, which never matches anything. The trace
 // then carries on as well as it can, so that later differences are shown too.
-part statements, expressions, numbers, calls, transfers, versions, conditions, branches, slices
+part statements
+part expressions
+part numbers
+part calls
+part transfers
+part versions
+part conditions
+part branches
+part slices
+part loops
 
 import ../catalog { Catalog, Helper }
-import ../go_source { Expression, FieldName, Function, Kind, Member, Operator, Type, Variable }
+import ../go_source {
+  Expression, FieldName, Function, Kind, Loop, Member, Operator, Type, Variable,
+}
 import ../helper_table { Side }
 import ../layout { Content, Count, Field, Shape, Site, Step, Width }
 import ../memory { Address, Amount, Fact, Key, Memory, Value }
@@ -16,6 +27,7 @@ type State {
   steps: List<Step> = [],
   memory: Memory = Memory.new(),
   frames: List<Frame> = [],
+  depth: Size = 0,                      // how many groups are open
   written: Set<Text> = Set(),           // the inputs that are in the stream as they are
   counted_by: Map<Size, Size> = Map(),  // for a reader's step, the slot that has its count
   stores: List<Address> = [],           // in the order that they were made

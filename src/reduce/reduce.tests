@@ -317,3 +317,78 @@ test "uses of bytes that can't be followed" {
   expect reads("a := make([]byte, 0, 9); f.Data = append(a, r.U8()); a = append(a, 1)")
     .ends_with("?(can't tell what this append changes)")
 }
+
+const points = "len(Points):8; repeat len(Points) \{; Points[i].X:8; Points[i].Y:8; }"
+
+test "each way to write a group" {
+  body = each(
+    `for _, p := range f.Points { w.U8(p.X); w.U8(p.Y) }`,
+    `for i := range f.Points { p := &f.Points[i]; w.U8(p.X); w.U8(p.Y) }`,
+    `for i := 0; i < len(f.Points); i++ { w.U8(f.Points[i].X); w.U8(f.Points[i].Y) }`,
+    `for i := range len(f.Points) { w.U8(f.Points[i].X); w.U8(f.Points[i].Y); continue }`,
+  )
+  expect writes("w.U8(uint8(len(f.Points))); {body}") == points
+}
+
+test "each way to read a group" {
+  body = each(
+    `f.Points = make([]Point, n); for i := range f.Points { f.Points[i] = Point{r.U8(), r.U8()} }`,
+    `for i := 0; i < n; i++ { f.Points = append(f.Points, Point{r.U8(), r.U8()}) }`,
+    `ps := make([]Point, 0, n); var p Point; for range n { p.X = r.U8(); p.Y = r.U8(); ps = append(ps, p) }; f.Points = ps`,
+    `f.Points = make([]Point, n); var err error; for i := range n { if err = get(r, &f.Points[i]); err != nil { return err } }; return err`,
+  )
+  get = `func get(r *R, p *Point) error { p.X = r.U8(); if p.X > 9 { return ErrBad }; p.Y = r.U8(); return nil }`
+  expect reads("n := int(r.U8()); {body}", get) == points
+}
+
+test "fixed counts" {
+  expect writes(`for _, b := range f.Tag { w.U8(b) }`) == "Tag[0]:8; Tag[1]:8; Tag[2]:8; Tag[3]:8"
+  expect reads(`for _, p := range []*uint8{&f.B, &f.A} { *p = r.U8() }`) == "B:8; A:8"
+  expect reads(`for i := range f.Table { f.Table[i] = r.U8() }`) == `repeat 20 {; Table[i]:8; }`
+}
+
+test "nested groups" {
+  expect writes(`for i := range 10 { for j := range 10 { w.U8(f.Grid[j][i]) } }`)
+    == `repeat 10 {; repeat 10 {; Grid[j][i]:8; }; }`
+  expect reads(`
+    f.Rows = make([][]uint8, r.U8())
+    for i := range f.Rows { for range r.U8() { f.Rows[i] = append(f.Rows[i], r.U8()) } }
+    `)
+    == `len(Rows):8; repeat len(Rows) {; len(Rows[i]):8; repeat len(Rows[i]) {; Rows[i][j]:8; }; }`
+}
+
+test "a loop that leaves the stream alone leaves no group" {
+  expect writes(`for _, p := range f.Points { if p.X > 9 { return ErrBad } }; w.U8(f.A)`) == "A:8"
+}
+
+test "what's only so in the first round isn't taken for every round" {
+  expect writes(`n := 3; for range 20 { w.Pad(n); n = 4 }`).contains("?(can't tell how many bits")
+  expect writes(`v := f.A; for _, b := range f.Table { w.U8(v); v = b }`)
+    .contains("?(can't tell which part")
+  expect writes(`a, b, c := 1, 1, 1; for range 20 { w.Pad(a); a = b; b = c; c = 2 }`).contains("?(")
+  expect writes(`n := 3; for range f.Points { n = 4 }; w.Pad(n)`).contains("?(")
+  expect writes(`for i := range 20 { if i == 0 { w.U8(f.A) } }`).contains(on_data)
+  expect reads(`for range 20 { f.A = r.U8() }`).contains(not_kept)
+  expect reads(`var t [20]uint8; for i := range t { if t[0] == 0 { t[i] = r.U8() } }; f.Table = t`)
+    .contains(on_data)
+  expect reads(`f.Data = []byte{1}; for range 20 { f.Data = append(f.Data, r.U8()) }`)
+    .contains(not_kept)
+  expect reads(`p := &Point{}; for range 20 { f.Points = append(f.Points, *p); p.X = r.U8() }`)
+    .contains(not_kept)
+}
+
+test "loops that can't be followed" {
+  expect reads(`for i := 0; i < int(r.U8()); i++ { }`).contains(unsteady)
+  expect writes(`for i := 0; i < 20; i++ { w.U8(f.Table[i]); i++ }`).contains(unsteady)
+  expect writes(`n := 4; for i := 0; i < n; i++ { w.U8(0); n-- }`).contains(unsteady)
+  expect writes(`for i := 1; i < 20; i++ { w.U8(0) }`).starts_with("?(can't interpret a loop")
+  expect writes(`for i := 0; i < 20-i; i++ { w.U8(0) }`).starts_with("?(can't interpret a loop")
+  expect writes(`for range f.Name { w.U8(0) }`) == "?(can't tell how many rounds this loop has)"
+  expect writes(`for range 20 { w.U8(0); break }`).contains("?(this loop ends early)")
+  expect writes(`for _, b := range f.Table { if b == 0 { continue }; w.U8(b) }`).contains(on_data)
+  expect reads(`for range 20 { version := r.U8(); _ = version }`).contains("its own version")
+
+  put = `func put(w *W, b uint8) error { if b > 9 { return ErrBad }; w.U8(b); return nil }`
+  expect writes(`var err error; for _, b := range f.Table { err = put(w, b) }; return err`, put)
+    .contains("may stop early")
+}

@@ -70,6 +70,7 @@ fn Tracer.item_place(edit self, of: Size, at: Size, site: Site) -> Value {
   array = @array_behind(@evaluate_list(of), site)
   index = @evaluate(at)
   if @number(index) is some(number) { return memory.inside(array, :item(number)) }
+  if index is :round(key) { return memory.inside(array, key) }
   @note_use(index)
   :unknown
 }
@@ -116,6 +117,7 @@ fn Tracer.call_builtin(edit self, name: Str, positions: [Size], expression: Expr
 fn is_empty(list: Value) -> Bool { list is :blank or length_of(list) == :fixed(0) }
 
 fn Tracer.append(edit self, list: Value, items: [Value], site: Site) -> Value {
+  if list is :earlier(address) and items is [item] { return :appended(address, item) }
   start = if list is :nil | :blank { @new_slice(:zero, :fixed(0)) } else { list }
   :slice(:pointer(array), some(:fixed(length))) = start else return :unknown
   for at, item in items {

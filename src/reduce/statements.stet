@@ -2,7 +2,7 @@
 part of reduce
 
 // How a statement ends.
-type Flow = onward | left | returned(List<Value>)
+type Flow = onward | left | continued | returned(List<Value>)
 
 fn Tracer.run_function(
   edit self,
@@ -96,6 +96,8 @@ fn Tracer.run(edit self, position: Size) -> Flow {
       if flow is not :left { return flow }
     }
     :leave => return :left
+    :skip => return :continued
+    :repeat(source) => return @run_loop(source, statement.site)
     :unsupported(what) => @give_up(statement.site, "can't interpret {what}")
   }
 

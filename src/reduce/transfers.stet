@@ -168,7 +168,8 @@ fn Tracer.name_slots(edit self, record: Value, root: Str) {
     count = Count.field(names.get(slot) else continue)
     match edit @state.steps[step].shape {
       :field(field) => field.width = :bytes(count)
-      else => panic("only a field has a count")
+      :repeat(rounds) => rounds = count
+      else => panic("only a field or a group has a count")
     }
   }
 }

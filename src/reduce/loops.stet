@@ -1,0 +1,162 @@
+// Loops. A short one with a fixed count is run round by round. Any other is run once, for a round
+// that stands for all of them, and becomes a repeated group.
+part of reduce
+
+// Up to this many rounds, a loop matches the same fields written out by hand.
+const max_written_out = 8
+
+// What a loop runs over.
+type Course { list: Value, rounds: Amount }
+
+// The older places that a loop's body changes.
+type Changes {
+  items: List<Address> = [],    // each round has its own, as with list[i]
+  carried: List<Address> = [],  // one round's value is seen by the next
+}
+
+fn Tracer.run_loop(edit self, source: Loop, site: Site) -> Flow {
+  start = @mark()
+  course = @course_of(source) else {
+    @give_up(site, "can't tell how many rounds this loop has")
+    return :onward
+  }
+
+  if source.is_retested and @has_worked_since(start) { @give_up(site, unsteady) }
+  if @fixed(course.rounds) is some(rounds) and rounds <= max_written_out {
+    for round in 0..rounds {
+      match take @run_round(source, course, :integer(round), :item(round), site) {
+        :onward | :continued => {}
+        :left => break
+        :returned(values) => return :returned(values)
+      }
+    }
+  } else {
+    @run_group(source, course, site)
+  }
+
+  :onward
+}
+
+const unsteady = "this loop's counter or limit changes as it runs"
+
+fn Tracer.course_of(edit self, source: Loop) -> Course? {
+  match @type_of(source.over).kind {
+    :integer(_, _) => Course { list: :unknown, rounds: try @amount_of(@evaluate(source.over)) }
+    :array(length) => Course { list: @copied(@evaluate_list(source.over)), rounds: :fixed(length) }
+    :slice | :byte_slice => {
+      list = @evaluate(source.over)
+      Course { list, rounds: try length_of(list) }
+    }
+    else => none
+  }
+}
+
+fn Tracer.run_round(
+  edit self,
+  source: Loop,
+  course: Course,
+  index: Value,
+  key: Key,
+  site: Site,
+) -> Flow {
+  if source.counter is some(counter) { @declare(counter, index) }
+  if source.item is some(item) {
+    @declare(item, match take memory.inside(@array_behind(course.list, site), key) {
+      :pointer(address) => @state.memory.load(address)
+      other => other
+    })
+  }
+
+  flow = @run(source.body)
+  if source.is_retested and flow is :onward | :continued and source.counter is some(counter) {
+    is_steady = @state.memory.load(@address_of(counter)) == index
+      and @amount_of(@evaluate(source.over)) == course.rounds
+    if not is_steady { @give_up(site, unsteady) }
+  }
+
+  flow
+}
+
+// The one round has to hold for every round, so it mustn't rely on what's only so in the first.
+// It's run again, with whatever it changed made unknown, until it changes nothing more.
+fn Tracer.run_group(edit self, source: Loop, course: Course, site: Site) {
+  before = copy @state
+  start = @mark()
+  rounds = if @fixed(course.rounds) is some(number) { Amount.fixed(number) } else { course.rounds }
+  key = Key.round(@state.depth, rounds)
+  var changes = Changes {}
+  loop {
+    for address in changes.items {
+      _ = @state.memory.store(address, @state.memory.load(address))
+    }
+
+    for address in changes.carried { _ = @state.memory.store(address, :earlier(address)) }
+    _ = @emit(:repeat(@count_next_step(rounds)), site)
+    @state.depth += 1
+    flow = @run_round(source, course, :round(key), key, site)
+    @state.depth -= 1
+    if flow is :left | :returned(_) { @give_up(site, "this loop ends early") }
+    if not @add_changes(edit changes, before, start, key) { break }
+    @state = copy before
+  }
+
+  @demand_checked(start.checks)
+  @close_group(start.steps, site)
+  for address in changes.carried {
+    @finish_carried(address, before.memory.load(address), key, rounds)
+  }
+
+  // What was checked inside wasn't checked at all if there were no rounds.
+  @state.known.retain(
+    (number, _) => before.known.has(number) or (number is :slot(at) and at >= start.steps)
+  )
+  if @state.version_source is some(version_source)
+      and version_source != before.version_source
+      and is_per_round(version_source) {
+    @give_up(site, "each round has its own version")
+  }
+}
+
+fn is_per_round(source: Value) -> Bool {
+  source is :slot(_) or (source is :input(path) and path.has('['))
+}
+
+// Returns whether there were any new ones.
+fn Tracer.add_changes(self, edit changes: Changes, before: State, start: Mark, key: Key) -> Bool {
+  known = changes.items.size + changes.carried.size
+  for address in @state.stores[start.stores..] {
+    if address.cell >= start.cells { continue }
+    if address.keys.find(key) is some(at) {
+      changes.items.push_unique(Address { ..address, keys: address.keys[..at + 1] })
+    } else if @resolved(@state.memory.load(address)) != @resolved(before.memory.load(address)) {
+      changes.carried.push_unique(address)
+    }
+  }
+
+  changes.items.size + changes.carried.size > known
+}
+
+// A loop that doesn't touch the stream leaves no group.
+fn Tracer.close_group(edit self, opening: Size, site: Site) {
+  if @state.steps.size > opening + 1 {
+    _ = @emit(:end(opening), site)
+  } else {
+    @state.steps.truncate(opening)
+    @state.counted_by.retain((step, _) => step != opening)
+  }
+}
+
+// After the loop, a list that began empty and got one item in each round is known. The rest aren't.
+fn Tracer.finish_carried(edit self, address: Address, first: Value, key: Key, rounds: Amount) {
+  last = if @state.memory.load(address) is :appended(list, item)
+      and list == address
+      and is_empty_or_zero(first) {
+    @new_slice(:parts(Map.of_pairs([(key, item)]), :zero), rounds)
+  } else {
+    Value.unknown
+  }
+
+  _ = @state.memory.store(address, last)
+}
+
+fn is_empty_or_zero(list: Value) -> Bool { list is :zero or is_empty(list) }
