@@ -100,16 +100,6 @@ fn Tracer.load(edit self, place: Value, expression: Expression) -> Value {
   }
 }
 
-// The trace follows a run in which no helper fails, so the stream holds no error.
-fn Tracer.load_from_stream(edit self, address: Address, expression: Expression) -> Value {
-  if address.keys.is_empty() { return @lost(expression.site, "this copies the stream") }
-  match expression.type.kind {
-    :error => :nil
-    :byte_slice | :slice | :string | :array(_) => :raw_bytes(@state.steps.size)
-    else => :unknown
-  }
-}
-
 fn Tracer.build(edit self, members: [Member], site: Site) -> Value {
   var parts = Map<Key, Value>()
   for member in members {

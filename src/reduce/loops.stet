@@ -100,6 +100,10 @@ fn Tracer.run_group(edit self, source: Loop, course: Course, site: Site) {
     @state = copy before
   }
 
+  if @state.stream is some(cell) and cell >= start.cells {
+    @give_up(site, "each round has its own stream")
+  }
+
   @demand_checked(start.checks)
   @close_group(start.steps, site)
   for address in changes.carried {

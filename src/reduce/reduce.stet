@@ -12,6 +12,7 @@ part conditions
 part branches
 part slices
 part loops
+part streams
 
 import ../catalog { Catalog, Helper }
 import ../go_source {
@@ -73,10 +74,6 @@ fn Tracer.record_position(self, function: Function) -> Size? {
   if found.size == 1 { found[0] } else { none }
 }
 
-fn Tracer.is_stream(self, variable: Variable) -> Bool {
-  catalog.is_reference(variable.type.kind) and @catalog.stream_types.has(variable.type.name)
-}
-
 fn Tracer.run_top(edit self, function: Function) {
   record_at = @record_position(function)
     else return @give_up(function.site, "can't tell which parameter or result is the record")
@@ -86,8 +83,11 @@ fn Tracer.run_top(edit self, function: Function) {
     arguments.push(@argument_for(parameter, at == record_at))
   }
 
-  if @state.stream is none {
-    return @give_up(function.site, "no parameter is the helpers' stream")
+  has_own_stream = @state.stream is none
+  if has_own_stream
+      and @side is :read
+      and function.parameters.find_where(each => each.type.kind is :byte_slice) is some(at) {
+    arguments[at] = :raw_bytes(0)
   }
 
   results = @run_function(function, arguments, function.site)
@@ -100,6 +100,7 @@ fn Tracer.run_top(edit self, function: Function) {
     }
   }
 
+  if has_own_stream { @demand_own_stream(results, function.site) }
   @demand_checked(0)
 
   if @side is :read {

@@ -1,6 +1,8 @@
 // Arrays, slices and strings, and the built-in functions that work on them.
 part of reduce
 
+const without_helper = "this uses the stream's bytes without a helper"
+
 fn Tracer.amount_of(self, value: Value) -> Amount? {
   if value is :slot(at) and @state.narrowed.has(at) { return none }
   source_of(value) else :fixed(try Size.of(try @number(value)))
@@ -32,7 +34,7 @@ fn Tracer.array_behind(edit self, list: Value, site: Site) -> Value {
   match list {
     :slice(array, _) => array
     :input(_) => list
-    :raw_bytes(_) => @lost(site, "this uses the stream's bytes without a helper")
+    :raw_bytes(_) => @lost(site, without_helper)
     else => :unknown
   }
 }
@@ -118,6 +120,7 @@ fn is_empty(list: Value) -> Bool { list is :blank or length_of(list) == :fixed(0
 
 fn Tracer.append(edit self, list: Value, items: [Value], site: Site) -> Value {
   if list is :earlier(address) and items is [item] { return :appended(address, item) }
+  if list is :raw_bytes(_) { return @lost(site, without_helper) }
   start = if list is :nil | :blank { @new_slice(:zero, :fixed(0)) } else { list }
   :slice(:pointer(array), some(:fixed(length))) = start else return :unknown
   for at, item in items {

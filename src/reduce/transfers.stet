@@ -13,7 +13,7 @@ fn Tracer.transfer(
   var results = on_success(function)
   if helper.side != @side {
     @give_up(site, "{function.name} is a helper for the other direction")
-  } else if not @is_the_stream(arguments[0]) {
+  } else if not @accept_stream(arguments[0]) {
     @give_up(site, "can't tell that {function.name} is given the record's stream")
   } else if @width_of(helper, arguments) is some(width) {
     content: Content = match helper.payload {
@@ -38,10 +38,6 @@ fn Tracer.transfer(
   }
 
   results
-}
-
-fn Tracer.is_the_stream(self, value: Value) -> Bool {
-  value is :pointer(address) and address.keys.is_empty() and @state.stream == address.cell
 }
 
 fn Tracer.width_of(edit self, helper: Helper, arguments: [Value]) -> Width? {
