@@ -18,20 +18,13 @@ expect_text() {
   grep -qF -- "$2" "$1" || { echo "expected '$2' in $1, but got: $(cat "$1")"; exit 1; }
 }
 
-mkdir codec
-cat > codec/codec.go <<'END'
-package codec
-type Stream struct{}
-func (s *Stream) Put(v uint8) {}
-func (s *Stream) Get() uint8 { return 0 }
-type Fix struct{ Lat, Lon uint8 }
-func Encode(s *Stream, f Fix) { s.Put(f.Lat); s.Put(f.Lon) }
-func Decode(s *Stream, f *Fix) { f.Lat = s.Get(); f.Lon = s.Get() }
-END
-printf 'write Stream.Put 8\nread Stream.Get 8\npair Encode Decode 1\n' > table
+example=$(dirname "$0")/../example
+expect_exit 1 "$example/helpers.txt" "$example/recorder"
+diff "$example/expected.txt" out
 
-expect_exit 0 table codec
-expect_text out 'Encode and Decode: agree'
+{ grep -v '^pair' "$example/helpers.txt"; echo 'pair EncodeFrame DecodeFrame 1'; } > table
+expect_exit 0 table "$example/recorder"
+expect_text out 'EncodeFrame and DecodeFrame: agree'
 
 expect_exit 2 table missing
 expect_text err 'no such file or folder'
