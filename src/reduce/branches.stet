@@ -19,6 +19,8 @@ fn Tracer.run_branch(edit self, test: Size, then: Size, otherwise: Size?, site: 
     return if truth { @run(then) } else { @run_optional(otherwise) }
   }
 
+  if @undecided.has(test) { return @give_up_on_branch(test, then, site) }
+
   before = copy @state
   first = @attempt(condition.if_true, then, site)
   if first.rejects and condition.skips_work_if != false {
@@ -47,8 +49,14 @@ fn Tracer.run_branch(edit self, test: Size, then: Size, otherwise: Size?, site: 
     return flow
   }
 
+  @undecided[test] = first.flow == :onward
+  @give_up_on_branch(test, then, site)
+}
+
+// The first side is still shown, since it usually has the optional fields.
+fn Tracer.give_up_on_branch(edit self, test: Size, then: Size, site: Site) -> Flow {
   @give_up(site, "this branch depends on something other than the version")
-  if first.flow == :onward { @run(then) } else { :onward }
+  if @undecided.get(test) == true { @run(then) } else { :onward }
 }
 
 fn Tracer.run_optional(edit self, statement: Size?) -> Flow {

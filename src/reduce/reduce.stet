@@ -22,7 +22,16 @@ import ../helper_table { Side }
 import ../layout { Content, Count, Field, Shape, Site, Step, Width }
 import ../memory { Address, Amount, Fact, Key, Memory, Value }
 
-type Tracer { catalog: read Catalog, side: Side, version: Int, state: State = State {} }
+type Tracer {
+  catalog: read Catalog,
+  side: Side,
+  version: Int,
+  state: State = State {},  // is put back when a branch or a round is tried again
+
+  // The conditions that were given up on, and whether their first side carries on. Trying them
+  // again would double the time for each one that's nested.
+  undecided: Map<Size, Bool> = Map(),
+}
 
 type State {
   steps: List<Step> = [],

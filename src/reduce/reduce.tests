@@ -426,3 +426,8 @@ test "a reader's own stream has to start at the first byte" {
   )
   expect unmarshals(spoiled).contains("?(")
 }
+
+test "nested branches on the record don't take exponential time" {
+  body = "if f.On \{ w.U8(f.A); ".repeat(40) + "}".repeat(40)
+  expect writes(body).count(on_data) == 40
+}
