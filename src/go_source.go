@@ -307,7 +307,8 @@ func (l *lowering) action(stmt ast.Stmt) Action {
 		}
 		return ActionUnsupported{"a jump by " + stmt.Tok.String()}
 	case *ast.LabeledStmt:
-		return ActionUnsupported{"a labeled statement"}
+		// The statement is kept, since it may declare a variable.
+		return ActionBlock{[]int{l.addStatement(stmt, ActionUnsupported{"a label"}), l.statement(stmt.Stmt)}}
 	}
 	return ActionUnsupported{"this kind of statement"}
 }

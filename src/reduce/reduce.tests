@@ -431,3 +431,8 @@ test "nested branches on the record don't take exponential time" {
   body = "if f.On \{ w.U8(f.A); ".repeat(40) + "}".repeat(40)
   expect writes(body).count(on_data) == 40
 }
+
+test "a variable that's declared under a label" {
+  expect writes(`again: a := f.A; w.U8(a); goto again`)
+    == "?(can't interpret a label); A:8; ?(can't interpret a jump by goto)"
+}
