@@ -80,6 +80,9 @@ func checkTypes(fset *token.FileSet, files []*ast.File) (*types.Info, error) {
 		},
 	}
 	config.Check(files[0].Name.Name, fset, files, info) // Its errors all go to config.Error.
+	if first != nil && slices.ContainsFunc(files, func(file *ast.File) bool { return len(file.Imports) > 0 }) {
+		first = errors.New(first.Error() + " (imports aren't read, which may be why)")
+	}
 	return info, first
 }
 

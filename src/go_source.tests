@@ -92,3 +92,8 @@ test lowered {
   "g()"               => "unsupported: a call of g"
   "f.Tag[1:]"         => "unsupported: a slice that isn't x[:] or x[:n]"
 }
+
+test "a package that can't be checked without its imports is refused" {
+  source = "package p\nimport \"io\"\ntype W interface\{ io.Writer }\nfunc f(w W) \{ w.Write(nil) }"
+  expect complaint([file("a.go", source)]).ends_with("(imports aren't read, which may be why)")
+}
