@@ -61,3 +61,35 @@ spec fn follows(steps: [Step], offsets: [Size?], at: Int) -> Bool {
 spec fn is_exactly(offset: Size?, bits: Int) -> Bool {
   if offset is some(given) { given == bits } else { not (0 <= bits <= 1 << 56) }
 }
+
+// The rules below say what a user relies on, without using `follows`.
+
+spec fn fixed_bits(step: Step) -> Int? {
+  if step.shape is :field(field) and field.width is :bits(bits) { bits } else { none }
+}
+
+spec fn total_bits(steps: [Step]) -> Int { steps.sum(step => fixed_bits(step) else 0) }
+
+pub proof fn fixed_fields_add_up(steps: [Step], at: Size) {
+  require at <= steps.size, every before in 0..at { fixed_bits(steps[before]) is not none }
+  require total_bits(steps[..at]) <= 1 << 56
+  claim of(steps)[at] is some(offset) and offset == total_bits(steps[..at])
+
+  if at > 0 { fixed_fields_add_up(steps, at - 1) }
+}
+
+spec fn has_unknown_length(step: Step) -> Bool {
+  match step.shape {
+    :field(field) => field.width is not :bits(_)
+    :repeat(count) => count is not :fixed(_)
+    :end(_) => false
+    :refusal | :unknown(_) => true
+  }
+}
+
+pub proof fn no_offset_is_guessed(steps: [Step], part: Size, at: Size) {
+  require part < at <= steps.size, has_unknown_length(steps[part])
+  claim of(steps)[at] is none
+
+  if at > part + 1 { no_offset_is_guessed(steps, part, at - 1) }
+}
