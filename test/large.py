@@ -1,0 +1,30 @@
+#!/usr/bin/env python3
+"""Runs the command on a record of 4,096 parameters, some of them checked, with one swap near its end."""
+import os
+import subprocess
+
+FIELDS = 4096
+names = [f"P{number}" for number in range(FIELDS)]
+swapped = names[:-3] + [names[-1], names[-2], names[-3]]
+check = lambda at, name: f"if f.{name} > 4000 {{ panic(0) }}\n" * (at % 8 == 0)
+
+os.mkdir("p")
+with open("p/a.go", "w") as file:
+    file.write(f"""package p
+type S struct{{}}
+func (s *S) Put(v uint16) {{}}
+func (s *S) Get() uint16 {{ return 0 }}
+type F struct {{ {", ".join(names)} uint16 }}
+""")
+    file.write("func Encode(s *S, f *F) {\n")
+    file.writelines(f"{check(at, name)}s.Put(f.{name})\n" for at, name in enumerate(names))
+    file.write("}\nfunc Decode(s *S, f *F) {\n")
+    file.writelines(f"f.{name} = s.Get()\n{check(at, name)}" for at, name in enumerate(swapped))
+    file.write("}\n")
+with open("table", "w") as file:
+    file.write("versions 1 2 3\nwrite S.Put 12 big\nread S.Get 12 big\npair Encode Decode\n")
+
+run = subprocess.run([os.environ["PROGRAM"], "table", "p"], stdout=subprocess.PIPE, text=True)
+assert run.returncode == 1, run.returncode
+assert run.stdout.count(f"the first difference is at bit {12 * (FIELDS - 3)}: swapped") == 3
+assert run.stdout.count("  swapped") == 6
