@@ -1,8 +1,11 @@
 # Notes
 
 ## Open questions
-- SPEC.md doesn't say what makes two fields the same field. Here it's the place in the record that the writer takes a value from, and that the reader leaves it in, such as `Samples[i].Value`.
+- SPEC.md doesn't say what makes two fields the same field. Here it's the place in the record that the writer takes a value from, and that the reader leaves it in, such as `Samples[i].Value`. So the two sides may use different types, but need the same field names.
 - SPEC.md doesn't say where versions and pairs are declared. Here they're in the table, with the helpers.
+- Should values be compared too? Only layouts are. A writer that multiplies by 10 agrees with a reader that divides by 100, signs aren't compared, and a count is taken to fit in its field.
+- Does a pair "contain" a step that's never reached? Here it doesn't. Code is left out if no declared version reaches it, or if it only runs after a helper has failed.
+- Is a field that depends on a flag in the record part of a layout? SPEC.md only lists version-dependent parts, so here it can't be interpreted.
 
 ## Rules that must always hold
 1. Two fields of equal width in swapped order are always reported.
@@ -10,4 +13,18 @@
 3. A pair containing a step that the command can't interpret is never said to agree.
 4. If a pair is said to agree, the reader takes each field from where the writer put it, with the same width and byte order, in every declared version.
 5. The place that's reported is the first one where the two stop agreeing.
-6. The side-by-side view leaves out no step of either function.
+6. The side-by-side view leaves out no step of either layout.
+
+## Other rules
+- A version differs if its first mismatch is between steps that were interpreted, and otherwise the command can't tell. Marks after a `?` are a best guess. A swap inside code that can't be interpreted may be reported only as that `?`.
+- A function has one record: a writer's one struct, pointer, slice or array parameter, or a reader's one pointer parameter or result of such a type. If there are two and one is the receiver, it's the other.
+- A reader's record is taken to be empty when it's called.
+- A reader may skip a constant or padding of the same width. Skipping a field of the record, or overwriting it with a later one, counts as missing it.
+- The two sides have to cut the stream into the same fields. One skip over two fields, or one `bytes` helper against a loop of single bytes, is a difference.
+- A loop of up to 8 fixed rounds is written out, and so matches the same fields written by hand. A longer one only matches a loop.
+- A variable count has to be in an earlier field, unscaled. If the writer writes `f.Count` and loops over `len(f.Items)`, that's a difference.
+- A function that always fails or panics in a version refuses it. That's a difference, even if both sides do.
+- Only one field of a record can be the version. A writer's constant matches a reader's version field in the version that it equals.
+- An error from a called function that has a check in it has to be passed on, or the pair can't be interpreted.
+- Imports aren't read. A package may have them, unless it can't be type-checked without them, as when it embeds an imported interface. Calls of `errors.New`, `fmt.Errorf`, `fmt.Sprintf` and package `math` are accepted.
+- Test files, and files that `go build` would leave out on this machine, aren't read. `int` is taken to have 64 bits.
