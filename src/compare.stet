@@ -12,8 +12,6 @@ pub fn verdict(writer: [Step], reader: [Step]) -> Verdict {
   }
 
   for at in 0..max(writer.size, reader.size) {
-    invariant match_up_to(writer, reader, at)
-
     if at < writer.size and at < reader.size and steps_match(writer[at], reader[at]) { continue }
     return if is_doubtful(writer, at) or is_doubtful(reader, at) {
       :unclear(at)

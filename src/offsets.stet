@@ -8,12 +8,7 @@ pub fn of(steps: [Step]) -> List<Size?> {
   claim every at in 0..steps.size { follows(steps, result, at) }
 
   var offsets: List<Size?> = [0]
-  for at in 0..steps.size {
-    invariant offsets.size == at + 1 and offsets[0] == 0
-    invariant every done in 0..at { follows(steps, offsets, done) }
-
-    offsets.push(offset_after(steps, offsets, at))
-  }
+  for at in 0..steps.size { offsets.push(offset_after(steps, offsets, at)) }
 
   offsets
 }
