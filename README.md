@@ -62,7 +62,7 @@ Anything else is shown as `?`, with its line and the reason. That includes field
 These hold for any two layouts. Getting the layouts from Go source is only tested.
 
 - Two layouts match exactly when each step matches the one opposite, and otherwise the verdict names the first that doesn't. A pair agrees, and the exit code that's worked out is 0, exactly when all the versions match.
-- Layouts with two named fields in swapped order never match, and the place that's named is no later than the first of the two.
+- Layouts in which two named fields have traded places never match, and the verdict names a place no later than the first of the two.
 - A layout with a step that's recorded as not interpreted never matches.
 - If layouts match, each named field of a fixed width is read into the same place with the same width, and above 8 bits with the same byte order.
 - A run of fixed fields has offsets that are the sum of their widths, a group with a fixed count is as long as all its rounds, and no offset is given after a variable-length or uninterpreted part. That's for offsets of up to 2^56 bits.

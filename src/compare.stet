@@ -98,6 +98,14 @@ spec fn holds_only(step: Step, name: Text) -> Bool {
   step.shape is :field(field) and field.content is :value(names, _) and names == [name]
 }
 
+// The reader may keep the value in other places too.
+spec fn is_read_into(step: Step, name: Text, instead_of: Text) -> Bool {
+  step.shape is :field(field)
+    and field.content is :value(names, _)
+    and names.has(name)
+    and not names.has(instead_of)
+}
+
 // Whatever their widths, and whatever lies between them, they're reported no later than the first.
 pub proof fn swapped_fields_never_agree(
   writer: [Step],
@@ -109,7 +117,7 @@ pub proof fn swapped_fields_never_agree(
 ) {
   require first < second < writer.size, second < reader.size, a != b
   require holds_only(writer[first], a), holds_only(writer[second], b)
-  require holds_only(reader[first], b), holds_only(reader[second], a)
+  require is_read_into(reader[first], b, a), is_read_into(reader[second], a, b)
   claim verdict(writer, reader) is :differ(at) | :unclear(at) and at <= first
 }
 
