@@ -65,7 +65,7 @@ These hold for any two layouts. Getting the layouts from Go source is only teste
 - Layouts in which two named fields have traded places never match, and the verdict names a place no later than the first of the two.
 - A layout with a step that's recorded as not interpreted never matches.
 - If layouts match, each named field of a fixed width is read into the same place with the same width, and above 8 bits with the same byte order.
-- A run of fixed fields has offsets that are the sum of their widths, a group with a fixed count is as long as all its rounds, and no offset is given after a variable-length or uninterpreted part. That's for offsets of up to 2^56 bits.
+- A run of fixed fields has offsets that are the sum of their widths, a group with a fixed count is as long as all its rounds, and no offset is given after a variable-length part, or after a `?` that has no size. Offsets go on after a `?` whose width is known, such as `w.U16(f.C&7)`. That's for offsets of up to 2^56 bits.
 - The side-by-side rows have each step of both layouts once, in order.
 
 ## What's only tested

@@ -15,6 +15,10 @@ test "a variable-length part has an offset, and nothing after it has" {
   expect of([named("N", 8), variable, named("B", 8)]) == [0, 8, none, none]
 }
 
+test "offsets go on after a field whose width is known, even if what it holds isn't" {
+  expect of([holding(:unknown("a mask"), :bits(16)), named("B", 8)]) == [0, 16, 24]
+}
+
 test "an offset that's too large is left out" {
   expect of([repeat(:fixed(1 << 50)), named("A", 1 << 50), step(:end(0))]) == [0, 0, 1 << 50, none]
 }
