@@ -137,3 +137,107 @@ pub proof fn a_field_is_read_as_it_was_written(
       })
   }
 }
+
+// Every field takes as much of the stream on both sides, whether it's named, a constant or padding.
+pub proof fn agreeing_fields_are_equally_long(writer: [Step], reader: [Step], at: Size) {
+  require verdict(writer, reader) is :agree, at < writer.size
+  claim if writer[at].shape is :field(put) {
+    reader[at].shape is :field(got) and match put.width {
+      :bits(bits) => got.width == :bits(bits)
+      :delimited(encoding) => got.width == :delimited(encoding)
+      :bytes(count) => got.width is :bytes(other) and is_same_number(count, other)
+    }
+  }
+}
+
+pub proof fn agreeing_groups_have_the_same_rounds(writer: [Step], reader: [Step], at: Size) {
+  require verdict(writer, reader) is :agree, at < writer.size
+  claim if writer[at].shape is :repeat(count) {
+    reader[at].shape is :repeat(other) and is_same_number(count, other)
+  }
+
+  claim (writer[at].shape is :end(_)) == (reader[at].shape is :end(_))
+}
+
+// A number that isn't in the stream is never the same, since the reader can't know it.
+spec fn is_same_number(written: Count, expected: Count) -> Bool {
+  match (written, expected) {
+    (:fixed(a), :fixed(b)) => a == b
+    (:field([name, ..]), :field(places)) => places.has(name)
+    else => false
+  }
+}
+
+// The places that hold the number of a group's rounds, or of a field's bytes.
+spec fn counted_by(step: Step) -> [Text] {
+  match step.shape {
+    :repeat(:field(names)) | :field(Field { width: :bytes(:field(names)), .. }) => names
+    else => []
+  }
+}
+
+spec fn places_of(step: Step) -> [Text] {
+  if step.shape is :field(field) and field.content is :value(names, _) { names } else { [] }
+}
+
+// The reader never counts by the wrong field. If the writer's count is the field at `source`, and
+// the reader's is the one at `used`, they're the same. A place only ends up with one field.
+pub proof fn a_count_is_taken_from_where_it_was_written(
+  writer: [Step],
+  reader: [Step],
+  at: Size,
+  source: Size,
+  used: Size,
+  name: Text,
+) {
+  require verdict(writer, reader) is :agree, at < writer.size, source < at, used < at
+  require counted_by(writer[at]) == [name], holds_only(writer[source], name)
+  require counted_by(reader[at]) == places_of(reader[used])
+  require source == used
+    or not (places_of(reader[source]).has(name) and places_of(reader[used]).has(name))
+  claim used == source
+}
+
+// A constant or padding never ends up in the record unchecked, and never fails the reader's check.
+pub proof fn a_constant_is_skipped_or_expected(writer: [Step], reader: [Step], at: Size) {
+  require verdict(writer, reader) is :agree, at < writer.size
+  claim if writer[at].shape is :field(put) and places_of(writer[at]).is_empty() {
+    reader[at].shape is :field(got)
+      and (got.content is :filler
+        or (put.content is :value(_, some(constant))
+          and got.content is :value(_, some(expected))
+          and expected == constant))
+  }
+}
+
+pub proof fn nothing_is_read_in_another_byte_order(writer: [Step], reader: [Step], at: Size) {
+  require verdict(writer, reader) is :agree, at < writer.size
+  claim if writer[at].shape is :field(put)
+      and reader[at].shape is :field(got)
+      and got.content is not :filler {
+    (put.order, got.order) is not (:big, :little) | (:little, :big)
+      and (got.order == put.order or (put.width is :bits(bits) and bits <= 8))
+  }
+}
+
+pub proof fn a_refused_version_never_agrees(writer: [Step], reader: [Step], at: Size) {
+  require (at < writer.size and writer[at].shape is :refusal)
+    or (at < reader.size and reader[at].shape is :refusal)
+  claim verdict(writer, reader) is not :agree
+}
+
+spec fn is_plain(step: Step) -> Bool {
+  match step.shape {
+    :field(field) => (field.content is :filler | :value([_, ..], _) | :value(_, some(_)))
+      and (if field.width is :bytes(count) { count is :fixed(_) | :field([_, ..]) })
+    :repeat(count) => count is :fixed(_) | :field([_, ..])
+    :end(_) => true
+    :refusal | :unknown(_) => false
+  }
+}
+
+// The rules above would all hold if nothing ever agreed.
+pub proof fn a_layout_agrees_with_itself(steps: [Step]) {
+  require every step in steps { is_plain(step) }
+  claim verdict(steps, steps) is :agree
+}

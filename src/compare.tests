@@ -2,6 +2,8 @@ import ./samples { holding, named, repeat, step }
 
 fn constant(text: Str) -> Step { holding(:value([], text), :bits(16)) }
 
+fn data_of(take width: Width) -> Step { holding(:value(["Data"], none), width) }
+
 test "the first difference is the one that's reported" {
   writer = [named("A", 8), named("B", 16), named("C", 16)]
   expect verdict(writer, writer) == :agree
@@ -40,6 +42,16 @@ test "a group has to be counted by the same field" {
   expect not steps_match(repeat(:field(["len(A)"])), repeat(:field(["len(B)"])))
   expect not steps_match(repeat(:unwritten("len(A)")), repeat(:field(["len(A)"])))
   expect not steps_match(repeat(:fixed(10)), repeat(:fixed(11)))
+}
+
+test "a variable-length field has to get its length in the same way" {
+  counted = data_of(:bytes(:field(["N"])))
+  expect steps_match(counted, data_of(:bytes(:field(["len(Data)", "N"]))))
+  expect steps_match(data_of(:delimited("varint")), data_of(:delimited("varint")))
+  expect not steps_match(counted, data_of(:bytes(:field(["M"]))))
+  expect not steps_match(counted, data_of(:delimited("varint")))
+  expect not steps_match(data_of(:bytes(:unwritten("N"))), counted)
+  expect not steps_match(data_of(:delimited("varint")), data_of(:delimited("zigzag")))
 }
 
 test "a version that both sides refuse isn't agreed on" {
