@@ -11,6 +11,13 @@ pub fn verdict(writer: [Step], reader: [Step]) -> Verdict {
     match_up_to(writer, reader, at) and not match_at(writer, reader, at)
   }
 
+  claim if result is :differ(at) | :unclear(at) {
+    (at < writer.size or at < reader.size)
+      and (result is :unclear(_))
+        == ((at < writer.size and is_uninterpreted(writer[at]))
+          or (at < reader.size and is_uninterpreted(reader[at])))
+  }
+
   for at in 0..max(writer.size, reader.size) {
     if at < writer.size and at < reader.size and steps_match(writer[at], reader[at]) { continue }
     return if is_doubtful(writer, at) or is_doubtful(reader, at) {

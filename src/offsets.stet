@@ -1,4 +1,5 @@
 // Works out where each step of a layout starts.
+import ./compare
 import ./layout { Step }
 
 // Returns the offset in bits of each step, and then that of the layout's end. Inside a group, it's
@@ -87,4 +88,43 @@ pub proof fn no_offset_is_guessed(steps: [Step], part: Size, at: Size) {
   claim of(steps)[at] is none
 
   if at > part + 1 { no_offset_is_guessed(steps, part, at - 1) }
+}
+
+// The positions of the groups that are open before `at`, outermost first.
+spec fn open_groups(steps: [Step], at: Int) -> [Int] {
+  if not (0 < at <= steps.size) { return [] }
+  before = open_groups(steps, at - 1)
+  match steps[at - 1].shape {
+    :repeat(_) => before + [at - 1]
+    :end(_) => before[..max(before.size - 1, 0)]
+    else => before
+  }
+}
+
+spec fn is_well_nested(steps: [Step]) -> Bool {
+  every at in 0..steps.size {
+    if steps[at].shape is :end(start) {
+      open_groups(steps, at).last() is some(open) and open == start
+    }
+  }
+}
+
+// The report gives one bit for the first difference, and one length for layouts that agree.
+pub proof fn offsets_are_the_same_until_the_first_difference(
+  writer: [Step],
+  reader: [Step],
+  end: Size,
+) {
+  require is_well_nested(writer), is_well_nested(reader)
+  require match compare.verdict(writer, reader) {
+    :agree => end <= writer.size
+    :differ(at) | :unclear(at) => end <= at
+  }
+
+  claim every at in 0..=end { of(writer)[at] == of(reader)[at] }
+  claim open_groups(writer, end) == open_groups(reader, end)
+
+  if end > 0 {
+    offsets_are_the_same_until_the_first_difference(writer, reader, end - 1)
+  }
 }
