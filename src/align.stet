@@ -22,11 +22,31 @@ pub fn rows(writer: [Step], reader: [Step]) -> List<Row> {
   claim result.filter_map(row => row.writer) == range_list(0, writer.size)
   claim result.filter_map(row => row.reader) == range_list(0, reader.size)
 
+  // No difference goes unmarked, and nothing else is marked.
+  claim every row in result { row.marks.is_empty() == is_a_match(row, writer, reader) }
+
+  // So the first marked row is the one that the verdict names.
+  claim match compare.verdict(writer, reader) {
+    :agree => every row in result { row.marks.is_empty() }
+    :differ(at) | :unclear(at) => at < result.size
+      and not result[at].marks.is_empty()
+      and every row in result[..at] { row.marks.is_empty() }
+  }
+
   partners = find_partners(writer, reader)
   var rows = List<Row>(), left: Size = 0, right: Size = 0
   while left < writer.size or right < reader.size {
     invariant left <= writer.size and rows.filter_map(row => row.writer) == range_list(0, left)
     invariant right <= reader.size and rows.filter_map(row => row.reader) == range_list(0, right)
+    invariant every row in rows { row.marks.is_empty() == is_a_match(row, writer, reader) }
+    invariant match compare.verdict(writer, reader) {
+      :agree => left == right and every row in rows { row.marks.is_empty() }
+      :differ(at) | :unclear(at) => (if rows.size <= at {
+        left == rows.size and right == rows.size
+      } else {
+        not rows[at].marks.is_empty()
+      }) and every before in 0..min(at, rows.size) { rows[before].marks.is_empty() }
+    }
 
     layout = if right == reader.size {
       Placing.writer_alone
@@ -70,6 +90,14 @@ pub fn rows(writer: [Step], reader: [Step]) -> List<Row> {
   }
 
   rows
+}
+
+spec fn is_a_match(row: Row, writer: [Step], reader: [Step]) -> Bool {
+  row.writer is some(left)
+    and row.reader is some(right)
+    and left < writer.size
+    and right < reader.size
+    and compare.steps_match(writer[left], reader[right])
 }
 
 type Placing = together | swapped | writer_alone | reader_alone
