@@ -58,6 +58,59 @@ test "any two fields that are swapped are marked so, and no others are" (
   }
 }
 
+test "a swap is marked on both sides after an extra skip has put the rows out of step" {
+  zero = holding(:value([], "0"), :bits(8))
+  writer = [zero, named("A", 8), named("B", 8)]
+  reader = [holding(:filler, :bits(8)), zero, named("B", 8), named("A", 8)]
+  expect marks_of(writer, reader) == [[], [:swapped], [], [:swapped]]
+}
+
+// What one side may have that the other hasn't.
+type Noise = extra | unknown | unknown_field | padding | group | resized
+
+fn with_noise(names: [Str], noise: [(u8, Noise)], side: Str) -> List<Step> {
+  var steps = List<Step>()
+  for at, name in names {
+    var bits: Size = 8
+    for (place, kind) in noise {
+      if Int(place) % names.size != at { continue }
+      match kind {
+        :extra => steps.push(named("{side}{steps.size}", 8))
+        :unknown => steps.push(step(:unknown("why")))
+        :unknown_field => steps.push(holding(:unknown("why"), :bits(8)))
+        :padding => if side == "writer" { steps.push(holding(:filler, :bits(8))) }
+        :group => steps.extend([repeat(:field([side])), step(:end(steps.size))])
+        :resized => bits += 1
+      }
+    }
+
+    steps.push(named(name, bits))
+  }
+
+  steps
+}
+
+test "both swapped fields are marked, and no others, whatever else differs" (
+  left: List<(u8, Noise)>,
+  right: List<(u8, Noise)>,
+  a: u8,
+  b: u8,
+) {
+  names: List<Str> = ["A", "B", "C", "D", "E"]
+  first = Int(a) % 5
+  second = (first + 1 + Int(b) % 4) % 5
+  var traded = copy names
+  traded.swap(first, second)
+  writer = with_noise(names, left, "writer")
+  reader = with_noise(traded, right, "reader")
+
+  marked = rows(writer, reader).filter(row => row.marks.has(:swapped))
+  (early, late) = (names[min(first, second)], names[max(first, second)])
+  expect marked.flat_map(row => places_at(writer, row.writer)).join(" ") == "{early} {late}"
+  expect marked.flat_map(row => places_at(reader, row.reader)).join(" ") == "{late} {early}"
+  expect marked.size == 2
+}
+
 type Piece = a | b | wide_a | zero | skip | group | unknown | refusal
 
 fn layout_of(pieces: [Piece]) -> List<Step> {
