@@ -26,16 +26,33 @@ TABLE = """versions 1 2 3
 version-in version
 write S.PutBig arg2 big
 write S.PutLittle arg2 little
+write S.PutBig16 16 big
+write S.PutLittle16 16 little
+write S.PutBool 1
 write S.PutBytes bytes
+write S.Pad arg1
+write S.PutBigVarint delimited:big-varint
+write S.PutLittleVarint delimited:little-varint
+write S.PutString delimited:zero-ended
 read S.GetBig arg1 big
 read S.GetLittle arg1 little
+read S.GetBig16 16 big
+read S.GetLittle16 16 little
+read S.GetBool 1
 read S.GetBytes arg1*8
+read S.Fill bytes
+read S.Skip arg1
+read S.GetBigVarint delimited:big-varint
+read S.GetLittleVarint delimited:little-varint
+read S.GetString delimited:zero-ended
 """
 
 # The stream keeps one bit in each byte, and gives zeros once they've run out.
 STREAM = """package main
-import ("encoding/json"; "errors"; "fmt"; "math/rand"; "os"; "runtime")
+import ("encoding/json"; "errors"; "fmt"; "math/bits"; "math/rand"; "os"; "runtime")
 var ErrBad = errors.New("bad")
+const delimited = -1 // in place of a size
+type Feet uint32
 type S struct { buf []byte; at int }
 var calls [][3]int // each helper's line, offset and size
 func note(at, n int) { _, _, line, _ := runtime.Caller(2); calls = append(calls, [3]int{line, at, n}) }
@@ -47,10 +64,27 @@ func (s *S) get(n int) (v uint64) {
 func flip(v uint64, n int) (f uint64) { for range n { f, v = f<<1|v&1, v>>1 }; return }
 func (s *S) PutLittle(v uint64, n int) { note(len(s.buf), n); s.put(v, n) }
 func (s *S) PutBig(v uint64, n int) { note(len(s.buf), n); s.put(flip(v, n), n) }
-func (s *S) PutBytes(d []byte) { note(len(s.buf), 8*len(d)); for _, b := range d { s.put(uint64(b), 8) } }
+func (s *S) PutLittle16(v uint16) { note(len(s.buf), 16); s.put(uint64(v), 16) }
+func (s *S) PutBig16(v uint16) { note(len(s.buf), 16); s.put(flip(uint64(v), 16), 16) }
+func (s *S) PutBool(v bool) { note(len(s.buf), 1); if v { s.put(1, 1) } else { s.put(0, 1) } }
+func (s *S) Pad(n int) { note(len(s.buf), n); s.put(some(n), n) }
+func (s *S) putBytes(d []byte) { for _, b := range d { s.put(uint64(b), 8) } }
+func (s *S) PutBytes(d []byte) { note(len(s.buf), 8*len(d)); s.putBytes(d) }
+func (s *S) PutString(d string) { note(len(s.buf), delimited); s.putBytes([]byte(d + "\\x00")) }
+func (s *S) PutLittleVarint(v uint64) { note(len(s.buf), delimited); n := bits.Len64(v); s.put(uint64(n), 6); s.put(v, n) }
+func (s *S) PutBigVarint(v uint64) { note(len(s.buf), delimited); n := bits.Len64(v); s.put(flip(uint64(n), 6), 6); s.put(v, n) }
 func (s *S) GetLittle(n int) uint64 { note(s.at, n); return s.get(n) }
 func (s *S) GetBig(n int) uint64 { note(s.at, n); return flip(s.get(n), n) }
-func (s *S) GetBytes(n int) (d []byte) { note(s.at, 8*n); for range n { d = append(d, byte(s.get(8))) }; return }
+func (s *S) GetLittle16() (uint16, error) { note(s.at, 16); return uint16(s.get(16)), nil }
+func (s *S) GetBig16() (uint16, error) { note(s.at, 16); return uint16(flip(s.get(16), 16)), nil }
+func (s *S) GetBool(v *bool) { note(s.at, 1); *v = s.get(1) == 1 }
+func (s *S) Skip(n int) { note(s.at, n); s.at += n }
+func (s *S) GetBytes(n int) (d []byte) { note(s.at, 8*n); for range min(n, 99) { d = append(d, byte(s.get(8))) }; return }
+func (s *S) Fill(d []byte) { note(s.at, 8*len(d)); for i := range d { d[i] = byte(s.get(8)) } }
+func (s *S) GetString() (d string) { note(s.at, delimited); for b := s.get(8); b != 0; b = s.get(8) { d += string(rune(b)) }; return }
+func (s *S) GetLittleVarint() uint64 { note(s.at, delimited); return s.get(int(s.get(6))) }
+func (s *S) GetBigVarint() uint64 { note(s.at, delimited); return s.get(int(flip(s.get(6), 6))) }
+func letters() (d string) { for range some(2) { d += string(rune('a' + some(4))) }; return }
 var random = rand.New(rand.NewSource(1))
 func some(bits int) uint64 { return random.Uint64() >> (64 - bits) }
 func sizes(calls [][3]int) (all []int) { for _, call := range calls { all = append(all, call[2]) }; return }
@@ -77,16 +111,36 @@ func try[T any](fill func(*T, int), put, get func(*S, *T, int) error) {
 """
 
 
+# For each type of number: its widths, a random value, and how it's turned into a uint64 and back.
+Number = collections.namedtuple("Number", "widths value to_wire from_wire")
+NUMBERS = {name: Number(widths, f"{name}(some({{}}))", "uint64({})", f"{name}({{}})") for name, widths in {
+    "uint8": [3, 8], "int16": [12, 16], "uint16": [8, 12, 16], "Feet": [16, 32], "int": [3, 8, 32]}.items()} | {
+    "uint64": Number([3, 8, 12, 16, 32], "some({})", "{}", "{}"),
+    "float64": Number([8, 16], "float64(some({}))/4 - 10", "uint64(({} + 10) * 4)", "float64({})/4 - 10"),
+    "float32": Number([32], "float32(some({}))", "uint64(math.Float32bits({}))", "math.Float32frombits(uint32({}))"),
+    "bool": Number([1], "some({}) == 1", None, "{} != 0"),
+}
+UNNAMED = ("magic", "padding")
+
+
 def new_parts(depth):
     """A list of a record's parts. `since` is the first version that has the part."""
     parts = []
-    for _ in range(rng.randint(2, 5 - depth)):
-        kinds = ["number"] * 6 + ["magic", "text"] + ["struct", "array", "list"] * (depth < 2)
-        part = dict(kind=rng.choice(kinds), name=f"F{next(serial)}", bits=rng.choice([3, 8, 8, 12, 16, 16, 32]),
+    for _ in range(rng.randint(2, 6 - depth)):
+        kinds = ["number"] * 11 + ["magic", "padding", "text", "tag", "varint", "string"]
+        kind = rng.choice(kinds + ["struct", "array", "list"] * 2 * (depth < 2))
+        part = dict(kind=kind, name=f"F{next(serial)}", bits=rng.choice([3, 8, 8, 12, 16, 16, 32]),
                     order=rng.choice(["Big", "Little"]), since=rng.choice([1, 1, 1, 2, 3]) if parts else 1)
-        if part["kind"] in ("text", "list"):
+        if kind == "number":
+            part["type"] = rng.choice(list(NUMBERS))
+            part["bits"] = rng.choice(NUMBERS[part["type"]].widths)
+        if kind == "magic":
+            part["value"] = rng.choice([1, 6])
+        if kind in ("text", "list"):
             part["bits"] = rng.choice([3, 4])
-        if part["kind"] in ("struct", "array", "list"):
+        if kind == "text":
+            part.update(type=rng.choice(["[]byte", "string"]), has_varint=rng.random() < 0.3)
+        if kind in ("struct", "array", "list"):
             part.update(parts=new_parts(depth + 1), count=rng.choice([2, 9]))
         parts.append(part)
     return parts
@@ -96,18 +150,24 @@ def declare(name, parts, out):
     """Declares a record's type, and a function that fills one in at random."""
     fields, fills = [], []
     for part in parts:
-        kind, field = part["kind"], part["name"]
-        if kind == "magic":
+        kind, field, place, item = part["kind"], part["name"], f"f.{part['name']}", f"T{part['name']}"
+        if kind in UNNAMED:
             continue
         if "parts" in part:
-            declare(f"T{field}", part["parts"], out)
-        fields.append(field + " " + {"number": "uint64", "text": "[]byte", "struct": f"T{field}",
-                                     "array": f"[{part.get('count')}]T{field}", "list": f"[]T{field}"}[kind])
-        each = f"for i := range f.{field} {{ fillT{field}(&f.{field}[i], version) }}"
-        fill = {"number": f"f.{field} = some({part['bits']})",
-                "text": f"for range some(2) {{ f.{field} = append(f.{field}, byte(some(8))) }}",
-                "struct": f"fillT{field}(&f.{field}, version)", "array": each,
-                "list": f"f.{field} = make([]T{field}, some(2)); {each}"}[kind]
+            declare(item, part["parts"], out)
+        each = f"for i := range {place} {{ fill{item}(&{place}[i], version) }}"
+        if kind == "number":
+            declared, fill = part["type"], f"{place} = {NUMBERS[part['type']].value.format(part['bits'])}"
+        else:
+            declared, fill = {
+                "text": (part.get("type"), f"{place} = {part.get('type')}(letters())"),
+                "tag": ("[2]byte", f"{place} = [2]byte{{byte(some(8)), byte(some(8))}}"),
+                "varint": ("uint32", f"{place} = uint32(some(20))"),
+                "string": ("string", f"{place} = letters()"),
+                "struct": (item, f"fill{item}(&{place}, version)"),
+                "array": (f"[{part.get('count')}]{item}", each),
+                "list": (f"[]{item}", f"{place} = make([]{item}, some(2)); {each}")}[kind]
+        fields.append(f"{field} {declared}")
         fills.append(f"if version >= {part['since']} {{ {fill} }}")
     out.append(f"type {name} struct {{ {'; '.join(fields)} }}")
     out.append(f"func fill{name}(f *{name}, version int) {{ {'; '.join(fills)} }}")
@@ -139,35 +199,68 @@ def inner(part, place, statements, out):
 
 def label(part):
     """Ends the line of a helper's call. A write and a read belong together if their labels are equal."""
-    return f" // {part['name'] if part['kind'] != 'magic' else 'magic'} {part['order']}"
+    if part["kind"] in UNNAMED:
+        return f" // unnamed {part.get('value')} {part['order']}"
+    has_order = part["kind"] not in ("tag", "string") and part.get("type") != "bool"
+    return f" // {part['name']} {part['order'] * has_order}"
+
+
+def put_number(part, value):
+    if part["kind"] == "varint" or part.get("has_varint"):
+        return f"s.Put{part['order']}Varint({value}){label(part)}"
+    if part["bits"] == 16 and rng.random() < 0.5:
+        return f"s.Put{part['order']}16(uint16({value})){label(part)}"
+    return f"s.Put{part['order']}({value}, {part['bits']}){label(part)}"
 
 
 def writes(part, place, out):
     kind, i = part["kind"], f"i{next(serial)}"
-    put = lambda value: f"s.Put{part['order']}({value}, {part['bits']}){label(part)}"
-    if kind in ("number", "magic"):
-        return put(place if kind == "number" else 6)
+    if part.get("type") == "bool":
+        return f"s.PutBool({place}){label(part)}"
+    if kind == "number":
+        return put_number(part, NUMBERS[part["type"]].to_wire.format(place))
+    if kind in ("magic", "varint"):
+        return put_number(part, part.get("value", f"uint64({place})"))
+    if kind in ("padding", "tag", "string"):
+        calls = dict(padding=f"s.Pad({part['bits']})", tag=f"s.PutBytes({place}[:])", string=f"s.PutString({place})")
+        return calls[kind] + label(part)
     if kind == "struct":
         return inner(part, place, writes, out)
-    count = "" if kind == "array" else f"if len({place}) > 7 {{ return ErrBad }}\n{put(f'uint64(len({place}))')}\n"
+    count = f"if len({place}) > 7 {{ return ErrBad }}\n{put_number(part, f'uint64(len({place}))')}\n" * (kind != "array")
     if kind == "text":
-        return f"{count}s.PutBytes({place}) // bytes"
+        return f"{count}s.PutBytes([]byte({place})) // bytes"
     head, item = rng.choice([(f"for {i} := range {place} {{ _ = {i}", f"{place}[{i}]"),
                              (f"for {i} := 0; {i} < len({place}); {i}++ {{", f"{place}[{i}]"),
                              (f"for _, {i} := range {place} {{ _ = {i}", i)])
     return f"{count}{head}\n{inner(part, item, writes, out)}\n}}"
 
 
+def reads_number(part, place, get):
+    i, end, convert = f"i{next(serial)}", label(part), NUMBERS[part["type"]].from_wire.format
+    if part["bits"] == 1 and rng.random() < 0.5:
+        return f"s.GetBool(&{place}){end}"
+    if part["bits"] == 16 and rng.random() < 0.5:
+        return f"{i}, err := s.Get{part['order']}16(){end}\nif err != nil {{ return err }}\n{place} = {convert(f'uint64({i})')}"
+    return rng.choice([f"{place} = {convert(get)}{end}", f"{i} := {get}{end}\n{place} = {convert(i)}",
+                       f"{i} := &{place}\n*{i} = {convert(get)}{end}"])
+
+
 def reads(part, place, out):
     kind, i, item = part["kind"], f"i{next(serial)}", f"T{part['name']}"
-    get, end = f"s.Get{part['order']}({part['bits']})", label(part)
+    is_varint = kind == "varint" or part.get("has_varint")
+    get, end = f"s.Get{part['order']}" + ("Varint()" if is_varint else f"({part['bits']})"), label(part)
     if kind == "number":
-        return rng.choice([f"{place} = {get}{end}", f"{i} := {get}{end}\n{place} = {i}",
-                           f"{i} := &{place}\n*{i} = {get}{end}"])
+        return reads_number(part, place, get)
+    if kind == "padding" or (kind == "magic" and rng.random() < 0.2):
+        return rng.choice([f"s.Skip({part['bits']})", get, f"_ = {get}"]) + " // skip"
     if kind == "magic":
-        return f"if {get} != 6 {{ return ErrBad }}{end}"
+        return f"if {get} != {part['value']} {{ return ErrBad }}{end}"
+    if kind in ("varint", "string"):
+        return f"{place} = {f'uint32({get})' if is_varint else 's.GetString()'}{end}"
+    if kind == "tag":
+        return rng.choice([f"s.Fill({place}[:])", f"copy({place}[:], s.GetBytes(2))"]) + end
     if kind == "text":
-        return f"{place} = s.GetBytes( // bytes\nint({get})){end}"
+        return f"{place} = {part['type']}(s.GetBytes( // bytes\nint({get}))){end}"
     if kind == "struct":
         return inner(part, place, reads, out)
     if kind == "list" and rng.random() < 0.5:
@@ -186,16 +279,21 @@ def some_level(parts):
 def plant_mistake(parts):
     if not parts:
         return
-    part, mistake = rng.choice(parts), rng.choice(["swap", "swap", "shuffle", "drop", "size", "order", "since"])
+    part, mistake = rng.choice(parts), rng.choice(["swap", "swap", "shuffle", "drop", "size", "order", "since", "content"])
     numbers = [(a, b) for a, b in itertools.combinations(parts, 2)
                if a["kind"] == b["kind"] == "number" and a["bits"] == b["bits"]]
     if mistake == "swap" and numbers:
         a, b = rng.choice(numbers)
-        a["name"], b["name"] = b["name"], a["name"]
+        for key in ("name", "type"):
+            a[key], b[key] = b[key], a[key]
     elif mistake == "shuffle":
         rng.shuffle(parts)
     elif mistake == "drop":
         parts.remove(part)
+    elif mistake == "content" and part["kind"] == "number":
+        part.update(kind="padding", type=None)
+    elif mistake == "content" and part["kind"] == "magic":
+        part["value"] += 1
     elif mistake == "size":
         part["count" if part["kind"] == "array" else "bits"] += 1
     elif mistake == "order":
@@ -225,8 +323,8 @@ def check_verdict(headline, survives, lengths):
 
 def check_offsets(side, cells, calls):
     for cell in cells:
-        if found := re.match(r" *(\d+)  .*?  (\d+)(?: big| little)? +pairs.go:(\d+)", cell):
-            bit, size, line = map(int, found.groups())
+        if found := re.match(r" *(\d+)  .*?  (\d+|\S+-\S+)(?: big| little)? +pairs.go:(\d+)", cell):
+            bit, size, line = int(found[1]), int(found[2]) if found[2].isdigit() else -1, int(found[3])
             # A reader that failed a check didn't get any further.
             if side == "writer" or (calls and bit <= calls[-1].bit):
                 assert Call(line, bit, size) in calls, f"the {side}'s bit {bit}"
@@ -234,7 +332,9 @@ def check_offsets(side, cells, calls):
 
 
 def belong_together(put, got):
-    return put and got and put.size == got.size and labels[put.line] == labels[got.line]
+    if not (put and got and put.size == got.size):
+        return False
+    return labels[put.line] == labels[got.line] or (labels[put.line].startswith("unnamed") and labels[got.line] == "skip")
 
 
 def check_first_difference(headline, rows, written, read):
@@ -279,7 +379,7 @@ def save(path, text):
         file.write(text)
 
 
-source, tries, table, pairs = ["package main"], [], TABLE, []
+source, tries, table, pairs = ['package main\nimport "math"\nvar _ = math.Pi'], [], TABLE, []
 for pair in range(PAIRS):
     written = new_parts(0)
     read = copy.deepcopy(written)
