@@ -25,6 +25,7 @@
 - A variable count has to be in an earlier field, unscaled. If the writer writes `f.Count` and loops over `len(f.Items)`, that's a difference.
 - A function that always fails or panics in a version refuses it. That's a difference, even if both sides do.
 - Only one field of a record can be the version. A writer's constant matches a reader's version field in the version that it equals.
+- A function that makes its own stream can't be interpreted in a version in which it calls no helper.
 - An error from a called function that has a check in it has to be passed on, or the pair can't be interpreted.
 - Imports aren't read. A package may have them, unless it can't be type-checked without them, as when it embeds an imported interface. Calls of `errors.New`, `fmt.Errorf`, `fmt.Sprintf` and package `math` are accepted.
 - Test files, and files that `go build` would leave out on this machine, aren't read. `int` is taken to have 64 bits.

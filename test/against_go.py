@@ -88,20 +88,19 @@ func letters() (d string) { for range some(2) { d += string(rune('a' + some(4)))
 var random = rand.New(rand.NewSource(1))
 func some(bits int) uint64 { return random.Uint64() >> (64 - bits) }
 func sizes(calls [][3]int) (all []int) { for _, call := range calls { all = append(all, call[2]) }; return }
-func try[T any](fill func(*T, int), put, get func(*S, *T, int) error) {
+func try[T any](fill func(*T, int), put func(*T, int) []byte, get func([]byte, *T, int) error) {
 	for version := 1; version <= 3; version++ {
 		survives, lengths := true, map[int]bool{}
 		var written [][3]int
 		for range 40 {
 			var sent, got T
-			var w S
 			fill(&sent, version)
 			calls = [][3]int{}
-			put(&w, &sent, version)
-			written, calls, lengths[len(w.buf)] = calls, [][3]int{}, true
+			data := put(&sent, version)
+			written, calls, lengths[len(data)] = calls, [][3]int{}, true
 			func() {
 				defer func() { survives = recover() == nil && survives }()
-				survives = get(&S{buf: w.buf}, &got, version) == nil && survives
+				survives = get(data, &got, version) == nil && survives
 			}()
 			survives = survives && fmt.Sprint(sent, sizes(written)) == fmt.Sprint(got, sizes(calls))
 		}
@@ -146,9 +145,9 @@ def new_parts(depth):
     return parts
 
 
-def declare(name, parts, out):
+def declare(name, parts, out, has_version=False):
     """Declares a record's type, and a function that fills one in at random."""
-    fields, fills = [], []
+    fields, fills = ["Version uint8"] * has_version, ["f.Version = uint8(version)"] * has_version
     for part in parts:
         kind, field, place, item = part["kind"], part["name"], f"f.{part['name']}", f"T{part['name']}"
         if kind in UNNAMED:
@@ -180,13 +179,13 @@ def function(record, parts, statements, out):
     return name
 
 
-def code(parts, owner, statements, out):
+def code(parts, owner, statements, out, version="version"):
     lines = []
     for part in parts:
         text, since = statements(part, f"{owner}.{part['name']}", out), part["since"]
         lines.append(text if since == 1 else rng.choice([
-            f"if version >= {since} {{\n{text}\n}}", f"if version < {since} {{\n}} else {{\n{text}\n}}",
-            f"switch version {{\ncase {', '.join(map(str, range(since, 4)))}:\n{text}\n}}"]))
+            f"if {version} >= {since} {{\n{text}\n}}", f"if {version} < {since} {{\n}} else {{\n{text}\n}}",
+            f"switch {version} {{\ncase {', '.join(map(str, range(since, 4)))}:\n{text}\n}}"]))
     return "\n".join(lines)
 
 
@@ -269,6 +268,50 @@ def reads(part, place, out):
     return f"{start}for {i} := range {over} {{ _ = {i}\n{inner(part, f'{place}[{i}]', reads, out)}\n}}"
 
 
+def top_function(header, start, parts, statements, has_version, result, out):
+    """`result` is what it returns before its error, if anything."""
+    holder = rng.choice(["version", "f.Version"]) if has_version else "version"
+    body = f"{start}\n_ = version\n{code(parts, 'f', statements, out, holder)}\nreturn nil"
+    if result:
+        body = re.sub(r"return (?=err|ErrBad)", "return nil, ", body.replace("return nil", f"return {result}, nil"))
+    out.append(f"func {header} {{\n{body}\n}}")
+
+
+def writer(record, parts, has_version, out):
+    """Declares Put<record>, and returns a closure that calls it."""
+    parameter, argument = ("", "") if has_version else (", version int", ", version")
+    start = "s.PutBig(uint64(f.Version), 4) // version\nversion := int(f.Version)" * has_version
+    if rng.random() < 0.5:
+        header, result = f"Put{record}(s *S, f *{record}{parameter}) error", None
+        call = f"var s S; Put{record}(&s, f{argument}); return s.buf"
+    else:
+        header, result = f"Put{record}(f *{record}{parameter}) ([]byte, error)", "s.buf"
+        start = rng.choice(["s := &S{}", "s := new(S)", "s := &S{buf: make([]byte, 0, 64)}"]) + "\n" + start
+        call = f"data, _ := Put{record}(f{argument}); return data"
+    top_function(header, start, parts, writes, has_version, result, out)
+    return f"func(f *{record}, version int) []byte {{ {call} }}"
+
+
+def reader(record, parts, has_version, has_own_stream, newest, out):
+    """Declares Get<record>, which refuses versions after `newest`, and returns a closure that calls it."""
+    parameter, argument = ("", "") if has_version else (", version int", ", version")
+    refuse = lambda version: f"if {version} > {newest} {{ return ErrBad }}"
+    start = refuse("version") if not has_version else rng.choice([
+        f"f.Version = uint8(s.GetBig(4)) // version\n{refuse('f.Version')}\nversion := int(f.Version)",
+        f"version := int(s.GetBig(4)) // version\n{refuse('version')}\nf.Version = uint8(version)"])
+    stream, given = "s *S", "&S{buf: data}"
+    if has_own_stream:
+        stream, given, start = "data []byte", "data", f"s := {given}\n{start}"
+    if rng.random() < 0.5:
+        header, result = f"Get{record}({stream}, f *{record}{parameter}) error", None
+        call = f"return Get{record}({given}, f{argument})"
+    else:
+        header, result, start = f"Get{record}({stream}{parameter}) (*{record}, error)", "f", f"f := &{record}{{}}\n{start}"
+        call = f"got, err := Get{record}({given}{argument}); if err == nil {{ *f = *got }}; return err"
+    top_function(header, f"{start}\n_ = s", parts, reads, has_version, result, out)
+    return f"func(data []byte, f *{record}, version int) error {{ {call} }}"
+
+
 def some_level(parts):
     """These parts, or those of a group somewhere inside them."""
     while (groups := [part for part in parts if "parts" in part]) and rng.random() < 0.5:
@@ -310,6 +353,7 @@ def in_version(parts, version):
             yield from in_version(part.get("parts", []), version)
 
 
+Case = collections.namedtuple("Case", "writer_parts reader_parts needs_helper")
 Call = collections.namedtuple("Call", "line bit size")
 Row = collections.namedtuple("Row", "sign writer reader")  # The reader's side ends with the marks.
 
@@ -342,8 +386,12 @@ def check_first_difference(headline, rows, written, read):
         return
     real = next(((put or got).bit for put, got in itertools.zip_longest(written, read)
                  if not belong_together(put, got)), float("inf"))
-    # A wrong count is reported where its group starts, and a label doesn't tell one item from the next.
     row = next(row for row in rows if row.sign == ">")
+    if "(refuses)" in row.reader:
+        assert len(read) <= 1 and int(found[1]) == 0, "it really reads more than the version"
+        tally["refusals"] += 1
+        return
+    # A wrong count is reported where its group starts, and a label doesn't tell one item from the next.
     is_about_rounds = re.search(r"[{}]|\[\d", row.writer + row.reader)
     assert int(found[1]) <= real if is_about_rounds else int(found[1]) == real, f"it's really at bit {real}"
     tally["first differences"] += 1
@@ -361,17 +409,18 @@ def check_swaps(rows, writer_parts, reader_parts):
             tally["swaps"] += 1
 
 
-def check(section, run, writer_parts, reader_parts):
+def check(section, run, case):
     survives, lengths, written, read = run
     written, read = [Call(*call) for call in written], [Call(*call) for call in read]
     headline, _, *lines = section.splitlines()
     rows = [Row(line[0], *line[1:].split("|")) for line in lines if "|" in line]
-    assert "not interpreted" not in section
+    # A reader that makes its own stream can't be interpreted if it never uses it.
+    assert ("not interpreted" in section) == (case.needs_helper and not read)
     check_verdict(headline, survives, lengths)
     check_offsets("writer", [row.writer for row in rows], written)
     check_offsets("reader", [row.reader for row in rows], read)
     check_first_difference(headline, rows, written, read)
-    check_swaps(rows, writer_parts, reader_parts)
+    check_swaps(rows, case.writer_parts, case.reader_parts)
 
 
 def save(path, text):
@@ -385,11 +434,15 @@ for pair in range(PAIRS):
     read = copy.deepcopy(written)
     for _ in range(rng.choice([0, 1, 1, 2, 3])):
         plant_mistake(some_level(read))
-    declare(f"R{pair}", written, source)
-    put, get = function(f"R{pair}", written, writes, source), function(f"R{pair}", read, reads, source)
-    table += f"pair {put} {get}\n"
-    tries.append(f"try(fillR{pair}, {put}, {get})")
-    pairs.append((written, read))
+    record, has_version, newest = f"R{pair}", rng.random() < 0.5, rng.choice([2] + [3] * 9)
+    declare(record, written, source, has_version)
+    has_own_stream = rng.random() < 0.5
+    put = writer(record, written, has_version, source)
+    get = reader(record, read, has_version, has_own_stream, newest, source)
+    table += f"pair Put{record} Get{record}\n" + f"version-in {record}.Version\n" * has_version
+    tries.append(f"try(fill{record}, {put}, {get})")
+    pairs.append({version: Case(list(in_version(written, version)), list(in_version(read, version)) * (version <= newest),
+                                needs_helper=has_own_stream and version <= newest) for version in VERSIONS})
 
 source = "\n".join(source) + "\n"
 labels = {number: line.partition(" // ")[2] for number, line in enumerate(source.splitlines(), 1)}
@@ -407,11 +460,12 @@ tally = collections.Counter()
 cases = itertools.product(enumerate(pairs), VERSIONS)
 for ((pair, sides), version), run, section in zip(cases, real.stdout.splitlines(), sections, strict=True):
     try:
-        check(section, json.loads(run), *(list(in_version(parts, version)) for parts in sides))
+        check(section, json.loads(run), sides[version])
     except AssertionError:
         print(f"seed {SEED}, pair {pair}, version {section}", file=sys.stderr)
         raise
 
 print(dict(tally))
-least = {"agreed": 1, "differed": 0.5, "writer's offsets": 5, "reader's offsets": 5, "first differences": 0.3, "swaps": 0.3}
+least = {"agreed": 1, "differed": 0.5, "writer's offsets": 5, "reader's offsets": 5, "first differences": 0.3,
+         "swaps": 0.3, "refusals": 0.02}
 assert all(tally[what] > share * PAIRS for what, share in least.items()), "too little was tried"
