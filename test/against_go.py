@@ -3,7 +3,8 @@
 
 It makes random pairs in mixed styles, plants up to three mistakes in each reader, and runs them. A
 version's layouts have to match exactly when its records survive the round trip. Both sides' offsets
-and the first difference have to be where they really were, and each swap has to be marked.
+and the first difference have to be where they really were, and each swap has to be marked. Some
+pairs also get a step that can't be interpreted, which has to be shown in just the versions that reach it.
 Arguments: [SEED [PAIRS]].
 """
 import collections
@@ -18,7 +19,7 @@ import sys
 
 VERSIONS = (1, 2, 3)
 SEED = int(sys.argv[1]) if len(sys.argv) > 1 else 1
-PAIRS = int(sys.argv[2]) if len(sys.argv) > 2 else 200
+PAIRS = int(sys.argv[2]) if len(sys.argv) > 2 else 400
 rng = random.Random(SEED)
 serial = itertools.count()
 
@@ -85,6 +86,17 @@ func (s *S) GetString() (d string) { note(s.at, delimited); for b := s.get(8); b
 func (s *S) GetLittleVarint() uint64 { note(s.at, delimited); return s.get(int(s.get(6))) }
 func (s *S) GetBigVarint() uint64 { note(s.at, delimited); return s.get(int(flip(s.get(6), 6))) }
 func letters() (d string) { for range some(2) { d += string(rune('a' + some(4))) }; return }
+var flag bool
+var spare uint64
+var hook = func(*S) {}
+var steps, signal = map[int]int{1: 1}, make(chan int, 1)
+type Part interface{ Visit(*S) }
+type Leaf struct{}
+func (Leaf) Visit(*S) {}
+var visitor Part = Leaf{}
+func again(s *S, n int) { if n > 0 { again(s, n-1) } }
+func many(s *S, values ...int) {}
+func careful(s *S) error { if flag { return ErrBad }; return nil }
 var random = rand.New(rand.NewSource(1))
 func some(bits int) uint64 { return random.Uint64() >> (64 - bits) }
 func sizes(calls [][3]int) (all []int) { for _, call := range calls { all = append(all, call[2]) }; return }
@@ -121,6 +133,31 @@ NUMBERS = {name: Number(widths, f"{name}(some({{}}))", "uint64({})", f"{name}({{
 }
 UNNAMED = ("magic", "padding")
 
+# Steps that can't be interpreted. These leave the bytes alone, so the pair would otherwise agree.
+# Each @ is a new name, and STEP uses 5 bits of the stream.
+ODD_STEPS = [
+    "defer func() {}()", "func() {}()", "hook(s)", "visitor.Visit(s)", "again(s, 2)", "many(s, 1, 2)",
+    "go hook(nil)", "goto @\n@:", "@: for range 2 { continue @ }", "for flag {}", "for @ := 9; @ > 0; @-- {}",
+    "for range steps {}", "for range letters()[0:] {}", "select { default: }", "signal <- 1; <-signal",
+    "switch any(s).(type) {}", "_ = bits.Len(1)", "spare++", "careful(s)",
+    "if flag { STEP }", "if !flag { } else { STEP }", "if flag { return nil }", "switch spare { case 1<<60: STEP }",
+    "for range 20 { if flag { hook(s) } }", "for range 20 { break }", "for range len(steps) - 1 { STEP }",
+    "if flag { hook(s); return ErrBad }", "_ = flag && careful(s) == nil",
+]
+
+# And these move the stream, so that any offset that came after them would be wrong.
+ODD_MOVES = [
+    "func() { STEP }()", "if !flag { STEP }", "for @ := 1; @ < 3; @++ { STEP }", "for range steps { STEP }",
+    "@ := s.MOVE; @(5)", "(*S).MOVE(s, 5)", "s.MOVE(len(steps))",
+]
+
+# Until a helper has been given it, a function's own stream is a struct like any other, and these can
+# be followed. So their pairs start with the version.
+ODD_USES = ["s.at += 0", "_ = *s", "_ = s.buf[:0]", "s.buf = append(s.buf, 0); s.at++"]
+
+# What a number's value goes through, so that its width is known but not its name.
+ODD_VALUES = ["({} | 0)", "({} << 0)", "(^^{})", "({} + spare*0)", "max({}, 0)", "({} % (1 << 40))"]
+
 
 def new_parts(depth):
     """A list of a record's parts. `since` is the first version that has the part."""
@@ -150,7 +187,7 @@ def declare(name, parts, out, has_version=False):
     fields, fills = ["Version uint8"] * has_version, ["f.Version = uint8(version)"] * has_version
     for part in parts:
         kind, field, place, item = part["kind"], part["name"], f"f.{part['name']}", f"T{part['name']}"
-        if kind in UNNAMED:
+        if kind in UNNAMED or kind == "odd":
             continue
         if "parts" in part:
             declare(item, part["parts"], out)
@@ -204,7 +241,13 @@ def label(part):
     return f" // {part['name']} {part['order'] * has_order}"
 
 
+def odd_step(part, move):
+    text = part["text"].replace("STEP", "s.MOVE(5)").replace("MOVE", move)
+    return "{\n" + text.replace("@", f"i{next(serial)}") + "\n}"
+
+
 def put_number(part, value):
+    value = part.get("odd_value", "{}").format(value)
     if part["kind"] == "varint" or part.get("has_varint"):
         return f"s.Put{part['order']}Varint({value}){label(part)}"
     if part["bits"] == 16 and rng.random() < 0.5:
@@ -214,6 +257,8 @@ def put_number(part, value):
 
 def writes(part, place, out):
     kind, i = part["kind"], f"i{next(serial)}"
+    if kind == "odd":
+        return odd_step(part, "Pad")
     if part.get("type") == "bool":
         return f"s.PutBool({place}){label(part)}"
     if kind == "number":
@@ -236,6 +281,8 @@ def writes(part, place, out):
 
 def reads_number(part, place, get):
     i, end, convert = f"i{next(serial)}", label(part), NUMBERS[part["type"]].from_wire.format
+    if "odd_value" in part:
+        return f"{place} = {convert(part['odd_value'].format(get))}{end}"
     if part["bits"] == 1 and rng.random() < 0.5:
         return f"s.GetBool(&{place}){end}"
     if part["bits"] == 16 and rng.random() < 0.5:
@@ -245,6 +292,8 @@ def reads_number(part, place, get):
 
 
 def reads(part, place, out):
+    if part["kind"] == "odd":
+        return odd_step(part, "Skip")
     kind, i, item = part["kind"], f"i{next(serial)}", f"T{part['name']}"
     is_varint = kind == "varint" or part.get("has_varint")
     get, end = f"s.Get{part['order']}" + ("Varint()" if is_varint else f"({part['bits']})"), label(part)
@@ -345,6 +394,19 @@ def plant_mistake(parts):
         part["since"] = part["since"] % 3 + 1
 
 
+def plant_oddity(parts):
+    numbers = [part for part in parts if part["kind"] == "number" and part["type"] != "bool"]
+    if numbers and rng.random() < 0.2:
+        rng.choice(numbers)["odd_value"] = next(odd_values)
+    else:
+        part = dict(kind="odd", name=f"F{next(serial)}", text=next(odd_steps), since=rng.choice([1, 1, 2, 3]))
+        parts.insert(rng.randint(0, len(parts)), part)
+
+
+def is_odd(part):
+    return part["kind"] == "odd" or "odd_value" in part
+
+
 def in_version(parts, version):
     """Each part that this version has, at any depth, in the stream's order."""
     for part in parts:
@@ -398,7 +460,7 @@ def check_first_difference(headline, rows, written, read):
 
 
 def check_swaps(rows, writer_parts, reader_parts):
-    written, read = ([part["name"] for part in parts if part["kind"] == "number"]
+    written, read = ([part["name"] for part in parts if part["kind"] == "number" and not is_odd(part)]
                      for parts in (writer_parts, reader_parts))
     marked = [row for row in rows if "swapped" in row.reader]
     names_in = lambda cells: set(re.findall(r"F\d+", " ".join(cells)))
@@ -415,8 +477,15 @@ def check(section, run, case):
     headline, _, *lines = section.splitlines()
     rows = [Row(line[0], *line[1:].split("|")) for line in lines if "|" in line]
     # A reader that makes its own stream can't be interpreted if it never uses it.
-    assert ("not interpreted" in section) == (case.needs_helper and not read)
-    check_verdict(headline, survives, lengths)
+    is_unclear = any(map(is_odd, case.writer_parts + case.reader_parts)) or (case.needs_helper and not read)
+    assert ("not interpreted" in section) == is_unclear
+    if is_unclear:
+        assert "the layouts match" not in headline
+        if survives:
+            assert "can't tell" in headline, "nothing really differs"
+            tally["unclear"] += 1
+    else:
+        check_verdict(headline, survives, lengths)
     check_offsets("writer", [row.writer for row in rows], written)
     check_offsets("reader", [row.reader for row in rows], read)
     check_first_difference(headline, rows, written, read)
@@ -428,13 +497,18 @@ def save(path, text):
         file.write(text)
 
 
-source, tries, table, pairs = ['package main\nimport "math"\nvar _ = math.Pi'], [], TABLE, []
+source, tries, table, pairs = ['package main\nimport ("math"; "math/bits")\nvar _, _ = math.Pi, bits.UintSize'], [], TABLE, []
+odd_steps, odd_values = itertools.cycle(ODD_STEPS + ODD_MOVES + ODD_USES), itertools.cycle(ODD_VALUES)
 for pair in range(PAIRS):
     written = new_parts(0)
     read = copy.deepcopy(written)
     for _ in range(rng.choice([0, 1, 1, 2, 3])):
         plant_mistake(some_level(read))
-    record, has_version, newest = f"R{pair}", rng.random() < 0.5, rng.choice([2] + [3] * 9)
+    if rng.random() < 0.3:
+        for side in rng.choice([[written], [read], [written, read]]):
+            plant_oddity(some_level(side))
+    record, newest = f"R{pair}", rng.choice([2] + [3] * 9)
+    has_version = rng.random() < 0.5 or any(part.get("text") in ODD_USES for part in in_version(written + read, 3))
     declare(record, written, source, has_version)
     has_own_stream = rng.random() < 0.5
     put = writer(record, written, has_version, source)
@@ -466,6 +540,6 @@ for ((pair, sides), version), run, section in zip(cases, real.stdout.splitlines(
         raise
 
 print(dict(tally))
-least = {"agreed": 1, "differed": 0.5, "writer's offsets": 5, "reader's offsets": 5, "first differences": 0.3,
-         "swaps": 0.3, "refusals": 0.02}
+least = {"agreed": 0.75, "differed": 0.5, "writer's offsets": 5, "reader's offsets": 5, "first differences": 0.3,
+         "swaps": 0.3, "refusals": 0.02, "unclear": 0.1}
 assert all(tally[what] > share * PAIRS for what, share in least.items()), "too little was tried"

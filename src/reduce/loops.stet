@@ -140,12 +140,12 @@ fn Tracer.add_changes(self, edit changes: Changes, before: State, start: Mark, k
   changes.items.size + changes.carried.size > known
 }
 
-// A loop that doesn't touch the stream leaves no group.
+// A loop that isn't known to touch the stream leaves no group, only what couldn't be interpreted.
 fn Tracer.close_group(edit self, opening: Size, site: Site) {
-  if @state.steps.size > opening + 1 {
+  if @state.steps[opening..].any(step => step.shape is :field(_)) {
     _ = @emit(:end(opening), site)
   } else {
-    @state.steps.truncate(opening)
+    _ = @state.steps.remove(opening)
     @state.counted_by.retain((step, _) => step != opening)
   }
 }

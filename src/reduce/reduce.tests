@@ -359,6 +359,8 @@ test "nested groups" {
 
 test "a loop that leaves the stream alone leaves no group" {
   expect writes(`for _, p := range f.Points { if p.X > 9 { return ErrBad } }; w.U8(f.A)`) == "A:8"
+  expect writes(`for range f.Points { sort.Sort(nil) }; w.U8(f.A)`)
+    == "?(can't interpret a call of sort.Sort); A:8"
 }
 
 test "what's only so in the first round isn't taken for every round" {
