@@ -347,7 +347,8 @@ def reader(record, parts, has_version, has_own_stream, newest, out):
     refuse = lambda version: f"if {version} > {newest} {{ return ErrBad }}"
     start = refuse("version") if not has_version else rng.choice([
         f"f.Version = uint8(s.GetBig(4)) // version\n{refuse('f.Version')}\nversion := int(f.Version)",
-        f"version := int(s.GetBig(4)) // version\n{refuse('version')}\nf.Version = uint8(version)"])
+        f"version := int(s.GetBig(4)) // version\n{refuse('version')}\nf.Version = uint8(version)",
+        f"v := s.GetBig(4) // version\n{refuse('v')}\nf.Version = uint8(v)\nversion := int(v)"])
     stream, given = "s *S", "&S{buf: data}"
     if has_own_stream:
         stream, given, start = "data []byte", "data", f"s := {given}\n{start}"

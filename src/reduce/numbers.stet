@@ -6,7 +6,7 @@ fn Tracer.number(self, value: Value) -> Int? {
   match value {
     :integer(number) => number
     :version => @version
-    :slot(_) if @state.version_source == value => @version
+    :slot(_) | :input(_) if @state.version_source == value => @version
     else => @number(try @state.known.get(try source_of(value)))
   }
 }

@@ -61,9 +61,25 @@ type Frame {
 
 pub fn layout_of(catalog: Catalog, function: Function, side: Side, version: Int) -> List<Step> {
   var tracer = Tracer { catalog, side, version }
-  tracer.run_top(function) catch Panic(stop) { tracer.refuse(stop.site) }
+  tracer.run_or_refuse(function)
+  if tracer.late_version() is some(source) {
+    var again = Tracer { catalog, side, version, state: State { version_source: source } }
+    again.run_or_refuse(function)
+
+    // After an unknown step the source is only a guess, which mustn't lead to agreement.
+    if not tracer.has_given_up() or again.state.steps is [Step { shape: :refusal, .. }] {
+      return again.state.steps
+    }
+  }
+
   tracer.state.steps
 }
+
+fn Tracer.run_or_refuse(edit self, function: Function) {
+  @run_top(function) catch Panic(stop) { @refuse(stop.site) }
+}
+
+fn Tracer.has_given_up(self) -> Bool { @state.steps.any(step => step.shape is :unknown(_)) }
 
 // Where a function has its record. Results count on from the parameters.
 fn Tracer.record_position(self, function: Function) -> Size? {
@@ -123,7 +139,7 @@ fn Tracer.run_top(edit self, function: Function) {
 // A function that always fails in this version has no layout. If part of it wasn't understood,
 // though, it may not always fail.
 fn Tracer.refuse(edit self, site: Site) {
-  if @state.steps.any(step => step.shape is :unknown(_)) { return }
+  if @has_given_up() { return }
   @state.steps = [Step { shape: :refusal, site }]
 }
 

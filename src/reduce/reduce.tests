@@ -190,6 +190,26 @@ test "a reader's version is the field that it puts in a holder" {
   expect reads(body, version: 3) == "<version> = 3:8"
 }
 
+test "a version that's checked before it's put in a holder is still refused" {
+  check = each("v != 2", "v < 2", "v != 2 && v != 3")
+  body = "v := r.U8(); if {check} \{ return ErrBad }; f.Version = v"
+  expect reads(body, version: 1) == "(refuses)"
+  expect reads(body, version: 2) == "<version> = 2:8"
+  expect reads("{body}; defer r.U8()", version: 1) == "(refuses)"
+  expect writes("v := f.A; if {check} \{ return ErrBad }; version = v; w.U8(version)")
+    == "(refuses)"
+}
+
+test "what's computed from the version before it's put in a holder isn't the version" {
+  expect writes("w.U8(f.A - 1); version = f.A; _ = version") == "= 0:8"
+  expect writes(`if f.A == 9 { version = f.A; _ = version }; w.U8(f.A)`).starts_with(on_data)
+}
+
+test "a large version is spelled like the constant that it has to match" {
+  expect writes("w.U16(300); w.U16(uint16(w.version))", version: 300)
+    == "= 0x12c:16 big; <version> = 0x12c:16 big"
+}
+
 test "the version isn't known before it's read, or if it could be either of two fields" {
   expect reads(`if f.Version > 1 { r.U8() }`).starts_with("?(this branch depends")
   expect reads("f.Version = r.U8(); version := r.U8()")

@@ -50,6 +50,19 @@ fn Tracer.take_as_version(edit self, source: Value, site: Site) -> Value {
   :version
 }
 
+// The field that turned out to be the version, if it may have been checked or computed with before
+// it reached a holder. The function then has to be traced again, knowing that from the start.
+fn Tracer.late_version(self) -> Value? {
+  source = try @state.version_source
+  is_late = if source is :slot(at) {
+    @state.used.has(at)
+  } else {
+    not @state.version_places.has(source)
+  }
+
+  if is_late { source } else { none }
+}
+
 // The field may have been written or read before it was put in a holder.
 fn Tracer.name_version(edit self) {
   source = @state.version_source else return
@@ -61,4 +74,6 @@ fn Tracer.name_version(edit self) {
   }
 }
 
-fn Tracer.version_content(self) -> Content { :value([version_name], "{@version}") }
+fn Tracer.version_content(self) -> Content {
+  :value([version_name], constant_text(:integer(@version)))
+}
