@@ -11,7 +11,12 @@ type Check { function: Text, site: Site, outcome: CheckOutcome = :open }
 type CheckOutcome = open | passed | failed
 
 // Where one side of a branch leads. `flow` is none if it panics.
-type Attempt { flow: Flow?, rejects: Bool, has_worked: Bool }
+type Attempt {
+  flow: Flow?,
+  rejects: Bool,
+  has_worked: Bool,
+  may_fail: Bool,  // some records leave the function with an error, here or before
+}
 
 fn Tracer.run_branch(edit self, test: Size, then: Size, otherwise: Size?, site: Site) -> Flow {
   condition = @condition(test)
@@ -38,14 +43,13 @@ fn Tracer.run_branch(edit self, test: Size, then: Size, otherwise: Size?, site: 
     return flow
   }
 
-  may_fail = @frame().may_fail or after_first.frames[after_first.frames.size - 1].may_fail
   @state = before
   if first.flow == second.flow
       and first.flow is some(flow)
       and not first.has_worked
       and not second.has_worked
       and condition.skips_work_if is none {
-    @frame().may_fail = may_fail
+    @frame().may_fail = first.may_fail or second.may_fail
     return flow
   }
 
@@ -66,6 +70,7 @@ fn Tracer.run_optional(edit self, statement: Size?) -> Flow {
 fn Tracer.attempt(edit self, facts: [Fact], statement: Size?, site: Site) -> Attempt {
   @learn(facts, site)
   start = @mark()
+  frame = @state.frames.size - 1  // A panic leaves the frames above it in place.
   var flow: Flow? = none
   { flow = @run_optional(statement) } catch Panic(_) {}
 
@@ -77,11 +82,16 @@ fn Tracer.attempt(edit self, facts: [Fact], statement: Size?, site: Site) -> Att
     some(_) => false
   }
 
-  Attempt { flow, rejects: is_understood and fails_here, has_worked: @has_worked_since(start) }
+  Attempt {
+    flow,
+    rejects: is_understood and fails_here,
+    has_worked: @has_worked_since(start),
+    may_fail: @state.frames[frame].may_fail,
+  }
 }
 
 fn Tracer.note_rejection(edit self, rejected: Attempt) {
-  if rejected.flow is not none { @frame().may_fail = true }
+  if rejected.flow is not none or rejected.may_fail { @frame().may_fail = true }
 }
 
 fn Tracer.learn(edit self, facts: [Fact], site: Site) {
@@ -90,9 +100,30 @@ fn Tracer.learn(edit self, facts: [Fact], site: Site) {
       :passed(id) => @state.checks[id].outcome = :passed
       :failed(id) => @state.checks[id].outcome = :failed
       :equals(:slot(at), :version) => _ = @take_as_version(:slot(at), site)
-      :equals(source, constant) => @state.known[source] = constant
+      :equals(source, constant) => {
+        if @state.known.get(source) is some(earlier) and not @is_same_constant(earlier, constant) {
+          @give_up(site, contradiction)
+        }
+
+        @state.known[source] = constant
+      }
     }
   }
+}
+
+const contradiction = "the checks expect two different values"
+
+fn Tracer.is_same_constant(self, a: Value, b: Value) -> Bool {
+  a == b or (@number(a) is some(number) and @number(b) == number)
+}
+
+// Forgets what checks have shown since `start`, in code that not every record runs. What they
+// showed about the fields that were read there still holds.
+fn Tracer.unlearn(edit self, known: Map<Amount, Value>, checks: [Check], start: Mark) {
+  @state.known.retain(
+    (number, _) => known.has(number) or (number is :slot(at) and at >= start.steps)
+  )
+  for id, check in checks { @state.checks[id].outcome = check.outcome }
 }
 
 // A function's error, as far as the branches that were taken have settled it.
@@ -106,16 +137,20 @@ fn Tracer.resolved(self, value: Value) -> Value {
 }
 
 // What a function with a check in it returns, in place of the error that it returned in the trace.
-fn Tracer.open_check(edit self, returned: Value, function: Str, site: Site) -> Value {
-  if returned is :error(_) { return returned }  // That already has to be passed on.
+// `first` is the first check that was opened during the call.
+fn Tracer.open_check(edit self, returned: Value, first: Size, function: Str, site: Site) -> Value {
+  // That already has to be passed on.
+  if returned is :error(id) and id >= first { return returned }
   @state.checks.push(Check { function, site })
-  :error(@state.checks.size - 1)
+  if is_failure(returned) { :failure } else { :error(@state.checks.size - 1) }
 }
 
+// The trace followed the records that pass, so it doesn't describe a run that goes on after a
+// failure.
 fn Tracer.demand_checked(edit self, first: Size) {
   for id in first..@state.checks.size {
     check = @state.checks[id]
-    if check.outcome is :open {
+    if check.outcome is not :passed {
       @give_up(check.site, "{check.function} may stop early, and its error isn't passed on")
       @state.checks[id].outcome = :passed
     }
@@ -138,5 +173,5 @@ fn Tracer.mark(self) -> Mark {
 fn Tracer.has_worked_since(self, start: Mark) -> Bool {
   @state.steps.size > start.steps
     or @state.stores[start.stores..].any(address => address.cell < start.cells)
-    or @state.checks[start.checks..].any(check => check.outcome is :open)
+    or @state.checks[start.checks..].any(check => check.outcome is not :passed)
 }

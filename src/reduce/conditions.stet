@@ -36,9 +36,12 @@ fn Tracer.either(edit self, left: Size, right: Size, negate: Bool, site: Site) -
   first = @operand(left, negate)
   if first.truth == true { return first }
 
+  if first.truth == false { return @operand(right, negate) }
+
   start = @mark()
+  (known, checks) = (copy @state.known, copy @state.checks)
   second = @operand(right, negate)
-  if first.truth == false { return second }
+  if not @has_worked_since(start) { @unlearn(known, checks, start) }  // Else it can't be skipped.
 
   if first.skips_work_if == false or second.skips_work_if == false { @give_up(site, partly_run) }
   if @has_worked_since(start) or first.skips_work_if == true or second.skips_work_if == true {

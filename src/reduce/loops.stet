@@ -111,9 +111,7 @@ fn Tracer.run_group(edit self, source: Loop, course: Course, site: Site) {
   }
 
   // What was checked inside wasn't checked at all if there were no rounds.
-  @state.known.retain(
-    (number, _) => before.known.has(number) or (number is :slot(at) and at >= start.steps)
-  )
+  @unlearn(before.known, before.checks, start)
   if @state.version_source is some(version_source)
       and version_source != before.version_source
       and is_per_round(version_source) {

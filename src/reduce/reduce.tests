@@ -287,6 +287,45 @@ test "a called function's check counts only if its error is passed on" {
   expect writes(`if f.On { put(w, Point{X: 1}) }`, put).starts_with(on_data)
 }
 
+test "checks that no record could pass" {
+  expect reads(`if m := r.U8(); m != 7 || m != 8 { return ErrBad }`).contains(contradiction)
+  expect reads(`s := string(r.Raw(1)); if s != "A" { panic(0) }; if s != "B" { panic(0) }`)
+    .contains(contradiction)
+  expect reads(`if m := r.U8(); m != 7 || m != 7 { return ErrBad }`) == "= 7:8"
+}
+
+test "a function that may stop early isn't taken to finish" {
+  more = `
+    func put(w *W, f *Frame) error { if f.A > 9 { return ErrBad }; w.U8(f.A); return nil }
+    func fails(w *W, f *Frame) error { if f.A > 9 { return ErrBad }; w.U8(f.A); return ErrBad }
+    func either(w *W, f *Frame) error { if f.A > 9 { if f.On { return ErrBad }; panic(0) }; w.U8(f.A); return nil }
+    func next(w *W, f *Frame, err error) error { if f.B > 9 { return ErrBad }; w.U8(f.B); return err }
+    func must(err error) bool { if err != nil { panic(err) }; return true }
+    func outer(w *W, f *Frame) error { if f.B > 9 { return ErrBad }; return put(w, f) }
+    `
+  unchecked = each(
+    `if err := put(w, f); err == nil { return fmt.Errorf("%w", err) }`,
+    "fails(w, f)",
+    "either(w, f)",
+    "err := put(w, f); next(w, f, err); return err",
+    `err := put(w, f); for range f.Points { if err != nil { return err } }`,
+    "err := put(w, f); _ = f.On || must(err)",
+    "outer(w, f)",
+  )
+  expect writes(unchecked, more).contains("may stop early")
+  expect writes("return outer(w, f)", more) == "A:8"
+  expect writes("return fails(w, f)", more) == "(refuses)"
+  expect writes(`if f.On { return fails(w, f) }; w.U8(f.B)`, more) == "B:8"
+}
+
+test "a check that only some records reach shows nothing about the rest" {
+  three = `func three(n uint8) bool { if n != 3 { panic(0) }; return true }`
+  expect writes("_ = three(f.N); w.Pad(int(f.N))", three) == "(unused):3"
+  partly =
+    each("_ = f.On || three(f.N)", `for range f.Points { three(f.N) }`, `if f.On { three(f.N) }`)
+  expect writes("{partly}; w.Pad(int(f.N))", three) == "?(can't tell how many bits W.Pad uses)"
+}
+
 test "a version that always panics is refused" {
   expect writes(`w.U8(f.A); if version > 1 { panic("too new") }`, version: 2) == "(refuses)"
 }

@@ -28,14 +28,15 @@ fn Tracer.run_function(
 
   for variable in function.results { @declare(variable, :zero) }
 
+  first_check = @state.checks.size
   var results = if @run(body) is :returned(values) { copy values } else { @results_from([]) }
   if @frame().ends_in_error {
     last = results.size - 1
     error = @resolved(results[last])
-    results[last] = if is_failure(error) {
+    results[last] = if @frame().may_fail {
+      @open_check(error, first_check, function.name, site)
+    } else if is_failure(error) {
       :failure
-    } else if @frame().may_fail {
-      @open_check(error, function.name, site)
     } else {
       error
     }
