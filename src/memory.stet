@@ -94,6 +94,16 @@ pub fn inside(place: Value, take key: Key) -> Value {
   }
 }
 
+// Whether the value has a pointer to this cell or a later one.
+pub fn points_from(value: Value, cell: Size) -> Bool {
+  match value {
+    :pointer(address) => address.cell >= cell
+    :slice(inner, _) | :appended(_, inner) => points_from(inner, cell)
+    :parts(parts, _) => parts.any((_, part) => points_from(part, cell))
+    else => false
+  }
+}
+
 // Names a part of the record, as in Samples[2].Value. The record itself has the empty path.
 pub fn join(path: Str, key: Key) -> Text {
   match key {

@@ -46,6 +46,7 @@ fn Tracer.run_branch(edit self, test: Size, then: Size, otherwise: Size?, site: 
   @state = before
   if first.flow == second.flow
       and first.flow is some(flow)
+      and not returns_new_memory(flow, @state.memory.size())
       and not first.has_worked
       and not second.has_worked
       and condition.skips_work_if is none {
@@ -55,6 +56,11 @@ fn Tracer.run_branch(edit self, test: Size, then: Size, otherwise: Size?, site: 
 
   @undecided[test] = first.flow == :onward
   @give_up_on_branch(test, then, site)
+}
+
+// Both sides allocate from the same cell on, so equal pointers there needn't hold equal values.
+fn returns_new_memory(flow: Flow, first_cell: Size) -> Bool {
+  flow is :returned(values) and values.any(value => memory.points_from(value, first_cell))
 }
 
 // The first side is still shown, since it usually has the optional fields.

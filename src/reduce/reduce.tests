@@ -276,6 +276,18 @@ test "any other branch on the record is an unknown step" {
     .contains(partly_run)
 }
 
+test "two sides of a branch that each return a new value aren't the same" {
+  pick = each(
+    `func pick(f *Frame) *Point { if f.On { return &Point{X: f.A} } else { return &Point{X: f.B} } }`,
+    `type Box struct{ *Point }; func pick(f *Frame) Box { if f.On { return Box{&Point{X: f.A}} } else { return Box{&Point{X: f.B}} } }`,
+  )
+  expect writes("w.U8(pick(f).X)", pick).starts_with(on_data)
+  expect reads(
+    "same(f).A = r.U8()",
+    `func same(f *Frame) *Frame { if global > 0 { return f } else { return f } }`,
+  ) == "A:8"
+}
+
 test "a called function's check counts only if its error is passed on" {
   put = `func put(w *W, p Point) error { if p.X > 9 { return ErrBad }; w.U8(p.X); return nil }`
   expect writes(`if err := put(w, f.Pos); err != nil { return err }; w.U8(f.A)`, put)
