@@ -104,6 +104,15 @@ test "a reader's fields are named after where they end up" {
   expect reads("f.A = r.U8(); f.A = r.U8()") == "(overwritten):8; A:8"
 }
 
+test "a value that's computed with isn't skipped, even if it's also thrown away" {
+  body = each(
+    "m := r.U8(); _ = m; f.A = m & 15",
+    "m := r.U8(); f.A = m & 15; _ = m",
+    "m := r.U8(); f.A = uint8(float32(m)) & 15; _ = m",
+  )
+  expect reads(body) == "?({not_kept}):8"
+}
+
 test "a reader may return its record" {
   expect reduced(`func F(r *R) Point { return Point{r.U8(), r.U8()} }`, :read) == "X:8; Y:8"
   expect reduced(`func F(r *R) (p *Point) { p = new(Point); p.Y = r.U8(); return }`, :read) == "Y:8"

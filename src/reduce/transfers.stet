@@ -122,7 +122,11 @@ fn Tracer.set_content(edit self, slot: Size, take content: Content) {
 }
 
 fn Tracer.note_use(edit self, value: Value) {
-  if @contents(value) is :slot(slot) { @state.used.add(slot) }
+  :slot(slot) | :scaled(:slot(slot)) = @contents(value) else return
+  @state.used.add(slot)
+  if @state.steps[slot].shape is :field(Field { content: :filler, .. }) {
+    @set_content(slot, :unknown(not_kept))
+  }
 }
 
 // The next two only matter if the slot doesn't end up in the record after all.
