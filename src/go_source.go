@@ -296,7 +296,7 @@ func (l *lowering) action(stmt ast.Stmt) Action {
 		if stmt.Tok == token.ASSIGN {
 			return ActionUnsupported{"a range that assigns to existing variables"}
 		}
-		loop := Loop{Counter: l.declared(stmt.Key), Item: l.declared(stmt.Value), Over: l.sequence(stmt.X)}
+		loop := Loop{Counter: l.declared(stmt.Key), Item: l.declared(stmt.Value), Over: l.ranged(stmt.X)}
 		loop.Body = l.statement(stmt.Body)
 		return ActionRepeat{loop}
 	case *ast.DeferStmt:
@@ -612,6 +612,17 @@ func (l *lowering) followed(node ast.Node, position int, t types.Type) (int, typ
 // sequence lowers something that has items. A pointer to an array stands for the array.
 func (l *lowering) sequence(expr ast.Expr) int {
 	position, _ := l.followed(expr, l.expression(expr), l.info.TypeOf(expr))
+	return position
+}
+
+// ranged lowers what a loop ranges over. An array is copied first, but not one behind a pointer.
+func (l *lowering) ranged(expr ast.Expr) int {
+	position, t := l.followed(expr, l.expression(expr), l.info.TypeOf(expr))
+	if t != l.info.TypeOf(expr) {
+		if array, ok := t.Underlying().(*types.Array); ok {
+			return l.add(expr, types.NewSlice(array.Elem()), FormPrefix{Of: position})
+		}
+	}
 	return position
 }
 

@@ -18,6 +18,7 @@ pub type Value =
   | round(Key)  // a loop's counter
   | earlier(Address)  // what the loop's last round left there
   | appended(Address, item: Value)  // that list, with one more item
+  | outgrown  // an array that `append` may have left behind, or may still be using
   | slice(array: Value, length: Amount?)  // `array` is a pointer
   | raw_bytes(steps: Size)  // the stream's buffer, as it is after this many steps
   | error(check: Size)  // an error that's nil unless a called function's check fails
@@ -66,6 +67,7 @@ fn select(whole: Value, keys: [Key]) -> Value {
 }
 
 fn update(edit whole: Value, keys: [Key], take value: Value) -> Bool {
+  if whole is :outgrown { return false }
   [key, ..] = keys else {
     whole = value
     return true

@@ -80,7 +80,7 @@ fn Tracer.attempt(edit self, facts: [Fact], statement: Size?, site: Site) -> Att
   var flow: Flow? = none
   { flow = @run_optional(statement) } catch Panic(_) {}
 
-  is_understood = not @state.steps[start.steps..].any(step => step.shape is :unknown(_))
+  is_understood = @unknown_since(start) is none
   fails_here = match flow {
     none => true
     some(:returned(values)) =>

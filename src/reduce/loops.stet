@@ -84,7 +84,7 @@ fn Tracer.run_group(edit self, source: Loop, course: Course, site: Site) {
   start = @mark()
   rounds = if @fixed(course.rounds) is some(number) { Amount.fixed(number) } else { course.rounds }
   key = Key.round(@state.depth, rounds)
-  var changes = Changes {}
+  var changes = Changes {}, doubt: Step? = none
   loop {
     for address in changes.items {
       _ = @state.memory.store(address, @state.memory.load(address))
@@ -97,8 +97,12 @@ fn Tracer.run_group(edit self, source: Loop, course: Course, site: Site) {
     @state.depth -= 1
     if flow is :left | :returned(_) { @give_up(site, "this loop ends early") }
     if not @add_changes(edit changes, before, start, key) { break }
+    doubt = doubt else @unknown_since(start)
     @state = copy before
   }
+
+  // What couldn't be followed in the first round stands, even if a later try didn't come to it.
+  if doubt is some(step) and @unknown_since(start) is none { _ = @emit(step.shape, step.site) }
 
   if @state.stream is some(cell) and cell >= start.cells {
     @give_up(site, "each round has its own stream")
@@ -117,6 +121,10 @@ fn Tracer.run_group(edit self, source: Loop, course: Course, site: Site) {
       and is_per_round(version_source) {
     @give_up(site, "each round has its own version")
   }
+}
+
+fn Tracer.unknown_since(self, start: Mark) -> Step? {
+  @state.steps[start.steps..].first_where(step => step.shape is :unknown(_))
 }
 
 fn is_per_round(source: Value) -> Bool {
@@ -150,15 +158,22 @@ fn Tracer.close_group(edit self, opening: Size, site: Site) {
 
 // After the loop, a list that began empty and got one item in each round is known. The rest aren't.
 fn Tracer.finish_carried(edit self, address: Address, first: Value, key: Key, rounds: Amount) {
-  last = if @state.memory.load(address) is :appended(list, item)
-      and list == address
-      and is_empty_or_zero(first) {
-    @new_slice(:parts(Map.of_pairs([(key, item)]), :zero), rounds)
-  } else {
-    Value.unknown
+  var last = Value.unknown
+  if @state.memory.load(address) is :appended(list, item) and list == address {
+    if is_empty_or_zero(first) {
+      last = @new_slice(:parts(Map.of_pairs([(key, item)]), :zero), rounds)
+    }
+
+    if first is :slice(:pointer(array), _) { @store_after_loop(array, :outgrown) }
   }
 
-  _ = @state.memory.store(address, last)
+  @store_after_loop(address, last)
+}
+
+// The store is logged, since a loop or a branch around this one has to know of it.
+fn Tracer.store_after_loop(edit self, address: Address, take value: Value) {
+  @state.stores.push(address)
+  _ = @state.memory.store(address, value)
 }
 
 fn is_empty_or_zero(list: Value) -> Bool { list is :zero or is_empty(list) }

@@ -459,6 +459,32 @@ test "what's only so in the first round isn't taken for every round" {
     .contains(not_kept)
 }
 
+test "lists that share a buffer overwrite each other" {
+  list = `func list(r *R, into []byte) []byte { for range r.U8() { into = append(into, r.U8()) }; return into }`
+  start = "t := make([]byte, 0, 64)"
+  shared = each(
+    `f.Data = list(r, t); f.Rows = [][]byte{list(r, t)}`,
+    `for range r.U8() { f.Rows = append(f.Rows, list(r, t)) }`,
+    `for range r.U8() { f.Rows = append(f.Rows, list(r, t[:0])) }`,
+    "u := t[:2]; f.Data = list(r, t); u[1] = 0",
+  )
+  expect reads("{start}; {shared}", list).contains("?(")
+  expect reads("{start}; f.Data = list(r, t)", list)
+    == `len(Data):8; repeat len(Data) {; Data[i]:8; }`
+}
+
+test "a pointer into a list may not survive an append" {
+  add = `f.Points = append(f.Points, Point{})`
+  expect reads("{add}; p := &f.Points[0]; {add}; p.X = r.U8()").contains("?(")
+  expect reads("{add}; {add}; p := &f.Points[0]; p.X = r.U8()") == "Points[0].X:8"
+}
+
+test "a range over a pointer to an array sees changes to it" {
+  loop_over = `{ if i == 0 { t[1] = f.N }; w.U8(v) }`
+  expect writes("t := [2]uint8\{f.A, f.B}; for i, v := range t {loop_over}") == "A:8; B:8"
+  expect writes("t := [2]uint8\{f.A, f.B}; for i, v := range &t {loop_over}") == "A:8; N:8"
+}
+
 test "loops that can't be followed" {
   expect reads(`for i := 0; i < int(r.U8()); i++ { }`).contains(unsteady)
   expect writes(`for i := 0; i < 20; i++ { w.U8(f.Table[i]); i++ }`).contains(unsteady)

@@ -122,7 +122,11 @@ fn Tracer.append(edit self, list: Value, items: [Value], site: Site) -> Value {
   if list is :earlier(address) and items is [item] { return :appended(address, item) }
   if list is :raw_bytes(_) { return @lost(site, without_helper) }
   start = if list is :nil | :blank { @new_slice(:zero, :fixed(0)) } else { list }
-  :slice(:pointer(array), some(:fixed(length))) = start else return :unknown
+  :slice(:pointer(old_array), some(:fixed(length))) = start else return :unknown
+
+  // The items that are there may move, so older pointers to them can't be followed any more.
+  array = if length == 0 { old_array } else { @allocate(@state.memory.load(old_array)) }
+  if length > 0 { @store(:pointer(old_array), :outgrown, site) }
   for at, item in items {
     address = Address { ..array, keys: array.keys + [Key.item(length + at)] }
 
