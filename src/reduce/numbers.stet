@@ -52,13 +52,18 @@ fn scaled(take value: Value) -> Value {
 
 fn Tracer.convert(edit self, take value: Value, from: Type, to: Type) -> Value {
   match (from.kind, to.kind) {
-    (:integer(_, _), :integer(bits, _)) => match value {
+    (:integer(from_bits, _), :integer(bits, _)) => match value {
       :integer(number) => as_type(number, to)
       :version => if as_type(@version, to) is :unknown { :unknown } else { value }
-      :slot(slot) if @is_wider(slot, bits) => {
+      :slot(slot) if @bits_read(slot, from_bits) > bits => {
         @state.narrowed.add(slot)
         value
       }
+      :input(path) if from_bits > bits => {
+        @state.cut_to[path] = min(bits, @state.cut_to.get(path) else bits)
+        value
+      }
+      :round(_) if from_bits > bits => :unknown
       else => value
     }
     (:integer(_, _) | :float | :imported, :integer(_, _) | :float) => scaled(value)
@@ -72,6 +77,16 @@ fn Tracer.convert(edit self, take value: Value, from: Type, to: Type) -> Value {
   }
 }
 
-fn Tracer.is_wider(self, slot: Size, bits: Size) -> Bool {
-  @state.steps[slot].shape is :field(Field { width: :bits(width), .. }) and width > bits
+// A field without a fixed width may fill the type that holds it.
+fn Tracer.bits_read(self, slot: Size, type_bits: Size) -> Size {
+  if @state.steps[slot].shape is :field(Field { width: :bits(width), .. }) {
+    width
+  } else {
+    type_bits
+  }
+}
+
+// Whether the writer narrowed this number to fewer bits than the reader will find in its field.
+fn Tracer.is_cut_short(self, path: Str) -> Bool {
+  @state.cut_to.get(path) is some(bits) and @state.written.get(path) is some(room) and bits < room
 }

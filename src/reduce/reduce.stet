@@ -37,13 +37,15 @@ type State {
   steps: List<Step> = [],
   memory: Memory = Memory.new(),
   frames: List<Frame> = [],
-  depth: Size = 0,                      // how many groups are open
-  written: Set<Text> = Set(),           // the inputs that are in the stream as they are
+  depth: Size = 0,  // how many groups are open
+  // the inputs that are in the stream as they are, and their bits
+  written: Map<Text, Size> = Map(),
   counted_by: Map<Size, Size> = Map(),  // for a reader's step, the slot that has its count
   stores: List<Address> = [],           // in the order that they were made
   checks: List<Check> = [],
   known: Map<Amount, Value> = Map(),  // the constants that checks have held numbers to
   narrowed: Set<Size> = Set(),  // slots that a conversion may have cut short, which can't be counts
+  cut_to: Map<Text, Size> = Map(),  // the fewest bits that an input was narrowed to
   version_places: List<Value> = [],  // pointers to the holders that have been seen
   version_source: Value? = none,  // the input or the slot that's the version
   used: Set<Size> = Set(),  // slots that were computed with, and so weren't just skipped

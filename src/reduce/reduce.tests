@@ -18,6 +18,7 @@ const prelude = `
   type R struct{ buf []byte; pos int; err error }
   func (r *R) U8() uint8 { return 0 }
   func (r *R) U16() (uint16, error) { return 0, nil }
+  func (r *R) Varint() uint64 { return 0 }
   func (r *R) Into(v *uint8) {}
   func (r *R) Raw(n int) []byte { return nil }
   func (r *R) Fill(into []byte) {}
@@ -47,6 +48,7 @@ const helpers = `
   read R.U8 8
   read R.U16 16 big
   read R.Into 8
+  read R.Varint delimited:varint
   write W.Raw bytes
   read R.Raw arg1*8
   read R.Fill bytes
@@ -396,6 +398,19 @@ test "uses of bytes that can't be followed" {
     .ends_with("?(can't tell how many bits R.Raw uses)")
   expect reads("a := make([]byte, 0, 9); f.Data = append(a, r.U8()); a = append(a, 1)")
     .ends_with("?(can't tell what this append changes)")
+}
+
+test "a count or an index that a conversion may cut short" {
+  expect writes("w.U16(f.Wide); w.Raw(f.Data[:uint8(f.Wide)])").contains("?(")
+  expect writes(`w.Varint(len(f.Data)); for i := range uint8(len(f.Data)) { w.U8(f.Data[i]) }`)
+    .contains("?(")
+  expect reads("f.Data = r.Raw(int(uint8(r.Varint())))").contains("?(")
+  expect writes(`for i := range 300 { w.U8(f.Data[uint8(i)]) }`).contains("?(")
+
+  // These lose nothing that the field could hold.
+  expect writes("n := uint8(len(f.Data)); w.Bits(uint64(n), 4); w.Raw(f.Data[:n])")
+    == "len(Data):4 big; Data:8 * len(Data)"
+  expect reads("f.Data = r.Raw(int(r.Varint()))") == "len(Data):varint; Data:8 * len(Data)"
 }
 
 const points = "len(Points):8; repeat len(Points) \{; Points[i].X:8; Points[i].Y:8; }"

@@ -24,7 +24,9 @@ fn Tracer.transfer(
 
     slot = @emit(:field(Field { width, order: helper.order, content }), site)
     match helper.payload {
-      :argument(at) => if arguments[at] is :input(path) { @state.written.add(path) }
+      :argument(at) => if arguments[at] is :input(path) {
+        @state.written[path] = room_in(width, function.parameters[at].type)
+      }
       :result => results[0] = @as_read(slot, function.results[0].type, @bytes_of(helper, arguments))
       :destination(at) => @store(
         if arguments[at] is :slice(array, _) { array } else { arguments[at] },
@@ -38,6 +40,12 @@ fn Tracer.transfer(
   }
 
   results
+}
+
+// How many bits of a number get into a field, through a parameter of this type.
+fn room_in(width: Width, type: Type) -> Size {
+  passed = if type.kind is :integer(bits, _) { bits } else { 64 }
+  if width is :bits(bits) { min(bits, passed) } else { passed }
 }
 
 fn Tracer.width_of(edit self, helper: Helper, arguments: [Value]) -> Width? {
