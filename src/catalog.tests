@@ -41,6 +41,7 @@ test "an entry that doesn't fit its function is refused" {
   expect complaint("write S.Nope 8") == "the package has no function S.Nope"
   expect complaint("pair S.Put Nope 1") == "the package has no function Nope"
   expect complaint("write S.Put 16") == "S.Put needs big or little after its width"
+  expect complaint("write S.PutBits arg2") == "S.PutBits needs big or little after its width"
   expect complaint("write S.PutBits arg3 big") == "S.PutBits {Misfit.no_width.message}"
   expect complaint("write putBits arg1 big") == "putBits {Misfit.no_width.message}"
   expect complaint("write S.PutBits 8") == "S.PutBits {Misfit.no_value.message}"

@@ -55,3 +55,16 @@ test "one version that can't be told keeps a pair from agreeing" {
   expect findings.exit_code([finding([same]), finding([same, unclear])]) == 3
   expect findings.exit_code([finding([unclear, different])]) == 1
 }
+
+test "the headline for a refused version, and for layouts whose length varies" {
+  group = [named("N", 8), repeat(:field(["N"])), named("S[i]", 8), step(:end(1))]
+  printed = of(finding([
+    Comparison { version: 1, writer: group, reader: group },
+    Comparison { version: 2, writer: group, reader: [step(:refusal)] },
+  ]))
+  expect printed.lines().filter(line => line.starts_with("Version")) == [
+    "Version 1: the layouts match, and their length varies",
+    "Version 2: the first difference is at bit 0: version refused",
+  ]
+  expect not printed.contains("[v1]")
+}

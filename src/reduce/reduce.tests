@@ -559,3 +559,47 @@ test "a variable that's declared under a label" {
   expect writes(`again: a := f.A; w.U8(a); goto again`)
     == "?(can't interpret a label); A:8; ?(can't interpret a jump by goto)"
 }
+
+type Small = Int where 0 <= it <= 4
+
+test "each comparison of the version, and sums with it" (version: Small, other: Small) {
+  (sign, is_true) = each(
+    ("==", version == other),
+    ("!=", version != other),
+    ("<", version < other),
+    ("<=", version <= other),
+    (">", version > other),
+    (">=", version >= other),
+  )
+  body = "on := version {sign} {other} && true; if on \{ w.Pad(int(version)*6/2 + 1) }"
+  expect writes(body, version: version) == if is_true { "(unused):{3 * version + 1}" } else { "" }
+}
+
+test "a short loop may end early, in the versions that say so" {
+  body = `for i, b := range f.Tag { if i == 1 && version == 1 { break }; if i == 2 { return nil }; w.U8(b) }; w.U8(f.A)`
+  expect writes(body, version: 1) == "Tag[0]:8; A:8"
+  expect writes(body, version: 2) == "Tag[0]:8; Tag[1]:8"
+}
+
+test "which parameter is the record" {
+  expect reduced(`func F(w *W, t [2]uint8) { w.U8(t[1]) }`, :write) == "record[1]:8"
+  expect reduced(`func F(w *W, a, b *Frame) { w.U8(a.A) }`, :write)
+    == "?(can't tell which parameter or result is the record)"
+}
+
+test "more of what can't be followed" {
+  expect writes(`defer func() { recover() }(); panic(0)`) == "?(can't interpret a defer)"
+  expect writes("clear(f.Data)") == "?(can't interpret this use of clear)"
+  expect writes("w.Bits(two())", `func two() (uint64, int) { return 1, 2 }`).contains("?(")
+  expect writes("a, ok := any(f.A).(uint8); _ = ok; w.U8(a)").contains("?(")
+  expect writes("n := 300; w.Pad(int(uint8(n)))").contains("?(")
+  expect writes("w.Pad(int(int8(w.version)))", version: 200).contains("?(")
+  expect writes(`for _, p := range f.Points { version := p.X; _ = version }`)
+    .contains("its own version")
+  expect reads(`for i := range f.Table { f.Table[i] = r.U8() }; f.Table[3] = r.U8()`).contains("?(")
+  expect reads(`f.Table[3] = r.U8(); for i := range f.Table { f.Table[i] = r.U8() }`).contains("?(")
+  expect reads("m := r.U8(); f.A = min(m, 9); _ = m") == "?({not_kept}):8"
+  expect reads("f.Data = append(r.Raw(int(r.U8())), 0)").contains("?(")
+  expect reads(`f.Name = string(rune(r.U8()))`) == "?({not_kept}):8"
+  expect marshals(`var b struct{ w W }; b.w.U8(f.A); return b.w.buf`).contains("?(")
+}
