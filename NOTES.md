@@ -3,7 +3,7 @@
 ## Open questions
 - SPEC.md doesn't say what makes two fields the same field. Here it's the place in the record that the writer takes a value from, and that the reader leaves it in, such as `Samples[i].Value`. So the two sides may use different types, but need the same field names.
 - SPEC.md doesn't say where versions and pairs are declared. Here they're in the table, with the helpers.
-- Should values be compared too? Only layouts are. A writer that multiplies by 10 agrees with a reader that divides by 100, signs aren't compared, and a count is taken to fit in its field.
+- Should values be compared too? Only layouts are. A writer that multiplies by 10 agrees with a reader that divides by 100, signs aren't compared, and a count is taken to fit in its field. Checks aren't compared either, apart from those on the version or for one constant, so a reader may reject records that its writer accepts.
 - Does a pair "contain" a step that's never reached? Here it doesn't. Code is left out if no declared version reaches it, or if it only runs after a helper has failed.
 - Is a field that depends on a flag in the record part of a layout? SPEC.md only lists version-dependent parts, so here it can't be interpreted.
 
@@ -23,9 +23,12 @@
 - The two sides have to cut the stream into the same fields. One skip over two fields, or one `bytes` helper against a loop of single bytes, is a difference.
 - A loop of up to 8 fixed rounds is written out, and so matches the same fields written by hand. A longer one only matches a loop.
 - A variable count has to be in an earlier field, unscaled. If the writer writes `f.Count` and loops over `len(f.Items)`, that's a difference.
+- A count can't be interpreted if it's converted to fewer bits than its field has. A delimited field has as many as its helper's type, so that includes `uint16(r.Uvarint())`.
+- A loop with no field in it isn't a group. If something in it can't be interpreted, only the `?` is shown.
+- Once `append` has added to a list, older pointers into it can't be followed. Nor can a second list that's built in the same buffer.
 - A function that always fails or panics in a version refuses it. That's a difference, even if both sides do.
 - Only one field of a record can be the version. A writer's constant matches a reader's version field in the version that it equals.
 - A function that makes its own stream can't be interpreted in a version in which it calls no helper.
-- An error from a called function that has a check in it has to be passed on, or the pair can't be interpreted.
+- An error from a called function that has a check in it has to be passed on, or the pair can't be interpreted. Nor can it if two checks expect different constants in one field.
 - Imports aren't read. A package may have them, unless it can't be type-checked without them, as when it embeds an imported interface. Calls of `errors.New`, `fmt.Errorf`, `fmt.Sprintf` and package `math` are accepted.
 - Test files, and files that `go build` would leave out on this machine, aren't read. `int` is taken to have 64 bits.

@@ -56,19 +56,42 @@ A helper's receiver, or else its first parameter, is the stream. A number of mor
 - `range` loops and `for i := 0; i < n; i++`, with `make` or `append`.
 - A stream that's a parameter, or that the function makes for itself.
 
-Anything else is shown as `?`, with its line and the reason. That includes fields that depend on a flag, values that are packed with shifts, checksums, `defer`, closures, and most calls into other packages.
+Anything else is shown as `?`, with its line and the reason. That includes fields that depend on a flag, values that are packed with shifts, checksums, `defer`, closures, and most calls into other packages. Arithmetic only counts as a step if it affects what's written or read, so `f.Low = f.A & 15` is passed over once `f.A` has been read.
 
 ## What's proved
 These hold for any two layouts. Getting the layouts from Go source is only tested.
 
-- Two layouts match exactly when each step matches the one opposite, and otherwise the verdict names the first that doesn't. A pair agrees, and the exit code that's worked out is 0, exactly when all the versions match.
+**The verdict**
+- Two layouts match exactly when each step matches the one opposite, and otherwise the verdict names the first that doesn't. It's "can't tell" exactly when one of those two steps isn't interpreted.
+- The exit code that's worked out is 0 exactly when every version of every pair matches. It's 1 exactly when one differs, and otherwise 3.
+- A layout never matches if it has a refusal, or a step that's recorded as not interpreted.
+- A layout matches itself if it has neither of those, no overwritten field and no count that isn't written.
+
+**If layouts match**
+- Each named field is read into the same place.
+- Each field has the same number of bits on both sides, or the same delimited encoding, or the same count of bytes. Each group has the same count of rounds.
+- Such a count is the same fixed number, or else the reader takes it from the very field that the writer put it in. That assumes that no two of the reader's fields end up in one place.
+- Padding is skipped. A constant is skipped, or checked against the same value.
+- Nothing is written big-endian and read little-endian, or the other way round, unless it's skipped.
+
+**Swaps**
 - Layouts in which two named fields have traded places never match, and the verdict names a place no later than the first of the two.
-- A layout with a step that's recorded as not interpreted never matches.
-- If layouts match, each named field of a fixed width is read into the same place with the same width, and above 8 bits with the same byte order.
-- A run of fixed fields has offsets that are the sum of their widths, a group with a fixed count is as long as all its rounds, and no offset is given after a variable-length part, or after a `?` that has no size. Offsets go on after a `?` whose width is known, such as `w.U16(f.C&7)`. That's for offsets of up to 2^56 bits.
-- The side-by-side rows have each step of both layouts once, in order.
+- If the reader has two named fields in the opposite order, at least one of them is marked `swapped` on both sides, whatever other differences or `?` steps there are. That's for fields that each side has once. It isn't always both: for A B C against C B A, B isn't marked.
+
+**Offsets**, of up to 2^56 bits
+- A run of fixed fields has offsets that are the sum of their widths, and a group with a fixed count is as long as all its rounds.
+- No offset is given after a variable-length part, or after a `?` that has no size. Offsets go on after a `?` whose width is known, such as `w.U16(f.C&7)`.
+- Both sides have the same offsets up to the first difference, given that their groups are properly nested.
+
+**The rows**
+- They have each step of both layouts once, in order.
+- A row is marked exactly when it isn't two steps that match, and the first marked row is the one that the verdict names.
 
 ## What's only tested
-Reducing a function to its layout, which includes noticing every step that can't be interpreted. So are reading the table, choosing each row's marks, and printing. test/against_go.py runs 200 random pairs, most with a planted mistake, in Go itself, and checks the verdicts, offsets and swaps against what really happened.
+- Reducing a function to its layout. That includes noticing every step that can't be interpreted, nesting the groups, and leaving one field in each place.
+- Which mark a row gets, beyond the rule above. With padding, constants or groups out of step, a row may be marked `swapped` when something is just missing.
+- Reading the table, and printing.
+
+test/against_go.py runs 400 random pairs in Go itself, with up to three mistakes in each. They have numbers of several types, constants, padding, delimited values and nested groups. Their version is a parameter or in the stream, and the stream is a parameter or their own. It checks the verdicts, both sides' offsets, the first difference and the swaps against what really happened. About three pairs in ten also get a step that can't be interpreted, from a list of some 40 kinds, and that has to be shown in just the versions that reach it. Go that's outside those styles is only covered by the examples in src/reduce/reduce.tests.
 
 The table is taken at its word: the helpers' own bodies aren't checked.
