@@ -399,6 +399,4 @@ proof fn a_field_is_opposite_itself_or_marked(
 
   prove rows.filter_map(row => row.writer)[put] == put
   prove rows.filter_map(row => row.reader)[got] == got
-  prove any row in rows { row.writer == put }
-  prove any row in rows { row.reader == got }
 }
