@@ -65,18 +65,18 @@ These hold for any two layouts. Getting the layouts from Go source is only teste
 - Two layouts match exactly when each step matches the one opposite, and otherwise the verdict names the first that doesn't. It's "can't tell" exactly when one of those two steps isn't interpreted.
 - The exit code that's worked out is 0 exactly when every version of every pair matches. It's 1 exactly when one differs, and otherwise 3.
 - A layout never matches if it has a refusal, or a step that's recorded as not interpreted.
-- A layout matches itself if it has neither of those, no overwritten field and no count that isn't written.
+- A layout matches itself if it has neither of those, each field is named, a constant or padding, and each count is fixed or names a field.
 
 **If layouts match**
 - Each named field is read into the same place.
 - Each field has the same number of bits on both sides, or the same delimited encoding, or the same count of bytes. Each group has the same count of rounds.
 - Such a count is the same fixed number, or else the reader takes it from the very field that the writer put it in. That assumes that no two of the reader's fields end up in one place.
 - Padding is skipped. A constant is skipped, or checked against the same value.
-- Nothing is written big-endian and read little-endian, or the other way round, unless it's skipped.
+- Nothing is written big-endian and read little-endian, or the other way round, unless it's skipped. Only a field of up to 8 bits may have an order on one side alone.
 
 **Swaps**
 - Layouts in which two named fields have traded places never match, and the verdict names a place no later than the first of the two.
-- If the reader has two named fields in the opposite order, at least one of them is marked `swapped` on both sides, whatever other differences or `?` steps there are. That's for fields that each side has once. It isn't always both: for A B C against C B A, B isn't marked.
+- If the reader has two named fields in the opposite order, at least one of them is marked `swapped` on both sides, whatever other differences or `?` steps there are. That's for fields that each side has once, and that the reader doesn't also use for another of the writer's fields or constants. It isn't always both: for A B C against C B A, B isn't marked.
 
 **Offsets**, of up to 2^56 bits
 - A run of fixed fields has offsets that are the sum of their widths, and a group with a fixed count is as long as all its rounds.
