@@ -603,3 +603,9 @@ test "more of what can't be followed" {
   expect reads(`f.Name = string(rune(r.U8()))`) == "?({not_kept}):8"
   expect marshals(`var b struct{ w W }; b.w.U8(f.A); return b.w.buf`).contains("?(")
 }
+
+test "a check on the version that can't be worked out isn't taken to pass" {
+  check = each("f.Version > global", "!known[f.Version]", "f.Version&1 == 0")
+  body = "f.Version = r.U8(); if {check} \{ return ErrBad }"
+  expect reads(body, "var known map[uint8]bool", version: 2).contains("?(")
+}
