@@ -1,0 +1,118 @@
+#!/usr/bin/env python3
+"""Checks the verdicts on Go that's outside the styles of against_go.py, by running it.
+
+Each family makes many small pairs around one feature of Go. The command may say that it can't tell.
+But if it says that a version matches, records have to survive the round trip, and if it says that
+it differs, they mustn't. Arguments: [SEED].
+"""
+import collections
+import itertools
+import os
+import random
+import subprocess
+import sys
+
+VERSIONS = (1, 2, 3)
+rng = random.Random(int(sys.argv[1]) if len(sys.argv) > 1 else 1)
+
+TABLE = """versions 1 2 3
+version-in version F.Version
+write S.Put8 8
+write S.Put16 16 big
+write S.PutBytes bytes
+write S.Pad arg1*8
+read S.Get8 8
+read S.Get16 16 big
+read S.GetBytes arg1*8
+read S.Fill bytes
+read S.Skip arg1*8
+"""
+
+SOURCE = """package main
+import ("errors"; "fmt"; "math")
+var ErrBad, _ = errors.New("bad"), math.Pi
+type S struct { buf []byte; at int }
+func (s *S) Put8(v uint8) { s.buf = append(s.buf, v) }
+func (s *S) Put16(v uint16) { s.buf = append(s.buf, byte(v>>8), byte(v)) }
+func (s *S) PutBytes(d []byte) { s.buf = append(s.buf, d...) }
+func (s *S) Pad(n int) { for range n { s.Put8(1) } }
+func (s *S) Get8() uint8 { s.at++; return s.buf[s.at-1] }
+func (s *S) Get16() uint16 { return uint16(s.Get8())<<8 | uint16(s.Get8()) }
+func (s *S) GetBytes(n int) []byte { d := make([]byte, n); s.Fill(d); return d }
+func (s *S) Fill(d []byte) { for i := range d { d[i] = s.Get8() } }
+func (s *S) Skip(n int) { s.at += n }
+type F struct { Version, A, B uint8; Data, More []byte }
+func counting(from, n int) (d []byte) { for i := range n { d = append(d, byte(from+i)) }; return }
+
+// A record survives if all its bytes are read, and what was read is written as the same bytes.
+func survives(put, get func(*S, *F) error, version uint8) bool {
+	defer func() { recover() }()
+	sent := F{Version: version, A: 7, B: 5, Data: counting(10, 300), More: counting(100, 20)}
+	var s, again S
+	var got F
+	return put(&s, &sent) == nil && get(&s, &got) == nil && s.at == len(s.buf) &&
+		put(&again, &got) == nil && string(again.buf) == string(s.buf)
+}
+func try(put, get func(*S, *F) error) { for version := range uint8(3) { fmt.Println(survives(put, get, version+1)) } }
+"""
+
+Pair = collections.namedtuple("Pair", "family writer reader")
+pairs, declarations = [], []
+
+
+def family(needs=""):
+    """Adds the bodies of writers and readers that a function yields. `needs` is Go that they use."""
+    declarations.append(needs)
+    return lambda bodies: pairs.extend(Pair(bodies.__name__, *each) for each in bodies())
+
+
+@family("""
+var newest uint8 = 2
+var isOld, known, mask = [5]bool{1: true}, map[uint8]bool{1: true, 2: true}, 0b110
+var limits = &struct{ oldest uint8; names []string }{2, []string{"", "one"}}
+func has(v uint8) bool { _, ok := known[v]; return ok }
+""")
+def version_checks():
+    tests = ["v > 2", "v+1 == 2", "v > newest", "v+1 > newest", "isOld[v]", "isOld[v-1]",
+             "known[v]", "has(v)", "v < limits.oldest", "int(v) >= len(limits.names)", "mask&(1<<v) == 0", "v%2 == 0",
+             "v>>1 != 0", "v-2 > 9", "float64(v) > 1.5", "max(v, 2) != 2", "math.Sqrt(float64(v)) > 1",
+             'fmt.Sprintf("%d", v) == "2"', 'string(rune(48+v)) == "2"', "[]bool{true, false}[v&1]", '"0110"[v] == 48']
+    # A check on the record isn't compared, so each of these leaves it to the version.
+    mixed = [shape.format(*rng.sample(tests, 2)) for _ in range(8) for shape in (
+        "!({})", "{} && {}", "{} || {}", "!({} || {})", "{} || f.A > 99", "!(f.A < 99 && {})")]
+    for test in tests + mixed:
+        check = rng.choice(["if ({}) {{ return ErrBad }}", "bad := {}; if bad {{ panic(0) }}",
+                            "switch {{ case !({}): default: return ErrBad }}"]).format(test)
+        yield "s.Put8(f.A); s.Put8(f.Version)", "f.A = s.Get8(); v := s.Get8(); " + rng.choice([
+            f"f.Version = v; {check}", f"{check}; f.Version = v"])
+        yield f"v := f.Version; {check}; s.Put8(v)", "f.Version = s.Get8()"
+
+
+def save(path, text):
+    with open(path, "w") as file:
+        file.write(text)
+
+
+functions = [f"func {name}{at}(s *S, f *F) error {{ {body}\nreturn nil }}\n"
+             for at, pair in enumerate(pairs) for name, body in (("Put", pair.writer), ("Get", pair.reader))]
+tries = "".join(f"try(Put{at}, Get{at})\n" for at in range(len(pairs)))
+os.mkdir("p")
+save("p/a.go", SOURCE + "".join(declarations + functions) + f"func main() {{\n{tries}}}\n")
+save("p/go.mod", "module p\ngo 1.23\n")
+save("table", TABLE + "".join(f"pair Put{at} Get{at}\n" for at in range(len(pairs))))
+real = subprocess.run(["go", "run", "-gcflags=-N -l", "."], cwd="p", stdout=subprocess.PIPE, text=True, check=True)
+said = subprocess.run([os.environ["PROGRAM"], "table", "p"], stdout=subprocess.PIPE, text=True)
+headlines = [line for line in said.stdout.splitlines() if line.startswith("Version ")]
+assert len(headlines) == len(pairs) * len(VERSIONS), f"the command exited with {said.returncode}"
+
+tallies, wrong = collections.defaultdict(collections.Counter), []
+for (pair, _), survives, headline in zip(itertools.product(pairs, VERSIONS), real.stdout.split(), headlines, strict=True):
+    verdict = "agreed" if "the layouts match" in headline else "unclear" if "can't tell" in headline else "differed"
+    tallies[pair.family][verdict] += 1
+    if verdict == {"true": "differed", "false": "agreed"}[survives]:
+        wrong.append(f"{pair.writer} | {pair.reader} | {headline}")
+
+for name, tally in tallies.items():
+    print(name, dict(tally))
+assert not wrong, f"{len(wrong)} verdicts are wrong, such as\n" + "\n".join(sorted(wrong, key=len)[:30:3])
+assert all(tally["agreed"] for tally in tallies.values()), "never being able to tell isn't enough"
