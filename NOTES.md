@@ -27,6 +27,7 @@
 - A loop with no field in it isn't a group. If something in it can't be interpreted, only the `?` is shown.
 - Once `append` has added to a list, older pointers into it can't be followed. Nor can a second list that's built in the same buffer.
 - A function that always fails or panics in a version refuses it. That's a difference, even if both sides do.
+- A check that doesn't depend on the record or the stream may refuse a whole version, so it can't be interpreted unless it can be worked out. That includes `version > newest` with a package's variable, `known[version]` and `version&1 == 0`.
 - Only one field of a record can be the version. A writer's constant matches a reader's version field in the version that it equals.
 - A function that makes its own stream can't be interpreted in a version in which it calls no helper.
 - An error from a called function that has a check in it has to be passed on, or the pair can't be interpreted. Nor can it if two checks expect different constants in one field.

@@ -3,8 +3,9 @@
 
 pub type Value =
   | unknown
-  | zero   // the zero value of whatever its type is
-  | blank  // a part of the reader's record that it hasn't filled in yet
+  | setting  // unknown too, but the same for every record, as a package's variable is
+  | zero     // the zero value of whatever its type is
+  | blank    // a part of the reader's record that it hasn't filled in yet
   | nil
   | version  // the version that's being traced
   | failure  // an error that isn't nil
@@ -28,7 +29,11 @@ pub type Value =
 // A number that something may be counted by.
 pub type Amount = fixed(Size) | input(name: Text) | slot(at: Size)
 
-pub type Fact = equals(Amount, Value) | passed(check: Size) | failed(check: Size)
+pub type Fact =
+  | equals(Amount, Value)
+  | passed(check: Size)
+  | failed(check: Size)
+  | assumed  // a setting allows this outcome, and if it doesn't, no record has it
 
 // `round` stands for each item that a loop visits. `depth` is the number of loops around that loop.
 pub type Key = field(Text) | item(Int) | round(depth: Size, rounds: Amount)
@@ -61,7 +66,7 @@ fn select(whole: Value, keys: [Key]) -> Value {
       none => if may_overlap(parts, key) { :unknown } else { rest }
     }
     :input(path) => select(:input(join(path, key)), keys[1..])
-    :zero | :blank => whole
+    :zero | :blank | :setting => whole
     else => :unknown
   }
 }
@@ -74,7 +79,7 @@ fn update(edit whole: Value, keys: [Key], take value: Value) -> Bool {
   }
 
   if whole is :earlier(_) | :appended(_, _) { whole = :unknown }
-  if whole is :zero | :blank | :unknown { whole = :parts(Map(), whole) }
+  if whole is :zero | :blank | :unknown | :setting { whole = :parts(Map(), whole) }
   :parts(parts, rest) = edit whole else return false
   if not parts.has(key) and may_overlap(parts, key) { return false }
   update(edit parts.get_or_insert(key, copy rest), keys[1..], value)
@@ -92,6 +97,7 @@ pub fn inside(place: Value, take key: Key) -> Value {
   match place {
     :pointer(address) => :pointer(Address { ..address, keys: address.keys + [key] })
     :input(path) => :input(join(path, key))
+    :setting => :setting
     else => :unknown
   }
 }

@@ -96,7 +96,7 @@ func (Leaf) Visit(*S) {}
 var visitor Part = Leaf{}
 func again(s *S, n int) { if n > 0 { again(s, n-1) } }
 func many(s *S, values ...int) {}
-func careful(s *S) error { if flag { return ErrBad }; return nil }
+func careful(s *S) error { if fmt.Sprintf("%p", s) == "" { return ErrBad }; return nil }
 var random = rand.New(rand.NewSource(1))
 func some(bits int) uint64 { return random.Uint64() >> (64 - bits) }
 func sizes(calls [][3]int) (all []int) { for _, call := range calls { all = append(all, call[2]) }; return }

@@ -105,6 +105,7 @@ fn Tracer.learn(edit self, facts: [Fact], site: Site) {
     match fact {
       :passed(id) => @state.checks[id].outcome = :passed
       :failed(id) => @state.checks[id].outcome = :failed
+      :assumed => @give_up(site, "can't tell whether this check refuses the version")
       :equals(:slot(at), :version) => _ = @take_as_version(:slot(at), site)
       :equals(source, constant) => {
         if @state.known.get(source) is some(earlier) and not @is_same_constant(earlier, constant) {

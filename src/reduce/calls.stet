@@ -4,7 +4,9 @@ part of reduce
 fn Tracer.call(edit self, name: Str, positions: [Size], site: Site) -> List<Value> {
   arguments = @evaluate_each(positions)
   function = @catalog.function(name) else return [@lost(site, "can't interpret a call of {name}")]
-  if @catalog.ignored.has(name) { return on_success(function) }
+  if @catalog.ignored.has(name) {
+    return on_success(function).map(each => @or_setting(each, arguments))
+  }
 
   if function.is_variadic or arguments.size != function.parameters.size {
     @give_up(site, "can't interpret the arguments of {name}")
@@ -25,8 +27,7 @@ fn on_success(function: Function) -> List<Value> {
 }
 
 // Imports aren't read, so only functions that are known to leave the stream alone are accepted.
-fn Tracer.call_imported(edit self, name: Str, positions: [Size], site: Site) -> Value {
-  arguments = @evaluate_each(positions)
+fn Tracer.call_imported(edit self, name: Str, arguments: [Value], site: Site) -> Value {
   if name is "errors.New" | "fmt.Errorf" { return :failure }
   if is_rescaling(name) and arguments is [only] { return scaled(only) }
 

@@ -26,6 +26,7 @@ fn Tracer.condition(edit self, position: Size) -> Condition {
     else => match take @evaluate(position) {
       :boolean(truth) => Condition { truth }
       :test(if_true, if_false) => Condition { if_true, if_false }
+      :setting => Condition { if_true: [:assumed], if_false: [:assumed] }
       else => Condition {}
     }
   }
@@ -44,15 +45,17 @@ fn Tracer.either(edit self, left: Size, right: Size, negate: Bool, site: Site) -
   if not @has_worked_since(start) { @unlearn(known, checks, start) }  // Else it can't be skipped.
 
   if first.skips_work_if == false or second.skips_work_if == false { @give_up(site, partly_run) }
-  if @has_worked_since(start) or first.skips_work_if == true or second.skips_work_if == true {
-    return Condition { if_false: first.if_false + second.if_false, skips_work_if: true }
+
+  var whole = Condition { if_false: first.if_false + second.if_false }
+  if first.if_true.has(:assumed) and (second.if_true.has(:assumed) or second.truth == false) {
+    whole.if_true.push(:assumed)
   }
 
-  if second.truth == true {
-    second
-  } else {
-    Condition { if_false: first.if_false + second.if_false }
+  if @has_worked_since(start) or first.skips_work_if == true or second.skips_work_if == true {
+    return Condition { ..whole, skips_work_if: true }
   }
+
+  if second.truth == true { second } else { whole }
 }
 
 const partly_run = "part of this condition is only run for some records"
@@ -66,13 +69,15 @@ fn Tracer.operand(edit self, position: Size, negate: Bool) -> Condition {
 fn Tracer.condition_value(edit self, position: Size, site: Site) -> Value {
   condition = @condition(position)
   if condition.skips_work_if is not none { return @lost(site, partly_run) }
-  if condition.truth is some(truth) { :boolean(truth) } else { :unknown }
+  if condition.truth is some(truth) { return :boolean(truth) }
+  if (condition.if_true + condition.if_false).has(:assumed) { :setting } else { :unknown }
 }
 
 fn inverted(take value: Value) -> Value {
   match take value {
     :boolean(truth) => :boolean(not truth)
     :test(if_true, if_false) => :test(if_false, if_true)
+    :setting => :setting
     else => :unknown
   }
 }

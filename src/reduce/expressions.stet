@@ -10,7 +10,7 @@ fn Tracer.evaluate(edit self, position: Size) -> Value {
     :literal(text, size) => :literal(text, size)
     :nil => :nil
     :zero => :zero
-    :global(name) => if @holds_version(name) { :version } else { :unknown }
+    :global(name) => if @holds_version(name) { :version } else { :setting }
     :sentinel => :failure
     :variable(_) | :field(_, _) | :index(_, _) | :follow(_) => @load(@place(position), expression)
     :address(of) => @place(of)
@@ -19,20 +19,28 @@ fn Tracer.evaluate(edit self, position: Size) -> Value {
     :prefix(of, end) => @prefix(of, end, site)
     :convert(of) => {
       converted = @evaluate(of)
-      @convert(converted, @type_of(of), expression.type)
+      @or_setting(@convert(converted, @type_of(of), expression.type), [converted])
     }
     :invert(of) => inverted(@evaluate(of))
     :binary(:both | :either, _, _) => @condition_value(position, site)
     :binary(operator, left, right) => {
       operands = @evaluate_each([left, right])
-      if is_comparison(operator) {
+      outcome = if is_comparison(operator) {
         @test(operator, operands[0], operands[1])
       } else {
         @operate(operator, operands[0], operands[1], expression.type)
       }
+
+      @or_setting(outcome, operands)
     }
-    :builtin(name, arguments) => @call_builtin(name, arguments, expression)
-    :imported_call(name, arguments) => @call_imported(name, arguments, site)
+    :builtin(name, positions) => {
+      arguments = @evaluate_each(positions)
+      @or_setting(@call_builtin(name, arguments, expression), arguments)
+    }
+    :imported_call(name, positions) => {
+      arguments = @evaluate_each(positions)
+      @or_setting(@call_imported(name, arguments, site), arguments)
+    }
     :call(name, arguments) => match take @call(name, arguments, site) {
       [only] => only
       else => @lost(site, "can't interpret several results as arguments")
@@ -79,7 +87,7 @@ fn Tracer.place(edit self, position: Size) -> Value {
   expression = @catalog.package.expressions[position]
   match expression.form {
     :variable(variable) => @noted(:pointer(@address_of(variable)), @holds_version(variable.name))
-    :global(_) | :sentinel => :unknown
+    :global(_) | :sentinel => :setting
     :follow(pointer) => @evaluate(pointer)
     :index(of, at) => @item_place(of, at, expression.site)
     :field(of, field) => {
@@ -95,7 +103,7 @@ fn Tracer.load(edit self, place: Value, expression: Expression) -> Value {
   match place {
     :pointer(address) if @state.stream == address.cell => @load_from_stream(address, expression)
     :pointer(address) => @state.memory.load(address)
-    :input(_) => place
+    :input(_) | :setting => place
     else => :unknown
   }
 }

@@ -609,3 +609,13 @@ test "a check on the version that can't be worked out isn't taken to pass" {
   body = "f.Version = r.U8(); if {check} \{ return ErrBad }"
   expect reads(body, "var known map[uint8]bool", version: 2).contains("?(")
 }
+
+test "a check on the record may use a package's variables" {
+  check = each(
+    `if f.A > global { return ErrBad }`,
+    `if f.A > limits[version] { return ErrBad }`,
+    `if global > 0 && f.A > 9 { return ErrBad }`,
+    `if global > 0 { if f.A > 9 { return ErrBad } }`,
+  )
+  expect writes("{check}; w.U8(f.A)", "var limits [3]uint8") == "A:8"
+}

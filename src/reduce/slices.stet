@@ -35,6 +35,7 @@ fn Tracer.array_behind(edit self, list: Value, site: Site) -> Value {
   match list {
     :slice(array, _) => array
     :input(_) => list
+    :setting | :literal(_, _) => :setting
     :raw_bytes(_) => @lost(site, without_helper)
     else => :unknown
   }
@@ -72,10 +73,13 @@ fn Tracer.evaluate_list(edit self, position: Size) -> Value {
 fn Tracer.item_place(edit self, of: Size, at: Size, site: Site) -> Value {
   array = @array_behind(@evaluate_list(of), site)
   index = @evaluate(at)
-  if @number(index) is some(number) { return memory.inside(array, :item(number)) }
+  if @number(index) is some(number) {
+    return @or_setting(memory.inside(array, :item(number)), [array, index])
+  }
+
   if index is :round(key) { return memory.inside(array, key) }
   @note_use(index)
-  :unknown
+  @or_setting(:unknown, [index])
 }
 
 fn Tracer.prefix(edit self, of: Size, end: Size?, site: Site) -> Value {
@@ -97,10 +101,9 @@ fn Tracer.build_items(edit self, positions: [Size], type: Type) -> Value {
   if type.kind is :array(_) { array } else { @new_slice(array, :fixed(positions.size)) }
 }
 
-fn Tracer.call_builtin(edit self, name: Str, positions: [Size], expression: Expression) -> Value {
+fn Tracer.call_builtin(edit self, name: Str, arguments: [Value], expression: Expression) -> Value {
   site = expression.site
-  arguments = @evaluate_each(positions)
-  match (name, arguments[..]) {
+  match (name, arguments) {
     ("panic", _) => fail Panic { site }
     ("len", [list]) => if length_of(list) is some(length) { value_of(length) } else { :unknown }
     ("make", [length, ..]) if expression.type.kind is :slice | :byte_slice =>

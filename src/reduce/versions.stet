@@ -50,6 +50,27 @@ fn Tracer.take_as_version(edit self, source: Value, site: Site) -> Value {
   :version
 }
 
+// A result that wasn't worked out is a setting if the record has no part in it, or if the version
+// is all that's known to have a part in it. A check on that may refuse the whole version.
+fn Tracer.or_setting(self, take outcome: Value, operands: [Value]) -> Value {
+  if outcome is not :unknown | :test(_, _) { return outcome }
+  has_version = operands.any(each => each is :version or @state.version_source == each)
+  if operands.all(each => @is_steady(each) or (has_version and each is :unknown)) {
+    :setting
+  } else {
+    outcome
+  }
+}
+
+// Whether the value is the same for every record of this version.
+fn Tracer.is_steady(self, value: Value) -> Bool {
+  match value {
+    :setting | :nil | :boolean(_) | :literal(_, _) => true
+    :scaled(inner) => @is_steady(inner)
+    else => @number(value) is not none
+  }
+}
+
 // The field that turned out to be the version, if it may have been checked or computed with before
 // it reached a holder. The function then has to be traced again, knowing that from the start.
 fn Tracer.late_version(self) -> Value? {
