@@ -619,3 +619,13 @@ test "a check on the record may use a package's variables" {
   )
   expect writes("{check}; w.U8(f.A)", "var limits [3]uint8") == "A:8"
 }
+
+test "an error that holds a nil pointer or an empty struct isn't nil" {
+  more = `
+    type Bad struct{}
+    func (Bad) Error() string { return "" }
+    func check() *Bad { return nil }
+    `
+  expect reads(each("return check()", "var bad Bad; return bad"), more) == "(refuses)"
+  expect reads(`if bad := check(); bad != nil { return bad }; f.A = r.U8()`, more) == "A:8"
+}
