@@ -88,6 +88,29 @@ def version_checks():
         yield f"v := f.Version; {check}; s.Put8(v)", "f.Version = s.Get8()"
 
 
+ERROR_TYPES = ["*Pointed", "Plain", "Several", "Keyed", "Code", "Flag", "Two", "Hook"]
+
+
+@family("""
+type (Pointed struct{}; Plain struct{}; Several []error; Keyed map[int]error; Code int; Flag bool; Two [2]int; Hook func())
+func zero[T any]() (value T) { return }
+func both[T error]() (n int, value T) { return }
+func passed[T error]() (int, error) { return both[T]() }
+func isSet(value any) bool { return value != nil }
+""" + "".join(f'func ({name}) Error() string {{ return "" }}\nfunc new{name.strip("*")}() (e {name}) {{ return }}\n'
+              for name in ERROR_TYPES))
+def zero_errors():
+    uses = ["return e", "var err error = e; return err", "var err error; err = e; if err != nil { return ErrBad }",
+            "if isSet(e) { return ErrBad }", "return struct{ err error }{e}.err", "return []error{e}[0]",
+            "return error(e)", "_ = e; _, err := passed[TYPE](); return err"]
+    for name, use in itertools.product(ERROR_TYPES + ["error"], uses):
+        starts = ["var e TYPE", "e := *new(TYPE)", "var box struct{ e TYPE }; e := box.e", "e := zero[TYPE]()"]
+        starts += [f"e := new{name.strip('*')}()"] * (name != "error")
+        starts += ["var e TYPE = nil"] * (name in ("*Pointed", "Several", "Keyed", "Hook", "error"))
+        for start in starts:
+            yield "s.Put8(f.A)", f"f.A = s.Get8(); {start}; {use}".replace("TYPE", name)
+
+
 def save(path, text):
     with open(path, "w") as file:
         file.write(text)
