@@ -7,8 +7,9 @@ pub type Value =
   | zero     // the zero value of whatever its type is
   | blank    // a part of the reader's record that it hasn't filled in yet
   | nil
-  | version  // the version that's being traced
-  | failure  // an error that isn't nil
+  | typed_nil  // a nil pointer or slice, which isn't nil once it's in an interface
+  | version    // the version that's being traced
+  | failure    // an error that isn't nil
   | integer(Int)
   | boolean(Bool)
   | literal(text: Text, size: Size?)

@@ -97,7 +97,7 @@ fn Tracer.test(edit self, operator: Operator, left: Value, right: Value) -> Valu
 fn Tracer.test_equal(self, subject: Value, other: Value) -> Value? {
   match other {
     :nil => match @resolved(subject) {
-      :nil => :boolean(true)
+      :nil | :typed_nil => :boolean(true)
       :error(id) => :test([:passed(id)], [:failed(id)])
       else => if is_failure(@resolved(subject)) { :boolean(false) } else { none }
     }

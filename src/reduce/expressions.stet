@@ -8,8 +8,8 @@ fn Tracer.evaluate(edit self, position: Size) -> Value {
     :integer(number) => :integer(number)
     :boolean(truth) => :boolean(truth)
     :literal(text, size) => :literal(text, size)
-    :nil => :nil
-    :zero => :zero
+    :nil => return :nil
+    :zero => return settle(:zero, expression.type)
     :global(name) => if @holds_version(name) { :version } else { :setting }
     :sentinel => :failure
     :variable(_) | :field(_, _) | :index(_, _) | :follow(_) => @load(@place(position), expression)
@@ -48,7 +48,7 @@ fn Tracer.evaluate(edit self, position: Size) -> Value {
     :unsupported(what) => @lost(site, "can't interpret {what}")
   }
 
-  settle(value, expression.type)
+  typed(value, expression.type)
 }
 
 fn Tracer.type_of(self, position: Size) -> Type { @catalog.package.expressions[position].type }
@@ -79,6 +79,18 @@ fn settle(take value: Value, type: Type) -> Value {
     :string => :literal(`""`, 0)
     :pointer(_) | :slice | :byte_slice | :error | :interface => :nil
     :array(_) | :struct | :imported | :other => :zero
+  }
+}
+
+// A value that's about to be passed on. Go may put it in an interface on the way, so only an
+// interface's own zero value may be left as one that an interface would take for nil.
+fn typed(take value: Value, type: Type) -> Value {
+  match (settle(value, type), type.kind) {
+    (:nil, :pointer(_) | :slice | :byte_slice) => :typed_nil
+    (:typed_nil, :error | :interface) => :failure
+    (:zero, :struct | :array(_)) => :parts(Map(), :zero)
+    (:zero | :nil, :imported | :other) => :setting
+    (other, _) => other
   }
 }
 

@@ -22,7 +22,7 @@ fn Tracer.fixed(self, amount: Amount) -> Size? { Size.of(try @number(value_of(am
 
 fn length_of(list: Value) -> Amount? {
   match list {
-    :nil => :fixed(0)
+    :nil | :typed_nil => :fixed(0)
     :literal(_, size) => :fixed(try size)
     :slice(_, length) => length
     :input(path) => :input("len({path})")
@@ -88,10 +88,15 @@ fn Tracer.prefix(edit self, of: Size, end: Size?, site: Site) -> Value {
   some(position) = end else return if list is :raw_bytes(_) { :unknown } else { list }
   length = @amount_of(@evaluate(position))
   if length is not none and length == length_of(list) { return list }
-  if length == :fixed(0) and list is :nil | :blank { return :nil }
+  if length == :fixed(0) and list is :typed_nil | :blank { return :nil }
 
   // Cutting a slice that's already filled in would drop fields that were read.
-  if @contents(list) is :zero | :blank | :input(_) { :slice(array, length) } else { :unknown }
+  contents = @contents(list)
+  if is_unfilled(contents) or contents is :input(_) { :slice(array, length) } else { :unknown }
+}
+
+fn is_unfilled(value: Value) -> Bool {
+  value is :zero | :blank or (value is :parts(parts, :zero) and parts.is_empty())
 }
 
 fn Tracer.build_items(edit self, positions: [Size], type: Type) -> Value {
@@ -125,7 +130,7 @@ fn is_empty(list: Value) -> Bool { list is :blank or length_of(list) == :fixed(0
 fn Tracer.append(edit self, list: Value, items: [Value], site: Site) -> Value {
   if list is :earlier(address) and items is [item] { return :appended(address, item) }
   if list is :raw_bytes(_) { return @lost(site, without_helper) }
-  start = if list is :nil | :blank { @new_slice(:zero, :fixed(0)) } else { list }
+  start = if list is :typed_nil | :blank { @new_slice(:zero, :fixed(0)) } else { list }
   :slice(:pointer(old_array), some(:fixed(length))) = start else return :unknown
 
   // The items that are there may move, so older pointers to them can't be followed any more.

@@ -48,13 +48,14 @@ fn Tracer.run_function(
 
 // What a return statement gives, with one value for each of the function's results.
 fn Tracer.results_from(edit self, sources: [Size]) -> List<Value> {
-  values = @evaluate_all(sources)
+  var values = @evaluate_all(sources)
   variables = @frame().results
   if sources.is_empty() {
-    return variables.map(each => @state.memory.load(@address_of(each)))
+    values = variables.map(each => @state.memory.load(@address_of(each)))
   }
 
-  if values.size == variables.size { values } else { unknowns(variables.size) }
+  if values.size != variables.size { return unknowns(variables.size) }
+  List.filled_by(values.size, at => typed(values[at], variables[at].type))
 }
 
 fn ends_in_error(function: Function) -> Bool {

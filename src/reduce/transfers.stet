@@ -100,6 +100,7 @@ fn Tracer.content_written(self, value: Value, width: Width) -> Content {
 
   match value {
     :zero => :filler
+    :parts(parts, :zero) if parts.is_empty() => :filler
     :version => @version_content()
     :input(path) | :scaled(:input(path)) => :value([path], none)
     else => if constant_text(value) is some(text) {

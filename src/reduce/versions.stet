@@ -65,7 +65,7 @@ fn Tracer.or_setting(self, take outcome: Value, operands: [Value]) -> Value {
 // Whether the value is the same for every record of this version.
 fn Tracer.is_steady(self, value: Value) -> Bool {
   match value {
-    :setting | :nil | :boolean(_) | :literal(_, _) => true
+    :setting | :nil | :typed_nil | :boolean(_) | :literal(_, _) => true
     :scaled(inner) => @is_steady(inner)
     else => @number(value) is not none
   }
