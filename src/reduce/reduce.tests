@@ -629,3 +629,10 @@ test "an error that holds a nil pointer or an empty struct isn't nil" {
   expect reads(each("return check()", "var bad Bad; return bad"), more) == "(refuses)"
   expect reads(`if bad := check(); bad != nil { return bad }; f.A = r.U8()`, more) == "A:8"
 }
+
+test "a method that fmt may call isn't passed over" {
+  more = `func (f *Frame) String() string { f.A, f.B = f.B, f.A; return "" }`
+  expect reads(`f.A = r.U8(); f.B = r.U8(); f.Name = fmt.Sprintf("%v", f)`, more).contains("?(")
+  expect reads(`f.A = r.U8(); f.Name = fmt.Sprintf("%v", f.Pos)`, more) == "A:8"
+  expect reads(`f.A = r.U8(); if f.A > 9 { return fmt.Errorf("%v", f) }`, more) == "A:8"
+}
