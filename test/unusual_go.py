@@ -111,6 +111,21 @@ def zero_errors():
             yield "s.Put8(f.A)", f"f.A = s.Get8(); {start}; {use}".replace("TYPE", name)
 
 
+@family("""
+type (Shown F; Failed F; Coded F; Formed F; Unit uint8)
+func (f *Shown) String() string { f.A++; return "" }
+func (f *Failed) Error() string { f.A++; return "" }
+func (f *Coded) GoString() string { f.A++; return "" }
+func (f *Formed) Format(fmt.State, rune) { f.A++ }
+func (u Unit) String() string { u++; return "" }
+""")
+def formatting():
+    values = ["X", "any(X)", "[]any{X}", "[]*TYPE{X}", "[1]*TYPE{X}", "struct{ *TYPE }{X}", "&struct{ In *TYPE }{X}"]
+    for name, value, call in itertools.product(["Shown", "Failed", "Coded", "Formed", "F"], values, ["Sprintf", "Errorf"]):
+        value = value.replace("X", "(*TYPE)(f)").replace("TYPE", name)
+        yield "s.Put8(f.A)", f'f.A = s.Get8(); _ = fmt.{call}("%v %#[1]v %v", {value}, Unit(f.A))'
+
+
 def save(path, text):
     with open(path, "w") as file:
         file.write(text)
