@@ -657,7 +657,10 @@ func (l *lowering) call(call *ast.CallExpr) Form {
 		return FormConvert{l.expression(call.Args[0])}
 	}
 	if name := importedName(l.info, callee); name != "" {
-		return FormImportedCall{Function: name, Arguments: l.expressions(call.Args)}
+		hasFormatter := slices.ContainsFunc(call.Args, func(argument ast.Expr) bool {
+			return reachesFormatter(l.info.TypeOf(argument), map[types.Type]bool{})
+		})
+		return FormImportedCall{Function: name, Arguments: l.expressions(call.Args), HasFormatter: hasFormatter}
 	}
 	switch callee := callee.(type) {
 	case *ast.Ident:
@@ -721,6 +724,38 @@ func typeName(t types.Type) string {
 		return named.Obj().Name()
 	}
 	return ""
+}
+
+// reachesFormatter tells whether fmt may call a method of such a value, or of a part of it. Those of
+// numbers and strings don't count, since they're only given a copy.
+func reachesFormatter(t types.Type, seen map[types.Type]bool) bool {
+	if t == nil || seen[t] {
+		return false
+	}
+	seen[t] = true
+
+	var parts []types.Type
+	switch shape := t.Underlying().(type) {
+	case *types.Basic:
+		return false
+	case *types.Interface:
+		return true
+	case *types.Struct:
+		for index := range shape.NumFields() {
+			parts = append(parts, shape.Field(index).Type())
+		}
+	case *types.Map:
+		parts = append(parts, shape.Key(), shape.Elem())
+	case interface{ Elem() types.Type }:
+		parts = append(parts, shape.Elem())
+	}
+	methods := types.NewMethodSet(t)
+	for _, name := range []string{"String", "GoString", "Error", "Format"} {
+		if methods.Lookup(nil, name) != nil {
+			return true
+		}
+	}
+	return slices.ContainsFunc(parts, func(part types.Type) bool { return reachesFormatter(part, seen) })
 }
 
 func kindOf(t types.Type) Kind {

@@ -71,7 +71,8 @@ pub type Form =
   | members(List<Member>)                        // a struct literal
   | items(List<Size>)                            // an array or slice literal
   | call(function: Text, arguments: List<Size>)  // a receiver is the first argument
-  | imported_call(function: Text, arguments: List<Size>)
+  // `has_formatter` is whether an argument may have a method that fmt calls, such as String.
+  | imported_call(function: Text, arguments: List<Size>, has_formatter: Bool)
   | builtin(function: Text, arguments: List<Size>)
   | unsupported(what: Text)
 

@@ -6,8 +6,9 @@ part of reduce
 type Panic { site: Site }
 
 // The error that a function with a check returns. Its caller has to reject the record in turn, or
-// the rest would be written or read after a part was cut short.
-type Check { function: Text, site: Site, outcome: CheckOutcome = :open }
+// the rest would be written or read after a part was cut short. `doubt` is shown if it's left open,
+// which is also how a call that's only safe before a rejection is kept track of.
+type Check { doubt: Text, site: Site, outcome: CheckOutcome = :open }
 type CheckOutcome = open | passed | failed
 
 // Where one side of a branch leads. `flow` is none if it panics.
@@ -148,7 +149,11 @@ fn Tracer.resolved(self, value: Value) -> Value {
 fn Tracer.open_check(edit self, returned: Value, first: Size, function: Str, site: Site) -> Value {
   // That already has to be passed on.
   if returned is :error(id) and id >= first { return returned }
-  @state.checks.push(Check { function, site })
+  @state.checks.push(Check {
+    doubt: "{function} may stop early, and its error isn't passed on",
+    site,
+  })
+
   if is_failure(returned) { :failure } else { :error(@state.checks.size - 1) }
 }
 
@@ -158,7 +163,7 @@ fn Tracer.demand_checked(edit self, first: Size) {
   for id in first..@state.checks.size {
     check = @state.checks[id]
     if check.outcome is not :passed {
-      @give_up(check.site, "{check.function} may stop early, and its error isn't passed on")
+      @give_up(check.site, check.doubt)
       @state.checks[id].outcome = :passed
     }
   }

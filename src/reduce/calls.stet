@@ -39,6 +39,13 @@ fn Tracer.call_imported(edit self, name: Str, arguments: [Value], site: Site) ->
   @lost(site, "can't interpret a call of {name}")
 }
 
+// The methods that fmt calls aren't traced, which is harmless only if the record is then rejected.
+fn Tracer.note_formatter(edit self, name: Str, site: Site) {
+  if name is "fmt.Sprintf" | "fmt.Errorf" and not @catalog.ignored.has(name) {
+    @state.checks.push(Check { doubt: "{name} may call a method of its argument", site })
+  }
+}
+
 fn is_rescaling(name: Str) -> Bool {
   name is "math.Float32bits" | "math.Float32frombits" | "math.Float64bits" | "math.Float64frombits"
     | "math.Round"

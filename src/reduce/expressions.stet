@@ -37,8 +37,9 @@ fn Tracer.evaluate(edit self, position: Size) -> Value {
       arguments = @evaluate_each(positions)
       @or_setting(@call_builtin(name, arguments, expression), arguments)
     }
-    :imported_call(name, positions) => {
+    :imported_call(name, positions, has_formatter) => {
       arguments = @evaluate_each(positions)
+      if has_formatter { @note_formatter(name, site) }
       @or_setting(@call_imported(name, arguments, site), arguments)
     }
     :call(name, arguments) => match take @call(name, arguments, site) {
