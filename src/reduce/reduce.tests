@@ -636,3 +636,11 @@ test "a method that fmt may call isn't passed over" {
   expect reads(`f.A = r.U8(); f.Name = fmt.Sprintf("%v", f.Pos)`, more) == "A:8"
   expect reads(`f.A = r.U8(); if f.A > 9 { return fmt.Errorf("%v", f) }`, more) == "A:8"
 }
+
+test "bytes that are appended to one buffer overwrite each other" {
+  shared = each(
+    "t := make([]byte, 0, 9); f.Data = append(t, r.Raw(2)...); f.Name = string(append(t, r.Raw(2)...))",
+    "f.Data = r.Raw(2); _ = append(f.Data[:0], 9)",
+  )
+  expect reads(shared).contains("?(")
+}
