@@ -9,6 +9,7 @@ import collections
 import itertools
 import os
 import random
+import re
 import subprocess
 import sys
 
@@ -124,6 +125,23 @@ def formatting():
     for name, value, call in itertools.product(["Shown", "Failed", "Coded", "Formed", "F"], values, ["Sprintf", "Errorf"]):
         value = value.replace("X", "(*TYPE)(f)").replace("TYPE", name)
         yield "s.Put8(f.A)", f'f.A = s.Get8(); _ = fmt.{call}("%v %#[1]v %v", {value}, Unit(f.A))'
+
+
+@family()
+def shared_buffers():
+    buffers = ["t", "t[:0]", "a[:0]", "[]byte(nil)", "[]byte{}", "f.Data[:0]"]
+    fills = ["X = append(B, s.GetBytes(N)...)", "X = B; for range N { X = append(X, s.Get8()) }",
+             "X = append(B, make([]byte, N)...); s.Fill(X)", "X = s.GetBytes(N)", "s.Fill(a[:N]); X = a[:N]",
+             "X = make([]byte, N); copy(X, append(B, s.GetBytes(N)...))"]
+    strays = ["", "", "", "_ = append(B, 9)", '_ = append(B, "x"...)', "_ = append(f.More[:1], 9)",
+              "for range 9 { _ = append(B, 9) }", "u := B; for range 9 { u = append(u, 9) }"]
+    for _ in range(300):
+        size = rng.choice(["2", "12"])
+        steps = [rng.choice(fills).replace("X", place) for place in ("f.Data", "f.More")] + [rng.choice(strays)]
+        steps = [re.sub(r"\bB\b", rng.choice(buffers), step).replace("N", size) for step in steps]
+        puts = [f"for i := range {size} {{ s.Put8({place}[i]) }}" if "Get8" in step else f"s.PutBytes({place}[:{size}])"
+                for place, step in zip(("f.Data", "f.More"), steps)]
+        yield "; ".join(puts), "; ".join(["var a [64]byte; t := make([]byte, 0, 64); _, _ = a, t"] + steps)
 
 
 def save(path, text):
