@@ -114,7 +114,7 @@ fn Tracer.call_builtin(edit self, name: Str, arguments: [Value], expression: Exp
     ("make", [length, ..]) if expression.type.kind is :slice | :byte_slice =>
       @new_slice(:zero, @amount_of(length))
     ("append", [list, ..]) => @append(list, arguments[1..], site)
-    ("append...", [start, list]) if is_empty(start) => @copied(list)
+    ("append...", [start, list]) if is_empty(start) => @append_all(start, list, site)
     ("copy", [target, source]) => @copy_into(target, source, site)
     ("make" | "cap" | "min" | "max", _) => {
       for argument in arguments { @note_use(argument) }
@@ -127,11 +127,23 @@ fn Tracer.call_builtin(edit self, name: Str, arguments: [Value], expression: Exp
 // The reader's record is taken to start out empty.
 fn is_empty(list: Value) -> Bool { list is :blank or length_of(list) == :fixed(0) }
 
+const may_be_shared = "can't tell what this append changes"
+
+// `start` is empty, but it may have room, and then the items are put in its array.
+fn Tracer.append_all(edit self, start: Value, list: Value, site: Site) -> Value {
+  if start is :slice(array, _) {
+    if not is_unfilled(@contents(start)) { return @lost(site, may_be_shared) }
+    @store(array, :outgrown, site)
+  }
+
+  @copied(list)
+}
+
 fn Tracer.append(edit self, list: Value, items: [Value], site: Site) -> Value {
   if list is :earlier(address) and items is [item] { return :appended(address, item) }
   if list is :raw_bytes(_) { return @lost(site, without_helper) }
   start = if list is :typed_nil | :blank { @new_slice(:zero, :fixed(0)) } else { list }
-  :slice(:pointer(old_array), some(:fixed(length))) = start else return :unknown
+  :slice(:pointer(old_array), some(:fixed(length))) = start else return @lost(site, may_be_shared)
 
   // The items that are there may move, so older pointers to them can't be followed any more.
   array = if length == 0 { old_array } else { @allocate(@state.memory.load(old_array)) }
@@ -140,9 +152,7 @@ fn Tracer.append(edit self, list: Value, items: [Value], site: Site) -> Value {
     address = Address { ..array, keys: array.keys + [Key.item(length + at)] }
 
     // Whether a shared array is overwritten depends on its capacity, which isn't traced.
-    if @state.memory.load(address) is not :zero | :blank {
-      return @lost(site, "can't tell what this append changes")
-    }
+    if @state.memory.load(address) is not :zero | :blank { return @lost(site, may_be_shared) }
 
     @store(:pointer(address), item, site)
   }
