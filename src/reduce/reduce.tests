@@ -644,3 +644,9 @@ test "bytes that are appended to one buffer overwrite each other" {
   )
   expect reads(shared).contains("?(")
 }
+
+test "a list that's made too short can't be filled in" {
+  expect reads(
+    `f.N = r.U8(); f.Data = make([]byte, 0, f.N); for i := range f.N { f.Data[i] = r.U8() }`
+  ).contains("?(")
+}
