@@ -144,6 +144,16 @@ def shared_buffers():
         yield "; ".join(puts), "; ".join(["var a [64]byte; t := make([]byte, 0, 64); _, _ = a, t"] + steps)
 
 
+@family()
+def short_lists():
+    for rounds, length in itertools.product(["f.A", "3", "12"], ["f.A", "f.B", "f.A-1", "0, f.A", "0", "2", "3", "11", "12"]):
+        # A list of a fixed length may be long enough for a count from the record, as an array may.
+        if rounds != "f.A" or length not in ("2", "3"):
+            yield (f"s.Put8(f.A); s.Put8(f.B); for i := range {rounds} {{ s.Put8(f.Data[i]) }}",
+                   f"f.A = s.Get8(); f.B = s.Get8(); f.Data = make([]byte, {length}); "
+                   f"for i := range {rounds} {{ f.Data[i] = s.Get8() }}")
+
+
 def save(path, text):
     with open(path, "w") as file:
         file.write(text)
