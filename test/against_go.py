@@ -132,6 +132,7 @@ NUMBERS = {name: Number(widths, f"{name}(some({{}}))", "uint64({})", f"{name}({{
     "bool": Number([1], "some({}) == 1", None, "{} != 0"),
 }
 UNNAMED = ("magic", "padding")
+ARRAY_LENGTHS = [2, 9]
 
 # Steps that can't be interpreted. These leave the bytes alone, so the pair would otherwise agree.
 # Each @ is a new name, and STEP uses 5 bits of the stream.
@@ -177,7 +178,7 @@ def new_parts(depth):
         if kind == "text":
             part.update(type=rng.choice(["[]byte", "string"]), has_varint=rng.random() < 0.3)
         if kind in ("struct", "array", "list"):
-            part.update(parts=new_parts(depth + 1), count=rng.choice([2, 9]))
+            part.update(parts=new_parts(depth + 1), count=rng.choice(ARRAY_LENGTHS))
         parts.append(part)
     return parts
 
@@ -314,7 +315,7 @@ def reads(part, place, out):
     if kind == "list" and rng.random() < 0.5:
         return f"for range {get} {{{end}\nvar {i} {item}\n{inner(part, i, reads, out)}\n{place} = append({place}, {i})\n}}"
     start, over = (f"{place} = make([]{item}, {get}){end}\n", place) if kind == "list" else ("", part["count"])
-    return f"{start}for {i} := range {over} {{ _ = {i}\n{inner(part, f'{place}[{i}]', reads, out)}\n}}"
+    return f"{start}for {i} := range {over} {{ _ = {place}[{i}]\n{inner(part, f'{place}[{i}]', reads, out)}\n}}"
 
 
 def top_function(header, start, parts, statements, has_version, result, out):
@@ -479,7 +480,9 @@ def check(section, run, case):
     rows = [Row(line[0], *line[1:].split("|")) for line in lines if "|" in line]
     # A reader that makes its own stream can't be interpreted if it never uses it.
     is_unclear = any(map(is_odd, case.writer_parts + case.reader_parts)) or (case.needs_helper and not read)
-    assert ("not interpreted" in section) == is_unclear
+    overruns = any(part["kind"] == "array" and part["count"] not in ARRAY_LENGTHS for part in case.reader_parts)
+    assert ("is long enough" in section) == overruns
+    assert ("not interpreted" in section) == (is_unclear or overruns)
     if is_unclear:
         assert "the layouts match" not in headline
         if survives:

@@ -6,8 +6,7 @@ part of reduce
 type Panic { site: Site }
 
 // The error that a function with a check returns. Its caller has to reject the record in turn, or
-// the rest would be written or read after a part was cut short. `doubt` is shown if it's left open,
-// which is also how a call that's only safe before a rejection is kept track of.
+// the rest would be written or read after a part was cut short. `doubt` is shown if it's left open.
 type Check { doubt: Text, site: Site, outcome: CheckOutcome = :open }
 type CheckOutcome = open | passed | failed
 
@@ -155,6 +154,11 @@ fn Tracer.open_check(edit self, returned: Value, first: Size, function: Str, sit
   })
 
   if is_failure(returned) { :failure } else { :error(@state.checks.size - 1) }
+}
+
+// Opens a check that nothing can pass. Unlike giving up, it lets the steps after it be compared.
+fn Tracer.doubt_unless_rejected(edit self, site: Site, doubt: Str) {
+  @state.checks.push(Check { doubt, site })
 }
 
 // The trace followed the records that pass, so it doesn't describe a run that goes on after a

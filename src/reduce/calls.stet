@@ -42,7 +42,7 @@ fn Tracer.call_imported(edit self, name: Str, arguments: [Value], site: Site) ->
 // The methods that fmt calls aren't traced, which is harmless only if the record is then rejected.
 fn Tracer.note_formatter(edit self, name: Str, site: Site) {
   if name is "fmt.Sprintf" | "fmt.Errorf" and not @catalog.ignored.has(name) {
-    @state.checks.push(Check { doubt: "{name} may call a method of its argument", site })
+    @doubt_unless_rejected(site, "{name} may call a method of its argument")
   }
 }
 

@@ -71,8 +71,13 @@ fn Tracer.evaluate_list(edit self, position: Size) -> Value {
 }
 
 fn Tracer.item_place(edit self, of: Size, at: Size, site: Site) -> Value {
-  array = @array_behind(@evaluate_list(of), site)
+  list = @evaluate_list(of)
+  array = @array_behind(list, site)
   index = @evaluate(at)
+  if list is :slice(_, length) and @may_overrun(index, length) {
+    @doubt_unless_rejected(site, "can't tell that this list is long enough")
+  }
+
   if @number(index) is some(number) {
     return @or_setting(memory.inside(array, :item(number)), [array, index])
   }
@@ -80,6 +85,15 @@ fn Tracer.item_place(edit self, of: Size, at: Size, site: Site) -> Value {
   if index is :round(key) { return memory.inside(array, key) }
   @note_use(index)
   @or_setting(:unknown, [index])
+}
+
+// A fixed length limits a count from the record in the way that a check does, unless it's 0.
+fn Tracer.may_overrun(self, index: Value, length: Amount?) -> Bool {
+  some(amount) = length else return true
+  room = @fixed(amount) else 0
+  if @number(index) is some(number) { return not (0 <= number < room) }
+  :round(:round(_, rounds)) = index else return false
+  rounds != amount and room < (@fixed(rounds) else 1)
 }
 
 fn Tracer.prefix(edit self, of: Size, end: Size?, site: Site) -> Value {
