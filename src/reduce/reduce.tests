@@ -650,3 +650,7 @@ test "a list that's made too short can't be filled in" {
     `f.N = r.U8(); f.Data = make([]byte, 0, f.N); for i := range f.N { f.Data[i] = r.U8() }`
   ).contains("?(")
 }
+
+test "a length that's cut short on its way into a wider field isn't the count" {
+  expect writes("n := uint8(len(f.Data)); w.U16(uint16(n)); w.Raw(f.Data)").contains("?(")
+}
