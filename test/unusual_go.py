@@ -154,6 +154,16 @@ def short_lists():
                    f"for i := range {rounds} {{ f.Data[i] = s.Get8() }}")
 
 
+@family()
+def narrowed_counts():
+    uses = [("s.PutBytes(f.Data)", "f.Data = s.GetBytes(n)"), ("s.PutBytes(f.Data[:len(f.Data)])", "f.Data = s.GetBytes(n)")]
+    uses += [(f"for {head} {{ s.Put8(f.Data[i]) }}", "for range n { f.Data = append(f.Data, s.Get8()) }")
+             for head in ("i := range f.Data", "i := range len(f.Data)", "i := 0; i < len(f.Data); i++", "i := range early")]
+    for (put, get), written, read in itertools.product(uses, *[["uint8", "uint16", "int32"]] * 2):
+        yield (f"early := make([]bool, len(f.Data)); _ = early; s.Put16(uint16({written}(len(f.Data)))); {put}",
+               f"n := int({read}(s.Get16())); {get}")
+
+
 def save(path, text):
     with open(path, "w") as file:
         file.write(text)
