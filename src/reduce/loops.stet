@@ -45,7 +45,7 @@ fn Tracer.course_of(edit self, source: Loop) -> Course? {
     :array(length) => Course { list: @copied(@evaluate_list(source.over)), rounds: :fixed(length) }
     :slice | :byte_slice => {
       list = @evaluate(source.over)
-      Course { list, rounds: try length_of(list) }
+      Course { list, rounds: try @unless_cut_short(try length_of(list)) }
     }
     else => none
   }

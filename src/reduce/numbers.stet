@@ -86,7 +86,12 @@ fn Tracer.bits_read(self, slot: Size, type_bits: Size) -> Size {
   }
 }
 
-// Whether the writer narrowed this number to fewer bits than the reader will find in its field.
-fn Tracer.is_cut_short(self, path: Str) -> Bool {
-  @state.cut_to.get(path) is some(bits) and @state.written.get(path) is some(room) and bits < room
+// Returns none if the writer narrowed the count to fewer bits than the reader will find in its
+// field.
+fn Tracer.unless_cut_short(self, take count: Amount) -> Amount? {
+  is_cut_short = count is :input(path)
+    and @state.cut_to.get(path) is some(bits)
+    and @state.written.get(path) is some(room)
+    and bits < room
+  if is_cut_short { none } else { count }
 }

@@ -5,8 +5,7 @@ const without_helper = "this uses the stream's bytes without a helper"
 
 fn Tracer.amount_of(self, value: Value) -> Amount? {
   if value is :slot(at) and @state.narrowed.has(at) { return none }
-  if value is :input(path) and @is_cut_short(path) { return none }
-  source_of(value) else :fixed(try Size.of(try @number(value)))
+  @unless_cut_short(source_of(value) else :fixed(try Size.of(try @number(value))))
 }
 
 fn value_of(amount: Amount) -> Value {

@@ -66,7 +66,8 @@ fn Tracer.width_of(edit self, helper: Helper, arguments: [Value]) -> Width? {
 fn Tracer.bytes_of(self, helper: Helper, arguments: [Value]) -> Amount? {
   match (helper.extent, helper.payload) {
     (:bytes_in_argument(at), _) => @amount_of(arguments[at])
-    (:whole_slice, :argument(at) | :destination(at)) => length_of(arguments[at])
+    (:whole_slice, :argument(at) | :destination(at)) =>
+      @unless_cut_short(try length_of(arguments[at]))
     else => none
   }
 }
