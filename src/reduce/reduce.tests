@@ -654,3 +654,8 @@ test "a list that's made too short can't be filled in" {
 test "a length that's cut short on its way into a wider field isn't the count" {
   expect writes("n := uint8(len(f.Data)); w.U16(uint16(n)); w.Raw(f.Data)").contains("?(")
 }
+
+test "bytes that are checked one by one aren't skipped, even if they're then thrown away" {
+  magic = `func magic(r *R) []byte { m := r.Raw(2); if m[0] != 'F' { panic(0) }; return m }`
+  expect reads("magic(r)", magic) == "?({not_kept}):16"
+}
