@@ -23,6 +23,9 @@ write S.Put16 16 big
 write S.PutBytes bytes
 write S.Pad arg1*8
 read S.Get8 8
+read S.GetFlag 8
+read S.GetOne 8
+read S.GetBox 8
 read S.Get16 16 big
 read S.GetBytes arg1*8
 read S.Fill bytes
@@ -162,6 +165,26 @@ def narrowed_counts():
     for (put, get), written, read in itertools.product(uses, *[["uint8", "uint16", "int32"]] * 2):
         yield (f"early := make([]bool, len(f.Data)); _ = early; s.Put16(uint16({written}(len(f.Data)))); {put}",
                f"n := int({read}(s.Get16())); {get}")
+
+
+@family("""
+func (s *S) GetFlag() bool { return s.Get8() != 0 }
+func (s *S) GetOne() []byte { return s.GetBytes(1) }
+func (s *S) GetBox() (box struct{ In uint8 }) { box.In = s.Get8(); return }
+func has7(d []byte) bool { for _, b := range d { if b != 7 { panic(0) } }; return true }
+func widen[T uint8 | uint16](v T) int { return int(v) }
+""")
+def discarded_values():
+    of_bytes = ["m[0] != 7", "m[f.A-7] != 7", 'string(m[:1]) != "x"', "has7(m[:]) == false", "[1]byte(m[:])[0] != 7"]
+    tests = {
+        "m := s.Get8()": ["m != 7", "m&1 == 1", "known[m]", 'string(rune(m)) != "x"', "widen(m) != 7", "len(make([]byte, m+1)) > 1"],
+        "m := s.GetFlag()": ["m", "!!m", "m == true", "m || f.A > 99", "f.A < 99 && m"],
+        "m := s.GetBytes(1)": of_bytes, "var m [1]byte; s.Fill(m[:])": of_bytes + ["m != [1]byte{7}"],
+        "m := s.GetOne()": of_bytes + ["len(m) > 0"], "m := s.GetBox()": ["m.In != 7"],
+    }
+    for get, uses in tests.items():
+        for test, shape in itertools.product(uses + ["false"], ["_ = m; CHECK", "CHECK; _ = m"]):
+            yield "s.Put8(f.A); s.Pad(1)", f"f.A = s.Get8(); {get}; " + shape.replace("CHECK", f"if ({test}) {{ return ErrBad }}")
 
 
 def save(path, text):
