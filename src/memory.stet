@@ -126,6 +126,23 @@ pub fn join(path: Str, key: Key) -> Text {
   }
 }
 
+// The slot that this value is, or that it points to or into.
+pub fn Memory.slot_behind(self, value: Value) -> Size? {
+  match value {
+    :slice(array, _) => @slot_behind(array)
+    :pointer(address) => slot_along(@cells[address.cell], address.keys)
+    else => slot_along(value, [])
+  }
+}
+
+fn slot_along(whole: Value, keys: [Key]) -> Size? {
+  match whole {
+    :slot(at) | :scaled(:slot(at)) => at
+    :parts(parts, _) => slot_along(try parts.get(try keys.first()), keys[1..])
+    else => none
+  }
+}
+
 // Lists each slot that can be reached from `value`, with its path from there.
 pub fn Memory.slots_in(self, value: Value, path: Str) -> List<(Size, Text)> {
   var found = List<(Size, Text)>(), above = List<Address>()

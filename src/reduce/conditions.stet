@@ -27,7 +27,10 @@ fn Tracer.condition(edit self, position: Size) -> Condition {
       :boolean(truth) => Condition { truth }
       :test(if_true, if_false) => Condition { if_true, if_false }
       :setting => Condition { if_true: [:assumed], if_false: [:assumed] }
-      else => Condition {}
+      other => {
+        @note_use(other)
+        Condition {}
+      }
     }
   }
 }

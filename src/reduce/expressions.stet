@@ -18,10 +18,16 @@ fn Tracer.evaluate(edit self, position: Size) -> Value {
     :items(items) => @build_items(items, expression.type)
     :prefix(of, end) => @prefix(of, end, site)
     :convert(of) => {
-      converted = @evaluate(of)
-      @or_setting(@convert(converted, @type_of(of), expression.type), [converted])
+      operand = @evaluate(of)
+      converted = @convert(operand, @type_of(of), expression.type)
+      if converted is :unknown { @note_use(operand) }
+      @or_setting(converted, [operand])
     }
-    :invert(of) => inverted(@evaluate(of))
+    :invert(of) => {
+      operand = @evaluate(of)
+      @note_use(operand)
+      inverted(operand)
+    }
     :binary(:both | :either, _, _) => @condition_value(position, site)
     :binary(operator, left, right) => {
       operands = @evaluate_each([left, right])
@@ -105,6 +111,7 @@ fn Tracer.place(edit self, position: Size) -> Value {
     :index(of, at) => @item_place(of, at, expression.site)
     :field(of, field) => {
       whole = @place(of)
+      @note_use(whole)
       @noted(memory.inside(whole, :field(field.name)), @is_version_field(field))
     }
     else => :pointer(@allocate(@evaluate(position)))

@@ -31,6 +31,7 @@ fn length_of(list: Value) -> Amount? {
 
 // A pointer to the array that's behind a slice.
 fn Tracer.array_behind(edit self, list: Value, site: Site) -> Value {
+  @note_use(list)
   match list {
     :slice(array, _) => array
     :input(_) => list
@@ -123,13 +124,13 @@ fn Tracer.call_builtin(edit self, name: Str, arguments: [Value], expression: Exp
   site = expression.site
   match (name, arguments) {
     ("panic", _) => fail Panic { site }
-    ("len", [list]) => if length_of(list) is some(length) { value_of(length) } else { :unknown }
+    ("len", [list]) if length_of(list) is some(length) => value_of(length)
     ("make", [length, ..]) if expression.type.kind is :slice | :byte_slice =>
       @new_slice(:zero, @amount_of(length))
     ("append", [list, ..]) => @append(list, arguments[1..], site)
     ("append...", [start, list]) if is_empty(start) => @append_all(start, list, site)
     ("copy", [target, source]) => @copy_into(target, source, site)
-    ("make" | "cap" | "min" | "max", _) => {
+    ("make" | "len" | "cap" | "min" | "max", _) => {
       for argument in arguments { @note_use(argument) }
       :unknown
     }

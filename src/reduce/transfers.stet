@@ -132,7 +132,7 @@ fn Tracer.set_content(edit self, slot: Size, take content: Content) {
 }
 
 fn Tracer.note_use(edit self, value: Value) {
-  :slot(slot) | :scaled(:slot(slot)) = @contents(value) else return
+  slot = @state.memory.slot_behind(value) else return
   @state.used.add(slot)
   if @state.steps[slot].shape is :field(Field { content: :filler, .. }) {
     @set_content(slot, :unknown(not_kept))
