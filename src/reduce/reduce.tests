@@ -659,3 +659,13 @@ test "bytes that are checked one by one aren't skipped, even if they're then thr
   magic = `func magic(r *R) []byte { m := r.Raw(2); if m[0] != 'F' { panic(0) }; return m }`
   expect reads("magic(r)", magic) == "?({not_kept}):16"
 }
+
+test "both sides of a branch may return an error that they've checked" {
+  valid = `func valid(n uint8) error { if n > 9 { return ErrBad }; return nil }`
+  side = `err := valid(f.A); if err != nil { return err }; return err`
+  expect writes("w.U8(f.A); if f.On \{ {side} } else \{ {side} }", valid) == "A:8"
+}
+
+test "a list that's too long to count" {
+  expect writes(`_ = append(make([]struct{}, 1<<56), struct{}{}); w.U8(f.A)`) == "A:8"
+}
