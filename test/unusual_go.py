@@ -187,6 +187,23 @@ def discarded_values():
             yield "s.Put8(f.A); s.Pad(1)", f"f.A = s.Get8(); {get}; " + shape.replace("CHECK", f"if ({test}) {{ return ErrBad }}")
 
 
+# What one side of a branch can make for itself: a type, how it's made, and whether x then shows a failure.
+MADE_IN_A_BRANCH = [
+    ("error", "err", "x != nil"), ("bool", "err != nil", "x"), ("any", "err", "x != nil"), ("*error", "&err", "*x != nil"),
+    ("[1]error", "[1]error{err}", "x[0] != nil"), ("[]error", "[]error{err}", "x[0] != nil"),
+    ("struct{ e error }", "struct{ e error }{err}", "x.e != nil"), ("uint8", "s.Get8()", "x == 0")]
+
+
+@family("func valid(n uint8) error { if n > 99 { return ErrBad }; return nil }\n" + "".join(
+    f"func either{at}(s *S, f *F) {name} {{ if f.A > 9 SIDE else SIDE }}\n".replace(
+        "SIDE", f"{{ err := valid(f.A); if err != nil {{ panic(0) }}; return {value} }}")
+    for at, (name, value, _) in enumerate(MADE_IN_A_BRANCH)))
+def results_of_both_sides():
+    for at, (_, _, has_failed) in enumerate(MADE_IN_A_BRANCH):
+        for sign in ("", "!"):
+            yield "s.Put8(f.A)", f"f.A = s.Get8(); if x := either{at}(s, f); {sign}({has_failed}) {{ return ErrBad }}"
+
+
 def save(path, text):
     with open(path, "w") as file:
         file.write(text)
