@@ -51,6 +51,9 @@ fn Tracer.run_branch(edit self, test: Size, then: Size, otherwise: Size?, site: 
       and not second.has_worked
       and condition.skips_work_if is none {
     @frame().may_fail = first.may_fail or second.may_fail
+
+    // What's returned may refer to the checks that were made on the way, which have all passed.
+    @state.checks.extend(after_first.checks[@state.checks.size..])
     return flow
   }
 

@@ -171,7 +171,7 @@ fn Tracer.append(edit self, list: Value, items: [Value], site: Site) -> Value {
     @store(:pointer(address), item, site)
   }
 
-  :slice(:pointer(array), :fixed(length + items.size))
+  :slice(:pointer(array), Size.of(length + items.size).map(size => Amount.fixed(size)))
 }
 
 fn Tracer.copy_into(edit self, target: Value, source: Value, site: Site) -> Value {
