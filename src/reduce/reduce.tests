@@ -669,3 +669,7 @@ test "both sides of a branch may return an error that they've checked" {
 test "a list that's too long to count" {
   expect writes(`_ = append(make([]struct{}, 1<<56), struct{}{}); w.U8(f.A)`) == "A:8"
 }
+
+test "padding of no bits isn't a field" {
+  expect writes("w.Pad(int(version) - 1); w.U8(f.A)") == "A:8"
+}
