@@ -204,6 +204,16 @@ def results_of_both_sides():
             yield "s.Put8(f.A)", f"f.A = s.Get8(); if x := either{at}(s, f); {sign}({has_failed}) {{ return ErrBad }}"
 
 
+@family()
+def empty_fields():
+    puts = ["s.Pad(n)", "s.PutBytes(make([]byte, n))"]
+    gets = ["s.Skip(n)", "s.GetBytes(n)", "_ = s.GetBytes(n)"]
+    guards = ["{}", "if n > 0 {{ {} }}", "if n > 1 {{ {} }}"]
+    for put, get, put_if, get_if in itertools.product(puts, gets, guards, guards):
+        yield (f"s.Put8(f.Version); n := int(f.Version) - 1; {put_if.format(put)}; s.Put8(f.A)",
+               f"f.Version = s.Get8(); n := int(f.Version) - 1; {get_if.format(get)}; f.A = s.Get8()")
+
+
 def save(path, text):
     with open(path, "w") as file:
         file.write(text)
