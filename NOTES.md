@@ -20,7 +20,7 @@
 - A function has one record: a writer's one struct, pointer, slice or array parameter, or a reader's one pointer parameter or result of such a type. If there are two and one is the receiver, it's the other.
 - A reader's record is taken to be empty when it's called.
 - A reader may skip a constant or padding of the same width. Skipping a field of the record, or overwriting it with a later one, counts as missing it.
-- The two sides have to cut the stream into the same fields. One skip over two fields, or one `bytes` helper against a loop of single bytes, is a difference.
+- The two sides have to cut the stream into the same fields. One skip over two fields, or one `bytes` helper against a loop of single bytes, is a difference. A call that uses 0 bits isn't a field.
 - A loop of up to 8 fixed rounds is written out, and so matches the same fields written by hand. A longer one only matches a loop.
 - A variable count has to be in an earlier field, unscaled. If the writer writes `f.Count` and loops over `len(f.Items)`, that's a difference.
 - A count can't be interpreted if it's converted to fewer bits than its field has. A delimited field has as many as its helper's type, so that includes `uint16(r.Uvarint())`.

@@ -672,4 +672,6 @@ test "a list that's too long to count" {
 
 test "padding of no bits isn't a field" {
   expect writes("w.Pad(int(version) - 1); w.U8(f.A)") == "A:8"
+  expect reads(`if r.Bits(0) != 0 { return ErrBad }; r.Fill(nil)`) == ""
+  expect reads(`if r.Bits(0) != 1 { return ErrBad }`) == "(refuses)"
 }

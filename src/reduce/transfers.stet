@@ -16,6 +16,15 @@ fn Tracer.transfer(
   } else if not @accept_stream(arguments[0]) {
     @give_up(site, "can't tell that {function.name} is given the record's stream")
   } else if @width_of(helper, arguments) is some(width) {
+    if width == :bits(0) {
+      if helper.payload is :result { results[0] = typed(:zero, function.results[0].type) }
+      if helper.payload is :destination(at) and arguments[at] is :pointer(_) {
+        @store(arguments[at], :zero, site)
+      }
+
+      return results
+    }
+
     content: Content = match helper.payload {
       :argument(at) => @content_written(@contents(arguments[at]), width)
       :result | :destination(_) => :unknown(not_kept)
