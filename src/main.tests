@@ -70,3 +70,35 @@ test "bad input is explained" with scenarios {
     expect run_command("table p") == error("b.go:2:9: undefined: y")
   })
 }
+
+// The verdict on two more functions, which have these bodies.
+fn headline(writer: Str, reader: Str) -> Text {
+  write_file(
+    "p/b.go",
+    """
+      package p
+      func body(version uint16) \{}
+      func W(s *Stream, f Fix) \{ {writer} }
+      func R(s *Stream, f *Fix) \{ {reader} }
+      """,
+  )
+  run_with("version-in version\npair W R").stdout.lines()[2]
+}
+
+test "the version is a field like any other, if both records have it" with scenarios {
+  with_tool(() => {
+    writer = "version := f.Lat; s.Put(version)"
+    expect headline(writer, "version := s.Get(); f.Lon = version")
+      == "Version 1: the first difference is at bit 0: different field"
+    expect headline("{writer}; s.Put(f.Lon)", "f.Lon = s.Get(); f.Lat = s.Get(); body(f.Lon)")
+      == "Version 1: the first difference is at bit 0: swapped"
+    expect headline(writer, "body(s.Get())").contains("the layouts match")
+  })
+}
+
+test "a field that's passed on as the version needn't be looked at" with scenarios {
+  with_tool(() => {
+    expect headline("s.Put(f.Lat); body(f.Lat)", "f.Lat = s.Get(); body(f.Lat)")
+      .contains("the layouts match")
+  })
+}
