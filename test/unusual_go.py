@@ -45,13 +45,13 @@ func (s *S) Get16() uint16 { return uint16(s.Get8())<<8 | uint16(s.Get8()) }
 func (s *S) GetBytes(n int) []byte { d := make([]byte, n); s.Fill(d); return d }
 func (s *S) Fill(d []byte) { for i := range d { d[i] = s.Get8() } }
 func (s *S) Skip(n int) { s.at += n }
-type F struct { Version, A, B uint8; Data, More []byte }
+type F struct { Version, Revision, A, B uint8; Data, More []byte }
 func counting(from, n int) (d []byte) { for i := range n { d = append(d, byte(from+i)) }; return }
 
 // A record survives if all its bytes are read, and what was read is written as the same bytes.
 func survives(put, get func(*S, *F) error, version uint8) bool {
 	defer func() { recover() }()
-	sent := F{Version: version, A: 7, B: 5, Data: counting(10, 300), More: counting(100, 20)}
+	sent := F{Version: version, Revision: version, A: 7, B: 5, Data: counting(10, 300), More: counting(100, 20)}
 	var s, again S
 	var got F
 	return put(&s, &sent) == nil && get(&s, &got) == nil && s.at == len(s.buf) &&
@@ -212,6 +212,15 @@ def empty_fields():
     for put, get, put_if, get_if in itertools.product(puts, gets, guards, guards):
         yield (f"s.Put8(f.Version); n := int(f.Version) - 1; {put_if.format(put)}; s.Put8(f.A)",
                f"f.Version = s.Get8(); n := int(f.Version) - 1; {get_if.format(get)}; f.A = s.Get8()")
+
+
+@family("func takes(version uint8) {}\nfunc checks(version uint8) { if version > 3 { panic(0) } }\n")
+def version_fields():
+    holds = ["takes(X)", "checks(X)", "version := X; _ = version"]
+    for put, get in itertools.product(holds, holds):
+        for places in (["Revision"], ["A"], ["A", "Revision"], ["Version"]):
+            yield ("s.Put8(f.Revision); " + put.replace("X", "f.Revision"),
+                   f"v := s.Get8(); {get.replace('X', 'v')}; " + "; ".join(f"f.{place} = v" for place in places))
 
 
 def save(path, text):
