@@ -29,7 +29,7 @@
 - Once `append` has added to a list, older pointers into it can't be followed. Nor can a second list that's built in the same buffer.
 - A function that always fails or panics in a version refuses it. That's a difference, even if both sides do.
 - A check that doesn't depend on the record or the stream may refuse a whole version, so it can't be interpreted unless it can be worked out. That includes `version > newest` with a package's variable, `known[version]` and `version&1 == 0`.
-- Only one field of a record can be the version. A writer's constant matches a reader's version field in the version that it equals.
+- Only one field of a record can be the version. One side may leave it out of its record, but if both have it there, it has to be in the same place. A writer's constant matches a reader's version field in the version that it equals.
 - A function that makes its own stream can't be interpreted in a version in which it calls no helper.
 - An error from a called function that has a check in it has to be passed on, or the pair can't be interpreted. Nor can it if two checks expect different constants in one field.
 - Imports aren't read. A package may have them, unless it can't be type-checked without them, as when it embeds an imported interface. Calls of `errors.New`, `fmt.Errorf`, `fmt.Sprintf` and package `math` are accepted. But `fmt` may call a method such as `String`, so a struct, pointer or list that has one, or an interface, can only be formatted on the way to rejecting a record, unless the table ignores the call.

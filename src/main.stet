@@ -56,10 +56,9 @@ fn read_input(options: Options) -> (Catalog, List<Pair>) {
 fn examine(code: Catalog, pair: Pair) -> Finding {
   writer = code.function(pair.writer) else panic("the catalog has each pair's functions")
   reader = code.function(pair.reader) else panic("the catalog has each pair's functions")
-  comparisons = pair.versions.map(version => Comparison {
-    version,
-    writer: reduce.layout_of(code, writer, :write, version),
-    reader: reduce.layout_of(code, reader, :read, version),
+  comparisons = pair.versions.map(version => {
+    (put, got) = reduce.layouts_of(code, writer, reader, version)
+    Comparison { version, writer: put, reader: got }
   })
 
   Finding { writer: pair.writer, reader: pair.reader, comparisons }

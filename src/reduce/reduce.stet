@@ -48,6 +48,7 @@ type State {
   cut_to: Map<Text, Size> = Map(),  // the fewest bits that an input was narrowed to
   version_places: List<Value> = [],  // pointers to the holders that have been seen
   version_source: Value? = none,  // the input or the slot that's the version
+  version_fields: List<Text> = [],  // where the record has it, once the trace has ended
   used: Set<Size> = Set(),  // slots that were computed with, and so weren't just skipped
   stream: Size? = none,  // the cell that the helpers have to be given
 }
@@ -61,7 +62,23 @@ type Frame {
   cells: Map<Int, Size> = Map(),
 }
 
-pub fn layout_of(catalog: Catalog, function: Function, side: Side, version: Int) -> List<Step> {
+// Returns the writer's layout and the reader's.
+pub fn layouts_of(
+  catalog: Catalog,
+  writer: Function,
+  reader: Function,
+  version: Int,
+) -> (List<Step>, List<Step>) {
+  var put = traced(catalog, writer, :write, version), got = traced(catalog, reader, :read, version)
+  if is_version_misplaced(put, got) {
+    put.name_version_by_place()
+    got.name_version_by_place()
+  }
+
+  (put.steps, got.steps)
+}
+
+fn traced(catalog: Catalog, function: Function, side: Side, version: Int) -> State {
   var tracer = Tracer { catalog, side, version }
   tracer.run_or_refuse(function)
   if tracer.late_version() is some(source) {
@@ -70,11 +87,11 @@ pub fn layout_of(catalog: Catalog, function: Function, side: Side, version: Int)
 
     // After an unknown step the source is only a guess, which mustn't lead to agreement.
     if not tracer.has_given_up() or again.state.steps is [Step { shape: :refusal, .. }] {
-      return again.state.steps
+      return again.state
     }
   }
 
-  tracer.state.steps
+  tracer.state
 }
 
 fn Tracer.run_or_refuse(edit self, function: Function) {

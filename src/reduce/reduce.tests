@@ -66,7 +66,7 @@ fn reduced(source: Str, side: Side, version: Int = 1) -> Text {
   package = GoSource.load([SourceFile { name: "a.go", contents: "{prelude}\n{source}".bytes }])
   found = Catalog(package, helper_table.parse(helpers))
   function = found.function("F") else panic("the source has an F")
-  layout_of(found, function, side, version).map(step => brief(step)).join("; ")
+  traced(found, function, side, version).steps.map(step => brief(step)).join("; ")
 }
 
 fn brief(step: Step) -> Text {

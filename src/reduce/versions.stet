@@ -36,7 +36,7 @@ fn Tracer.given_version(edit self, place: Value, expression: Expression) -> Valu
 
 // Called with each value that's put in a holder.
 fn Tracer.note_version(edit self, value: Value, site: Site) {
-  if value is :slot(_) { _ = @take_as_version(value, site) }
+  if value is :slot(_) | :input(_) { _ = @take_as_version(value, site) }
   if value is :scaled(:slot(_)) { @give_up(site, "the version is computed from what's read") }
 }
 
@@ -90,7 +90,27 @@ fn Tracer.name_version(edit self) {
   for at in 0..@state.steps.size {
     :field(field) = @state.steps[at].shape else continue
     if source == :slot(at) or (source is :input(path) and field.content == :value([path], none)) {
+      if field.content is :value(places, _) { @state.version_fields = places }
       @set_content(at, @version_content())
+    }
+  }
+
+  if source is :input(path) { @state.version_fields = [path] }
+}
+
+// Whether both records have the version, but not in the same place.
+fn is_version_misplaced(writer: State, reader: State) -> Bool {
+  writer.version_fields is [place]
+    and not reader.version_fields.is_empty()
+    and not reader.version_fields.has(place)
+}
+
+// Names the version after its places in the record, so that it's compared as any field is.
+fn State.name_version_by_place(edit self) {
+  for edit step in @steps {
+    if edit step.shape is :field(Field { content: :value(names, _), .. })
+        and names.has(version_name) {
+      names = copy @version_fields
     }
   }
 }
