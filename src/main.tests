@@ -102,3 +102,13 @@ test "a field that's passed on as the version needn't be looked at" with scenari
       .contains("the layouts match")
   })
 }
+
+test "a field that each side holds to a different constant" with scenarios {
+  with_tool(() => {
+    writer = `if f.Lat != 7 { panic(0) }; s.Put(f.Lat)`
+    expect headline(writer, `f.Lat = s.Get(); if f.Lat != 8 { panic(0) }`)
+      == "Version 1: the first difference is at bit 0: different constant"
+    expect headline(writer, `f.Lat = s.Get(); if f.Lat != 7 { panic(0) }`)
+      .contains("the layouts match")
+  })
+}
