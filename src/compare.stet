@@ -217,6 +217,15 @@ pub proof fn a_constant_is_skipped_or_expected(writer: [Step], reader: [Step], a
   }
 }
 
+// Whether or not the field has a name, the reader doesn't reject the only value that's written.
+pub proof fn no_field_is_held_to_two_constants(writer: [Step], reader: [Step], at: Size) {
+  require verdict(writer, reader) is :agree, at < writer.size
+  claim if writer[at].shape is :field(Field { content: :value(_, some(written)), .. })
+      and reader[at].shape is :field(Field { content: :value(_, some(expected)), .. }) {
+    written == expected
+  }
+}
+
 pub proof fn nothing_is_read_in_another_byte_order(writer: [Step], reader: [Step], at: Size) {
   require verdict(writer, reader) is :agree, at < writer.size
   claim if writer[at].shape is :field(put)

@@ -45,7 +45,7 @@ func (s *S) Get16() uint16 { return uint16(s.Get8())<<8 | uint16(s.Get8()) }
 func (s *S) GetBytes(n int) []byte { d := make([]byte, n); s.Fill(d); return d }
 func (s *S) Fill(d []byte) { for i := range d { d[i] = s.Get8() } }
 func (s *S) Skip(n int) { s.at += n }
-type F struct { Version, Revision, A, B uint8; Data, More []byte }
+type F struct { Version, Revision, A, B uint8; Data, More []byte; Marks [9]uint8 }
 func counting(from, n int) (d []byte) { for i := range n { d = append(d, byte(from+i)) }; return }
 
 // A record survives if all its bytes are read, and what was read is written as the same bytes.
@@ -221,6 +221,18 @@ def version_fields():
         for places in (["Revision"], ["A"], ["A", "Revision"], ["Version"]):
             yield ("s.Put8(f.Revision); " + put.replace("X", "f.Revision"),
                    f"v := s.Get8(); {get.replace('X', 'v')}; " + "; ".join(f"f.{place} = v" for place in places))
+
+
+@family()
+def checked_fields():
+    for around, place, value in (("{}", "f.A", 7), ("for i := range 9 {{ {} }}", "f.Marks[i]", 0)):
+        for shape, offset, wrong_by in itertools.product(["{0}; {1}", "{1}; {0}"], ["", " + 1"], [0, 1]):
+            # What's scaled isn't compared, but it mustn't be said to differ either.
+            if not (offset and wrong_by):
+                put = shape.format(f"if {place} != {value} {{ return ErrBad }}", f"s.Put8({place}{offset})")
+                get = (f"v := s.Get8(); {place} = v{offset.replace('+', '-')}; "
+                       f"if v != {value + wrong_by}{offset} {{ return ErrBad }}")
+                yield around.format(put), around.format(get)
 
 
 def save(path, text):
