@@ -7,6 +7,7 @@ pub table Mark      | label: Str {
   missing_in_reader | "missing in the reader"
   missing_in_writer | "missing in the writer"
   other_field       | "different field"
+  other_constant    | "different constant"
   other_size        | "different size"
   other_order       | "different byte order"
   other_count       | "different count"
@@ -242,6 +243,10 @@ fn differences(put: Step, got: Step) -> List<Mark> {
         marks.push(
           if b.content is :filler | :overwritten { :missing_in_reader } else { :other_field }
         )
+      }
+
+      if marks.is_empty() and not compare.constants_match(a.content, b.content) {
+        marks.push(:other_constant)
       }
 
       if not compare.widths_match(a.width, b.width) { marks.push(:other_size) }

@@ -38,6 +38,7 @@ pub fn steps_match(written: Step, expected: Step) -> Bool {
   match written.shape {
     :field(put) => expected.shape is :field(got)
       and contents_match(put.content, got.content)
+      and constants_match(put.content, got.content)
       and widths_match(put.width, got.width)
       and orders_match(put, got)
     :repeat(put) => expected.shape is :repeat(got) and counts_match(put, got)
@@ -57,6 +58,13 @@ pub fn contents_match(put: Content, got: Content) -> Bool {
     :filler => got is :filler
     :overwritten | :unknown(_) => false
   }
+}
+
+// A check that only one side makes isn't compared.
+pub fn constants_match(put: Content, got: Content) -> Bool {
+  :value(_, some(written)) = put else return true
+  :value(_, some(expected)) = got else return true
+  written == expected
 }
 
 pub fn widths_match(put: Width, got: Width) -> Bool {

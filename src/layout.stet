@@ -14,7 +14,8 @@ pub type Width =
   | delimited(encoding: Text)  // the field marks its own end, as a varint does
 
 // What a field holds. A writer's field has at most one name, which is where it comes from. A
-// reader's has a name for each place where it ends up, and a constant if it's checked against one.
+// reader's has a name for each place where it ends up. Either has a constant if it's checked
+// against one.
 pub type Content =
   | value(names: List<Text>, constant: Text?)
   | filler       // padding that's written, or bits that are skipped on purpose

@@ -114,6 +114,8 @@ fn Tracer.run_group(edit self, source: Loop, course: Course, site: Site) {
     @finish_carried(address, before.memory.load(address), key, rounds)
   }
 
+  if @side is :write { @add_constants(start.steps) }
+
   // What was checked inside wasn't checked at all if there were no rounds.
   @unlearn(before.known, before.checks, start)
   if @state.version_source is some(version_source)

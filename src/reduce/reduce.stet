@@ -150,6 +150,8 @@ fn Tracer.run_top(edit self, function: Function) {
   if @side is :read {
     variables = function.parameters + function.results
     @name_slots((arguments + results)[record_at], root_path(variables[record_at].type))
+  } else {
+    @add_constants(0)
   }
 
   @name_version()

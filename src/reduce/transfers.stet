@@ -162,6 +162,17 @@ fn Tracer.note_overwrite(edit self, address: Address, value: Value) {
   }
 }
 
+// Gives each field that was written unscaled, from step `first` on, the constant that it's held to.
+fn Tracer.add_constants(edit self, first: Size) {
+  for at in first..@state.steps.size {
+    if @state.steps[at].shape is :field(Field { content: :value([path], none), .. })
+        and @state.written.has(path)
+        and @state.known.get(:input(path)) is some(value) {
+      @set_content(at, :value([path], constant_text(value)))
+    }
+  }
+}
+
 // Names each field that was read after the places that hold it in the finished record.
 fn Tracer.name_slots(edit self, record: Value, root: Str) {
   var names = Map<Size, List<Text>>()

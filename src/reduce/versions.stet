@@ -89,7 +89,8 @@ fn Tracer.name_version(edit self) {
   source = @state.version_source else return
   for at in 0..@state.steps.size {
     :field(field) = @state.steps[at].shape else continue
-    if source == :slot(at) or (source is :input(path) and field.content == :value([path], none)) {
+    if source == :slot(at)
+        or (source is :input(path) and field.content is :value([name], _) and name == path) {
       if field.content is :value(places, _) { @state.version_fields = places }
       @set_content(at, @version_content())
     }
