@@ -147,3 +147,9 @@ test "the first marked row is where the verdict says" (
 test "a refusal comes before the fields that it leaves unread" {
   expect marks_of(bytes_named("A"), [step(:refusal)]) == [[:refused], [:missing_in_reader]]
 }
+
+test "a reserved field that's missing isn't a swap with a later one" {
+  zero = holding(:value([], "0"), :bits(8))
+  expect marks_of([zero, named("A", 8), zero], [named("A", 8), zero])
+    == [[:missing_in_reader], [], []]
+}
