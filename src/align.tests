@@ -153,3 +153,16 @@ test "a reserved field that's missing isn't a swap with a later one" {
   expect marks_of([zero, named("A", 8), zero], [named("A", 8), zero])
     == [[:missing_in_reader], [], []]
 }
+
+test "if one side only leaves things out, just that many rows are marked, all as missing" (
+  drawn: List<(Piece, Bool)>,
+) {
+  pieces = drawn.filter(each => each.0 is not :wide_a | :unknown | :refusal)
+  all = layout_of(pieces.map(each => each.0))
+  fewer = layout_of(pieces.filter(each => each.1).map(each => each.0))
+  left_out = all.size - fewer.size
+  expect marks_of(all, fewer).flat_map(marks => marks)
+    == List.filled(left_out, Mark.missing_in_reader)
+  expect marks_of(fewer, all).flat_map(marks => marks)
+    == List.filled(left_out, Mark.missing_in_writer)
+}
