@@ -89,7 +89,7 @@ These hold for any two layouts. Getting the layouts from Go source is only teste
 
 ## What's only tested
 - Reducing a function to its layout. That includes noticing every step that can't be interpreted, nesting the groups, and leaving one field in each place.
-- Which mark a row gets, beyond the rule above. With padding, constants or groups out of step, a row may be marked `swapped` when something is just missing.
+- Which mark a row gets, beyond the rule above. If one side only leaves things out, they're marked missing. But if there are other differences too, a missing constant, padding or group may be marked `swapped` with one that looks like it.
 - Reading the table, and printing.
 
 test/against_go.py runs 400 random pairs in Go itself, with up to three mistakes in each. They have numbers of several types, constants, padding, delimited values and nested groups. Their version is a parameter or in the stream, and the stream is a parameter or their own. It checks the verdicts, both sides' offsets, the first difference and the swaps against what really happened. About three pairs in ten also get a step that can't be interpreted, from a list of some 40 kinds, and that has to be shown in just the versions that reach it. Go that's outside those styles is only covered by the examples in src/reduce/reduce.tests.

@@ -264,6 +264,10 @@ fn differences(put: Step, got: Step) -> List<Mark> {
 
 data Partners { writer: List<Bool>, reader: List<Bool> }
 
+fn Partners.new(writer: [Step], reader: [Step]) -> Partners {
+  Partners { writer: List.filled(writer.size, false), reader: List.filled(reader.size, false) }
+}
+
 // What two steps have in common if they're about the same thing.
 type Subject = place(Text) | constant(Text) | rounds(Size) | counted_by(Text)
 
@@ -282,17 +286,15 @@ fn subjects(step: Step) -> List<Subject> {
 }
 
 fn find_partners(writer: [Step], reader: [Step]) -> Partners {
+  if partners_in_order(writer, reader) is some(found) { return found }
+
   // The positions are in reverse, so that `pop` gives the earliest.
   var waiting = Map<Subject, List<Size>>()
   for at, step in reverse reader {
     for subject in subjects(step) { waiting.get_or_insert(subject, []).push(at) }
   }
 
-  var partners = Partners {
-    writer: List.filled(writer.size, false),
-    reader: List.filled(reader.size, false),
-  }
-
+  var partners = Partners.new(writer, reader)
   for at, step in writer {
     [subject, ..] = subjects(step) else continue
     edit candidates = waiting.get(subject) else continue
@@ -314,6 +316,27 @@ fn find_partners(writer: [Step], reader: [Step]) -> Partners {
 
   share_with_ends(writer, edit partners.writer)
   share_with_ends(reader, edit partners.reader)
+  partners
+}
+
+// If one side only leaves steps out, nothing has moved, however many of the steps look alike.
+fn partners_in_order(writer: [Step], reader: [Step]) -> Partners? {
+  var partners = Partners.new(writer, reader), left = 0, right = 0
+  while left < writer.size and right < reader.size {
+    if is_same_subject(writer[left], reader[right]) {
+      partners.writer[left] = true
+      partners.reader[right] = true
+      left += 1
+      right += 1
+    } else if writer.size - left > reader.size - right {
+      left += 1
+    } else if writer.size - left < reader.size - right {
+      right += 1
+    } else {
+      return none
+    }
+  }
+
   partners
 }
 
