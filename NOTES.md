@@ -25,7 +25,7 @@
 - A variable count has to be in an earlier field, unscaled. If the writer writes `f.Count` and loops over `len(f.Items)`, that's a difference.
 - A count can't be interpreted if it's converted to fewer bits than its field has. A delimited field has as many as its helper's type, so that includes `uint16(r.Uvarint())`.
 - A loop with no field in it isn't a group. If something in it can't be interpreted, only the `?` is shown.
-- An index can't be interpreted unless its list is known to be long enough, as it isn't after `make([]T, 0, n)`. A count from the record is taken to fit an array, or a list of a fixed length above 0.
+- An index can't be interpreted if it's past a fixed length, or if it's the counter of a loop that may be longer than the list, as after `make([]T, 0, n)`. A count from the record is taken to fit an array, or a list of a fixed length above 0.
 - Once `append` has added to a list, older pointers into it can't be followed. Nor can a second list that's built in the same buffer.
 - A function that always fails or panics in a version refuses it. That's a difference, even if both sides do.
 - A check that doesn't depend on the record or the stream may refuse a whole version, so it can't be interpreted unless it can be worked out. That includes `version > newest` with a package's variable, `known[version]` and `version&1 == 0`.

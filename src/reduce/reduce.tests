@@ -675,3 +675,9 @@ test "padding of no bits isn't a field" {
   expect reads(`if r.Bits(0) != 0 { return ErrBad }; r.Fill(nil)`) == ""
   expect reads(`if r.Bits(0) != 1 { return ErrBad }`) == "(refuses)"
 }
+
+test "a check may look at the first item of a list that was read" {
+  expect reads(
+    `f.Data = r.Raw(int(r.U8())); if len(f.Data) > 0 && f.Data[0] == 0 { return ErrBad }`
+  ) == "len(Data):8; Data:8 * len(Data)"
+}

@@ -87,13 +87,14 @@ fn Tracer.item_place(edit self, of: Size, at: Size, site: Site) -> Value {
   @or_setting(:unknown, [index])
 }
 
-// A fixed length limits a count from the record in the way that a check does, unless it's 0.
+// A fixed index into a list from the record rejects some records, as a check does. So does a count
+// from the record with a list of a fixed length, unless that's 0.
 fn Tracer.may_overrun(self, index: Value, length: Amount?) -> Bool {
   some(amount) = length else return true
-  room = @fixed(amount) else 0
-  if @number(index) is some(number) { return not (0 <= number < room) }
+  room = @fixed(amount)
+  if @number(index) is some(number) { return number < 0 or (room is some(size) and number >= size) }
   :round(:round(_, rounds)) = index else return false
-  rounds != amount and room < (@fixed(rounds) else 1)
+  rounds != amount and (room else 0) < (@fixed(rounds) else 1)
 }
 
 fn Tracer.prefix(edit self, of: Size, end: Size?, site: Site) -> Value {
