@@ -681,3 +681,9 @@ test "a check may look at the first item of a list that was read" {
     `f.Data = r.Raw(int(r.U8())); if len(f.Data) > 0 && f.Data[0] == 0 { return ErrBad }`
   ) == "len(Data):8; Data:8 * len(Data)"
 }
+
+test "a function's own stream only has the version if it's given it" {
+  rest = `w.U8(f.A); if w.version == 1 { w.U8(f.B) }; return w.buf`
+  expect marshals("w := W\{}; {rest}").contains(on_data)
+  expect marshals("w := W\{version: int(f.Version)}; {rest}") == "A:8; B:8"
+}
