@@ -687,3 +687,14 @@ test "a function's own stream only has the version if it's given it" {
   expect marshals("w := W\{}; {rest}").contains(on_data)
   expect marshals("w := W\{version: int(f.Version)}; {rest}") == "A:8; B:8"
 }
+
+test "no holder that a function makes for itself has the version unless it's put there" (
+  version: Small,
+) {
+  holder =
+    each("w.version", "(&w).version", "*(&w.version)", "g.Version", "new(W).version", "version")
+  start = each("var w W", `w := W{}`, "w := *new(W)", `w := W{version: 0}`)
+  first = each("", "w.U8(f.A);")
+  body = "{start}; var g Frame; var version int; {first} w.U8(uint8({holder})); return w.buf"
+  expect not reduced("func F(f *Frame) []byte \{ {body} }", :write, version).contains(version_name)
+}
