@@ -30,7 +30,7 @@
 - A function that always fails or panics in a version refuses it. That's a difference, even if both sides do.
 - A check that doesn't depend on the record or the stream may refuse a whole version, so it can't be interpreted unless it can be worked out. That includes `version > newest` with a package's variable, `known[version]` and `version&1 == 0`.
 - Only one field of a record can be the version. One side may leave it out of its record, but if both have it there, it has to be in the same place. A writer's constant matches a reader's version field in the version that it equals.
-- A function that makes its own stream can't be interpreted in a version in which it calls no helper.
+- A function that makes its own stream can't be interpreted in a version in which it calls no helper. That stream only holds the version if it's made with it.
 - An error from a called function that has a check in it has to be passed on, or the pair can't be interpreted. Nor can it if two checks expect different constants in one field.
 - Imports aren't read. A package may have them, unless it can't be type-checked without them, as when it embeds an imported interface. Calls of `errors.New`, `fmt.Errorf`, `fmt.Sprintf` and package `math` are accepted. But `fmt` may call a method such as `String`, so a struct, pointer or list that has one, or an interface, can only be formatted on the way to rejecting a record, unless the table ignores the call.
 - Test files, and files that `go build` would leave out on this machine, aren't read. `int` is taken to have 64 bits.

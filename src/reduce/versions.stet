@@ -27,7 +27,9 @@ fn Tracer.given_version(edit self, place: Value, expression: Expression) -> Valu
       if value is :input(_) { @take_as_version(value, expression.site) } else { none }
     }
     else => if expression.form is :field(_, field) and @is_version_field(field) {
-      :version
+      // A stream of the function's own may not have been given it, though a helper may set it.
+      is_unset = place is :pointer(address) and @state.memory.load(address) is :zero | :integer(0)
+      if is_unset { :setting } else { :version }
     } else {
       none
     }
