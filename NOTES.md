@@ -3,9 +3,13 @@
 ## Open questions
 - SPEC.md doesn't say what makes two fields the same field. Here it's the place in the record that the writer takes a value from, and that the reader leaves it in, such as `Samples[i].Value`. So the two sides may use different types, but need the same field names.
 - SPEC.md doesn't say where versions and pairs are declared. Here they're in the table, with the helpers.
-- Should values be compared too? Only layouts are. A writer that multiplies by 10 agrees with a reader that divides by 100, signs aren't compared, and a count is taken to fit in its field. Checks aren't compared either, apart from those on the version or for one constant, so a reader may reject records that its writer accepts.
+- Should values be compared too? Only layouts are. A writer that multiplies by 10 agrees with a reader that divides by 100, signs aren't compared, a value may be cut short by a conversion or by copying part of an array, and a count is taken to fit in its field. Checks aren't compared either, apart from those on the version or for one constant, so a reader may reject records that its writer accepts.
 - Does a pair "contain" a step that's never reached? Here it doesn't. Code is left out if no declared version reaches it, or if it only runs after a helper has failed.
 - Is a field that depends on a flag in the record part of a layout? SPEC.md only lists version-dependent parts, so here it can't be interpreted.
+- Does a swap inside code that can't be interpreted count as reported? Here it gives CAN'T TELL and exit code 3, and may have no `swapped` mark.
+- May a reader check the version's field against a constant, or skip it, without putting it in a holder? Here that's a difference, though the bytes agree. It could match in the version that the constant equals.
+- Can a function refuse a record by returning `false`, or a pointer to its own error type? Here only a last result of type `error`, or a panic, does. Other results of a pair's functions aren't looked at, so a version that's refused that way after its last field still agrees.
+- Should a `version-in` name that the package doesn't have be an error? Here it's ignored, so after a typo, a check on that version is taken for a check on the record.
 
 ## Rules that must always hold
 1. Two fields of equal width in swapped order are always reported.
@@ -16,21 +20,21 @@
 6. The side-by-side view leaves out no step of either layout.
 
 ## Other rules
-- A version differs if its first mismatch is between steps that were interpreted, and otherwise the command can't tell. Marks after a `?` are a best guess. A swap inside code that can't be interpreted may be reported only as that `?`.
+- A version differs if its first mismatch is between steps that were interpreted, and otherwise the command can't tell. Marks after a `?` are a best guess. So code that works may be said to differ just before a `?`, as when a loop of 20 rounds breaks after 10.
 - A function has one record: a writer's one struct, pointer, slice or array parameter, or a reader's one pointer parameter or result of such a type. If there are two and one is the receiver, it's the other.
 - A reader's record is taken to be empty when it's called.
-- A reader may skip a constant or padding of the same width. Skipping a field of the record, or overwriting it with a later one, counts as missing it.
+- A reader may skip a constant or padding of the same width. Skipping a field of the record, or overwriting it with a later one, counts as missing it, even if something was computed from it first.
 - The two sides have to cut the stream into the same fields. One skip over two fields, or one `bytes` helper against a loop of single bytes, is a difference. A call that uses 0 bits isn't a field.
 - A loop of up to 8 fixed rounds is written out, and so matches the same fields written by hand. A longer one only matches a loop.
 - A variable count has to be in an earlier field, unscaled. If the writer writes `f.Count` and loops over `len(f.Items)`, that's a difference.
 - A count can't be interpreted if it's converted to fewer bits than its field has. A delimited field has as many as its helper's type, so that includes `uint16(r.Uvarint())`.
 - A loop with no field in it isn't a group. If something in it can't be interpreted, only the `?` is shown.
 - An index can't be interpreted if it's past a fixed length, or if it's the counter of a loop that may be longer than the list, as after `make([]T, 0, n)`. A count from the record is taken to fit an array, or a list of a fixed length above 0.
-- Once `append` has added to a list, older pointers into it can't be followed. Nor can a second list that's built in the same buffer.
-- A function that always fails or panics in a version refuses it. That's a difference, even if both sides do.
-- A check that doesn't depend on the record or the stream may refuse a whole version, so it can't be interpreted unless it can be worked out. That includes `version > newest` with a package's variable, `known[version]` and `version&1 == 0`.
+- Once `append` has added to a list, older pointers into it can't be followed. Nor can a second list that's built in the same buffer, or an `append` to a list whose length or array isn't known.
+- A function that always fails or panics in a version refuses it. That's a difference, even if both sides do. So is a panic in every round of a group.
+- A check that doesn't depend on the record or the stream may refuse a whole version, so it can't be interpreted unless it can be worked out. That includes `version > newest` with a package's variable, `known[version]` and `version&1 == 0`. A parameter other than the record only counts as independent of it where it's used with the version itself, so `version > limit` can't be interpreted, but `version+1 > limit` passes as a check.
 - Only one field of a record can be the version. One side may leave it out of its record, but if both have it there, it has to be in the same place. A writer's constant matches a reader's version field in the version that it equals.
 - A function that makes its own stream can't be interpreted in a version in which it calls no helper. That stream only holds the version if it's made with it.
 - An error from a called function that has a check in it has to be passed on, or the pair can't be interpreted. Nor can it if two checks expect different constants in one field.
 - Imports aren't read. A package may have them, unless it can't be type-checked without them, as when it embeds an imported interface. Calls of `errors.New`, `fmt.Errorf`, `fmt.Sprintf` and package `math` are accepted. But `fmt` may call a method such as `String`, so a struct, pointer or list that has one, or an interface, can only be formatted on the way to rejecting a record, unless the table ignores the call.
-- Test files, and files that `go build` would leave out on this machine, aren't read. `int` is taken to have 64 bits.
+- Test files, and files that `go build` would leave out on this machine, aren't read. `int` is taken to have 64 bits. go.mod isn't read, and each round of a loop has its own variables, as from Go 1.22.

@@ -68,10 +68,10 @@ These hold for any two layouts. Getting the layouts from Go source is only teste
 - A layout matches itself if it has neither of those, each field is named, a constant or padding, and each count is fixed or names a field.
 
 **If layouts match**
-- Each named field is read into the same place.
+- Each named field is read into the same place. The version counts as a place of its own, and it's only tested that both records keep it in the same field.
 - Each field has the same number of bits on both sides, or the same delimited encoding, or the same count of bytes. Each group has the same count of rounds.
 - Such a count is the same fixed number, or else the reader takes it from the very field that the writer put it in. That assumes that no two of the reader's fields end up in one place.
-- Padding is skipped. A constant is skipped, or checked against the same value.
+- Padding is skipped. A constant is skipped, or checked against the same value. If both sides hold a named field to a constant, it's the same one.
 - Nothing is written big-endian and read little-endian, or the other way round, unless it's skipped. Only a field of up to 8 bits may have an order on one side alone.
 
 **Swaps**
@@ -92,6 +92,8 @@ These hold for any two layouts. Getting the layouts from Go source is only teste
 - Which mark a row gets, beyond the rule above. If one side only leaves things out, they're marked missing. But if there are other differences too, a missing constant, padding or group may be marked `swapped` with one that looks like it.
 - Reading the table, and printing.
 
-test/against_go.py runs 400 random pairs in Go itself, with up to three mistakes in each. They have numbers of several types, constants, padding, delimited values and nested groups. Their version is a parameter or in the stream, and the stream is a parameter or their own. It checks the verdicts, both sides' offsets, the first difference and the swaps against what really happened. About three pairs in ten also get a step that can't be interpreted, from a list of some 40 kinds, and that has to be shown in just the versions that reach it. Go that's outside those styles is only covered by the examples in src/reduce/reduce.tests.
+test/against_go.py runs 400 random pairs in Go itself, with up to three mistakes in each. They have numbers of several types, constants, padding, delimited values and nested groups. Their version is a parameter or in the stream, and the stream is a parameter or their own. It checks the verdicts, both sides' offsets, the first difference and the swaps against what really happened. About three pairs in ten also get a step that can't be interpreted, from a list of some 40 kinds, and that has to be shown in just the versions that reach it.
+
+test/unusual_go.py runs some 1,200 small pairs, in families that each vary one thing, such as checks on the version, nil errors, shared buffers and lists that are too short. A version that's said to match has to survive a round trip in Go, and one that's said to differ mustn't. Any other Go is only covered by the examples in src/reduce/reduce.tests.
 
 The table is taken at its word: the helpers' own bodies aren't checked.
