@@ -1,12 +1,6 @@
 # Notes
 
 ## Open questions
-- SPEC.md doesn't say what makes two fields the same field. Here it's the place in the record that the writer takes a value from, and that the reader leaves it in, such as `Samples[i].Value`. So the two sides may use different types, but need the same field names.
-- SPEC.md doesn't say where versions and pairs are declared. Here they're in the table, with the helpers.
-- Should values be compared too? Only layouts are. A writer that multiplies by 10 agrees with a reader that divides by 100, signs aren't compared, a value may be cut short by a conversion or by copying part of an array, and a count is taken to fit in its field. Checks aren't compared either, apart from those on the version or for one constant, so a reader may reject records that its writer accepts.
-- Does a pair "contain" a step that's never reached? Here it doesn't. Code is left out if no declared version reaches it, or if it only runs after a helper has failed.
-- Is a field that depends on a flag in the record part of a layout? SPEC.md only lists version-dependent parts, so here it can't be interpreted.
-- Does a swap inside code that can't be interpreted count as reported? Here it gives CAN'T TELL and exit code 3, and may have no `swapped` mark.
 - May a reader check the version's field against a constant, or skip it, without putting it in a holder? Here that's a difference, though the bytes agree. It could match in the version that the constant equals.
 - Can a function refuse a record by returning `false`, or a pointer to its own error type? Here only a last result of type `error`, or a panic, does. Other results of a pair's functions aren't looked at, so a version that's refused that way after its last field still agrees.
 - Should a `version-in` name that the package doesn't have be an error? Here it's ignored, so after a typo, a check on that version is taken for a check on the record.
@@ -20,6 +14,12 @@
 6. The side-by-side view leaves out no step of either layout.
 
 ## Other rules
+- Two fields are the same if they have the same place in the record: the one that the writer takes a value from, and that the reader leaves it in, such as `Samples[i].Value`. So the two sides may use different types, but need the same field names.
+- Versions and pairs are declared in the table, with the helpers.
+- Code is left out if no declared version reaches it, or if it only runs after a helper has failed.
+- A field that depends on a flag in the record can't be interpreted.
+- A swap inside code that can't be interpreted is reported as CAN'T TELL, and may have no `swapped` mark.
+- Range checks, scales, signs and values that are cut short aren't compared. The only checks that are, are those on the version or for one constant.
 - A version differs if its first mismatch is between steps that were interpreted, and otherwise the command can't tell. Marks after a `?` are a best guess. So code that works may be said to differ just before a `?`, as when a loop of 20 rounds breaks after 10.
 - A function has one record: a writer's one struct, pointer, slice or array parameter, or a reader's one pointer parameter or result of such a type. If there are two and one is the receiver, it's the other.
 - A reader's record is taken to be empty when it's called.

@@ -58,6 +58,13 @@ A helper's receiver, or else its first parameter, is the stream. A number of mor
 
 Anything else is shown as `?`, with its line and the reason. That includes fields that depend on a flag, values that are packed with shifts, checksums, `defer`, closures, and most calls into other packages. Arithmetic only counts as a step if it affects what's written or read, so `f.Low = f.A & 15` is passed over once `f.A` has been read.
 
+## What it doesn't compare
+Range checks, scales, signs and values that are cut short aren't compared. So a pair can agree even though:
+- the reader rejects `A > 3`, and the writer allows it
+- the writer multiplies by 10, and the reader divides by 100
+- one side takes a number as signed, and the other doesn't
+- a conversion drops a value's high bits, only part of an array is copied, or a count doesn't fit in its field
+
 ## What's proved
 These hold for any two layouts. Getting the layouts from Go source is only tested.
 
