@@ -112,3 +112,48 @@ test "a field that each side holds to a different constant" with scenarios {
       .contains("the layouts match")
   })
 }
+
+const streams = `
+  package p
+  import "errors"
+  var ErrBad = errors.New("bad")
+  type W struct{ buf []byte }
+  type R struct{ buf []byte }
+  func (w *W) U8(v uint8)   { w.buf = append(w.buf, v) }
+  func (w *W) U16(v uint16) { w.buf = append(w.buf, byte(v>>8), byte(v)) }
+  func (r *R) U8() uint8    { v := r.buf[0]; r.buf = r.buf[1:]; return v }
+  func (r *R) U16() uint16  { hi := r.U8(); return uint16(hi)<<8 | uint16(r.U8()) }
+  type T struct { Version, N uint8; A, B uint16; Vals [20]uint16 }
+  `
+
+// Compares the functions Enc and Dec. `versions` is the start of the table.
+fn run_on(pair: Str, versions: Str) -> CommandResult {
+  write_file("p/lib.go", streams)
+  write_file("p/a.go", "package p\n\n{pair}")
+  write_file(
+    "table",
+    "{versions}\nwrite W.U8 8\nwrite W.U16 16 big\nread R.U8 8\nread R.U16 16 big\npair Enc Dec",
+  )
+  run_command("table p")
+}
+
+test "a misspelled holder of the version is an error" with scenarios {
+  pair = `
+    func Enc(w *W, f *T) {
+      w.U8(f.Version)
+      w.U16(f.A)
+    }
+
+    func Dec(r *R, f *T) error {
+      f.Version = r.U8()
+      if f.Version > 1 { return ErrBad }
+      f.A = r.U16()
+      return nil
+    }
+    `
+  expected = error("table:2: the package has no variable, parameter or field T.Verison")
+
+  with_tool(() => {
+    expect run_on(pair, "versions 1 2\nversion-in T.Verison") == expected
+  })
+}
