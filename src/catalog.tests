@@ -49,3 +49,46 @@ test "an entry that doesn't fit its function is refused" {
   expect complaint("write S.Put bytes") == "S.Put {Misfit.no_slice.message}"
   expect complaint("write S.Copied 8") == "S.Copied {Misfit.no_stream.message}"
 }
+
+const declarations = `
+  package p
+  import "config"
+  const Newest = 2
+  var current int
+  var options struct{ Level int }
+  type Head struct{ Version int }
+  type Frame struct{ Head; _ int }
+  type Copy Head
+  type Alias = Head
+  type Box[T any] struct{ Item T }
+  func (f *Frame) Get(given any) (result int) {
+    type Inner struct{ Level int }
+    switch typed := given.(type) { case int: local := typed; return local }
+    return config.Version
+  }
+  `
+
+test "of all the names that a package's words make, version-in takes just those that hold a value" {
+  package = GoSource.load([SourceFile { name: "a.go", contents: declarations.bytes }])
+  words = `
+    _ p config Newest current options Level Head Version Frame Copy Alias Box T Item f Get given
+    result Inner typed local int version
+    `.words()
+    .list()
+
+  var accepted = List<Text>()
+  for name in words.flat_map(word => words.map(owner => "{owner}.{word}") + ["{word}"]) {
+    _ = Catalog(
+      package,
+      helper_table.parse("pair Frame.Get Frame.Get 1\nversion-in {name}"),
+    ) catch e {
+      expect e.line == 2 and e.message.ends_with(" {name}")
+      continue
+    }
+
+    accepted.push(name)
+  }
+
+  expect accepted.sorted().join(" ")
+    == "Box.Item Copy.Version Frame.Head Head.Version Inner.Level config.Version current f given local options result typed"
+}
