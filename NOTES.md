@@ -3,7 +3,6 @@
 ## Open questions
 - May a reader check the version's field against a constant, or skip it, without putting it in a holder? Here that's a difference, though the bytes agree. It could match in the version that the constant equals.
 - Can a function refuse a record by returning `false`, or a pointer to its own error type? Here only a last result of type `error`, or a panic, does. Other results of a pair's functions aren't looked at, so a version that's refused that way after its last field still agrees.
-- Should a `version-in` name that the package doesn't have be an error? Here it's ignored, so after a typo, a check on that version is taken for a check on the record.
 
 ## Rules that must always hold
 1. Two fields of equal width in swapped order are always reported.
@@ -16,6 +15,7 @@
 ## Other rules
 - Two fields are the same if they have the same place in the record: the one that the writer takes a value from, and that the reader leaves it in, such as `Samples[i].Value`. So the two sides may use different types, but need the same field names.
 - Versions and pairs are declared in the table, with the helpers.
+- A `version-in` name that's no variable, parameter or field in the package is an error. A field goes by the type that declares it, and not by an alias or a type that embeds it. An imported name, such as `config.Version`, counts if the package uses it.
 - Code is left out if no declared version reaches it, or if it only runs after a helper has failed.
 - A field that depends on a flag in the record can't be interpreted.
 - A swap inside code that can't be interpreted is reported as CAN'T TELL, and may have no `swapped` mark.

@@ -35,7 +35,7 @@ See [example/helpers.txt](example/helpers.txt). A method is written `Type.Method
 | `read FUNCTION WIDTH [big\|little]` | A helper that returns a value, fills in a pointer or a `[]byte`, or else skips |
 | `ignore FUNCTION` | It changes neither the layout nor the record, like `Writer.Flush` or `log.Printf` |
 | `versions 1 2 3` | The versions to compare |
-| `version-in version Frame.Version` | The variables, parameters and struct fields that hold the version |
+| `version-in version Frame.Version` | The variables, parameters and struct fields that hold the version. One that the package doesn't have is an error |
 | `pair WRITER READER [VERSION...]` | Two functions to compare, with their own versions if they have any |
 
 A helper's receiver, or else its first parameter, is the stream. A number of more than 8 bits, or whose width is an argument, needs an order.

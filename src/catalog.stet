@@ -22,7 +22,12 @@ pub fn Catalog.new(take package: Package, declared: Table) -> Catalog {
   var positions = Map<Text, Size>()
   for at, function in package.functions { positions[function.name] = at }
 
-  var catalog = Catalog { package, positions, version_holders: declared.version_holders }
+  var catalog = Catalog {
+    package,
+    positions,
+    version_holders: Set.of(declared.version_holders.keys()),
+  }
+
   for name, entry in declared.entries {
     match entry.role {
       :ignored => catalog.ignored.add(name)  // It may be an imported function.
@@ -42,6 +47,12 @@ pub fn Catalog.new(take package: Package, declared: Table) -> Catalog {
   for pair in declared.pairs {
     for name in [pair.writer, pair.reader] {
       if not catalog.positions.has(name) { fail no_such_function(name, pair.line) }
+    }
+  }
+
+  for name, line in declared.version_holders {
+    if not catalog.package.variables.has(name) {
+      fail TableError { line, message: "the package has no variable, parameter or field {name}" }
     }
   }
 

@@ -32,7 +32,10 @@ func Load(sources []SourceFile) (Package, error) {
 		for _, decl := range file.Decls {
 			l.declaration(decl)
 		}
+		l.listVariables(file)
 	}
+	slices.Sort(l.out.Variables)
+	l.out.Variables = slices.Compact(l.out.Variables)
 	return l.out, nil
 }
 
@@ -174,6 +177,43 @@ func (l *lowering) variable(object types.Object) Variable {
 		l.ids[object] = len(l.ids)
 	}
 	return Variable{ID: l.ids[object], Name: object.Name(), Type: lowerType(object.Type())}
+}
+
+// listVariables lists the file's variables and fields, by the names that expressions give them.
+func (l *lowering) listVariables(file *ast.File) {
+	declared := map[ast.Node]bool{}
+	for node := range ast.Preorder(file) {
+		switch node := node.(type) {
+		case *ast.Ident:
+			if object, ok := l.info.ObjectOf(node).(*types.Var); ok && !object.IsField() && node.Name != "_" {
+				l.out.Variables = append(l.out.Variables, node.Name)
+			}
+		case *ast.SelectorExpr: // Imports aren't read, so anything from one may be a variable.
+			if name := importedName(l.info, node); name != "" {
+				l.out.Variables = append(l.out.Variables, name)
+			}
+		case *ast.TypeSpec:
+			declared[ast.Unparen(node.Type)] = true
+			l.listFields(l.info.TypeOf(node.Name))
+		case *ast.StructType:
+			if !declared[node] {
+				l.listFields(l.info.TypeOf(node))
+			}
+		}
+	}
+}
+
+func (l *lowering) listFields(t types.Type) {
+	if t == nil {
+		return
+	}
+	if shape, ok := t.Underlying().(*types.Struct); ok {
+		for index := range shape.NumFields() {
+			if name := shape.Field(index).Name(); name != "_" {
+				l.out.Variables = append(l.out.Variables, typeName(t)+"."+name)
+			}
+		}
+	}
 }
 
 // findSentinels returns the package-level variables that are set to a new error.

@@ -13,6 +13,7 @@ pub port GoSource {
 // tree can't be passed from Go.
 pub data Package {
   functions: List<Function>,
+  variables: List<Text>,  // and parameters, and fields as Type.Field
   expressions: List<Expression>,
   statements: List<Statement>,
 }

@@ -19,7 +19,7 @@ pub data Pair { writer: Text, reader: Text, versions: List<Int>, line: Int }
 pub data Table {
   entries: Map<Text, Entry>,
   pairs: List<Pair>,
-  version_holders: Set<Text>,  // variables, and fields written as Type.Field
+  version_holders: Map<Text, Int>,  // the line of each variable, and of each Type.Field
 }
 
 // `line` is none for something that the table lacks.
@@ -31,7 +31,7 @@ pub fn parse(text: Str) -> Table {
     not result.pairs.is_empty() and every pair in result.pairs { not pair.versions.is_empty() }
   }
 
-  var entries = Map<Text, Entry>(), pairs = List<Pair>(), version_holders = Set<Text>()
+  var entries = Map<Text, Entry>(), pairs = List<Pair>(), version_holders = Map<Text, Int>()
   var versions = List<Int>()
   for index, whole_line in text.lines() {
     line = index + 1
@@ -45,7 +45,9 @@ pub fn parse(text: Str) -> Table {
 
         versions = parse_versions(words[1..], line)
       }
-      ["version-in", _, ..] => for name in words[1..] { version_holders.add(name) }
+      ["version-in", _, ..] => for name in words[1..] {
+        _ = version_holders.get_or_insert(name, line)
+      }
       ["pair", writer, reader, ..] =>
         pairs.push(Pair { writer, reader, versions: parse_versions(words[3..], line), line })
       ["ignore", name] => add_entry(edit entries, name, Entry { role: :ignored, line })

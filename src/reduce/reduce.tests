@@ -7,6 +7,7 @@ const prelude = `
   import ("errors"; "fmt"; "math"; "sort")
   var ErrBad = errors.New("bad")
   var global uint8
+  func takes(version uint8) {}
   type W struct{ buf []byte; err error; version int }
   func (w *W) U8(v uint8) {}
   func (w *W) U16(v uint16) error { return nil }
