@@ -157,3 +157,70 @@ test "a misspelled holder of the version is an error" with scenarios {
     expect run_on(pair, "versions 1 2\nversion-in T.Verison") == expected
   })
 }
+
+test "a reader that returns false after its last field refuses the version" with scenarios {
+  pair = `
+    func Enc(w *W, f *T) {
+      w.U8(f.Version)
+      w.U16(f.A)
+    }
+
+    func Dec(r *R, f *T) bool {
+      f.Version = r.U8()
+      f.A = r.U16()
+      if f.Version > 1 { return false }
+      return true
+    }
+    `
+  expected = CommandResult {
+    exit_code: 1,
+    stdout: `
+      Enc and Dec: DIFFER
+
+      Version 1: the layouts match, and are 24 bits long
+         bit  writer         size    line    |  bit  reader         size    line
+           0  <version> = 1  8       a.go:4  |    0  <version> = 1  8       a.go:9
+           8  A              16 big  a.go:5  |    8  A              16 big  a.go:10
+
+      Version 2: the first difference is at bit 0: version refused
+         bit  writer         size    line    |  bit  reader     size  line
+      >                                      |    0  (refuses)        a.go:8  version refused
+      !    0  <version> = 2  8       a.go:4  |                                missing in the reader
+      !    8  A              16 big  a.go:5  |                                missing in the reader
+
+      `,
+  }
+
+  with_tool(() => {
+    expect run_on(pair, "versions 1 2\nversion-in T.Version") == expected
+  })
+}
+
+test "a reader may return false for a bad sync word" with scenarios {
+  pair = `
+    func Enc(w *W, f *T) {
+      w.U16(0xEB90)
+      w.U16(f.A)
+    }
+
+    func Dec(r *R, f *T) bool {
+      if r.U16() != 0xEB90 { return false }
+      f.A = r.U16()
+      return true
+    }
+    `
+  expected = CommandResult {
+    exit_code: 0,
+    stdout: `
+      Enc and Dec: agree
+
+      Version 1: the layouts match, and are 32 bits long
+         bit  writer    size    line    |  bit  reader    size    line
+           0  = 0xeb90  16 big  a.go:4  |    0  = 0xeb90  16 big  a.go:9
+          16  A         16 big  a.go:5  |   16  A         16 big  a.go:10
+
+      `,
+  }
+
+  with_tool(() => { expect run_on(pair, "versions 1") == expected })
+}
