@@ -2,7 +2,6 @@
 
 ## Open questions
 - May a reader check the version's field against a constant, or skip it, without putting it in a holder? Here that's a difference, though the bytes agree. It could match in the version that the constant equals.
-- Can a function refuse a record by returning `false`, or a pointer to its own error type? Here only a last result of type `error`, or a panic, does. Other results of a pair's functions aren't looked at, so a version that's refused that way after its last field still agrees.
 
 ## Rules that must always hold
 1. Two fields of equal width in swapped order are always reported.
@@ -11,6 +10,7 @@
 4. If a pair is said to agree, the reader takes each field from where the writer put it, with the same width and byte order, in every declared version.
 5. The place that's reported is the first one where the two stop agreeing.
 6. The side-by-side view leaves out no step of either layout.
+7. A version that either function always rejects, by an error, a panic or `false`, is never said to match.
 
 ## Other rules
 - Two fields are the same if they have the same place in the record: the one that the writer takes a value from, and that the reader leaves it in, such as `Samples[i].Value`. So the two sides may use different types, but need the same field names.
@@ -31,7 +31,8 @@
 - A loop with no field in it isn't a group. If something in it can't be interpreted, only the `?` is shown.
 - An index can't be interpreted if it's past a fixed length, or if it's the counter of a loop that may be longer than the list, as after `make([]T, 0, n)`. A count from the record is taken to fit an array, or a list of a fixed length above 0.
 - Once `append` has added to a list, older pointers into it can't be followed. Nor can a second list that's built in the same buffer, or an `append` to a list whose length or array isn't known.
-- A function that always fails or panics in a version refuses it. That's a difference, even if both sides do. So is a panic in every round of a group.
+- A function rejects a record by a panic, or by a last result of type `error`. A pair's own function also does by a last result that's `false`, even if its type has another name. A `bool` from any other function is an ordinary value, and no other result is looked at.
+- A function that rejects every record of a version refuses it. That's a difference, even if both sides do. So is a panic in every round of a group.
 - A check that doesn't depend on the record or the stream may refuse a whole version, so it can't be interpreted unless it can be worked out. That includes `version > newest` with a package's variable, `known[version]` and `version&1 == 0`. A parameter other than the record only counts as independent of it where it's used with the version itself, so `version > limit` can't be interpreted, but `version+1 > limit` passes as a check.
 - Only one field of a record can be the version. One side may leave it out of its record, but if both have it there, it has to be in the same place. A writer's constant matches a reader's version field in the version that it equals.
 - A function that makes its own stream can't be interpreted in a version in which it calls no helper. That stream only holds the version if it's made with it.

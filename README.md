@@ -53,10 +53,13 @@ A helper's receiver, or else its first parameter, is the stream. A number of mor
 - Conversions, and scaling a field by constants.
 - `if` and `switch` on the version.
 - Checks that return an error or panic, such as for a magic number.
+- Checks that return `false`, where a pair's own writer or reader has a last result of type `bool`. That includes `return f, f.Version == 1`.
 - `range` loops and `for i := 0; i < n; i++`, with `make` or `append`.
 - A stream that's a parameter, or that the function makes for itself.
 
 Anything else is shown as `?`, with its line and the reason. That includes fields that depend on a flag, values that are packed with shifts, checksums, `defer`, closures, and most calls into other packages. Arithmetic only counts as a step if it affects what's written or read, so `f.Low = f.A & 15` is passed over once `f.A` has been read.
+
+A `bool` from any other function is an ordinary value, so a check in there that returns `false` early is shown as `?`. Other results, such as status numbers, aren't looked at, so a version that's refused by one after its last field can still be said to match.
 
 ## What it doesn't compare
 Range checks, scales, signs and values that are cut short aren't compared. So a pair can agree even though:

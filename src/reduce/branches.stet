@@ -27,6 +27,7 @@ fn Tracer.run_branch(edit self, test: Size, then: Size, otherwise: Size?, site: 
   if @undecided.has(test) { return @give_up_on_branch(test, then, site) }
 
   before = copy @state
+  @note_false_variable(test, site)
   first = @attempt(condition.if_true, then, site)
   if first.rejects and condition.skips_work_if != false {
     @state = before
@@ -61,6 +62,23 @@ fn Tracer.run_branch(edit self, test: Size, then: Size, otherwise: Size?, site: 
   @give_up_on_branch(test, then, site)
 }
 
+// In `if !ok { return ok }`, the result is false, whatever `ok` was worked out from.
+fn Tracer.note_false_variable(edit self, test: Size, site: Site) {
+  if @frame().rejects_by_false
+      and @catalog.package.expressions[test].form is :invert(of)
+      and @catalog.package.expressions[of].form is :variable(variable) {
+    @store(:pointer(@address_of(variable)), :boolean(false), site)
+  }
+}
+
+// Goes on with the records that meet the condition. Returns false if there are none.
+fn Tracer.follow_check(edit self, condition: Condition, site: Site) -> Value {
+  if condition.truth == false { return :boolean(false) }
+  if condition.skips_work_if == true { @give_up(site, partly_run) }
+  @learn(condition.if_true, site)
+  :boolean(true)
+}
+
 // Both sides allocate from the same cell on, so equal pointers there needn't hold equal values.
 fn returns_new_memory(flow: Flow, first_cell: Size) -> Bool {
   flow is :returned(values) and values.any(value => memory.points_from(value, first_cell))
@@ -86,6 +104,7 @@ fn Tracer.attempt(edit self, facts: [Fact], statement: Size?, site: Site) -> Att
   is_understood = @unknown_since(start) is none
   fails_here = match flow {
     none => true
+    some(:returned(values)) if @frame().rejects_by_false => values.last() == :boolean(false)
     some(:returned(values)) =>
       @frame().ends_in_error and is_failure(@resolved(values[values.size - 1]))
     some(_) => false

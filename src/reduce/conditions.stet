@@ -23,14 +23,18 @@ fn Tracer.condition(edit self, position: Size) -> Condition {
     :invert(of) => @condition(of).negated()
     :binary(:either, left, right) => @either(left, right, false, expression.site)
     :binary(:both, left, right) => @either(left, right, true, expression.site).negated()
-    else => match take @evaluate(position) {
-      :boolean(truth) => Condition { truth }
-      :test(if_true, if_false) => Condition { if_true, if_false }
-      :setting => Condition { if_true: [:assumed], if_false: [:assumed] }
-      other => {
-        @note_use(other)
-        Condition {}
-      }
+    else => @condition_of(@evaluate(position))
+  }
+}
+
+fn Tracer.condition_of(edit self, take value: Value) -> Condition {
+  match take value {
+    :boolean(truth) => Condition { truth }
+    :test(if_true, if_false) => Condition { if_true, if_false }
+    :setting => Condition { if_true: [:assumed], if_false: [:assumed] }
+    other => {
+      @note_use(other)
+      Condition {}
     }
   }
 }

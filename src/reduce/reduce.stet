@@ -57,6 +57,7 @@ type State {
 type Frame {
   function: Text,
   ends_in_error: Bool,
+  rejects_by_false: Bool,  // it's a pair's own function, and its last result is a bool
   results: List<Variable>,
   may_fail: Bool = false,  // it has passed a check that returns an error
   cells: Map<Int, Size> = Map(),
@@ -135,6 +136,7 @@ fn Tracer.run_top(edit self, function: Function) {
   }
 
   results = @run_function(function, arguments, function.site)
+  if ends_in_bool(function) and results.last() == :boolean(false) { return @refuse(function.site) }
   if ends_in_error(function) {
     match results[results.size - 1] {
       :nil => {}

@@ -15,9 +15,11 @@ fn Tracer.run_function(
     return unknowns(function.results.size)
   }
 
+  is_top = @state.frames.is_empty()
   @state.frames.push(Frame {
     function: function.name,
     ends_in_error: ends_in_error(function),
+    rejects_by_false: is_top and ends_in_bool(function),
     results: function.results,
   })
 
@@ -29,9 +31,13 @@ fn Tracer.run_function(
   for variable in function.results { @declare(variable, :zero) }
 
   first_check = @state.checks.size
-  var results = if @run(body) is :returned(values) { copy values } else { @results_from([]) }
+  flow = @run(body)
+  var results = if flow is :returned(values) { copy values } else { @results_from([]) }
+  last = results.size - 1
+
+  // The trace runs off the end after a branch that it gave up on, which isn't a refusal.
+  if @frame().rejects_by_false and flow is not :returned(_) { results[last] = :boolean(true) }
   if @frame().ends_in_error {
-    last = results.size - 1
     error = @resolved(results[last])
     results[last] = if @frame().may_fail {
       @open_check(error, first_check, function.name, site)
@@ -56,6 +62,22 @@ fn Tracer.results_from(edit self, sources: [Size]) -> List<Value> {
 
   if values.size != variables.size { return unknowns(variables.size) }
   List.filled_by(values.size, at => typed(values[at], variables[at].type))
+}
+
+// In a function that rejects by false, `return f, test` is a check on `test`.
+fn Tracer.checked_results(edit self, sources: [Size], site: Site) -> List<Value> {
+  last = @frame().results.size - 1
+  if last < sources.size {
+    others = @evaluate_each(sources[..last])
+    return others + [@follow_check(@condition(sources[last]), site)]
+  }
+
+  values = @results_from(sources)
+  values[..last] + [@follow_check(@condition_of(values[last]), site)]
+}
+
+fn ends_in_bool(function: Function) -> Bool {
+  function.results.last() is some(last) and last.type.kind is :boolean
 }
 
 fn ends_in_error(function: Function) -> Bool {
@@ -86,6 +108,8 @@ fn Tracer.run(edit self, position: Size) -> Flow {
     :evaluate(expression) => for value in @evaluate_all([expression]) { @discard(value) }
     :declare(variable) => @declare(variable, :zero)
     :assign(targets, values) => @assign(targets, values, statement.site)
+    :finish(values) if @frame().rejects_by_false =>
+      return :returned(@checked_results(values, statement.site))
     :finish(values) => return :returned(@results_from(values))
     :block(statements) => for each in statements {
       flow = @run(each)
