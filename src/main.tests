@@ -224,3 +224,44 @@ test "a reader may return false for a bad sync word" with scenarios {
 
   with_tool(() => { expect run_on(pair, "versions 1") == expected })
 }
+
+test "a sum with the version that's compared with another parameter may refuse it" with scenarios {
+  pair = `
+    func Enc(w *W, f *T) {
+      w.U8(f.Version)
+      w.U16(f.A)
+    }
+
+    func Dec(r *R, f *T, limit uint8) error {
+      f.Version = r.U8()
+      if f.Version+1 > limit { return ErrBad }
+      f.A = r.U16()
+      return nil
+    }
+    `
+  expected = CommandResult {
+    exit_code: 3,
+    stdout: `
+      Enc and Dec: CAN'T TELL
+
+      Version 1: can't tell what happens at bit 8
+         bit  writer         size    line    |  bit  reader         size    line
+           0  <version> = 1  8       a.go:4  |    0  <version> = 1  8       a.go:9
+      >                                      |    8  ?                      a.go:10  not interpreted
+           8  A              16 big  a.go:5  |       A              16 big  a.go:11
+         a.go:10, in the reader: can't tell whether this check refuses the version
+
+      Version 2: can't tell what happens at bit 8
+         bit  writer         size    line    |  bit  reader         size    line
+           0  <version> = 2  8       a.go:4  |    0  <version> = 2  8       a.go:9
+      >                                      |    8  ?                      a.go:10  not interpreted
+           8  A              16 big  a.go:5  |       A              16 big  a.go:11
+         a.go:10, in the reader: can't tell whether this check refuses the version
+
+      `,
+  }
+
+  with_tool(() => {
+    expect run_on(pair, "versions 1 2\nversion-in T.Version") == expected
+  })
+}
