@@ -16,7 +16,7 @@ const prelude = `
   func (w *W) Pad(n int) {}
   func (w *W) Raw(data []byte) {}
   func (w *W) Flush() error { w.buf = nil; return nil }
-  type R struct{ buf []byte; pos int; err error }
+  type R struct{ buf []byte; pos, newest int; err error }
   func (r *R) U8() uint8 { return 0 }
   func (r *R) U16() (uint16, error) { return 0, nil }
   func (r *R) Varint() uint64 { return 0 }
@@ -765,4 +765,84 @@ test "no other result rejects a record" {
 
   sync = `func sync(r *R) bool { if r.U8() != 7 { return false }; return true }`
   expect reduced("func F(r *R, f *Frame) bool \{ return sync(r) }\n{sync}", :read).contains(on_data)
+}
+
+// The layouts of a writer and a reader that reject a record if `test` holds, where v is the
+// version.
+fn with_parameters(test: Str) -> List<Text> {
+  check = "if {test} \{ return ErrBad }; return nil"
+  more = `func next(n int) int { return n + 1 }`
+  writer = "w.U8(f.Version); w.U8(f.A); v := int(f.Version); buf := w.buf"
+  reader = "v := int(r.U8()); f.Version = uint8(v); f.A = r.U8(); buf := r.buf"
+  [
+    reduced("func F(w *W, f *Frame, limit int) error \{ {writer}; {check} }\n{more}", :write, 2),
+    reduced("func F(r *R, f *Frame, limit int) error \{ {reader}; {check} }\n{more}", :read, 2),
+  ]
+}
+
+const may_refuse = "can't tell whether this check refuses the version"
+
+const sums: List<Text> = [
+  "X",
+  "(X + 1)",
+  "(9 - X)",
+  "X*3/2",
+  "-(X)",
+  "(X & 1)",
+  "(1 << X)",
+  "int(uint8(X) - 9)",
+  "int(float64(X) * 1.5)",
+  "max(X, 1)",
+  "next(X)",
+  "int(math.Sqrt(float64(X)))",
+]
+
+test "whatever is worked out from the version, a check against a parameter may refuse it" {
+  sum = each(sums).replace("X", each(sums)).replace("X", "v")
+  for layout in with_parameters("{sum} > limit") { expect layout.ends_with("?({may_refuse})") }
+}
+
+test "it may refuse the version however the check and its limit are written" {
+  test = each(
+    "v+1 > X",
+    "X == v*2",
+    "n := v; n++; n-X > 0",
+    "X > 0 && v+1 > limit",
+    "bad := !(v <= limit || X == 0); bad",
+  ).replace("X", each(sums).replace("X", "limit"))
+  for layout in with_parameters(test) { expect layout.ends_with("?({may_refuse})") }
+}
+
+test "the limit may be a part of a parameter" {
+  test = each(
+    "v > o.Max",
+    "v > d.Max",
+    "v > limits[0]",
+    "v > len(limits)",
+    "!allowed[v]",
+    "v > r.newest",
+  )
+  expect reduced(
+    """
+      type Options struct\{ Max int }
+      func (d *Options) check(o Options, r *R, v int, limits []int, allowed map[int]bool) \{
+        if {test} \{ panic(0) }
+      }
+      func F(r *R, f *Frame, o Options, limits []int, allowed map[int]bool) \{
+        f.Version = r.U8(); o.check(o, r, int(f.Version)+1, limits, allowed)
+      }
+      """,
+    :read,
+  ).ends_with("?({may_refuse})")
+}
+
+test "a check that the record has a part in, or that the version has none in, still passes" {
+  test = each(
+    "int(f.A) > X",
+    "int(f.A&15) > X",
+    "int(f.A)+limit > X",
+    "len(buf) < X",
+    "X > limit && f.A > 9",
+  ).replace("X", each(sums).replace("X", each("(v+1)", "limit")))
+  expect with_parameters(test) == ["<version> = 2:8; A:8", "<version> = 2:8; A:8"]
 }
