@@ -33,7 +33,7 @@
 - Once `append` has added to a list, older pointers into it can't be followed. Nor can a second list that's built in the same buffer, or an `append` to a list whose length or array isn't known.
 - A function rejects a record by a panic, or by a last result of type `error`. A pair's own function also does by a last result that's `false`, even if its type has another name. A `bool` from any other function is an ordinary value, and no other result is looked at.
 - A function that rejects every record of a version refuses it. That's a difference, even if both sides do. So is a panic in every round of a group.
-- A check that doesn't depend on the record or the stream may refuse a whole version, so it can't be interpreted unless it can be worked out. That includes `version > newest` with a package's variable, `known[version]` and `version&1 == 0`. A parameter other than the record only counts as independent of it where it's used with the version itself, so `version > limit` can't be interpreted, but `version+1 > limit` passes as a check.
+- A check that doesn't depend on the record or the stream may refuse a whole version, so it can't be interpreted unless it can be worked out. That includes `version > newest` with a package's variable, `known[version]` and `version&1 == 0`. A parameter other than the record only counts as independent of it where it's used with the version, or with something that's worked out from the version. So `version+1 > limit` and `limit > 0 && version > limit` can't be interpreted, but `limit > 3` passes as a check. A number in a stream that's a parameter counts as one too, but the stream's bytes don't.
 - Only one field of a record can be the version. One side may leave it out of its record, but if both have it there, it has to be in the same place. A writer's constant matches a reader's version field in the version that it equals.
 - A function that makes its own stream can't be interpreted in a version in which it calls no helper. That stream only holds the version if it's made with it.
 - An error from a called function that has a check in it has to be passed on, or the pair can't be interpreted. Nor can it if two checks expect different constants in one field.

@@ -3,14 +3,15 @@
 
 pub type Value =
   | unknown
-  | setting  // unknown too, but the same for every record, as a package's variable is
-  | zero     // the zero value of whatever its type is
-  | blank    // a part of the reader's record that it hasn't filled in yet
+  | setting(Origin)  // unknown too, but the record has no part in it, as with a package's variable
+  | zero             // the zero value of whatever its type is
+  | blank            // a part of the reader's record that it hasn't filled in yet
   | nil
   | typed_nil  // a nil pointer or slice, which isn't nil once it's in an interface
   | version    // the version that's being traced
   | failure    // an error that isn't nil
   | integer(Int)
+  | derived(Int)  // a number that's worked out from the version
   | boolean(Bool)
   | literal(text: Text, size: Size?)
   | input(path: Text)  // a part of the writer's record, or a pointer to one
@@ -27,6 +28,13 @@ pub type Value =
   | test(if_true: List<Fact>, if_false: List<Fact>)  // a Bool, and what each outcome would show
   | parts(Map<Key, Value>, rest: Value)  // a struct or an array
 
+// What a setting is worked out from. If that's several of these, it goes by the last.
+pub type Origin = package | parameter | version
+
+pub fn Origin.mixed(self, other: Origin) -> Origin {
+  if Int(other) > Int(self) { other } else { self }
+}
+
 // A number that something may be counted by.
 pub type Amount = fixed(Size) | input(name: Text) | slot(at: Size)
 
@@ -34,7 +42,7 @@ pub type Fact =
   | equals(Amount, Value)
   | passed(check: Size)
   | failed(check: Size)
-  | assumed  // a setting allows this outcome, and if it doesn't, no record has it
+  | assumed(Origin)  // a setting allows this outcome, and if it doesn't, no record has it
 
 // `round` stands for each item that a loop visits. `depth` is the number of loops around that loop.
 pub type Key = field(Text) | item(Int) | round(depth: Size, rounds: Amount)
@@ -67,7 +75,7 @@ fn select(whole: Value, keys: [Key]) -> Value {
       none => if may_overlap(parts, key) { :unknown } else { rest }
     }
     :input(path) => select(:input(join(path, key)), keys[1..])
-    :zero | :blank | :setting => whole
+    :zero | :blank | :setting(_) => whole
     else => :unknown
   }
 }
@@ -80,7 +88,7 @@ fn update(edit whole: Value, keys: [Key], take value: Value) -> Bool {
   }
 
   if whole is :earlier(_) | :appended(_, _) { whole = :unknown }
-  if whole is :zero | :blank | :unknown | :setting { whole = :parts(Map(), whole) }
+  if whole is :zero | :blank | :unknown | :setting(_) { whole = :parts(Map(), whole) }
   :parts(parts, rest) = edit whole else return false
   if not parts.has(key) and may_overlap(parts, key) { return false }
   update(edit parts.get_or_insert(key, copy rest), keys[1..], value)
@@ -98,7 +106,7 @@ pub fn inside(place: Value, take key: Key) -> Value {
   match place {
     :pointer(address) => :pointer(Address { ..address, keys: address.keys + [key] })
     :input(path) => :input(join(path, key))
-    :setting => :setting
+    :setting(_) => place
     else => :unknown
   }
 }

@@ -127,7 +127,8 @@ fn Tracer.learn(edit self, facts: [Fact], site: Site) {
     match fact {
       :passed(id) => @state.checks[id].outcome = :passed
       :failed(id) => @state.checks[id].outcome = :failed
-      :assumed => @give_up(site, "can't tell whether this check refuses the version")
+      :assumed(:parameter) => {}  // Without the version, it may describe this one record.
+      :assumed(:package | :version) => @give_up(site, may_refuse)
       :equals(:slot(at), :version) => _ = @take_as_version(:slot(at), site)
       :equals(source, constant) => {
         if @state.known.get(source) is some(earlier) and not @is_same_constant(earlier, constant) {
@@ -140,6 +141,7 @@ fn Tracer.learn(edit self, facts: [Fact], site: Site) {
   }
 }
 
+const may_refuse = "can't tell whether this check refuses the version"
 const contradiction = "the checks expect two different values"
 
 fn Tracer.is_same_constant(self, a: Value, b: Value) -> Bool {

@@ -31,7 +31,7 @@ fn Tracer.condition_of(edit self, take value: Value) -> Condition {
   match take value {
     :boolean(truth) => Condition { truth }
     :test(if_true, if_false) => Condition { if_true, if_false }
-    :setting => Condition { if_true: [:assumed], if_false: [:assumed] }
+    :setting(origin) => Condition { if_true: [:assumed(origin)], if_false: [:assumed(origin)] }
     other => {
       @note_use(other)
       Condition {}
@@ -54,8 +54,11 @@ fn Tracer.either(edit self, left: Size, right: Size, negate: Bool, site: Site) -
   if first.skips_work_if == false or second.skips_work_if == false { @give_up(site, partly_run) }
 
   var whole = Condition { if_false: first.if_false + second.if_false }
-  if first.if_true.has(:assumed) and (second.if_true.has(:assumed) or second.truth == false) {
-    whole.if_true.push(:assumed)
+  for origin in assumed_in(first.if_true) {
+    if second.truth == false { whole.if_true.push(:assumed(origin)) }
+    for other in assumed_in(second.if_true) {
+      whole.if_true.push_unique(:assumed(origin.mixed(other)))
+    }
   }
 
   if @has_worked_since(start) or first.skips_work_if == true or second.skips_work_if == true {
@@ -63,6 +66,10 @@ fn Tracer.either(edit self, left: Size, right: Size, negate: Bool, site: Site) -
   }
 
   if second.truth == true { second } else { whole }
+}
+
+fn assumed_in(facts: [Fact]) -> List<Origin> {
+  facts.filter_map(fact => if fact is :assumed(origin) { origin } else { none })
 }
 
 const partly_run = "part of this condition is only run for some records"
@@ -77,14 +84,16 @@ fn Tracer.condition_value(edit self, position: Size, site: Site) -> Value {
   condition = @condition(position)
   if condition.skips_work_if is not none { return @lost(site, partly_run) }
   if condition.truth is some(truth) { return :boolean(truth) }
-  if (condition.if_true + condition.if_false).has(:assumed) { :setting } else { :unknown }
+  origins = assumed_in(condition.if_true + condition.if_false)
+  if origins.is_empty() { return :unknown }
+  :setting(origins.first_where(origin => origin is not :parameter) else :parameter)
 }
 
 fn inverted(take value: Value) -> Value {
   match take value {
     :boolean(truth) => :boolean(not truth)
     :test(if_true, if_false) => :test(if_false, if_true)
-    :setting => :setting
+    :setting(origin) => :setting(origin)
     else => :unknown
   }
 }
@@ -109,7 +118,7 @@ fn Tracer.test_equal(self, subject: Value, other: Value) -> Value? {
       else => if is_failure(@resolved(subject)) { :boolean(false) } else { none }
     }
     :boolean(truth) if subject is :boolean(same) => :boolean(truth == same)
-    :integer(_) | :literal(_, _) | :version =>
+    :integer(_) | :derived(_) | :literal(_, _) | :version =>
       :test([:equals(try source_of(@contents(subject)), other)], [])
     else => none
   }

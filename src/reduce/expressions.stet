@@ -10,7 +10,7 @@ fn Tracer.evaluate(edit self, position: Size) -> Value {
     :literal(text, size) => :literal(text, size)
     :nil => return :nil
     :zero => return settle(:zero, expression.type)
-    :global(name) => if @holds_version(name) { :version } else { :setting }
+    :global(name) => if @holds_version(name) { :version } else { :setting(:package) }
     :sentinel => :failure
     :variable(_) | :field(_, _) | :index(_, _) | :follow(_) => @load(@place(position), expression)
     :address(of) => @place(of)
@@ -96,7 +96,7 @@ fn typed(take value: Value, type: Type) -> Value {
     (:nil, :pointer(_) | :slice | :byte_slice) => :typed_nil
     (:typed_nil, :error | :interface) => :failure
     (:zero, :struct | :array(_)) => :parts(Map(), :zero)
-    (:zero | :nil, :imported | :other) => :setting
+    (:zero | :nil, :imported | :other) => :setting(:package)
     (other, _) => other
   }
 }
@@ -106,7 +106,7 @@ fn Tracer.place(edit self, position: Size) -> Value {
   expression = @catalog.package.expressions[position]
   match expression.form {
     :variable(variable) => @noted(:pointer(@address_of(variable)), @holds_version(variable.name))
-    :global(_) | :sentinel => :setting
+    :global(_) | :sentinel => :setting(:package)
     :follow(pointer) => @evaluate(pointer)
     :index(of, at) => @item_place(of, at, expression.site)
     :field(of, field) => {
@@ -123,7 +123,7 @@ fn Tracer.load(edit self, place: Value, expression: Expression) -> Value {
   match place {
     :pointer(address) if @state.stream == address.cell => @load_from_stream(address, expression)
     :pointer(address) => @state.memory.load(address)
-    :input(_) | :setting => place
+    :input(_) | :setting(_) => place
     else => :unknown
   }
 }

@@ -4,7 +4,7 @@ part of reduce
 // The value's number, if that's the same in every run.
 fn Tracer.number(self, value: Value) -> Int? {
   match value {
-    :integer(number) => number
+    :integer(number) | :derived(number) => number
     :version => @version
     :slot(_) | :input(_) if @state.version_source == value => @version
     else => @number(try @state.known.get(try source_of(value)))
@@ -19,8 +19,8 @@ fn Tracer.operate(edit self, operator: Operator, left: Value, right: Value, type
   @note_use(left)
   @note_use(right)
   if operator is not :plus | :minus | :times | :divided or type.kind is :string { return :unknown }
-  if right is :integer(_) | :literal(_, _) { return scaled(left) }
-  if left is :integer(_) | :literal(_, _) { return scaled(right) }
+  if right is :integer(_) | :derived(_) | :literal(_, _) { return scaled(left) }
+  if left is :integer(_) | :derived(_) | :literal(_, _) { return scaled(right) }
   :unknown
 }
 
@@ -53,7 +53,7 @@ fn scaled(take value: Value) -> Value {
 fn Tracer.convert(edit self, take value: Value, from: Type, to: Type) -> Value {
   match (from.kind, to.kind) {
     (:integer(from_bits, _), :integer(bits, _)) => match value {
-      :integer(number) => as_type(number, to)
+      :integer(number) | :derived(number) => as_type(number, to)
       :version => if as_type(@version, to) is :unknown { :unknown } else { value }
       :slot(slot) if @bits_read(slot, from_bits) > bits => {
         @state.narrowed.add(slot)

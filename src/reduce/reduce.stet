@@ -20,7 +20,7 @@ import ../go_source {
 }
 import ../helper_table { Side }
 import ../layout { Content, Count, Field, Shape, Site, Step, Width }
-import ../memory { Address, Amount, Fact, Key, Memory, Value }
+import ../memory { Address, Amount, Fact, Key, Memory, Origin, Value }
 
 type Tracer {
   catalog: read Catalog,
@@ -177,12 +177,12 @@ fn Tracer.argument_for(edit self, parameter: Variable, is_record: Bool) -> Value
   }
 
   if @is_stream(parameter) and @state.stream is none {
-    address = @allocate(:unknown)
+    address = @allocate(:setting(:parameter))
     @state.stream = address.cell
     return :pointer(address)
   }
 
-  :unknown
+  :setting(:parameter)
 }
 
 // A struct's fields are names enough.

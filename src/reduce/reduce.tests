@@ -780,8 +780,6 @@ fn with_parameters(test: Str) -> List<Text> {
   ]
 }
 
-const may_refuse = "can't tell whether this check refuses the version"
-
 const sums: List<Text> = [
   "X",
   "(X + 1)",
@@ -789,7 +787,7 @@ const sums: List<Text> = [
   "X*3/2",
   "-(X)",
   "(X & 1)",
-  "(1 << X)",
+  "(int(1) << X)",
   "int(uint8(X) - 9)",
   "int(float64(X) * 1.5)",
   "max(X, 1)",
@@ -806,7 +804,7 @@ test "it may refuse the version however the check and its limit are written" {
   test = each(
     "v+1 > X",
     "X == v*2",
-    "n := v; n++; n-X > 0",
+    "n := v + 1; n - X > 0",
     "X > 0 && v+1 > limit",
     "bad := !(v <= limit || X == 0); bad",
   ).replace("X", each(sums).replace("X", "limit"))

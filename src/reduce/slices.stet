@@ -34,8 +34,8 @@ fn Tracer.array_behind(edit self, list: Value, site: Site) -> Value {
   @note_use(list)
   match list {
     :slice(array, _) => array
-    :input(_) => list
-    :setting | :literal(_, _) => :setting
+    :input(_) | :setting(_) => list
+    :literal(_, _) => :setting(:package)
     :raw_bytes(_) => @lost(site, without_helper)
     else => :unknown
   }

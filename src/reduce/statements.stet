@@ -86,7 +86,7 @@ fn ends_in_error(function: Function) -> Bool {
 
 // Whether this value, as an error, can't be nil.
 fn is_failure(value: Value) -> Bool {
-  value is :failure | :pointer(_) | :parts(_, _) | :literal(_, _) | :integer(_)
+  value is :failure | :pointer(_) | :parts(_, _) | :literal(_, _) | :integer(_) | :derived(_)
 }
 
 fn unknowns(count: Size) -> List<Value> { List.filled(count, Value.unknown) }
@@ -139,7 +139,10 @@ fn Tracer.assign(edit self, targets: [Size?], sources: [Size], site: Site) {
 
   var values = @evaluate_all(sources)
   if values.size != targets.size {
-    if values != [Value.unknown] { @give_up(site, "can't interpret this assignment") }
+    if values is not [:unknown | :setting(:parameter)] {
+      @give_up(site, "can't interpret this assignment")
+    }
+
     values = unknowns(targets.size)
   }
 

@@ -21,7 +21,7 @@ fn Tracer.is_at_start(self, stream: Value) -> Bool {
   buffers = if @side is :read { 1 } else { 0 }
   parts.count(part => part is :raw_bytes(_)) == buffers
     and parts.all(
-      part => part is :raw_bytes(_) | :integer(0) | :boolean(false) | :version
+      part => part is :raw_bytes(_) | :integer(0) | :derived(0) | :boolean(false) | :version
         or is_unfilled(part)
         or is_empty(part)
     )
@@ -45,6 +45,6 @@ fn Tracer.load_from_stream(edit self, address: Address, expression: Expression) 
   match expression.type.kind {
     :error => :nil
     :byte_slice | :slice | :string | :array(_) => :raw_bytes(@state.steps.size)
-    else => :unknown
+    else => @or_setting(:unknown, [@state.memory.load(Address { cell: address.cell })])
   }
 }

@@ -128,7 +128,11 @@ fn fits(number: Int, bits: Size) -> Bool {
 
 fn constant_text(value: Value) -> Text? {
   match value {
-    :integer(number) => if number > 255 { "0x{number.to_radix(16, 1)}" } else { "{number}" }
+    :integer(number) | :derived(number) => if number > 255 {
+      "0x{number.to_radix(16, 1)}"
+    } else {
+      "{number}"
+    }
     :boolean(truth) => "{truth}"
     :literal(text, _) => text
     else => none

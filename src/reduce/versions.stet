@@ -28,8 +28,9 @@ fn Tracer.given_version(edit self, place: Value, expression: Expression) -> Valu
     }
     else => if expression.form is :field(_, field) and @is_version_field(field) {
       // A stream of the function's own may not have been given it, though a helper may set it.
-      is_unset = place is :pointer(address) and @state.memory.load(address) is :zero | :integer(0)
-      if is_unset { :setting } else { :version }
+      is_unset = place is :pointer(address)
+        and @state.memory.load(address) is :zero | :integer(0) | :derived(0)
+      if is_unset { :setting(:version) } else { :version }
     } else {
       none
     }
@@ -53,21 +54,35 @@ fn Tracer.take_as_version(edit self, source: Value, site: Site) -> Value {
 }
 
 // A result that wasn't worked out is a setting if the record has no part in it, or if the version
-// is all that's known to have a part in it. A check on that may refuse the whole version.
+// is all that's known to have a part in it. A check on that may refuse the whole version, so a
+// number that was worked out also keeps whether it comes from the version.
 fn Tracer.or_setting(self, take outcome: Value, operands: [Value]) -> Value {
-  if outcome is not :unknown | :test(_, _) { return outcome }
+  var origin = Origin.package
+  for each in operands { origin = origin.mixed(@origin_of(each)) }
+  if outcome is :integer(number) and origin is :version { return :derived(number) }
+  if outcome is not :unknown | :test(_, _) | :setting(_) { return outcome }
+
   has_version = operands.any(each => each is :version or @state.version_source == each)
   if operands.all(each => @is_steady(each) or (has_version and each is :unknown)) {
-    :setting
+    :setting(origin)
   } else {
     outcome
+  }
+}
+
+fn Tracer.origin_of(self, value: Value) -> Origin {
+  match value {
+    :setting(origin) => origin
+    :version | :derived(_) => :version
+    :scaled(inner) => @origin_of(inner)
+    else => if @state.version_source == value { :version } else { :package }
   }
 }
 
 // Whether the value is the same for every record of this version.
 fn Tracer.is_steady(self, value: Value) -> Bool {
   match value {
-    :setting | :nil | :typed_nil | :boolean(_) | :literal(_, _) => true
+    :setting(_) | :zero | :nil | :typed_nil | :boolean(_) | :literal(_, _) => true
     :scaled(inner) => @is_steady(inner)
     else => @number(value) is not none
   }
