@@ -265,3 +265,39 @@ test "a sum with the version that's compared with another parameter may refuse i
     expect run_on(pair, "versions 1 2\nversion-in T.Version") == expected
   })
 }
+
+test "a reader for one version matches in that version" with scenarios {
+  pair = `
+    func Enc(w *W, f *T) {
+      w.U8(f.Version)
+      w.U16(f.A)
+    }
+
+    func Dec(r *R, f *T) error {
+      if r.U8() != 2 { return ErrBad }
+      f.A = r.U16()
+      return nil
+    }
+    `
+  expected = CommandResult {
+    exit_code: 1,
+    stdout: `
+      Enc and Dec: DIFFER
+
+      Version 1: the first difference is at bit 0: different field
+         bit  writer         size    line    |  bit  reader  size    line
+      >    0  <version> = 1  8       a.go:4  |    0  = 2     8       a.go:9   different field
+           8  A              16 big  a.go:5  |    8  A       16 big  a.go:10
+
+      Version 2: the layouts match, and are 24 bits long
+         bit  writer         size    line    |  bit  reader  size    line
+           0  <version> = 2  8       a.go:4  |    0  = 2     8       a.go:9
+           8  A              16 big  a.go:5  |    8  A       16 big  a.go:10
+
+      `,
+  }
+
+  with_tool(() => {
+    expect run_on(pair, "versions 1 2\nversion-in T.Version") == expected
+  })
+}
