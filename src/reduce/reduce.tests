@@ -1,3 +1,4 @@
+import ../compare { Verdict }
 import ../go_source { GoSource, SourceFile }
 import ../helper_table
 import ../report
@@ -843,4 +844,51 @@ test "a check that the record has a part in, or that the version has none in, st
     "X > limit && f.A > 9",
   ).replace("X", each(sums).replace("X", each("(v+1)", "limit")))
   expect with_parameters(test) == ["<version> = 2:8; A:8", "<version> = 2:8; A:8"]
+}
+
+fn verdict_on(writer: Str, reader: Str, version: Int) -> Verdict {
+  source = """
+    {prelude}
+    func F(w *W, f *Frame) \{ {writer} }
+    func G(r *R, f *Frame) \{ {reader} }
+    """
+  package = GoSource.load([SourceFile { name: "a.go", contents: source.bytes }])
+  found = Catalog(package, helper_table.parse(helpers))
+  functions = found.package.functions.last_items(2)
+  (put, got) = layouts_of(found, functions[0], functions[1], version)
+  compare.verdict(put, got)
+}
+
+table Byte | put: Str          | get: Str {
+  version  | "w.U8(f.Version)" | "f.Version = r.U8()"
+  one      | "w.U8(1)"         | `if r.U8() != 1 { panic(0) }`
+  two      | "w.U8(2)"         | `if r.U8() != 2 { panic(0) }`
+  field    | "w.U8(f.A)"       | `f.A = r.U8(); if f.A != 2 { panic(0) }`
+  skipped  | "w.Pad(8)"        | "r.U8()"
+}
+
+test "the version has to be kept, or else be checked by a reader that has it from nowhere else" {
+  version = each(1, 2)
+  opposite = each(Byte.all)
+
+  // The other byte is always read correctly.
+  same = if version == 1 { Byte.one } else { :two }
+  (put, get) = each(
+    (Byte.one, Byte.one),
+    (Byte.two, Byte.skipped),
+    (same, Byte.version),
+    (Byte.version, Byte.version),
+  )
+  (writer, reader) = each(
+    ("{Byte.version.put}; {put.put}", "{opposite.get}; {get.get}"),
+    ("{put.put}; {Byte.version.put}", "{get.get}; {opposite.get}"),
+  )
+  expect (verdict_on(writer, reader, version) is :agree)
+    == (get is not :version and (opposite is :version or opposite == same))
+}
+
+test "a reader for one version may still refuse it" {
+  check = each("v > 1", "v > global")
+  reader = "v := r.U8(); if {check} \{ panic(0) }; if v != 2 \{ panic(0) }"
+  expect verdict_on(Byte.version.put, reader, 2) is not :agree
 }
