@@ -1,10 +1,7 @@
 # Notes
 
-## Open questions
-- May a reader check the version's field against a constant, or skip it, without putting it in a holder? Here that's a difference, though the bytes agree. It could match in the version that the constant equals.
-
 ## Rules that must always hold
-1. Two fields of equal width in swapped order are always reported.
+1. Two fields of equal width in swapped order are always reported, also when they're the version and a constant.
 2. Offsets are exact in bits up to the first variable-length part, and none is given after it.
 3. A pair containing a step that the command can't interpret is never said to agree.
 4. If a pair is said to agree, the reader takes each field from where the writer put it, with the same width and byte order, in every declared version.
@@ -35,6 +32,7 @@
 - A function that rejects every record of a version refuses it. That's a difference, even if both sides do. So is a panic in every round of a group.
 - A check that doesn't depend on the record or the stream may refuse a whole version, so it can't be interpreted unless it can be worked out. That includes `version > newest` with a package's variable, `known[version]` and `version&1 == 0`. A parameter other than the record only counts as independent of it where it's used with the version, or with something that's worked out from the version. So `version+1 > limit` and `limit > 0 && version > limit` can't be interpreted, but `limit > 3` passes as a check. A number in a stream that's a parameter counts as one too, but the stream's bytes don't.
 - Only one field of a record can be the version. One side may leave it out of its record, but if both have it there, it has to be in the same place. A writer's constant matches a reader's version field in the version that it equals.
+- A reader that takes the version from no field may check the writer's version against a constant. They match in the version that it equals, and are a different field in the others. Skipping the version unchecked is a difference, and so is keeping it in a field that isn't a holder.
 - A function that makes its own stream can't be interpreted in a version in which it calls no helper. That stream only holds the version if it's made with it.
 - An error from a called function that has a check in it has to be passed on, or the pair can't be interpreted. Nor can it if two checks expect different constants in one field.
 - Imports aren't read. A package may have them, unless it can't be type-checked without them, as when it embeds an imported interface. Calls of `errors.New`, `fmt.Errorf`, `fmt.Sprintf` and package `math` are accepted. But `fmt` may call a method such as `String`, so a struct, pointer or list that has one, or an interface, can only be formatted on the way to rejecting a record, unless the table ignores the call.

@@ -79,6 +79,7 @@ These hold for any two layouts. Getting the layouts from Go source is only teste
 
 **If layouts match**
 - Each named field is read into the same place. The version counts as a place of its own, and it's only tested that both records keep it in the same field.
+- The one exception is a reader that takes the version from no field. It may check the version against a constant that equals it, but not skip it.
 - Each field has the same number of bits on both sides, or the same delimited encoding, or the same count of bytes. Each group has the same count of rounds.
 - Such a count is the same fixed number, or else the reader takes it from the very field that the writer put it in. That assumes that no two of the reader's fields end up in one place.
 - Padding is skipped. A constant is skipped, or checked against the same value. If both sides hold a named field to a constant, it's the same one.
@@ -86,6 +87,7 @@ These hold for any two layouts. Getting the layouts from Go source is only teste
 
 **Swaps**
 - Layouts in which two named fields have traded places never match, and the verdict names a place no later than the first of the two.
+- Nor do they match if the reader keeps the version, and it has traded places with a constant that the reader checks, even one that equals it.
 - If the reader has two named fields in the opposite order, at least one of them is marked `swapped` on both sides, whatever other differences or `?` steps there are. That's for fields that each side has once, and that the reader doesn't also use for another of the writer's fields or constants. It isn't always both: for A B C against C B A, B isn't marked.
 
 **Offsets**, of up to 2^56 bits

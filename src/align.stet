@@ -306,6 +306,14 @@ fn find_partners(writer: [Step], reader: [Step]) -> Partners {
     }
   }
 
+  // A check is only taken to be on the version if no constant needs it.
+  for at in left_over(writer, partners.writer, content => content is :version(_)) {
+    checks = left_over(reader, partners.reader, content => content is :value([], _))
+    other = checks.first_where(each => is_same_subject(writer[at], reader[each])) else continue
+    partners.writer[at] = true
+    partners.reader[other] = true
+  }
+
   // Skipped bits have no name, so they only have partners if each side has as many left over.
   padding = left_over(writer, partners.writer, content => content is :filler | :value([], _))
   skipped = left_over(reader, partners.reader, content => content is :filler)

@@ -166,3 +166,13 @@ test "if one side only leaves things out, just that many rows are marked, all as
   expect marks_of(fewer, all).flat_map(marks => marks)
     == List.filled(left_out, Mark.missing_in_writer)
 }
+
+fn constant(text: Str) -> Step { holding(:value([], text), :bits(8)) }
+
+test "a version that the reader only checks" {
+  version = holding(:version("1"), :bits(8))
+  expect marks_of([version, constant("7")], [constant("7"), constant("1")])
+    == [[:swapped], [:swapped]]
+  expect marks_of([version, constant("1")], [constant("2"), constant("1")]) == [[:other_field], []]
+  expect marks_of([version], [holding(:filler, :bits(8))]) == [[:missing_in_reader]]
+}

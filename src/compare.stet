@@ -1,5 +1,5 @@
 // Decides whether a writer's layout and a reader's agree, and where they stop agreeing.
-import ./layout { Content, Count, Field, Order, Step, Width }
+import ./layout { Content, Count, Field, Order, Step, Width, version_name }
 
 // `at` is the position of the first step that has no match. Both layouts match before it.
 pub type Verdict = agree | differ(at: Size) | unclear(at: Size)
@@ -34,6 +34,22 @@ fn is_doubtful(steps: [Step], at: Size) -> Bool {
   at < steps.size and steps[at].doubt() is not none
 }
 
+// The writer's layout, as it's compared with this reader's. One that takes the version from no
+// field may check it as it would a constant.
+pub fn for_reader(writer: [Step], reader: [Step]) -> List<Step> {
+  if reader.any(step => version_in(step) is not none) { return writer }
+  writer.map(step => if step.shape is :field(field) and version_in(step) is some(number) {
+    Step { ..step, shape: :field(Field { ..field, content: :version(number) }) }
+  } else {
+    step
+  })
+}
+
+fn version_in(step: Step) -> Text? {
+  :field(Field { content: :value([name], number), .. }) = step.shape else return none
+  if name == version_name { number } else { none }
+}
+
 pub fn steps_match(written: Step, expected: Step) -> Bool {
   match written.shape {
     :field(put) => expected.shape is :field(got)
@@ -55,6 +71,7 @@ pub fn contents_match(put: Content, got: Content) -> Bool {
     } else {
       got is :value(places, _) and places.has(names[0])
     }
+    :version(constant) => got is :value([], some(checked)) and checked == constant
     :filler => got is :filler
     :overwritten | :unknown(_) => false
   }
@@ -219,10 +236,58 @@ pub proof fn a_constant_is_skipped_or_expected(writer: [Step], reader: [Step], a
   claim if writer[at].shape is :field(put) and places_of(writer[at]).is_empty() {
     reader[at].shape is :field(got)
       and (got.content is :filler
-        or (put.content is :value(_, some(constant))
+        or (put.content is :value(_, some(constant)) | :version(constant)
           and got.content is :value(_, some(expected))
           and expected == constant))
   }
+}
+
+spec fn holds(step: Step, names: [Text], constant: Text) -> Bool {
+  step.shape is :field(Field { content: :value(places, some(number)), .. })
+    and places == names
+    and number == constant
+}
+
+// The version is never skipped. Unless it's kept, it's checked by a reader that has no other.
+pub proof fn the_version_is_kept_or_checked(
+  writer: [Step],
+  reader: [Step],
+  at: Size,
+  other: Size,
+  number: Text,
+) {
+  require at < writer.size, holds(writer[at], [version_name], number), other < reader.size
+  claim if verdict(for_reader(writer, reader), reader) is :agree {
+    places_of(reader[at]).has(version_name)
+      or (holds(reader[at], [], number) and not holds(reader[other], [version_name], number))
+  }
+}
+
+// Whichever comes first, and even in the version that the constant equals.
+pub proof fn the_version_swapped_with_a_constant_never_agrees(
+  writer: [Step],
+  reader: [Step],
+  put: Size,
+  got: Size,
+  number: Text,
+  constant: Text,
+) {
+  require put < writer.size, put < reader.size, got < reader.size
+  require holds(writer[put], [version_name], number), holds(reader[got], [version_name], number)
+  require holds(reader[put], [], constant)
+  claim verdict(for_reader(writer, reader), reader) is :differ(at) | :unclear(at) and at <= put
+}
+
+// So the other rules hold of the layout that the writer really has.
+pub proof fn only_the_version_depends_on_the_reader(writer: [Step], reader: [Step], at: Size) {
+  require at < writer.size
+  claim for_reader(writer, reader).size == writer.size
+  claim for_reader(writer, reader)[at] == writer[at]
+    or (holds_only(writer[at], version_name)
+      and writer[at].shape is :field(field)
+      and for_reader(writer, reader)[at].shape is :field(compared)
+      and compared.width == field.width
+      and compared.order == field.order)
 }
 
 // Whether or not the field has a name, the reader doesn't reject the only value that's written.

@@ -18,9 +18,13 @@ pub type Width =
 // against one.
 pub type Content =
   | value(names: List<Text>, constant: Text?)
-  | filler       // padding that's written, or bits that are skipped on purpose
-  | overwritten  // read into the record, and then replaced by a later field
+  | version(constant: Text)  // a writer's, for a reader that takes it from no field
+  | filler                   // padding that's written, or bits that are skipped on purpose
+  | overwritten              // read into the record, and then replaced by a later field
   | unknown(reason: Text)
+
+// Both sides give the version this name, since one may have it in a field and the other not.
+pub const version_name = "<version>"
 
 pub data Field { width: Width, order: Order, content: Content }
 

@@ -2,7 +2,7 @@
 import unicode
 import ./align { Row }
 import ./findings { Comparison, Finding }
-import ./layout { Content, Count, Field, Site, Step }
+import ./layout { Content, Count, Field, Site, Step, version_name }
 import ./offsets
 
 pub fn of(finding: Finding) -> Text {
@@ -113,6 +113,7 @@ fn holding(content: Content) -> Text {
     :value(names, none) => names.join(", ")
     :value([], some(constant)) => "= {constant}"
     :value(names, some(constant)) => "{names.join(", ")} = {constant}"
+    :version(constant) => "{version_name} = {constant}"
     :filler => "(unused)"
     :overwritten => "(overwritten)"
     :unknown(_) => "?"
@@ -157,9 +158,9 @@ fn Presence.note(self, step: Step) -> Text {
 
 // A named field's constant is left out, since the version's own field has another in each version.
 fn identity(step: Step) -> Text {
-  if step.shape is :field(Field { content: :value([name, ..], _), .. }) {
-    return "{place(step.site)} {name}"
+  match step.shape {
+    :field(Field { content: :value([name, ..], _), .. }) => "{place(step.site)} {name}"
+    :field(Field { content: :version(_), .. }) => "{place(step.site)} {version_name}"
+    else => "{place(step.site)} {subject(step)}"
   }
-
-  "{place(step.site)} {subject(step)}"
 }

@@ -15,11 +15,12 @@ part loops
 part streams
 
 import ../catalog { Catalog, Helper }
+import ../compare
 import ../go_source {
   Expression, FieldName, Function, Kind, Loop, Member, Operator, Type, Variable,
 }
 import ../helper_table { Side }
-import ../layout { Content, Count, Field, Shape, Site, Step, Width }
+import ../layout { Content, Count, Field, Shape, Site, Step, Width, version_name }
 import ../memory { Address, Amount, Fact, Key, Memory, Origin, Value }
 
 type Tracer {
@@ -76,22 +77,44 @@ pub fn layouts_of(
     got.name_version_by_place()
   }
 
-  (put.steps, got.steps)
+  written = compare.for_reader(put.steps, got.steps)
+
+  // The reader's other checks on such a field are checks on the version, and may refuse it.
+  for slot in checked_versions(written, got.steps) {
+    again = retraced(catalog, reader, :read, version, :slot(slot))
+    if again.steps.any(
+      step => step.shape is :refusal or (step.doubt() == may_refuse and not got.steps.has(step))
+    ) {
+      return (put.steps, again.steps)
+    }
+  }
+
+  (written, got.steps)
 }
 
 fn traced(catalog: Catalog, function: Function, side: Side, version: Int) -> State {
   var tracer = Tracer { catalog, side, version }
   tracer.run_or_refuse(function)
   if tracer.late_version() is some(source) {
-    var again = Tracer { catalog, side, version, state: State { version_source: source } }
-    again.run_or_refuse(function)
+    again = retraced(catalog, function, side, version, source)
 
     // After an unknown step the source is only a guess, which mustn't lead to agreement.
-    if not tracer.has_given_up() or again.state.steps is [Step { shape: :refusal, .. }] {
-      return again.state
-    }
+    if not tracer.has_given_up() or again.steps is [Step { shape: :refusal, .. }] { return again }
   }
 
+  tracer.state
+}
+
+// Traces the function, knowing from the start which input or slot is the version.
+fn retraced(
+  catalog: Catalog,
+  function: Function,
+  side: Side,
+  version: Int,
+  source: Value,
+) -> State {
+  var tracer = Tracer { catalog, side, version, state: State { version_source: source } }
+  tracer.run_or_refuse(function)
   tracer.state
 }
 

@@ -1,4 +1,3 @@
-import ../compare { Verdict }
 import ../go_source { GoSource, SourceFile }
 import ../helper_table
 import ../report
@@ -846,7 +845,7 @@ test "a check that the record has a part in, or that the version has none in, st
   expect with_parameters(test) == ["<version> = 2:8; A:8", "<version> = 2:8; A:8"]
 }
 
-fn verdict_on(writer: Str, reader: Str, version: Int) -> Verdict {
+fn verdict_on(writer: Str, reader: Str, version: Int) -> compare.Verdict {
   source = """
     {prelude}
     func F(w *W, f *Frame) \{ {writer} }

@@ -2,9 +2,6 @@
 // taken to be the version that's being traced.
 part of reduce
 
-// Both sides give the version this name, since one may have it in a field and the other not.
-const version_name = "<version>"
-
 fn Tracer.holds_version(self, name: Str) -> Bool { @catalog.version_holders.has(name) }
 
 fn Tracer.is_version_field(self, field: FieldName) -> Bool {
@@ -131,6 +128,20 @@ fn State.name_version_by_place(edit self) {
       names = copy @version_fields
     }
   }
+}
+
+// The reader's fields that are the version, though it only checks them against a constant.
+fn checked_versions(writer: [Step], reader: [Step]) -> List<Size> {
+  var found = List<Size>()
+  for at, step in writer {
+    if step.shape is :field(Field { content: :version(_), .. })
+        and reader.get(at) is some(opposite)
+        and compare.steps_match(step, opposite) {
+      found.push(at)
+    }
+  }
+
+  found
 }
 
 fn Tracer.version_content(self) -> Content {
