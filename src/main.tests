@@ -301,3 +301,40 @@ test "a reader for one version matches in that version" with scenarios {
     expect run_on(pair, "versions 1 2\nversion-in T.Version") == expected
   })
 }
+
+test "a loop that breaks early isn't said to have a different count" with scenarios {
+  pair = `
+    func Enc(w *W, f *T) {
+      w.U8(f.N)
+      for i := 0; i < int(f.N); i++ {
+        w.U16(f.Vals[i])
+      }
+    }
+
+    func Dec(r *R, f *T) {
+      f.N = r.U8()
+      for i := range f.Vals {
+        if i >= int(f.N) { break }
+        f.Vals[i] = r.U16()
+      }
+    }
+    `
+  expected = CommandResult {
+    exit_code: 3,
+    stdout: `
+      Enc and Dec: CAN'T TELL
+
+      Version 1: can't tell what happens at bit 8
+         bit  writer      size    line    |  bit  reader       size    line
+           0  N           8       a.go:4  |    0  N            8       a.go:11
+      >    8  repeat N {          a.go:5  |    8  repeat 20 {          a.go:12  not interpreted
+      !                                   |    8    ?                  a.go:13  not interpreted
+                Vals[i]   16 big  a.go:6  |         Vals[i]    16 big  a.go:14
+              }                           |       }
+         a.go:13, in the reader: this branch depends on something other than the version
+
+      `,
+  }
+
+  with_tool(() => { expect run_on(pair, "versions 1") == expected })
+}
