@@ -1,3 +1,4 @@
+import ../findings { Comparison }
 import ../go_source { GoSource, SourceFile }
 import ../helper_table
 import ../report
@@ -855,7 +856,7 @@ fn verdict_on(writer: Str, reader: Str, version: Int) -> compare.Verdict {
   found = Catalog(package, helper_table.parse(helpers))
   functions = found.package.functions.last_items(2)
   (put, got) = layouts_of(found, functions[0], functions[1], version)
-  compare.verdict(put, got)
+  Comparison { version, writer: put, reader: got }.verdict()
 }
 
 table Byte | put: Str          | get: Str {
@@ -890,4 +891,50 @@ test "a reader for one version may still refuse it" {
   check = each("v > 1", "v > global")
   reader = "v := r.U8(); if {check} \{ panic(0) }; if v != 2 \{ panic(0) }"
   expect verdict_on(Byte.version.put, reader, 2) is not :agree
+}
+
+// The verdicts on a loop of 20 rounds with `extra` in it against one of 10, on each side in turn.
+fn verdicts_with(extra: Str) -> List<compare.Verdict> {
+  (put, get) = ("w.U8(f.Table[i])", "f.Table[i] = r.U8()")
+  odd = each("{extra}; STEP", "STEP; {extra}")
+  long = "n := 20; for i := 0; i < n; i++ \{ {odd} }; out:"
+  short = `for i := range 10 { STEP }`
+  [
+    verdict_on(long.replace("STEP", put), short.replace("STEP", get), 1),
+    verdict_on(short.replace("STEP", put), long.replace("STEP", get), 1),
+  ]
+}
+
+// Places for a statement X that can't be interpreted, and whether a break there leaves the loop.
+const surroundings: List<(Text, Bool)> = [
+  (`if global > 0 { X }`, true),
+  (`if global > 0 { STEP } else { X }`, true),
+  (`if global > 0 { if global > 1 { STEP; X } }`, true),
+  (`if global > 0 { STEP } else if global > 1 { X }`, true),
+  (`if global > 0 { X }; switch { case true: }; for range 2 {}; for range 30 {}`, true),
+  (`switch { case global > 0: STEP; X }`, false),
+  (`for range 2 { if global > 0 { X } }`, false),
+  (`for range 30 { if global > 0 { X } }`, false),
+  (`for range 30 { sort.Sort(nil); X }`, false),
+  (`for global > 0 { X }`, false),
+  (`select { default: X }`, false),
+]
+
+test "two counts are known to differ unless a step that isn't interpreted may end a group early" {
+  (around, can_break) = each(surroundings)
+  (statement, may_end) = each(
+    ("break", can_break),
+    ("return", true),
+    ("goto out", true),
+    ("continue", false),
+    ("sort.Sort(nil)", false),
+    (`func() { return }()`, false),
+  )
+  expected = if may_end { compare.Verdict.unclear(0) } else { :differ(0) }
+  expect verdicts_with(around.replace("X", statement)) == [expected, expected]
+}
+
+test "a change to a loop's counter or limit may end it early, but a rejection doesn't" {
+  expect verdicts_with(each("i++", "n--", `if global > 0 { i = 20 }`)) == [:unclear(0), :unclear(0)]
+  expect verdicts_with(`if global > 0 { sort.Sort(nil); panic(0) }`) == [:differ(0), :differ(0)]
 }
