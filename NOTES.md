@@ -17,7 +17,9 @@
 - A field that depends on a flag in the record can't be interpreted.
 - A swap inside code that can't be interpreted is reported as CAN'T TELL, and may have no `swapped` mark.
 - Range checks, scales, signs and values that are cut short aren't compared. The only checks that are, are those on the version or for one constant.
-- A version differs if its first mismatch is between steps that were interpreted, and otherwise the command can't tell. Marks after a `?` are a best guess. So code that works may be said to differ just before a `?`, as when a loop of 20 rounds breaks after 10.
+- A version differs if its first mismatch is between steps that were interpreted, and otherwise the command can't tell. Marks after a `?` are a best guess.
+- If two groups that are side by side have different counts, and either has a `?` that may end it early, their row is "not interpreted". If it's the first marked row, the command can't tell.
+- A `?` may end a group early if it has a `break` out of that loop, a jump to a label or a `return` that isn't known to reject the record, or if the loop's counter or limit is seen to change. A `?` that only skips rounds, by `continue` or `if i < n { … }`, doesn't end it, so such code may work and still get "different count".
 - A function has one record: a writer's one struct, pointer, slice or array parameter, or a reader's one pointer parameter or result of such a type. If there are two and one is the receiver, it's the other.
 - A reader's record is taken to be empty when it's called.
 - A reader may skip a constant or padding of the same width. Skipping a field of the record, or overwriting it with a later one, counts as missing it, even if something was computed from it first.

@@ -72,7 +72,7 @@ Range checks, scales, signs and values that are cut short aren't compared. So a 
 These hold for any two layouts. Getting the layouts from Go source is only tested.
 
 **The verdict**
-- Two layouts match exactly when each step matches the one opposite, and otherwise the verdict names the first that doesn't. It's "can't tell" exactly when one of those two steps isn't interpreted.
+- Two layouts match exactly when each step matches the one opposite, and otherwise the verdict names the first that doesn't. It's "can't tell" if one of those two steps isn't interpreted, and otherwise only if they open two groups, one of which is recorded as one that may end early.
 - The exit code that's worked out is 0 exactly when every version of every pair matches. It's 1 exactly when one differs, and otherwise 3.
 - A layout never matches if it has a refusal, or a step that's recorded as not interpreted.
 - A layout matches itself if it has neither of those, each field is named, a constant or padding, and each count is fixed or names a field.
@@ -100,8 +100,9 @@ These hold for any two layouts. Getting the layouts from Go source is only teste
 - A row is marked exactly when it isn't two steps that match, and the first marked row is the one that the verdict names.
 
 ## What's only tested
-- Reducing a function to its layout. That includes noticing every step that can't be interpreted, nesting the groups, and leaving one field in each place.
+- Reducing a function to its layout. That includes noticing every step that can't be interpreted, and every group that one may end early, nesting the groups, and leaving one field in each place.
 - Which mark a row gets, beyond the rule above. If one side only leaves things out, they're marked missing. But if there are other differences too, a missing constant, padding or group may be marked `swapped` with one that looks like it.
+- That two groups with different counts do get "can't tell" when one may end early.
 - Reading the table, and printing.
 
 test/against_go.py runs 400 random pairs in Go itself, with up to three mistakes in each. They have numbers of several types, constants, padding, delimited values and nested groups. Their version is a parameter or in the stream, and the stream is a parameter or their own. It checks the verdicts, both sides' offsets, the first difference and the swaps against what really happened. About three pairs in ten also get a step that can't be interpreted, from a list of some 40 kinds, and that has to be shown in just the versions that reach it.

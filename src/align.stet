@@ -1,4 +1,5 @@
-// Lines two layouts up in rows, and marks what's wrong in each. The verdict doesn't depend on this.
+// Lines two layouts up in rows, and marks what's wrong in each. Whether they agree, and where
+// they stop agreeing, doesn't depend on this.
 import ./compare
 import ./layout { Content, Count, Field, Step }
 
@@ -200,7 +201,10 @@ type Placing = together | swapped | writer_alone | reader_alone
 // A step "has a partner" if the other layout has the same field or group, anywhere.
 fn place(put: Step, got: Step, put_has_partner: Bool, got_has_partner: Bool) -> Placing {
   if is_same_subject(put, got) { return :together }
-  if put_has_partner and got_has_partner { return :swapped }
+  if put_has_partner and got_has_partner {
+    return if compare.is_count_in_doubt(put, got) { :together } else { :swapped }
+  }
+
   if put_has_partner { return :reader_alone }
   if got_has_partner { return :writer_alone }
 
@@ -254,7 +258,8 @@ fn differences(put: Step, got: Step) -> List<Mark> {
         marks.push(:other_order)
       }
     }
-    (:repeat(_), :repeat(_)) => marks.push(:other_count)
+    (:repeat(_), :repeat(_)) =>
+      marks.push(if compare.is_count_in_doubt(put, got) { :uninterpreted } else { :other_count })
     (:refusal, _) => marks.push(:refused)
     else => if marks.is_empty() { marks.push(:other_field) }
   }

@@ -106,6 +106,14 @@ pub fn counts_match(put: Count, got: Count) -> Bool {
   }
 }
 
+// Whether these are two groups whose counts differ, though they may run equally often.
+pub fn is_count_in_doubt(written: Step, expected: Step) -> Bool {
+  written.shape is :repeat(put)
+    and expected.shape is :repeat(got)
+    and not counts_match(put, got)
+    and (written.may_end_early or expected.may_end_early)
+}
+
 spec fn match_at(writer: [Step], reader: [Step], at: Int) -> Bool {
   0 <= at < writer.size and at < reader.size and steps_match(writer[at], reader[at])
 }

@@ -1,4 +1,5 @@
 // Puts together the verdicts of a pair's versions, and of a run's pairs.
+import ./align
 import ./compare { Verdict }
 import ./layout { Step }
 
@@ -11,7 +12,25 @@ pub table Outcome | label: Str   | exit_code: u8 {
   unclear         | "CAN'T TELL" | 3
 }
 
-pub fn Comparison.verdict(self) -> Verdict { compare.verdict(@writer, @reader) }
+// A count that's in doubt is no known difference, unless the rows show that a group is missing.
+pub fn Comparison.verdict(self) -> Verdict {
+  claim result == compare.verdict(@writer, @reader)
+    or (compare.verdict(@writer, @reader) is :differ(at)
+      and result == :unclear(at)
+      and @writer[at].shape is :repeat(_)
+      and @reader[at].shape is :repeat(_)
+      and (@writer[at].may_end_early or @reader[at].may_end_early))
+
+  found = compare.verdict(@writer, @reader)
+  if found is :differ(at)
+      and at < min(@writer.size, @reader.size)
+      and compare.is_count_in_doubt(@writer[at], @reader[at])
+      and align.rows(@writer, @reader)[at].marks.has(:uninterpreted) {
+    return :unclear(at)
+  }
+
+  found
+}
 
 pub fn Finding.outcome(self) -> Outcome {
   claim (result is :agree) == every each in @comparisons { each.verdict() is :agree }

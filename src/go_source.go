@@ -280,7 +280,29 @@ func (l *lowering) addStatement(node ast.Node, action Action) int {
 	return len(l.out.Statements) - 1
 }
 
-func (l *lowering) statement(stmt ast.Stmt) int { return l.addStatement(stmt, l.action(stmt)) }
+func (l *lowering) statement(stmt ast.Stmt) int {
+	position := l.addStatement(stmt, l.action(stmt))
+	switch added := &l.out.Statements[position]; added.Action.(type) {
+	case ActionRepeat, ActionUnsupported:
+		added.MayJump = hasJump(stmt)
+	}
+	return position
+}
+
+func hasJump(stmt ast.Stmt) (found bool) {
+	ast.Inspect(stmt, func(node ast.Node) bool {
+		switch node := node.(type) {
+		case *ast.FuncLit:
+			return false
+		case *ast.ReturnStmt:
+			found = true
+		case *ast.BranchStmt:
+			found = found || node.Label != nil
+		}
+		return !found
+	})
+	return found
+}
 
 func (l *lowering) statements(list []ast.Stmt) (lowered []int) {
 	for _, stmt := range list {

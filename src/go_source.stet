@@ -95,7 +95,9 @@ pub type Operator =
   | either
   | other
 
-pub data Statement { action: Action, site: Site }
+// `may_jump` is only set for a loop or an unsupported statement, which may not be traced. It's
+// whether that has a return in it, or a jump to a label.
+pub data Statement { action: Action, site: Site, may_jump: Bool }
 
 pub type Action =
   | evaluate(Size)

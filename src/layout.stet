@@ -36,7 +36,12 @@ pub type Shape =
   | unknown(reason: Text)
 
 pub data Site { file: Text, line: Int }
-pub data Step { shape: Shape, site: Site }
+
+pub data Step {
+  shape: Shape,
+  site: Site,
+  may_end_early: Bool = false,  // it opens a group that an unknown step may leave
+}
 
 // Why this step couldn't be interpreted, if it couldn't.
 pub fn Step.doubt(self) -> Text? {

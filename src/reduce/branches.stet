@@ -16,7 +16,11 @@ type Attempt {
   rejects: Bool,
   has_worked: Bool,
   may_fail: Bool,  // some records leave the function with an error, here or before
+  exits: Exits,    // how the records that aren't rejected may leave it
 }
+
+// A branch that was given up on. `carries_on` is whether its first side does.
+type Undecided { carries_on: Bool, exits: Exits }
 
 fn Tracer.run_branch(edit self, test: Size, then: Size, otherwise: Size?, site: Site) -> Flow {
   condition = @condition(test)
@@ -24,7 +28,7 @@ fn Tracer.run_branch(edit self, test: Size, then: Size, otherwise: Size?, site: 
     return if truth { @run(then) } else { @run_optional(otherwise) }
   }
 
-  if @undecided.has(test) { return @give_up_on_branch(test, then, site) }
+  if @undecided.get(test) is some(branch) { return @give_up_on_branch(branch, then, site) }
 
   before = copy @state
   @note_false_variable(test, site)
@@ -58,8 +62,9 @@ fn Tracer.run_branch(edit self, test: Size, then: Size, otherwise: Size?, site: 
     return flow
   }
 
-  @undecided[test] = first.flow == :onward
-  @give_up_on_branch(test, then, site)
+  branch = Undecided { carries_on: first.flow == :onward, exits: first.exits.union(second.exits) }
+  @undecided[test] = branch
+  @give_up_on_branch(branch, then, site)
 }
 
 // In `if !ok { return ok }`, the result is false, whatever `ok` was worked out from.
@@ -85,9 +90,10 @@ fn returns_new_memory(flow: Flow, first_cell: Size) -> Bool {
 }
 
 // The first side is still shown, since it usually has the optional fields.
-fn Tracer.give_up_on_branch(edit self, test: Size, then: Size, site: Site) -> Flow {
+fn Tracer.give_up_on_branch(edit self, branch: Undecided, then: Size, site: Site) -> Flow {
   @give_up(site, "this branch depends on something other than the version")
-  if @undecided.get(test) == true { @run(then) } else { :onward }
+  @frame().exits = @frame().exits.union(branch.exits)
+  if branch.carries_on { @run(then) } else { :onward }
 }
 
 fn Tracer.run_optional(edit self, statement: Size?) -> Flow {
@@ -110,11 +116,17 @@ fn Tracer.attempt(edit self, facts: [Fact], statement: Size?, site: Site) -> Att
     some(_) => false
   }
 
+  own = Exits {
+    may_break: flow == :left,
+    may_return: flow is some(:returned(_)) and not fails_here,
+  }
+
   Attempt {
     flow,
     rejects: is_understood and fails_here,
     has_worked: @has_worked_since(start),
     may_fail: @state.frames[frame].may_fail,
+    exits: own.union(@state.frames[frame].exits),
   }
 }
 

@@ -14,10 +14,11 @@ type Changes {
   carried: List<Address> = [],  // one round's value is seen by the next
 }
 
-fn Tracer.run_loop(edit self, source: Loop, site: Site) -> Flow {
+fn Tracer.run_loop(edit self, source: Loop, statement: Statement) -> Flow {
+  site = statement.site
   start = @mark()
   course = @course_of(source) else {
-    @give_up(site, "can't tell how many rounds this loop has")
+    @pass_over(statement, "can't tell how many rounds this loop has")
     return :onward
   }
 
@@ -71,7 +72,10 @@ fn Tracer.run_round(
   if source.is_retested and flow is :onward | :continued and source.counter is some(counter) {
     is_steady = @state.memory.load(@address_of(counter)) == index
       and @amount_of(@evaluate(source.over)) == course.rounds
-    if not is_steady { @give_up(site, unsteady) }
+    if not is_steady {
+      @give_up(site, unsteady)
+      @frame().exits.may_break = true
+    }
   }
 
   flow
@@ -93,9 +97,13 @@ fn Tracer.run_group(edit self, source: Loop, course: Course, site: Site) {
     for address in changes.carried { _ = @state.memory.store(address, :earlier(address)) }
     _ = @emit(:repeat(@count_next_step(rounds)), site)
     @state.depth += 1
+    outer = replace(edit @frame().exits, Exits {})
     flow = @run_round(source, course, :round(key), key, site)
     @state.depth -= 1
-    if flow is :left | :returned(_) { @give_up(site, "this loop ends early") }
+    ends_early = flow is :left | :returned(_)
+    if ends_early { @give_up(site, "this loop ends early") }
+    @state.steps[start.steps].may_end_early = ends_early or @frame().exits != Exits {}
+    @frame().exits = outer.union(@frame().exits).union(Exits { may_return: flow is :returned(_) })
     if not @add_changes(edit changes, before, start, key) { break }
     doubt = doubt else @unknown_since(start)
     @state = copy before

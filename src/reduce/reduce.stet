@@ -17,7 +17,7 @@ part streams
 import ../catalog { Catalog, Helper }
 import ../compare
 import ../go_source {
-  Expression, FieldName, Function, Kind, Loop, Member, Operator, Type, Variable,
+  Expression, FieldName, Function, Kind, Loop, Member, Operator, Statement, Type, Variable,
 }
 import ../helper_table { Side }
 import ../layout { Content, Count, Field, Shape, Site, Step, Width, version_name }
@@ -29,9 +29,9 @@ type Tracer {
   version: Int,
   state: State = State {},  // is put back when a branch or a round is tried again
 
-  // The conditions that were given up on, and whether their first side carries on. Trying them
-  // again would double the time for each one that's nested.
-  undecided: Map<Size, Bool> = Map(),
+  // The conditions that were given up on. Trying them again would double the time for each one
+  // that's nested.
+  undecided: Map<Size, Undecided> = Map(),
 }
 
 type State {
@@ -61,6 +61,7 @@ type Frame {
   rejects_by_false: Bool,  // it's a pair's own function, and its last result is a bool
   results: List<Variable>,
   may_fail: Bool = false,  // it has passed a check that returns an error
+  exits: Exits = Exits {},
   cells: Map<Int, Size> = Map(),
 }
 

@@ -4,6 +4,16 @@ part of reduce
 // How a statement ends.
 type Flow = onward | left | continued | returned(List<Value>)
 
+// The ways out that an unknown step may have taken, where the trace carried on.
+type Exits {
+  may_break: Bool = false,   // out of the nearest loop or switch
+  may_return: Bool = false,  // or jump to a label
+}
+
+fn Exits.union(self, other: Exits) -> Exits {
+  Exits { may_break: @may_break or other.may_break, may_return: @may_return or other.may_return }
+}
+
 fn Tracer.run_function(
   edit self,
   function: Function,
@@ -118,16 +128,28 @@ fn Tracer.run(edit self, position: Size) -> Flow {
     :branch(condition, then, otherwise) =>
       return @run_branch(condition, then, otherwise, statement.site)
     :breakable(inner) => {
+      outer = @frame().exits
       flow = @run(inner)
+      @frame().exits.may_break = outer.may_break
       if flow is not :left { return flow }
     }
     :leave => return :left
     :skip => return :continued
-    :repeat(source) => return @run_loop(source, statement.site)
-    :unsupported(what) => @give_up(statement.site, "can't interpret {what}")
+    :repeat(source) => {
+      outer = @frame().exits
+      flow = @run_loop(source, statement)
+      @frame().exits.may_break = outer.may_break
+      return flow
+    }
+    :unsupported(what) => @pass_over(statement, "can't interpret {what}")
   }
 
   :onward
+}
+
+fn Tracer.pass_over(edit self, statement: Statement, reason: Str) {
+  @give_up(statement.site, reason)
+  if statement.may_jump { @frame().exits.may_return = true }
 }
 
 // As in Go, all the places and values are worked out before anything is stored.
