@@ -1,7 +1,8 @@
 // Lines two layouts up in rows, and marks what's wrong in each. Whether they agree, and where
 // they stop agreeing, doesn't depend on this.
 import ./compare
-import ./layout { Content, Count, Field, Step }
+import ./layout { Field, Step }
+import ./pairing { find_partners, is_same_subject }
 
 pub table Mark      | label: Str {
   swapped           | "swapped"
@@ -66,7 +67,12 @@ fn line_up(writer: [Step], reader: [Step]) -> List<Row> {
     } else if left == writer.size {
       :reader_alone
     } else {
-      place(writer[left], reader[right], partners.writer[left], partners.reader[right])
+      place(
+        writer[left],
+        reader[right],
+        partners.writer[left] is not none,
+        partners.reader[right] is not none,
+      )
     }
 
     match layout {
@@ -217,13 +223,6 @@ fn place(put: Step, got: Step, put_has_partner: Bool, got_has_partner: Bool) -> 
   }
 }
 
-fn is_same_subject(put: Step, got: Step) -> Bool {
-  match (put.shape, got.shape) {
-    (:field(a), :field(b)) => compare.contents_match(a.content, b.content)
-    else => compare.steps_match(put, got)
-  }
-}
-
 fn lone(step: Step, missing: Mark) -> Mark {
   if step.doubt() is not none {
     :uninterpreted
@@ -265,110 +264,6 @@ fn differences(put: Step, got: Step) -> List<Mark> {
   }
 
   marks
-}
-
-data Partners { writer: List<Bool>, reader: List<Bool> }
-
-fn Partners.new(writer: [Step], reader: [Step]) -> Partners {
-  Partners { writer: List.filled(writer.size, false), reader: List.filled(reader.size, false) }
-}
-
-// What two steps have in common if they're about the same thing.
-type Subject = place(Text) | constant(Text) | rounds(Size) | counted_by(Text)
-
-fn subjects(step: Step) -> List<Subject> {
-  match step.shape {
-    :field(field) => {
-      :value(names, constant) = field.content else return []
-      var found = names.map(name => Subject.place(name))
-      if constant is some(text) { found.push(:constant(text)) }
-      found
-    }
-    :repeat(:fixed(rounds)) => [:rounds(rounds)]
-    :repeat(:field(names)) => names.map(name => Subject.counted_by(name))
-    :repeat(:unwritten(_)) | :end(_) | :refusal | :unknown(_) => []
-  }
-}
-
-fn find_partners(writer: [Step], reader: [Step]) -> Partners {
-  if partners_in_order(writer, reader) is some(found) { return found }
-
-  // The positions are in reverse, so that `pop` gives the earliest.
-  var waiting = Map<Subject, List<Size>>()
-  for at, step in reverse reader {
-    for subject in subjects(step) { waiting.get_or_insert(subject, []).push(at) }
-  }
-
-  var partners = Partners.new(writer, reader)
-  for at, step in writer {
-    [subject, ..] = subjects(step) else continue
-    edit candidates = waiting.get(subject) else continue
-    while candidates.pop() is some(other) {
-      if partners.reader[other] { continue }
-      partners.writer[at] = true
-      partners.reader[other] = true
-      break
-    }
-  }
-
-  // A check is only taken to be on the version if no constant needs it.
-  for at in left_over(writer, partners.writer, content => content is :version(_)) {
-    checks = left_over(reader, partners.reader, content => content is :value([], _))
-    other = checks.first_where(each => is_same_subject(writer[at], reader[each])) else continue
-    partners.writer[at] = true
-    partners.reader[other] = true
-  }
-
-  // Skipped bits have no name, so they only have partners if each side has as many left over.
-  padding = left_over(writer, partners.writer, content => content is :filler | :value([], _))
-  skipped = left_over(reader, partners.reader, content => content is :filler)
-  if padding.size == skipped.size {
-    for at in padding { partners.writer[at] = true }
-    for at in skipped { partners.reader[at] = true }
-  }
-
-  share_with_ends(writer, edit partners.writer)
-  share_with_ends(reader, edit partners.reader)
-  partners
-}
-
-// If one side only leaves steps out, nothing has moved, however many of the steps look alike.
-fn partners_in_order(writer: [Step], reader: [Step]) -> Partners? {
-  var partners = Partners.new(writer, reader), left = 0, right = 0
-  while left < writer.size and right < reader.size {
-    if is_same_subject(writer[left], reader[right]) {
-      partners.writer[left] = true
-      partners.reader[right] = true
-      left += 1
-      right += 1
-    } else if writer.size - left > reader.size - right {
-      left += 1
-    } else if writer.size - left < reader.size - right {
-      right += 1
-    } else {
-      return none
-    }
-  }
-
-  partners
-}
-
-fn left_over(steps: [Step], has_partner: [Bool], is_wanted: fn(Content) -> Bool) -> List<Size> {
-  var found = List<Size>()
-  for at, step in steps {
-    if not has_partner[at] and step.shape is :field(field) and is_wanted(field.content) {
-      found.push(at)
-    }
-  }
-
-  found
-}
-
-// The end of a group has a partner if its start has.
-fn share_with_ends(steps: [Step], edit has_partner: [Bool]) {
-  for at, step in steps {
-    if step.shape is :end(start) { has_partner[at] = has_partner[start] }
-  }
 }
 
 // The rule below says what a user relies on, without using the lining up or the matching rules.
