@@ -176,3 +176,26 @@ test "a version that the reader only checks" {
   expect marks_of([version, constant("1")], [constant("2"), constant("1")]) == [[:other_field], []]
   expect marks_of([version], [holding(:filler, :bits(8))]) == [[:missing_in_reader]]
 }
+
+fn add_group(edit steps: List<Step>, rounds: Size, name: Str, may_end_early: Bool = false) {
+  start = steps.size
+  steps.push(Step { ..repeat(:fixed(rounds)), may_end_early })
+  if may_end_early { steps.push(step(:unknown("a break"))) }
+  steps.extend([named(name, 8), step(:end(start))])
+}
+
+type Rounds = Size where 10 <= it <= 12
+
+test "a group that may end early is opposite its own, whatever counts the other groups have" (
+  groups: List<(Rounds, Rounds?)>,
+) {
+  var plain = List<Step>(), breaking = List<Step>()
+  for at, (rounds, limit) in groups {
+    add_group(edit plain, rounds, "F{at}")
+    add_group(edit breaking, limit else rounds, "F{at}", limit is not none)
+  }
+
+  for marks in marks_of(plain, breaking) + marks_of(breaking, plain) {
+    expect marks is [] | [:uninterpreted]
+  }
+}

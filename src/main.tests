@@ -338,3 +338,12 @@ test "a loop that breaks early isn't said to have a different count" with scenar
 
   with_tool(() => { expect run_on(pair, "versions 1") == expected })
 }
+
+test "a group that's missing before one that may end early is still a difference" with scenarios {
+  with_tool(() => {
+    writer = `for range 10 { s.Put(1) }; for range 20 { s.Put(2) }`
+    reader = `for range 20 { if f.Lat > 0 { break }; if s.Get() != 2 { panic(0) } }`
+    expect headline(writer, reader)
+      == "Version 1: the first difference is at bit 0: missing in the reader"
+  })
+}
