@@ -18,7 +18,13 @@ pub fn find_partners(writer: [Step], reader: [Step]) -> Partners {
   if partners_in_order(writer, reader) is some(found) { return found }
 
   var partners = Partners.new(writer, reader)
-  partners.join_by_subject(writer, reader)
+
+  // The count of a group that may end early doesn't tell which group it's meant for.
+  if writer.any(step => step.may_end_early) or reader.any(step => step.may_end_early) {
+    partners.join_groups_around(named_partners(writer, reader), writer, reader)
+  }
+
+  partners.join_by_subject(writer, reader, _ => true)
   partners.join_versions(writer, reader)
   partners.join_padding(writer, reader)
   partners.join_ends(writer, reader)
@@ -69,7 +75,12 @@ fn subjects(step: Step) -> List<Subject> {
   }
 }
 
-fn Partners.join_by_subject(edit self, writer: [Step], reader: [Step]) {
+fn Partners.join_by_subject(
+  edit self,
+  writer: [Step],
+  reader: [Step],
+  is_wanted: fn(Subject) -> Bool,
+) {
   // The positions are in reverse, so that `pop` gives the earliest.
   var waiting = Map<Subject, List<Size>>()
   for at, step in reverse reader {
@@ -78,11 +89,45 @@ fn Partners.join_by_subject(edit self, writer: [Step], reader: [Step]) {
 
   for at, step in writer {
     [subject, ..] = subjects(step) else continue
+    if not is_wanted(subject) { continue }
     edit candidates = waiting.get(subject) else continue
     while @writer[at] is none and candidates.pop() is some(other) {
       if @reader[other] is none { @join(at, other) }
     }
   }
+}
+
+fn named_partners(writer: [Step], reader: [Step]) -> Partners {
+  var partners = Partners.new(writer, reader)
+  partners.join_by_subject(writer, reader, subject => subject is :place(_))
+  partners
+}
+
+// Joins the groups that have the same field in them, unless their counts are known to differ.
+fn Partners.join_groups_around(edit self, fields: Partners, writer: [Step], reader: [Step]) {
+  (around_put, around_got) = (groups_around(writer), groups_around(reader))
+  for at, partner in fields.writer {
+    var left = at, right = partner else continue
+    while around_put[left] is some(put) and around_got[right] is some(got) {
+      is_possible = compare.steps_match(writer[put], reader[got])
+        or compare.is_count_in_doubt(writer[put], reader[got])
+      if is_possible and @writer[put] is none and @reader[got] is none { @join(put, got) }
+      left = put
+      right = got
+    }
+  }
+}
+
+// For each step, the start of the innermost group that it's in.
+fn groups_around(steps: [Step]) -> List<Size?> {
+  var found = List<Size?>(), open: Size? = none
+  for at, step in steps {
+    found.push(open)
+    if step.shape is :repeat(_) { open = at }
+    if step.shape is :end(start) { open = found[start] }
+  }
+
+  found
 }
 
 // A check is only taken to be on the version if no constant needs it.
