@@ -347,3 +347,33 @@ test "a group that's missing before one that may end early is still a difference
       == "Version 1: the first difference is at bit 0: missing in the reader"
   })
 }
+
+test "a field that's used as scratch isn't said to be missing" with scenarios {
+  pair = `
+    func Enc(w *W, f *T) {
+      w.U16(f.A)
+      w.U16(f.B)
+    }
+
+    func Dec(r *R, f *T) {
+      f.B = r.U16()
+      f.A = f.B & 0xfff
+      f.B = r.U16()
+    }
+    `
+  expected = CommandResult {
+    exit_code: 3,
+    stdout: `
+      Enc and Dec: CAN'T TELL
+
+      Version 1: can't tell what happens at bit 0
+         bit  writer  size    line    |  bit  reader  size    line
+      >    0  A       16 big  a.go:4  |    0  ?       16 big  a.go:9   not interpreted
+          16  B       16 big  a.go:5  |   16  B       16 big  a.go:11
+         a.go:9, in the reader: can't tell where the value that's read ends up
+
+      `,
+  }
+
+  with_tool(() => { expect run_on(pair, "versions 1") == expected })
+}
