@@ -22,7 +22,8 @@
 - A `?` may end a group early if it has a `break` out of that loop, a jump to a label or a `return` that isn't known to reject the record, or if the loop's counter or limit is seen to change. A `?` that only skips rounds, by `continue` or `if i < n { … }`, doesn't end it, so such code may work and still get "different count".
 - A function has one record: a writer's one struct, pointer, slice or array parameter, or a reader's one pointer parameter or result of such a type. If there are two and one is the receiver, it's the other.
 - A reader's record is taken to be empty when it's called.
-- A reader may skip a constant or padding of the same width. Skipping a field of the record, or overwriting it with a later one, counts as missing it, even if something was computed from it first.
+- A reader may skip a constant or padding of the same width. Skipping a field of the record, or overwriting it unused with a later one, counts as missing it.
+- A field of the record that's used and then overwritten gives what a local variable in its place would. A check on it counts as a use, and so does a `?` with no size before it's overwritten. What was done with the value before it was stored doesn't.
 - The two sides have to cut the stream into the same fields. One skip over two fields, or one `bytes` helper against a loop of single bytes, is a difference. A call that uses 0 bits isn't a field.
 - A loop of up to 8 fixed rounds is written out, and so matches the same fields written by hand. A longer one only matches a loop.
 - A variable count has to be in an earlier field, unscaled. If the writer writes `f.Count` and loops over `len(f.Items)`, that's a difference.

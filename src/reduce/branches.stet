@@ -48,7 +48,7 @@ fn Tracer.run_branch(edit self, test: Size, then: Size, otherwise: Size?, site: 
     return flow
   }
 
-  @state = before
+  after_second = replace(edit @state, before)
   if first.flow == second.flow
       and first.flow is some(flow)
       and not returns_new_memory(flow, @state.memory.size())
@@ -56,6 +56,7 @@ fn Tracer.run_branch(edit self, test: Size, then: Size, otherwise: Size?, site: 
       and not second.has_worked
       and condition.skips_work_if is none {
     @frame().may_fail = first.may_fail or second.may_fail
+    @state.looked_at = after_first.looked_at.union(after_second.looked_at)
 
     // What's returned may refer to the checks that were made on the way, which have all passed.
     @state.checks.extend(after_first.checks[@state.checks.size..])

@@ -122,7 +122,7 @@ fn Tracer.load(edit self, place: Value, expression: Expression) -> Value {
   if @given_version(place, expression) is some(given) { return given }
   match place {
     :pointer(address) if @state.stream == address.cell => @load_from_stream(address, expression)
-    :pointer(address) => @state.memory.load(address)
+    :pointer(address) => @look_at(address)
     :input(_) | :setting(_) => place
     else => :unknown
   }

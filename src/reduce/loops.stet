@@ -62,8 +62,9 @@ fn Tracer.run_round(
 ) -> Flow {
   if source.counter is some(counter) { @declare(counter, index) }
   if source.item is some(item) {
+    @look_into(course.list)
     @declare(item, match take memory.inside(@array_behind(course.list, site), key) {
-      :pointer(address) => @state.memory.load(address)
+      :pointer(address) => @look_at(address)
       other => other
     })
   }

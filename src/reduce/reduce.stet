@@ -7,6 +7,7 @@ part expressions
 part numbers
 part calls
 part transfers
+part overwrites
 part versions
 part conditions
 part branches
@@ -51,6 +52,8 @@ type State {
   version_source: Value? = none,  // the input or the slot that's the version
   version_fields: List<Text> = [],  // where the record has it, once the trace has ended
   used: Set<Size> = Set(),  // slots that were computed with, and so weren't just skipped
+  looked_at: Set<Stored> = Set(),
+  overwritten: List<Stored> = [],
   stream: Size? = none,  // the cell that the helpers have to be given
 }
 
@@ -175,6 +178,7 @@ fn Tracer.run_top(edit self, function: Function) {
 
   if @side is :read {
     variables = function.parameters + function.results
+    @mark_overwritten()
     @name_slots((arguments + results)[record_at], root_path(variables[record_at].type))
   } else {
     @add_constants(0)

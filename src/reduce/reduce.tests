@@ -963,6 +963,7 @@ test "a field that's computed with and then overwritten gives what a local varia
     `for range X { f.Data = append(f.Data, r.U8()) }; LAST`,
     `if X > 9 { return ErrBad }; LAST`,
     `if X != 9 { return ErrBad }; LAST`,
+    `if f.On { if X > 9 { return ErrBad } }; LAST`,
     `if f.On { f.A = 0 } else { f.A = X & 15 }; LAST`,
     "kept := X; LAST; f.A = kept & 15",
     "f.A = X * 2; LAST; f.A = r.U8()",

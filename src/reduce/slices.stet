@@ -31,7 +31,7 @@ fn length_of(list: Value) -> Amount? {
 
 // A pointer to the array that's behind a slice.
 fn Tracer.array_behind(edit self, list: Value, site: Site) -> Value {
-  @note_use(list)
+  @note_possible_use(list)
   match list {
     :slice(array, _) => array
     :input(_) | :setting(_) => list
@@ -73,6 +73,7 @@ fn Tracer.evaluate_list(edit self, position: Size) -> Value {
 fn Tracer.item_place(edit self, of: Size, at: Size, site: Site) -> Value {
   list = @evaluate_list(of)
   array = @array_behind(list, site)
+  @look_into(list)
   index = @evaluate(at)
   if list is :slice(_, length) and @may_overrun(index, length) {
     @doubt_unless_rejected(site, "can't tell that this list is long enough")
@@ -106,6 +107,7 @@ fn Tracer.prefix(edit self, of: Size, end: Size?, site: Site) -> Value {
   if length == :fixed(0) and list is :typed_nil | :blank { return :nil }
 
   // Cutting a slice that's already filled in would drop fields that were read.
+  @look_into(list)
   contents = @contents(list)
   if is_unfilled(contents) or contents is :input(_) { :slice(array, length) } else { :unknown }
 }

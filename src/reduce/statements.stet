@@ -181,7 +181,7 @@ fn Tracer.store(edit self, place: Value, take value: Value, site: Site) {
   }
 
   if @state.version_places.has(place) { @note_version(value, site) }
-  if not address.keys.is_empty() { @note_overwrite(address, value) }
+  @note_overwrite(address, value)
   @state.stores.push(address)
   if not @state.memory.store(address, value) { @give_up(site, "can't tell what this changes") }
 }

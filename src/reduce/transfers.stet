@@ -145,6 +145,12 @@ fn Tracer.set_content(edit self, slot: Size, take content: Content) {
 }
 
 fn Tracer.note_use(edit self, value: Value) {
+  @look_into(value)
+  @note_possible_use(value)
+}
+
+// As when an array is sliced, which may only be to fill it again.
+fn Tracer.note_possible_use(edit self, value: Value) {
   slot = @state.memory.slot_behind(value) else return
   @state.used.add(slot)
   if @state.steps[slot].shape is :field(Field { content: :filler, .. }) {
@@ -152,18 +158,9 @@ fn Tracer.note_use(edit self, value: Value) {
   }
 }
 
-// The next two only matter if the slot doesn't end up in the record after all.
-
+// This only matters if the slot doesn't end up in the record after all.
 fn Tracer.discard(edit self, value: Value) {
   if @contents(value) is :slot(slot) and not @state.used.has(slot) { @set_content(slot, :filler) }
-}
-
-fn Tracer.note_overwrite(edit self, address: Address, value: Value) {
-  if value is :slot(later) | :scaled(:slot(later))
-      and @state.memory.load(address) is :slot(earlier) | :scaled(:slot(earlier))
-      and earlier != later {
-    @set_content(earlier, :overwritten)
-  }
 }
 
 // Gives each field that was written unscaled, from step `first` on, the constant that it's held to.

@@ -1,0 +1,54 @@
+// Fields that a reader stores and then replaces with later ones. Such a field is missing, unless
+// the reader looked at it where it was stored. That place was then only scratch, as a local
+// variable is.
+part of reduce
+
+// A slot in a part of a struct or an array. `part` is the last key of its address, which is the
+// same in a copy of the struct. It's none for a look through a pointer, which counts for every
+// part.
+type Stored { slot: Size, part: Key? }
+
+fn slot_in(value: Value) -> Size? {
+  if value is :slot(at) | :scaled(:slot(at)) { at } else { none }
+}
+
+fn Tracer.look_at(edit self, address: Address) -> Value {
+  value = @state.memory.load(address)
+  if slot_in(value) is some(slot) and address.keys.last() is some(part) {
+    @state.looked_at.add(Stored { slot, part })
+  }
+
+  value
+}
+
+fn Tracer.look_into(edit self, value: Value) {
+  if value is :pointer(_) | :slice(_, _) and @state.memory.slot_behind(value) is some(slot) {
+    @state.looked_at.add(Stored { slot, part: none })
+  }
+}
+
+// Called before each store.
+fn Tracer.note_overwrite(edit self, address: Address, value: Value) {
+  part = address.keys.last() else return
+  later = slot_in(value) else return
+  earlier = slot_in(@state.memory.load(address))
+  if earlier == later { return }
+
+  // What was done with a value before it got here doesn't count.
+  _ = @state.looked_at.swap_remove(Stored { slot: later, part })
+  _ = @state.looked_at.swap_remove(Stored { slot: later, part: none })
+
+  // An unknown step may have looked at anything.
+  if earlier is some(slot) and not @state.steps[slot..].any(step => step.shape is :unknown(_)) {
+    @state.overwritten.push(Stored { slot, part })
+  }
+}
+
+fn Tracer.mark_overwritten(edit self) {
+  for stored in replace(edit @state.overwritten, []) {
+    if not @state.looked_at.has(stored)
+        and not @state.looked_at.has(Stored { ..stored, part: none }) {
+      @set_content(stored.slot, :overwritten)
+    }
+  }
+}
