@@ -377,3 +377,39 @@ test "a field that's used as scratch isn't said to be missing" with scenarios {
 
   with_tool(() => { expect run_on(pair, "versions 1") == expected })
 }
+
+test "a missing reserved byte isn't a swap when the reader also has an extra field" with scenarios {
+  pair = `
+    func Enc(w *W, f *T) {
+      w.U8(0)
+      w.U16(f.A)
+      w.U16(f.B)
+      w.U8(0)
+    }
+
+    func Dec(r *R, f *T) error {
+      f.A = r.U16()
+      f.B = r.U16()
+      if r.U8() != 0 { return ErrBad }
+      f.N = r.U8()
+      return nil
+    }
+    `
+  expected = CommandResult {
+    exit_code: 1,
+    stdout: `
+      Enc and Dec: DIFFER
+
+      Version 1: the first difference is at bit 0: missing in the reader
+         bit  writer  size    line    |  bit  reader  size    line
+      >    0  = 0     8       a.go:4  |                                missing in the reader
+           8  A       16 big  a.go:5  |    0  A       16 big  a.go:11
+          24  B       16 big  a.go:6  |   16  B       16 big  a.go:12
+          40  = 0     8       a.go:7  |   32  = 0     8       a.go:13
+      !                               |   40  N       8       a.go:14  missing in the writer
+
+      `,
+  }
+
+  with_tool(() => { expect run_on(pair, "versions 1") == expected })
+}
