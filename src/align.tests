@@ -199,3 +199,90 @@ test "a group that may end early is opposite its own, whatever counts the other 
     expect marks is [] | [:uninterpreted]
   }
 }
+
+// What both sides have, and then what only one has. The writer never has fewer zeros than the
+// reader, and the reader never has fewer ones.
+type Entry =
+  | field
+  | zero
+  | one
+  | checked
+  | group
+  | written_zero
+  | read_one
+  | written_field
+  | read_field
+
+fn layouts_with(entries: [Entry]) -> (List<Step>, List<Step>) {
+  var writer = List<Step>(), reader = List<Step>()
+  for at, entry in entries {
+    next = match entry {
+      :zero | :written_zero => constant("0")
+      :one | :read_one => constant("1")
+      :checked => holding(:value(["F{at}"], "0"), :bits(8))
+      :field | :group | :written_field | :read_field => named("F{at}", 8)
+    }
+
+    if entry is :group {
+      writer.extend([repeat(:fixed(10)), constant("0"), next, step(:end(writer.size))])
+      reader.extend([repeat(:fixed(10)), constant("0"), next, step(:end(reader.size))])
+      continue
+    }
+
+    if entry is not :read_one | :read_field { writer.push(next) }
+    if entry is not :written_zero | :written_field { reader.push(next) }
+  }
+
+  (writer, reader)
+}
+
+test "surplus constants on both sides aren't swaps, and the rest still match" (
+  entries: List<Entry>,
+) {
+  (writer, reader) = layouts_with(entries)
+  marks = marks_of(writer, reader)
+  expect not marks.any(each => each.has(:swapped))
+  expect marks.count(each => each.is_empty())
+    == writer.size - entries.count(entry => entry is :written_zero | :written_field)
+}
+
+// Digits are constants, and _ is a skip.
+fn bytes_of(words: Str) -> List<Step> {
+  words.words().map(word => if word == "_" {
+    holding(:filler, :bits(8))
+  } else if word[0].is_digit() {
+    constant(word)
+  } else {
+    named(word, 8)
+  })
+}
+
+fn summary(writer: Str, reader: Str) -> Text {
+  marks_of(bytes_of(writer), bytes_of(reader))
+    .map(marks => "{marks.first()?.name else "-"}")
+    .join(" ")
+}
+
+test "the surplus is chosen so that the rest stay in order where they can" {
+  expect summary("0 2 1 0 A", "1 0 2 1 A") == "missing_in_writer - - - missing_in_reader -"
+  expect summary("0 A B C D 0", "A B C 0 D N")
+    == "missing_in_reader - - - swapped swapped missing_in_writer"
+  expect summary("A B C 0 D N", "0 A B C D 0")
+    == "missing_in_writer - - - swapped swapped missing_in_reader"
+  expect summary("0 A B", "_ 0 0 A") == "- missing_in_writer missing_in_writer - missing_in_reader"
+  expect summary("0 1 0 A", "_ 0 A N") == "- missing_in_reader - - missing_in_writer"
+}
+
+test "a surplus is missing even if it's opposite an extra field, but a wrong constant isn't" {
+  expect summary("0 A B 0", "N A B 0") == "missing_in_reader missing_in_writer - - -"
+  expect summary("N A B 0", "0 A B 0") == "missing_in_reader missing_in_writer - - -"
+  expect summary("0 A 0", "1 A 0") == "other_field - -"
+  expect summary("0 A", "N A") == "other_field -"
+}
+
+test "the version that's swapped with a constant is marked so, even if they're equal" {
+  version = holding(:value(["<version>"], "2"), :bits(8))
+  other = constant(each("2", "7"))
+  expect marks_of([version, other], [other, version]).has([:swapped])
+  expect marks_of([other, version], [version, other]).has([:swapped])
+}
