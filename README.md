@@ -68,6 +68,12 @@ Range checks, scales, signs and values that are cut short aren't compared. So a 
 - one side takes a number as signed, and the other doesn't
 - a conversion drops a value's high bits, only part of an array is copied, or a count doesn't fit in its field
 
+## Missing constants
+If the named fields that both sides have come in the same order, and one side has a constant more often than the other, the surplus is marked missing. It's chosen so that the rest stay in order where they can. These limits remain:
+- If it's opposite a constant that its own side never has, or opposite padding or the version, the two share a row, as a "different field". So do an extra named field and a constant that the other side never has.
+- If the reader has as many spare skips as the writer has spare constants and padding, they're taken to be meant for each other, and are marked `swapped` if they're in different places.
+- If the named fields are out of order, or more than 500 constants are missing or out of place, a missing constant may be marked `swapped` with an equal one. Beside other differences, so may a missing group, or a repeat of a named field.
+
 ## What's proved
 These hold for any two layouts. Getting the layouts from Go source is only tested.
 
@@ -101,7 +107,7 @@ These hold for any two layouts. Getting the layouts from Go source is only teste
 
 ## What's only tested
 - Reducing a function to its layout. That includes noticing every step that can't be interpreted, and every group that one may end early, nesting the groups, and leaving one field in each place.
-- Which mark a row gets, beyond the rule above. If one side only leaves things out, they're marked missing. But if there are other differences too, a missing constant, padding or group may be marked `swapped` with one that looks like it.
+- Which mark a row gets, beyond the rule above. If one side only leaves things out, they're marked missing. So is a surplus constant, as described above.
 - That two groups with different counts do get "can't tell" when one may end early.
 - Reading the table, and printing.
 

@@ -2,7 +2,7 @@
 // they stop agreeing, doesn't depend on this.
 import ./compare
 import ./layout { Field, Step }
-import ./pairing { find_partners, is_same_subject }
+import ./pairing { Partners, find_partners, is_same_subject }
 
 pub table Mark      | label: Str {
   swapped           | "swapped"
@@ -46,7 +46,7 @@ fn line_up(writer: [Step], reader: [Step]) -> List<Row> {
   claim is_in_order(result, writer.size, reader.size)
   claim is_first_marked_at_verdict(result, writer, reader)
 
-  partners = find_partners(writer, reader)
+  var partners = find_partners(writer, reader)
   var rows = List<Row>(), left: Size = 0, right: Size = 0
   while left < writer.size or right < reader.size {
     invariant left <= writer.size and rows.filter_map(row => row.writer) == range_list(0, left)
@@ -67,12 +67,7 @@ fn line_up(writer: [Step], reader: [Step]) -> List<Row> {
     } else if left == writer.size {
       :reader_alone
     } else {
-      place(
-        writer[left],
-        reader[right],
-        partners.writer[left] is not none,
-        partners.reader[right] is not none,
-      )
+      place(writer[left], reader[right], partners, left, right)
     }
 
     match layout {
@@ -102,6 +97,7 @@ fn line_up(writer: [Step], reader: [Step]) -> List<Row> {
         }
 
         rows.push(Row { writer: left, reader: right, marks })
+        partners.note_row(writer, reader, left, right)
         left += 1
         right += 1
       }
@@ -205,14 +201,16 @@ spec fn is_a_match(row: Row, writer: [Step], reader: [Step]) -> Bool {
 type Placing = together | swapped | writer_alone | reader_alone
 
 // A step "has a partner" if the other layout has the same field or group, anywhere.
-fn place(put: Step, got: Step, put_has_partner: Bool, got_has_partner: Bool) -> Placing {
+fn place(put: Step, got: Step, partners: Partners, left: Size, right: Size) -> Placing {
   if is_same_subject(put, got) { return :together }
+  put_has_partner = partners.writer[left] is not none
+  got_has_partner = partners.reader[right] is not none
   if put_has_partner and got_has_partner {
     return if compare.is_count_in_doubt(put, got) { :together } else { :swapped }
   }
 
   if put_has_partner { return :reader_alone }
-  if got_has_partner { return :writer_alone }
+  if got_has_partner or partners.are_both_missing(put, got) { return :writer_alone }
 
   match (put.shape, got.shape) {
     (:field(_), :field(_)) | (:repeat(_), :repeat(_)) => :together
