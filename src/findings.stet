@@ -1,15 +1,24 @@
 // Puts together the verdicts of a pair's versions, and of a run's pairs.
-import ./align
+import ./align { Row }
 import ./compare { Verdict }
 import ./layout { Step }
 
-pub data Comparison { version: Int, writer: List<Step>, reader: List<Step> }
+pub data Comparison { version: Int, writer: List<Step>, reader: List<Step>, rows: List<Row> }
 pub data Finding { writer: Text, reader: Text, comparisons: List<Comparison> }
 
 pub table Outcome | label: Str   | exit_code: u8 {
   agree           | "agree"      | 0
   differ          | "DIFFER"     | 1
   unclear         | "CAN'T TELL" | 3
+}
+
+pub fn Comparison.new(
+  version: Int,
+  take writer: List<Step>,
+  take reader: List<Step>,
+) -> Comparison {
+  rows = align.rows(writer, reader)
+  Comparison { version, writer, reader, rows }
 }
 
 // A count that's in doubt is no known difference, unless the rows show that a group is missing.
@@ -25,7 +34,8 @@ pub fn Comparison.verdict(self) -> Verdict {
   if found is :differ(at)
       and at < min(@writer.size, @reader.size)
       and compare.is_count_in_doubt(@writer[at], @reader[at])
-      and align.rows(@writer, @reader)[at].marks.has(:uninterpreted) {
+      and @rows.get(at) is some(row)
+      and row.marks.has(:uninterpreted) {
     return :unclear(at)
   }
 

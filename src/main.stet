@@ -58,7 +58,7 @@ fn examine(code: Catalog, pair: Pair) -> Finding {
   reader = code.function(pair.reader) else panic("the catalog has each pair's functions")
   comparisons = pair.versions.map(version => {
     (put, got) = reduce.layouts_of(code, writer, reader, version)
-    Comparison { version, writer: put, reader: got }
+    Comparison(version, put, got)
   })
 
   Finding { writer: pair.writer, reader: pair.reader, comparisons }

@@ -14,10 +14,9 @@ pub fn of(finding: Finding) -> Text {
 
   var text = "{finding.writer} and {finding.reader}: {finding.outcome().label}\n"
   for comparison in finding.comparisons {
-    rows = align.rows(comparison.writer, comparison.reader)
-    text += "\nVersion {comparison.version}: {headline(comparison, rows)}\n"
+    text += "\nVersion {comparison.version}: {headline(comparison)}\n"
     text += side_by_side(
-      rows,
+      comparison.rows,
       cells(comparison.writer, writer_versions),
       cells(comparison.reader, reader_versions),
     )
@@ -27,7 +26,7 @@ pub fn of(finding: Finding) -> Text {
   text
 }
 
-fn headline(comparison: Comparison, rows: [Row]) -> Text {
+fn headline(comparison: Comparison) -> Text {
   starts = offsets.of(comparison.writer)
   match comparison.verdict() {
     :agree => if starts[comparison.writer.size] is some(bits) {
@@ -35,7 +34,7 @@ fn headline(comparison: Comparison, rows: [Row]) -> Text {
     } else {
       "the layouts match, and their length varies"
     }
-    :differ(at) => "the first difference is {position(starts, at)}: {labels(rows[at])}"
+    :differ(at) => "the first difference is {position(starts, at)}: {labels(comparison.rows[at])}"
     :unclear(at) => "can't tell what happens {position(starts, at)}"
   }
 }

@@ -8,10 +8,7 @@ test "the layouts are side by side, with the first difference marked" {
   old_layout = [named("N", 4), named("A", 16)]
   writer = [named("N", 4), named("A", 16), named("B", 16), named("C", 8)]
   reader = [named("N", 4), named("B", 16), named("A", 16)]
-  expect of(finding([
-    Comparison { version: 1, writer: old_layout, reader: old_layout },
-    Comparison { version: 2, writer, reader },
-  ])) == `
+  expect of(finding([Comparison(1, old_layout, old_layout), Comparison(2, writer, reader)])) == `
     Put and Get: DIFFER
 
     Version 1: the layouts match, and are 20 bits long
@@ -32,7 +29,7 @@ test "the layouts are side by side, with the first difference marked" {
 test "a group is indented, and a step that isn't understood is explained" {
   group = [named("N", 8), repeat(:field(["N"])), named("S[i]", 8), step(:end(1))]
   writer = group[..] + [step(:unknown("a defer"))]
-  expect of(finding([Comparison { version: 1, writer, reader: group }])) == `
+  expect of(finding([Comparison(1, writer, group)])) == `
     Put and Get: CAN'T TELL
 
     Version 1: can't tell what happens at the row marked >
@@ -48,9 +45,9 @@ test "a group is indented, and a step that isn't understood is explained" {
 }
 
 test "one version that can't be told keeps a pair from agreeing" {
-  same = Comparison { version: 1, writer: [named("A", 8)], reader: [named("A", 8)] }
-  unclear = Comparison { ..same, reader: [step(:unknown("a defer"))] }
-  different = Comparison { ..same, reader: [] }
+  same = Comparison(1, [named("A", 8)], [named("A", 8)])
+  unclear = Comparison(1, same.writer, [step(:unknown("a defer"))])
+  different = Comparison(1, same.writer, [])
   expect findings.exit_code([finding([same])]) == 0
   expect findings.exit_code([finding([same]), finding([same, unclear])]) == 3
   expect findings.exit_code([finding([unclear, different])]) == 1
@@ -58,10 +55,7 @@ test "one version that can't be told keeps a pair from agreeing" {
 
 test "the headline for a refused version, and for layouts whose length varies" {
   group = [named("N", 8), repeat(:field(["N"])), named("S[i]", 8), step(:end(1))]
-  printed = of(finding([
-    Comparison { version: 1, writer: group, reader: group },
-    Comparison { version: 2, writer: group, reader: [step(:refusal)] },
-  ]))
+  printed = of(finding([Comparison(1, group, group), Comparison(2, group, [step(:refusal)])]))
   expect printed.lines().filter(line => line.starts_with("Version")) == [
     "Version 1: the layouts match, and their length varies",
     "Version 2: the first difference is at bit 0: version refused",

@@ -858,7 +858,7 @@ fn verdict_on(writer: Str, reader: Str, version: Int) -> compare.Verdict {
   found = Catalog(package, helper_table.parse(helpers))
   functions = found.package.functions.last_items(2)
   (put, got) = layouts_of(found, functions[0], functions[1], version)
-  Comparison { version, writer: put, reader: got }.verdict()
+  Comparison(version, put, got).verdict()
 }
 
 table Byte | put: Str          | get: Str {
