@@ -113,6 +113,6 @@ These hold for any two layouts. Getting the layouts from Go source is only teste
 
 test/against_go.py runs 400 random pairs in Go itself, with up to three mistakes in each. They have numbers of several types, constants, padding, delimited values and nested groups. Their version is a parameter or in the stream, and the stream is a parameter or their own. It checks the verdicts, both sides' offsets, the first difference and the swaps against what really happened. About three pairs in ten also get a step that can't be interpreted, from a list of some 40 kinds, and that has to be shown in just the versions that reach it.
 
-test/unusual_go.py runs some 1,200 small pairs, in families that each vary one thing, such as checks on the version, nil errors, shared buffers and lists that are too short. A version that's said to match has to survive a round trip in Go, and one that's said to differ mustn't. Any other Go is only covered by the examples in src/reduce/reduce.tests.
+test/unusual_go.py runs some 1,400 small pairs, in families that each vary one thing, such as checks on the version, nil errors, shared buffers and lists that are too short. A version that's said to match has to survive a round trip in Go, and one that's said to differ mustn't. Any other Go is only covered by the examples in src/reduce/reduce.tests.
 
 The table is taken at its word: the helpers' own bodies aren't checked.

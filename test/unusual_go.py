@@ -235,6 +235,25 @@ def checked_fields():
                 yield around.format(put), around.format(get)
 
 
+@family()
+def readers_for_one_version():
+    puts = ["s.Put8(f.Version)", "s.Put8(2)", "s.Put8(f.A)"]
+    for only, other in itertools.product([2, 3], ["false", "v > 2", "v > newest"]):
+        gets = [f"v := s.Get8(); if {other} || v != {only} {{ return ErrBad }}; f.Version = {only}",
+                "if s.Get8() != 2 { return ErrBad }", "f.A = s.Get8()"]
+        yield from itertools.product(*(map("; ".join, itertools.permutations(side)) for side in (puts, gets)))
+
+
+@family()
+def loops_that_end_early():
+    heads = ["for i := range f.A {"] + [f"for i := 0; i < 20; i++ {{ {leave};" for leave in (
+        "if i >= int(f.A) { break }", "if i == 7 { return nil }", "if i < 7 { } else { break }", "if i > 7 { break }",
+        "switch { case i == int(f.A): return nil }", "for i == 7 { return nil }")]
+    for put, get in itertools.product(heads, heads):
+        yield (f"s.Put8(f.A); {put} s.Put8(f.Data[i]) }}",
+               f"f.A = s.Get8(); {get} _ = i; f.Data = append(f.Data, s.Get8()) }}")
+
+
 def save(path, text):
     with open(path, "w") as file:
         file.write(text)
