@@ -1004,3 +1004,26 @@ test "a field that's overwritten unused is missing, whatever was done before it 
   )
   expect reads(body, scratch_helpers).starts_with("(overwritten)")
 }
+
+test "a rejection that's only a guess doesn't hide the fields before it" {
+  (kind, good, bad) = each(("bool", "true", "false"), ("error", "nil", "ErrBad"))
+  ending = each(
+    "if f.A < 9 \{ return {good} }; return {bad}",
+    "out = {good}; if f.A > 9 \{ out = {bad} }; return",
+  )
+  expect reduced(
+    "func F(r *R, f *Frame) (out {kind}) \{ f.B = r.U8(); f.A = r.U8(); {ending} }",
+    :read,
+  ) == "B:8; A:8; {on_data}"
+}
+
+test "a version is refused by what every round of a long loop leaves behind" {
+  body = each(
+    `ok := true; for range 20 { ok = ok && f.Version == 1 }; return ok`,
+    `ok := true; for range 20 { if f.Version > 1 { ok = false } }; return ok`,
+    `n := uint8(0); for range 20 { n = f.Version + 1 }; return n < 3`,
+  )
+  source = "func F(w *W, f *Frame) bool \{ w.U8(f.A); {body} }"
+  expect reduced(source, :write, 1) == "A:8"
+  expect reduced(source, :write, 2) == "(refuses)"
+}
