@@ -119,7 +119,10 @@ fn Tracer.run_group(edit self, source: Loop, course: Course, site: Site) {
 
   @demand_checked(start.checks)
   @close_group(start.steps, site)
+  is_sure_to_run = rounds is :fixed(_) and @unknown_since(start) is none
   for address in changes.carried {
+    // What every round ends with is still there after the last.
+    if is_sure_to_run and is_plain_constant(@state.memory.load(address)) { continue }
     @finish_carried(address, before.memory.load(address), key, rounds)
   }
 
@@ -136,6 +139,10 @@ fn Tracer.run_group(edit self, source: Loop, course: Course, site: Site) {
 
 fn Tracer.unknown_since(self, start: Mark) -> Step? {
   @state.steps[start.steps..].first_where(step => step.shape is :unknown(_))
+}
+
+fn is_plain_constant(value: Value) -> Bool {
+  value is :boolean(_) | :integer(_) | :derived(_) | :version | :setting(_)
 }
 
 fn is_per_round(source: Value) -> Bool {

@@ -98,7 +98,7 @@ pub fn layouts_of(
 
 fn traced(catalog: Catalog, function: Function, side: Side, version: Int) -> State {
   var tracer = Tracer { catalog, side, version }
-  tracer.run_or_refuse(function)
+  tracer.run_top(function)
   if tracer.late_version() is some(source) {
     again = retraced(catalog, function, side, version, source)
 
@@ -118,12 +118,8 @@ fn retraced(
   source: Value,
 ) -> State {
   var tracer = Tracer { catalog, side, version, state: State { version_source: source } }
-  tracer.run_or_refuse(function)
+  tracer.run_top(function)
   tracer.state
-}
-
-fn Tracer.run_or_refuse(edit self, function: Function) {
-  @run_top(function) catch Panic(stop) { @refuse(stop.site) }
 }
 
 fn Tracer.has_given_up(self) -> Bool { @state.steps.any(step => step.shape is :unknown(_)) }
@@ -162,15 +158,27 @@ fn Tracer.run_top(edit self, function: Function) {
     arguments[at] = :raw_bytes(0)
   }
 
-  results = @run_function(function, arguments, function.site)
-  if ends_in_bool(function) and results.last() == :boolean(false) { return @refuse(function.site) }
+  var rejection: Site? = none
+  results = @run_function(function, arguments, function.site) catch Panic(stop) {
+    rejection = stop.site
+    on_success(function)
+  }
+
+  if ends_in_bool(function) and results.last() == :boolean(false) { rejection = function.site }
   if ends_in_error(function) {
     match results[results.size - 1] {
       :nil => {}
       :error(id) => @state.checks[id].outcome = :passed
-      :failure => return @refuse(function.site)
+      :failure => rejection = function.site
       else => @give_up(function.site, "can't tell whether this succeeds")
     }
+  }
+
+  // A function that always fails in this version has no layout. If part of it wasn't understood,
+  // though, it may not always fail.
+  if rejection is some(site) and not @has_given_up() {
+    @state.steps = [Step { shape: :refusal, site }]
+    return
   }
 
   if has_own_stream { @demand_own_stream(results, function.site) }
@@ -185,13 +193,6 @@ fn Tracer.run_top(edit self, function: Function) {
   }
 
   @name_version()
-}
-
-// A function that always fails in this version has no layout. If part of it wasn't understood,
-// though, it may not always fail.
-fn Tracer.refuse(edit self, site: Site) {
-  if @has_given_up() { return }
-  @state.steps = [Step { shape: :refusal, site }]
 }
 
 fn Tracer.argument_for(edit self, parameter: Variable, is_record: Bool) -> Value {

@@ -1009,6 +1009,7 @@ test "a rejection that's only a guess doesn't hide the fields before it" {
   (kind, good, bad) = each(("bool", "true", "false"), ("error", "nil", "ErrBad"))
   ending = each(
     "if f.A < 9 \{ return {good} }; return {bad}",
+    "if f.A < 9 \{ return {good} }; panic(0)",
     "out = {good}; if f.A > 9 \{ out = {bad} }; return",
   )
   expect reduced(
