@@ -59,6 +59,8 @@ A helper's receiver, or else its first parameter, is the stream. A number of mor
 
 Anything else is shown as `?`, with its line and the reason. That includes fields that depend on a flag, values that are packed with shifts, checksums, `defer`, closures, and most calls into other packages. Arithmetic only counts as a step if it affects what's written or read, so `f.Low = f.A & 15` is passed over once `f.A` has been read.
 
+If two groups have different counts, and either has a `?` that may end it early, such as a `break`, their row is "not interpreted". A `?` that only skips rounds, as `continue` does, still leaves it a "different count".
+
 A `bool` from any other function is an ordinary value, so a check in there that returns `false` early is shown as `?`. Other results, such as status numbers, aren't looked at, so a version that's refused by one after its last field can still be said to match.
 
 ## What it doesn't compare
@@ -70,7 +72,7 @@ Range checks, scales, signs and values that are cut short aren't compared. So a 
 
 ## Missing constants
 If the named fields that both sides have come in the same order, and one side has a constant more often than the other, the surplus is marked missing. It's chosen so that the rest stay in order where they can. These limits remain:
-- If it's opposite a constant that its own side never has, or opposite padding or the version, the two share a row, as a "different field". So do an extra named field and a constant that the other side never has.
+- If the surplus is opposite a constant that its own side never has, or opposite padding or the version, the two share a row, as a "different field". So do an extra named field and a constant that the other side never has.
 - If the reader has as many spare skips as the writer has spare constants and padding, they're taken to be meant for each other, and are marked `swapped` if they're in different places.
 - If the named fields are out of order, or more than 500 constants are missing or out of place, a missing constant may be marked `swapped` with an equal one. Beside other differences, so may a missing group, or a repeat of a named field.
 
@@ -106,9 +108,10 @@ These hold for any two layouts. Getting the layouts from Go source is only teste
 - A row is marked exactly when it isn't two steps that match, and the first marked row is the one that the verdict names.
 
 ## What's only tested
-- Reducing a function to its layout. That includes noticing every step that can't be interpreted, and every group that one may end early, nesting the groups, and leaving one field in each place.
+- Reducing a function to its layout. That includes noticing every step that can't be interpreted and every group that may end early, nesting the groups, and leaving one field in each place.
 - Which mark a row gets, beyond the rule above. If one side only leaves things out, they're marked missing. So is a surplus constant, as described above.
-- That two groups with different counts do get "can't tell" when one may end early.
+- That a version which is always rejected is recorded as a refusal.
+- That two groups with different counts do get "can't tell" when one may end early, and that a reader for one version does match in that version.
 - Reading the table, and printing.
 
 test/against_go.py runs 400 random pairs in Go itself, with up to three mistakes in each. They have numbers of several types, constants, padding, delimited values and nested groups. Their version is a parameter or in the stream, and the stream is a parameter or their own. It checks the verdicts, both sides' offsets, the first difference and the swaps against what really happened. About three pairs in ten also get a step that can't be interpreted, from a list of some 40 kinds, and that has to be shown in just the versions that reach it.
