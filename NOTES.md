@@ -1,5 +1,10 @@
 # Notes
 
+## Open questions
+- Is a forgotten shift a difference? `f.B<<5` against `f.B = v & 0x3e0` has the right bits, and scales aren't compared. For now it can't be interpreted, so it doesn't agree.
+- Do two places that a reader fills from exactly the same bits overlap? For now they're one part with two names, as a field that's kept twice is.
+- Do the copies of a sign belong to its part? For now they do, so `uint16(f.Trim)<<4` has 12 bits, and differs from `int8(v >> 4)` even though that gets the value back.
+
 ## Rules that must always hold
 1. Two fields of equal width in swapped order are always reported, also when they're the version and a constant.
 2. Offsets are exact in bits up to the first variable-length part, and none is given after it.
@@ -8,18 +13,21 @@
 5. The place that's reported is the first one where the two stop agreeing.
 6. The side-by-side view leaves out no step of either layout.
 7. A version that either function always rejects, by an error, a panic or `false`, is never said to match.
+8. Every bit of a word is in exactly one row, so its rows' sizes add up to its width, and later offsets stay exact.
+9. Two parts of equal width in swapped order are always reported, even single bits.
+10. If a pair is said to agree, the reader takes each part from the very bits where the writer put it, and no boolean comes back inverted.
 
 ## Other rules
 - Two fields are the same if they have the same place in the record: the one that the writer takes a value from, and that the reader leaves it in, such as `Samples[i].Value`. So the two sides may use different types, but need the same field names.
 - Versions and pairs are declared in the table, with the helpers.
 - A `version-in` name that's no variable, parameter or field in the package is an error. A field goes by the type that declares it, and not by an alias or a type that embeds it. An imported name, such as `config.Version`, counts if the package uses it.
 - Code is left out if no declared version reaches it, or if it only runs after a helper has failed.
-- A field that depends on a flag in the record can't be interpreted.
+- A field whose presence depends on a flag in the record can't be interpreted.
 - A swap inside code that can't be interpreted is reported as CAN'T TELL, and may have no `swapped` mark.
 - Range checks, scales, signs and values that are cut short aren't compared. The only checks that are, are those on the version or for one constant.
 - A version differs if its first mismatch is between steps that were interpreted, and otherwise the command can't tell. Marks after a `?` are a best guess.
 - If two groups that are side by side have different counts, and either has a `?` that may end it early, their row is "not interpreted". If it's the first marked row, the command can't tell.
-- A `?` may end a group early if it has a `break` out of that loop, a jump to a label or a `return` that isn't known to reject the record, or if the loop's counter or limit is seen to change. A `?` that only skips rounds, by `continue` or `if i < n { … }`, doesn't end it, so such code may work and still get "different count".
+- A `?` may end a group early if it has a `break` out of that loop, a jump to a label or a `return` that isn't known to reject the record, or if the loop's counter or limit is seen to change. So may one that can skip all of a round's fields, as `continue` or `if i < n { … }` can. One that leaves each round some field doesn't count.
 - A function has one record: a writer's one struct, pointer, slice or array parameter, or a reader's one pointer parameter or result of such a type. If there are two and one is the receiver, it's the other.
 - A reader's record is taken to be empty when it's called.
 - A reader may skip a constant or padding of the same width. Skipping a field of the record, or overwriting it unused with a later one, counts as missing it.
@@ -42,3 +50,18 @@
 - An error from a called function that has a check in it has to be passed on, or the pair can't be interpreted. Nor can it if two checks expect different constants in one field.
 - Imports aren't read. A package may have them, unless it can't be type-checked without them, as when it embeds an imported interface. Calls of `errors.New`, `fmt.Errorf`, `fmt.Sprintf` and package `math` are accepted. But `fmt` may call a method such as `String`, so a struct, pointer or list that has one, or an interface, can only be formatted on the way to rejecting a record, unless the table ignores the call.
 - Test files, and files that `go build` would leave out on this machine, aren't read. `int` is taken to have 64 bits. go.mod isn't read, and each round of a loop has its own variables, as from Go 1.22.
+
+## Packed words
+- A word that one side only converts, fixes or skips is divided if it's opposite a packed word. So `uint8(r.U16())` is then 8 unused bits and a part. A helper that skips or pads is divided in the same way.
+- A constant expression such as `5<<4 | 1` is one number, and doesn't make its word packed. A reader's check is never divided.
+- A shift or a mask is constant if it's the same in every run, as an argument or a short loop's counter may be. `&^` is a mask too, and may clear a run of bits in the middle of a word if that splits no part.
+- A part may be negative if its type is signed, whatever has been checked. A length isn't, and nor is an unsigned field that's converted, unless it's then subtracted from or scaled by a negative number. A float that's converted to an unsigned type is taken to fit.
+- A part that leaves out its field's low bits, as `f.N & 0xf0` does, can only be interpreted if the other side leaves out the same ones, or the writer scales the field. A writer's right shift can't be interpreted.
+- A word is one `?` if any of its parts has an unknown source, or if the reader computes with bits that it neither keeps nor holds to one constant.
+- What a reader cuts from a part after storing it, as in `f.Low = f.A & 15`, is passed over. So is what it cuts from a word that it keeps whole or holds to one constant, and that can't be a count or the version.
+- A number that's only read into a variable, and that this version does nothing with, is `(unused)`.
+- A later `?` with no size may use any bits. So unused bits of a packed word are then `?` if the writer has a field there.
+- A reader's boolean of several bits has to be compared with 0 or 1, or it can't be interpreted opposite the writer's. A reader may also set a boolean in a branch on such a test.
+- A check on bits that include some of the version's, and aren't exactly those, may refuse the version, and can't be interpreted.
+- Overlapping parts are named without regard to case, and one with no name is "a constant".
+- After the first difference, a word is divided by the word that has its fields, which is a best guess.
