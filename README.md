@@ -59,7 +59,7 @@ A helper's receiver, or else its first parameter, is the stream. A number of mor
 
 Anything else is shown as `?`, with its line and the reason. That includes fields that depend on a flag, values that are packed with shifts, checksums, `defer`, closures, and most calls into other packages. Arithmetic only counts as a step if it affects what's written or read, so `f.Low = f.A & 15` is passed over once `f.A` has been read.
 
-If two groups have different counts, and either has a `?` that may end it early, such as a `break`, their row is "not interpreted". A `?` that only skips rounds, as `continue` does, still leaves it a "different count".
+If two groups have different counts, and either has a `?` that may end it early, such as a `break`, or skip its rounds, as a `continue` may, their row is "not interpreted".
 
 A `bool` from any other function is an ordinary value, so a check in there that returns `false` early is shown as `?`. Other results, such as status numbers, aren't looked at, so a version that's refused by one after its last field can still be said to match.
 

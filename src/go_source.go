@@ -284,7 +284,7 @@ func (l *lowering) statement(stmt ast.Stmt) int {
 	position := l.addStatement(stmt, l.action(stmt))
 	switch added := &l.out.Statements[position]; added.Action.(type) {
 	case ActionRepeat, ActionUnsupported:
-		added.MayJump = hasJump(stmt)
+		added.MayJump, added.MayContinue = hasJump(stmt), hasContinue(stmt)
 	}
 	return position
 }
@@ -298,6 +298,20 @@ func hasJump(stmt ast.Stmt) (found bool) {
 			found = true
 		case *ast.BranchStmt:
 			found = found || node.Label != nil
+		}
+		return !found
+	})
+	return found
+}
+
+// hasContinue tells whether the statement may continue a loop that's around it.
+func hasContinue(stmt ast.Stmt) (found bool) {
+	ast.Inspect(stmt, func(node ast.Node) bool {
+		switch node := node.(type) {
+		case *ast.ForStmt, *ast.RangeStmt:
+			return false
+		case *ast.BranchStmt:
+			found = found || node.Tok == token.CONTINUE
 		}
 		return !found
 	})

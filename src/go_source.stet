@@ -96,8 +96,9 @@ pub type Operator =
   | other
 
 // `may_jump` is only set for a loop or an unsupported statement, which may not be traced. It's
-// whether that has a return in it, or a jump to a label.
-pub data Statement { action: Action, site: Site, may_jump: Bool }
+// whether that has a return in it, or a jump to a label. Likewise, `may_continue` is whether it may
+// continue a loop around it.
+pub data Statement { action: Action, site: Site, may_jump: Bool, may_continue: Bool }
 
 pub type Action =
   | evaluate(Size)

@@ -248,10 +248,17 @@ def readers_for_one_version():
 def loops_that_end_early():
     heads = ["for i := range f.A {"] + [f"for i := 0; i < 20; i++ {{ {leave};" for leave in (
         "if i >= int(f.A) { break }", "if i == 7 { return nil }", "if i < 7 { } else { break }", "if i > 7 { break }",
-        "switch { case i == int(f.A): return nil }", "for i == 7 { return nil }")]
+        "switch { case i == int(f.A): return nil }", "for i == 7 { return nil }", "if i >= int(f.A) { continue }")]
     for put, get in itertools.product(heads, heads):
         yield (f"s.Put8(f.A); {put} s.Put8(f.Data[i]) }}",
                f"f.A = s.Get8(); {get} _ = i; f.Data = append(f.Data, s.Get8()) }}")
+
+
+@family("func getOne(s *S, f *F, i int) { if i >= int(f.A) { return }; f.Marks[i] = s.Get8() }\n")
+def loops_that_skip_rounds():
+    for get in ("for i := range f.A { f.Marks[i] = s.Get8() }", "for i := range 9 { getOne(s, f, i) }",
+                "for i := range 9 { if i < int(f.A) { f.Marks[i] = s.Get8() } }"):
+        yield "s.Put8(f.A); for i := range f.A { s.Put8(f.Marks[i]) }", f"f.A = s.Get8(); {get}"
 
 
 def save(path, text):

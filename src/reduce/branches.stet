@@ -15,12 +15,14 @@ type Attempt {
   flow: Flow?,
   rejects: Bool,
   has_worked: Bool,
-  may_fail: Bool,  // some records leave the function with an error, here or before
-  exits: Exits,    // how the records that aren't rejected may leave it
+  has_field: Bool,  // for every record that it doesn't reject
+  may_fail: Bool,   // some records leave the function with an error, here or before
+  exits: Exits,     // how the records that aren't rejected may leave it
 }
 
-// A branch that was given up on. `carries_on` is whether its first side does.
-type Undecided { carries_on: Bool, exits: Exits }
+// A branch that was given up on. `carries_on` is whether its first side does, and `has_field` is
+// whether both sides have one.
+type Undecided { carries_on: Bool, has_field: Bool, exits: Exits }
 
 fn Tracer.run_branch(edit self, test: Size, then: Size, otherwise: Size?, site: Site) -> Flow {
   condition = @condition(test)
@@ -63,7 +65,12 @@ fn Tracer.run_branch(edit self, test: Size, then: Size, otherwise: Size?, site: 
     return flow
   }
 
-  branch = Undecided { carries_on: first.flow == :onward, exits: first.exits.union(second.exits) }
+  branch = Undecided {
+    carries_on: first.flow == :onward,
+    has_field: first.has_field and second.has_field,
+    exits: first.exits.union(second.exits),
+  }
+
   @undecided[test] = branch
   @give_up_on_branch(branch, then, site)
 }
@@ -93,8 +100,12 @@ fn returns_new_memory(flow: Flow, first_cell: Size) -> Bool {
 // The first side is still shown, since it usually has the optional fields.
 fn Tracer.give_up_on_branch(edit self, branch: Undecided, then: Size, site: Site) -> Flow {
   @give_up(site, "this branch depends on something other than the version")
+  if branch.has_field { @note_field() }
   @frame().exits = @frame().exits.union(branch.exits)
-  if branch.carries_on { @run(then) } else { :onward }
+  round = @state.round
+  flow = if branch.carries_on { @run(then) } else { Flow.onward }
+  @state.round = round
+  flow
 }
 
 fn Tracer.run_optional(edit self, statement: Size?) -> Flow {
@@ -117,15 +128,18 @@ fn Tracer.attempt(edit self, facts: [Fact], statement: Size?, site: Site) -> Att
     some(_) => false
   }
 
+  has_field = fails_here or @state.steps[start.steps..] is [Step { shape: :field(_), .. }, ..]
   own = Exits {
     may_break: flow == :left,
     may_return: flow is some(:returned(_)) and not fails_here,
+    may_continue: flow == :continued and not has_field,
   }
 
   Attempt {
     flow,
     rejects: is_understood and fails_here,
     has_worked: @has_worked_since(start),
+    has_field,
     may_fail: @state.frames[frame].may_fail,
     exits: own.union(@state.frames[frame].exits),
   }

@@ -14,6 +14,17 @@ type Changes {
   carried: List<Address> = [],  // one round's value is seen by the next
 }
 
+type Round {
+  frame: Size = 0,          // the call that has the loop
+  has_field: Bool = false,  // one that no unknown step can skip
+}
+
+fn Tracer.note_field(edit self) {
+  if @state.frames[@state.round.frame..].all(frame => frame.exits == Exits {}) {
+    @state.round.has_field = true
+  }
+}
+
 fn Tracer.run_loop(edit self, source: Loop, statement: Statement) -> Flow {
   site = statement.site
   start = @mark()
@@ -69,7 +80,9 @@ fn Tracer.run_round(
     })
   }
 
+  outer = @frame().exits
   flow = @run(source.body)
+  @frame().exits.may_continue = outer.may_continue
   if source.is_retested and flow is :onward | :continued and source.counter is some(counter) {
     is_steady = @state.memory.load(@address_of(counter)) == index
       and @amount_of(@evaluate(source.over)) == course.rounds
@@ -98,13 +111,17 @@ fn Tracer.run_group(edit self, source: Loop, course: Course, site: Site) {
     for address in changes.carried { _ = @state.memory.store(address, :earlier(address)) }
     _ = @emit(:repeat(@count_next_step(rounds)), site)
     @state.depth += 1
+    @state.round = Round { frame: @state.frames.size - 1 }
     outer = replace(edit @frame().exits, Exits {})
     flow = @run_round(source, course, :round(key), key, site)
     @state.depth -= 1
     ends_early = flow is :left | :returned(_)
     if ends_early { @give_up(site, "this loop ends early") }
-    @state.steps[start.steps].may_end_early = ends_early or @frame().exits != Exits {}
-    @frame().exits = outer.union(@frame().exits).union(Exits { may_return: flow is :returned(_) })
+    exits = replace(edit @frame().exits, outer)
+    has_field = replace(edit @state.round, before.round).has_field
+    if has_field { @note_field() }
+    @state.steps[start.steps].may_end_early = ends_early or exits != Exits {} or not has_field
+    @frame().exits = outer.union(exits).union(Exits { may_return: flow is :returned(_) })
     if not @add_changes(edit changes, before, start, key) { break }
     doubt = doubt else @unknown_since(start)
     @state = copy before

@@ -39,7 +39,8 @@ type State {
   steps: List<Step> = [],
   memory: Memory = Memory.new(),
   frames: List<Frame> = [],
-  depth: Size = 0,  // how many groups are open
+  depth: Size = 0,          // how many groups are open
+  round: Round = Round {},  // of the innermost
   // the inputs that are in the stream as they are, and their bits
   written: Map<Text, Size> = Map(),
   counted_by: Map<Size, Size> = Map(),  // for a reader's step, the slot that has its count

@@ -897,8 +897,11 @@ test "a reader for one version may still refuse it" {
 
 // The verdicts on a loop of 20 rounds with `extra` in it against one of 10, on each side in turn.
 fn verdicts_with(extra: Str) -> List<compare.Verdict> {
+  verdicts_on_round(each("{extra}; STEP", "STEP; {extra}"))
+}
+
+fn verdicts_on_round(odd: Str) -> List<compare.Verdict> {
   (put, get) = ("w.U8(f.Table[i])", "f.Table[i] = r.U8()")
-  odd = each("{extra}; STEP", "STEP; {extra}")
   long = "n := 20; for i := 0; i < n; i++ \{ {odd} }; out:"
   short = `for i := range 10 { STEP }`
   [
@@ -928,12 +931,38 @@ test "two counts are known to differ unless a step that isn't interpreted may en
     ("break", can_break),
     ("return", true),
     ("goto out", true),
-    ("continue", false),
     ("sort.Sort(nil)", false),
     (`func() { return }()`, false),
   )
   expected = if may_end { compare.Verdict.unclear(0) } else { :differ(0) }
   expect verdicts_with(around.replace("X", statement)) == [expected, expected]
+}
+
+test "a continue may skip a round if it's in that loop, and comes before its fields" {
+  around = each(surroundings).0
+  extra = around.replace("X", "continue")
+  expect verdicts_on_round("STEP; {extra}") == [:differ(0), :differ(0)]
+
+  may_skip = not around.starts_with("for") and not around.contains("STEP; X")
+  expected = if may_skip { compare.Verdict.unclear(0) } else { :differ(0) }
+  expect verdicts_on_round("{extra}; STEP") == [expected, expected]
+}
+
+test "a branch may skip a round if that leaves it no field" {
+  skipping = each(
+    `if i < 10 { STEP }`,
+    `switch { case i < 10: STEP }`,
+    `switch { default: if i >= 10 { break }; STEP }`,
+    `if i >= 10 { continue }; for range 30 { STEP }`,
+  )
+  expect verdicts_on_round(skipping) == [:unclear(0), :unclear(0)]
+
+  busy = each(
+    `if i < 10 { STEP }; STEP`,
+    `if i < 10 { STEP } else { STEP }`,
+    `for range 30 { STEP }; if i < 10 { STEP }`,
+  )
+  expect verdicts_on_round(busy) == [:differ(0), :differ(0)]
 }
 
 test "a change to a loop's counter or limit may end it early, but a rejection doesn't" {

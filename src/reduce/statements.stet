@@ -8,10 +8,15 @@ type Flow = onward | left | continued | returned(List<Value>)
 type Exits {
   may_break: Bool = false,   // out of the nearest loop or switch
   may_return: Bool = false,  // or jump to a label
+  may_continue: Bool = false,
 }
 
 fn Exits.union(self, other: Exits) -> Exits {
-  Exits { may_break: @may_break or other.may_break, may_return: @may_return or other.may_return }
+  Exits {
+    may_break: @may_break or other.may_break,
+    may_return: @may_return or other.may_return,
+    may_continue: @may_continue or other.may_continue,
+  }
 }
 
 fn Tracer.run_function(
@@ -150,6 +155,7 @@ fn Tracer.run(edit self, position: Size) -> Flow {
 fn Tracer.pass_over(edit self, statement: Statement, reason: Str) {
   @give_up(statement.site, reason)
   if statement.may_jump { @frame().exits.may_return = true }
+  if statement.may_continue { @frame().exits.may_continue = true }
 }
 
 // As in Go, all the places and values are worked out before anything is stored.

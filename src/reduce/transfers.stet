@@ -32,6 +32,7 @@ fn Tracer.transfer(
     }
 
     slot = @emit(:field(Field { width, order: helper.order, content }), site)
+    @note_field()
     match helper.payload {
       :argument(at) => if arguments[at] is :input(path) {
         @state.written[path] = room_in(width, function.parameters[at].type)
