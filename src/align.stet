@@ -10,6 +10,7 @@ pub table Mark      | label: Str {
   missing_in_writer | "missing in the writer"
   other_field       | "different field"
   other_constant    | "different constant"
+  inverted          | "inverted"
   other_size        | "different size"
   other_order       | "different byte order"
   other_count       | "different count"
@@ -250,6 +251,7 @@ fn differences(put: Step, got: Step) -> List<Mark> {
         marks.push(:other_constant)
       }
 
+      if marks.is_empty() and compare.is_inverted(a, b) { marks.push(:inverted) }
       if not compare.widths_match(a.width, b.width) { marks.push(:other_size) }
       if not compare.orders_match(a, b) and (a.width == b.width or marks.is_empty()) {
         marks.push(:other_order)

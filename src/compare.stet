@@ -55,6 +55,7 @@ pub fn steps_match(written: Step, expected: Step) -> Bool {
     :field(put) => expected.shape is :field(got)
       and contents_match(put.content, got.content)
       and constants_match(put.content, got.content)
+      and not is_inverted(put, got)
       and widths_match(put.width, got.width)
       and orders_match(put, got)
     :repeat(put) => expected.shape is :repeat(got) and counts_match(put, got)
@@ -82,6 +83,11 @@ pub fn constants_match(put: Content, got: Content) -> Bool {
   :value(_, some(written)) = put else return true
   :value(_, some(expected)) = got else return true
   written == expected
+}
+
+// Whether just one side takes 1 to mean false.
+pub fn is_inverted(put: Field, got: Field) -> Bool {
+  put.content is :value([name, ..], _) and put.inverted.has(name) != got.inverted.has(name)
 }
 
 pub fn widths_match(put: Width, got: Width) -> Bool {
@@ -176,6 +182,22 @@ pub proof fn a_field_is_read_as_it_was_written(
         got.width == :bits(bits) and (bits <= 8 or got.order == put.order)
       })
   }
+}
+
+pub proof fn no_boolean_comes_back_inverted(
+  writer: [Step],
+  reader: [Step],
+  at: Size,
+  name: Text,
+  sent: Bool,
+) {
+  require verdict(writer, reader) is :agree, at < writer.size, holds_only(writer[at], name)
+  claim passed_through(reader[at], name, passed_through(writer[at], name, sent)) == sent
+}
+
+// A boolean on its way into a step's bit, or out of it.
+spec fn passed_through(step: Step, name: Text, truth: Bool) -> Bool {
+  if step.shape is :field(field) and field.inverted.has(name) { not truth } else { truth }
 }
 
 // Every field takes as much of the stream on both sides, whether it's named, a constant or padding.

@@ -26,7 +26,12 @@ pub type Content =
 // Both sides give the version this name, since one may have it in a field and the other not.
 pub const version_name = "<version>"
 
-pub data Field { width: Width, order: Order, content: Content }
+pub data Field {
+  width: Width,
+  order: Order,
+  content: Content,
+  inverted: List<Text> = [],  // the booleans among its names that are false when it's 1
+}
 
 pub type Shape =
   | field(Field)

@@ -14,9 +14,10 @@ pub type Value =
   | derived(Int)  // a number that's worked out from the version
   | boolean(Bool)
   | literal(text: Text, size: Size?)
-  | input(path: Text)  // a part of the writer's record, or a pointer to one
-  | slot(at: Size)     // what the reader's step at this position read
-  | scaled(Value)      // an input or a slot, in other units
+  | input(path: Text)               // a part of the writer's record, or a pointer to one
+  | slot(at: Size)                  // what the reader's step at this position read
+  | scaled(Value)                   // an input or a slot, in other units
+  | flag(Value, is_inverted: Bool)  // an input or a slot that's a boolean
   | pointer(Address)
   | round(Key)  // a loop's counter
   | earlier(Address)  // what the loop's last round left there
@@ -151,9 +152,35 @@ fn slot_along(whole: Value, keys: [Key]) -> Size? {
   }
 }
 
+// A place that holds a slot, and the form that it has there.
+pub data Place { slot: Size, path: Text, form: Form = :as_read }
+
+pub type Form =
+  | as_read
+  | flag(is_inverted: Bool)
+  | compared  // whether it's some constant other than 0 or 1
+
+// The slot that a boolean is made from, and how.
+pub fn tested_slot(value: Value) -> (Size, Form)? {
+  match value {
+    :flag(:slot(at), is_inverted) => (at, :flag(is_inverted))
+    :test([:equals(:slot(at), constant)], _) => (at, form_of_test(constant, true))
+    :test(_, [:equals(:slot(at), constant)]) => (at, form_of_test(constant, false))
+    else => none
+  }
+}
+
+fn form_of_test(constant: Value, if_equal: Bool) -> Form {
+  match constant {
+    :integer(0) | :derived(0) => :flag(if_equal)
+    :integer(1) | :derived(1) => :flag(not if_equal)
+    else => :compared
+  }
+}
+
 // Lists each slot that can be reached from `value`, with its path from there.
-pub fn Memory.slots_in(self, value: Value, path: Str) -> List<(Size, Text)> {
-  var found = List<(Size, Text)>(), above = List<Address>()
+pub fn Memory.slots_in(self, value: Value, path: Str) -> List<Place> {
+  var found = List<Place>(), above = List<Address>()
   @search(value, path, edit above, edit found)
   found
 }
@@ -164,16 +191,16 @@ fn Memory.search(
   value: Value,
   path: Str,
   edit above: List<Address>,
-  edit found: List<(Size, Text)>,
+  edit found: List<Place>,
 ) {
   match value {
-    :slot(at) => found.push((at, path))
-    :test(if_true, if_false) => if if_true + if_false is [:equals(:slot(at), _)] {
-      found.push((at, path))
+    :slot(slot) => found.push(Place { slot, path })
+    :test(_, _) | :flag(_, _) => if tested_slot(value) is some((slot, form)) {
+      found.push(Place { slot, path, form })
     }
     :slice(array, length) => {
       @search(array, path, edit above, edit found)
-      if length is some(:slot(at)) { found.push((at, "len({path})")) }
+      if length is some(:slot(slot)) { found.push(Place { slot, path: "len({path})" }) }
     }
     :scaled(inner) => @search(inner, path, edit above, edit found)
     :parts(parts, _) => for key, part in parts {

@@ -23,5 +23,5 @@ test "slots are found through pointers, even in a cycle" {
     memory.allocate(:parts(Map.of_pairs([(Key.field("Lat"), Value.scaled(:slot(4)))]), :zero))
   expect memory.store(below(record, [:field("Pos")]), :pointer(position))
   expect memory.store(below(position, [:field("Owner")]), :pointer(record))
-  expect memory.slots_in(:pointer(record), "") == [(4, "Pos.Lat")]
+  expect memory.slots_in(:pointer(record), "") == [Place { slot: 4, path: "Pos.Lat" }]
 }

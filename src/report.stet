@@ -2,7 +2,7 @@
 import unicode
 import ./align { Row }
 import ./findings { Comparison, Finding }
-import ./layout { Content, Count, Field, Site, Step, version_name }
+import ./layout { Count, Field, Site, Step, version_name }
 import ./offsets
 
 pub fn of(finding: Finding) -> Text {
@@ -99,7 +99,7 @@ fn place(site: Site) -> Text { "{site.file}:{site.line}" }
 
 pub fn subject(step: Step) -> Text {
   match step.shape {
-    :field(field) => holding(field.content)
+    :field(field) => holding(field)
     :repeat(count) => "repeat {amount(count)} \{"
     :end(_) => "}"
     :refusal => "(refuses)"
@@ -107,16 +107,20 @@ pub fn subject(step: Step) -> Text {
   }
 }
 
-fn holding(content: Content) -> Text {
-  match content {
-    :value(names, none) => names.join(", ")
+fn holding(field: Field) -> Text {
+  match field.content {
+    :value(names, none) => listed(names, field.inverted)
     :value([], some(constant)) => "= {constant}"
-    :value(names, some(constant)) => "{names.join(", ")} = {constant}"
+    :value(names, some(constant)) => "{listed(names, field.inverted)} = {constant}"
     :version(constant) => "{version_name} = {constant}"
     :filler => "(unused)"
     :overwritten => "(overwritten)"
     :unknown(_) => "?"
   }
+}
+
+fn listed(names: [Text], inverted: [Text]) -> Text {
+  names.map(name => if inverted.has(name) { "!{name}" } else { name }).join(", ")
 }
 
 fn amount(count: Count) -> Text {

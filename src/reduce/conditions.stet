@@ -94,6 +94,9 @@ fn inverted(take value: Value) -> Value {
     :boolean(truth) => :boolean(not truth)
     :test(if_true, if_false) => :test(if_false, if_true)
     :setting(origin) => :setting(origin)
+    :input(path) => :flag(:input(path), true)
+    :slot(at) => :flag(:slot(at), true)
+    :flag(source, is_inverted) => :flag(source, not is_inverted)
     else => :unknown
   }
 }
@@ -117,7 +120,12 @@ fn Tracer.test_equal(self, subject: Value, other: Value) -> Value? {
       :error(id) => :test([:passed(id)], [:failed(id)])
       else => if is_failure(@resolved(subject)) { :boolean(false) } else { none }
     }
-    :boolean(truth) if subject is :boolean(same) => :boolean(truth == same)
+    :boolean(truth)
+      if subject is :boolean(_) | :input(_) | :slot(_) | :flag(_, _) | :test(_, _) => if truth {
+        subject
+      } else {
+        inverted(subject)
+      }
     :integer(_) | :derived(_) | :literal(_, _) | :version =>
       :test([:equals(try source_of(@contents(subject)), other)], [])
     else => none

@@ -22,7 +22,7 @@ import ../go_source {
 }
 import ../helper_table { Side }
 import ../layout { Content, Count, Field, Shape, Site, Step, Width, version_name }
-import ../memory { Address, Amount, Fact, Key, Memory, Origin, Value }
+import ../memory { Address, Amount, Fact, Key, Memory, Origin, Place, Value }
 
 type Tracer {
   catalog: read Catalog,
@@ -53,6 +53,7 @@ type State {
   version_source: Value? = none,  // the input or the slot that's the version
   version_fields: List<Text> = [],  // where the record has it, once the trace has ended
   used: Set<Size> = Set(),  // slots that were computed with, and so weren't just skipped
+  altered: List<Place> = [],  // the reader's places that may not get what was written
   looked_at: Set<Stored> = Set(),
   overwritten: List<Stored> = [],
   stream: Size? = none,  // the cell that the helpers have to be given
@@ -77,6 +78,7 @@ pub fn layouts_of(
   version: Int,
 ) -> (List<Step>, List<Step>) {
   var put = traced(catalog, writer, :write, version), got = traced(catalog, reader, :read, version)
+  doubt_altered(put, edit got)
   if is_version_misplaced(put, got) {
     put.name_version_by_place()
     got.name_version_by_place()

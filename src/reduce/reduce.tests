@@ -13,6 +13,7 @@ const prelude = `
   type W struct{ buf []byte; err error; version int }
   func (w *W) U8(v uint8) {}
   func (w *W) U16(v uint16) error { return nil }
+  func (w *W) Bool(v bool) {}
   func (w *W) Varint(v int) {}
   func (w *W) Bits(v uint64, n int) {}
   func (w *W) Pad(n int) {}
@@ -21,6 +22,7 @@ const prelude = `
   type R struct{ buf []byte; pos, newest int; err error }
   func (r *R) U8() uint8 { return 0 }
   func (r *R) U16() (uint16, error) { return 0, nil }
+  func (r *R) Bool() bool { return false }
   func (r *R) Varint() uint64 { return 0 }
   func (r *R) Into(v *uint8) {}
   func (r *R) Raw(n int) []byte { return nil }
@@ -52,6 +54,8 @@ const helpers = `
   read R.U16 16 big
   read R.Into 8
   read R.Varint delimited:varint
+  write W.Bool 8
+  read R.Bool 8
   write W.Raw bytes
   read R.Raw arg1*8
   read R.Fill bytes
@@ -848,7 +852,11 @@ test "a check that the record has a part in, or that the version has none in, st
   expect with_parameters(test) == ["<version> = 2:8; A:8", "<version> = 2:8; A:8"]
 }
 
-fn verdict_on(writer: Str, reader: Str, version: Int) -> compare.Verdict {
+fn verdict_on(writer: Str, reader: Str, version: Int = 1) -> compare.Verdict {
+  compared(writer, reader, version).verdict()
+}
+
+fn compared(writer: Str, reader: Str, version: Int = 1) -> Comparison {
   source = """
     {prelude}
     func F(w *W, f *Frame) \{ {writer} }
@@ -858,7 +866,7 @@ fn verdict_on(writer: Str, reader: Str, version: Int) -> compare.Verdict {
   found = Catalog(package, helper_table.parse(helpers))
   functions = found.package.functions.last_items(2)
   (put, got) = layouts_of(found, functions[0], functions[1], version)
-  Comparison(version, put, got).verdict()
+  Comparison(version, put, got)
 }
 
 table Byte | put: Str          | get: Str {
@@ -1056,4 +1064,34 @@ test "a version is refused by what every round of a long loop leaves behind" {
   source = "func F(w *W, f *Frame) bool \{ w.U8(f.A); {body} }"
   expect reduced(source, :write, 1) == "A:8"
   expect reduced(source, :write, 2) == "(refuses)"
+}
+
+test "a boolean is inverted if just one side takes 1 to mean false" {
+  (put, is_put_inverted) = each(
+    ("f.On", false),
+    ("!f.On", true),
+    ("!!f.On", false),
+    ("f.On == false", true),
+    ("false != f.On", false),
+  )
+  (get, is_got_inverted) = each(
+    ("r.Bool()", false),
+    ("!r.Bool()", true),
+    ("r.U8() != 0", false),
+    ("r.U8() == 0", true),
+    ("r.U8() == 1", false),
+    ("1 != r.U8()", true),
+    ("!(r.U8() == 0)", false),
+    ("(r.U8() == 1) == false", true),
+  )
+  found = compared("w.Bool({put})", "f.On = {get}")
+  expect brief(found.writer[0]) == if is_put_inverted { "!On:8" } else { "On:8" }
+  expect brief(found.reader[0]) == if is_got_inverted { "!On:8" } else { "On:8" }
+  expect found.rows[0].marks.map(mark => mark.label).join(", ")
+    == if is_put_inverted == is_got_inverted { "" } else { "inverted" }
+}
+
+test "a boolean that's compared with another constant may not be the one that was written" {
+  expect verdict_on("w.Bool(f.On)", "f.On = r.U8() == 'N'") == :unclear(0)
+  expect verdict_on("w.U8(f.A)", "f.A = r.U8(); f.On = f.A == 7") == :agree
 }

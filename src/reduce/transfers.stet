@@ -34,8 +34,9 @@ fn Tracer.transfer(
     slot = @emit(:field(Field { width, order: helper.order, content }), site)
     @note_field()
     match helper.payload {
-      :argument(at) => if arguments[at] is :input(path) {
+      :argument(at) => if arguments[at] is :input(path) | :flag(:input(path), _) {
         @state.written[path] = room_in(width, function.parameters[at].type)
+        if arguments[at] is :flag(_, true) { @state.field(slot).inverted = [path] }
       }
       :result => results[0] = @as_read(slot, function.results[0].type, @bytes_of(helper, arguments))
       :destination(at) => @store(
@@ -113,7 +114,7 @@ fn Tracer.content_written(self, value: Value, width: Width) -> Content {
     :zero => :filler
     :parts(parts, :zero) if parts.is_empty() => :filler
     :version => @version_content()
-    :input(path) | :scaled(:input(path)) => :value([path], none)
+    :input(path) | :scaled(:input(path)) | :flag(:input(path), _) => :value([path], none)
     else => if constant_text(value) is some(text) {
       :value([], text)
     } else {
@@ -140,9 +141,13 @@ fn constant_text(value: Value) -> Text? {
   }
 }
 
-fn Tracer.set_content(edit self, slot: Size, take content: Content) {
-  :field(field) = edit @state.steps[slot].shape else panic("a slot is a field")
-  field.content = content
+fn State.field(self, step: Size) -> edit Field {
+  :field(field) = edit @steps[step].shape else panic("a slot is a field")
+  field
+}
+
+fn Tracer.set_content(edit self, step: Size, take content: Content) {
+  @state.field(step).content = content
 }
 
 fn Tracer.note_use(edit self, value: Value) {
@@ -178,8 +183,10 @@ fn Tracer.add_constants(edit self, first: Size) {
 // Names each field that was read after the places that hold it in the finished record.
 fn Tracer.name_slots(edit self, record: Value, root: Str) {
   var names = Map<Size, List<Text>>()
-  for (slot, path) in @state.memory.slots_in(record, root) {
-    names.get_or_insert(slot, []).push_unique(path)
+  for place in @state.memory.slots_in(record, root) {
+    names.get_or_insert(place.slot, []).push_unique(place.path)
+    if place.form is :flag(true) { @state.field(place.slot).inverted.push(place.path) }
+    if place.form is :compared { @state.altered.push(place) }
   }
 
   for source, _ in @state.known {
@@ -202,6 +209,15 @@ fn Tracer.name_slots(edit self, record: Value, root: Str) {
       :field(field) => field.width = :bytes(count)
       :repeat(rounds) => rounds = count
       else => panic("only a field or a group has a count")
+    }
+  }
+}
+
+// A boolean that's compared with some other constant may come back inverted.
+fn doubt_altered(writer: State, edit reader: State) {
+  for place in copy reader.altered {
+    if writer.written.has(place.path) {
+      reader.field(place.slot).content = :unknown("{place.path} isn't compared with 0 or 1")
     }
   }
 }
