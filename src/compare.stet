@@ -98,10 +98,13 @@ pub fn widths_match(put: Width, got: Width) -> Bool {
 }
 
 // Skipped bits have no order, and nor has a single byte. But two helpers that both give an order
-// for a few bits may pack them from different ends.
+// for a few bits may pack them from different ends. So may a word and a helper that gives none.
 pub fn orders_match(put: Field, got: Field) -> Bool {
   if put.order == got.order or got.content is :filler { return true }
-  put.width is :bits(bits) and bits <= 8 and (put.order is :unordered or got.order is :unordered)
+  :bits(bits) = put.width else return false
+  has_part = put.low_bit is not none or got.low_bit is not none
+  (bits == 8 or (bits < 8 and not has_part))
+    and (put.order is :unordered or got.order is :unordered)
 }
 
 pub fn counts_match(put: Count, got: Count) -> Bool {
@@ -336,6 +339,18 @@ pub proof fn nothing_is_read_in_another_byte_order(writer: [Step], reader: [Step
       and got.content is not :filler {
     (put.order, got.order) is not (:big, :little) | (:little, :big)
       and (got.order == put.order or (put.width is :bits(bits) and bits <= 8))
+  }
+}
+
+// With the same offset and size, that makes them the same bits.
+pub proof fn a_part_is_read_from_the_same_end(writer: [Step], reader: [Step], at: Size) {
+  require verdict(writer, reader) is :agree, at < writer.size
+  claim if writer[at].shape is :field(put)
+      and reader[at].shape is :field(got)
+      and (put.low_bit, got.low_bit) is not (none, none)
+      and got.content is not :filler {
+    got.order == put.order
+      or (put.width == :bits(8) and (put.order, got.order) is (:unordered, _) | (_, :unordered))
   }
 }
 

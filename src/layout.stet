@@ -31,6 +31,7 @@ pub data Field {
   order: Order,
   content: Content,
   inverted: List<Text> = [],  // the booleans among its names that are false when it's 1
+  low_bit: Size? = none,      // in its word, if it's only a part of that
 }
 
 pub type Shape =
@@ -53,5 +54,14 @@ pub fn Step.doubt(self) -> Text? {
   match @shape {
     :unknown(reason) | :field(Field { content: :unknown(reason), .. }) => reason
     :field(_) | :repeat(_) | :end(_) | :refusal => none
+  }
+}
+
+// Constants are compared by their text, so both sides have to spell them this way.
+pub fn spelled(number: i128) -> Text {
+  if Int.of(number) is some(small) and small > 255 {
+    "0x{small.to_radix(16, 1)}"
+  } else {
+    "{number}"
   }
 }

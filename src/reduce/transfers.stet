@@ -130,11 +130,7 @@ fn fits(number: Int, bits: Size) -> Bool {
 
 fn constant_text(value: Value) -> Text? {
   match value {
-    :integer(number) | :derived(number) => if number > 255 {
-      "0x{number.to_radix(16, 1)}"
-    } else {
-      "{number}"
-    }
+    :integer(number) | :derived(number) => layout.spelled(number)
     :boolean(truth) => "{truth}"
     :literal(text, _) => text
     else => none
