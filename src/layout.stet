@@ -47,6 +47,7 @@ pub data Step {
   shape: Shape,
   site: Site,
   may_end_early: Bool = false,  // it opens a group that an unknown step may leave
+  origin: Size = 0,             // its position before words were divided
 }
 
 // Why this step couldn't be interpreted, if it couldn't.
