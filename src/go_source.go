@@ -565,6 +565,8 @@ func (l *lowering) form(expr ast.Expr) Form {
 			return FormAddress{l.expression(expr.X)}
 		case token.NOT:
 			return FormInvert{l.expression(expr.X)}
+		case token.XOR:
+			return FormBinary{OperatorClear, l.add(expr, l.info.TypeOf(expr), FormInteger{-1}), l.expression(expr.X)}
 		case token.ARROW:
 			return FormUnsupported{"a channel"}
 		}
@@ -626,6 +628,16 @@ func operator(symbol token.Token) Operator {
 		return OperatorBoth
 	case token.LOR:
 		return OperatorEither
+	case token.SHL, token.SHL_ASSIGN:
+		return OperatorShiftLeft
+	case token.SHR, token.SHR_ASSIGN:
+		return OperatorShiftRight
+	case token.AND, token.AND_ASSIGN:
+		return OperatorMask
+	case token.AND_NOT, token.AND_NOT_ASSIGN:
+		return OperatorClear
+	case token.OR, token.OR_ASSIGN:
+		return OperatorJoin
 	}
 	return OperatorOther
 }

@@ -93,6 +93,11 @@ pub type Operator =
   | at_least
   | both
   | either
+  | shift_left
+  | shift_right
+  | mask   // &
+  | clear  // &^
+  | join   // |
   | other
 
 // `may_jump` is only set for a loop or an unsupported statement, which may not be traced. It's

@@ -1,5 +1,6 @@
 // The values that a function is traced with, and the memory that holds them. A value says where a
 // number comes from, and seldom what it is.
+import ./bits { Bits }
 
 pub type Value =
   | unknown
@@ -14,10 +15,11 @@ pub type Value =
   | derived(Int)  // a number that's worked out from the version
   | boolean(Bool)
   | literal(text: Text, size: Size?)
-  | input(path: Text)               // a part of the writer's record, or a pointer to one
-  | slot(at: Size)                  // what the reader's step at this position read
-  | scaled(Value)                   // an input or a slot, in other units
+  | input(path: Text)  // a part of the writer's record, or a pointer to one
+  | slot(at: Size)  // what the reader's step at this position read
+  | scaled(Value)  // an input or a slot, in other units
   | flag(Value, is_inverted: Bool)  // an input or a slot that's a boolean
+  | bits(Bits)  // an integer that's packed, or that a conversion has changed the size or sign of
   | pointer(Address)
   | round(Key)  // a loop's counter
   | earlier(Address)  // what the loop's last round left there
@@ -28,6 +30,16 @@ pub type Value =
   | error(check: Size)  // an error that's nil unless a called function's check fails
   | test(if_true: List<Fact>, if_false: List<Fact>)  // a Bool, and what each outcome would show
   | parts(Map<Key, Value>, rest: Value)  // a struct or an array
+
+// The value without the details of its bits, if they're all of one number.
+pub fn plain(value: Value) -> Value {
+  :bits(bits) = value else return value
+  match bits.runs {
+    [] if not bits.is_derived and Int.of(bits.ones) is some(number) => :integer(number)
+    [run] if not bits.is_packed => run.source
+    else => value
+  }
+}
 
 // What a setting is worked out from. If that's several of these, it goes by the last.
 pub type Origin = package | parameter | version

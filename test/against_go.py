@@ -157,7 +157,7 @@ ODD_MOVES = [
 ODD_USES = ["s.at += 0", "_ = *s", "_ = s.buf[:0]", "s.buf = append(s.buf, 0); s.at++"]
 
 # What a number's value goes through, so that its width is known but not its name.
-ODD_VALUES = ["({} | 0)", "({} << 0)", "(^^{})", "({} + spare*0)", "max({}, 0)", "({} % (1 << 40))"]
+ODD_VALUES = ["({} ^ 0)", "({} << (spare*0))", "(^^{})", "({} + spare*0)", "max({}, 0)", "({} % (1 << 40))"]
 
 
 def new_parts(depth):

@@ -113,7 +113,8 @@ fn Tracer.test(edit self, operator: Operator, left: Value, right: Value) -> Valu
   if operator is :equal { is_equal } else { inverted(is_equal) }
 }
 
-fn Tracer.test_equal(self, subject: Value, other: Value) -> Value? {
+fn Tracer.test_equal(self, subject: Value, given: Value) -> Value? {
+  other = plain(given)
   match other {
     :nil => match @resolved(subject) {
       :nil | :typed_nil => :boolean(true)
@@ -133,7 +134,7 @@ fn Tracer.test_equal(self, subject: Value, other: Value) -> Value? {
 }
 
 fn source_of(value: Value) -> Amount? {
-  match value {
+  match plain(value) {
     :slot(at) => :slot(at)
     :input(path) => :input(path)
     else => none

@@ -160,6 +160,7 @@ fn Tracer.unknown_since(self, start: Mark) -> Step? {
 
 fn is_plain_constant(value: Value) -> Bool {
   value is :boolean(_) | :integer(_) | :derived(_) | :version | :setting(_)
+    or (value is :bits(bits) and bits.runs.all(run => run.source is :version))
 }
 
 fn is_per_round(source: Value) -> Bool {

@@ -3,15 +3,19 @@ part of reduce
 
 // The value's number, if that's the same in every run.
 fn Tracer.number(self, value: Value) -> Int? {
-  match value {
+  match plain(value) {
     :integer(number) | :derived(number) => number
     :version => @version
-    :slot(_) | :input(_) if @state.version_source == value => @version
+    :slot(_) | :input(_) if @state.version_source == plain(value) => @version
     else => @number(try @state.known.get(try source_of(value)))
   }
 }
 
 fn Tracer.operate(edit self, operator: Operator, left: Value, right: Value, type: Type) -> Value {
+  if is_bitwise(operator) and @operate_on_bits(operator, left, right, type) is some(bits) {
+    return :bits(bits)
+  }
+
   if @number(left) is some(a) and @number(right) is some(b) {
     return if arithmetic(operator, a, b) is some(number) { as_type(number, type) } else { :unknown }
   }
@@ -19,10 +23,12 @@ fn Tracer.operate(edit self, operator: Operator, left: Value, right: Value, type
   @note_use(left)
   @note_use(right)
   if operator is not :plus | :minus | :times | :divided or type.kind is :string { return :unknown }
-  if right is :integer(_) | :derived(_) | :literal(_, _) { return scaled(left) }
-  if left is :integer(_) | :derived(_) | :literal(_, _) { return scaled(right) }
+  if is_constant(right) { return @scaled_by(operator, left, right, type) }
+  if is_constant(left) { return @scaled_by(operator, right, left, type) }
   :unknown
 }
+
+fn is_constant(value: Value) -> Bool { plain(value) is :integer(_) | :derived(_) | :literal(_, _) }
 
 fn arithmetic(operator: Operator, a: Int, b: Int) -> Int? {
   match operator {
@@ -42,7 +48,8 @@ fn as_type(number: Int, type: Type) -> Value {
   if is_in_range { :integer(number) } else { :unknown }
 }
 
-fn scaled(take value: Value) -> Value {
+fn scaled(given: Value) -> Value {
+  value = plain(given)
   match value {
     :input(_) | :slot(_) => :scaled(value)
     :scaled(_) => value
@@ -52,19 +59,19 @@ fn scaled(take value: Value) -> Value {
 
 fn Tracer.convert(edit self, take value: Value, from: Type, to: Type) -> Value {
   match (from.kind, to.kind) {
-    (:integer(from_bits, _), :integer(bits, _)) => match value {
-      :integer(number) | :derived(number) => as_type(number, to)
-      :version => if as_type(@version, to) is :unknown { :unknown } else { value }
-      :slot(slot) if @bits_read(slot, from_bits) > bits => {
-        @state.narrowed.add(slot)
-        value
+    (:integer(from_bits, _), :integer(bits, is_signed)) => {
+      if value is :integer(number) | :derived(number) { return as_type(number, to) }
+      match plain(value) {
+        :version => if as_type(@version, to) is :unknown { return :unknown }
+        :slot(slot) if @bits_read(slot, from_bits) > bits => @state.narrowed.add(slot)
+        :input(path) if from_bits > bits =>
+          @state.cut_to[path] = min(bits, @state.cut_to.get(path) else bits)
+        :round(_) if from_bits > bits => return :unknown
+        else => {}
       }
-      :input(path) if from_bits > bits => {
-        @state.cut_to[path] = min(bits, @state.cut_to.get(path) else bits)
-        value
-      }
-      :round(_) if from_bits > bits => :unknown
-      else => value
+
+      before = @bits_of(value, from) else return value
+      @value_with(before.fitted(bits, is_signed), to)
     }
     (:integer(_, _) | :float | :imported, :integer(_, _) | :float) => scaled(value)
     (:string, :byte_slice) | (:byte_slice, :string) => @copied(value)

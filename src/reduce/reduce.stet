@@ -5,8 +5,10 @@
 part statements
 part expressions
 part numbers
+part bitwise
 part calls
 part transfers
+part packing
 part overwrites
 part versions
 part conditions
@@ -15,6 +17,7 @@ part slices
 part loops
 part streams
 
+import ../bits { Bits, Run, has_gaps }
 import ../catalog { Catalog, Helper }
 import ../compare
 import ../go_source {
@@ -22,7 +25,9 @@ import ../go_source {
 }
 import ../helper_table { Side }
 import ../layout { Content, Count, Field, Shape, Site, Step, Width, version_name }
-import ../memory { Address, Amount, Fact, Key, Memory, Origin, Place, Value }
+import ../memory { Address, Amount, Fact, Key, Memory, Origin, Place, Value, plain }
+import ../spread { Calls }
+import ../word { Part, Word }
 
 type Tracer {
   catalog: read Catalog,
@@ -37,6 +42,7 @@ type Tracer {
 
 type State {
   steps: List<Step> = [],
+  words: Map<Size, Word> = Map(),  // what's inside the steps that may be divided
   memory: Memory = Memory.new(),
   frames: List<Frame> = [],
   depth: Size = 0,          // how many groups are open
@@ -53,6 +59,7 @@ type State {
   version_source: Value? = none,  // the input or the slot that's the version
   version_fields: List<Text> = [],  // where the record has it, once the trace has ended
   used: Set<Size> = Set(),  // slots that were computed with, and so weren't just skipped
+  shifted: List<Run> = [],  // the fields that were written without their lowest bits
   altered: List<Place> = [],  // the reader's places that may not get what was written
   looked_at: Set<Stored> = Set(),
   overwritten: List<Stored> = [],
@@ -78,26 +85,30 @@ pub fn layouts_of(
   version: Int,
 ) -> (List<Step>, List<Step>) {
   var put = traced(catalog, writer, :write, version), got = traced(catalog, reader, :read, version)
+  doubt_shifted(edit put)
   doubt_altered(put, edit got)
   if is_version_misplaced(put, got) {
     put.name_version_by_place()
     got.name_version_by_place()
   }
 
-  written = compare.for_reader(put.steps, got.steps)
+  (divided, expected) = spread.layouts(put.calls(), got.calls())
+  written = compare.for_reader(divided, expected)
 
   // The reader's other checks on such a field are checks on the version, and may refuse it.
-  for slot in checked_versions(written, got.steps) {
+  for slot in checked_versions(written, expected) {
     again = retraced(catalog, reader, :read, version, :slot(slot))
     if again.steps.any(
       step => step.shape is :refusal or (step.doubt() == may_refuse and not got.steps.has(step))
     ) {
-      return (put.steps, again.steps)
+      return spread.layouts(put.calls(), again.calls())
     }
   }
 
-  (written, got.steps)
+  (written, expected)
 }
+
+fn State.calls(self) -> Calls { Calls { steps: @steps, words: @words } }
 
 fn traced(catalog: Catalog, function: Function, side: Side, version: Int) -> State {
   var tracer = Tracer { catalog, side, version }

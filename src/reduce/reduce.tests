@@ -33,7 +33,8 @@ const prelude = `
     Version, A, B, N uint8
     Wide uint16
     Volts float32
-    On bool
+    On, Off bool
+    Trim int8
     Name string
     Data []byte
     Tag [4]byte
@@ -74,8 +75,12 @@ fn reduced(source: Str, side: Side, version: Int = 1) -> Text {
   package = GoSource.load([SourceFile { name: "a.go", contents: "{prelude}\n{source}".bytes }])
   found = Catalog(package, helper_table.parse(helpers))
   function = found.function("F") else panic("the source has an F")
-  traced(found, function, side, version).steps.map(step => brief(step)).join("; ")
+  var state = traced(found, function, side, version)
+  doubt_shifted(edit state)
+  on_one_line(spread.layouts(state.calls(), Calls {}).0)
 }
+
+fn on_one_line(steps: [Step]) -> Text { steps.map(step => brief(step)).join("; ") }
 
 fn brief(step: Step) -> Text {
   subject = if step.doubt() is some(reason) { "?({reason})" } else { report.subject(step) }
@@ -150,13 +155,13 @@ test "a width may be an argument, if it's the same in every run" {
   expect writes("n := uint8(200); w.Pad(int(n + n))") == "?(can't tell how many bits W.Pad uses)"
 }
 
-test "a field keeps its name in other units, but not when it's packed or mixed" {
+test "a field keeps its name in other units, but not when it's mixed" {
   expect writes("w.U16(uint16(f.Volts*100 + 0.5))") == "Volts:16 big"
   expect writes("w.Bits(uint64(math.Float32bits(f.Volts)), 32)") == "Volts:32 big"
   expect reads("f.Volts = float32(r.U8()) / 10") == "Volts:8"
   expect reads("f.Volts = math.Float32frombits(uint32(r.Bits(32)))") == "Volts:32 big"
 
-  mixed = each("f.A + f.B", "f.A<<4 | f.B", "uint8(f.Wide >> 8)", "^f.A")
+  mixed = each("f.A + f.B", "f.A<<4 + f.B", "uint8(f.Wide >> 8)", "^f.A")
   expect writes("w.U8({mixed})") == "?(can't tell which part of the record is written):8"
   expect reads("f.A = r.U8() & 15") == "?({not_kept}):8"
 }
@@ -1094,4 +1099,72 @@ test "a boolean is inverted if just one side takes 1 to mean false" {
 test "a boolean that's compared with another constant may not be the one that was written" {
   expect verdict_on("w.Bool(f.On)", "f.On = r.U8() == 'N'") == :unclear(0)
   expect verdict_on("w.U8(f.A)", "f.A = r.U8(); f.On = f.A == 7") == :agree
+}
+
+test "each way to build a word" {
+  body = each(
+    "w.U8(f.A<<4 | f.B)",
+    "w.U8(15&f.B | (f.A&15)<<4)",
+    "w.U8(f.A<<4&0xf0 | f.B&^0xf0)",
+    "v := f.A; v <<= 4; v |= f.B; w.U8(v)",
+    "w.U8(uint8(int(f.A)*2<<4 | (int(f.B) + 1)))",
+    "var v uint8; set(&v, f.B, 0, 4); set(&v, f.A, 4, 4); w.U8(v)",
+    `var v uint8; for i, b := range []uint8{f.B, f.A} { v |= b << (4 * i) }; w.U8(v)`,
+  )
+  set =
+    `func set(v *uint8, x uint8, at, n int) { m := uint8(1)<<n - 1; *v = *v&^(m<<at) | x&m<<at }`
+  expect writes(body, set) == "A:4 big; B:4 big"
+}
+
+test "a part has the bits that its mask, its types and the word leave it" {
+  expect writes("w.U16(uint16(f.A) << 4)") == "= 0:4 big; A:8 big; = 0:4 big"
+  expect writes("w.U16(uint16(f.A << 4))") == "= 0:8 big; A:4 big; = 0:4 big"
+  expect writes("w.U16(0x5000 | f.Wide)") == "= 5:4 big; Wide:12 big"
+  expect writes("w.Bits(uint64(f.Wide)<<2 | 1, 7)") == "Wide:5 big; = 1:2 big"
+  expect writes("w.Bits(1<<63 | uint64(f.A), 64)") == "= 0x80000000000000:56 big; A:8 big"
+  expect writes("w.U16(uint16(f.Volts*10)&0xfff | uint16(version)<<12)")
+    == "<version> = 1:4 big; Volts:12 big"
+  expect writes("w.U8(f.A & 0xff); w.U16(uint16(f.A))") == "A:8; A:16 big"
+}
+
+test "a part that may be negative overlaps what's above it, unless it's masked or converted" {
+  high = "uint16(f.A)<<8"
+  expect writes("w.U16({high} | {each("uint16(f.Trim)", "uint16(f.Trim)*2")})")
+    == "?(A and Trim overlap):16 big"
+  expect writes("w.U16({high} | uint16(int(f.B)-1))") == "?(A and B overlap):16 big"
+  expect writes("w.U16({high} | {each("uint16(uint8(f.Trim))", "uint16(f.Trim)&255")})")
+    == "A:8 big; Trim:8 big"
+}
+
+test "overlapping parts are named alphabetically" {
+  expect writes("w.U8(f.N<<3 | uint8(len(f.Data))&15)") == "?(len(Data) and N overlap):8"
+  expect writes("w.U8(f.N | f.B)") == "?(B and N overlap):8"
+  expect writes("w.U8(f.N&15 | 8)") == "?(a constant and N overlap):8"
+}
+
+test "words that a writer can't be followed into" {
+  word = each(
+    "f.A & 0x55",
+    "f.A << f.N",
+    "f.A & global",
+    "f.A<<4 ^ f.B",
+    "f.A<<4 + 1",
+    "f.A >> 1",
+    "global<<4 | f.A",
+  )
+  expect writes("w.U8({word})") == "?({not_a_field}):8"
+
+  low = each("f.Wide", "f.Wide & 255")
+  expect writes("w.U8(uint8({low})); w.U8(uint8(f.Wide >> 8)); w.U16(f.Wide)")
+    == "?({not_a_field}):8; ?({not_a_field}):8; Wide:16 big"
+}
+
+test "the rules for fields hold for a writer's parts" {
+  expect writes(`if f.A != 5 { return ErrBad }; w.U8(f.A<<4 | f.B)`) == "A = 5:4 big; B:4 big"
+  expect writes("w.U8(f.A<<4 | f.B); takes(f.A)") == "<version> = 1:4 big; B:4 big"
+  expect writes("w.U8(version<<6 | f.B)", version: 4) == "?(4 doesn't fit in 2 bits):2 big; B:6 big"
+  expect writes("w.Bits(16 | uint64(f.A&3), 4)") == "?(16 doesn't fit in 4 bits):4 big"
+  expect writes("w.U8(f.A<<4 | f.N&15); w.Raw(f.Data[:{each("f.N", "f.N&15")}])")
+    == "A:4 big; N:4 big; Data:8 * N"
+  expect writes("w.U8(f.A<<4 | f.N&15); w.Raw(f.Data[:f.N&7])").contains("?(")
 }

@@ -101,7 +101,7 @@ fn ends_in_error(function: Function) -> Bool {
 
 // Whether this value, as an error, can't be nil.
 fn is_failure(value: Value) -> Bool {
-  value is :failure | :pointer(_) | :parts(_, _) | :literal(_, _) | :integer(_) | :derived(_)
+  plain(value) is :failure | :pointer(_) | :parts(_, _) | :literal(_, _) | :integer(_) | :derived(_)
 }
 
 fn unknowns(count: Size) -> List<Value> { List.filled(count, Value.unknown) }

@@ -21,7 +21,7 @@ fn Tracer.is_at_start(self, stream: Value) -> Bool {
   buffers = if @side is :read { 1 } else { 0 }
   parts.count(part => part is :raw_bytes(_)) == buffers
     and parts.all(
-      part => part is :raw_bytes(_) | :integer(0) | :derived(0) | :boolean(false) | :version
+      part => plain(part) is :raw_bytes(_) | :integer(0) | :derived(0) | :boolean(false) | :version
         or is_unfilled(part)
         or is_empty(part)
     )

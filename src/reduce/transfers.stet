@@ -2,6 +2,7 @@
 part of reduce
 
 const not_kept = "can't tell where the value that's read ends up"
+const not_a_field = "can't tell which part of the record is written"
 
 fn Tracer.transfer(
   edit self,
@@ -25,19 +26,11 @@ fn Tracer.transfer(
       return results
     }
 
-    content: Content = match helper.payload {
-      :argument(at) => @content_written(@contents(arguments[at]), width)
-      :result | :destination(_) => :unknown(not_kept)
-      :padding => :filler
-    }
-
+    content: Content = if helper.payload is :padding { :filler } else { :unknown(not_kept) }
     slot = @emit(:field(Field { width, order: helper.order, content }), site)
     @note_field()
     match helper.payload {
-      :argument(at) => if arguments[at] is :input(path) | :flag(:input(path), _) {
-        @state.written[path] = room_in(width, function.parameters[at].type)
-        if arguments[at] is :flag(_, true) { @state.field(slot).inverted = [path] }
-      }
+      :argument(at) => @write(slot, arguments[at], function.parameters[at].type)
       :result => results[0] = @as_read(slot, function.results[0].type, @bytes_of(helper, arguments))
       :destination(at) => @store(
         if arguments[at] is :slice(array, _) { array } else { arguments[at] },
@@ -107,7 +100,7 @@ fn Tracer.as_read(edit self, slot: Size, type: Type, bytes: Amount?) -> Value {
 
 fn Tracer.content_written(self, value: Value, width: Width) -> Content {
   if @number(value) is some(number) and width is :bits(bits) and not fits(number, bits) {
-    return :unknown("{number} doesn't fit in {bits} bits")
+    return too_large(number, bits)
   }
 
   match value {
@@ -118,14 +111,18 @@ fn Tracer.content_written(self, value: Value, width: Width) -> Content {
     else => if constant_text(value) is some(text) {
       :value([], text)
     } else {
-      :unknown("can't tell which part of the record is written")
+      :unknown(not_a_field)
     }
   }
 }
 
+fn too_large(number: i128, bits: Size) -> Content {
+  :unknown("{number} doesn't fit in {bits} bits")
+}
+
 // Whether the number fits as either a signed or an unsigned one.
-fn fits(number: Int, bits: Size) -> Bool {
-  bits >= 64 or (-(i128(1) << bits) <= 2 * i128(number) and i128(number) < i128(1) << bits)
+fn fits(number: i128, bits: Size) -> Bool {
+  bits >= 64 or (-(i128(1) << bits) <= 2 * number and number < i128(1) << bits)
 }
 
 fn constant_text(value: Value) -> Text? {
@@ -167,12 +164,13 @@ fn Tracer.discard(edit self, value: Value) {
 
 // Gives each field that was written unscaled, from step `first` on, the constant that it's held to.
 fn Tracer.add_constants(edit self, first: Size) {
+  var known = copy @state.known
+  known.retain((source, _) => source is :input(path) and @state.written.has(path))
   for at in first..@state.steps.size {
-    if @state.steps[at].shape is :field(Field { content: :value([path], none), .. })
-        and @state.written.has(path)
-        and @state.known.get(:input(path)) is some(value) {
-      @set_content(at, :value([path], constant_text(value)))
-    }
+    @state.edit_contents(at, content => {
+      :value([path], none) = content else return none
+      Content.value([path], constant_text(try known.get(:input(path))))
+    })
   }
 }
 

@@ -20,7 +20,7 @@ fn Tracer.given_version(edit self, place: Value, expression: Expression) -> Valu
     :input(_) if @state.version_places.has(place) => @take_as_version(place, expression.site)
     :pointer(address) if @state.stream != address.cell => {
       if not @state.version_places.has(place) { return none }
-      value = @state.memory.load(address)
+      value = plain(@state.memory.load(address))
       if value is :input(_) { @take_as_version(value, expression.site) } else { none }
     }
     else => if expression.form is :field(_, field) and @is_version_field(field) {
@@ -36,7 +36,7 @@ fn Tracer.given_version(edit self, place: Value, expression: Expression) -> Valu
 
 // Called with each value that's put in a holder.
 fn Tracer.note_version(edit self, value: Value, site: Site) {
-  if value is :slot(_) | :input(_) { _ = @take_as_version(value, site) }
+  if plain(value) is :slot(_) | :input(_) { _ = @take_as_version(plain(value), site) }
   if value is :scaled(:slot(_)) { @give_up(site, "the version is computed from what's read") }
 }
 
@@ -59,8 +59,12 @@ fn Tracer.or_setting(self, take outcome: Value, operands: [Value]) -> Value {
   if outcome is :integer(number) and origin is :version { return :derived(number) }
   if outcome is not :unknown | :test(_, _) | :setting(_) { return outcome }
 
-  has_version = operands.any(each => each is :version or @state.version_source == each)
-  if operands.all(each => @is_steady(each) or (has_version and each is :unknown)) {
+  has_version =
+    operands.any(each => plain(each) is :version or @state.version_source == plain(each))
+  if operands.all(
+    each => @is_steady(each)
+      or (has_version and each is :unknown | :bits(Bits { is_packed: true, .. }))
+  ) {
     :setting(origin)
   } else {
     outcome
@@ -72,6 +76,8 @@ fn Tracer.origin_of(self, value: Value) -> Origin {
     :setting(origin) => origin
     :version | :derived(_) => :version
     :scaled(inner) => @origin_of(inner)
+    :bits(bits) if bits.is_derived or bits.runs.any(run => @origin_of(run.source) is :version) =>
+      :version
     else => if @state.version_source == value { :version } else { :package }
   }
 }
@@ -81,6 +87,8 @@ fn Tracer.is_steady(self, value: Value) -> Bool {
   match value {
     :setting(_) | :zero | :nil | :typed_nil | :boolean(_) | :literal(_, _) => true
     :scaled(inner) => @is_steady(inner)
+    // The version's bits alone may decide a check on a whole word.
+    :bits(bits) => @origin_of(value) is :version or bits.runs.all(run => @is_steady(run.source))
     else => @number(value) is not none
   }
 }
@@ -101,16 +109,17 @@ fn Tracer.late_version(self) -> Value? {
 // The field may have been written or read before it was put in a holder.
 fn Tracer.name_version(edit self) {
   source = @state.version_source else return
-  for at in 0..@state.steps.size {
-    :field(field) = @state.steps[at].shape else continue
-    if source == :slot(at)
-        or (source is :input(path) and field.content is :value([name], _) and name == path) {
-      if field.content is :value(places, _) { @state.version_fields = places }
-      @set_content(at, @version_content())
-    }
+  version = @version_content()
+  if source is :slot(at) {
+    if @state.field(at).content is :value(places, _) { @state.version_fields = places }
+    @set_content(at, version)
   }
 
-  if source is :input(path) { @state.version_fields = [path] }
+  :input(path) = source else return
+  @state.version_fields = [path]
+  for at in 0..@state.steps.size {
+    @state.edit_contents(at, content => if name_of(content) == path { version } else { none })
+  }
 }
 
 // Whether both records have the version, but not in the same place.
@@ -122,11 +131,12 @@ fn is_version_misplaced(writer: State, reader: State) -> Bool {
 
 // Names the version after its places in the record, so that it's compared as any field is.
 fn State.name_version_by_place(edit self) {
-  for edit step in @steps {
-    if edit step.shape is :field(Field { content: :value(names, _), .. })
-        and names.has(version_name) {
-      names = copy @version_fields
-    }
+  places = copy @version_fields
+  for at in 0..@steps.size {
+    @edit_contents(at, content => match content {
+      :value(names, constant) if names.has(version_name) => Content.value(places, constant)
+      else => none
+    })
   }
 }
 
@@ -137,7 +147,7 @@ fn checked_versions(writer: [Step], reader: [Step]) -> List<Size> {
     if step.shape is :field(Field { content: :version(_), .. })
         and reader.get(at) is some(opposite)
         and compare.steps_match(step, opposite) {
-      found.push(at)
+      found.push(opposite.origin)
     }
   }
 

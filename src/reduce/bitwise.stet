@@ -1,0 +1,72 @@
+// Shifts, masks and the other operators that pack a word or take it apart.
+part of reduce
+
+fn is_bitwise(operator: Operator) -> Bool {
+  operator is :shift_left | :shift_right | :mask | :clear | :join
+}
+
+fn Tracer.bits_of(self, value: Value, type: Type) -> Bits? {
+  :integer(size, is_signed) = type.kind else return none
+  match value {
+    :bits(bits) => bits
+    :integer(number) | :derived(number) => Bits { ones: u64.wrap(number) }
+    :literal(digits, none) => Bits { ones: try digits.to_u64() }
+    :version => Bits(value, size, is_signed, is_loose: @version >= 0)
+    :input(path) if path.starts_with("len(") => Bits(value, size, is_signed, is_loose: true)
+    :input(_) | :scaled(:input(_)) => Bits(value, size, is_signed, is_loose: not is_signed)
+    else => none
+  }
+}
+
+// The bits are only kept if the type doesn't tell them.
+fn Tracer.value_with(self, take bits: Bits, type: Type) -> Value {
+  if bits.runs is [run] and @bits_of(run.source, type) == bits { run.source } else { :bits(bits) }
+}
+
+fn Tracer.operate_on_bits(
+  self,
+  operator: Operator,
+  left: Value,
+  right: Value,
+  type: Type,
+) -> Bits? {
+  :integer(size, is_signed) = type.kind else return none
+  first = try @bits_of(left, type)
+  moved = match operator {
+    :shift_left => first.shifted_left(try Size.of(try @number(right)))
+    :shift_right => first.shifted_right(try Size.of(try @number(right)), is_signed)
+    else => try combined(operator, first, try @bits_of(right, type), size)
+  }
+
+  outcome = moved.fitted(size, is_signed)
+  has_version = @origin_of(left) is :version or @origin_of(right) is :version
+  if not outcome.is_traceable() { return none }
+  Bits { ..outcome, is_derived: has_version and outcome.runs.is_empty() }
+}
+
+fn combined(operator: Operator, subject: Bits, mask: Bits, size: Size) -> Bits? {
+  if operator is :join { return subject.joined(mask) }
+  if not mask.runs.is_empty() {
+    return if operator is :mask and subject.runs.is_empty() {
+      combined(:mask, mask, subject, size)
+    } else {
+      none
+    }
+  }
+
+  kept = if operator is :mask { mask.ones } else { ~mask.ones }
+  is_gappy = [mask.ones, kept].all(each => has_gaps(each & bits.lowest(size)))
+  if is_gappy and not subject.runs.is_empty() { none } else { subject.masked(kept) }
+}
+
+// Arithmetic only makes a field negative by subtracting in a signed type, or by a negative
+// constant.
+fn Tracer.scaled_by(self, operator: Operator, value: Value, constant: Value, type: Type) -> Value {
+  outcome = scaled(value)
+  (:scaled(:input(_)), :integer(size, is_signed)) = (outcome, type.kind) else return outcome
+  before = @bits_of(value, type) else return outcome
+  may_fall =
+    is_signed and (operator is :minus or (@number(constant) is some(number) and number < 0))
+  is_loose = before.runs.all(run => run.is_loose) and not may_fall
+  @value_with(Bits(outcome, size, is_signed, is_loose), type)
+}

@@ -1,0 +1,111 @@
+// Finds the parts of the words that a writer builds.
+part of reduce
+
+// Fills in the step of a helper that's given this value, as a parameter of this type.
+fn Tracer.write(edit self, step: Size, value: Value, type: Type) {
+  width = copy @state.field(step).width
+  whole = plain(value)
+  @set_content(step, @content_written(@contents(whole), width))
+  @state.field(step).inverted = inverted_in(whole)
+  @note_written(whole, room_in(width, type))
+  if width is :bits(size) and size <= 64 and @bits_of(value, type) is some(bits) {
+    @pack(step, bits, size, type)
+  }
+}
+
+fn inverted_in(source: Value) -> List<Text> {
+  if source is :flag(:input(path), true) { [path] } else { [] }
+}
+
+fn Tracer.note_written(edit self, source: Value, room: Size) {
+  if source is :input(path) | :flag(:input(path), _) { @state.written[path] = room }
+}
+
+fn Tracer.pack(edit self, step: Size, given: Bits, size: Size, type: Type) {
+  fixed = if type.kind is :integer(_, true) { i128(Int.wrap(given.ones)) } else { i128(given.ones) }
+  if not fits(fixed, size) { return @set_content(step, too_large(fixed, size)) }
+
+  bits = given.settled().fitted(size, false)
+  if not bits.is_packed and bits.runs is [only] and only.end() == size { return }
+  if bits.runs.is_empty() { @set_content(step, :value([], layout.spelled(fixed))) }
+
+  for run in bits.runs {
+    if run.dropped() > 0 {
+      @state.shifted.push(run)
+    } else if bits.is_packed {
+      @note_written(run.source, run.end() - run.low())
+    }
+  }
+
+  if bits.is_lowered
+      or bits.runs.any(run => run.dropped() > 0 and @origin_of(run.source) is :version) {
+    return
+  }
+
+  parts = bits.runs.map(run => Part {
+    low: run.low(),
+    end: run.end(),
+    content: @content_written(run.source, :bits(run.end() - run.low())),
+    inverted: inverted_in(run.source),
+  })
+
+  if overlap(parts, bits.ones) is some(reason) { return @set_content(step, :unknown(reason)) }
+  @state.words[step] = Word { parts, fixed: bits.ones, is_packed: bits.is_packed }
+}
+
+// Names the first two that share a bit, among the parts and the fixed ones.
+fn overlap(parts: [Part], ones: u64) -> Text? {
+  var named =
+    parts.map(part => (name_of(part.content), bits.lowest(part.end) ^ bits.lowest(part.low)))
+  named.push((name_of(:filler), ones))
+  named.sort_by(each => each.0.lower_ascii())
+  for at, (first, mask) in named {
+    for (second, other) in named[at + 1..] {
+      if (mask & other) != 0 { return "{first} and {second} overlap" }
+    }
+  }
+
+  none
+}
+
+fn name_of(content: Content) -> Text {
+  if content is :value([name, ..], _) { name } else { "a constant" }
+}
+
+// Changes what a step holds, and what each of its parts does.
+fn State.edit_contents(edit self, step: Size, change: fn(Content) -> Content?) {
+  :field(field) = edit @steps[step].shape else return
+  if change(field.content) is some(content) { field.content = content }
+  edit word = @words.get(step) else return
+  for edit part in word.parts {
+    if change(part.content) is some(content) { part.content = content }
+  }
+}
+
+// Makes a whole word one `?`.
+fn State.doubt_word(edit self, step: Size, reason: Str) {
+  @field(step).content = :unknown(reason)
+  _ = @words.swap_remove(step)
+}
+
+// Whether the step has this field, in fewer bits than `size`.
+fn State.has_piece_of(self, step: Size, name: Str, size: Size) -> Bool {
+  :field(Field { width: :bits(end), content, .. }) = @steps[step].shape else return false
+  parts: List<Part> = if @words.get(step) is some(word) {
+    word.parts
+  } else {
+    [Part { low: 0, end, content }]
+  }
+
+  parts.any(part => part.end - part.low < size and name_of(part.content) == name)
+}
+
+// A field that's written without its lowest bits may be split, so no piece of it is the field.
+fn doubt_shifted(edit writer: State) {
+  for run in copy writer.shifted {
+    :input(path) | :scaled(:input(path)) = run.source else continue
+    for step in 0..writer.steps.size {
+      if writer.has_piece_of(step, path, run.size) { writer.doubt_word(step, not_a_field) }
+    }
+  }
+}
