@@ -16,7 +16,7 @@ pub type Value =
   | boolean(Bool)
   | literal(text: Text, size: Size?)
   | input(path: Text)  // a part of the writer's record, or a pointer to one
-  | slot(at: Size)  // what the reader's step at this position read
+  | slot(Slot)
   | scaled(Value)  // an input or a slot, in other units
   | flag(Value, is_inverted: Bool)  // an input or a slot that's a boolean
   | bits(Bits)  // an integer that's packed, or that a conversion has changed the size or sign of
@@ -30,6 +30,11 @@ pub type Value =
   | error(check: Size)  // an error that's nil unless a called function's check fails
   | test(if_true: List<Fact>, if_false: List<Fact>)  // a Bool, and what each outcome would show
   | parts(Map<Key, Value>, rest: Value)  // a struct or an array
+
+// What the reader's step at this position read, or some neighboring bits of it.
+pub data Slot { step: Size, mask: u64 = u64.max_value() }
+
+pub fn Slot.whole(self) -> Slot { Slot { step: @step } }
 
 // The value without the details of its bits, if they're all of one number.
 pub fn plain(value: Value) -> Value {
@@ -49,7 +54,7 @@ pub fn Origin.mixed(self, other: Origin) -> Origin {
 }
 
 // A number that something may be counted by.
-pub type Amount = fixed(Size) | input(name: Text) | slot(at: Size)
+pub type Amount = fixed(Size) | input(name: Text) | slot(Slot)
 
 pub type Fact =
   | equals(Amount, Value)
@@ -148,7 +153,7 @@ pub fn join(path: Str, key: Key) -> Text {
 }
 
 // The slot that this value is, or that it points to or into.
-pub fn Memory.slot_behind(self, value: Value) -> Size? {
+pub fn Memory.slot_behind(self, value: Value) -> Slot? {
   match value {
     :slice(array, _) => @slot_behind(array)
     :pointer(address) => slot_along(@cells[address.cell], address.keys)
@@ -156,7 +161,7 @@ pub fn Memory.slot_behind(self, value: Value) -> Size? {
   }
 }
 
-fn slot_along(whole: Value, keys: [Key]) -> Size? {
+fn slot_along(whole: Value, keys: [Key]) -> Slot? {
   match whole {
     :slot(at) | :scaled(:slot(at)) => at
     :parts(parts, _) => slot_along(try parts.get(try keys.first()), keys[1..])
@@ -165,7 +170,7 @@ fn slot_along(whole: Value, keys: [Key]) -> Size? {
 }
 
 // A place that holds a slot, and the form that it has there.
-pub data Place { slot: Size, path: Text, form: Form = :as_read }
+pub data Place { slot: Slot, path: Text, form: Form = :as_read }
 
 pub type Form =
   | as_read
@@ -173,7 +178,7 @@ pub type Form =
   | compared  // whether it's some constant other than 0 or 1
 
 // The slot that a boolean is made from, and how.
-pub fn tested_slot(value: Value) -> (Size, Form)? {
+pub fn tested_slot(value: Value) -> (Slot, Form)? {
   match value {
     :flag(:slot(at), is_inverted) => (at, :flag(is_inverted))
     :test([:equals(:slot(at), constant)], _) => (at, form_of_test(constant, true))

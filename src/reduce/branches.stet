@@ -179,7 +179,7 @@ fn Tracer.is_same_constant(self, a: Value, b: Value) -> Bool {
 // showed about the fields that were read there still holds.
 fn Tracer.unlearn(edit self, known: Map<Amount, Value>, checks: [Check], start: Mark) {
   @state.known.retain(
-    (number, _) => known.has(number) or (number is :slot(at) and at >= start.steps)
+    (number, _) => known.has(number) or (number is :slot(slot) and slot.step >= start.steps)
   )
   for id, check in checks { @state.checks[id].outcome = check.outcome }
 }

@@ -85,8 +85,8 @@ fn Tracer.convert(edit self, take value: Value, from: Type, to: Type) -> Value {
 }
 
 // A field without a fixed width may fill the type that holds it.
-fn Tracer.bits_read(self, slot: Size, type_bits: Size) -> Size {
-  if @state.steps[slot].shape is :field(Field { width: :bits(width), .. }) {
+fn Tracer.bits_read(self, slot: Slot, type_bits: Size) -> Size {
+  if @state.steps[slot.step].shape is :field(Field { width: :bits(width), .. }) {
     width
   } else {
     type_bits

@@ -6,9 +6,9 @@ part of reduce
 // A slot in a part of a struct or an array. `part` is the last key of its address, which is the
 // same in a copy of the struct. It's none for a look through a pointer, which counts for every
 // part.
-type Stored { slot: Size, part: Key? }
+type Stored { slot: Slot, part: Key? }
 
-fn slot_in(value: Value) -> Size? {
+fn slot_in(value: Value) -> Slot? {
   if value is :slot(at) | :scaled(:slot(at)) { at } else { none }
 }
 
@@ -39,7 +39,8 @@ fn Tracer.note_overwrite(edit self, address: Address, value: Value) {
   _ = @state.looked_at.swap_remove(Stored { slot: later, part: none })
 
   // An unknown step may have looked at anything.
-  if earlier is some(slot) and not @state.steps[slot..].any(step => step.shape is :unknown(_)) {
+  if earlier is some(slot)
+      and not @state.steps[slot.step..].any(step => step.shape is :unknown(_)) {
     @state.overwritten.push(Stored { slot, part })
   }
 }
@@ -48,7 +49,7 @@ fn Tracer.mark_overwritten(edit self) {
   for stored in replace(edit @state.overwritten, []) {
     if not @state.looked_at.has(stored)
         and not @state.looked_at.has(Stored { ..stored, part: none }) {
-      @set_content(stored.slot, :overwritten)
+      @set_content(stored.slot.step, :overwritten)
     }
   }
 }

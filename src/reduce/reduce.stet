@@ -25,7 +25,7 @@ import ../go_source {
 }
 import ../helper_table { Side }
 import ../layout { Content, Count, Field, Shape, Site, Step, Width, version_name }
-import ../memory { Address, Amount, Fact, Key, Memory, Origin, Place, Value, plain }
+import ../memory { Address, Amount, Fact, Key, Memory, Origin, Place, Slot, Value, plain }
 import ../spread { Calls }
 import ../word { Part, Word }
 
@@ -49,16 +49,16 @@ type State {
   round: Round = Round {},  // of the innermost
   // the inputs that are in the stream as they are, and their bits
   written: Map<Text, Size> = Map(),
-  counted_by: Map<Size, Size> = Map(),  // for a reader's step, the slot that has its count
+  counted_by: Map<Size, Slot> = Map(),  // for a reader's step, the slot that has its count
   stores: List<Address> = [],           // in the order that they were made
   checks: List<Check> = [],
   known: Map<Amount, Value> = Map(),  // the constants that checks have held numbers to
-  narrowed: Set<Size> = Set(),  // slots that a conversion may have cut short, which can't be counts
+  narrowed: Set<Slot> = Set(),  // slots that a conversion may have cut short, which can't be counts
   cut_to: Map<Text, Size> = Map(),  // the fewest bits that an input was narrowed to
   version_places: List<Value> = [],  // pointers to the holders that have been seen
   version_source: Value? = none,  // the input or the slot that's the version
   version_fields: List<Text> = [],  // where the record has it, once the trace has ended
-  used: Set<Size> = Set(),  // slots that were computed with, and so weren't just skipped
+  used: Map<Size, u64> = Map(),  // each step's bits that were computed with, and not just skipped
   shifted: List<Run> = [],  // the fields that were written without their lowest bits
   altered: List<Place> = [],  // the reader's places that may not get what was written
   looked_at: Set<Stored> = Set(),

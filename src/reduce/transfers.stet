@@ -27,10 +27,11 @@ fn Tracer.transfer(
     }
 
     content: Content = if helper.payload is :padding { :filler } else { :unknown(not_kept) }
-    slot = @emit(:field(Field { width, order: helper.order, content }), site)
+    step = @emit(:field(Field { width, order: helper.order, content }), site)
+    slot = Slot { step }
     @note_field()
     match helper.payload {
-      :argument(at) => @write(slot, arguments[at], function.parameters[at].type)
+      :argument(at) => @write(step, arguments[at], function.parameters[at].type)
       :result => results[0] = @as_read(slot, function.results[0].type, @bytes_of(helper, arguments))
       :destination(at) => @store(
         if arguments[at] is :slice(array, _) { array } else { arguments[at] },
@@ -83,14 +84,14 @@ fn Tracer.count_next_step(edit self, amount: Amount) -> Count {
     :fixed(number) => :fixed(number)
     :input(name) => if @state.written.has(name) { :field([name]) } else { :unwritten(name) }
     :slot(slot) => {
-      @state.used.add(slot)
+      @note_bits(slot)
       @state.counted_by[@state.steps.size] = slot
       :field([])
     }
   }
 }
 
-fn Tracer.as_read(edit self, slot: Size, type: Type, bytes: Amount?) -> Value {
+fn Tracer.as_read(edit self, slot: Slot, type: Type, bytes: Amount?) -> Value {
   if type.kind is :string | :byte_slice and bytes is not none {
     @new_slice(:slot(slot), bytes)
   } else {
@@ -151,15 +152,19 @@ fn Tracer.note_use(edit self, value: Value) {
 // As when an array is sliced, which may only be to fill it again.
 fn Tracer.note_possible_use(edit self, value: Value) {
   slot = @state.memory.slot_behind(value) else return
-  @state.used.add(slot)
-  if @state.steps[slot].shape is :field(Field { content: :filler, .. }) {
-    @set_content(slot, :unknown(not_kept))
-  }
+  @note_bits(slot)
+  if @state.field(slot.step).content is :filler { @set_content(slot.step, :unknown(not_kept)) }
 }
+
+fn Tracer.note_bits(edit self, slot: Slot) { @state.used.get_or_insert(slot.step, 0) |= slot.mask }
+
+fn Tracer.used_bits(self, step: Size) -> u64 { @state.used.get(step) else 0 }
 
 // This only matters if the slot doesn't end up in the record after all.
 fn Tracer.discard(edit self, value: Value) {
-  if @contents(value) is :slot(slot) and not @state.used.has(slot) { @set_content(slot, :filler) }
+  if @contents(value) is :slot(slot) and not @state.used.has(slot.step) {
+    @set_content(slot.step, :filler)
+  }
 }
 
 // Gives each field that was written unscaled, from step `first` on, the constant that it's held to.
@@ -176,10 +181,10 @@ fn Tracer.add_constants(edit self, first: Size) {
 
 // Names each field that was read after the places that hold it in the finished record.
 fn Tracer.name_slots(edit self, record: Value, root: Str) {
-  var names = Map<Size, List<Text>>()
+  var names = Map<Slot, List<Text>>()
   for place in @state.memory.slots_in(record, root) {
     names.get_or_insert(place.slot, []).push_unique(place.path)
-    if place.form is :flag(true) { @state.field(place.slot).inverted.push(place.path) }
+    if place.form is :flag(true) { @state.field(place.slot.step).inverted.push(place.path) }
     if place.form is :compared { @state.altered.push(place) }
   }
 
@@ -194,7 +199,7 @@ fn Tracer.name_slots(edit self, record: Value, root: Str) {
       none
     }
 
-    @set_content(slot, :value(places, constant))
+    @set_content(slot.step, :value(places, constant))
   }
 
   for step, slot in @state.counted_by {
@@ -211,7 +216,7 @@ fn Tracer.name_slots(edit self, record: Value, root: Str) {
 fn doubt_altered(writer: State, edit reader: State) {
   for place in copy reader.altered {
     if writer.written.has(place.path) {
-      reader.field(place.slot).content = :unknown("{place.path} isn't compared with 0 or 1")
+      reader.field(place.slot.step).content = :unknown("{place.path} isn't compared with 0 or 1")
     }
   }
 }

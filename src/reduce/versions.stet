@@ -97,8 +97,8 @@ fn Tracer.is_steady(self, value: Value) -> Bool {
 // it reached a holder. The function then has to be traced again, knowing that from the start.
 fn Tracer.late_version(self) -> Value? {
   source = try @state.version_source
-  is_late = if source is :slot(at) {
-    @state.used.has(at)
+  is_late = if source is :slot(slot) {
+    (@used_bits(slot.step) & slot.mask) != 0
   } else {
     not @state.version_places.has(source)
   }
@@ -110,9 +110,9 @@ fn Tracer.late_version(self) -> Value? {
 fn Tracer.name_version(edit self) {
   source = @state.version_source else return
   version = @version_content()
-  if source is :slot(at) {
-    if @state.field(at).content is :value(places, _) { @state.version_fields = places }
-    @set_content(at, version)
+  if source is :slot(slot) {
+    if @state.field(slot.step).content is :value(places, _) { @state.version_fields = places }
+    @set_content(slot.step, version)
   }
 
   :input(path) = source else return
@@ -141,13 +141,13 @@ fn State.name_version_by_place(edit self) {
 }
 
 // The reader's fields that are the version, though it only checks them against a constant.
-fn checked_versions(writer: [Step], reader: [Step]) -> List<Size> {
-  var found = List<Size>()
+fn checked_versions(writer: [Step], reader: [Step]) -> List<Slot> {
+  var found = List<Slot>()
   for at, step in writer {
     if step.shape is :field(Field { content: :version(_), .. })
         and reader.get(at) is some(opposite)
         and compare.steps_match(step, opposite) {
-      found.push(opposite.origin)
+      found.push(Slot { step: opposite.origin })
     }
   }
 
