@@ -17,6 +17,7 @@ pub data Bits {
   runs: List<Run> = [],
   is_packed: Bool = false,   // it has been shifted, masked or combined, and not just converted
   is_lowered: Bool = false,  // it has been shifted right
+  is_stored: Bool = false,   // it's cut from what a reader has put in a struct or an array
   is_derived: Bool = false,  // it has no runs, and is worked out from the version
 }
 

@@ -362,15 +362,15 @@ test "a field that's used as scratch isn't said to be missing" with scenarios {
     }
     `
   expected = CommandResult {
-    exit_code: 3,
+    exit_code: 1,
     stdout: `
-      Enc and Dec: CAN'T TELL
+      Enc and Dec: DIFFER
 
-      Version 1: can't tell what happens at bit 0
-         bit  writer  size    line    |  bit  reader  size    line
-      >    0  A       16 big  a.go:4  |    0  ?       16 big  a.go:9   not interpreted
-          16  B       16 big  a.go:5  |   16  B       16 big  a.go:11
-         a.go:9, in the reader: can't tell where the value that's read ends up
+      Version 1: the first difference is at bit 0: missing in the writer
+         bit  writer  size    line    |  bit  reader    size    line
+      >                               |    0  (unused)  4 big   a.go:9   missing in the writer
+      !    0  A       16 big  a.go:4  |    4  A         12 big  a.go:9   different size
+          16  B       16 big  a.go:5  |   16  B         16 big  a.go:11
 
       `,
   }

@@ -1,6 +1,6 @@
 // The values that a function is traced with, and the memory that holds them. A value says where a
 // number comes from, and seldom what it is.
-import ./bits { Bits }
+import ./bits { Bits, lowest }
 
 pub type Value =
   | unknown
@@ -36,11 +36,37 @@ pub data Slot { step: Size, mask: u64 = u64.max_value() }
 
 pub fn Slot.whole(self) -> Slot { Slot { step: @step } }
 
+pub fn Slot.is_whole(self) -> Bool { self == @whole() }
+
+pub fn Slot.overlaps(self, other: Slot) -> Bool {
+  @step == other.step and (@mask & other.mask) != 0
+}
+
+pub fn Slot.is_inside(self, other: Slot) -> Bool {
+  self != other and @step == other.step and (@mask & ~other.mask) == 0
+}
+
+// The slot that this number is, in any units and at any position.
+pub fn slot_in(value: Value) -> Slot? {
+  if value is :slot(slot) | :scaled(:slot(slot)) { return slot }
+  :bits(Bits { runs: [run], .. }) = value else return none
+  :slot(source) = run.source else return none
+  size = run.mask.count_ones()
+  if size == run.size { return source }
+  Slot { ..source, mask: lowest(size) << (source.mask.trailing_zeros() + run.dropped()) }
+}
+
 // The value without the details of its bits, if they're all of one number.
 pub fn plain(value: Value) -> Value {
   :bits(bits) = value else return value
   match bits.runs {
     [] if not bits.is_derived and Int.of(bits.ones) is some(number) => :integer(number)
+    [run] if slot_in(value) is some(slot) => if run.low() == 0
+        and (run.signs == 0 or not bits.is_packed) {
+      :slot(slot)
+    } else {
+      value
+    }
     [run] if not bits.is_packed => run.source
     else => value
   }
@@ -163,9 +189,9 @@ pub fn Memory.slot_behind(self, value: Value) -> Slot? {
 
 fn slot_along(whole: Value, keys: [Key]) -> Slot? {
   match whole {
-    :slot(at) | :scaled(:slot(at)) => at
+    :test(_, _) => (try tested_slot(whole)).0
     :parts(parts, _) => slot_along(try parts.get(try keys.first()), keys[1..])
-    else => none
+    else => slot_in(whole)
   }
 }
 
@@ -174,6 +200,7 @@ pub data Place { slot: Slot, path: Text, form: Form = :as_read }
 
 pub type Form =
   | as_read
+  | shifted(by: Size)
   | flag(is_inverted: Bool)
   | compared  // whether it's some constant other than 0 or 1
 
@@ -212,6 +239,11 @@ fn Memory.search(
 ) {
   match value {
     :slot(slot) => found.push(Place { slot, path })
+    :bits(Bits { runs: [run], .. }) if slot_in(value) is some(slot) => found.push(Place {
+      slot,
+      path,
+      form: if run.low() > 0 { :shifted(run.low()) } else { :as_read },
+    })
     :test(_, _) | :flag(_, _) => if tested_slot(value) is some((slot, form)) {
       found.push(Place { slot, path, form })
     }

@@ -9,18 +9,49 @@ fn Tracer.bits_of(self, value: Value, type: Type) -> Bits? {
   :integer(size, is_signed) = type.kind else return none
   match value {
     :bits(bits) => bits
-    :integer(number) | :derived(number) => Bits { ones: u64.wrap(number) }
-    :literal(digits, none) => Bits { ones: try digits.to_u64() }
     :version => Bits(value, size, is_signed, is_loose: @version >= 0)
     :input(path) if path.starts_with("len(") => Bits(value, size, is_signed, is_loose: true)
     :input(_) | :scaled(:input(_)) => Bits(value, size, is_signed, is_loose: not is_signed)
+    :slot(slot) if @word_size(slot.step) is some(width) => {
+      held = min(min(width, size), slot.mask.count_ones())
+      Bits(value, held, is_signed and held == size, is_loose: false)
+    }
+    else => Bits { ones: try constant_bits(value) }
+  }
+}
+
+// The width of a reader's step, if its bits are traced.
+fn Tracer.word_size(self, step: Size) -> Size? {
+  :bits(width) = @state.field(step).width else return none
+  if width <= 64 and not @state.whole.has(step) { width } else { none }
+}
+
+fn constant_bits(value: Value) -> u64? {
+  match value {
+    :integer(number) | :derived(number) => u64.wrap(number)
+    :literal(digits, none) => digits.to_u64()
+    :bits(Bits { ones, runs: [], .. }) => ones
     else => none
   }
 }
 
 // The bits are only kept if the type doesn't tell them.
-fn Tracer.value_with(self, take bits: Bits, type: Type) -> Value {
-  if bits.runs is [run] and @bits_of(run.source, type) == bits { run.source } else { :bits(bits) }
+fn Tracer.value_with(edit self, bits: Bits, type: Type) -> Value {
+  if bits.runs is [run] and @bits_of(run.source, type) == bits { return run.source }
+  if bits.is_packed and slot_in(:bits(bits)) is some(slot) {
+    @state.cuts[slot] = bits.is_stored and @state.cuts.get(slot) != false
+  }
+
+  :bits(bits)
+}
+
+// Called with what a shift or a mask that can't be followed is applied to.
+fn Tracer.note_tangle(edit self, value: Value) {
+  if slot_in(value) is some(slot)
+      and @word_size(slot.step) is not none
+      and value is :slot(_) | :bits(Bits { is_stored: false, .. }) {
+    @state.tangled.add(slot.step)
+  }
 }
 
 fn Tracer.operate_on_bits(
@@ -31,6 +62,7 @@ fn Tracer.operate_on_bits(
   type: Type,
 ) -> Bits? {
   :integer(size, is_signed) = type.kind else return none
+  if operator is :join and (slot_in(left) else slot_in(right)) is not none { return none }
   first = try @bits_of(left, type)
   moved = match operator {
     :shift_left => first.shifted_left(try Size.of(try @number(right)))
@@ -61,7 +93,13 @@ fn combined(operator: Operator, subject: Bits, mask: Bits, size: Size) -> Bits? 
 
 // Arithmetic only makes a field negative by subtracting in a signed type, or by a negative
 // constant.
-fn Tracer.scaled_by(self, operator: Operator, value: Value, constant: Value, type: Type) -> Value {
+fn Tracer.scaled_by(
+  edit self,
+  operator: Operator,
+  value: Value,
+  constant: Value,
+  type: Type,
+) -> Value {
   outcome = scaled(value)
   (:scaled(:input(_)), :integer(size, is_signed)) = (outcome, type.kind) else return outcome
   before = @bits_of(value, type) else return outcome

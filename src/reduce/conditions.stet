@@ -28,14 +28,12 @@ fn Tracer.condition(edit self, position: Size) -> Condition {
 }
 
 fn Tracer.condition_of(edit self, take value: Value) -> Condition {
+  @note_use(value)
   match take value {
     :boolean(truth) => Condition { truth }
     :test(if_true, if_false) => Condition { if_true, if_false }
     :setting(origin) => Condition { if_true: [:assumed(origin)], if_false: [:assumed(origin)] }
-    other => {
-      @note_use(other)
-      Condition {}
-    }
+    else => Condition {}
   }
 }
 
@@ -106,11 +104,33 @@ fn Tracer.test(edit self, operator: Operator, left: Value, right: Value) -> Valu
     return :boolean(compares(operator, a, b))
   }
 
+  // A test of some bits only uses them if its outcome is used.
+  if operator is :equal | :unequal
+      and (@test_bits(left, right) else @test_bits(right, left)) is some(is_equal) {
+    return if operator is :equal { is_equal } else { inverted(is_equal) }
+  }
+
   @note_use(left)
   @note_use(right)
   if operator is not :equal | :unequal { return :unknown }
   is_equal = @test_equal(left, right) else @test_equal(right, left) else return :unknown
   if operator is :equal { is_equal } else { inverted(is_equal) }
+}
+
+// Whether bits that were cut from a slot equal a constant, wherever they've been moved to.
+fn Tracer.test_bits(self, subject: Value, other: Value) -> Value? {
+  :bits(Bits { runs: [run], is_packed: true, .. }) = subject else return none
+  slot = try slot_in(subject)
+  constant = try constant_bits(other)
+  wanted = constant & run.mask
+  signs: u64 = if wanted.bit_width() == run.mask.bit_width() { run.signs } else { 0 }
+  if constant != (wanted | signs) { return :boolean(false) }
+
+  number = try Int.of(wanted >> run.low())
+  if @number(:slot(slot)) is some(known) { return :boolean(known == number) }
+  var if_false = List<Fact>()
+  if run.mask.count_ones() == 1 { if_false.push(:equals(:slot(slot), :integer(1 - number))) }
+  :test([:equals(:slot(slot), :integer(number))], if_false)
 }
 
 fn Tracer.test_equal(self, subject: Value, given: Value) -> Value? {

@@ -25,7 +25,7 @@ fn Tracer.evaluate(edit self, position: Size) -> Value {
     }
     :invert(of) => {
       operand = @evaluate(of)
-      @note_use(operand)
+      if operand is not :test(_, _) { @note_use(operand) }
       inverted(operand)
     }
     :binary(:both | :either, _, _) => @condition_value(position, site)

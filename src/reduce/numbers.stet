@@ -13,8 +13,11 @@ fn Tracer.number(self, value: Value) -> Int? {
 
 fn Tracer.operate(edit self, operator: Operator, left: Value, right: Value, type: Type) -> Value {
   if is_bitwise(operator) and @operate_on_bits(operator, left, right, type) is some(bits) {
-    return :bits(bits)
+    return @value_with(bits, type)
   }
+
+  if operator is :shift_left | :shift_right | :mask | :clear { @note_tangle(left) }
+  if operator is :mask { @note_tangle(right) }
 
   if @number(left) is some(a) and @number(right) is some(b) {
     return if arithmetic(operator, a, b) is some(number) { as_type(number, type) } else { :unknown }
@@ -49,9 +52,10 @@ fn as_type(number: Int, type: Type) -> Value {
 }
 
 fn scaled(given: Value) -> Value {
+  if slot_in(given) is some(slot) { return :scaled(:slot(slot)) }
   value = plain(given)
   match value {
-    :input(_) | :slot(_) => :scaled(value)
+    :input(_) => :scaled(value)
     :scaled(_) => value
     else => :unknown
   }

@@ -8,14 +8,11 @@ part of reduce
 // part.
 type Stored { slot: Slot, part: Key? }
 
-fn slot_in(value: Value) -> Slot? {
-  if value is :slot(at) | :scaled(:slot(at)) { at } else { none }
-}
-
 fn Tracer.look_at(edit self, address: Address) -> Value {
   value = @state.memory.load(address)
   if slot_in(value) is some(slot) and address.keys.last() is some(part) {
     @state.looked_at.add(Stored { slot, part })
+    if value is :bits(bits) { return :bits(Bits { ..bits, is_stored: true }) }
   }
 
   value
@@ -45,11 +42,11 @@ fn Tracer.note_overwrite(edit self, address: Address, value: Value) {
   }
 }
 
-fn Tracer.mark_overwritten(edit self) {
-  for stored in replace(edit @state.overwritten, []) {
-    if not @state.looked_at.has(stored)
-        and not @state.looked_at.has(Stored { ..stored, part: none }) {
-      @set_content(stored.slot.step, :overwritten)
-    }
-  }
+fn Tracer.overwritten_slots(self) -> List<Slot> {
+  @state.overwritten
+    .filter(
+      stored => not @state.looked_at.has(stored)
+        and not @state.looked_at.has(Stored { ..stored, part: none })
+    )
+    .map(stored => stored.slot)
 }

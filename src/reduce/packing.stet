@@ -100,10 +100,15 @@ fn State.has_piece_of(self, step: Size, name: Str, size: Size) -> Bool {
   parts.any(part => part.end - part.low < size and name_of(part.content) == name)
 }
 
-// A field that's written without its lowest bits may be split, so no piece of it is the field.
-fn doubt_shifted(edit writer: State) {
+// A field that's written without its lowest bits may be split. Unless the reader puts it back in
+// the same way, no piece of it is the field.
+fn doubt_shifted(edit writer: State, altered: [Place]) {
   for run in copy writer.shifted {
     :input(path) | :scaled(:input(path)) = run.source else continue
+    if altered.any(place => place.path == path and place.form == :shifted(run.dropped())) {
+      continue
+    }
+
     for step in 0..writer.steps.size {
       if writer.has_piece_of(step, path, run.size) { writer.doubt_word(step, not_a_field) }
     }

@@ -9,6 +9,7 @@ part bitwise
 part calls
 part transfers
 part packing
+part unpacking
 part overwrites
 part versions
 part conditions
@@ -25,7 +26,7 @@ import ../go_source {
 }
 import ../helper_table { Side }
 import ../layout { Content, Count, Field, Shape, Site, Step, Width, version_name }
-import ../memory { Address, Amount, Fact, Key, Memory, Origin, Place, Slot, Value, plain }
+import ../memory { Address, Amount, Fact, Key, Memory, Origin, Place, Slot, Value, plain, slot_in }
 import ../spread { Calls }
 import ../word { Part, Word }
 
@@ -61,6 +62,10 @@ type State {
   used: Map<Size, u64> = Map(),  // each step's bits that were computed with, and not just skipped
   shifted: List<Run> = [],  // the fields that were written without their lowest bits
   altered: List<Place> = [],  // the reader's places that may not get what was written
+  // the slots that shifts and masks gave, and whether only from what was already stored
+  cuts: Map<Slot, Bool> = Map(),
+  tangled: Set<Size> = Set(),  // steps with a shift or a mask that couldn't be followed
+  whole: Set<Size> = Set(),    // steps that turned out to be one row, so their bits aren't traced
   looked_at: Set<Stored> = Set(),
   overwritten: List<Stored> = [],
   stream: Size? = none,  // the cell that the helpers have to be given
@@ -85,7 +90,7 @@ pub fn layouts_of(
   version: Int,
 ) -> (List<Step>, List<Step>) {
   var put = traced(catalog, writer, :write, version), got = traced(catalog, reader, :read, version)
-  doubt_shifted(edit put)
+  doubt_shifted(edit put, got.altered)
   doubt_altered(put, edit got)
   if is_version_misplaced(put, got) {
     put.name_version_by_place()
@@ -97,7 +102,9 @@ pub fn layouts_of(
 
   // The reader's other checks on such a field are checks on the version, and may refuse it.
   for slot in checked_versions(written, expected) {
-    again = retraced(catalog, reader, :read, version, :slot(slot))
+    var whole = copy got.whole
+    if not got.cuts.any((cut, _) => cut.step == slot.step) { whole.add(slot.step) }
+    again = retraced(catalog, reader, :read, version, :slot(slot), whole)
     if again.steps.any(
       step => step.shape is :refusal or (step.doubt() == may_refuse and not got.steps.has(step))
     ) {
@@ -110,17 +117,28 @@ pub fn layouts_of(
 
 fn State.calls(self) -> Calls { Calls { steps: @steps, words: @words } }
 
-fn traced(catalog: Catalog, function: Function, side: Side, version: Int) -> State {
-  var tracer = Tracer { catalog, side, version }
+// Some bits of a word may be taken for a count or the version, and then get no row of their own.
+// The function is then traced again, with that word among the `whole` ones.
+fn traced(
+  catalog: Catalog,
+  function: Function,
+  side: Side,
+  version: Int,
+  whole: Set<Size> = Set(),
+) -> State {
+  var tracer = Tracer { catalog, side, version, state: State { whole } }
   tracer.run_top(function)
-  if tracer.late_version() is some(source) {
-    again = retraced(catalog, function, side, version, source)
+  if tracer.state.whole == whole and tracer.late_version() is some(source) {
+    again = retraced(catalog, function, side, version, source, whole)
 
     // After an unknown step the source is only a guess, which mustn't lead to agreement.
-    if not tracer.has_given_up() or again.steps is [Step { shape: :refusal, .. }] { return again }
+    if not tracer.has_given_up() or again.steps is [Step { shape: :refusal, .. }] {
+      tracer.state = again
+    }
   }
 
-  tracer.state
+  if tracer.state.whole == whole { return tracer.state }
+  traced(catalog, function, side, version, tracer.state.whole)
 }
 
 // Traces the function, knowing from the start which input or slot is the version.
@@ -130,8 +148,9 @@ fn retraced(
   side: Side,
   version: Int,
   source: Value,
+  whole: Set<Size>,
 ) -> State {
-  var tracer = Tracer { catalog, side, version, state: State { version_source: source } }
+  var tracer = Tracer { catalog, side, version, state: State { version_source: source, whole } }
   tracer.run_top(function)
   tracer.state
 }
@@ -200,13 +219,11 @@ fn Tracer.run_top(edit self, function: Function) {
 
   if @side is :read {
     variables = function.parameters + function.results
-    @mark_overwritten()
     @name_slots((arguments + results)[record_at], root_path(variables[record_at].type))
   } else {
     @add_constants(0)
+    @name_version()
   }
-
-  @name_version()
 }
 
 fn Tracer.argument_for(edit self, parameter: Variable, is_record: Bool) -> Value {

@@ -76,7 +76,7 @@ fn reduced(source: Str, side: Side, version: Int = 1) -> Text {
   found = Catalog(package, helper_table.parse(helpers))
   function = found.function("F") else panic("the source has an F")
   var state = traced(found, function, side, version)
-  doubt_shifted(edit state)
+  doubt_shifted(edit state, [])
   on_one_line(spread.layouts(state.calls(), Calls {}).0)
 }
 
@@ -121,8 +121,8 @@ test "a reader's fields are named after where they end up" {
 
 test "a value that's computed with isn't skipped, even if it's also thrown away" {
   body = each(
-    "m := r.U8(); _ = m; f.A = m & 15",
-    "m := r.U8(); f.A = m & 15; _ = m",
+    "m := r.U8(); _ = m; f.A = m & 21",
+    "m := r.U8(); f.A = m & 21; _ = m",
     "m := r.U8(); f.A = uint8(float32(m)) & 15; _ = m",
   )
   expect reads(body) == "?({not_kept}):8"
@@ -163,7 +163,7 @@ test "a field keeps its name in other units, but not when it's mixed" {
 
   mixed = each("f.A + f.B", "f.A<<4 + f.B", "uint8(f.Wide >> 8)", "^f.A")
   expect writes("w.U8({mixed})") == "?(can't tell which part of the record is written):8"
-  expect reads("f.A = r.U8() & 15") == "?({not_kept}):8"
+  expect reads("f.A = r.U8() % 16") == "?({not_kept}):8"
 }
 
 test "the package's own functions are followed" {
@@ -1030,7 +1030,7 @@ test "bytes that are computed with and then overwritten give what a local array 
 
 test "a scratch field may be used through a copy of the record" {
   body = each("f.A = f.lowB(); f.B = r.U8()", "g := *f; f.B = r.U8(); f.A = g.lowB()")
-  expect reads("f.B = r.U8(); {body}", scratch_helpers) == "?({not_kept}):8; B:8"
+  expect reads("f.B = r.U8(); {body}", scratch_helpers) == "(unused):4 big; A:4 big; B:8"
 }
 
 test "a field that's overwritten unused is missing, whatever was done before it was stored" {
@@ -1167,4 +1167,100 @@ test "the rules for fields hold for a writer's parts" {
   expect writes("w.U8(f.A<<4 | f.N&15); w.Raw(f.Data[:{each("f.N", "f.N&15")}])")
     == "A:4 big; N:4 big; Data:8 * N"
   expect writes("w.U8(f.A<<4 | f.N&15); w.Raw(f.Data[:f.N&7])").contains("?(")
+}
+
+test "each way to take a word apart" {
+  body = each(
+    "f.A = v >> 4; f.B = 15 & v; _ = v",
+    "_ = v; f.A = v & 0xf0 >> 4; f.B = v &^ 0xf0",
+    "f.A = uint8(int8(v) >> 4); f.B = v << 4 >> 4",
+    "f.A = v & 0xf0 / 16; f.B = v&15 + 1",
+    "f.B = v & 15; v >>= 4; f.A = v & 15; v >>= 2",
+    "f.A, f.B = cut(int(v), 4, 4), cut(int(v), 0, 4)",
+    "f.B = v; f.A = f.B >> 4; f.B &= 15",
+    `f.A = v >> 4; f.B = v & 15; f.N = f.A & 3; f.Wide = uint16(f.A & 5); if f.B&1 != 0 || v > 99 { return ErrBad }`,
+  )
+  expect reads(
+    "v := r.U8(); {body}",
+    `func cut(v, at, n int) uint8 { return uint8(v >> at & ^(-1 << n)) }`,
+  ) == "A:4 big; B:4 big"
+}
+
+test "a word that's kept whole is one row" {
+  start = "v, _ := r.U16(); f.Wide = v"
+  expect reads("{start}; f.A = uint8(v >> 8); f.On = v&5 != 0; f.Version = uint8(v & 7)")
+    == "Wide:16 big"
+  expect reads("{start}; f.A = uint8(v >> 8); f.B = uint8(v)") == "Wide, B:16 big"
+  expect reads("{start}; r.Raw(int(v & 7))")
+    == "Wide:16 big; ?(can't tell how many bits R.Raw uses)"
+  expect reads("{start}; version := v & 7; if version > 1 \{ r.U8() }").contains(on_data)
+
+  narrowed = `version, _ := r.U16(); f.Version = uint8(version); if version > 1 { return ErrBad }`
+  expect reads(narrowed, version: 1) == "<version> = 1:16 big"
+  expect reads(narrowed, version: 2) == "(refuses)"
+}
+
+test "a reader's booleans, constants and counts may be parts" {
+  expect reads("v := r.U8(); f.On = v&0x80 == 0x80; f.Off = !(v&0x7f != 0)")
+    == "On:1 big; !Off:7 big"
+  expect reads(`if v := r.U8(); v&0x80 == 0 || v&0x70 != 0x50 { return ErrBad }`)
+    == "= 1:1 big; = 5:3 big; (unused):4 big"
+  expect reads(`if r.U8()&0xf0 != 5 { return ErrBad }`) == "(refuses)"
+  expect reads(`v, _ := r.U16(); if int8(v) != -1 { return ErrBad }; f.A = uint8(v >> 8)`)
+    == "A:8 big; = 255:8 big"
+  expect reads("v, _ := r.U16(); f.N = uint8(v); f.Data = r.Raw(int(f.N)); f.A = uint8(v >> 8)")
+    == "A:8 big; N, len(Data):8 big; Data:8 * N, len(Data)"
+  expect reads("v := r.U8(); f.A = v >> 4; f.A = v & 7; _ = v&8 != 0")
+    == "(overwritten):4 big; (unused):1 big; A:3 big"
+}
+
+test "the version may be a part, and a check on its bits may refuse it" {
+  keep = "f.Version = v >> 5; f.A = v & 31"
+  around = each("CHECK; {keep}", "{keep}; CHECK", "f.Version = v; {keep}; CHECK")
+  body = "v := r.U8(); {around}".replace("CHECK", `if TEST { return ErrBad }`)
+  exact = body.replace("TEST", each("v>>5 > 1", "v&0xe0 != 0x20"))
+  expect reads(exact, version: 1) == "<version> = 1:3 big; A:5 big"
+  expect reads(exact, version: 2) == "(refuses)"
+  expect reads(body.replace("TEST", each("v >= 0x40", "v>>6 != 0")), version: 2).contains("?(")
+}
+
+test "words that a reader can't be followed into" {
+  use = each(
+    "f.B = v & 5",
+    "f.B = v & 15; f.N = v >> global",
+    "f.B = v & 15; f.N = global & v",
+    "f.B = v&3 | v&12",
+    "f.B = v&3 + v&12",
+    `if v&15 > 3 { return ErrBad }`,
+  )
+  expect reads("v := r.U8(); f.A = v >> 4; {use}") == "?({not_kept}):8"
+  expect reads("f.Wide = uint16(r.U8())<<8 | uint16(r.U8())") == "?({not_kept}):8; ?({not_kept}):8"
+  expect reads("f.A = uint8(r.Varint() & 15)") == "?({not_kept}):varint"
+  expect reads(`v := r.U8(); f.On = v&1 != 0; f.N = v & 7; if f.N > 5 { return ErrBad }`)
+    == "?(N and On overlap):8"
+}
+
+test "a word that one side only converts, fixes or skips is divided if the other packs it" {
+  expect verdict_on("w.U16(0x5000 | uint16(f.A))", "f.A = uint8(r.Bits(16))") == :agree
+  expect verdict_on("w.U16(uint16(f.A))", "f.A = uint8(r.Bits(16) & 255)") == :agree
+  expect verdict_on("w.U16(f.Wide & 0xfff)", "f.Wide = uint16(uint8(r.Bits(16)))") == :differ(1)
+  expect verdict_on("w.U8(0x51)", `if r.U8()>>4 != 5 { panic(0) }`) == :agree
+  expect verdict_on("w.U8(0x51)", "r.Bits(4); r.Bits(4)") == :differ(0)
+  expect verdict_on("w.U8(0); w.U8(f.A & 15)", "r.Bits(12); f.A = uint8(r.Bits(4))") == :agree
+}
+
+test "a part without its field's low bits has to be the same on both sides" {
+  expect verdict_on("w.U8(f.A & 0xf0)", "f.A = r.U8() & 0xf0") == :agree
+  expect verdict_on("w.U8(f.A / 16 << 4)", "f.A = r.U8() & 0xf0") == :agree
+  expect verdict_on("w.U8(f.A << 4)", "f.A = r.U8() & 0xf0") == :unclear(0)
+  expect verdict_on("w.U8(f.A & 0xf0)", "f.A = r.U8() >> 4 << {each(0, 1)}") == :unclear(0)
+}
+
+test "a reader for one version may check it in a part" {
+  writer = "w.U8(f.Version<<4 | f.A)"
+  reader = `v := r.U8(); if v&0xf0 != 0x20 { panic(0) }; f.A = v & 15`
+  expect verdict_on(writer, reader, 1) == :differ(0)
+  expect verdict_on(writer, reader, 2) == :agree
+  expect verdict_on(writer, "{reader}; if v > 0x1f \{ panic(0) }", 2) is not :agree
+  expect verdict_on("w.U8(f.Version & 7)", `if r.U8() != 2 { panic(0) }`, 2) == :agree
 }

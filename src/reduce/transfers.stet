@@ -1,4 +1,4 @@
-// Turns each call of a helper into a field, and finds out what the reader's fields hold.
+// Turns each call of a helper into a field, and notes what's done with a reader's.
 part of reduce
 
 const not_kept = "can't tell where the value that's read ends up"
@@ -162,7 +162,7 @@ fn Tracer.used_bits(self, step: Size) -> u64 { @state.used.get(step) else 0 }
 
 // This only matters if the slot doesn't end up in the record after all.
 fn Tracer.discard(edit self, value: Value) {
-  if @contents(value) is :slot(slot) and not @state.used.has(slot.step) {
+  if plain(@contents(value)) is :slot(slot) and not @state.used.has(slot.step) {
     @set_content(slot.step, :filler)
   }
 }
@@ -176,47 +176,5 @@ fn Tracer.add_constants(edit self, first: Size) {
       :value([path], none) = content else return none
       Content.value([path], constant_text(try known.get(:input(path))))
     })
-  }
-}
-
-// Names each field that was read after the places that hold it in the finished record.
-fn Tracer.name_slots(edit self, record: Value, root: Str) {
-  var names = Map<Slot, List<Text>>()
-  for place in @state.memory.slots_in(record, root) {
-    names.get_or_insert(place.slot, []).push_unique(place.path)
-    if place.form is :flag(true) { @state.field(place.slot.step).inverted.push(place.path) }
-    if place.form is :compared { @state.altered.push(place) }
-  }
-
-  for source, _ in @state.known {
-    if source is :slot(slot) and not names.has(slot) { names[slot] = [] }
-  }
-
-  for slot, places in names {
-    constant = if @state.known.get(:slot(slot)) is some(value) {
-      constant_text(value)
-    } else {
-      none
-    }
-
-    @set_content(slot.step, :value(places, constant))
-  }
-
-  for step, slot in @state.counted_by {
-    count = Count.field(names.get(slot) else continue)
-    match edit @state.steps[step].shape {
-      :field(field) => field.width = :bytes(count)
-      :repeat(rounds) => rounds = count
-      else => panic("only a field or a group has a count")
-    }
-  }
-}
-
-// A boolean that's compared with some other constant may come back inverted.
-fn doubt_altered(writer: State, edit reader: State) {
-  for place in copy reader.altered {
-    if writer.written.has(place.path) {
-      reader.field(place.slot.step).content = :unknown("{place.path} isn't compared with 0 or 1")
-    }
   }
 }

@@ -36,12 +36,26 @@ fn Tracer.given_version(edit self, place: Value, expression: Expression) -> Valu
 
 // Called with each value that's put in a holder.
 fn Tracer.note_version(edit self, value: Value, site: Site) {
-  if plain(value) is :slot(_) | :input(_) { _ = @take_as_version(plain(value), site) }
+  if plain(value) is :slot(_) | :input(_) {
+    _ = @take_as_version(plain(value), site)
+  } else {
+    @note_tangle(value)
+  }
+
   if value is :scaled(:slot(_)) { @give_up(site, "the version is computed from what's read") }
 }
 
 // Only one field can be the version, or a swap of two of them would go unseen.
 fn Tracer.take_as_version(edit self, source: Value, site: Site) -> Value {
+  // A holder may have a whole word in it until the version is cut from that.
+  if (copy @state.version_source, source) is (some(:slot(earlier)), :slot(slot)) {
+    if earlier.is_inside(slot) { return :version }
+    if slot.is_inside(earlier) {
+      @note_bits(slot)
+      @state.version_source = source
+    }
+  }
+
   if @state.version_source is some(earlier) and earlier != source {
     return @lost(site, "more than one field holds the version")
   }
@@ -62,8 +76,7 @@ fn Tracer.or_setting(self, take outcome: Value, operands: [Value]) -> Value {
   has_version =
     operands.any(each => plain(each) is :version or @state.version_source == plain(each))
   if operands.all(
-    each => @is_steady(each)
-      or (has_version and each is :unknown | :bits(Bits { is_packed: true, .. }))
+    each => @is_steady(each) or (has_version and plain(each) is :unknown | :bits(_))
   ) {
     :setting(origin)
   } else {
@@ -72,6 +85,11 @@ fn Tracer.or_setting(self, take outcome: Value, operands: [Value]) -> Value {
 }
 
 fn Tracer.origin_of(self, value: Value) -> Origin {
+  if slot_in(value) is some(slot) {
+    has_version = @state.version_source is some(:slot(source)) and slot.overlaps(source)
+    return if has_version { :version } else { :package }
+  }
+
   match value {
     :setting(origin) => origin
     :version | :derived(_) => :version
@@ -89,7 +107,7 @@ fn Tracer.is_steady(self, value: Value) -> Bool {
     :scaled(inner) => @is_steady(inner)
     // The version's bits alone may decide a check on a whole word.
     :bits(bits) => @origin_of(value) is :version or bits.runs.all(run => @is_steady(run.source))
-    else => @number(value) is not none
+    else => @origin_of(value) is :version or @number(value) is not none
   }
 }
 
@@ -106,16 +124,10 @@ fn Tracer.late_version(self) -> Value? {
   if is_late { source } else { none }
 }
 
-// The field may have been written or read before it was put in a holder.
+// The field may have been written before it was put in a holder.
 fn Tracer.name_version(edit self) {
-  source = @state.version_source else return
+  some(:input(path)) = copy @state.version_source else return
   version = @version_content()
-  if source is :slot(slot) {
-    if @state.field(slot.step).content is :value(places, _) { @state.version_fields = places }
-    @set_content(slot.step, version)
-  }
-
-  :input(path) = source else return
   @state.version_fields = [path]
   for at in 0..@state.steps.size {
     @state.edit_contents(at, content => if name_of(content) == path { version } else { none })
@@ -147,11 +159,17 @@ fn checked_versions(writer: [Step], reader: [Step]) -> List<Slot> {
     if step.shape is :field(Field { content: :version(_), .. })
         and reader.get(at) is some(opposite)
         and compare.steps_match(step, opposite) {
-      found.push(Slot { step: opposite.origin })
+      found.push(slot_of(opposite))
     }
   }
 
   found
+}
+
+fn slot_of(row: Step) -> Slot {
+  :field(Field { width: :bits(size), low_bit: some(low), .. }) = row.shape
+    else return Slot { step: row.origin }
+  Slot { step: row.origin, mask: bits.lowest(size) << low }
 }
 
 fn Tracer.version_content(self) -> Content {
