@@ -159,7 +159,9 @@ func (l *lowering) function(name *ast.Ident, written *ast.FuncType, body *ast.Bl
 	for index := range signature.Results().Len() {
 		function.Results = append(function.Results, l.variable(signature.Results().At(index)))
 	}
-	if body != nil {
+	if body != nil && len(function.Results) == 0 {
+		function.Body = some(l.endingIn(ActionFinish{}, body))
+	} else if body != nil {
 		function.Body = some(l.statement(body))
 	}
 	l.out.Functions = append(l.out.Functions, function)
@@ -289,6 +291,12 @@ func (l *lowering) statement(stmt ast.Stmt) int {
 	return position
 }
 
+// endingIn spells out the return or the continue that's implied at the end of a body.
+func (l *lowering) endingIn(last Action, body *ast.BlockStmt) int {
+	parts := l.statements(body.List)
+	return l.addStatement(body, ActionBlock{append(parts, l.addStatement(body, last))})
+}
+
 func hasJump(stmt ast.Stmt) (found bool) {
 	ast.Inspect(stmt, func(node ast.Node) bool {
 		switch node := node.(type) {
@@ -373,7 +381,7 @@ func (l *lowering) action(stmt ast.Stmt) Action {
 			return ActionUnsupported{"a range that assigns to existing variables"}
 		}
 		loop := Loop{Counter: l.declared(stmt.Key), Item: l.declared(stmt.Value), Over: l.ranged(stmt.X)}
-		loop.Body = l.statement(stmt.Body)
+		loop.Body = l.endingIn(ActionSkip{}, stmt.Body)
 		return ActionRepeat{loop}
 	case *ast.DeferStmt:
 		return ActionUnsupported{"a defer"}
@@ -410,7 +418,7 @@ func (l *lowering) countedLoop(stmt *ast.ForStmt) Action {
 		has(test.Y, isCounter) {
 		return unsupported
 	}
-	return ActionRepeat{Loop{Counter: counter, Over: l.expression(test.Y), IsRetested: true, Body: l.statement(stmt.Body)}}
+	return ActionRepeat{Loop{Counter: counter, Over: l.expression(test.Y), IsRetested: true, Body: l.endingIn(ActionSkip{}, stmt.Body)}}
 }
 
 // declared returns the variable that this name declares, if it's a name that does.

@@ -189,7 +189,7 @@ pub fn Memory.slot_behind(self, value: Value) -> Slot? {
 
 fn slot_along(whole: Value, keys: [Key]) -> Slot? {
   match whole {
-    :test(_, _) => (try tested_slot(whole)).0
+    :test(_, _) | :flag(_, _) => (try tested_slot(whole)).0
     :parts(parts, _) => slot_along(try parts.get(try keys.first()), keys[1..])
     else => slot_in(whole)
   }

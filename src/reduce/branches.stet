@@ -1,5 +1,6 @@
-// Branches. One that depends on the record is understood only if it's a check, which either rejects
-// the record or carries on. The layout is then that of the records that pass.
+// Branches. One that depends on the record is understood if it's a check, which either rejects the
+// record or carries on. The layout is then that of the records that pass. The only other kind is in
+// flags.stet.
 part of reduce
 
 // A panic in the traced code.
@@ -24,12 +25,20 @@ type Attempt {
 // whether both sides have one.
 type Undecided { carries_on: Bool, has_field: Bool, exits: Exits }
 
-fn Tracer.run_branch(edit self, test: Size, then: Size, otherwise: Size?, site: Site) -> Flow {
+fn Tracer.run_branch(
+  edit self,
+  test: Size,
+  then: Size,
+  otherwise: Size?,
+  rest: [Size],
+  site: Site,
+) -> Flow {
   condition = @condition(test)
   if condition.truth is some(truth) {
-    return if truth { @run(then) } else { @run_optional(otherwise) }
+    return if truth { @run(then, rest) } else { @run_optional(otherwise, rest) }
   }
 
+  @note_flag(condition)
   if @undecided.get(test) is some(branch) { return @give_up_on_branch(branch, then, site) }
 
   before = copy @state
@@ -39,7 +48,7 @@ fn Tracer.run_branch(edit self, test: Size, then: Size, otherwise: Size?, site: 
     @state = before
     @note_rejection(first)
     @learn(condition.if_false, site)
-    return @run_optional(otherwise)
+    return @run_optional(otherwise, rest)
   }
 
   after_first = replace(edit @state, copy before)
@@ -58,10 +67,21 @@ fn Tracer.run_branch(edit self, test: Size, then: Size, otherwise: Size?, site: 
       and not second.has_worked
       and condition.skips_work_if is none {
     @frame().may_fail = first.may_fail or second.may_fail
-    @state.looked_at = after_first.looked_at.union(after_second.looked_at)
+    @state.take_uses(after_first, after_second)
 
     // What's returned may refer to the checks that were made on the way, which have all passed.
     @state.checks.extend(after_first.checks[@state.checks.size..])
+    return flow
+  }
+
+  if condition.flag is some(flag)
+      and @merge(
+        flag,
+        Arm { state: after_first, attempt: first },
+        Arm { state: after_second, attempt: second },
+        rest,
+        site,
+      ) is some(flow) {
     return flow
   }
 
@@ -73,6 +93,16 @@ fn Tracer.run_branch(edit self, test: Size, then: Size, otherwise: Size?, site: 
 
   @undecided[test] = branch
   @give_up_on_branch(branch, then, site)
+}
+
+// What either side of a branch did with the reader's slots still counts.
+fn State.take_uses(edit self, first: State, second: State) {
+  @looked_at = first.looked_at.union(second.looked_at)
+  @tangled = first.tangled.union(second.tangled)
+  @used = first.used
+  for step, mask in second.used { @used.get_or_insert(step, 0) |= mask }
+  @cuts = first.cuts
+  for slot, is_stored in second.cuts { _ = @cuts.get_or_insert(slot, is_stored) }
 }
 
 // In `if !ok { return ok }`, the result is false, whatever `ok` was worked out from.
@@ -108,8 +138,8 @@ fn Tracer.give_up_on_branch(edit self, branch: Undecided, then: Size, site: Site
   flow
 }
 
-fn Tracer.run_optional(edit self, statement: Size?) -> Flow {
-  if statement is some(position) { @run(position) } else { :onward }
+fn Tracer.run_optional(edit self, statement: Size?, rest: [Size] = []) -> Flow {
+  if statement is some(position) { @run(position, rest) } else { :onward }
 }
 
 fn Tracer.attempt(edit self, facts: [Fact], statement: Size?, site: Site) -> Attempt {

@@ -6,6 +6,7 @@ type Condition {
   if_true: List<Fact> = [],
   if_false: List<Fact> = [],
   skips_work_if: Bool? = none,  // the outcome in which && or || may have skipped a read or a store
+  flag: Value? = none,  // the boolean that it's the same as, if that may be one of the record's
 }
 
 fn Condition.negated(take self) -> Condition {
@@ -14,6 +15,7 @@ fn Condition.negated(take self) -> Condition {
     if_true: @if_false,
     if_false: @if_true,
     skips_work_if: @skips_work_if.map(outcome => not outcome),
+    flag: @flag.map(flag => inverted(flag)),
   }
 }
 
@@ -28,13 +30,25 @@ fn Tracer.condition(edit self, position: Size) -> Condition {
 }
 
 fn Tracer.condition_of(edit self, take value: Value) -> Condition {
-  @note_use(value)
+  if value is :test(_, _) and @is_steady(value) {
+    return @condition_of(:setting(@origin_of(value)))
+  }
+
+  is_flag =
+    value is :input(_) | :slot(_) | :flag(_, _) or memory.tested_slot(value) is some((_, :flag(_)))
+  flag: Value? = if is_flag { value } else { none }
+  if not is_flag { @note_use(value) }
   match take value {
     :boolean(truth) => Condition { truth }
-    :test(if_true, if_false) => Condition { if_true, if_false }
+    :test(if_true, if_false) => Condition { if_true, if_false, flag }
     :setting(origin) => Condition { if_true: [:assumed(origin)], if_false: [:assumed(origin)] }
-    else => Condition {}
+    else => Condition { flag }
   }
+}
+
+// A flag is only used once something depends on it, which in `flag && version > 1` it may not.
+fn Tracer.note_flag(edit self, condition: Condition) {
+  if condition.flag is some(flag) { @note_use(flag) }
 }
 
 // Works out `left || right`, or with `negate`, `!left || !right`.
@@ -60,10 +74,14 @@ fn Tracer.either(edit self, left: Size, right: Size, negate: Bool, site: Site) -
   }
 
   if @has_worked_since(start) or first.skips_work_if == true or second.skips_work_if == true {
-    return Condition { ..whole, skips_work_if: true }
+    whole.skips_work_if = true
+  } else if second.truth is some(truth) {
+    return if truth { second } else { Condition { ..whole, flag: first.flag } }
   }
 
-  if second.truth == true { second } else { whole }
+  @note_flag(first)
+  @note_flag(second)
+  whole
 }
 
 fn assumed_in(facts: [Fact]) -> List<Origin> {
@@ -82,6 +100,7 @@ fn Tracer.condition_value(edit self, position: Size, site: Site) -> Value {
   condition = @condition(position)
   if condition.skips_work_if is not none { return @lost(site, partly_run) }
   if condition.truth is some(truth) { return :boolean(truth) }
+  if condition.flag is some(flag) { return flag }
   origins = assumed_in(condition.if_true + condition.if_false)
   if origins.is_empty() { return :unknown }
   :setting(origins.first_where(origin => origin is not :parameter) else :parameter)

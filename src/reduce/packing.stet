@@ -1,10 +1,13 @@
 // Finds the parts of the words that a writer builds.
 part of reduce
 
+type Written { step: Size, value: Value, type: Type }
+
 // Fills in the step of a helper that's given this value, as a parameter of this type.
 fn Tracer.write(edit self, step: Size, value: Value, type: Type) {
   width = copy @state.field(step).width
   whole = plain(value)
+  @state.last_written = Written { step, value, type }
   @set_content(step, @content_written(@contents(whole), width))
   @state.field(step).inverted = inverted_in(whole)
   @note_written(whole, room_in(width, type))

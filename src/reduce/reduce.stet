@@ -14,6 +14,7 @@ part overwrites
 part versions
 part conditions
 part branches
+part flags
 part slices
 part loops
 part streams
@@ -50,6 +51,7 @@ type State {
   round: Round = Round {},  // of the innermost
   // the inputs that are in the stream as they are, and their bits
   written: Map<Text, Size> = Map(),
+  last_written: Written? = none,
   counted_by: Map<Size, Slot> = Map(),  // for a reader's step, the slot that has its count
   stores: List<Address> = [],           // in the order that they were made
   checks: List<Check> = [],

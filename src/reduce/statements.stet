@@ -117,7 +117,8 @@ fn Tracer.address_of(self, variable: Variable) -> Address {
   }
 }
 
-fn Tracer.run(edit self, position: Size) -> Flow {
+// `rest` has the statements that come next, as far as the end of their block.
+fn Tracer.run(edit self, position: Size, rest: [Size] = []) -> Flow {
   statement = @catalog.package.statements[position]
   match statement.action {
     :evaluate(expression) => for value in @evaluate_all([expression]) { @discard(value) }
@@ -126,15 +127,15 @@ fn Tracer.run(edit self, position: Size) -> Flow {
     :finish(values) if @frame().rejects_by_false =>
       return :returned(@checked_results(values, statement.site))
     :finish(values) => return :returned(@results_from(values))
-    :block(statements) => for each in statements {
-      flow = @run(each)
+    :block(statements) => for at, each in statements {
+      flow = @run(each, if at + 1 < statements.size { statements[at + 1..] } else { rest })
       if flow is not :onward { return flow }
     }
     :branch(condition, then, otherwise) =>
-      return @run_branch(condition, then, otherwise, statement.site)
+      return @run_branch(condition, then, otherwise, rest, statement.site)
     :breakable(inner) => {
       outer = @frame().exits
-      flow = @run(inner)
+      flow = @run(inner, rest)
       @frame().exits.may_break = outer.may_break
       if flow is not :left { return flow }
     }

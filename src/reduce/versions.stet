@@ -73,6 +73,13 @@ fn Tracer.or_setting(self, take outcome: Value, operands: [Value]) -> Value {
   if outcome is :integer(number) and origin is :version { return :derived(number) }
   if outcome is not :unknown | :test(_, _) | :setting(_) { return outcome }
 
+  // A test of a word's bits may be a part of its own. It's only a setting once it's relied on.
+  if outcome is :test([:equals(:slot(slot), :integer(_))], _)
+        | :test(_, [:equals(:slot(slot), :integer(_))])
+      and @state.cuts.has(slot) {
+    return outcome
+  }
+
   has_version =
     operands.any(each => plain(each) is :version or @state.version_source == plain(each))
   if operands.all(
@@ -94,10 +101,17 @@ fn Tracer.origin_of(self, value: Value) -> Origin {
     :setting(origin) => origin
     :version | :derived(_) => :version
     :scaled(inner) => @origin_of(inner)
+    :test(_, _) if @tested_cut(value) is some(slot) => @origin_of(:slot(slot))
     :bits(bits) if bits.is_derived or bits.runs.any(run => @origin_of(run.source) is :version) =>
       :version
     else => if @state.version_source == value { :version } else { :package }
   }
+}
+
+// The bits that a test is of, if they're cut from a word and aren't the version itself.
+fn Tracer.tested_cut(self, test: Value) -> Slot? {
+  (slot, _) = try memory.tested_slot(test)
+  if @state.cuts.has(slot) and @state.version_source != :slot(slot) { slot } else { none }
 }
 
 // Whether the value is the same for every record of this version.
@@ -105,8 +119,12 @@ fn Tracer.is_steady(self, value: Value) -> Bool {
   match value {
     :setting(_) | :zero | :nil | :typed_nil | :boolean(_) | :literal(_, _) => true
     :scaled(inner) => @is_steady(inner)
-    // The version's bits alone may decide a check on a whole word.
-    :bits(bits) => @origin_of(value) is :version or bits.runs.all(run => @is_steady(run.source))
+    :test(_, _) if @tested_cut(value) is some(slot) =>
+      @origin_of(value) is :version or @number(:slot(slot.whole())) is not none
+    // The version's bits alone may decide a check on a whole word, and so may the constants that a
+    // flag chooses between.
+    :bits(bits) => @origin_of(value) is :version
+      or bits.runs.all(run => run.source is :flag(_, _) or @number(run.source) is not none)
     else => @origin_of(value) is :version or @number(value) is not none
   }
 }
