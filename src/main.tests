@@ -413,3 +413,347 @@ test "a missing reserved byte isn't a swap when the reader also has an extra fie
 
   with_tool(() => { expect run_on(pair, "versions 1") == expected })
 }
+
+const word_helpers = `
+  write W.U8 8
+  write W.U16 16 big
+  write W.L16 16 little
+  write W.Bits arg2 big
+  read R.U8 8
+  read R.U16 16 big
+  read R.L16 16 little
+  read R.Bits arg1 big
+  pair Enc Dec
+  `
+
+const word_streams = `
+  package p
+  import "errors"
+  var ErrBad = errors.New("bad")
+  // The table says what each helper does, so their bodies are left out.
+  type W struct{}
+  type R struct{}
+  func (w *W) U8(v uint8)           {}
+  func (w *W) U16(v uint16)         {}
+  func (w *W) L16(v uint16)         {}
+  func (w *W) Bits(v uint64, n int) {}
+  func (r *R) U8() uint8            { return 0 }
+  func (r *R) U16() uint16          { return 0 }
+  func (r *R) L16() uint16          { return 0 }
+  func (r *R) Bits(n int) uint64    { return 0 }
+  func bit(b bool) uint8 {
+    if b {
+      return 1
+    }
+    return 0
+  }
+  type Sample struct{ Channel, Value uint16 }
+  type T struct {
+    Version, N, M             uint8
+    A, B, C                   uint16
+    Trim                      int8
+    Clock                     uint32
+    Gear, Flaps, Stall, Valid bool
+    Samples                   []Sample
+  }
+  `
+
+fn expect_words(pair: Str, expected: CommandResult, versions: Str = "versions 1") {
+  with_tool(() => {
+    write_file("p/lib.go", word_streams)
+    write_file("p/a.go", "package p\n\n{pair}")
+    write_file("table", "{versions}\n{word_helpers}")
+    expect run_command("table p") == expected
+  })
+}
+
+test "each part of a word is a row" with scenarios {
+  pair = `
+    func Enc(w *W, f *T) {
+      v := f.A<<11 | f.B<<5 | f.C
+      if f.Valid { v |= 1 << 10 }
+      w.U16(v)
+      w.U8(f.N)
+    }
+
+    func Dec(r *R, f *T) error {
+      v := r.U16()
+      f.C = v & 31
+      f.B = (v & 0x3e0) >> 5
+      f.Valid = v&(1<<10) != 0
+      f.A = v >> 11
+      f.N = r.U8()
+      return nil
+    }
+    `
+  expected = CommandResult {
+    exit_code: 0,
+    stdout: `
+      Enc and Dec: agree
+
+      Version 1: the layouts match, and are 24 bits long
+         bit  writer  size   line    |  bit  reader  size   line
+           0  A       5 big  a.go:6  |    0  A       5 big  a.go:11
+           5  Valid   1 big  a.go:6  |    5  Valid   1 big  a.go:11
+           6  B       5 big  a.go:6  |    6  B       5 big  a.go:11
+          11  C       5 big  a.go:6  |   11  C       5 big  a.go:11
+          16  N       8      a.go:7  |   16  N       8      a.go:16
+
+      `,
+  }
+
+  expect_words(pair, expected)
+}
+
+test "swapped and inverted flags are marked" with scenarios {
+  pair = `
+    func Enc(w *W, f *T) {
+      w.U8(bit(f.Gear)<<2 | bit(f.Flaps)<<1 | bit(!f.Stall))
+    }
+
+    func Dec(r *R, f *T) error {
+      b := r.U8()
+      f.Gear = b&2 != 0
+      f.Flaps = b&4 == 4
+      f.Stall = b&1 == 1
+      return nil
+    }
+    `
+  expected = CommandResult {
+    exit_code: 1,
+    stdout: `
+      Enc and Dec: DIFFER
+
+      Version 1: the first difference is at bit 5: swapped
+         bit  writer  size   line    |  bit  reader    size   line
+           0  = 0     5 big  a.go:4  |    0  (unused)  5 big  a.go:8
+      >    5  Gear    1 big  a.go:4  |    5  Flaps     1 big  a.go:8  swapped
+      !    6  Flaps   1 big  a.go:4  |    6  Gear      1 big  a.go:8  swapped
+      !    7  !Stall  1 big  a.go:4  |    7  Stall     1 big  a.go:8  inverted
+
+      `,
+  }
+
+  expect_words(pair, expected)
+}
+
+test "a reader that leaves out a flag, or masks away bits, differs" with scenarios {
+  pair = `
+    func Enc(w *W, f *T) {
+      w.U8(bit(f.Gear)<<1 | bit(f.Flaps))
+      w.U16(f.A<<12 | f.B&0xfff)
+    }
+
+    func Dec(r *R, f *T) error {
+      f.Flaps = r.U8()&1 != 0
+      v := r.U16()
+      f.A = v >> 12
+      f.B = v & 0x7ff
+      return nil
+    }
+    `
+  expected = CommandResult {
+    exit_code: 1,
+    stdout: `
+      Enc and Dec: DIFFER
+
+      Version 1: the first difference is at bit 6: missing in the reader
+         bit  writer  size    line    |  bit  reader    size    line
+           0  = 0     6 big   a.go:4  |    0  (unused)  6 big   a.go:9
+      >    6  Gear    1 big   a.go:4  |    6  (unused)  1 big   a.go:9   missing in the reader
+           7  Flaps   1 big   a.go:4  |    7  Flaps     1 big   a.go:9
+           8  A       4 big   a.go:5  |    8  A         4 big   a.go:10
+      !                               |   12  (unused)  1 big   a.go:10  missing in the writer
+      !   12  B       12 big  a.go:5  |   13  B         11 big  a.go:10  different size
+
+      `,
+  }
+
+  expect_words(pair, expected)
+}
+
+test "the version, a count and a group's fields may be parts" with scenarios {
+  pair = `
+    func Enc(w *W, f *T) {
+      b := f.Version<<5 | uint8(len(f.Samples))&15
+      if f.Version >= 2 && f.Valid { b |= 16 }
+      w.U8(b)
+      for _, s := range f.Samples {
+        w.U16(s.Channel<<12 | s.Value&0xfff)
+      }
+    }
+
+    func Dec(r *R, f *T) error {
+      b := r.U8()
+      f.Version = b >> 5
+      if f.Version >= 2 { f.Valid = b&16 != 0 }
+      f.Samples = make([]Sample, b&15)
+      for i := range f.Samples {
+        v := r.U16()
+        f.Samples[i] = Sample{Channel: v >> 12, Value: v & 0xfff}
+      }
+      return nil
+    }
+    `
+  expected = CommandResult {
+    exit_code: 0,
+    stdout: `
+      Enc and Dec: agree
+
+      Version 1: the layouts match, and their length varies
+         bit  writer                 size    line    |  bit  reader                 size    line
+           0  <version> = 1          3 big   a.go:6  |    0  <version> = 1          3 big   a.go:13
+           3  = 0 [v1]               1 big   a.go:6  |    3  (unused) [v1]          1 big   a.go:13
+           4  len(Samples)           4 big   a.go:6  |    4  len(Samples)           4 big   a.go:13
+           8  repeat len(Samples) {          a.go:7  |    8  repeat len(Samples) {          a.go:17
+                Samples[i].Channel   4 big   a.go:8  |         Samples[i].Channel   4 big   a.go:18
+                Samples[i].Value     12 big  a.go:8  |         Samples[i].Value     12 big  a.go:18
+              }                                      |       }
+
+      Version 2: the layouts match, and their length varies
+         bit  writer                 size    line    |  bit  reader                 size    line
+           0  <version> = 2          3 big   a.go:6  |    0  <version> = 2          3 big   a.go:13
+           3  Valid [v2]             1 big   a.go:6  |    3  Valid [v2]             1 big   a.go:13
+           4  len(Samples)           4 big   a.go:6  |    4  len(Samples)           4 big   a.go:13
+           8  repeat len(Samples) {          a.go:7  |    8  repeat len(Samples) {          a.go:17
+                Samples[i].Channel   4 big   a.go:8  |         Samples[i].Channel   4 big   a.go:18
+                Samples[i].Value     12 big  a.go:8  |         Samples[i].Value     12 big  a.go:18
+              }                                      |       }
+
+      `,
+  }
+
+  expect_words(pair, expected, "versions 1 2\nversion-in T.Version")
+}
+
+test "a little word's parts are listed from its lowest bit up" with scenarios {
+  pair = `
+    func Enc(w *W, f *T) {
+      w.U8(f.N)
+      w.L16(0x5000 | (f.B&63)<<3 | f.A&7)
+    }
+
+    func Dec(r *R, f *T) error {
+      f.N = r.U8()
+      v := r.L16()
+      if v>>12 != 5 { return ErrBad }
+      f.A = v & 7
+      f.B = v >> 3 & 63
+      return nil
+    }
+    `
+  expected = CommandResult {
+    exit_code: 0,
+    stdout: `
+      Enc and Dec: agree
+
+      Version 1: the layouts match, and are 24 bits long
+         bit  writer  size      line    |  bit  reader    size      line
+           0  N       8         a.go:4  |    0  N         8         a.go:9
+           8  A       3 little  a.go:5  |    8  A         3 little  a.go:10
+          11  B       6 little  a.go:5  |   11  B         6 little  a.go:10
+          17  = 0     3 little  a.go:5  |   17  (unused)  3 little  a.go:10
+          20  = 5     4 little  a.go:5  |   20  = 5       4 little  a.go:10
+
+      `,
+  }
+
+  expect_words(pair, expected)
+}
+
+test "only one side need pack" with scenarios {
+  pair = `
+    func Enc(w *W, f *T) {
+      w.U8(f.N<<4 | f.M&15)
+      w.U16(f.A & 0xfff)
+      if f.Valid { w.U8(1) } else { w.U8(0) }
+    }
+
+    func Dec(r *R, f *T) error {
+      f.N = uint8(r.Bits(4))
+      f.M = uint8(r.Bits(4))
+      f.A = r.U16()
+      f.Valid = r.U8() != 0
+      return nil
+    }
+    `
+  expected = CommandResult {
+    exit_code: 0,
+    stdout: `
+      Enc and Dec: agree
+
+      Version 1: the layouts match, and are 32 bits long
+         bit  writer  size    line    |  bit  reader  size    line
+           0  N       4 big   a.go:4  |    0  N       4 big   a.go:10
+           4  M       4 big   a.go:4  |    4  M       4 big   a.go:11
+           8  A       16 big  a.go:5  |    8  A       16 big  a.go:12
+          24  Valid   8       a.go:6  |   24  Valid   8       a.go:13
+
+      `,
+  }
+
+  expect_words(pair, expected)
+}
+
+test "a reader's parts may overlap" with scenarios {
+  pair = `
+    func Enc(w *W, f *T) {
+      w.U8(f.N<<4 | f.M&15)
+      w.U16(f.A)
+    }
+
+    func Dec(r *R, f *T) error {
+      b := r.U8()
+      f.N = b >> 3
+      f.M = b & 15
+      f.A = r.U16()
+      return nil
+    }
+    `
+  expected = CommandResult {
+    exit_code: 3,
+    stdout: `
+      Enc and Dec: CAN'T TELL
+
+      Version 1: can't tell what happens at bit 0
+         bit  writer  size    line    |  bit  reader  size    line
+      >    0  N       4 big   a.go:4  |    0  ?       8       a.go:9   not interpreted, different size
+      !    4  M       4 big   a.go:4  |                                missing in the reader
+           8  A       16 big  a.go:5  |    8  A       16 big  a.go:12
+         a.go:9, in the reader: M and N overlap
+
+      `,
+  }
+
+  expect_words(pair, expected)
+}
+
+test "a part that may be negative overlaps what's above it" with scenarios {
+  pair = `
+    func Enc(w *W, f *T) {
+      w.U16(uint16(f.N)<<8 | uint16(f.Trim))
+    }
+
+    func Dec(r *R, f *T) error {
+      v := r.U16()
+      f.N = uint8(v >> 8)
+      f.Trim = int8(v)
+      return nil
+    }
+    `
+  expected = CommandResult {
+    exit_code: 3,
+    stdout: `
+      Enc and Dec: CAN'T TELL
+
+      Version 1: can't tell what happens at bit 0
+         bit  writer  size    line    |  bit  reader  size   line
+      >    0  ?       16 big  a.go:4  |    0  N       8 big  a.go:8  not interpreted, different size
+      !                               |    8  Trim    8 big  a.go:8  missing in the writer
+         a.go:4, in the writer: N and Trim overlap
+
+      `,
+  }
+
+  expect_words(pair, expected)
+}
