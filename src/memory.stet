@@ -263,3 +263,18 @@ fn Memory.search(
     else => {}
   }
 }
+
+// The steps that have a slot in any struct or array, even one that can't be reached any more.
+pub fn Memory.steps_in_parts(self) -> Set<Size> {
+  var found = Set<Size>()
+  for value in @cells { add_steps_in_parts(value, edit found) }
+  found
+}
+
+fn add_steps_in_parts(value: Value, edit found: Set<Size>) {
+  :parts(parts, _) = value else return
+  for _, part in parts {
+    if slot_in(part) is some(slot) { found.add(slot.step) }
+    add_steps_in_parts(part, edit found)
+  }
+}

@@ -98,6 +98,8 @@ fn Tracer.run_branch(
 // What either side of a branch did with the reader's slots still counts.
 fn State.take_uses(edit self, first: State, second: State) {
   @looked_at = first.looked_at.union(second.looked_at)
+  @lost = first.lost.union(second.lost)
+  @recalled = first.recalled.union(second.recalled)
   @tangled = first.tangled.union(second.tangled)
   @used = first.used
   for step, mask in second.used { @used.get_or_insert(step, 0) |= mask }

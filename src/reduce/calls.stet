@@ -5,7 +5,11 @@ fn Tracer.call(edit self, name: Str, positions: [Size], site: Site) -> List<Valu
   arguments = @evaluate_each(positions)
   function = @catalog.function(name) else return [@lost(site, "can't interpret a call of {name}")]
   if @catalog.ignored.has(name) {
-    for argument in arguments { @look_into(argument) }
+    for argument in arguments {
+      @look_into(argument)
+      if on_success(function).has(:unknown) { @note_lost(argument) }
+    }
+
     return on_success(function).map(each => @or_setting(each, arguments))
   }
 

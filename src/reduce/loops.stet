@@ -140,6 +140,9 @@ fn Tracer.run_group(edit self, source: Loop, course: Course, site: Site) {
   for address in changes.carried {
     // What every round ends with is still there after the last.
     if is_sure_to_run and is_plain_constant(@state.memory.load(address)) { continue }
+    variable: Size? = if address.keys.is_empty() { address.cell } else { none }
+    @note_lost(before.memory.load(address), variable)
+    @note_lost(@state.memory.load(address), variable)
     @finish_carried(address, before.memory.load(address), key, rounds)
   }
 

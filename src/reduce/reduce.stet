@@ -10,6 +10,7 @@ part calls
 part transfers
 part packing
 part unpacking
+part unused
 part overwrites
 part versions
 part conditions
@@ -67,7 +68,10 @@ type State {
   // the slots that shifts and masks gave, and whether only from what was already stored
   cuts: Map<Slot, Bool> = Map(),
   tangled: Set<Size> = Set(),  // steps with a shift or a mask that couldn't be followed
-  whole: Set<Size> = Set(),    // steps that turned out to be one row, so their bits aren't traced
+  whole: Set<Size> = Set(),  // steps that turned out to be one row, so their bits aren't traced
+  in_variables: Set<Size> = Set(),  // steps whose number has been in an integer variable
+  lost: Set<Lost> = Set(),
+  recalled: Set<Size> = Set(),  // cells that were loaded while the trace didn't know their values
   looked_at: Set<Stored> = Set(),
   overwritten: List<Stored> = [],
   stream: Size? = none,  // the cell that the helpers have to be given
@@ -221,6 +225,8 @@ fn Tracer.run_top(edit self, function: Function) {
 
   if @side is :read {
     variables = function.parameters + function.results
+    @note_lost_bits()
+    @mark_unused()
     @name_slots((arguments + results)[record_at], root_path(variables[record_at].type))
   } else {
     @add_constants(0)

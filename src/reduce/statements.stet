@@ -107,6 +107,7 @@ fn is_failure(value: Value) -> Bool {
 fn unknowns(count: Size) -> List<Value> { List.filled(count, Value.unknown) }
 
 fn Tracer.declare(edit self, variable: Variable, take value: Value) {
+  @note_variable(variable, value)
   address = @allocate(settle(value, variable.type))
   @frame().cells[variable.id] = address.cell
 }
@@ -176,6 +177,11 @@ fn Tracer.assign(edit self, targets: [Size?], sources: [Size], site: Site) {
   }
 
   for at, value in values {
+    if targets[at] is some(target)
+        and @catalog.package.expressions[target].form is :variable(variable) {
+      @note_variable(variable, value)
+    }
+
     if places[at] is some(place) { @store(place, value, site) } else { @discard(value) }
   }
 }

@@ -29,6 +29,12 @@ fn Tracer.transfer(
     content: Content = if helper.payload is :padding { :filler } else { :unknown(not_kept) }
     step = @emit(:field(Field { width, order: helper.order, content }), site)
     slot = Slot { step }
+    if helper.payload is :destination(at)
+        and function.parameters[at].type.kind is :pointer(:integer(_, _))
+        and arguments[at] is :pointer(Address { keys: [], .. }) {
+      @state.in_variables.add(step)
+    }
+
     @note_field()
     match helper.payload {
       :argument(at) => @write(step, arguments[at], function.parameters[at].type)
@@ -146,6 +152,7 @@ fn Tracer.set_content(edit self, step: Size, take content: Content) {
 
 fn Tracer.note_use(edit self, value: Value) {
   @look_into(value)
+  if value is :parts(_, _) { @note_lost(value) }
   @note_possible_use(value)
 }
 
