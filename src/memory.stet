@@ -274,7 +274,7 @@ pub fn Memory.steps_in_parts(self) -> Set<Size> {
 fn add_steps_in_parts(value: Value, edit found: Set<Size>) {
   :parts(parts, _) = value else return
   for _, part in parts {
-    if slot_in(part) is some(slot) { found.add(slot.step) }
+    if slot_along(part, []) is some(slot) { found.add(slot.step) }
     add_steps_in_parts(part, edit found)
   }
 }

@@ -1368,6 +1368,14 @@ test "bits that the trace loses sight of aren't unused" {
   expect verdict_on("w.U8(f.A << 4)", reader) == :unclear(2)
 }
 
+test "nor are those in a list that it loses sight of" {
+  body = each(
+    `f.Data = []byte{1}; for range 20 { f.Data = append(f.Data, r.U8()&15) }`,
+    `var t [20]byte; for i := range t { t[i] = r.U8() & 15 }; f.Data = t[:global]`,
+  )
+  expect reads(body) == "repeat 20 \{; ?({not_kept}):8; }"
+}
+
 test "a group may read each of its words into the same variable" {
   round = each("f.Table[i] = v & 15", "p.X = v & 15; f.Table[i] = p.X")
   expect reads("var v uint8; var p Point; for i := range 20 \{ v = r.U8(); {round} }")

@@ -18,7 +18,7 @@ fn Tracer.name_slots(edit self, record: Value, root: Str) {
     }
   }
 
-  packed = Set.of(@state.cuts.map((slot, _) => slot.step)).union(@state.tangled)
+  packed = @packed_steps()
   for step in packed { _ = by_step.get_or_insert(step, Map()) }
 
   overwritten = @overwritten_slots()
@@ -47,6 +47,10 @@ fn Tracer.name_slots(edit self, record: Value, root: Str) {
       else => panic("only a field or a group has a count")
     }
   }
+}
+
+fn Tracer.packed_steps(self) -> Set<Size> {
+  Set.of(@state.cuts.map((slot, _) => slot.step)).union(@state.tangled)
 }
 
 fn paths_of(places: [Place]) -> List<Text> { Set.of(places.map(place => place.path)).keys() }
@@ -135,15 +139,16 @@ fn Tracer.unpack(edit self, step: Size, kept: Kept, overwritten: [Slot], is_pack
     }
   }
 
-  is_lost = (@used_bits(step) & ~covered) != 0 or (is_packed and @state.tangled.has(step))
+  is_lost = (@used_bits(step) & ~covered) != 0
+    or (is_packed and @state.tangled.has(step))
+    or (parts.is_empty() and @state.field(step).content is not :filler)
   may_use_more = @state.steps[step..].any(later => later.shape is :unknown(_))
-  doubt: Text? = if is_lost or (parts.is_empty() and may_use_more) { not_kept } else { none }
+  doubt: Text? = if is_lost { not_kept } else { none }
   if (overlap(parts, 0) else doubt) is some(reason) {
     if is_packed { return @set_content(step, :unknown(reason)) }
     parts = [Part { low: 0, end: size, content: :unknown(reason) }]
   }
 
-  if parts.is_empty() { @set_content(step, :filler) }
   @state.words[step] = Word { parts, is_packed, may_use_more }
 }
 

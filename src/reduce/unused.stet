@@ -6,6 +6,7 @@ part of reduce
 type Lost { slot: Slot, variable: Size? }
 
 fn Tracer.note_lost(edit self, value: Value, variable: Size? = none) {
+  if value is :appended(_, item) { return @note_lost(item) }
   if value is :pointer(_) and @state.memory.slot_behind(value) is none { return }
   for place in @state.memory.slots_in(value, "") {
     @state.lost.add(Lost { slot: place.slot, variable })
@@ -29,7 +30,7 @@ fn Tracer.note_variable(edit self, variable: Variable, value: Value) {
 fn Tracer.mark_unused(edit self) {
   stored = @state.memory.steps_in_parts()
   last_unknown = @state.steps.find_last_where(step => step.shape is :unknown(_)) else 0
-  for step in copy @state.in_variables {
+  for step in @state.in_variables.union(@packed_steps()) {
     if step >= last_unknown
         and @word_size(step) is not none
         and not stored.has(step)
