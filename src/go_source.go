@@ -64,6 +64,32 @@ func parseFiles(fset *token.FileSet, sources []SourceFile) ([]*ast.File, error) 
 	return files, nil
 }
 
+// rescalings fails every import, but declares the functions of math that only rescale a field, so
+// that what's packed from their results has types.
+type rescalings struct{}
+
+func (rescalings) Import(path string) (*types.Package, error) {
+	notRead := errors.New("imports aren't read")
+	if path != "math" {
+		return nil, notRead
+	}
+	math := types.NewPackage(path, path)
+	one := func(kind types.BasicKind) *types.Tuple {
+		return types.NewTuple(types.NewParam(token.NoPos, math, "", types.Typ[kind]))
+	}
+	for name, kinds := range map[string][2]types.BasicKind{
+		"Round":           {types.Float64, types.Float64},
+		"Float32bits":     {types.Float32, types.Uint32},
+		"Float32frombits": {types.Uint32, types.Float32},
+		"Float64bits":     {types.Float64, types.Uint64},
+		"Float64frombits": {types.Uint64, types.Float64},
+	} {
+		signature := types.NewSignatureType(nil, nil, nil, one(kinds[0]), one(kinds[1]), false)
+		math.Scope().Insert(types.NewFunc(token.NoPos, math, name, signature))
+	}
+	return math, notRead
+}
+
 // checkTypes reads no imports. What comes from one has an invalid type, which go/types lets pass.
 func checkTypes(fset *token.FileSet, files []*ast.File) (*types.Info, error) {
 	info := &types.Info{
@@ -75,6 +101,7 @@ func checkTypes(fset *token.FileSet, files []*ast.File) (*types.Info, error) {
 	var first error
 	config := types.Config{
 		FakeImportC: true,
+		Importer:    rescalings{},
 		Error: func(err error) {
 			problem := err.(types.Error)
 			if first == nil && !problem.Soft && !strings.HasPrefix(problem.Msg, "could not import") {

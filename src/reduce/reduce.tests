@@ -1381,3 +1381,10 @@ test "a group may read each of its words into the same variable" {
   expect reads("var v uint8; var p Point; for i := range 20 \{ v = r.U8(); {round} }")
     == `repeat 20 {; (unused):4 big; Table[i]:4 big; }`
 }
+
+test "a part may be rescaled by package math" {
+  expect writes("v := uint16(math.Round(float64(f.Volts) * 10)); w.U16(v<<4 | f.Wide)")
+    == "Volts:12 big; Wide:4 big"
+  expect writes("w.Bits(uint64(math.Float32bits(f.Volts))<<8 | uint64(f.A), 48)")
+    == "= 0:8 big; Volts:32 big; A:8 big"
+}
