@@ -2,7 +2,7 @@
 
 ## Open questions
 - Is a forgotten shift a difference? `f.B<<5` against `f.B = v & 0x3e0` has the right bits, and scales aren't compared. For now it can't be interpreted, so it doesn't agree.
-- Do two places that a reader fills from exactly the same bits overlap? For now they're one part with two names, as a field that's kept twice is.
+- Do two places that a reader fills from exactly the same bits overlap? For now they do if it cuts those bits out more than once. Otherwise, or if one is a list's length, they're one part with two names, as a field that's kept twice is.
 - Do the copies of a sign belong to its part? For now they do, so `uint16(f.Trim)<<4` has 12 bits, and differs from `int8(v >> 4)` even though that gets the value back.
 
 ## Rules that must always hold

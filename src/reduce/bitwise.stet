@@ -35,10 +35,11 @@ fn constant_bits(value: Value) -> u64? {
   }
 }
 
-// The bits are only kept if the type doesn't tell them.
-fn Tracer.value_with(edit self, bits: Bits, type: Type) -> Value {
+// The bits are only kept if the type doesn't tell them. `before` is the slot that they came from.
+fn Tracer.value_with(edit self, bits: Bits, type: Type, before: Slot? = none) -> Value {
   if bits.runs is [run] and @bits_of(run.source, type) == bits { return run.source }
   if bits.is_packed and slot_in(:bits(bits)) is some(slot) {
+    if before != slot and @state.cuts.has(slot) { @state.cut_twice.add(slot) }
     @state.cuts[slot] = bits.is_stored and @state.cuts.get(slot) != false
   }
 

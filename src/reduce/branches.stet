@@ -100,6 +100,7 @@ fn State.take_uses(edit self, first: State, second: State) {
   @looked_at = first.looked_at.union(second.looked_at)
   @lost = first.lost.union(second.lost)
   @recalled = first.recalled.union(second.recalled)
+  @cut_twice = first.cut_twice.union(second.cut_twice)
   @tangled = first.tangled.union(second.tangled)
   @used = first.used
   for step, mask in second.used { @used.get_or_insert(step, 0) |= mask }

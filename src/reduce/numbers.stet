@@ -13,7 +13,7 @@ fn Tracer.number(self, value: Value) -> Int? {
 
 fn Tracer.operate(edit self, operator: Operator, left: Value, right: Value, type: Type) -> Value {
   if is_bitwise(operator) and @operate_on_bits(operator, left, right, type) is some(bits) {
-    return @value_with(bits, type)
+    return @value_with(bits, type, slot_in(left) else slot_in(right))
   }
 
   if operator is :shift_left | :shift_right | :mask | :clear { @note_tangle(left) }
@@ -75,7 +75,7 @@ fn Tracer.convert(edit self, take value: Value, from: Type, to: Type) -> Value {
       }
 
       before = @bits_of(value, from) else return value
-      @value_with(before.fitted(bits, is_signed), to)
+      @value_with(before.fitted(bits, is_signed), to, slot_in(value))
     }
     (:integer(_, _) | :float | :imported, :integer(_, _) | :float) => scaled(value)
     (:string, :byte_slice) | (:byte_slice, :string) => @copied(value)

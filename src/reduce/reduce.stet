@@ -67,6 +67,7 @@ type State {
   altered: List<Place> = [],  // the reader's places that may not get what was written
   // the slots that shifts and masks gave, and whether only from what was already stored
   cuts: Map<Slot, Bool> = Map(),
+  cut_twice: Set<Slot> = Set(),
   tangled: Set<Size> = Set(),  // steps with a shift or a mask that couldn't be followed
   whole: Set<Size> = Set(),  // steps that turned out to be one row, so their bits aren't traced
   in_variables: Set<Size> = Set(),  // steps whose number has been in an integer variable

@@ -1388,3 +1388,11 @@ test "a part may be rescaled by package math" {
   expect writes("w.Bits(uint64(math.Float32bits(f.Volts))<<8 | uint64(f.A), 48)")
     == "= 0:8 big; Volts:32 big; A:8 big"
 }
+
+test "two fields that are cut from the same bits overlap, but a copy or a length doesn't" {
+  expect reads("v := r.U8(); f.On = v&2 != 0; f.Off = v>>1&1 != 0") == "?(Off and On overlap):8"
+  expect reads("v := r.U8(); f.A = v >> 1 & 127; f.Wide = uint16(f.A)")
+    == "A, Wide:7 big; (unused):1 big"
+  expect reads("v := r.U8(); f.N = v >> 1; f.Data = make([]byte, v>>1)")
+    == "N, len(Data):7 big; (unused):1 big"
+}

@@ -128,7 +128,14 @@ fn Tracer.unpack(edit self, step: Size, kept: Kept, overwritten: [Slot], is_pack
       part.content = :value([], layout.spelled(u64.wrap(number) & bits.lowest(part.end - part.low)))
     }
 
-    parts.push(part)
+    // Two fields that each cut out these bits are two parts. A copy of one, or a length, isn't.
+    fields = places.filter(place => not place.path.starts_with("len("))
+    if fields.size > 1 and @state.cut_twice.has(slot) {
+      parts.extend(fields.map(place => Part { ..part, content: :value([place.path], none) }))
+    } else {
+      parts.push(part)
+    }
+
     covered |= slot.mask
   }
 
