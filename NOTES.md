@@ -53,7 +53,7 @@
 
 ## Packed words
 - A word that one side only converts, fixes or skips is divided if it's opposite a packed word. So `uint8(r.U16())` is then 8 unused bits and a part. A helper that skips or pads is divided in the same way.
-- A constant expression such as `5<<4 | 1` is one number, and doesn't make its word packed. A reader's check is never divided.
+- Whether a word is packed is decided for each version. A constant only counts if it's joined on the spot, as `5<<4 | 1` is, and not by a name. A reader's check is never divided.
 - A shift or a mask is constant if it's the same in every run, as an argument or a short loop's counter may be. `&^` is a mask too, and may clear a run of bits in the middle of a word if that splits no part.
 - A part may be negative if its type is signed, whatever has been checked. A length isn't, and nor is an unsigned field that's converted, unless it's then subtracted from or scaled by a negative number. A float that's converted to an unsigned type is taken to fit.
 - A part that leaves out its field's low bits, as `f.N & 0xf0` does, can only be interpreted if the other side leaves out the same ones, or the writer scales the field. A writer's right shift can't be interpreted.

@@ -573,6 +573,11 @@ func (l *lowering) expressions(list []ast.Expr) (lowered []int) {
 
 func (l *lowering) form(expr ast.Expr) Form {
 	if value := l.info.Types[expr].Value; value != nil && value.Kind() != constant.Unknown {
+		// Constants that are joined still make a packed word.
+		if number, ok := constantForm(value).(FormInteger); ok && constant.Sign(value) >= 0 && isJoin(expr) {
+			whole := l.add(expr, l.info.TypeOf(expr), number)
+			return FormBinary{OperatorJoin, whole, whole}
+		}
 		return constantForm(value)
 	}
 	switch expr := expr.(type) {
@@ -616,6 +621,11 @@ func (l *lowering) form(expr ast.Expr) Form {
 		return FormUnsupported{"a function literal"}
 	}
 	return FormUnsupported{"this kind of expression"}
+}
+
+func isJoin(expr ast.Expr) bool {
+	binary, ok := ast.Unparen(expr).(*ast.BinaryExpr)
+	return ok && binary.Op == token.OR
 }
 
 func constantForm(value constant.Value) Form {

@@ -158,7 +158,7 @@ test "a width may be an argument, if it's the same in every run" {
 test "a field keeps its name in other units, but not when it's mixed" {
   expect writes("w.U16(uint16(f.Volts*100 + 0.5))") == "Volts:16 big"
   expect writes("w.Bits(uint64(math.Float32bits(f.Volts)), 32)") == "Volts:32 big"
-  expect reads("f.Volts = float32(r.U8()) / 10") == "Volts:8"
+  expect reads("f.Volts = float32(r.U8()) / {each("10", "(8 | 2)")}") == "Volts:8"
   expect reads("f.Volts = math.Float32frombits(uint32(r.Bits(32)))") == "Volts:32 big"
 
   mixed = each("f.A + f.B", "f.A<<4 + f.B", "uint8(f.Wide >> 8)", "^f.A")
@@ -1246,6 +1246,7 @@ test "a word that one side only converts, fixes or skips is divided if the other
   expect verdict_on("w.U16(f.Wide & 0xfff)", "f.Wide = uint16(uint8(r.Bits(16)))") == :differ(1)
   expect verdict_on("w.U8(0x51)", `if r.U8()>>4 != 5 { panic(0) }`) == :agree
   expect verdict_on("w.U8(0x51)", "r.Bits(4); r.Bits(4)") == :differ(0)
+  expect verdict_on("w.U8(5<<4 | 1)", "r.Bits(4); r.Bits(4)") == :agree
   expect verdict_on("w.U8(0); w.U8(f.A & 15)", "r.Bits(12); f.A = uint8(r.Bits(4))") == :agree
 }
 
