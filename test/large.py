@@ -28,3 +28,27 @@ run = subprocess.run([os.environ["PROGRAM"], "table", "p"], stdout=subprocess.PI
 assert run.returncode == 1, run.returncode
 assert run.stdout.count(f"the first difference is at bit {12 * (FIELDS - 3)}: swapped") == 3
 assert run.stdout.count("  swapped") == 6
+
+# The same as flags, 32 to a word.
+words = lambda order: [list(enumerate(order[at:at + 32])) for at in range(0, FIELDS, 32)]
+with open("p/a.go", "w") as file:
+    file.write(f"""package p
+type S struct{{}}
+func (s *S) Put(v uint32) {{}}
+func (s *S) Get() uint32 {{ return 0 }}
+type F struct {{ {", ".join(names)} bool }}
+""")
+    file.write("func Encode(s *S, f *F) {\nvar v uint32\n")
+    for word in words(names):
+        file.write("v = 0\n" + "".join(f"if f.{name} {{ v |= 1 << {at} }}\n" for at, name in word) + "s.Put(v)\n")
+    file.write("}\nfunc Decode(s *S, f *F) {\nvar v uint32\n")
+    for word in words(swapped):
+        file.write("v = s.Get()\n" + "".join(f"f.{name} = v >> {at} & 1 != 0\n" for at, name in word))
+    file.write("}\n")
+with open("table", "w") as file:
+    file.write("versions 1\nwrite S.Put 32 little\nread S.Get 32 little\npair Encode Decode\n")
+
+run = subprocess.run([os.environ["PROGRAM"], "table", "p"], stdout=subprocess.PIPE, text=True)
+assert run.returncode == 1, run.returncode
+assert f"the first difference is at bit {FIELDS - 3}: swapped" in run.stdout
+assert run.stdout.count("  swapped") == 2
