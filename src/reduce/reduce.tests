@@ -1397,3 +1397,9 @@ test "two fields that are cut from the same bits overlap, but a copy or a length
   expect reads("v := r.U8(); f.N = v >> 1; f.Data = make([]byte, v>>1)")
     == "N, len(Data):7 big; (unused):1 big"
 }
+
+test "knowing the version may put an unknown step where it was read" {
+  rejected = `if f.On { if r.U8()&16 == 0 { return ErrBad }; return ErrBad }`
+  version = `v := r.U8() >> 4; if v > 1 { return ErrBad }; f.Version = v`
+  expect reads("{rejected}; {version}").starts_with(on_data)
+}

@@ -11,11 +11,8 @@ fn Tracer.name_slots(edit self, record: Value, root: Str) {
     by_step.get_or_insert(place.slot.step, Map()).get_or_insert(place.slot, []).push(place)
   }
 
-  for source in @state.known.map((each, _) => value_of(each))
-      + [@state.version_source else :unknown] {
-    if source is :slot(slot) {
-      _ = by_step.get_or_insert(slot.step, Map()).get_or_insert(slot, [])
-    }
+  for slot in @checked_slots() {
+    _ = by_step.get_or_insert(slot.step, Map()).get_or_insert(slot, [])
   }
 
   packed = @packed_steps()
@@ -47,6 +44,20 @@ fn Tracer.name_slots(edit self, record: Value, root: Str) {
       else => panic("only a field or a group has a count")
     }
   }
+}
+
+// The slots that are held to a constant, or that are the version.
+fn Tracer.checked_slots(self) -> List<Slot> {
+  var slots = @state.known.filter_map((source, _) => slot_in(value_of(source)))
+
+  // The version may be from an earlier trace, which had another step there.
+  if @state.version_source is some(:slot(slot))
+      and @state.steps.get(slot.step) is some(Step { shape: :field(_), .. })
+      and (slot.is_whole() or slot.mask.bit_width() <= (@word_size(slot.step) else 0)) {
+    slots.push(slot)
+  }
+
+  slots
 }
 
 fn Tracer.packed_steps(self) -> Set<Size> {
