@@ -18,7 +18,7 @@ fn Tracer.merge(
   start = @mark()
   first = @caught_up(if_true, if_false.attempt, rest, site)
   second = @caught_up(if_false, first.attempt, rest, site)
-  if not (first.is_simple(start) and second.is_simple(start)) { return none }
+  if not (first.is_simple(flag, start) and second.is_simple(flag, start)) { return none }
 
   var stores = List<(Address, Value)>()
   for address in first.state.stores[start.stores..] + second.state.stores[start.stores..] {
@@ -55,7 +55,14 @@ fn Tracer.caught_up(edit self, take arm: Arm, other: Attempt, rest: [Size], site
   Arm { state: replace(edit @state, before), attempt: last }
 }
 
-fn Arm.is_simple(self, start: Mark) -> Bool {
+fn Arm.is_simple(self, flag: Value, start: Mark) -> Bool {
+  // A reader that only takes 0 or 255 doesn't have a boolean that's 1 when true.
+  if memory.tested_slot(flag) is some((slot, _))
+      and @state.known.get(:slot(slot)) is some(constant)
+      and constant is not :integer(0 | 1) {
+    return false
+  }
+
   not @attempt.rejects
     and @state.steps.size <= start.steps + 1
     and @state.checks.size == start.checks
@@ -112,7 +119,11 @@ fn chosen(flag: Value, if_true: Value, if_false: Value) -> Value? {
   bit = Run { source, size: 1, mask, shift: mask.trailing_zeros() }
   is_packed = first.is_packed or second.is_packed or (first.ones | second.ones) != 1
   merged = with_bit(first, bit, is_packed)
-  if merged == with_bit(second, bit, is_packed) { :bits(merged) } else { none }
+  if as_masked(merged) == as_masked(with_bit(second, bit, is_packed)) {
+    :bits(merged)
+  } else {
+    none
+  }
 }
 
 // The reader's record is taken to start out empty.
@@ -135,4 +146,9 @@ fn with_bit(word: Bits, bit: Run, is_packed: Bool) -> Bits {
     is_packed,
     is_lowered: word.is_lowered,
   }.settled()
+}
+
+// A side that clears the bit also masks the part below it.
+fn as_masked(word: Bits) -> Bits {
+  Bits { ..word, runs: word.runs.map(run => Run { ..run, is_loose: false }) }
 }

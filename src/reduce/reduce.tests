@@ -1278,6 +1278,7 @@ test "each way to set a boolean's bit" {
   body = each(
     `v := f.A; if X { v |= 0x80 }; w.U8(v)`,
     `v := f.A & 127 | 128; if !X { v &^= 128 }; w.U8(v)`,
+    `v := f.A; if X { v |= 128 } else { v &^= 128 }; w.U8(v)`,
     `var h Point; if X { h.Y = 128 }; w.U8(h.Y | f.A)`,
     `if X { w.U8(f.A | 128) } else { w.U8(f.A) }`,
     `v := f.A; for i, b := range []bool{X} { if !b { continue }; v |= 128 >> i }; w.U8(v)`,
@@ -1325,6 +1326,10 @@ test "a branch on a boolean that does more than set its bit" {
 test "a reader may set a boolean in a branch, or in only some versions" {
   expect reads(`if r.U8()&1 != 0 { f.On = true }`) == "(unused):7 big; On:1 big"
   expect reads(`f.On = true; if r.U8() == 1 { f.On = false }`) == "!On:8"
+
+  cases = `switch r.U8() { case 0: case 1: f.On = true; default: return ErrBad }`
+  expect reads(cases) == "On:8"
+  expect reads(cases.replace("case 1", "case 255")).contains(on_data)
 
   body = "v := r.U8(); f.Version = v >> 1; f.On = v&1 != 0 && f.Version > 1"
   expect reads(body, version: 1) == "<version> = 1:7 big; (unused):1 big"
