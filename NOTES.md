@@ -24,7 +24,7 @@
 - Code is left out if no declared version reaches it, or if it only runs after a helper has failed.
 - A field whose presence depends on a flag in the record can't be interpreted.
 - A swap inside code that can't be interpreted is reported as CAN'T TELL, and may have no `swapped` mark.
-- Range checks, scales, signs and values that are cut short aren't compared. The only checks that are, are those on the version or for one constant.
+- Range checks, scales, signs and values that are cut short aren't compared, except that a part's size is. The only checks that are, are those on the version or for one constant.
 - A version differs if its first mismatch is between steps that were interpreted, and otherwise the command can't tell. Marks after a `?` are a best guess.
 - If two groups that are side by side have different counts, and either has a `?` that may end it early, their row is "not interpreted". If it's the first marked row, the command can't tell.
 - A `?` may end a group early if it has a `break` out of that loop, a jump to a label or a `return` that isn't known to reject the record, or if the loop's counter or limit is seen to change. So may one that can skip all of a round's fields, as `continue` or `if i < n { … }` can. One that leaves each round some field doesn't count.
@@ -32,10 +32,10 @@
 - A reader's record is taken to be empty when it's called.
 - A reader may skip a constant or padding of the same width. Skipping a field of the record, or overwriting it unused with a later one, counts as missing it.
 - A field of the record that's used and then overwritten gives what a local variable in its place would. A check on it counts as a use, and so does a `?` with no size before it's overwritten. What was done with the value before it was stored doesn't.
-- The two sides have to cut the stream into the same fields. One skip over two fields, or one `bytes` helper against a loop of single bytes, is a difference. A call that uses 0 bits isn't a field.
+- Where neither packs, the two sides have to cut the stream into the same fields. One skip over two fields, or one `bytes` helper against a loop of single bytes, is a difference. A call that uses 0 bits isn't a field.
 - A loop of up to 8 fixed rounds is written out, and so matches the same fields written by hand. A longer one only matches a loop.
 - A variable count has to be in an earlier field, unscaled. If the writer writes `f.Count` and loops over `len(f.Items)`, that's a difference.
-- A count can't be interpreted if it's converted to fewer bits than its field has. A delimited field has as many as its helper's type, so that includes `uint16(r.Uvarint())`.
+- A count can't be interpreted if it's converted to fewer bits than its field has, unless that side shifts or masks the word too. A delimited field has as many as its helper's type, so that includes `uint16(r.Uvarint())`.
 - A loop with no field in it isn't a group. If something in it can't be interpreted, only the `?` is shown.
 - An index can't be interpreted if it's past a fixed length, or if it's the counter of a loop that may be longer than the list, as after `make([]T, 0, n)`. A count from the record is taken to fit an array, or a list of a fixed length above 0.
 - Once `append` has added to a list, older pointers into it can't be followed. Nor can a second list that's built in the same buffer, or an `append` to a list whose length or array isn't known.
@@ -61,7 +61,7 @@
 - What a reader cuts from a part after storing it, as in `f.Low = f.A & 15`, is passed over. So is what it cuts from a word that it keeps whole or holds to one constant, and that can't be a count or the version.
 - A number that's only read into a variable, and that this version does nothing with, is `(unused)`.
 - A later `?` with no size may use any bits. So unused bits of a packed word are then `?` if the writer has a field there.
-- A reader's boolean of several bits has to be compared with 0 or 1, or it can't be interpreted opposite the writer's. A reader may also set a boolean in a branch on such a test.
+- A reader's boolean of several bits has to be compared with 0 or 1, or it can't be interpreted if the writer writes that boolean. A reader may also set a boolean in a branch on such a test.
 - A check on bits that include some of the version's, and aren't exactly those, may refuse the version, and can't be interpreted.
 - Overlapping parts are named without regard to case, and one with no name is "a constant".
 - After the first difference, a word is divided by the word that has its fields, which is a best guess.

@@ -51,24 +51,53 @@ A helper's receiver, or else its first parameter, is the stream. A number of mor
 ## What it can interpret
 - Variables, pointers, struct literals, and calls of the package's own functions.
 - Conversions, and scaling a field by constants.
+- [Packed words and booleans](#packed-words).
 - `if` and `switch` on the version.
 - Checks that return an error or panic, such as for a magic number.
 - Checks that return `false`, where a pair's own writer or reader has a last result of type `bool`. That includes `return f, f.Version == 1`.
 - `range` loops and `for i := 0; i < n; i++`, with `make` or `append`.
 - A stream that's a parameter, or that the function makes for itself.
 
-Anything else is shown as `?`, with its line and the reason. That includes fields that depend on a flag, values that are packed with shifts, checksums, `defer`, closures, and most calls into other packages. Arithmetic only counts as a step if it affects what's written or read, so `f.Low = f.A & 15` is passed over once `f.A` has been read.
+Anything else is shown as `?`, with its line and the reason. That includes fields whose presence depends on a flag, checksums, `defer`, closures, and most calls into other packages. Arithmetic only counts as a step if it affects what's written or read, so `f.Low = f.A & 15` is passed over once `f.A` has been read.
 
 If two groups have different counts, and either has a `?` that may end it early, such as a `break`, or skip its rounds, as a `continue` may, their row is "not interpreted".
 
 A `bool` from any other function is an ordinary value, so a check in there that returns `false` early is shown as `?`. Other results, such as status numbers, aren't looked at, so a version that's refused by one after its last field can still be said to match.
+
+## Packed words
+A word is a fixed-width number that one helper call handles. A writer may build it with `|`, constant left shifts, masks and conversions, and a reader may take it apart with constant shifts, masks and conversions. Each part is then a row, and is compared like any other field. This is `w.U8(bit(f.Gear)<<2 | bit(f.Flaps)<<1 | bit(!f.Stall))` against a reader with two mistakes:
+
+       bit  writer  size   line    |  bit  reader    size   line
+         0  = 0     5 big  a.go:4  |    0  (unused)  5 big  a.go:8
+    >    5  Gear    1 big  a.go:4  |    5  Flaps     1 big  a.go:8  swapped
+    !    6  Flaps   1 big  a.go:4  |    6  Gear      1 big  a.go:8  swapped
+    !    7  !Stall  1 big  a.go:4  |    7  Stall     1 big  a.go:8  inverted
+
+- A part is a field, a constant, a count or the version. It has the bits that its mask, its types and the word leave it.
+- **A writer's unmasked part is assumed to fit below the next part or fixed 1 bit.** So `f.A<<5 | f.B` can agree, even though a `B` of 32 would change `A`. If it may be negative, it overlaps everything above it.
+- A boolean is one bit. The writer sets it in a branch, or makes it 1 or 0 by a branch or a function, and the reader uses `==` or `!=`. `!Stall` is 1 when `Stall` is false. Opposite `Stall` it's marked `inverted`, also outside a packed word.
+- Parts have their word's order, or else `big`. A `big` word is listed from its highest bit down, and a `little` one from its lowest up.
+- Bits that the writer fixes are a constant, and those that the reader never uses are `(unused)`. Both are divided where the other side's rows are.
+- Zeros just above a writer's part count as that part's, as far as the reader's field there reaches. A reader that masks away some of the writer's part differs.
+- Only one side need pack. A part matches a helper call of the same size and order. A helper with no order is a "different byte order", unless it skips or handles a whole byte.
+- A number that neither side shifts, masks or combines is one row, and so is a word that the reader keeps whole, even scaled, as in `f.N = b / 16`.
+
+The whole word is one `?` if:
+- two parts share a bit
+- a mask has gaps, or a shift or a mask isn't constant
+- parts are joined by `+` or `^`
+- a field is split over several parts or words, or the writer shifts it right
+- a part has a type from another package, or can't be interpreted for another reason
+
+Fields whose presence depends on a flag still can't be interpreted. [NOTES.md](NOTES.md) has the finer rules.
 
 ## What it doesn't compare
 Range checks, scales, signs and values that are cut short aren't compared. So a pair can agree even though:
 - the reader rejects `A > 3`, and the writer allows it
 - the writer multiplies by 10, and the reader divides by 100
 - one side takes a number as signed, and the other doesn't
-- a conversion drops a value's high bits, only part of an array is copied, or a count doesn't fit in its field
+- a writer's mask drops a value's high bits, or a conversion does where neither side packs
+- only part of an array is copied, or a count doesn't fit in its field
 
 ## Missing constants
 If the named fields that both sides have come in the same order, and one side has a constant more often than the other, the surplus is marked missing. It's chosen so that the rest stay in order where they can. These limits remain:
@@ -77,7 +106,7 @@ If the named fields that both sides have come in the same order, and one side ha
 - If the named fields are out of order, or more than 500 constants are missing or out of place, a missing constant may be marked `swapped` with an equal one. Beside other differences, so may a missing group, or a repeat of a named field.
 
 ## What's proved
-These hold for any two layouts. Getting the layouts from Go source is only tested.
+These hold for any two layouts. Getting the layouts from Go source is only tested, and that includes finding a word's parts. Once a part is a row, it counts as a field below.
 
 **The verdict**
 - Two layouts match exactly when each step matches the one opposite, and otherwise the verdict names the first that doesn't. It's "can't tell" if one of those two steps isn't interpreted, and otherwise only if they open two groups, one of which is recorded as one that may end early.
@@ -91,7 +120,8 @@ These hold for any two layouts. Getting the layouts from Go source is only teste
 - Each field has the same number of bits on both sides, or the same delimited encoding, or the same count of bytes. Each group has the same count of rounds.
 - Such a count is the same fixed number, or else the reader takes it from the very field that the writer put it in. That assumes that no two of the reader's fields end up in one place.
 - Padding is skipped. A constant is skipped, or checked against the same value. If both sides hold a named field to a constant, it's the same one.
-- Nothing is written big-endian and read little-endian, or the other way round, unless it's skipped. Only a field of up to 8 bits may have an order on one side alone.
+- Nothing is written big-endian and read little-endian, or the other way round, unless it's skipped. Only a field of up to 8 bits may have an order on one side alone, and a part of a word only if it has exactly 8.
+- A boolean that's recorded as inverted on one side is on the other too.
 
 **Swaps**
 - Layouts in which two named fields have traded places never match, and the verdict names a place no later than the first of the two.
@@ -100,8 +130,11 @@ These hold for any two layouts. Getting the layouts from Go source is only teste
 
 **Offsets**, of up to 2^56 bits
 - A run of fixed fields has offsets that are the sum of their widths, and a group with a fixed count is as long as all its rounds.
-- No offset is given after a variable-length part, or after a `?` that has no size. Offsets go on after a `?` whose width is known, such as `w.U16(f.C&7)`.
+- No offset is given after a variable-length part, or after a `?` that has no size. Offsets go on after a `?` whose width is known, such as `w.U16(f.C^7)`.
 - Both sides have the same offsets up to the first difference, given that their groups are properly nested.
+
+**Words**
+- When a word is divided, each of its bits is in exactly one row, and the rows' sizes add up to its width.
 
 **The rows**
 - They have each step of both layouts once, in order.
@@ -109,12 +142,15 @@ These hold for any two layouts. Getting the layouts from Go source is only teste
 
 ## What's only tested
 - Reducing a function to its layout. That includes noticing every step that can't be interpreted and every group that may end early, nesting the groups, and leaving one field in each place.
+- Which bits each part has, and whether a boolean is inverted. So is what each of a word's rows holds, their order, and which of the other side's rows divide them.
 - Which mark a row gets, beyond the rule above. If one side only leaves things out, they're marked missing. So is a surplus constant, as described above.
 - That a version which is always rejected is recorded as a refusal.
 - That two groups with different counts do get "can't tell" when one may end early, and that a reader for one version does match in that version.
 - Reading the table, and printing.
 
 test/against_go.py runs 400 random pairs in Go itself, with up to three mistakes in each. They have numbers of several types, constants, padding, delimited values and nested groups. Their version is a parameter or in the stream, and the stream is a parameter or their own. It checks the verdicts, both sides' offsets, the first difference and the swaps against what really happened. About three pairs in ten also get a step that can't be interpreted, from a list of some 40 kinds, and that has to be shown in just the versions that reach it.
+
+test/packed_words.py runs 400 random pairs with packed words in Go, with a mistake in half of them. It checks every row against the bits that were really written and read. A pair with no mistake has to agree, one that agrees has to survive the round trip, and swapped parts have to be marked.
 
 test/unusual_go.py runs some 1,400 small pairs, in families that each vary one thing, such as checks on the version, nil errors, shared buffers and lists that are too short. A version that's said to match has to survive a round trip in Go, and one that's said to differ mustn't. Any other Go is only covered by the examples in src/reduce/reduce.tests.
 
