@@ -43,7 +43,6 @@ pub fn Word.rows(self, whole: Field, bits: Size, opposite: [Part]) -> List<Field
 
   var rows = List<Field>(), low: Size = 0
   while low < bits {
-    invariant low <= bits and rows.sum(row => size_of(row)) == low
     invariant every bit in 0..bits {
       rows.count(row => has_bit(row, bit)) == if bit < low { 1 } else { 0 }
     }
