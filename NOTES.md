@@ -61,6 +61,7 @@
 - What a reader cuts from a part after storing it, as in `f.Low = f.A & 15`, is passed over. So is what it cuts from a word that it keeps whole or holds to one constant, and that can't be a count or the version.
 - A number that's only read into a variable, and that this version does nothing with, is `(unused)`.
 - A later `?` with no size may use any bits. So unused bits of a packed word are then `?` if the writer has a field there.
+- The two sides of a branch on a boolean may differ in one bit of each number, and may each make one helper call of the same size and order, whose line is the first side's. If they give numbers that differ in more, as 255 and 0 do, the branch can't be interpreted.
 - A reader's boolean of several bits has to be compared with 0 or 1, or it can't be interpreted if the writer writes that boolean. A reader may also set a boolean in a branch on such a test.
 - A check on bits that include some of the version's, and aren't exactly those, may refuse the version, and can't be interpreted.
 - Overlapping parts are named without regard to case, and one with no name is "a constant".

@@ -110,6 +110,11 @@ fn chosen(flag: Value, if_true: Value, if_false: Value) -> Value? {
 
   if opposite is not :flag(:input(_), _) { return none }
 
+  // A word that one side loses track of is `?` where it's written, and so keeps its size.
+  if is_untraced_word(if_true, if_false) or is_untraced_word(if_false, if_true) {
+    return :setting(:package)
+  }
+
   first = try bits_beside(if_true, if_false)
   second = try bits_beside(if_false, if_true)
   mask = first.ones ^ second.ones
@@ -124,6 +129,10 @@ fn chosen(flag: Value, if_true: Value, if_false: Value) -> Value? {
   } else {
     none
   }
+}
+
+fn is_untraced_word(value: Value, other: Value) -> Bool {
+  value is :unknown | :setting(_) and other is :unknown | :setting(_) | :integer(_) | :bits(_)
 }
 
 // The reader's record is taken to start out empty.

@@ -1323,6 +1323,11 @@ test "a branch on a boolean that does more than set its bit" {
     == "?({may_refuse})"
 }
 
+test "a word keeps its size if a boolean's bit is set in a way that can't be followed" {
+  change = each("v += 1", "v ^= 1", "v |= 1 << f.N", "v |= global")
+  expect writes("v := f.A << 4; if f.On \{ {change} }; w.U8(v)") == "?({not_a_field}):8"
+}
+
 test "a reader may set a boolean in a branch, or in only some versions" {
   expect reads(`if r.U8()&1 != 0 { f.On = true }`) == "(unused):7 big; On:1 big"
   expect reads(`f.On = true; if r.U8() == 1 { f.On = false }`) == "!On:8"
