@@ -1,9 +1,8 @@
 # Notes
 
 ## Open questions
-- Is a forgotten shift a difference? `f.B<<5` against `f.B = v & 0x3e0` has the right bits, and scales aren't compared. For now it can't be interpreted, so it doesn't agree.
-- Do two places that a reader fills from exactly the same bits overlap? For now they do if it cuts those bits out more than once. Otherwise, or if one is a list's length, they're one part with two names, as a field that's kept twice is.
-- Do the copies of a sign belong to its part? For now they do, so `uint16(f.Trim)<<4` has 12 bits, and differs from `int8(v >> 4)` even though that gets the value back.
+- What size has an `align:` call in a group with a fixed count, if its rounds pad by different amounts? Going by the first round's offset would break rules 2 and 4. For now it reads `to 8`, and is a variable-length part, even if the record's length could be worked out.
+- May an `align:` helper take another argument, such as a byte to fill with? For now that's an error in the table, since the argument could be a field.
 
 ## Rules that must always hold
 1. Two fields of equal width in swapped order are always reported, also when they're the version and a constant.
@@ -16,6 +15,8 @@
 8. Every bit of a word is in exactly one row, so its rows' sizes add up to its width, and later offsets stay exact.
 9. Two parts of equal width in swapped order are always reported, even single bits.
 10. If a pair is said to agree, the reader takes each part from the very bits where the writer put it, and no boolean comes back inverted.
+11. A table without `align:` gives the same answers as it did before there was such a width.
+12. Two sides that have matched so far, and then pad to the same boundary, match there too.
 
 ## Other rules
 - Two fields are the same if they have the same place in the record: the one that the writer takes a value from, and that the reader leaves it in, such as `Samples[i].Value`. So the two sides may use different types, but need the same field names.
@@ -57,6 +58,9 @@
 - A shift or a mask is constant if it's the same in every run, as an argument or a short loop's counter may be. `&^` is a mask too, and may clear a run of bits in the middle of a word if that splits no part.
 - A part may be negative if its type is signed, whatever has been checked. A length isn't, and nor is an unsigned field that's converted, unless it's then subtracted from or scaled by a negative number. A float that's converted to an unsigned type is taken to fit.
 - A part that leaves out its field's low bits, as `f.N & 0xf0` does, can only be interpreted if the other side leaves out the same ones, or the writer scales the field. A writer's right shift can't be interpreted.
+- A forgotten shift, as in `f.B<<5` against `f.B = v & 0x3e0`, can't be interpreted.
+- Two places that a reader fills from exactly the same bits overlap if it cuts those bits out more than once. Otherwise, or if one is a list's length, they're one part with two names.
+- The copies of a sign belong to its part. So `uint16(f.Trim)<<4` has 12 bits, and differs from `int8(v >> 4)`.
 - A word is one `?` if any of its parts has an unknown source, or if the reader computes with bits that it neither keeps nor holds to one constant.
 - What a reader cuts from a part after storing it, as in `f.Low = f.A & 15`, is passed over. So is what it cuts from a word that it keeps whole or holds to one constant, and that can't be a count or the version.
 - A number that's only read into a variable, and that this version does nothing with, is `(unused)`.
@@ -66,3 +70,10 @@
 - A check on bits that include some of the version's, and aren't exactly those, may refuse the version, and can't be interpreted.
 - Overlapping parts are named without regard to case, and one with no name is "a constant".
 - After the first difference, a word is divided by the word that has its fields, which is a best guess.
+
+## Padding to a boundary
+- A call in a group with a fixed count keeps its first round's size if every round is known to start equally far from its boundary. A `bytes` field is known to be whole bytes, and a delimited one isn't. Nothing is known after an inner group that has a `to 8` row, unless its first round ends as far from the boundary as it began.
+- It also keeps that size if the group has a `?` with no size, since later rounds can't be followed.
+- A call doesn't count as a field that keeps a round from being skipped. A loop that only has calls of size 0 isn't a group.
+- A call that only some records make can't be interpreted, even where its size would be 0.
+- What the helper returns is an unknown value, and not a field.
