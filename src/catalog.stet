@@ -73,6 +73,7 @@ table Misfit | message: Str {
   no_slice   | "has to write a string or a []byte, or fill a []byte, to have the width bytes"
   no_value   | "has arguments other than its stream, its width and one value"
   no_order   | "needs big or little after its width"
+  no_padding | "has arguments other than its stream and its boundary"
 }
 
 fn bind(function: Function, side: Side, listed: Extent, order: Order) -> Helper {
@@ -83,6 +84,8 @@ fn bind(function: Function, side: Side, listed: Extent, order: Order) -> Helper 
   extent = match listed {
     :bits_in_argument(number) => Extent.bits_in_argument(width_position(function, number))
     :bytes_in_argument(number) => :bytes_in_argument(width_position(function, number))
+    :boundary_in_argument(number, unit) =>
+      :boundary_in_argument(width_position(function, number), unit)
     else => listed
   }
 
@@ -110,6 +113,12 @@ fn width_position(function: Function, number: Size) -> Size {
 }
 
 fn find_payload(function: Function, side: Side, extent: Extent) -> Payload {
+  if extent.is_to_boundary() {
+    needed = if extent is :boundary(_) { 1 } else { 2 }
+    if function.parameters.size > needed { fail Misfit.no_padding }
+    return :padding
+  }
+
   var others = List<Size>()
   for at in 1..function.parameters.size {
     if extent != :bits_in_argument(at) and extent != :bytes_in_argument(at) { others.push(at) }
@@ -146,6 +155,6 @@ fn needs_order(extent: Extent, payload: Kind?) -> Bool {
   match extent {
     :bits(bits) => bits > 8
     :bits_in_argument(_) | :bytes_in_argument(_) => true
-    :whole_slice | :delimited(_) => false
+    :whole_slice | :delimited(_) | :boundary(_) | :boundary_in_argument(_, _) => false
   }
 }

@@ -9,6 +9,7 @@ const source = `
   func (s *S) Get() (uint16, error) { return 0, nil }
   func (s *S) Fill(into []byte) error { return nil }
   func (s *S) Skip(n int) error { return nil }
+  func padTo(s *S, n int) {}
   func (s S) Copied(v byte) {}
   func putBits(s *S, n int, v uint64) {}
   `
@@ -30,6 +31,9 @@ test bound {
   "read S.Get 16 little"     => (:bits(16), :result)
   "read S.Fill bytes"        => (:whole_slice, :destination(1))
   "read S.Skip arg1*8"       => (:bytes_in_argument(1), :padding)
+  "read S.Get align:8"       => (:boundary(8), :padding)
+  "read S.Skip align:arg1*8" => (:boundary_in_argument(1, 8), :padding)
+  "write padTo align:arg2"   => (:boundary_in_argument(1, 1), :padding)
 }
 
 fn complaint(line: Str) -> Text {
@@ -48,6 +52,13 @@ test "an entry that doesn't fit its function is refused" {
   expect complaint("read S.Put 8") == "S.Put {Misfit.no_value.message}"
   expect complaint("write S.Put bytes") == "S.Put {Misfit.no_slice.message}"
   expect complaint("write S.Copied 8") == "S.Copied {Misfit.no_stream.message}"
+}
+
+test "a helper that pads to a boundary takes no value" {
+  expect complaint("write S.Put align:8") == "S.Put {Misfit.no_padding.message}"
+  expect complaint("read S.Fill align:8") == "S.Fill {Misfit.no_padding.message}"
+  expect complaint("write S.PutBits align:arg2") == "S.PutBits {Misfit.no_padding.message}"
+  expect complaint("read S.Get align:arg1") == "S.Get {Misfit.no_width.message}"
 }
 
 const declarations = `

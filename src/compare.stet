@@ -92,7 +92,7 @@ pub fn is_inverted(put: Field, got: Field) -> Bool {
 
 pub fn widths_match(put: Width, got: Width) -> Bool {
   match put {
-    :bits(_) | :delimited(_) => put == got
+    :bits(_) | :delimited(_) | :up_to(_) => put == got
     :bytes(count) => got is :bytes(other) and counts_match(count, other)
   }
 }
@@ -210,6 +210,7 @@ pub proof fn agreeing_fields_are_equally_long(writer: [Step], reader: [Step], at
     reader[at].shape is :field(got) and match put.width {
       :bits(bits) => got.width == :bits(bits)
       :delimited(encoding) => got.width == :delimited(encoding)
+      :up_to(boundary) => got.width == :up_to(boundary)
       :bytes(count) => got.width is :bytes(other) and is_same_number(count, other)
     }
   }

@@ -1,4 +1,4 @@
-import ./samples { holding, named, repeat, step }
+import ./samples { holding, named, pad_to, repeat, step }
 
 fn constant(text: Str) -> Step { holding(:value([], text), :bits(16)) }
 
@@ -67,4 +67,10 @@ test "a part only matches a helper without an order if that skips or handles a w
   expect steps_match(part, holding(:filler, :bits(bits), :unordered))
   expect steps_match(part, holding(:value([], "1"), :bits(bits), :big))
   expect not steps_match(part, holding(:value([], "1"), :bits(bits), :little))
+}
+
+test "padding to a boundary only matches the same boundary" {
+  other = each(pad_to(16), holding(:filler, :bits(8)), holding(:filler, :delimited("to 8")))
+  expect steps_match(pad_to(8), pad_to(8))
+  expect not steps_match(pad_to(8), other) and not steps_match(other, pad_to(8))
 }

@@ -1,5 +1,5 @@
 // Reads the table: the package's basic helpers, the versions, and the pairs to compare.
-import ./layout { Order }
+import ./layout { Boundary, Order }
 
 pub type Side = write | read
 
@@ -10,6 +10,10 @@ pub type Extent =
   | bytes_in_argument(Size)
   | whole_slice
   | delimited(encoding: Text)
+  | boundary(Boundary)
+  | boundary_in_argument(Size, unit: Size)  // the argument counts units of this many bits
+
+pub fn Extent.is_to_boundary(self) -> Bool { self is :boundary(_) | :boundary_in_argument(_, _) }
 
 pub type Role = transfer(side: Side, extent: Extent, order: Order) | ignored
 
@@ -52,7 +56,15 @@ pub fn parse(text: Str) -> Table {
         pairs.push(Pair { writer, reader, versions: parse_versions(words[3..], line), line })
       ["ignore", name] => add_entry(edit entries, name, Entry { role: :ignored, line })
       [word, name, width, ..] if Side.from_name(word) is some(side) => {
-        role = Role.transfer(side, parse_extent(width, line), parse_order(words[3..], line))
+        extent = parse_extent(width, line)
+        if extent.is_to_boundary() and words.size > 3 {
+          fail TableError {
+            line,
+            message: "expected nothing after {width}, since padding has no order",
+          }
+        }
+
+        role = Role.transfer(side, extent, parse_order(words[3..], line))
         add_entry(edit entries, name, Entry { role, line })
       }
       [word, ..] => fail TableError { line, message: "expected {usage(word)}" }
@@ -115,10 +127,14 @@ fn parse_versions(words: [Str], line: Int) -> List<Int> {
 }
 
 fn parse_extent(word: Str, line: Int) -> Extent {
-  extent_of(word) else fail TableError {
-    line,
-    message: "{word} isn't a width: expected a number of bits, argN, argN*8, bytes or delimited:NAME",
+  expected = if word.starts_with("align:") {
+    "a number above 0, argN or argN*8 after align:"
+  } else {
+    "a number of bits, argN, argN*8, bytes or delimited:NAME"
   }
+
+  extent_of(word)
+    else fail TableError { line, message: "{word} isn't a width: expected {expected}" }
 }
 
 fn extent_of(word: Str) -> Extent? {
@@ -127,6 +143,16 @@ fn extent_of(word: Str) -> Extent? {
     return if encoding.is_empty() { none } else { :delimited(encoding) }
   }
 
+  boundary = word.strip_prefix("align:") else return counted_extent(word)
+  match try counted_extent(boundary) {
+    :bits(bits) => :boundary(bits)
+    :bits_in_argument(number) => :boundary_in_argument(number, 1)
+    :bytes_in_argument(number) => :boundary_in_argument(number, 8)
+    else => none
+  }
+}
+
+fn counted_extent(word: Str) -> Extent? {
   argument = word.strip_prefix("arg") else return :bits(try positive(word))
   if argument.strip_suffix("*8") is some(digits) { return :bytes_in_argument(try positive(digits)) }
   :bits_in_argument(try positive(argument))

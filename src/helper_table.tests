@@ -29,6 +29,9 @@ test extent_of {
   "arg1*8"               => :bytes_in_argument(1)
   "bytes"                => :whole_slice
   "delimited:varint"     => :delimited("varint")
+  "align:8"              => :boundary(8)
+  "align:arg2"           => :boundary_in_argument(2, 1)
+  "align:arg1*8"         => :boundary_in_argument(1, 8)
   "0"                    => none
   "-8"                   => none
   "arg0"                 => none
@@ -54,4 +57,16 @@ test complaint {
   "write A 16 middle"      => "1: expected big or little after the width"
   "write A"                => "1: expected write FUNCTION WIDTH [big|little]"
   "put A 8"                => "1: expected write, read, ignore, versions, version-in or pair"
+}
+
+test "a boundary is a number above 0 or an argument" {
+  bad = each("", "0", "-8", "4*8", "arg0", "arg1*4", "bytes", "delimited:varint", "align:8")
+  expect complaint("write A align:{bad}")
+    == "1: align:{bad} isn't a width: expected a number above 0, argN or argN*8 after align:"
+}
+
+test "a boundary takes no order" {
+  width = each("align:8", "align:arg1", "align:arg1*8")
+  expect complaint("read A {width} {each("big", "little")}")
+    == "1: expected nothing after {width}, since padding has no order"
 }

@@ -8,10 +8,14 @@ pub type Count =
   | field(names: List<Text>)  // the value of an earlier field
   | unwritten(name: Text)     // a number that the writer knows, and hasn't put in the stream
 
+// In bits, counted from the record's start.
+pub type Boundary = Size where it > 0
+
 pub type Width =
   | bits(Size)
   | bytes(Count)
   | delimited(encoding: Text)  // the field marks its own end, as a varint does
+  | up_to(Boundary)            // padding, as far as the next multiple
 
 // What a field holds. A writer's field has at most one name, which is where it comes from. A
 // reader's has a name for each place where it ends up. Either has a constant if it's checked
@@ -56,6 +60,10 @@ pub fn Step.doubt(self) -> Text? {
     :unknown(reason) | :field(Field { content: :unknown(reason), .. }) => reason
     :field(_) | :repeat(_) | :end(_) | :refusal => none
   }
+}
+
+pub fn Step.boundary(self) -> Boundary? {
+  if @shape is :field(Field { width: :up_to(boundary), .. }) { boundary } else { none }
 }
 
 // Constants are compared by their text, so both sides have to spell them this way.

@@ -757,3 +757,141 @@ test "a part that may be negative overlaps what's above it" with scenarios {
 
   expect_words(pair, expected)
 }
+
+const padding_streams = `
+  package p
+
+  // The table says what each helper does, so their bodies are left out.
+  type W struct{}
+  type R struct{}
+
+  func (w *W) U8(v uint8)           {}
+  func (w *W) U16(v uint16)         {}
+  func (w *W) Bits(v uint64, n int) {}
+  func (w *W) Pad(bits int)         {}
+  func (w *W) Align()               {}
+  func (w *W) PadTo(bytes int)      {}
+  func (r *R) U8() uint8            { return 0 }
+  func (r *R) U16() uint16          { return 0 }
+  func (r *R) Bits(n int) uint64    { return 0 }
+  func (r *R) Skip(bits int)        {}
+  func (r *R) Align()               {}
+  func (r *R) SkipTo(bits int)      {}
+
+  type T struct {
+    N       uint8
+    A, B, C uint16
+    Words   [10]uint16
+    Samples []uint16
+  }
+  `
+
+const padding_helpers = `
+  version-in version
+  write W.U8 8
+  write W.U16 16 big
+  write W.Bits arg2 big
+  write W.Pad arg1
+  read R.U8 8
+  read R.U16 16 big
+  read R.Bits arg1 big
+  read R.Skip arg1
+  pair Enc Dec
+  write W.Align align:8
+  write W.PadTo align:arg1*8
+  read R.Align align:8
+  read R.SkipTo align:arg1
+  `
+
+fn expect_padded(pair: Str, expected: CommandResult, first_line: Str = "versions 1") {
+  with_tool(() => {
+    write_file("p/lib.go", padding_streams)
+    write_file("p/a.go", "package p\n\n{pair}")
+    write_file("table", "{first_line}\n{padding_helpers}")
+    expect run_command("table p") == expected
+  })
+}
+
+test "padding that has no offset only matches the same boundary" with scenarios {
+  pair = `
+    func Enc(w *W, f *T, version int) {
+    	w.U8(uint8(len(f.Samples)))
+    	for _, s := range f.Samples {
+    		w.Bits(uint64(s), 12)
+    	}
+    	w.Align()
+    	w.U16(f.B)
+    	w.PadTo(4)
+    	w.U16(f.C)
+    }
+
+    func Dec(r *R, f *T, version int) {
+    	f.Samples = make([]uint16, r.U8())
+    	for i := range f.Samples {
+    		f.Samples[i] = uint16(r.Bits(12))
+    	}
+    	r.SkipTo(8)
+    	f.B = r.U16()
+    	r.SkipTo(16)
+    	f.C = r.U16()
+    }
+    `
+  expected = CommandResult {
+    exit_code: 1,
+    stdout: `
+      Enc and Dec: DIFFER
+
+      Version 1: the first difference is at the row marked >: different size
+         bit  writer                 size    line     |  bit  reader                 size    line
+           0  len(Samples)           8       a.go:4   |    0  len(Samples)           8       a.go:15
+           8  repeat len(Samples) {          a.go:5   |    8  repeat len(Samples) {          a.go:16
+                Samples[i]           12 big  a.go:6   |         Samples[i]           12 big  a.go:17
+              }                                       |       }
+              (unused)               to 8    a.go:8   |       (unused)               to 8    a.go:19
+              B                      16 big  a.go:9   |       B                      16 big  a.go:20
+      >       (unused)               to 32   a.go:10  |       (unused)               to 16   a.go:21  different size
+              C                      16 big  a.go:11  |       C                      16 big  a.go:22
+
+      `,
+  }
+
+  expect_padded(pair, expected)
+}
+
+test "a boundary that isn't constant can't be interpreted" with scenarios {
+  pair = `
+    func Enc(w *W, f *T, version int) {
+    	w.U8(f.N)
+    	w.PadTo(int(f.N))
+    	w.U16(f.B)
+    }
+
+    func Dec(r *R, f *T, version int) {
+    	f.N = r.U8()
+    	r.SkipTo(int(f.N) * 8)
+    	f.B = r.U16()
+    }
+    `
+  expected = CommandResult {
+    exit_code: 3,
+    stdout: `
+      Enc and Dec: CAN'T TELL
+
+      Version 1: can't tell what happens at bit 8
+         bit  writer  size    line    |  bit  reader  size    line
+           0  N       8       a.go:4  |    0  N       8       a.go:10
+      >    8  ?               a.go:5  |    8  ?               a.go:11  not interpreted
+              B       16 big  a.go:6  |       B       16 big  a.go:12
+         a.go:5, in the writer: can't tell how many bits W.PadTo uses
+         a.go:11, in the reader: can't tell how many bits R.SkipTo uses
+
+      `,
+  }
+
+  expect_padded(pair, expected)
+}
+
+test "an order after a boundary is an error" with scenarios {
+  expected = error("table:1: expected nothing after align:8, since padding has no order")
+  expect_padded("", expected, "read R.Align align:8 big")
+}

@@ -136,6 +136,7 @@ pub fn size(field: Field) -> Text {
     :bits(bits) => "{bits}"
     :bytes(count) => "8 * {amount(count)}"
     :delimited(encoding) => encoding
+    :up_to(boundary) => "to {boundary}"
   }
 
   if field.order is :unordered { width } else { "{width} {field.order.name}" }

@@ -1,5 +1,5 @@
 // Short ways to write layouts in tests.
-import ./layout { Content, Count, Field, Order, Shape, Site, Step, Width }
+import ./layout { Boundary, Content, Count, Field, Order, Shape, Site, Step, Width }
 
 pub fn step(take shape: Shape) -> Step { Step { shape, site: Site { file: "a.go", line: 1 } } }
 
@@ -12,3 +12,5 @@ pub fn named(name: Str, bits: Size, order: Order = :big) -> Step {
 }
 
 pub fn repeat(take count: Count) -> Step { step(:repeat(count)) }
+
+pub fn pad_to(boundary: Boundary) -> Step { holding(:filler, :up_to(boundary), :unordered) }

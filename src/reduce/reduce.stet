@@ -27,7 +27,7 @@ import ../go_source {
   Expression, FieldName, Function, Kind, Loop, Member, Operator, Statement, Type, Variable,
 }
 import ../helper_table { Side }
-import ../layout { Content, Count, Field, Shape, Site, Step, Width, version_name }
+import ../layout { Boundary, Content, Count, Field, Shape, Site, Step, Width, version_name }
 import ../memory { Address, Amount, Fact, Key, Memory, Origin, Place, Slot, Value, plain, slot_in }
 import ../spread { Calls }
 import ../word { Part, Word }

@@ -17,6 +17,8 @@ const prelude = `
   func (w *W) Varint(v int) {}
   func (w *W) Bits(v uint64, n int) {}
   func (w *W) Pad(n int) {}
+  func (w *W) Align() {}
+  func (w *W) PadTo(bytes int) {}
   func (w *W) Raw(data []byte) {}
   func (w *W) Flush() error { w.buf = nil; return nil }
   type R struct{ buf []byte; pos, newest int; err error }
@@ -28,6 +30,8 @@ const prelude = `
   func (r *R) Raw(n int) []byte { return nil }
   func (r *R) Fill(into []byte) {}
   func (r *R) Bits(n int) uint64 { return 0 }
+  func (r *R) Align() int { return 0 }
+  func (r *R) SkipTo(bits int) error { return nil }
   type Point struct{ X, Y uint8 }
   type Frame struct {
     Version, A, B, N uint8
@@ -63,6 +67,10 @@ const helpers = `
   write W.Bits arg2 big
   write W.Pad arg1
   read R.Bits arg1 big
+  write W.Align align:8
+  write W.PadTo align:arg1*8
+  read R.Align align:8
+  read R.SkipTo align:arg1
   ignore W.Flush
   ignore hash
   version-in version Frame.Version W.version
@@ -1412,4 +1420,18 @@ test "knowing the version may put an unknown step where it was read" {
   rejected = `if f.On { if r.U8()&16 == 0 { return ErrBad }; return ErrBad }`
   version = `v := r.U8() >> 4; if v > 1 { return ErrBad }; f.Version = v`
   expect reads("{rejected}; {version}").starts_with(on_data)
+}
+
+test "padding that has no offset shows its boundary in bits" {
+  expect writes("w.Varint(1); w.Align(); w.PadTo(4); w.PadTo(int(version))", version: 2)
+    == "= 1:varint; (unused):to 8; (unused):to 32; (unused):to 16"
+  expect reads(
+    `r.Varint(); f.A = uint8(r.Align()); if err := r.SkipTo(3); err != nil { return err }`
+  ) == "(unused):varint; (unused):to 8; (unused):to 3"
+}
+
+test "a boundary has to be a constant above 0" {
+  boundary = each("0", "-1", "int(f.N)", "int(global)", "1 << 62")
+  expect writes("w.PadTo({boundary})") == "?(can't tell how many bits W.PadTo uses)"
+  expect reads("r.SkipTo({boundary})") == "?(can't tell how many bits R.SkipTo uses)"
 }

@@ -64,6 +64,11 @@ fn Tracer.width_of(edit self, helper: Helper, arguments: [Value]) -> Width? {
     :bits(bits) => :bits(bits)
     :bits_in_argument(at) => :bits(try Size.of(try @number(arguments[at])))
     :delimited(encoding) => :delimited(encoding)
+    :boundary(bits) => :up_to(bits)
+    :boundary_in_argument(at, unit) => {
+      units = try Size.of(try @number(arguments[at]))
+      :up_to(try Boundary.of(units * unit))
+    }
     :bytes_in_argument(_) | :whole_slice => match take @count_next_step(
       try @bytes_of(helper, arguments)
     ) {
