@@ -895,3 +895,115 @@ test "an order after a boundary is an error" with scenarios {
   expected = error("table:1: expected nothing after align:8, since padding has no order")
   expect_padded("", expected, "read R.Align align:8 big")
 }
+
+test "padding reaches from its offset to the boundary, and has no row if it's there already"
+    with scenarios {
+  pair = `
+    func Enc(w *W, f *T, version int) {
+    	w.Bits(uint64(f.A), 12)
+    	w.Align()
+    	w.U8(f.N)
+    	w.Align()
+    	w.U16(f.B)
+    	w.PadTo(4)
+    	w.U16(f.C)
+    }
+
+    func Dec(r *R, f *T, version int) {
+    	f.A = uint16(r.Bits(12))
+    	r.Align()
+    	f.N = r.U8()
+    	f.B = r.U16()
+    	r.SkipTo(32)
+    	f.C = r.U16()
+    }
+    `
+  expected = CommandResult {
+    exit_code: 0,
+    stdout: `
+      Enc and Dec: agree
+
+      Version 1: the layouts match, and are 80 bits long
+         bit  writer    size    line     |  bit  reader    size    line
+           0  A         12 big  a.go:4   |    0  A         12 big  a.go:14
+          12  (unused)  4       a.go:5   |   12  (unused)  4       a.go:15
+          16  N         8       a.go:6   |   16  N         8       a.go:16
+          24  B         16 big  a.go:8   |   24  B         16 big  a.go:17
+          40  (unused)  24      a.go:9   |   40  (unused)  24      a.go:18
+          64  C         16 big  a.go:10  |   64  C         16 big  a.go:19
+
+      `,
+  }
+
+  expect_padded(pair, expected)
+}
+
+test "a reader that forgets to skip to the boundary differs" with scenarios {
+  pair = `
+    func Enc(w *W, f *T, version int) {
+    	w.Bits(uint64(f.A), 12)
+    	w.Align()
+    	w.U16(f.B)
+    }
+
+    func Dec(r *R, f *T, version int) {
+    	f.A = uint16(r.Bits(12))
+    	f.B = r.U16()
+    }
+    `
+  expected = CommandResult {
+    exit_code: 1,
+    stdout: `
+      Enc and Dec: DIFFER
+
+      Version 1: the first difference is at bit 12: missing in the reader
+         bit  writer    size    line    |  bit  reader  size    line
+           0  A         12 big  a.go:4  |    0  A       12 big  a.go:10
+      >   12  (unused)  4       a.go:5  |                                missing in the reader
+          16  B         16 big  a.go:6  |   12  B       16 big  a.go:11
+
+      `,
+  }
+
+  expect_padded(pair, expected)
+}
+
+test "each version's padding goes by its own offsets" with scenarios {
+  pair = `
+    func Enc(w *W, f *T, version int) {
+    	w.Bits(uint64(f.A), 10)
+    	if version >= 2 { w.Bits(uint64(f.N), 2) }
+    	w.Align()
+    	w.U16(f.B)
+    }
+
+    func Dec(r *R, f *T, version int) {
+    	f.A = uint16(r.Bits(10))
+    	if version >= 2 { f.N = uint8(r.Bits(2)) }
+    	r.Skip(6)
+    	f.B = r.U16()
+    }
+    `
+  expected = CommandResult {
+    exit_code: 1,
+    stdout: `
+      Enc and Dec: DIFFER
+
+      Version 1: the layouts match, and are 32 bits long
+         bit  writer    size    line    |  bit  reader    size    line
+           0  A         10 big  a.go:4  |    0  A         10 big  a.go:11
+          10  (unused)  6       a.go:6  |   10  (unused)  6       a.go:13
+          16  B         16 big  a.go:7  |   16  B         16 big  a.go:14
+
+      Version 2: the first difference is at bit 12: different size
+         bit  writer    size    line    |  bit  reader    size    line
+           0  A         10 big  a.go:4  |    0  A         10 big  a.go:11
+          10  N [v2]    2 big   a.go:5  |   10  N [v2]    2 big   a.go:12
+      >   12  (unused)  4       a.go:6  |   12  (unused)  6       a.go:13  different size
+          16  B         16 big  a.go:7  |   18  B         16 big  a.go:14
+
+      `,
+  }
+
+  expect_padded(pair, expected, "versions 1 2")
+}

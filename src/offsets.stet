@@ -14,7 +14,8 @@ pub fn of(steps: [Step]) -> List<Size?> {
   offsets
 }
 
-fn offset_after(steps: [Step], offsets: [Size?], at: Size) -> Size? {
+// `offsets` has those of the steps up to the one at `at`.
+pub fn offset_after(steps: [Step], offsets: [Size?], at: Size) -> Size? {
   require at < steps.size, at < offsets.size
 
   here = try offsets[at]

@@ -76,6 +76,7 @@ fn opened(calls: [Call], others: [Call]) -> List<Call> {
 
 fn Call.rows(self, opposite: [Part] = []) -> List<Field> {
   :field(whole) = @step.shape else return []
+  if whole.width is :bits(0) { return [] }
   if @word is some(word) { word.rows(whole, @bits, opposite) } else { [whole] }
 }
 

@@ -29,6 +29,7 @@ import ../go_source {
 import ../helper_table { Side }
 import ../layout { Boundary, Content, Count, Field, Shape, Site, Step, Width, version_name }
 import ../memory { Address, Amount, Fact, Key, Memory, Origin, Place, Slot, Value, plain, slot_in }
+import ../padding
 import ../spread { Calls }
 import ../word { Part, Word }
 
@@ -104,7 +105,7 @@ pub fn layouts_of(
     got.name_version_by_place()
   }
 
-  (divided, expected) = spread.layouts(put.calls(), got.calls())
+  (divided, expected) = padding.layouts(put.calls(), got.calls())
   written = compare.for_reader(divided, expected)
 
   // The reader's other checks on such a field are checks on the version, and may refuse it.
@@ -115,7 +116,7 @@ pub fn layouts_of(
     if again.steps.any(
       step => step.shape is :refusal or (step.doubt() == may_refuse and not got.steps.has(step))
     ) {
-      return spread.layouts(put.calls(), again.calls())
+      return padding.layouts(put.calls(), again.calls())
     }
   }
 

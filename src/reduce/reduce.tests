@@ -85,7 +85,7 @@ fn reduced(source: Str, side: Side, version: Int = 1) -> Text {
   function = found.function("F") else panic("the source has an F")
   var state = traced(found, function, side, version)
   doubt_shifted(edit state, [])
-  on_one_line(spread.layouts(state.calls(), Calls {}).0)
+  on_one_line(padding.layouts(state.calls(), Calls {}).0)
 }
 
 fn on_one_line(steps: [Step]) -> Text { steps.map(step => brief(step)).join("; ") }
@@ -1434,4 +1434,29 @@ test "a boundary has to be a constant above 0" {
   boundary = each("0", "-1", "int(f.N)", "int(global)", "1 << 62")
   expect writes("w.PadTo({boundary})") == "?(can't tell how many bits W.PadTo uses)"
   expect reads("r.SkipTo({boundary})") == "?(can't tell how many bits R.SkipTo uses)"
+}
+
+test "padding that has a size is like any other" {
+  writer = each(
+    "w.Bits(uint64(f.A), 3); w.Align()",
+    "w.Bits(uint64(f.A), 3); w.Pad(5)",
+    "w.U8(f.A<<5 | 9)",
+  )
+  reader =
+    each("f.A = uint8(r.Bits(3)); r.Align()", "f.A = uint8(r.Bits(3)); r.SkipTo(2); r.Align()")
+  is_cut_differently = writer.contains("Bits") and reader.contains("SkipTo")
+  expect verdict_on(writer, reader)
+    == if is_cut_differently { compare.Verdict.differ(1) } else { :agree }
+  expect verdict_on(writer, "f.A = r.U8() >> 5") == :agree
+  expect verdict_on("w.Pad(12); w.Align()", "r.Bits(12); r.SkipTo(16)") == :agree
+}
+
+test "padding has a size after a ? only if that has one" {
+  expect writes("w.Bits(uint64(f.A^f.B), 3); w.Align()").ends_with("; (unused):5")
+  expect writes("defer w.Flush(); w.Align()").ends_with("; (unused):to 8")
+}
+
+test "a check on the version is still found after padding that has no row" {
+  reader = `r.Align(); v := r.U8(); if v > 1 { panic(0) }; if v != 2 { panic(0) }`
+  expect on_one_line(compared("w.U8(f.Version)", reader, 2).reader) == "(refuses)"
 }
