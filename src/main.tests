@@ -1007,3 +1007,42 @@ test "each version's padding goes by its own offsets" with scenarios {
 
   expect_padded(pair, expected, "versions 1 2")
 }
+
+test "padding in a group has a size if that's the same in every round" with scenarios {
+  pair = `
+    func Enc(w *W, f *T, version int) {
+    	w.U8(f.N)
+    	for _, v := range f.Words {
+    		w.Bits(uint64(v), 12)
+    		w.Align()
+    	}
+    	w.U16(f.B)
+    }
+
+    func Dec(r *R, f *T, version int) {
+    	f.N = r.U8()
+    	for i := range f.Words {
+    		f.Words[i] = r.U16() >> 4
+    	}
+    	f.B = r.U16()
+    }
+    `
+  expected = CommandResult {
+    exit_code: 0,
+    stdout: `
+      Enc and Dec: agree
+
+      Version 1: the layouts match, and are 184 bits long
+         bit  writer       size    line    |  bit  reader       size    line
+           0  N            8       a.go:4  |    0  N            8       a.go:13
+           8  repeat 10 {          a.go:5  |    8  repeat 10 {          a.go:14
+           8    Words[i]   12 big  a.go:6  |    8    Words[i]   12 big  a.go:15
+          20    (unused)   4       a.go:7  |   20    (unused)   4 big   a.go:15
+              }                            |       }
+         168  B            16 big  a.go:9  |  168  B            16 big  a.go:17
+
+      `,
+  }
+
+  expect_padded(pair, expected)
+}

@@ -1,6 +1,7 @@
 // Works out the sizes of the calls that pad to a boundary.
 import ./layout { Boundary, Field, Step }
 import ./offsets
+import ./rounds
 import ./spread { Calls }
 
 // The two layouts, with their padding sized and their words divided.
@@ -8,10 +9,14 @@ pub fn layouts(writer: Calls, reader: Calls) -> (List<Step>, List<Step>) {
   spread.layouts(padded(writer), padded(reader))
 }
 
-// A group's rounds may pad by different amounts, so this stops at the first group.
+// A call whose size may differ from round to round gets none, and so nor do those after it.
 fn padded(calls: Calls) -> Calls {
-  limit = calls.steps.find_where(step => step.shape is :repeat(_)) else calls.steps.size
-  Calls { ..calls, steps: sized(calls.steps, limit) }
+  var steps = sized(calls.steps, calls.steps.size)
+  while rounds.first_uneven(calls.steps, steps) is some(uneven) {
+    steps = sized(calls.steps, uneven.call)
+  }
+
+  Calls { ..calls, steps }
 }
 
 // Gives a size to each call before `limit` that pads to a boundary, if it has an offset.
