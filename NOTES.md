@@ -74,6 +74,7 @@
 ## Padding to a boundary
 - A call in a group with a fixed count keeps its first round's size if every round is known to start equally far from its boundary. A `bytes` field is known to be whole bytes, and a delimited one isn't. Nothing is known after an inner group that has a `to 8` row, unless its first round ends as far from the boundary as it began.
 - It also keeps that size if the group has a `?` with no size, since later rounds can't be followed.
+- It keeps it too if the sides differ within the group's first round, and a `to 8` row would put the first difference earlier. The group's `}` then has the size `varies`, matches nothing, and has no offset after it.
 - A call doesn't count as a field that keeps a round from being skipped. A loop that only has calls of size 0 isn't a group.
 - A call that only some records make can't be interpreted, even where its size would be 0.
 - What the helper returns is an unknown value, and not a field.

@@ -259,6 +259,7 @@ fn differences(put: Step, got: Step) -> List<Mark> {
     }
     (:repeat(_), :repeat(_)) =>
       marks.push(if compare.is_count_in_doubt(put, got) { :uninterpreted } else { :other_count })
+    (:end(_), :end(_)) => marks.push(:other_size)
     (:refusal, _) => marks.push(:refused)
     else => if marks.is_empty() { marks.push(:other_field) }
   }

@@ -59,7 +59,7 @@ pub fn steps_match(written: Step, expected: Step) -> Bool {
       and widths_match(put.width, got.width)
       and orders_match(put, got)
     :repeat(put) => expected.shape is :repeat(got) and counts_match(put, got)
-    :end(_) => expected.shape is :end(_)
+    :end(_) => expected.shape is :end(_) and not written.is_uneven and not expected.is_uneven
     :refusal | :unknown(_) => false
   }
 }
@@ -361,12 +361,18 @@ pub proof fn a_refused_version_never_agrees(writer: [Step], reader: [Step], at: 
   claim verdict(writer, reader) is not :agree
 }
 
+pub proof fn an_uneven_group_never_agrees(writer: [Step], reader: [Step], at: Size) {
+  require (at < writer.size and writer[at].shape is :end(_) and writer[at].is_uneven)
+    or (at < reader.size and reader[at].shape is :end(_) and reader[at].is_uneven)
+  claim verdict(writer, reader) is not :agree
+}
+
 spec fn is_plain(step: Step) -> Bool {
   match step.shape {
     :field(field) => (field.content is :filler | :value([_, ..], _) | :value(_, some(_)))
       and (if field.width is :bytes(count) { count is :fixed(_) | :field([_, ..]) })
     :repeat(count) => count is :fixed(_) | :field([_, ..])
-    :end(_) => true
+    :end(_) => not step.is_uneven
     :refusal | :unknown(_) => false
   }
 }

@@ -51,6 +51,7 @@ pub data Step {
   shape: Shape,
   site: Site,
   may_end_early: Bool = false,  // it opens a group that an unknown step may leave
+  is_uneven: Bool = false,      // it closes a group whose rows only hold for the first round
   origin: Size = 0,             // its position before words were divided
 }
 

@@ -1046,3 +1046,39 @@ test "padding in a group has a size if that's the same in every round" with scen
 
   expect_padded(pair, expected)
 }
+
+test "padding isn't blamed for a later mistake in its round" with scenarios {
+  pair = `
+    func Enc(w *W, f *T, version int) {
+      for _, v := range f.Words {
+        w.Bits(uint64(v), 12); w.Align(); w.Pad(8)
+      }
+      w.U8(f.N)
+    }
+
+    func Dec(r *R, f *T, version int) {
+      for i := range f.Words {
+        f.Words[i] = uint16(r.Bits(12)); r.Align(); r.Skip(4)
+      }
+      f.N = r.U8()
+    }
+    `
+  expected = CommandResult {
+    exit_code: 1,
+    stdout: `
+      Enc and Dec: DIFFER
+
+      Version 1: the first difference is at bit 16: different size
+         bit  writer       size    line    |  bit  reader       size    line
+           0  repeat 10 {          a.go:4  |    0  repeat 10 {          a.go:11
+           0    Words[i]   12 big  a.go:5  |    0    Words[i]   12 big  a.go:12
+          12    (unused)   4       a.go:5  |   12    (unused)   4       a.go:12
+      >   16    (unused)   8       a.go:5  |   16    (unused)   4       a.go:12  different size
+      !       }                            |       }            varies           different size
+         240  N            8       a.go:7  |       N            8       a.go:14
+
+      `,
+  }
+
+  expect_padded(pair, expected)
+}

@@ -23,7 +23,7 @@ pub fn offset_after(steps: [Step], offsets: [Size?], at: Size) -> Size? {
     :field(field) => if field.width is :bits(bits) { Size.of(here + bits) } else { none }
     :repeat(count) => if count is :fixed(_) { here } else { none }
     :end(start) => {
-      if start >= at { return none }
+      if start >= at or steps[at].is_uneven { return none }
       :repeat(:fixed(rounds)) = steps[start].shape else return none
       first = try offsets[start]
       Size.of(try first.checked_add(try (here - first).checked_mul(rounds)))
@@ -44,6 +44,7 @@ spec fn follows(steps: [Step], offsets: [Size?], at: Int) -> Bool {
     }
     :repeat(count) => if count is :fixed(_) { next == here } else { next is none }
     :end(start) => if start < at
+        and not steps[at].is_uneven
         and steps[start].shape is :repeat(:fixed(rounds))
         and offsets[start] is some(first) {
       is_exactly(next, first + rounds * (here - first))
@@ -79,7 +80,7 @@ spec fn has_unknown_length(step: Step) -> Bool {
   match step.shape {
     :field(field) => field.width is not :bits(_)
     :repeat(count) => count is not :fixed(_)
-    :end(_) => false
+    :end(_) => step.is_uneven
     :refusal | :unknown(_) => true
   }
 }

@@ -12,6 +12,7 @@ fn layout_of(words: Str) -> List<Step> {
       "[" => repeat(:fixed(10))
       "(" => repeat(:field(["N"]))
       "]" | ")" => step(:end(open.pop() else panic("a group is open")))
+      "?" => step(:unknown("a goto"))
       "bytes" => holding(:filler, :bytes(:field(["N"])), :unordered)
       "varint" => holding(:filler, :delimited(word), :unordered)
       _ if word.starts_with("_") => holding(:filler, :bits(number), :unordered)
@@ -50,4 +51,28 @@ test sizes {
   "[ 12 >8 ( 12 ) ]"       => "to 8"
   "[ 12 >8 bytes [ 12 ] ]" => "4"
   "72057594037927936 1 >8" => "to 8"
+}
+
+fn verdict_on(writer: Str, reader: Str) -> compare.Verdict {
+  (put, got) = layouts(Calls { steps: layout_of(writer) }, Calls { steps: layout_of(reader) })
+  compare.verdict(put, got)
+}
+
+test "uneven padding matches itself, and no fixed skip" {
+  expect verdict_on("4 [ 12 >8 ] 8", "4 [ 12 >8 ] 8") == :agree
+  expect verdict_on("4 [ 12 >8 ] 8", each("4 [ 12 ] 8", "4 [ 12 _4 ] 8")) == :differ(3)
+  expect verdict_on(each("2 [ 12 _2 ]", "2 [ 12 _4 ]"), "2 [ 12 >8 ]") == :differ(3)
+}
+
+test "padding that only a later difference makes uneven still matches" {
+  (one, other, expected) = each(
+    ("[ 12 >8 4 ]", "[ 12 >8 8 ]", compare.Verdict.differ(3)),
+    ("[ 12 >8 4 ]", "[ 12 _4 8 ]", compare.Verdict.differ(3)),
+    ("[ 8 >8 4 ]", "[ 8 >8 ]", compare.Verdict.differ(2)),
+    ("[ 12 >8 varint ]", "[ 12 >8 8 ]", compare.Verdict.differ(3)),
+    ("[ 1 >8 2 [ 12 >8 ] ]", "[ 1 >8 2 [ 12 _2 ] ]", compare.Verdict.differ(6)),
+    ("[ 12 >8 ? ]", "[ 12 >8 4 ]", compare.Verdict.unclear(3)),
+    ("[ 12 >8 ? ]", "[ 12 _4 ]", compare.Verdict.unclear(3)),
+  )
+  expect verdict_on(one, other) == expected and verdict_on(other, one) == expected
 }

@@ -93,6 +93,7 @@ fn is_named(step: Step) -> Bool {
 pub fn is_same_subject(put: Step, got: Step) -> Bool {
   match (put.shape, got.shape) {
     (:field(a), :field(b)) => compare.contents_match(a.content, b.content)
+    (:end(_), :end(_)) => true
     else => compare.steps_match(put, got)
   }
 }

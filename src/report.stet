@@ -75,7 +75,13 @@ fn cells(steps: [Step], presence: Presence) -> List<List<Text>> {
     all.push([
       if starts[at] is some(bit) and step.shape is not :end(_) { "{bit}" } else { "" },
       "{"  ".repeat(depth)}{subject(step)}{presence.note(step)}",
-      if step.shape is :field(field) { size(field) } else { "" },
+      if step.shape is :field(field) {
+        size(field)
+      } else if step.is_uneven {
+        "varies"
+      } else {
+        ""
+      },
       if step.shape is :end(_) { "" } else { place(step.site) },
     ])
     if step.shape is :repeat(_) { depth += 1 }
