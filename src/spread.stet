@@ -111,7 +111,11 @@ fn steps_of(calls: [Call], others: [Call]) -> List<Step> {
       :field(_) => for row in call.rows(call.opposite(others)) {
         steps.push(Step { ..call.step, shape: :field(row) })
       }
-      :end(start) => steps.push(Step { ..call.step, shape: :end(moved[start]) })
+      :end(start) => if steps[moved[start]..].any(step => step.shape is :field(_)) {
+        steps.push(Step { ..call.step, shape: :end(moved[start]) })
+      } else {
+        _ = steps.remove(moved[start])  // It only had padding of size 0, so it isn't a group.
+      }
       :repeat(_) | :refusal | :unknown(_) => steps.push(call.step)
     }
   }

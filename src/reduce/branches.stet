@@ -161,7 +161,9 @@ fn Tracer.attempt(edit self, facts: [Fact], statement: Size?, site: Site) -> Att
     some(_) => false
   }
 
-  has_field = fails_here or @state.steps[start.steps..] is [Step { shape: :field(_), .. }, ..]
+  has_field = fails_here
+    or @state.steps[start.steps..].first_where(step => step.boundary() is none)?.shape
+      is some(:field(_))
   own = Exits {
     may_break: flow == :left,
     may_return: flow is some(:returned(_)) and not fails_here,

@@ -120,7 +120,8 @@ fn Tracer.run_group(edit self, source: Loop, course: Course, site: Site) {
     exits = replace(edit @frame().exits, outer)
     has_field = replace(edit @state.round, before.round).has_field
     if has_field { @note_field() }
-    @state.steps[start.steps].may_end_early = ends_early or exits != Exits {} or not has_field
+    may_skip = not has_field and @unknown_since(start) is not none
+    @state.steps[start.steps].may_end_early = ends_early or exits != Exits {} or may_skip
     @frame().exits = outer.union(exits).union(Exits { may_return: flow is :returned(_) })
     if not @add_changes(edit changes, before, start, key) { break }
     doubt = doubt else @unknown_since(start)

@@ -1460,3 +1460,31 @@ test "a check on the version is still found after padding that has no row" {
   reader = `r.Align(); v := r.U8(); if v > 1 { panic(0) }; if v != 2 { panic(0) }`
   expect on_one_line(compared("w.U8(f.Version)", reader, 2).reader) == "(refuses)"
 }
+
+test "each round of a short loop pads by its own offset" {
+  expect writes(`w.Pad(4); for range 2 { w.Bits(1, 12); w.Align() }`)
+    == "(unused):4; = 1:12 big; = 1:12 big; (unused):4"
+}
+
+test "a loop that only pads by nothing isn't a group" {
+  expect writes(`w.U8(f.A); for range 10 { for range 10 { w.Align() } }; w.U8(f.B)`) == "A:8; B:8"
+  expect writes(`for range 10 { w.Align(); sort.Sort(nil) }`)
+    == "?(can't interpret a call of sort.Sort)"
+  expect writes(`w.Pad(1); for range 10 { w.Align() }`)
+    == `(unused):1; repeat 10 {; (unused):to 8; }`
+}
+
+test "padding to a boundary doesn't keep a round from being skipped" {
+  round = each(
+    `w.Align(); if i < 10 { w.U8(f.Table[i]) }`,
+    `if i < 10 { w.U8(f.Table[i]) } else { w.Align() }`,
+    `if i >= 10 { w.Align(); continue }; w.U8(f.Table[i])`,
+  )
+  expect verdict_on("for i := range 20 \{ {round} }", `for i := range 10 { f.Table[i] = r.U8() }`)
+    == :unclear(0)
+}
+
+test "a group that only pads is known to have its count" {
+  expect verdict_on(`w.Pad(1); for range 20 { w.Align() }`, `r.Bits(1); for range 10 { r.Align() }`)
+    == :differ(1)
+}

@@ -35,7 +35,7 @@ fn Tracer.transfer(
       @state.in_variables.add(step)
     }
 
-    @note_field()
+    if width is not :up_to(_) { @note_field() }
     match helper.payload {
       :argument(at) => @write(step, arguments[at], function.parameters[at].type)
       :result => results[0] = @as_read(slot, function.results[0].type, @bytes_of(helper, arguments))
