@@ -55,6 +55,20 @@ spec fn follows(steps: [Step], offsets: [Size?], at: Int) -> Bool {
   }
 }
 
+pub spec fn are_offsets(steps: [Step], offsets: [Size?]) -> Bool {
+  offsets.size == steps.size + 1
+    and offsets[0] == 0
+    and every at in 0..steps.size { follows(steps, offsets, at) }
+}
+
+// So offsets that were worked out while a layout was built are the ones that are shown.
+pub proof fn there_are_no_others(steps: [Step], offsets: [Size?], end: Size) {
+  require are_offsets(steps, offsets), end <= steps.size
+  claim every at in 0..=end { offsets[at] == of(steps)[at] }
+
+  if end > 0 { there_are_no_others(steps, offsets, end - 1) }
+}
+
 // An offset is left out, and never wrapped, if it's past what a Size holds.
 spec fn is_exactly(offset: Size?, bits: Int) -> Bool {
   if offset is some(given) { given == bits } else { not (0 <= bits <= 1 << 56) }

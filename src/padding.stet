@@ -61,12 +61,24 @@ fn is_end(calls: Calls, at: Size) -> Bool { calls.steps.get(at)?.shape is some(:
 
 // Gives a size to each call before `limit` that pads to a boundary, if it has an offset.
 fn sized(steps: [Step], limit: Size) -> List<Step> {
+  claim result.size == steps.size
+  claim every at in 0..steps.size {
+    result[at] == if at < limit { sized_at(steps[at], offsets.of(result)[at]) } else { steps[at] }
+  }
+
   var done = List<Step>(), starts: List<Size?> = [0]
   for at, step in steps {
+    invariant done.size == at and offsets.are_offsets(done, starts)
+    invariant every before in 0..at {
+      done[before]
+        == if before < limit { sized_at(steps[before], starts[before]) } else { steps[before] }
+    }
+
     done.push(if at < limit { sized_at(step, starts[at]) } else { step })
     starts.push(offsets.offset_after(done, starts, at))
   }
 
+  proof offsets.there_are_no_others(done, starts, done.size)
   done
 }
 
@@ -77,3 +89,26 @@ fn sized_at(step: Step, offset: Size?) -> Step {
 }
 
 fn distance(offset: Size, boundary: Boundary) -> Size { offset.round_up(boundary) - offset }
+
+// The rules below say what a user relies on, without using `distance`.
+
+pub proof fn padding_ends_on_the_next_boundary(
+  steps: [Step],
+  limit: Size,
+  at: Size,
+  boundary: Boundary,
+) {
+  require at < min(limit, steps.size), steps[at].boundary() == boundary
+  claim if offsets.of(sized(steps, limit))[at] is some(start) and start + boundary <= 1 << 56 {
+    offsets.of(sized(steps, limit))[at + 1] is some(end)
+      and end % boundary == 0
+      and start <= end < start + boundary
+  }
+}
+
+pub proof fn nothing_else_is_resized(steps: [Step], limit: Size, at: Size) {
+  require at < steps.size
+  claim if offsets.of(sized(steps, limit))[at] is none or steps[at].boundary() is none {
+    sized(steps, limit)[at] == steps[at]
+  }
+}
