@@ -52,3 +52,27 @@ run = subprocess.run([os.environ["PROGRAM"], "table", "p"], stdout=subprocess.PI
 assert run.returncode == 1, run.returncode
 assert f"the first difference is at bit {FIELDS - 3}: swapped" in run.stdout
 assert run.stdout.count("  swapped") == 2
+
+# The same with each one padded to a byte, in a group whose rounds are too many to run.
+with open("p/a.go", "w") as file:
+    file.write(f"""package p
+type S struct{{}}
+func (s *S) Put(v uint16) {{}}
+func (s *S) Get() uint16 {{ return 0 }}
+func (s *S) Pad() {{}}
+func (s *S) Skip() {{}}
+type Item struct {{ {", ".join(names)} uint16 }}
+type F struct {{ Items [100000]Item }}
+""")
+    file.write("func Encode(s *S, f *F) {\nfor i := range f.Items {\n")
+    file.writelines(f"s.Put(f.Items[i].{name}); s.Pad()\n" for name in names)
+    file.write("}\n}\nfunc Decode(s *S, f *F) {\nfor i := range f.Items {\n")
+    file.writelines(f"f.Items[i].{name} = s.Get(); s.Skip()\n" for name in names)
+    file.write("}\n}\n")
+with open("table", "w") as file:
+    file.write("versions 1\nwrite S.Put 12 big\nread S.Get 12 big\npair Encode Decode\n")
+    file.write("write S.Pad align:8\nread S.Skip align:8\n")
+
+run = subprocess.run([os.environ["PROGRAM"], "table", "p"], stdout=subprocess.PIPE, text=True)
+assert run.returncode == 0, run.returncode
+assert f"the layouts match, and are {100000 * FIELDS * 16} bits long" in run.stdout
