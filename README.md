@@ -47,11 +47,13 @@ A helper's receiver, or else its first parameter, is the stream. A number of mor
 | `arg1*8` | As many bytes as its first argument |
 | `bytes` | The length of the string or `[]byte` that it's given |
 | `delimited:varint` | A value that marks its own end. Both sides have to use the same name |
+| `align:8`, `align:arg1`, `align:arg1*8` | [Padding](#padding-to-a-boundary), up to the next multiple of that many bits, or bytes for `*8`. It takes no order |
 
 ## What it can interpret
 - Variables, pointers, struct literals, and calls of the package's own functions.
 - Conversions, and scaling a field by constants.
 - [Packed words and booleans](#packed-words).
+- [Padding to a boundary](#padding-to-a-boundary).
 - `if` and `switch` on the version.
 - Checks that return an error or panic, such as for a magic number.
 - Checks that return `false`, where a pair's own writer or reader has a last result of type `bool`. That includes `return f, f.Version == 1`.
@@ -91,6 +93,14 @@ The whole word is one `?` if:
 
 Fields whose presence depends on a flag still can't be interpreted. [NOTES.md](NOTES.md) has the finer rules.
 
+## Padding to a boundary
+`write W.Align align:8` describes a helper that pads to the next multiple of 8 bits from the record's start, and `read` one that skips there. **A record is taken to start on a boundary.** The helper carries no field, and has no arguments but its stream and its boundary. A call whose boundary isn't a constant above 0 can't be interpreted.
+
+- Where the call has an offset, it's like any padding or skip that reaches the boundary: an `(unused)` row, or no row if it's there already. Each side goes by its own offsets, in each version.
+- Where it has none, it's an `(unused)` row of size `to 8`. That only matches the same boundary, and is a "different size" opposite another one, or other padding. **A side that lacks such a row differs, even if the stream happens to be on the boundary already.**
+- In a group with a fixed count, it's also `to 8` unless it's known to pad by the same amount in every round. It's then a variable-length part, with no offsets after it.
+- But if such a `to 8` would be marked ahead of a difference in the group's first round, the call keeps that round's size. The group's `}` then has the size `varies`, and no offsets after it.
+
 ## What it doesn't compare
 Range checks, scales, signs and values that are cut short aren't compared. So a pair can agree even though:
 - the reader rejects `A > 3`, and the writer allows it
@@ -111,13 +121,13 @@ These hold for any two layouts. Getting the layouts from Go source is only teste
 **The verdict**
 - Two layouts match exactly when each step matches the one opposite, and otherwise the verdict names the first that doesn't. It's "can't tell" if one of those two steps isn't interpreted, and otherwise only if they open two groups, one of which is recorded as one that may end early.
 - The exit code that's worked out is 0 exactly when every version of every pair matches. It's 1 exactly when one differs, and otherwise 3.
-- A layout never matches if it has a refusal, or a step that's recorded as not interpreted.
-- A layout matches itself if it has neither of those, each field is named, a constant or padding, and each count is fixed or names a field.
+- A layout never matches if it has a refusal, a step that's recorded as not interpreted, or a `}` that `varies`.
+- A layout matches itself if it has none of those, each field is named, a constant or padding, and each count is fixed or names a field.
 
 **If layouts match**
 - Each named field is read into the same place. The version counts as a place of its own, and it's only tested that both records keep it in the same field.
 - The one exception is a reader that takes the version from no field. It may check the version against a constant that equals it, but not skip it.
-- Each field has the same number of bits on both sides, or the same delimited encoding, or the same count of bytes. Each group has the same count of rounds.
+- Each field has the same number of bits on both sides, or the same delimited encoding, or the same count of bytes, or the same boundary. Each group has the same count of rounds.
 - Such a count is the same fixed number, or else the reader takes it from the very field that the writer put it in. That assumes that no two of the reader's fields end up in one place.
 - Padding is skipped. A constant is skipped, or checked against the same value. If both sides hold a named field to a constant, it's the same one.
 - Nothing is written big-endian and read little-endian, or the other way round, unless it's skipped. Only a field of up to 8 bits may have an order on one side alone, and a part of a word only if it has exactly 8.
@@ -129,12 +139,16 @@ These hold for any two layouts. Getting the layouts from Go source is only teste
 - If the reader has two named fields in the opposite order, at least one of them is marked `swapped` on both sides, whatever other differences or `?` steps there are. That's for fields that each side has once, and that the reader doesn't also use for another of the writer's fields or constants. It isn't always both: for A B C against C B A, B isn't marked.
 
 **Offsets**, of up to 2^56 bits
-- A run of fixed fields has offsets that are the sum of their widths, and a group with a fixed count is as long as all its rounds.
+- A run of fixed fields has offsets that are the sum of their widths, and a group with a fixed count is as long as all its rounds, unless its `}` `varies`.
 - No offset is given after a variable-length part, or after a `?` that has no size. Offsets go on after a `?` whose width is known, such as `w.U16(f.C^7)`.
 - Both sides have the same offsets up to the first difference, given that their groups are properly nested.
 
 **Words**
 - When a word is divided, each of its bits is in exactly one row, and the rows' sizes add up to its width.
+
+**Padding**, before words are divided
+- A call that's given a size ends on the first multiple of its boundary at or after its offset. In a group, that's for the first round.
+- Giving those sizes changes no other step, and no call that has no offset.
 
 **The rows**
 - They have each step of both layouts once, in order.
@@ -143,6 +157,7 @@ These hold for any two layouts. Getting the layouts from Go source is only teste
 ## What's only tested
 - Reducing a function to its layout. That includes noticing every step that can't be interpreted and every group that may end early, nesting the groups, and leaving one field in each place.
 - Which bits each part has, and whether a boolean is inverted. So is what each of a word's rows holds, their order, and which of the other side's rows divide them.
+- Which calls pad by the same amount in every round of a group, and so which are given a size. So is that two sides which have matched so far, and then pad to the same boundary, match there too. src/padding.tests checks both on random layouts, against a model that runs every round.
 - Which mark a row gets, beyond the rule above. If one side only leaves things out, they're marked missing. So is a surplus constant, as described above.
 - That a version which is always rejected is recorded as a refusal.
 - That two groups with different counts do get "can't tell" when one may end early, and that a reader for one version does match in that version.
