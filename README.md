@@ -116,12 +116,13 @@ If the named fields that both sides have come in the same order, and one side ha
 - If the named fields are out of order, or more than 500 constants are missing or out of place, a missing constant may be marked `swapped` with an equal one. Beside other differences, so may a missing group, or a repeat of a named field.
 
 ## What's proved
-These hold for any two layouts. Getting the layouts from Go source is only tested, and that includes finding a word's parts. Once a part is a row, it counts as a field below.
+These rules are about layouts, which are the two lists of steps that are printed side by side. A part of a word counts as a field. **That a layout is true to its Go function is only tested**, and [REVIEWS.md](REVIEWS.md) has pairs that agree and yet fail in Go.
 
 **The verdict**
-- Two layouts match exactly when each step matches the one opposite, and otherwise the verdict names the first that doesn't. It's "can't tell" if one of those two steps isn't interpreted, and otherwise only if they open two groups, one of which is recorded as one that may end early.
+- Two layouts match exactly when each step matches the one opposite, and otherwise the verdict names the first that doesn't.
+- That verdict is "can't tell" if either step there is a `?`. Otherwise it's a difference, except that it may be "can't tell" for two groups if one may end early.
 - The exit code that's worked out is 0 exactly when every version of every pair matches. It's 1 exactly when one differs, and otherwise 3.
-- A layout never matches if it has a refusal, a step that's recorded as not interpreted, or a `}` that `varies`.
+- A layout never matches if it has a refusal, a `?`, or a `}` that `varies`.
 - A layout matches itself if it has none of those, each field is named, a constant or padding, and each count is fixed or names a field.
 
 **If layouts match**
@@ -129,8 +130,8 @@ These hold for any two layouts. Getting the layouts from Go source is only teste
 - The one exception is a reader that takes the version from no field. It may check the version against a constant that equals it, but not skip it.
 - Each field has the same number of bits on both sides, or the same delimited encoding, or the same count of bytes, or the same boundary. Each group has the same count of rounds.
 - Such a count is the same fixed number, or else the reader takes it from the very field that the writer put it in. That assumes that no two of the reader's fields end up in one place.
-- Padding is skipped. A constant is skipped, or checked against the same value. If both sides hold a named field to a constant, it's the same one.
-- Nothing is written big-endian and read little-endian, or the other way round, unless it's skipped. Only a field of up to 8 bits may have an order on one side alone, and a part of a word only if it has exactly 8.
+- Padding is skipped. A constant is skipped, or checked against the same value. If both sides hold a named field to a constant, it's the same one. Constants are compared as numbers, and not as bits, so this doesn't show that the reader's check passes.
+- Nothing is written big-endian and read little-endian, or the other way round, unless it's skipped. If just one side gives an order, the field has at most 8 bits, or exactly 8 if it's part of a word. That doesn't show that both sides use the same bits of that word.
 - A boolean that's recorded as inverted on one side is on the other too.
 
 **Swaps**
@@ -139,16 +140,17 @@ These hold for any two layouts. Getting the layouts from Go source is only teste
 - If the reader has two named fields in the opposite order, at least one of them is marked `swapped` on both sides, whatever other differences or `?` steps there are. That's for fields that each side has once, and that the reader doesn't also use for another of the writer's fields or constants. It isn't always both: for A B C against C B A, B isn't marked.
 
 **Offsets**, of up to 2^56 bits
-- A run of fixed fields has offsets that are the sum of their widths, and a group with a fixed count is as long as all its rounds, unless its `}` `varies`.
+- A fixed-width field moves the offset on by its width.
+- A group with a fixed count moves it on by that count times its first round's length, unless its `}` `varies`. That every round is as long as the first is only tested.
 - No offset is given after a variable-length part, or after a `?` that has no size. Offsets go on after a `?` whose width is known, such as `w.U16(f.C^7)`.
 - Both sides have the same offsets up to the first difference, given that their groups are properly nested.
 
 **Words**
-- When a word is divided, each of its bits is in exactly one row, and the rows' sizes add up to its width.
+- When a word is divided, each of its bits is in exactly one row, and the rows' sizes add up to its width. That no part reaches past its word is checked on every call.
 
-**Padding**, before words are divided
+**Padding to a boundary**
 - A call that's given a size ends on the first multiple of its boundary at or after its offset. In a group, that's for the first round.
-- Giving those sizes changes no other step, and no call that has no offset.
+- Working out those sizes resizes nothing else, and gives none to a call that has no offset. What's done next is only tested: leaving out calls of size 0 and groups that have nothing else, and marking a `}` as `varies`.
 
 **The rows**
 - They have each step of both layouts once, in order.
