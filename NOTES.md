@@ -1,9 +1,5 @@
 # Notes
 
-## Open questions
-- What size has an `align:` call in a group with a fixed count, if its rounds pad by different amounts? Going by the first round's offset would break rules 2 and 4. For now it reads `to 8`, and is a variable-length part, even if the record's length could be worked out.
-- May an `align:` helper take another argument, such as a byte to fill with? For now that's an error in the table, since the argument could be a field.
-
 ## Rules that must always hold
 1. Two fields of equal width in swapped order are always reported, also when they're the version and a constant.
 2. Offsets are exact in bits up to the first variable-length part, and none is given after it.
@@ -75,6 +71,8 @@
 - A call in a group with a fixed count keeps its first round's size if every round is known to start equally far from its boundary. A `bytes` field is known to be whole bytes, and a delimited one isn't. Nothing is known after an inner group that has a `to 8` row, unless its first round ends as far from the boundary as it began.
 - It also keeps that size if the group has a `?` with no size, since later rounds can't be followed.
 - It keeps it too if the sides differ within the group's first round, and a `to 8` row would put the first difference earlier. The group's `}` then has the size `varies`, matches nothing, and has no offset after it.
+- Otherwise a call whose rounds pad by different amounts reads `to 8`, and has no offsets after it, even if the record's length could be worked out.
 - A call doesn't count as a field that keeps a round from being skipped. A loop that only has calls of size 0 isn't a group.
 - A call that only some records make can't be interpreted, even where its size would be 0.
 - What the helper returns is an unknown value, and not a field.
+- A helper with another argument, such as a byte to fill with, is an error in the table.
