@@ -1082,3 +1082,185 @@ test "padding isn't blamed for a later mistake in its round" with scenarios {
 
   expect_padded(pair, expected)
 }
+
+const record_streams = `
+  package p
+
+  import (
+    "errors"
+    "fmt"
+  )
+
+  var ErrBad = errors.New("bad record")
+
+  func errorf(s string, a ...any) error { return fmt.Errorf(s, a...) }
+
+  func wrap(err error) error {
+    if err == nil {
+      return nil
+    }
+    return fmt.Errorf("record: %w", err)
+  }
+
+  func known(version int) error {
+    if version > 1 {
+      return ErrBad
+    }
+    return nil
+  }
+
+  // The table says what each helper does, so their bodies are left out.
+  type W struct{ err error }
+  type R struct{ err error }
+
+  func (w *W) U8(v uint8)           {}
+  func (w *W) U16(v uint16)         {}
+  func (w *W) U32(v uint32)         {}
+  func (w *W) Bits(v uint64, n int) {}
+  func (w *W) Raw(v []byte)         {}
+  func (w *W) Flush() error         { return w.err }
+  func (r *R) U8() uint8            { return 0 }
+  func (r *R) U16() uint16          { return 0 }
+  func (r *R) U32() uint32          { return 0 }
+  func (r *R) Bits(n int) uint64    { return 0 }
+  func (r *R) Raw(n int) []byte     { return nil }
+  func (r *R) Fill(v []byte)        {}
+
+  type T struct {
+    Version, N, A, B, C, D, E uint8
+    X, Y                      float32
+    Tag                       [6]byte
+    Data                      []byte
+  }
+  `
+
+const record_helpers = `
+  write W.U8 8
+  write W.U16 16 big
+  write W.U32 32 big
+  write W.Bits arg2 big
+  write W.Raw bytes
+  read R.U8 8
+  read R.U16 16 big
+  read R.U32 32 big
+  read R.Bits arg1 big
+  read R.Raw arg1*8
+  read R.Fill bytes
+  ignore W.Flush
+  ignore errorf
+  ignore wrap
+  pair Enc Dec
+  `
+
+fn expect_record(
+  pair: Str,
+  expected: CommandResult,
+  versions: Str = "versions 1\nversion-in version",
+) {
+  with_tool(() => {
+    write_file("p/lib.go", record_streams)
+    write_file("p/a.go", "package p\n\n{pair}")
+    write_file("table", "{versions}\n{record_helpers}")
+    expect run_command("table p") == expected
+  })
+}
+
+test "shifts that lose nothing, and floats that are encoded alike, agree" with scenarios {
+  pair = `
+    import "math"
+
+    func Enc(w *W, f *T, version int) error {
+      w.Bits(uint64(f.A<<4|f.B&15), 8)
+      w.U16(uint16(f.C << 4))
+      w.U16(uint16(f.D) << 4)
+      w.U16(uint16((f.E & 15) << 4))
+      w.U32(math.Float32bits(f.X * 2))
+      w.U16(uint16(f.Y * 10))
+      return w.Flush()
+    }
+
+    func Dec(r *R, f *T, version int) error {
+      v := r.Bits(8)
+      f.A = uint8(v >> 4)
+      f.B = uint8(v & 15)
+      f.C = uint8(r.U16() >> 4 & 15)
+      f.D = uint8(r.U16() >> 4)
+      f.E = uint8(r.U16() >> 4)
+      f.X = math.Float32frombits(r.U32()) / 2
+      f.Y = float32(r.U16()) / 10
+      return r.err
+    }
+    `
+  expected = CommandResult {
+    exit_code: 0,
+    stdout: `
+      Enc and Dec: agree
+
+      Version 1: the layouts match, and are 104 bits long
+         bit  writer  size    line     |  bit  reader    size    line
+           0  A       4 big   a.go:6   |    0  A         4 big   a.go:16
+           4  B       4 big   a.go:6   |    4  B         4 big   a.go:16
+           8  = 0     8 big   a.go:7   |    8  (unused)  8 big   a.go:19
+          16  C       4 big   a.go:7   |   16  C         4 big   a.go:19
+          20  = 0     4 big   a.go:7   |   20  (unused)  4 big   a.go:19
+          24  = 0     4 big   a.go:8   |   24  (unused)  4 big   a.go:20
+          28  D       8 big   a.go:8   |   28  D         8 big   a.go:20
+          36  = 0     4 big   a.go:8   |   36  (unused)  4 big   a.go:20
+          40  = 0     4 big   a.go:9   |   40  (unused)  4 big   a.go:21
+          44  E       8 big   a.go:9   |   44  E         8 big   a.go:21
+          52  = 0     4 big   a.go:9   |   52  (unused)  4 big   a.go:21
+          56  X       32 big  a.go:10  |   56  X         32 big  a.go:22
+          88  Y       16 big  a.go:11  |   88  Y         16 big  a.go:23
+
+      `,
+  }
+
+  expect_record(pair, expected)
+}
+
+test "errors that are passed through ignored calls, and slices that have room, agree"
+    with scenarios {
+  pair = `
+    func Enc(w *W, f *T, version int) error {
+      w.U8(f.N)
+      w.Raw(f.Data[:f.N])
+      if version == 1 {
+        return w.Flush()
+      }
+      w.Raw(f.Tag[:4])
+      return w.Flush()
+    }
+
+    func Dec(r *R, f *T, version int) error {
+      f.N = r.U8()
+      room := make([]byte, 0, f.N)
+      f.Data = room[:f.N]
+      r.Fill(f.Data)
+      if version == 1 {
+        return wrap(r.err)
+      }
+      copy(f.Tag[:4], r.Raw(4))
+      return r.err
+    }
+    `
+  expected = CommandResult {
+    exit_code: 0,
+    stdout: `
+      Enc and Dec: agree
+
+      Version 1: the layouts match, and their length varies
+         bit  writer  size   line    |  bit  reader        size              line
+           0  N       8      a.go:4  |    0  N, len(Data)  8                 a.go:14
+           8  Data    8 * N  a.go:5  |    8  Data          8 * N, len(Data)  a.go:17
+
+      Version 2: the layouts match, and their length varies
+         bit  writer    size   line    |  bit  reader        size              line
+           0  N         8      a.go:4  |    0  N, len(Data)  8                 a.go:14
+           8  Data      8 * N  a.go:5  |    8  Data          8 * N, len(Data)  a.go:17
+              Tag [v2]  32     a.go:9  |       Tag [v2]      32                a.go:21
+
+      `,
+  }
+
+  expect_record(pair, expected, "versions 1 2\nversion-in version")
+}
