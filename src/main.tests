@@ -1264,3 +1264,35 @@ test "errors that are passed through ignored calls, and slices that have room, a
 
   expect_record(pair, expected, "versions 1 2\nversion-in version")
 }
+
+test "a shift inside a conversion leaves a part fewer bits" with scenarios {
+  pair = `
+    func Enc(w *W, f *T, version int) error {
+      w.U16(uint16(f.A<<4) | uint16(f.B&15))
+      return w.Flush()
+    }
+
+    func Dec(r *R, f *T, version int) error {
+      v := r.U16()
+      f.A = uint8(v >> 4)
+      f.B = uint8(v & 15)
+      return r.err
+    }
+    `
+  expected = CommandResult {
+    exit_code: 1,
+    stdout: `
+      Enc and Dec: DIFFER
+
+      Version 1: the first difference is at bit 4: missing in the reader
+         bit  writer  size   line    |  bit  reader    size   line
+           0  = 0     4 big  a.go:4  |    0  (unused)  4 big  a.go:9
+      >    4  = 0     4 big  a.go:4  |                                missing in the reader
+      !    8  A       4 big  a.go:4  |    4  A         8 big  a.go:9  different size
+          12  B       4 big  a.go:4  |   12  B         4 big  a.go:9
+
+      `,
+  }
+
+  expect_record(pair, expected)
+}
