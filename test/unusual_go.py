@@ -1,9 +1,9 @@
 #!/usr/bin/env python3
 """Checks the verdicts on Go that's outside the styles of against_go.py, by running it.
 
-Each family makes many small pairs around one feature of Go. The command may say that it can't tell.
-But if it says that a version matches, records have to survive the round trip, and if it says that
-it differs, they mustn't. Arguments: [SEED].
+Each family makes many small pairs around one feature of Go. In most, the command may say that it
+can't tell. But if it says that a version matches, records have to survive the round trip, and if it
+says that it differs, they mustn't. Arguments: [SEED].
 """
 import collections
 import itertools
@@ -20,6 +20,7 @@ TABLE = """versions 1 2 3
 version-in version F.Version
 write S.Put8 8
 write S.Put16 16 big
+write S.Put64 64 big
 write S.PutBytes bytes
 write S.Pad arg1*8
 read S.Get8 8
@@ -27,6 +28,7 @@ read S.GetFlag 8
 read S.GetOne 8
 read S.GetBox 8
 read S.Get16 16 big
+read S.Get64 64 big
 read S.GetBytes arg1*8
 read S.Fill bytes
 read S.Skip arg1*8
@@ -38,36 +40,42 @@ var ErrBad, _ = errors.New("bad"), math.Pi
 type S struct { buf []byte; at int }
 func (s *S) Put8(v uint8) { s.buf = append(s.buf, v) }
 func (s *S) Put16(v uint16) { s.buf = append(s.buf, byte(v>>8), byte(v)) }
+func (s *S) Put64(v uint64) { for i := range 8 { s.Put8(byte(v >> (56 - 8*i))) } }
 func (s *S) PutBytes(d []byte) { s.buf = append(s.buf, d...) }
 func (s *S) Pad(n int) { for range n { s.Put8(1) } }
 func (s *S) Get8() uint8 { s.at++; return s.buf[s.at-1] }
 func (s *S) Get16() uint16 { return uint16(s.Get8())<<8 | uint16(s.Get8()) }
+func (s *S) Get64() (v uint64) { for range 8 { v = v<<8 | uint64(s.Get8()) }; return }
 func (s *S) GetBytes(n int) []byte { d := make([]byte, n); s.Fill(d); return d }
 func (s *S) Fill(d []byte) { for i := range d { d[i] = s.Get8() } }
 func (s *S) Skip(n int) { s.at += n }
-type F struct { Version, Revision, A, B uint8; Data, More []byte; Marks [9]uint8 }
+type F struct { Version, Revision, A, B uint8; Data, More []byte; Marks [9]uint8; Byte uint8; Word uint16; Long uint32 }
 func counting(from, n int) (d []byte) { for i := range n { d = append(d, byte(from+i)) }; return }
 
-// A record survives if all its bytes are read, and what was read is written as the same bytes.
-func survives(put, get func(*S, *F) error, version uint8) bool {
+// A record survives if all its bytes are read, and what was read is written as the same bytes. The
+// field that "kept" picks also has to come back as it was.
+func survives(put, get func(*S, *F) error, kept func(*F) any, version uint8) bool {
 	defer func() { recover() }()
-	sent := F{Version: version, Revision: version, A: 7, B: 5, Data: counting(10, 300), More: counting(100, 20)}
+	sent := F{Version: version, Revision: version, A: 7, B: 5, Data: counting(10, 300), More: counting(100, 20),
+		Byte: math.MaxUint8, Word: math.MaxUint16, Long: math.MaxUint32}
 	var s, again S
 	var got F
 	return put(&s, &sent) == nil && get(&s, &got) == nil && s.at == len(s.buf) &&
-		put(&again, &got) == nil && string(again.buf) == string(s.buf)
+		put(&again, &got) == nil && string(again.buf) == string(s.buf) && kept(&got) == kept(&sent)
 }
-func try(put, get func(*S, *F) error) { for version := range uint8(3) { fmt.Println(survives(put, get, version+1)) } }
+func try(put, get func(*S, *F) error, kept func(*F) any) {
+	for version := range uint8(3) { fmt.Println(survives(put, get, kept, version+1)) }
+}
 """
 
-Pair = collections.namedtuple("Pair", "family writer reader")
+Pair = collections.namedtuple("Pair", "family must_tell writer reader kept", defaults=["nil"])
 pairs, declarations = [], []
 
 
-def family(needs=""):
+def family(needs="", must_tell=False):
     """Adds the bodies of writers and readers that a function yields. `needs` is Go that they use."""
     declarations.append(needs)
-    return lambda bodies: pairs.extend(Pair(bodies.__name__, *each) for each in bodies())
+    return lambda bodies: pairs.extend(Pair(bodies.__name__, must_tell, *each) for each in bodies())
 
 
 @family("""
@@ -261,6 +269,16 @@ def loops_that_skip_rounds():
         yield "s.Put8(f.A); for i := range f.A { s.Put8(f.Marks[i]) }", f"f.A = s.Get8(); {get}"
 
 
+@family(must_tell=True)
+def shifted_parts():
+    sizes = (8, 16, 32, 64)
+    fields = zip(("f.Byte", "f.Word", "f.Long"), sizes)
+    for (place, size), inner, outer, shift in itertools.product(fields, sizes, sizes, (1, 4, 8, 9, 16, 33)):
+        if inner >= size and shift < min(inner, outer):
+            start = rng.choice(["v := {} << {}", "v := {}; v <<= {}", "v := {}<<{} | 1"]).format(f"uint{inner}({place})", shift)
+            yield f"{start}; s.Put64(uint64(uint{outer}(v)))", f"{place} = uint{size}(s.Get64() >> {shift})", place
+
+
 def save(path, text):
     with open(path, "w") as file:
         file.write(text)
@@ -268,7 +286,7 @@ def save(path, text):
 
 functions = [f"func {name}{at}(s *S, f *F) error {{ {body}\nreturn nil }}\n"
              for at, pair in enumerate(pairs) for name, body in (("Put", pair.writer), ("Get", pair.reader))]
-tries = "".join(f"try(Put{at}, Get{at})\n" for at in range(len(pairs)))
+tries = "".join(f"try(Put{at}, Get{at}, func(f *F) any {{ return {pair.kept} }})\n" for at, pair in enumerate(pairs))
 os.mkdir("p")
 save("p/a.go", SOURCE + "".join(declarations + functions) + f"func main() {{\n{tries}}}\n")
 save("p/go.mod", "module p\ngo 1.23\n")
@@ -282,7 +300,7 @@ tallies, wrong = collections.defaultdict(collections.Counter), []
 for (pair, _), survives, headline in zip(itertools.product(pairs, VERSIONS), real.stdout.split(), headlines, strict=True):
     verdict = "agreed" if "the layouts match" in headline else "unclear" if "can't tell" in headline else "differed"
     tallies[pair.family][verdict] += 1
-    if verdict == {"true": "differed", "false": "agreed"}[survives]:
+    if verdict == {"true": "differed", "false": "agreed"}[survives] or (verdict == "unclear" and pair.must_tell):
         wrong.append(f"{pair.writer} | {pair.reader} | {headline}")
 
 for name, tally in tallies.items():
