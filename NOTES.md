@@ -54,6 +54,7 @@
 - A shift or a mask is constant if it's the same in every run, as an argument or a short loop's counter may be. `&^` is a mask too, and may clear a run of bits in the middle of a word if that splits no part.
 - A part may be negative if its type is signed, whatever has been checked. A length isn't, and nor is an unsigned field that's converted, unless it's then subtracted from or scaled by a negative number. A float that's converted to an unsigned type is taken to fit.
 - A part that leaves out its field's low bits, as `f.N & 0xf0` does, can only be interpreted if the other side leaves out the same ones, or the writer scales the field. A writer's right shift can't be interpreted.
+- A part also counts as cut by its shift if it's a later conversion that drops the high bits, as in `uint8(int(f.A)<<4)`, and it stays cut if it's then masked. It isn't cut if it only loses copies of its sign, or if it's the version or already held to a constant, and that fits.
 - A forgotten shift, as in `f.B<<5` against `f.B = v & 0x3e0`, can't be interpreted.
 - Two places that a reader fills from exactly the same bits overlap if it cuts those bits out more than once. Otherwise, or if one is a list's length, they're one part with two names.
 - The copies of a sign belong to its part. So `uint16(f.Trim)<<4` has 12 bits, and differs from `int8(v >> 4)`.

@@ -81,6 +81,7 @@ A word is a fixed-width number that one helper call handles. A writer may build 
 - Parts have their word's order, or else `big`. A `big` word is listed from its highest bit down, and a `little` one from its lowest up.
 - Bits that the writer fixes are a constant, and those that the reader never uses are `(unused)`. Both are divided where the other side's rows are.
 - Zeros just above a writer's part count as that part's, as far as the reader's field there reaches. A reader that masks away some of the writer's part differs.
+- But they don't if a shift has pushed the part's high bits out of its type. If `A` has 8 bits, `uint16(f.A<<4)` leaves it 4, and the reader has to take just those.
 - Only one side need pack. A part matches a helper call of the same size and order. A helper with no order is a "different byte order", unless it skips or handles a whole byte.
 - A number that neither side shifts, masks or combines is one row, and so is a word that the reader keeps whole, even scaled, as in `f.N = b / 16`.
 

@@ -10,6 +10,7 @@ pub data Run {
   shift: Int = 0,          // how far up they've moved
   signs: u64 = 0,          // the copies of the highest of them
   is_loose: Bool = false,  // it's taken to fit below whatever is next
+  is_cut: Bool = false,    // a shift has pushed its highest bits out of a type
 }
 
 pub data Bits {
@@ -51,6 +52,10 @@ pub fn Bits.is_traceable(self) -> Bool {
 pub fn Bits.fitted(take self, size: Size, is_signed: Bool) -> Bits {
   require size > 0
 
+  for edit run in @runs {
+    if run.shift > 0 and run.mask.bit_width() > size { run.is_cut = true }
+  }
+
   var fitted = @keeping(lowest(size))
   sign: u64 = if is_signed { u64(1) << (size - 1) } else { 0 }
   if (fitted.ones & sign) != 0 { fitted.ones |= ~lowest(size) }
@@ -73,6 +78,7 @@ pub fn Bits.shifted_left(take self, count: Size) -> Bits {
     mask: run.mask <<% count,
     signs: run.signs <<% count,
     shift: run.shift + count,
+    is_cut: run.is_cut or run.mask.bit_width() + count > 64,
   })
 
   Bits {

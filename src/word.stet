@@ -2,7 +2,13 @@
 import ./layout { Content, Field, version_name }
 
 // Bits count from the word's lowest, and `end` is the first that's above the part.
-pub data Part { low: Size, end: Size, content: Content, inverted: List<Text> = [] }
+pub data Part {
+  low: Size,
+  end: Size,
+  content: Content,
+  inverted: List<Text> = [],
+  is_cut: Bool = false,  // it has lost its highest bits, so the zeros above it don't stand for them
+}
 
 pub data Word {
   parts: List<Part> = [],
@@ -19,7 +25,7 @@ pub fn Word.widen(edit self, opposite: [Part]) {
   starts = @parts.map(part => part.low)
   for edit part in @parts {
     field = opposite.first_where(each => each.has(part.end - 1)) else continue
-    if not takes_in(field.content, part.content) { continue }
+    if part.is_cut or not takes_in(field.content, part.content) { continue }
     while part.end < field.end and not starts.has(part.end) and ((fixed >> part.end) & 1) == 0 {
       part.end += 1
     }

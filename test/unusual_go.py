@@ -276,7 +276,8 @@ def shifted_parts():
     for (place, size), inner, outer, shift in itertools.product(fields, sizes, sizes, (1, 4, 8, 9, 16, 33)):
         if inner >= size and shift < min(inner, outer):
             start = rng.choice(["v := {} << {}", "v := {}; v <<= {}", "v := {}<<{} | 1"]).format(f"uint{inner}({place})", shift)
-            yield f"{start}; s.Put64(uint64(uint{outer}(v)))", f"{place} = uint{size}(s.Get64() >> {shift})", place
+            taken = f"{place} & {2 ** min(size, 64 - shift) - 1}"  # The reader's part ends with the word.
+            yield f"{start}; s.Put64(uint64(uint{outer}(v)))", f"{place} = uint{size}(s.Get64() >> {shift})", taken
 
 
 def save(path, text):

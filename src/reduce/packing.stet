@@ -50,6 +50,7 @@ fn Tracer.pack(edit self, step: Size, given: Bits, size: Size, type: Type) {
     end: run.end(),
     content: @content_written(run.source, :bits(run.end() - run.low())),
     inverted: inverted_in(run.source),
+    is_cut: run.is_cut and @number(run.source) is none,  // A known number fits, or else is a `?`.
   })
 
   if overlap(parts, bits.ones) is some(reason) { return @set_content(step, :unknown(reason)) }

@@ -1488,3 +1488,14 @@ test "a group that only pads is known to have its count" {
   expect verdict_on(`w.Pad(1); for range 20 { w.Align() }`, `r.Bits(1); for range 10 { r.Align() }`)
     == :differ(1)
 }
+
+test "a part that a shift has cut short only matches a reader that takes what's left" {
+  writer = "w.U16(uint16({each("f.A<<4", "f.A<<4&0xf0", "f.A&31<<4", "f.A<<2<<2", "(f.A+1)<<4")}))"
+  expect verdict_on(writer, "f.A = uint8(r.Bits(16) >> 4)") == :differ(1)
+  expect verdict_on(writer, "f.A = uint8(r.Bits(16)) >> 4") == :agree
+}
+
+test "a part that's only masked, or that's known to fit, still has the zeros above it" {
+  expect verdict_on("w.U16(uint16(f.A & 15 << 4))", "f.A = uint8(r.Bits(16) >> 4)") == :agree
+  expect verdict_on("w.U16(uint16(f.Version << 4))", "f.Version = uint8(r.Bits(16) >> 4)") == :agree
+}
