@@ -1296,3 +1296,38 @@ test "a shift inside a conversion leaves a part fewer bits" with scenarios {
 
   expect_record(pair, expected)
 }
+
+test "a float's bits that are read as its value have a different encoding" with scenarios {
+  pair = `
+    import "math"
+
+    func Enc(w *W, f *T, version int) error {
+      w.U8(f.A)
+      w.U32(math.Float32bits(f.X))
+      w.U8(f.B)
+      return w.Flush()
+    }
+
+    func Dec(r *R, f *T, version int) error {
+      f.A = r.U8()
+      f.X = float32(r.U32())
+      f.B = r.U8()
+      return r.err
+    }
+    `
+  expected = CommandResult {
+    exit_code: 1,
+    stdout: `
+      Enc and Dec: DIFFER
+
+      Version 1: the first difference is at bit 8: different encoding
+         bit  writer  size    line    |  bit  reader  size    line
+           0  A       8       a.go:6  |    0  A       8       a.go:13
+      >    8  X       32 big  a.go:7  |    8  X       32 big  a.go:14  different encoding
+          40  B       8       a.go:8  |   40  B       8       a.go:15
+
+      `,
+  }
+
+  expect_record(pair, expected)
+}
