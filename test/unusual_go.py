@@ -21,6 +21,7 @@ version-in version F.Version
 write S.Put8 8
 write S.Put16 16 big
 write S.Put64 64 big
+write S.PutReal 64 big
 write S.PutBytes bytes
 write S.Pad arg1*8
 read S.Get8 8
@@ -29,6 +30,8 @@ read S.GetOne 8
 read S.GetBox 8
 read S.Get16 16 big
 read S.Get64 64 big
+read S.GetReal 64 big
+read S.FillReal 64 big
 read S.GetBytes arg1*8
 read S.Fill bytes
 read S.Skip arg1*8
@@ -49,7 +52,10 @@ func (s *S) Get64() (v uint64) { for range 8 { v = v<<8 | uint64(s.Get8()) }; re
 func (s *S) GetBytes(n int) []byte { d := make([]byte, n); s.Fill(d); return d }
 func (s *S) Fill(d []byte) { for i := range d { d[i] = s.Get8() } }
 func (s *S) Skip(n int) { s.at += n }
-type F struct { Version, Revision, A, B uint8; Data, More []byte; Marks [9]uint8; Byte uint8; Word uint16; Long uint32 }
+type F struct {
+	Version, Revision, A, B uint8; Data, More []byte; Marks [9]uint8
+	Byte uint8; Word uint16; Long uint32; Real float32
+}
 func counting(from, n int) (d []byte) { for i := range n { d = append(d, byte(from+i)) }; return }
 
 // A record survives if all its bytes are read, and what was read is written as the same bytes. The
@@ -57,7 +63,7 @@ func counting(from, n int) (d []byte) { for i := range n { d = append(d, byte(fr
 func survives(put, get func(*S, *F) error, kept func(*F) any, version uint8) bool {
 	defer func() { recover() }()
 	sent := F{Version: version, Revision: version, A: 7, B: 5, Data: counting(10, 300), More: counting(100, 20),
-		Byte: math.MaxUint8, Word: math.MaxUint16, Long: math.MaxUint32}
+		Byte: math.MaxUint8, Word: math.MaxUint16, Long: math.MaxUint32, Real: 1536}
 	var s, again S
 	var got F
 	return put(&s, &sent) == nil && get(&s, &got) == nil && s.at == len(s.buf) &&
@@ -278,6 +284,26 @@ def shifted_parts():
             start = rng.choice(["v := {} << {}", "v := {}; v <<= {}", "v := {}<<{} | 1"]).format(f"uint{inner}({place})", shift)
             taken = f"{place} & {2 ** min(size, 64 - shift) - 1}"  # The reader's part ends with the word.
             yield f"{start}; s.Put64(uint64(uint{outer}(v)))", f"{place} = uint{size}(s.Get64() >> {shift})", taken
+
+
+@family("""
+func (s *S) PutReal(v float64) { s.Put64(math.Float64bits(v)) }
+func (s *S) GetReal() float64 { return math.Float64frombits(s.Get64()) }
+func (s *S) FillReal(v *float64) { *v = s.GetReal() }
+""", must_tell=True)
+def float_encodings():
+    puts = ["uint32(X)", "uint32(math.Round(float64(X)))", "math.Float32bits(X)", "math.Float64bits(float64(X))",
+            "uint32(math.Float32frombits(math.Float32bits(X)))"]
+    gets = ["float32(V)", "math.Float32frombits(uint32(V))", "float32(math.Float64frombits(V))",
+            "float32(math.Float32bits(float32(V)))", "float32(math.Float64bits(math.Float64frombits(V)))"]
+    whole = ([f"s.Put64(uint64({put}))" for put in puts] + ["s.PutReal(float64(X))"],
+             [f"v := s.Get64(); x := {get.replace('V', 'v')}" for get in gets]
+             + ["x := s.GetReal()", "var x float64; s.FillReal(&x)", "x := math.Float64bits(s.GetReal())"])
+    packed = ([f"s.Put64(uint64({put})<<8 | uint64(f.A))" for put in puts if "64bits" not in put],
+              [f"v := s.Get64(); f.A = uint8(v); x := {get.replace('V', 'v >> 8')}" for get in gets])
+    for sides, (scaled, unscaled) in itertools.product((whole, packed), (("f.Real", "x"), ("f.Real*4", "x/4"))):
+        for put, get in itertools.product(*sides):
+            yield put.replace("X", scaled), f"{get}; f.Real = float32({unscaled})", "f.Real"
 
 
 def save(path, text):
