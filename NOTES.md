@@ -1,5 +1,8 @@
 # Notes
 
+## Open questions
+- Does a helper whose value is a float, such as `w.F32(f.X)`, handle its bits? The table can't say. For now it does if its width is 32 or 64, so it agrees with `math.Float32frombits(r.U32())`, and is a "different encoding" from `float32(r.U32())`.
+
 ## Rules that must always hold
 1. Two fields of equal width in swapped order are always reported, also when they're the version and a constant.
 2. Offsets are exact in bits up to the first variable-length part, and none is given after it.
@@ -13,6 +16,7 @@
 10. If a pair is said to agree, the reader takes each part from the very bits where the writer put it, and no boolean comes back inverted.
 11. A table without `align:` gives the same answers as it did before there was such a width.
 12. Two sides that have matched so far, and then pad to the same boundary, match there too.
+13. If a pair is said to agree, the reader keeps each field, takes it from the very bits where the writer put it, and treats them as a float's bits only if the writer does.
 
 ## Other rules
 - Two fields are the same if they have the same place in the record: the one that the writer takes a value from, and that the reader leaves it in, such as `Samples[i].Value`. So the two sides may use different types, but need the same field names.
@@ -22,6 +26,7 @@
 - A field whose presence depends on a flag in the record can't be interpreted.
 - A swap inside code that can't be interpreted is reported as CAN'T TELL, and may have no `swapped` mark.
 - Range checks, scales, signs and values that are cut short aren't compared, except that a part's size is. The only checks that are, are those on the version or for one constant.
+- Only a row that has the same field on both sides can be a "different encoding". Two casts that undo each other count as none.
 - A version differs if its first mismatch is between steps that were interpreted, and otherwise the command can't tell. Marks after a `?` are a best guess.
 - If two groups that are side by side have different counts, and either has a `?` that may end it early, their row is "not interpreted". If it's the first marked row, the command can't tell.
 - A `?` may end a group early if it has a `break` out of that loop, a jump to a label or a `return` that isn't known to reject the record, or if the loop's counter or limit is seen to change. So may one that can skip all of a round's fields, as `continue` or `if i < n { … }` can. One that leaves each round some field doesn't count.

@@ -52,6 +52,7 @@ A helper's receiver, or else its first parameter, is the stream. A number of mor
 ## What it can interpret
 - Variables, pointers, struct literals, and calls of the package's own functions.
 - Conversions, and scaling a field by constants.
+- [A float's bits](#floats).
 - [Packed words and booleans](#packed-words).
 - [Padding to a boundary](#padding-to-a-boundary).
 - `if` and `switch` on the version.
@@ -65,6 +66,11 @@ Anything else is shown as `?`, with its line and the reason. That includes field
 If two groups have different counts, and either has a `?` that may end it early, such as a `break`, or skip its rounds, as a `continue` may, their row is "not interpreted".
 
 A `bool` from any other function is an ordinary value, so a check in there that returns `false` early is shown as `?`. Other results, such as status numbers, aren't looked at, so a version that's refused by one after its last field can still be said to match.
+
+## Floats
+A field may be in the stream as a number, or as a float's bits, by `math.Float32bits`, `math.Float64bits` and their `frombits`. If just one side handles it as a float's bits, or the two do so for floats of different widths, its row is marked "different encoding", after any other marks that it has.
+
+**A helper of 32 or 64 bits whose value is a float is taken to handle its bits.** If it really writes a fixed-point number through another helper, leave it out of the table, and it will be followed.
 
 ## Packed words
 A word is a fixed-width number that one helper call handles. A writer may build it with `|`, constant left shifts, masks and conversions, and a reader may take it apart with constant shifts, masks and conversions. Each part is then a row, and is compared like any other field. This is `w.U8(bit(f.Gear)<<2 | bit(f.Flaps)<<1 | bit(!f.Stall))` against a reader with two mistakes:
@@ -134,6 +140,7 @@ These rules are about layouts, which are the two lists of steps that are printed
 - Padding is skipped. A constant is skipped, or checked against the same value. If both sides hold a named field to a constant, it's the same one. Constants are compared as numbers, and not as bits, so this doesn't show that the reader's check passes.
 - Nothing is written big-endian and read little-endian, or the other way round, unless it's skipped. If just one side gives an order, the field has at most 8 bits, or exactly 8 if it's part of a word. That doesn't show that both sides use the same bits of that word.
 - A boolean that's recorded as inverted on one side is on the other too.
+- A field that's recorded as a float's bits on one side is on the other too, for a float of the same width.
 
 **Swaps**
 - Layouts in which two named fields have traded places never match, and the verdict names a place no later than the first of the two.
@@ -159,7 +166,7 @@ These rules are about layouts, which are the two lists of steps that are printed
 
 ## What's only tested
 - Reducing a function to its layout. That includes noticing every step that can't be interpreted and every group that may end early, nesting the groups, and leaving one field in each place.
-- Which bits each part has, and whether a boolean is inverted. So is what each of a word's rows holds, their order, and which of the other side's rows divide them.
+- Which bits each part has, whether a boolean is inverted, and whether a field is a float's bits. So is what each of a word's rows holds, their order, and which of the other side's rows divide them.
 - Which calls pad by the same amount in every round of a group, and so which are given a size. So is that two sides which have matched so far, and then pad to the same boundary, match there too. src/padding.tests checks both on random layouts, against a model that runs every round.
 - Which mark a row gets, beyond the rule above. If one side only leaves things out, they're marked missing. So is a surplus constant, as described above.
 - That a version which is always rejected is recorded as a refusal.

@@ -13,6 +13,7 @@ pub table Mark      | label: Str {
   inverted          | "inverted"
   other_size        | "different size"
   other_order       | "different byte order"
+  other_encoding    | "different encoding"
   other_count       | "different count"
   refused           | "version refused"
   uninterpreted     | "not interpreted"
@@ -256,6 +257,8 @@ fn differences(put: Step, got: Step) -> List<Mark> {
       if not compare.orders_match(a, b) and (a.width == b.width or marks.is_empty()) {
         marks.push(:other_order)
       }
+
+      if not compare.encodings_match(a, b) { marks.push(:other_encoding) }
     }
     (:repeat(_), :repeat(_)) =>
       marks.push(if compare.is_count_in_doubt(put, got) { :uninterpreted } else { :other_count })

@@ -138,7 +138,7 @@ fn find_payload(function: Function, side: Side, extent: Extent) -> Payload {
   }
 }
 
-fn payload_kind(function: Function, payload: Payload) -> Kind? {
+pub fn payload_kind(function: Function, payload: Payload) -> Kind? {
   match payload {
     :argument(at) | :destination(at) => function.parameters[at].type.kind
     :result => function.results[0].type.kind

@@ -58,6 +58,7 @@ pub fn steps_match(written: Step, expected: Step) -> Bool {
       and not is_inverted(put, got)
       and widths_match(put.width, got.width)
       and orders_match(put, got)
+      and encodings_match(put, got)
     :repeat(put) => expected.shape is :repeat(got) and counts_match(put, got)
     :end(_) => expected.shape is :end(_) and not written.is_uneven and not expected.is_uneven
     :refusal | :unknown(_) => false
@@ -88,6 +89,12 @@ pub fn constants_match(put: Content, got: Content) -> Bool {
 // Whether just one side takes 1 to mean false.
 pub fn is_inverted(put: Field, got: Field) -> Bool {
   put.content is :value([name, ..], _) and put.inverted.has(name) != got.inverted.has(name)
+}
+
+// Only a field that both steps have can be encoded differently.
+pub fn encodings_match(put: Field, got: Field) -> Bool {
+  :value([name, ..], _) = put.content else return true
+  not contents_match(put.content, got.content) or put.encodings.get(name) == got.encodings.get(name)
 }
 
 pub fn widths_match(put: Width, got: Width) -> Bool {
@@ -201,6 +208,24 @@ pub proof fn no_boolean_comes_back_inverted(
 // A boolean on its way into a step's bit, or out of it.
 spec fn passed_through(step: Step, name: Text, truth: Bool) -> Bool {
   if step.shape is :field(field) and field.inverted.has(name) { not truth } else { truth }
+}
+
+// A float's bits are never taken for a number, or for those of a float of another size.
+pub proof fn both_sides_handle_a_floats_bits_or_neither(
+  writer: [Step],
+  reader: [Step],
+  at: Size,
+  name: Text,
+  size: Size,
+) {
+  require verdict(writer, reader) is :agree, at < writer.size, holds_only(writer[at], name)
+  claim has_float_bits(reader[at], name, size) == has_float_bits(writer[at], name, size)
+}
+
+spec fn has_float_bits(step: Step, name: Text, size: Size) -> Bool {
+  step.shape is :field(field)
+    and field.encodings.get(name) is some(casts)
+    and casts.has(:to_bits(size))
 }
 
 // Every field takes as much of the stream on both sides, whether it's named, a constant or padding.

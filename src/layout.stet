@@ -30,12 +30,26 @@ pub type Content =
 // Both sides give the version this name, since one may have it in a field and the other not.
 pub const version_name = "<version>"
 
+// Turns a float of this size into its bits, or back.
+pub type Cast = to_bits(size: Size) | from_bits(size: Size)
+
+pub fn Cast.inverse(self) -> Cast {
+  match self {
+    :to_bits(size) => :from_bits(size)
+    :from_bits(size) => :to_bits(size)
+  }
+}
+
+// For each place in the record that has any, the casts that lead from there to the stream.
+pub type Encodings = Map<Text, List<Cast>>
+
 pub data Field {
   width: Width,
   order: Order,
   content: Content,
   inverted: List<Text> = [],  // the booleans among its names that are false when it's 1
-  low_bit: Size? = none,      // in its word, if it's only a part of that
+  encodings: Encodings = Map(),
+  low_bit: Size? = none,  // in its word, if it's only a part of that
 }
 
 pub type Shape =

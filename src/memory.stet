@@ -1,6 +1,7 @@
 // The values that a function is traced with, and the memory that holds them. A value says where a
 // number comes from, and seldom what it is.
 import ./bits { Bits, lowest }
+import ./layout { Cast }
 
 pub type Value =
   | unknown
@@ -17,7 +18,7 @@ pub type Value =
   | literal(text: Text, size: Size?)
   | input(path: Text)  // a part of the writer's record, or a pointer to one
   | slot(Slot)
-  | scaled(Value)  // an input or a slot, in other units
+  | scaled(Value, casts: List<Cast>)  // an input or a slot, in other units or after these casts
   | flag(Value, is_inverted: Bool)  // an input or a slot that's a boolean
   | bits(Bits)  // an integer that's packed, or that a conversion has changed the size or sign of
   | pointer(Address)
@@ -48,7 +49,7 @@ pub fn Slot.is_inside(self, other: Slot) -> Bool {
 
 // The slot that this number is, in any units and at any position.
 pub fn slot_in(value: Value) -> Slot? {
-  if value is :slot(slot) | :scaled(:slot(slot)) { return slot }
+  if value is :slot(slot) | :scaled(:slot(slot), _) { return slot }
   :bits(Bits { runs: [run], .. }) = value else return none
   :slot(source) = run.source else return none
   size = run.mask.count_ones()
@@ -196,7 +197,7 @@ fn slot_along(whole: Value, keys: [Key]) -> Slot? {
 }
 
 // A place that holds a slot, and the form that it has there.
-pub data Place { slot: Slot, path: Text, form: Form = :as_read }
+pub data Place { slot: Slot, path: Text, form: Form = :as_read, casts: List<Cast> = [] }
 
 pub type Form =
   | as_read
@@ -251,7 +252,7 @@ fn Memory.search(
       @search(array, path, edit above, edit found)
       if length is some(:slot(slot)) { found.push(Place { slot, path: "len({path})" }) }
     }
-    :scaled(inner) => @search(inner, path, edit above, edit found)
+    :scaled(:slot(slot), casts) => found.push(Place { slot, path, casts })
     :parts(parts, _) => for key, part in parts {
       @search(part, join(path, key), edit above, edit found)
     }

@@ -20,7 +20,7 @@ test "slots are found through pointers, even in a cycle" {
   var memory = Memory()
   record = memory.allocate(:zero)
   position = memory.allocate(
-    :parts(Map.of_pairs([(Key.field("Lat"), Value.scaled(:slot(Slot { step: 4 })))]), :zero)
+    :parts(Map.of_pairs([(Key.field("Lat"), Value.scaled(:slot(Slot { step: 4 }), []))]), :zero)
   )
   expect memory.store(below(record, [:field("Pos")]), :pointer(position))
   expect memory.store(below(position, [:field("Owner")]), :pointer(record))

@@ -1,5 +1,5 @@
 // A word is a fixed-width number that one helper call handles. This divides one into rows.
-import ./layout { Content, Field, version_name }
+import ./layout { Content, Encodings, Field, version_name }
 
 // Bits count from the word's lowest, and `end` is the first that's above the part.
 pub data Part {
@@ -7,6 +7,7 @@ pub data Part {
   end: Size,
   content: Content,
   inverted: List<Text> = [],
+  encodings: Encodings = Map(),
   is_cut: Bool = false,  // it has lost its highest bits, so the zeros above it don't stand for them
 }
 
@@ -59,6 +60,7 @@ pub fn Word.rows(self, whole: Field, bits: Size, opposite: [Part]) -> List<Field
       width: :bits(part.end - low),
       content: part.content,
       inverted: part.inverted,
+      encodings: part.encodings,
       low_bit: none,
     }
 

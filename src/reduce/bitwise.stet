@@ -11,7 +11,7 @@ fn Tracer.bits_of(self, value: Value, type: Type) -> Bits? {
     :bits(bits) => bits
     :version => Bits(value, size, is_signed, is_loose: @version >= 0)
     :input(path) if path.starts_with("len(") => Bits(value, size, is_signed, is_loose: true)
-    :input(_) | :scaled(:input(_)) => Bits(value, size, is_signed, is_loose: not is_signed)
+    :input(_) | :scaled(:input(_), _) => Bits(value, size, is_signed, is_loose: not is_signed)
     :slot(slot) if @word_size(slot.step) is some(width) => {
       held = min(min(width, size), slot.mask.count_ones())
       Bits(value, held, is_signed and held == size, is_loose: false)
@@ -102,7 +102,7 @@ fn Tracer.scaled_by(
   type: Type,
 ) -> Value {
   outcome = scaled(value)
-  (:scaled(:input(_)), :integer(size, is_signed)) = (outcome, type.kind) else return outcome
+  (:scaled(:input(_), _), :integer(size, is_signed)) = (outcome, type.kind) else return outcome
   before = @bits_of(value, type) else return outcome
   may_fall =
     is_signed and (operator is :minus or (@number(constant) is some(number) and number < 0))

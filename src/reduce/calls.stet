@@ -34,7 +34,8 @@ fn on_success(function: Function) -> List<Value> {
 // Imports aren't read, so only functions that are known to leave the stream alone are accepted.
 fn Tracer.call_imported(edit self, name: Str, arguments: [Value], site: Site) -> Value {
   if name is "errors.New" | "fmt.Errorf" { return :failure }
-  if is_rescaling(name) and arguments is [only] { return scaled(only) }
+  if name == "math.Round" and arguments is [only] { return scaled(only) }
+  if cast_by(name) is some(cast) and arguments is [only] { return after_cast(only, cast) }
 
   for argument in arguments { @note_use(argument) }
   if name.starts_with("math.") or name == "fmt.Sprintf" or @catalog.ignored.has(name) {
@@ -49,9 +50,4 @@ fn Tracer.note_formatter(edit self, name: Str, site: Site) {
   if name is "fmt.Sprintf" | "fmt.Errorf" and not @catalog.ignored.has(name) {
     @doubt_unless_rejected(site, "{name} may call a method of its argument")
   }
-}
-
-fn is_rescaling(name: Str) -> Bool {
-  name is "math.Float32bits" | "math.Float32frombits" | "math.Float64bits" | "math.Float64frombits"
-    | "math.Round"
 }

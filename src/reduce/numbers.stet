@@ -52,12 +52,11 @@ fn as_type(number: Int, type: Type) -> Value {
 }
 
 fn scaled(given: Value) -> Value {
-  if slot_in(given) is some(slot) { return :scaled(:slot(slot)) }
   value = plain(given)
   match value {
-    :input(_) => :scaled(value)
-    :scaled(_) => value
-    else => :unknown
+    :input(_) => :scaled(value, [])
+    :scaled(_, _) => value
+    else => if slot_in(given) is some(slot) { :scaled(:slot(slot), []) } else { :unknown }
   }
 }
 

@@ -10,6 +10,7 @@ fn Tracer.write(edit self, step: Size, value: Value, type: Type) {
   @state.last_written = Written { step, value, type }
   @set_content(step, @content_written(@contents(whole), width))
   @state.field(step).inverted = inverted_in(whole)
+  @state.field(step).encodings = @encodings_written(step, whole)
   @note_written(whole, room_in(width, type))
   if width is :bits(size) and size <= 64 and @bits_of(value, type) is some(bits) {
     @pack(step, bits, size, type)
@@ -50,6 +51,7 @@ fn Tracer.pack(edit self, step: Size, given: Bits, size: Size, type: Type) {
     end: run.end(),
     content: @content_written(run.source, :bits(run.end() - run.low())),
     inverted: inverted_in(run.source),
+    encodings: @encodings_written(step, run.source),
     is_cut: run.is_cut and @number(run.source) is none,  // A known number fits, or else is a `?`.
   })
 
@@ -108,7 +110,7 @@ fn State.has_piece_of(self, step: Size, name: Str, size: Size) -> Bool {
 // the same way, no piece of it is the field.
 fn doubt_shifted(edit writer: State, altered: [Place]) {
   for run in copy writer.shifted {
-    :input(path) | :scaled(:input(path)) = run.source else continue
+    :input(path) | :scaled(:input(path), _) = run.source else continue
     if altered.any(place => place.path == path and place.form == :shifted(run.dropped())) {
       continue
     }

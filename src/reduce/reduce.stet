@@ -6,6 +6,7 @@ part statements
 part expressions
 part numbers
 part bitwise
+part floats
 part calls
 part transfers
 part packing
@@ -27,7 +28,9 @@ import ../go_source {
   Expression, FieldName, Function, Kind, Loop, Member, Operator, Statement, Type, Variable,
 }
 import ../helper_table { Side }
-import ../layout { Boundary, Content, Count, Field, Shape, Site, Step, Width, version_name }
+import ../layout {
+  Boundary, Cast, Content, Count, Encodings, Field, Shape, Site, Step, Width, version_name,
+}
 import ../memory { Address, Amount, Fact, Key, Memory, Origin, Place, Slot, Value, plain, slot_in }
 import ../padding
 import ../spread { Calls }
@@ -54,8 +57,9 @@ type State {
   // the inputs that are in the stream as they are, and their bits
   written: Map<Text, Size> = Map(),
   last_written: Written? = none,
-  counted_by: Map<Size, Slot> = Map(),  // for a reader's step, the slot that has its count
-  stores: List<Address> = [],           // in the order that they were made
+  counted_by: Map<Size, Slot> = Map(),    // for a reader's step, the slot that has its count
+  helper_casts: Map<Size, Cast> = Map(),  // for a step whose helper handles a float's bits
+  stores: List<Address> = [],             // in the order that they were made
   checks: List<Check> = [],
   known: Map<Amount, Value> = Map(),  // the constants that checks have held numbers to
   narrowed: Set<Slot> = Set(),  // slots that a conversion may have cut short, which can't be counts

@@ -36,6 +36,7 @@ fn Tracer.transfer(
     }
 
     if width is not :up_to(_) { @note_field() }
+    @note_float_helper(step, catalog.payload_kind(function, helper.payload))
     match helper.payload {
       :argument(at) => @write(step, arguments[at], function.parameters[at].type)
       :result => results[0] = @as_read(slot, function.results[0].type, @bytes_of(helper, arguments))
@@ -119,7 +120,7 @@ fn Tracer.content_written(self, value: Value, width: Width) -> Content {
     :zero => :filler
     :parts(parts, :zero) if parts.is_empty() => :filler
     :version => @version_content()
-    :input(path) | :scaled(:input(path)) | :flag(:input(path), _) => :value([path], none)
+    :input(path) | :scaled(:input(path), _) | :flag(:input(path), _) => :value([path], none)
     else => if constant_text(value) is some(text) {
       :value([], text)
     } else {

@@ -104,6 +104,7 @@ fn Tracer.name_whole(edit self, step: Size, kept: Kept) -> List<Text> {
 
   @set_content(step, @content_read(slots, places))
   @state.field(step).inverted = inverted_among(places)
+  @state.field(step).encodings = @encodings_of(places)
   paths_of(places)
 }
 
@@ -130,6 +131,7 @@ fn Tracer.unpack(edit self, step: Size, kept: Kept, overwritten: [Slot], is_pack
     if @is_passed_over(slot, kept) { continue }
     var part = part_at(slot, size, @content_read([slot], places))
     part.inverted = inverted_among(places)
+    part.encodings = @encodings_of(places)
 
     // The writer's constant parts have no sign.
     if part.content is :value([], _)

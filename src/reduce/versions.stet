@@ -42,7 +42,7 @@ fn Tracer.note_version(edit self, value: Value, site: Site) {
     @note_tangle(value)
   }
 
-  if value is :scaled(:slot(_)) { @give_up(site, "the version is computed from what's read") }
+  if value is :scaled(:slot(_), _) { @give_up(site, "the version is computed from what's read") }
 }
 
 // Only one field can be the version, or a swap of two of them would go unseen.
@@ -100,7 +100,7 @@ fn Tracer.origin_of(self, value: Value) -> Origin {
   match value {
     :setting(origin) => origin
     :version | :derived(_) => :version
-    :scaled(inner) => @origin_of(inner)
+    :scaled(inner, _) => @origin_of(inner)
     :test(_, _) if @tested_cut(value) is some(slot) => @origin_of(:slot(slot))
     :bits(bits) if bits.is_derived or bits.runs.any(run => @origin_of(run.source) is :version) =>
       :version
@@ -118,7 +118,7 @@ fn Tracer.tested_cut(self, test: Value) -> Slot? {
 fn Tracer.is_steady(self, value: Value) -> Bool {
   match value {
     :setting(_) | :zero | :nil | :typed_nil | :boolean(_) | :literal(_, _) => true
-    :scaled(inner) => @is_steady(inner)
+    :scaled(inner, _) => @is_steady(inner)
     :test(_, _) if @tested_cut(value) is some(slot) =>
       @origin_of(value) is :version or @number(:slot(slot.whole())) is not none
     // The version's bits alone may decide a check on a whole word, and so may the constants that a
