@@ -1331,3 +1331,38 @@ test "a float's bits that are read as its value have a different encoding" with 
 
   expect_record(pair, expected)
 }
+
+test "a version that's rejected by comparing two errors is refused" with scenarios {
+  pair = `
+    func Enc(w *W, f *T, version int) error {
+      w.U8(f.A)
+      return w.Flush()
+    }
+
+    func Dec(r *R, f *T, version int) error {
+      if err := known(version); err == ErrBad {
+        return err
+      }
+      f.A = r.U8()
+      return r.err
+    }
+    `
+  expected = CommandResult {
+    exit_code: 1,
+    stdout: `
+      Enc and Dec: DIFFER
+
+      Version 1: the layouts match, and are 8 bits long
+         bit  writer  size  line    |  bit  reader  size  line
+           0  A       8     a.go:4  |    0  A       8     a.go:12
+
+      Version 2: the first difference is at bit 0: version refused
+         bit  writer  size  line    |  bit  reader     size  line
+      >                             |    0  (refuses)        a.go:8  version refused
+      !    0  A       8     a.go:4  |                                missing in the reader
+
+      `,
+  }
+
+  expect_record(pair, expected, "versions 1 2\nversion-in version")
+}

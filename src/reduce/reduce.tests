@@ -1518,3 +1518,21 @@ test "each place that a reader fills from one field has its own encoding" {
     == :agree
   expect marks_on("w.Bits(uint64(f.Volts), 32)", reader) == ["different encoding"]
 }
+
+test "an error that's always there refuses the version, whichever others it's compared with" {
+  known = `func known(v uint8) error { if v > 1 { return ErrBad }; return nil }`
+  test = each(
+    `if err != nil && err != errors.ErrUnsupported { return err }`,
+    `switch err { case nil, errors.ErrUnsupported: default: return err }`,
+  )
+  body = "err := known(version); {test}; w.U8(f.A)"
+  expect writes(body, known, 1) == "A:8"
+  expect writes(body, known, 2) == "(refuses)"
+}
+
+test "a comparison of structs may refuse the version" {
+  body = `if specFor(version) == (Point{}) { return ErrBad }; w.U8(f.A)`
+  spec_for = `func specFor(v uint8) Point { if v == 1 { return Point{X: 9} }; return Point{} }`
+  expect writes(body, spec_for, 1) == "A:8"
+  expect writes(body, spec_for, 2) == "(refuses)"
+}
