@@ -38,7 +38,7 @@ read S.Skip arg1*8
 """
 
 SOURCE = """package main
-import ("errors"; "fmt"; "math")
+import ("errors"; "fmt"; "io"; "io/fs"; "math"; "os")
 var ErrBad, _ = errors.New("bad"), math.Pi
 type S struct { buf []byte; at int }
 func (s *S) Put8(v uint8) { s.buf = append(s.buf, v) }
@@ -304,6 +304,39 @@ def float_encodings():
     for sides, (scaled, unscaled) in itertools.product((whole, packed), (("f.Real", "x"), ("f.Real*4", "x/4"))):
         for put, get in itertools.product(*sides):
             yield put.replace("X", scaled), f"{get}; f.Real = float32({unscaled})", "f.Real"
+
+
+def each_against_each(kind, values):
+    """Version 1 has one of the values and the others another, and a check compares that with a third."""
+    tests = ["if x == OTHER { return ErrBad }", "if OTHER != x { panic(0) }", "switch x { case OTHER: default: return ErrBad }"]
+    for later, other in itertools.product(values, values):
+        check = (f"var x {kind} = {rng.choice(values)}; if f.Version > 1 {{ x = {later} }}; "
+                 + rng.choice(tests).replace("OTHER", f"({other})"))
+        yield rng.choice([(f"s.Put8(f.Version); {check}", "f.Version = s.Get8()"),
+                          ("s.Put8(f.Version)", f"f.Version = s.Get8(); {check}")])
+
+
+@family("""
+var ErrOther, ErrEnd = fmt.Errorf("other: %w", ErrBad), io.EOF
+func same(err error) error { return err }
+type Spec struct { Size int; Name string; On bool; Scale float32; Sizes [2]uint8; Next *Spec }
+""", must_tell=True)
+def compared_values():
+    yield from each_against_each("error", [
+        "nil", "ErrBad", "same(ErrBad)", "ErrOther", "ErrEnd", "io.EOF", 'fmt.Errorf("%w", ErrBad)'])
+    yield from each_against_each("Spec", ["Spec{%s}" % members for members in (
+        "", "Size: 0, Next: nil", "Size: 2", "Size: int(f.Version)", 'Name: ""', 'Name: "a"', 'Name: "b"', "On: false",
+        "On: true", "Scale: 0", "Scale: 0.5", "Sizes: [2]uint8{0}", "Sizes: [2]uint8{0, 1}", "Next: &Spec{}")])
+
+
+@family("var ErrAlias, ErrOne, ErrUno, ErrPlain error = ErrBad, Code(1), Code(1), Plain{}\n")
+def values_that_may_be_equal():
+    yield from each_against_each("error", [
+        "nil", "ErrBad", "ErrAlias", "ErrOne", "ErrUno", "Code(1)", "same(Code(1))", "ErrPlain", "Plain{}",
+        "(*Pointed)(nil)", "os.ErrNotExist", "fs.ErrNotExist"])
+    yield from each_against_each("any", ["nil", "Spec{}", "Plain{}", "Two{}", "[2]int{}", "Spec{Size: mask}", '""', "0.0"])
+    yield from each_against_each("[1]any", ["[1]any{%s}" % item for item in ("", "0", "false", '""', "Plain{}", "(*Spec)(nil)")])
+    yield from each_against_each("string", ['""', '"a"', '"ab"[:1]', "string([]byte{97})", "string(make([]byte, 1))", r'"\x00"'])
 
 
 def save(path, text):
