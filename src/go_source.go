@@ -27,7 +27,7 @@ func Load(sources []SourceFile) (Package, error) {
 		return Package{}, errors.New(strings.ToValidUTF8(err.Error(), "?"))
 	}
 
-	l := &lowering{fset: fset, info: info, ids: map[types.Object]int{}, sentinels: findSentinels(info, files)}
+	l := &lowering{fset: fset, info: info, ids: map[types.Object]int{}, sentinels: findSentinels(info, files), interfaces: map[types.Type]bool{}}
 	for _, file := range files {
 		for _, decl := range file.Decls {
 			l.declaration(decl)
@@ -117,11 +117,12 @@ func checkTypes(fset *token.FileSet, files []*ast.File) (*types.Info, error) {
 }
 
 type lowering struct {
-	fset      *token.FileSet
-	info      *types.Info
-	ids       map[types.Object]int
-	sentinels map[types.Object]bool
-	out       Package
+	fset       *token.FileSet
+	info       *types.Info
+	ids        map[types.Object]int
+	sentinels  map[types.Object]Form
+	interfaces map[types.Type]bool // what hasInterface has found
+	out        Package
 }
 
 func (l *lowering) site(node ast.Node) Site {
@@ -246,8 +247,8 @@ func (l *lowering) listFields(t types.Type) {
 }
 
 // findSentinels returns the package-level variables that are set to a new error.
-func findSentinels(info *types.Info, files []*ast.File) map[types.Object]bool {
-	found := map[types.Object]bool{}
+func findSentinels(info *types.Info, files []*ast.File) map[types.Object]Form {
+	found := map[types.Object]Form{}
 	for _, file := range files {
 		for _, decl := range file.Decls {
 			group, ok := decl.(*ast.GenDecl)
@@ -258,13 +259,22 @@ func findSentinels(info *types.Info, files []*ast.File) map[types.Object]bool {
 				spec := spec.(*ast.ValueSpec)
 				for index, value := range spec.Values {
 					if index < len(spec.Names) && isNewError(info, value) {
-						found[info.Defs[spec.Names[index]]] = true
+						found[info.Defs[spec.Names[index]]] = sentinel(info, spec.Names[index].Name, value)
 					}
 				}
 			}
 		}
 	}
 	return found
+}
+
+// sentinel names a variable's error after the imported one that it's set to, if there is one.
+func sentinel(info *types.Info, variable string, value ast.Expr) Form {
+	if name := importedName(info, value); name != "" {
+		return FormSentinel{Name: name}
+	}
+	call, isCall := ast.Unparen(value).(*ast.CallExpr)
+	return FormSentinel{Name: variable, IsUnique: isCall && !info.Types[call.Fun].IsType()}
 }
 
 func isImportedError(name string) bool { return name == "io.EOF" || strings.Contains(name, ".Err") }
@@ -556,7 +566,7 @@ func (l *lowering) update(target ast.Expr, symbol token.Token, operand int) Acti
 // Expressions
 
 func (l *lowering) add(node ast.Node, t types.Type, form Form) int {
-	l.out.Expressions = append(l.out.Expressions, Expression{Form: form, Type: lowerType(t), Site: l.site(node)})
+	l.out.Expressions = append(l.out.Expressions, Expression{Form: form, Type: lowerType(t), HasInterface: l.hasInterface(t), Site: l.site(node)})
 	return len(l.out.Expressions) - 1
 }
 
@@ -694,8 +704,8 @@ func (l *lowering) name(name *ast.Ident) Form {
 	case *types.Const: // It's worked out from an import.
 		return FormGlobal{name.Name}
 	case *types.Var:
-		if l.sentinels[object] {
-			return FormSentinel{}
+		if form, ok := l.sentinels[object]; ok {
+			return form
 		}
 		if object.Parent() == object.Pkg().Scope() {
 			return FormGlobal{name.Name}
@@ -708,7 +718,7 @@ func (l *lowering) name(name *ast.Ident) Form {
 func (l *lowering) selector(expr *ast.SelectorExpr) Form {
 	if name := importedName(l.info, expr); name != "" {
 		if isImportedError(name) {
-			return FormSentinel{}
+			return FormSentinel{Name: name}
 		}
 		return FormGlobal{name}
 	}
@@ -857,6 +867,28 @@ func typeName(t types.Type) string {
 		return named.Obj().Name()
 	}
 	return ""
+}
+
+// hasInterface tells whether the type is an interface, or a struct or an array that may hold one.
+func (l *lowering) hasInterface(t types.Type) bool {
+	found, isKnown := l.interfaces[t]
+	if isKnown || t == nil {
+		return found
+	}
+	switch shape := t.Underlying().(type) {
+	case *types.Interface:
+		found = true
+	case *types.Basic:
+		found = shape.Kind() == types.Invalid
+	case *types.Array:
+		found = l.hasInterface(shape.Elem())
+	case *types.Struct:
+		for index := range shape.NumFields() {
+			found = found || l.hasInterface(shape.Field(index).Type())
+		}
+	}
+	l.interfaces[t] = found
+	return found
 }
 
 // reachesFormatter tells whether fmt may call a method of such a value, or of a part of it. Those of

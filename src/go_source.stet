@@ -48,7 +48,8 @@ pub type Kind =
   | imported  // from another package, which isn't read
   | other
 
-pub data Expression { form: Form, type: Type, site: Site }
+// `has_interface` is whether its type is an interface, or a struct or an array that may hold one.
+pub data Expression { form: Form, type: Type, has_interface: Bool, site: Site }
 
 // What Go does implicitly is spelled out: following a pointer, taking a receiver's address and
 // passing through an embedded field. Constant expressions are already worked out.
@@ -60,7 +61,8 @@ pub type Form =
   | zero
   | variable(Variable)
   | global(name: Text)
-  | sentinel  // a package-level error, such as io.EOF
+  // A package-level error, such as io.EOF. If it's unique, none with another name equals it.
+  | sentinel(name: Text, is_unique: Bool)
   | field(of: Size, name: FieldName)
   | index(of: Size, at: Size)
   | prefix(of: Size, end: Size?)  // x[:] or x[:end]

@@ -74,7 +74,7 @@ fn show(package: Package, at: Size) -> Text {
     :integer(number) => "{number}"
     :unsupported(what) => "unsupported: {what}"
     :global(name) => "global {name}"
-    :sentinel => "sentinel"
+    :sentinel(_, _) => "sentinel"
     :zero => "zero"
     else => "?"
   }

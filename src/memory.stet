@@ -9,9 +9,9 @@ pub type Value =
   | zero             // the zero value of whatever its type is
   | blank            // a part of the reader's record that it hasn't filled in yet
   | nil
-  | typed_nil  // a nil pointer or slice, which isn't nil once it's in an interface
-  | version    // the version that's being traced
-  | failure    // an error that isn't nil
+  | typed_nil          // a nil pointer or slice, which isn't nil once it's in an interface
+  | version            // the version that's being traced
+  | failure(Identity)  // an error that isn't nil
   | integer(Int)
   | derived(Int)  // a number that's worked out from the version
   | boolean(Bool)
@@ -31,6 +31,13 @@ pub type Value =
   | error(check: Size)  // an error that's nil unless a called function's check fails
   | test(if_true: List<Fact>, if_false: List<Fact>)  // a Bool, and what each outcome would show
   | parts(Map<Key, Value>, rest: Value)  // a struct or an array
+
+// Which error a failure is.
+pub type Identity =
+  | sentinel(name: Text, is_unique: Bool)
+  | new      // made on the spot, so it isn't any sentinel
+  | checked  // from a check in a called function, so it depends on the record
+  | unknown
 
 // What the reader's step at this position read, or some neighboring bits of it.
 pub data Slot { step: Size, mask: u64 = u64.max_value() }
@@ -112,7 +119,7 @@ pub fn Memory.store(edit self, address: Address, take value: Value) -> Bool {
   update(edit @cells[address.cell], address.keys, value)
 }
 
-fn select(whole: Value, keys: [Key]) -> Value {
+pub fn select(whole: Value, keys: [Key]) -> Value {
   [key, ..] = keys else return whole
   match whole {
     :parts(parts, rest) => match parts.get(key) {

@@ -306,10 +306,10 @@ def float_encodings():
             yield put.replace("X", scaled), f"{get}; f.Real = float32({unscaled})", "f.Real"
 
 
-def each_against_each(kind, values):
+def each_against_each(kind, values, more=[]):
     """Version 1 has one of the values and the others another, and a check compares that with a third."""
     tests = ["if x == OTHER { return ErrBad }", "if OTHER != x { panic(0) }", "switch x { case OTHER: default: return ErrBad }"]
-    for later, other in itertools.product(values, values):
+    for later, other in itertools.product(values + more, values):
         check = (f"var x {kind} = {rng.choice(values)}; if f.Version > 1 {{ x = {later} }}; "
                  + rng.choice(tests).replace("OTHER", f"({other})"))
         yield rng.choice([(f"s.Put8(f.Version); {check}", "f.Version = s.Get8()"),
@@ -323,7 +323,7 @@ type Spec struct { Size int; Name string; On bool; Scale float32; Sizes [2]uint8
 """, must_tell=True)
 def compared_values():
     yield from each_against_each("error", [
-        "nil", "ErrBad", "same(ErrBad)", "ErrOther", "ErrEnd", "io.EOF", 'fmt.Errorf("%w", ErrBad)'])
+        "nil", "ErrBad", "same(ErrBad)", "ErrOther", "ErrEnd", "io.EOF"], more=['fmt.Errorf("%w", ErrBad)'])
     yield from each_against_each("Spec", ["Spec{%s}" % members for members in (
         "", "Size: 0, Next: nil", "Size: 2", "Size: int(f.Version)", 'Name: ""', 'Name: "a"', 'Name: "b"', "On: false",
         "On: true", "Scale: 0", "Scale: 0.5", "Sizes: [2]uint8{0}", "Sizes: [2]uint8{0, 1}", "Next: &Spec{}")])
@@ -333,7 +333,7 @@ def compared_values():
 def values_that_may_be_equal():
     yield from each_against_each("error", [
         "nil", "ErrBad", "ErrAlias", "ErrOne", "ErrUno", "Code(1)", "same(Code(1))", "ErrPlain", "Plain{}",
-        "(*Pointed)(nil)", "os.ErrNotExist", "fs.ErrNotExist"])
+        "(*Pointed)(nil)", "os.ErrNotExist", "fs.ErrNotExist", 'fmt.Errorf("%w", ErrBad)'])
     yield from each_against_each("any", ["nil", "Spec{}", "Plain{}", "Two{}", "[2]int{}", "Spec{Size: mask}", '""', "0.0"])
     yield from each_against_each("[1]any", ["[1]any{%s}" % item for item in ("", "0", "false", '""', "Plain{}", "(*Spec)(nil)")])
     yield from each_against_each("string", ['""', '"a"', '"ab"[:1]', "string([]byte{97})", "string(make([]byte, 1))", r'"\x00"'])

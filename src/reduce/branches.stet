@@ -225,7 +225,7 @@ fn Tracer.resolved(self, value: Value) -> Value {
   match @state.checks[id].outcome {
     :open => value
     :passed => :nil
-    :failed => :failure
+    :failed => :failure(:checked)
   }
 }
 
@@ -239,7 +239,7 @@ fn Tracer.open_check(edit self, returned: Value, first: Size, function: Str, sit
     site,
   })
 
-  if is_failure(returned) { :failure } else { :error(@state.checks.size - 1) }
+  if is_failure(returned) { :failure(:checked) } else { :error(@state.checks.size - 1) }
 }
 
 // Opens a check that nothing can pass. Unlike giving up, it lets the steps after it be compared.

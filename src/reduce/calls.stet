@@ -33,7 +33,7 @@ fn on_success(function: Function) -> List<Value> {
 
 // Imports aren't read, so only functions that are known to leave the stream alone are accepted.
 fn Tracer.call_imported(edit self, name: Str, arguments: [Value], site: Site) -> Value {
-  if name is "errors.New" | "fmt.Errorf" { return :failure }
+  if name is "errors.New" | "fmt.Errorf" { return :failure(:new) }
   if name == "math.Round" and arguments is [only] { return scaled(only) }
   if cast_by(name) is some(cast) and arguments is [only] { return after_cast(only, cast) }
 

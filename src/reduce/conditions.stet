@@ -118,7 +118,13 @@ fn inverted(take value: Value) -> Value {
   }
 }
 
-fn Tracer.test(edit self, operator: Operator, left: Value, right: Value) -> Value {
+fn Tracer.test(
+  edit self,
+  operator: Operator,
+  left: Value,
+  right: Value,
+  has_interface: Bool,
+) -> Value {
   if @number(left) is some(a) and @number(right) is some(b) {
     return :boolean(compares(operator, a, b))
   }
@@ -132,7 +138,10 @@ fn Tracer.test(edit self, operator: Operator, left: Value, right: Value) -> Valu
   @note_use(left)
   @note_use(right)
   if operator is not :equal | :unequal { return :unknown }
-  is_equal = @test_equal(left, right) else @test_equal(right, left) else return :unknown
+  is_equal = @test_equal(left, right)
+    else @test_equal(right, left)
+    else @are_equal(left, right, has_interface).map(truth => Value.boolean(truth))
+    else return :unknown
   if operator is :equal { is_equal } else { inverted(is_equal) }
 }
 

@@ -11,7 +11,7 @@ fn Tracer.evaluate(edit self, position: Size) -> Value {
     :nil => return :nil
     :zero => return settle(:zero, expression.type)
     :global(name) => if @holds_version(name) { :version } else { :setting(:package) }
-    :sentinel => :failure
+    :sentinel(name, is_unique) => :failure(:sentinel(name, is_unique))
     :variable(_) | :field(_, _) | :index(_, _) | :follow(_) => @load(@place(position), expression)
     :address(of) => @place(of)
     :members(members) => @build(members, site)
@@ -21,7 +21,7 @@ fn Tracer.evaluate(edit self, position: Size) -> Value {
       operand = @evaluate(of)
       converted = @convert(operand, @type_of(of), expression.type)
       if converted is :unknown { @note_use(operand) }
-      @or_setting(converted, [operand])
+      @or_setting(converted, [@as_operand(operand)])
     }
     :invert(of) => {
       operand = @evaluate(of)
@@ -29,15 +29,11 @@ fn Tracer.evaluate(edit self, position: Size) -> Value {
       inverted(operand)
     }
     :binary(:both | :either, _, _) => @condition_value(position, site)
+    :binary(operator, left, right) if is_comparison(operator) => @compare(operator, left, right)
     :binary(operator, left, right) => {
       operands = @evaluate_each([left, right])
-      outcome = if is_comparison(operator) {
-        @test(operator, operands[0], operands[1])
-      } else {
-        @operate(operator, operands[0], operands[1], expression.type)
-      }
-
-      @or_setting(outcome, operands)
+      outcome = @operate(operator, operands[0], operands[1], expression.type)
+      @or_setting(outcome, operands.map(each => @as_operand(each)))
     }
     :builtin(name, positions) => {
       arguments = @evaluate_each(positions)
@@ -94,7 +90,7 @@ fn settle(take value: Value, type: Type) -> Value {
 fn typed(take value: Value, type: Type) -> Value {
   match (settle(value, type), type.kind) {
     (:nil, :pointer(_) | :slice | :byte_slice) => :typed_nil
-    (:typed_nil, :error | :interface) => :failure
+    (:typed_nil, :error | :interface) => :failure(:unknown)
     (:zero, :struct | :array(_)) => :parts(Map(), :zero)
     (:zero | :nil, :imported | :other) => :setting(:package)
     (other, _) => other
@@ -106,7 +102,7 @@ fn Tracer.place(edit self, position: Size) -> Value {
   expression = @catalog.package.expressions[position]
   match expression.form {
     :variable(variable) => @noted(:pointer(@address_of(variable)), @holds_version(variable.name))
-    :global(_) | :sentinel => :setting(:package)
+    :global(_) | :sentinel(_, _) => :setting(:package)
     :follow(pointer) => @evaluate(pointer)
     :index(of, at) => @item_place(of, at, expression.site)
     :field(of, field) => {

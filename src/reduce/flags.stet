@@ -102,6 +102,7 @@ fn Tracer.merge_write(edit self, flag: Value, first: State, second: State) -> Bo
 // The one value that's `if_true` when the flag is true, and otherwise `if_false`.
 fn chosen(flag: Value, if_true: Value, if_false: Value) -> Value? {
   if if_true == if_false { return if_true }
+  if (if_true, if_false) is (:failure(_), :failure(_)) { return :failure(:unknown) }
   if if_true == :boolean(true) and is_false(if_false) { return flag }
   opposite = inverted(flag)
   if is_false(if_true) and (if_false == :boolean(true) or inverted(if_false) == flag) {

@@ -15,6 +15,7 @@ part unused
 part overwrites
 part versions
 part conditions
+part comparisons
 part branches
 part flags
 part slices
@@ -31,7 +32,9 @@ import ../helper_table { Side }
 import ../layout {
   Boundary, Cast, Content, Count, Encodings, Field, Shape, Site, Step, Width, version_name,
 }
-import ../memory { Address, Amount, Fact, Key, Memory, Origin, Place, Slot, Value, plain, slot_in }
+import ../memory {
+  Address, Amount, Fact, Identity, Key, Memory, Origin, Place, Slot, Value, plain, slot_in,
+}
 import ../padding
 import ../spread { Calls }
 import ../word { Part, Word }
@@ -214,7 +217,7 @@ fn Tracer.run_top(edit self, function: Function) {
     match results[results.size - 1] {
       :nil => {}
       :error(id) => @state.checks[id].outcome = :passed
-      :failure => rejection = function.site
+      :failure(_) => rejection = function.site
       else => @give_up(function.site, "can't tell whether this succeeds")
     }
   }

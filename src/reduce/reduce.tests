@@ -1536,3 +1536,17 @@ test "a comparison of structs may refuse the version" {
   expect writes(body, spec_for, 1) == "A:8"
   expect writes(body, spec_for, 2) == "(refuses)"
 }
+
+test "a nil error doesn't equal a nil pointer" {
+  bad = `type Bad struct{}; func (*Bad) Error() string { return "" }`
+  expect reads(`var err error; if err != (*Bad)(nil) { return ErrBad }`, bad) == "(refuses)"
+}
+
+test "a check on the record may compare the error that it's about to return" {
+  more = `
+    func valid(n uint8) error { if n > 9 { return ErrBad }; return nil }
+    func same(err error) error { return err }
+    `
+  check = `if err != nil { if same(err) == ErrBad { panic(0) }; return err }`
+  expect writes("err := valid(f.A); {check}; w.U8(f.A)", more) == "A:8"
+}

@@ -110,14 +110,16 @@ fn Tracer.prefix(edit self, of: Size, end: Size?, site: Site) -> Value {
   list = @evaluate_list(of)
   array = @array_behind(list, site)
   some(position) = end else return if list is :raw_bytes(_) { :unknown } else { list }
-  length = @amount_of(@evaluate(position))
+  limit = @evaluate(position)
+  length = @amount_of(limit)
   if length is not none and length == length_of(list) { return list }
   if length == :fixed(0) and list is :typed_nil | :blank { return :nil }
 
   // Cutting a slice that's already filled in would drop fields that were read.
   @look_into(list)
   contents = @contents(list)
-  if is_unfilled(contents) or contents is :input(_) { :slice(array, length) } else { :unknown }
+  if is_unfilled(contents) or contents is :input(_) { return :slice(array, length) }
+  @or_setting(:unknown, [@as_operand(list), limit])
 }
 
 fn is_unfilled(value: Value) -> Bool {

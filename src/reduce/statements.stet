@@ -56,8 +56,8 @@ fn Tracer.run_function(
     error = @resolved(results[last])
     results[last] = if @frame().may_fail {
       @open_check(error, first_check, function.name, site)
-    } else if is_failure(error) {
-      :failure
+    } else if is_failure(error) and error is not :failure(_) {
+      :failure(:unknown)
     } else {
       error
     }
@@ -101,7 +101,12 @@ fn ends_in_error(function: Function) -> Bool {
 
 // Whether this value, as an error, can't be nil.
 fn is_failure(value: Value) -> Bool {
-  plain(value) is :failure | :pointer(_) | :parts(_, _) | :literal(_, _) | :integer(_) | :derived(_)
+  plain(value) is :failure(_)
+    | :pointer(_)
+    | :parts(_, _)
+    | :literal(_, _)
+    | :integer(_)
+    | :derived(_)
 }
 
 fn unknowns(count: Size) -> List<Value> { List.filled(count, Value.unknown) }

@@ -91,6 +91,21 @@ fn Tracer.or_setting(self, take outcome: Value, operands: [Value]) -> Value {
   }
 }
 
+// As an operand, an error, a struct or a list is a setting if the record has no part in it.
+fn Tracer.as_operand(self, value: Value) -> Value {
+  if value is not :failure(_) | :parts(_, _) | :slice(_, some(:fixed(_))) { return value }
+  if @steady_origin(@contents(value)) is some(origin) { :setting(origin) } else { value }
+}
+
+// Returns none unless every part of the value is the same for every record of this version.
+fn Tracer.steady_origin(self, value: Value) -> Origin? {
+  if value is :failure(identity) and identity is not :checked { return :package }
+  :parts(parts, rest) = value else return if @is_steady(value) { @origin_of(value) } else { none }
+  var origin = try @steady_origin(rest)
+  for _, part in parts { origin = origin.mixed(try @steady_origin(part)) }
+  origin
+}
+
 fn Tracer.origin_of(self, value: Value) -> Origin {
   if slot_in(value) is some(slot) {
     has_version = @state.version_source is some(:slot(source)) and slot.overlaps(source)
