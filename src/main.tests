@@ -1366,3 +1366,37 @@ test "a version that's rejected by comparing two errors is refused" with scenari
 
   expect_record(pair, expected, "versions 1 2\nversion-in version")
 }
+
+test "a check that's made before its field is read may refuse the version" with scenarios {
+  pair = `
+    func Enc(w *W, f *T, version int) error {
+      w.U8(f.Version)
+      w.U8(f.A)
+      return w.Flush()
+    }
+
+    func Dec(r *R, f *T, version int) error {
+      if f.Version != 1 {
+        return ErrBad
+      }
+      f.Version = r.U8()
+      f.A = r.U8()
+      return r.err
+    }
+    `
+  expected = CommandResult {
+    exit_code: 1,
+    stdout: `
+      Enc and Dec: DIFFER
+
+      Version 1: the first difference is at bit 0: version refused
+         bit  writer         size  line    |  bit  reader     size  line
+      >                                    |    0  (refuses)        a.go:9  version refused
+      !    0  <version> = 1  8     a.go:4  |                                missing in the reader
+      !    8  A              8     a.go:5  |                                missing in the reader
+
+      `,
+  }
+
+  expect_record(pair, expected, "versions 1\nversion-in T.Version")
+}
