@@ -55,6 +55,7 @@ func (s *S) Skip(n int) { s.at += n }
 type F struct {
 	Version, Revision, A, B uint8; Data, More []byte; Marks [9]uint8
 	Byte uint8; Word uint16; Long uint32; Real float32
+	On bool; Name string; Tag [2]byte; Spec Spec; Next *Spec
 }
 func counting(from, n int) (d []byte) { for i := range n { d = append(d, byte(from+i)) }; return }
 
@@ -337,6 +338,26 @@ def values_that_may_be_equal():
     yield from each_against_each("any", ["nil", "Spec{}", "Plain{}", "Two{}", "[2]int{}", "Spec{Size: mask}", '""', "0.0"])
     yield from each_against_each("[1]any", ["[1]any{%s}" % item for item in ("", "0", "false", '""', "Plain{}", "(*Spec)(nil)")])
     yield from each_against_each("string", ['""', '"a"', '"ab"[:1]', "string([]byte{97})", "string(make([]byte, 1))", r'"\x00"'])
+
+
+@family("func (f F) isSet() bool { return f.B != 0 }\n", must_tell=True)
+def checks_before_reading():
+    tests = ["f.Version != 1", "f.B < 1 || f.B > 9", "int(f.B)+1 < 2", "f.B&1 == 0", "f.B != f.Byte", "f.A >= f.B", "f.isSet()",
+             "f.On", "f.Real <= 0", "f.Real < 0.5", "f.Real > -1.5", 'f.Name != "FDR"', "len(f.Name) < 3", "f.Data == nil",
+             "len(f.Data) == 0", "f.Data[0] == 1", "f.Tag[1] == 0", "f.Tag != [2]byte{1, 2}", 'string(f.Tag[:]) != "AB"',
+             "f.Spec == Spec{}", "Spec{Size: int(f.B)} == Spec{}", "f.Next == nil", "f.Next.On", "int(f.A) > f.Next.Size",
+             "f.Next != nil && f.Next.On"]
+    # The record that's sent has an A of 7.
+    tests = tests + [f"!({test})" for test in tests] + ["f.A > 99 && f.Next.On", "f.A > 99 && f.B == 0"]
+    for test, check in itertools.product(tests, ["if (TEST) { return ErrBad }", "if bad := (TEST); !bad {} else { panic(0) }"]):
+        yield ("s.Put8(f.A); s.Put8(f.Version); s.Put8(f.B)",
+               f"f.A = s.Get8(); {check.replace('TEST', test)}; f.Version = s.Get8(); f.B = s.Get8()")
+
+
+@family()
+def unclear_checks_before_reading():
+    for test in ("f.B < newest", "!known[f.B]", "f.B%2 == 0", "float32(f.B) < 0.5", "f.B > 0 && f.B < newest"):
+        yield "s.Put8(f.B)", f"if {test} {{ return ErrBad }}; f.B = s.Get8()"
 
 
 def save(path, text):
