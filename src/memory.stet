@@ -158,7 +158,7 @@ pub fn inside(place: Value, take key: Key) -> Value {
   match place {
     :pointer(address) => :pointer(Address { ..address, keys: address.keys + [key] })
     :input(path) => :input(join(path, key))
-    :setting(_) => place
+    :setting(_) | :typed_nil => place
     else => :unknown
   }
 }

@@ -5,6 +5,11 @@ fn Tracer.compare(edit self, operator: Operator, left: Size, right: Size) -> Val
   operands = [@compared_with(left, right), @compared_with(right, left)]
   has_interface = [left, right].any(each => @catalog.package.expressions[each].has_interface)
   outcome = @test(operator, operands[0], operands[1], has_interface)
+  if outcome is :unknown
+      and @by_signs(operator, operands[0], operands[1], @type_of(left)) is some(truth) {
+    return :boolean(truth)
+  }
+
   @or_setting(outcome, operands.map(each => @as_operand(each)))
 }
 
@@ -12,6 +17,24 @@ fn Tracer.compare(edit self, operator: Operator, left: Size, right: Size) -> Val
 fn Tracer.compared_with(edit self, position: Size, other: Size) -> Value {
   value = @evaluate(position)
   if @type_of(other).kind is :error | :interface { typed(value, @type_of(other)) } else { value }
+}
+
+// Orders a value against zero, if each sign that it may have gives the same answer.
+fn Tracer.by_signs(self, operator: Operator, a: Value, b: Value, type: Type) -> Bool? {
+  if operator is :equal | :unequal or (@spelling(a) != "0" and @spelling(b) != "0") { return none }
+  same_for_all(operator, @signs_of(a, type), @signs_of(b, type))
+}
+
+fn Tracer.signs_of(self, value: Value, type: Type) -> List<Int> {
+  match @spelling(value) {
+    some(text) => [if text == "0" { 0 } else if text.starts_with("-") { -1 } else { 1 }]
+    none => if type.kind is :integer(_, false) { [0, 1] } else { [-1, 0, 1] }
+  }
+}
+
+fn same_for_all(operator: Operator, left: [Int], right: [Int]) -> Bool? {
+  outcomes = left.flat_map(a => right.map(b => compares(operator, a, b)))
+  if outcomes.has(true) and outcomes.has(false) { none } else { outcomes.has(true) }
 }
 
 // Values have no types here. So if they may be in an interface, two that look alike may not be
@@ -46,6 +69,9 @@ fn Tracer.look_alike(self, a: Value, b: Value, has_interface: Bool) -> Bool? {
   match (a, b) {
     (:parts(_, _), _) | (_, :parts(_, _)) => @are_parts_equal(a, b, has_interface)
     (:pointer(first), :pointer(second)) if a == b or first.cell != second.cell => a == b
+    (:literal(_, _), :slice(_, _)) => @look_alike(b, a, has_interface)
+    (:slice(_, some(:fixed(length))), :literal(text, size)) if is_zero(@contents(a)) =>
+      size == length and text.count(`\x00`) == length
     else => (try @spelling(a)) == (try @spelling(b))
   }
 }

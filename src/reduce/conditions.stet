@@ -60,7 +60,18 @@ fn Tracer.either(edit self, left: Size, right: Size, negate: Bool, site: Site) -
 
   start = @mark()
   (known, checks) = (copy @state.known, copy @state.checks)
-  second = @operand(right, negate)
+  calls = @state.frames.size
+  second = @operand(right, negate) catch Panic(stop) {
+    if @has_worked_since(start) { fail stop }
+
+    // That only rejects the records that get so far, as a check would.
+    @state.frames.truncate(calls)
+    @unlearn(known, checks, start)
+    @note_flag(first)
+    _ = @follow_check(first, site)
+    return Condition { truth: true }
+  }
+
   if not @has_worked_since(start) { @unlearn(known, checks, start) }  // Else it can't be skipped.
 
   if first.skips_work_if == false or second.skips_work_if == false { @give_up(site, partly_run) }

@@ -120,6 +120,7 @@ fn Tracer.load(edit self, place: Value, expression: Expression) -> Value {
     :pointer(address) if @state.stream == address.cell => @load_from_stream(address, expression)
     :pointer(address) => @look_at(address)
     :input(_) | :setting(_) => place
+    :typed_nil => fail Panic { site: expression.site }
     else => :unknown
   }
 }

@@ -43,6 +43,8 @@ type Tracer {
   catalog: read Catalog,
   side: Side,
   version: Int,
+  unread: Value = :blank,  // what a reader's record starts with
+  may_use_unread: Bool = false,
   state: State = State {},  // is put back when a branch or a round is tried again
 
   // The conditions that were given up on. Trying them again would double the time for each one
@@ -119,11 +121,12 @@ pub fn layouts_of(
   for slot in checked_versions(written, expected) {
     var whole = copy got.whole
     if not got.cuts.any((cut, _) => cut.step == slot.step) { whole.add(slot.step) }
-    again = retraced(catalog, reader, :read, version, :slot(slot), whole)
-    if again.steps.any(
+    var again = Tracer { catalog, side: :read, version }
+    again.restart(reader, State { version_source: :slot(slot), whole })
+    if again.state.steps.any(
       step => step.shape is :refusal or (step.doubt() == may_refuse and not got.steps.has(step))
     ) {
-      return padding.layouts(put.calls(), again.calls())
+      return padding.layouts(put.calls(), again.state.calls())
     }
   }
 
@@ -132,43 +135,42 @@ pub fn layouts_of(
 
 fn State.calls(self) -> Calls { Calls { steps: @steps, words: @words } }
 
+// A layout never rests on what a reader's record starts with. But that's taken to be empty, so a
+// reader that looks at it is traced again with zeros there, in case it then rejects every record.
+fn traced(catalog: Catalog, function: Function, side: Side, version: Int) -> State {
+  var tracer = Tracer { catalog, side, version }
+  tracer.run_until_settled(function)
+  if not tracer.may_use_unread { return tracer.state }
+
+  var on_empty = Tracer { catalog, side, version, unread: :zero }
+  on_empty.run_until_settled(function)
+  may_reject =
+    on_empty.state.is_refusal() or (on_empty.has_given_up() and not tracer.has_given_up())
+  if may_reject { on_empty.state } else { tracer.state }
+}
+
 // Some bits of a word may be taken for a count or the version, and then get no row of their own.
 // The function is then traced again, with that word among the `whole` ones.
-fn traced(
-  catalog: Catalog,
-  function: Function,
-  side: Side,
-  version: Int,
-  whole: Set<Size> = Set(),
-) -> State {
-  var tracer = Tracer { catalog, side, version, state: State { whole } }
-  tracer.run_top(function)
-  if tracer.state.whole == whole and tracer.late_version() is some(source) {
-    again = retraced(catalog, function, side, version, source, whole)
+fn Tracer.run_until_settled(edit self, function: Function, whole: Set<Size> = Set()) {
+  @restart(function, State { whole })
+  if @state.whole == whole and @late_version() is some(source) {
+    (first, is_guess) = (copy @state, @has_given_up())
+    @restart(function, State { version_source: source, whole })
 
     // After an unknown step the source is only a guess, which mustn't lead to agreement.
-    if not tracer.has_given_up() or again.steps is [Step { shape: :refusal, .. }] {
-      tracer.state = again
-    }
+    if is_guess and not @state.is_refusal() { @state = first }
   }
 
-  if tracer.state.whole == whole { return tracer.state }
-  traced(catalog, function, side, version, tracer.state.whole)
+  if @state.whole != whole { @run_until_settled(function, copy @state.whole) }
 }
 
-// Traces the function, knowing from the start which input or slot is the version.
-fn retraced(
-  catalog: Catalog,
-  function: Function,
-  side: Side,
-  version: Int,
-  source: Value,
-  whole: Set<Size>,
-) -> State {
-  var tracer = Tracer { catalog, side, version, state: State { version_source: source, whole } }
-  tracer.run_top(function)
-  tracer.state
+fn Tracer.restart(edit self, function: Function, take state: State) {
+  @state = state
+  @undecided = Map()
+  @run_top(function)
 }
+
+fn State.is_refusal(self) -> Bool { @steps is [Step { shape: :refusal, .. }] }
 
 fn Tracer.has_given_up(self) -> Bool { @state.steps.any(step => step.shape is :unknown(_)) }
 
@@ -249,7 +251,7 @@ fn Tracer.argument_for(edit self, parameter: Variable, is_record: Bool) -> Value
     return if @side is :write {
       :input(root_path(parameter.type))
     } else {
-      :pointer(@allocate(:blank))
+      :pointer(@allocate(@unread))
     }
   }
 

@@ -42,7 +42,7 @@ fn Tracer.array_behind(edit self, list: Value, site: Site) -> Value {
   @note_possible_use(list)
   match list {
     :slice(array, _) => array
-    :input(_) | :setting(_) => list
+    :input(_) | :setting(_) | :typed_nil => list
     :literal(_, _) => :setting(:package)
     :raw_bytes(_) => @lost(site, without_helper)
     else => :unknown
@@ -122,8 +122,10 @@ fn Tracer.prefix(edit self, of: Size, end: Size?, site: Site) -> Value {
   @or_setting(:unknown, [@as_operand(list), limit])
 }
 
-fn is_unfilled(value: Value) -> Bool {
-  value is :zero | :blank or (value is :parts(parts, :zero) and parts.is_empty())
+fn is_unfilled(value: Value) -> Bool { value is :blank or is_zero(value) }
+
+fn is_zero(value: Value) -> Bool {
+  value is :zero or (value is :parts(parts, :zero) and parts.is_empty())
 }
 
 fn Tracer.build_items(edit self, positions: [Size], type: Type) -> Value {

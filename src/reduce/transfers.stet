@@ -159,11 +159,13 @@ fn Tracer.set_content(edit self, step: Size, take content: Content) {
 fn Tracer.note_use(edit self, value: Value) {
   @look_into(value)
   if value is :parts(_, _) { @note_lost(value) }
+  if @side is :read and @contents(value) is :blank | :parts(_, _) { @may_use_unread = true }
   @note_possible_use(value)
 }
 
 // As when an array is sliced, which may only be to fill it again.
 fn Tracer.note_possible_use(edit self, value: Value) {
+  if value is :blank { @may_use_unread = true }
   slot = @state.memory.slot_behind(value) else return
   @note_bits(slot)
   if @state.field(slot.step).content is :filler { @set_content(slot.step, :unknown(not_kept)) }
