@@ -1550,3 +1550,13 @@ test "a check on the record may compare the error that it's about to return" {
   check = `if err != nil { if same(err) == ErrBad { panic(0) }; return err }`
   expect writes("err := valid(f.A); {check}; w.U8(f.A)", more) == "A:8"
 }
+
+test "a check on a long loop's counter may refuse the version" {
+  body = `
+    n := 8
+    if version >= 2 { n = 12 }
+    for i := 0; i < n; i++ { if i >= 8 { return ErrBad }; w.U8(f.Table[i]) }
+    `
+  expect not writes(body, version: 1).contains("?")
+  expect writes(body, version: 2) == "repeat 12 \{; ?({may_refuse}); Table[i]:8; }"
+}
