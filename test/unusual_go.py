@@ -360,6 +360,37 @@ def unclear_checks_before_reading():
         yield "s.Put8(f.B)", f"if {test} {{ return ErrBad }}; f.B = s.Get8()"
 
 
+def with_check_in_loop(test, counts):
+    """The loop has 6, 9 or 12 rounds by the version, or 7 by the record. k and last follow its counter."""
+    start = "k, last, odd, sizes := 0, 0, false, [12]int{0, 0, 0, 0, 0, 0, 0, 0, 1, 0, 0, 2}; _, _, _, _ = k, last, odd, sizes"
+    for count, shape in itertools.product(counts, ["for i := 0; i < COUNT; i++ { CHECK; ROUND }", "for i := range COUNT { ROUND; CHECK }"]
+                                          + ["for i := range COUNT { ROUND }; CHECK"] * (not re.search(r"\bi\b", test))):
+        loop = f"{start}; " + shape.replace("COUNT", count).replace("ROUND", "STEP; k++; last = i; odd = !odd")
+        put = "s.Put8(f.Version); s.Put8(f.A); " + loop.replace("STEP", "s.Put8(f.Data[i])")
+        get = "f.Version = s.Get8(); f.A = s.Get8(); " + loop.replace("STEP", "f.Data = append(f.Data, s.Get8())")
+        check = f"if {test} {{ return ErrBad }}"
+        if "len(" not in test:  # To the writer, that's a range check.
+            yield put.replace("CHECK", check), get.replace("CHECK", "")
+        if "f.Data[" not in test:
+            yield put.replace("CHECK", ""), get.replace("CHECK", check)
+
+
+@family()
+def checks_on_counters():
+    for test in ("i >= 8", "i == 10", "!(9 > i)", "i+1 > 9", "uint8(i) > 8", "i%11 == 10", "i>>3 != 0", "float32(i) > 8.5",
+                 "i > 7+int(f.Version)", "i > 9 || f.A > 99", "sizes[i] > 1", "sizes[11-i] > 2", "k > 9", "last > 9", "odd && k > 9",
+                 "len(f.Data) > 9"):
+        yield from with_check_in_loop(test, ["3 + 3*int(f.Version)", "int(f.A)"])
+
+
+@family(must_tell=True)
+def harmless_checks_on_counters():
+    for test in ("i >= 12", "i < 0", "i == 20", "i >= len(sizes)", "i > 0 && f.Data[i-1] == 0", "f.Data[k/2] == 0", "i > 3 && f.A > 99"):
+        yield from with_check_in_loop(test, ["3 + 3*int(f.Version)"])
+    for test in ("i >= 8", "k > 9", "sizes[i] > 1", "len(f.Data) > 9"):
+        yield from with_check_in_loop(test, ["int(f.A)"])
+
+
 def save(path, text):
     with open(path, "w") as file:
         file.write(text)
