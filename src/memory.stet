@@ -80,8 +80,9 @@ pub fn plain(value: Value) -> Value {
   }
 }
 
-// What a setting is worked out from. If that's several of these, it goes by the last.
-pub type Origin = package | parameter | version
+// What a setting is worked out from. If that's several of these, it goes by the last. A `counter`
+// is that of a group with a fixed count, whose rounds every record goes through.
+pub type Origin = package | counter | parameter | version
 
 pub fn Origin.mixed(self, other: Origin) -> Origin {
   if Int(other) > Int(self) { other } else { self }
@@ -98,6 +99,9 @@ pub type Fact =
 
 // `round` stands for each item that a loop visits. `depth` is the number of loops around that loop.
 pub type Key = field(Text) | item(Int) | round(depth: Size, rounds: Amount)
+
+// Whether the record says how many items it stands for.
+pub fn Key.is_counted(self) -> Bool { self is :round(_, :input(_) | :slot(_)) }
 
 pub data Address { cell: Size, keys: List<Key> = [] }
 

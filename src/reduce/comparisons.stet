@@ -6,7 +6,9 @@ fn Tracer.compare(edit self, operator: Operator, left: Size, right: Size) -> Val
   has_interface = [left, right].any(each => @catalog.package.expressions[each].has_interface)
   outcome = @test(operator, operands[0], operands[1], has_interface)
   if outcome is :unknown
-      and @by_signs(operator, operands[0], operands[1], @type_of(left)) is some(truth) {
+      and (@in_every_round(operator, operands[0], operands[1])
+          else @by_signs(operator, operands[0], operands[1], @type_of(left)))
+        is some(truth) {
     return :boolean(truth)
   }
 
@@ -17,6 +19,17 @@ fn Tracer.compare(edit self, operator: Operator, left: Size, right: Size) -> Val
 fn Tracer.compared_with(edit self, position: Size, other: Size) -> Value {
   value = @evaluate(position)
   if @type_of(other).kind is :error | :interface { typed(value, @type_of(other)) } else { value }
+}
+
+// Compares a counter with a number, if each round gives the same answer.
+fn Tracer.in_every_round(self, operator: Operator, a: Value, b: Value) -> Bool? {
+  same_for_all(operator, try @samples_of(a, b), try @samples_of(b, a))
+}
+
+// The first round, the last and the one nearest to the other number stand for them all.
+fn Tracer.samples_of(self, value: Value, other: Value) -> List<Int>? {
+  :round(:round(_, :fixed(rounds))) = value else return [try @number(value)]
+  [0, (try @number(other)).clamp(0, rounds - 1), rounds - 1]
 }
 
 // Orders a value against zero, if each sign that it may have gives the same answer.

@@ -10,13 +10,19 @@ type Course { list: Value, rounds: Amount }
 
 // The older places that a loop's body changes.
 type Changes {
-  items: List<Address> = [],    // each round has its own, as with list[i]
-  carried: List<Address> = [],  // one round's value is seen by the next
+  items: List<Address> = [],             // each round has its own, as with list[i]
+  carried: List<Address> = [],           // one round's value is seen by the next
+  steady: Map<Address, Origin> = Map(),  // the carried ones that the record has no part in
+}
+
+fn Changes.left_at(self, address: Address) -> Value {
+  if @steady.get(address) is some(origin) { :setting(origin) } else { :earlier(address) }
 }
 
 type Round {
   frame: Size = 0,          // the call that has the loop
   has_field: Bool = false,  // one that no unknown step can skip
+  is_fixed: Bool = false,   // every record has the same count of them
 }
 
 fn Tracer.note_field(edit self) {
@@ -108,10 +114,10 @@ fn Tracer.run_group(edit self, source: Loop, course: Course, site: Site) {
       _ = @state.memory.store(address, @state.memory.load(address))
     }
 
-    for address in changes.carried { _ = @state.memory.store(address, :earlier(address)) }
+    for address in changes.carried { _ = @state.memory.store(address, changes.left_at(address)) }
     _ = @emit(:repeat(@count_next_step(rounds)), site)
     @state.depth += 1
-    @state.round = Round { frame: @state.frames.size - 1 }
+    @state.round = Round { frame: @state.frames.size - 1, is_fixed: rounds is :fixed(_) }
     outer = replace(edit @frame().exits, Exits {})
     flow = @run_round(source, course, :round(key), key, site)
     @state.depth -= 1
@@ -141,6 +147,11 @@ fn Tracer.run_group(edit self, source: Loop, course: Course, site: Site) {
   for address in changes.carried {
     // What every round ends with is still there after the last.
     if is_sure_to_run and is_plain_constant(@state.memory.load(address)) { continue }
+    if is_sure_to_run and changes.steady.has(address) {
+      @store_after_loop(address, changes.left_at(address))
+      continue
+    }
+
     variable: Size? = if address.keys.is_empty() { address.cell } else { none }
     @note_lost(before.memory.load(address), variable)
     @note_lost(@state.memory.load(address), variable)
@@ -173,7 +184,8 @@ fn is_per_round(source: Value) -> Bool {
 
 // Returns whether there were any new ones.
 fn Tracer.add_changes(self, edit changes: Changes, before: State, start: Mark, key: Key) -> Bool {
-  known = changes.items.size + changes.carried.size
+  known = (changes.items.size, changes.carried.size, changes.steady.size)
+  changes.steady.retain((address, _) => @steady_origin(@state.memory.load(address)) is not none)
   for address in @state.stores[start.stores..] {
     if address.cell >= start.cells { continue }
     if address.keys.find(key) is some(at) {
@@ -183,7 +195,22 @@ fn Tracer.add_changes(self, edit changes: Changes, before: State, start: Mark, k
     }
   }
 
-  changes.items.size + changes.carried.size > known
+  for address in changes.carried[known.1..] {
+    ends = [before.memory.load(address), @state.memory.load(address), Value.round(key)]
+    if @or_setting(:unknown, ends.map(each => @as_operand(each))) is :setting(origin) {
+      changes.steady[address] = origin
+    }
+  }
+
+  (changes.items.size, changes.carried.size, changes.steady.size) != known
+}
+
+// Which item a round has isn't known. But the record may have no part in any of them.
+fn Tracer.steady_item(self, address: Address) -> Value? {
+  if address.keys.any(key => key.is_counted()) { return none }
+  at = try address.keys.find_where(key => key is not :field(_))
+  list = @state.memory.load(Address { ..address, keys: address.keys[..at] })
+  :setting((try @steady_origin(list)).mixed(:counter))
 }
 
 // A loop that isn't known to touch the stream leaves no group, only what couldn't be interpreted.

@@ -93,6 +93,7 @@ fn Tracer.item_place(edit self, of: Size, at: Size, site: Site) -> Value {
 
   if index is :round(key) { return memory.inside(array, key) }
   @note_use(index)
+  if index is :setting(:counter) { return @or_setting(:unknown, [@as_operand(list), index]) }
   @or_setting(:unknown, [index])
 }
 
@@ -140,6 +141,7 @@ fn Tracer.call_builtin(edit self, name: Str, arguments: [Value], expression: Exp
   match (name, arguments) {
     ("panic", _) => fail Panic { site }
     ("len", [list]) if length_of(list) is some(length) => value_of(length)
+    ("len", [:earlier(_) | :appended(_, _)]) if @state.round.is_fixed => :setting(:counter)
     ("make", [length, ..]) if expression.type.kind is :slice | :byte_slice =>
       @new_slice(:zero, @amount_of(length))
     ("append", [list, ..]) => @append(list, arguments[1..], site)

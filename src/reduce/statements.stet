@@ -173,7 +173,9 @@ fn Tracer.assign(edit self, targets: [Size?], sources: [Size], site: Site) {
   }
 
   var values = @evaluate_all(sources)
-  if values.size != targets.size {
+  if values is [:setting(:counter)] {
+    values = List.filled(targets.size, Value.setting(:counter))
+  } else if values.size != targets.size {
     if values is not [:unknown | :setting(:parameter)] {
       @give_up(site, "can't interpret this assignment")
     }

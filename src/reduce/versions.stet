@@ -101,6 +101,7 @@ fn Tracer.as_operand(self, value: Value) -> Value {
 fn Tracer.steady_origin(self, value: Value) -> Origin? {
   if value is :failure(identity) and identity is not :checked { return :package }
   :parts(parts, rest) = value else return if @is_steady(value) { @origin_of(value) } else { none }
+  if parts.any((key, _) => key.is_counted()) { return none }
   var origin = try @steady_origin(rest)
   for _, part in parts { origin = origin.mixed(try @steady_origin(part)) }
   origin
@@ -114,6 +115,7 @@ fn Tracer.origin_of(self, value: Value) -> Origin {
 
   match value {
     :setting(origin) => origin
+    :round(_) => :counter
     :version | :derived(_) => :version
     :scaled(inner, _) => @origin_of(inner)
     :test(_, _) if @tested_cut(value) is some(slot) => @origin_of(:slot(slot))
@@ -133,6 +135,7 @@ fn Tracer.tested_cut(self, test: Value) -> Slot? {
 fn Tracer.is_steady(self, value: Value) -> Bool {
   match value {
     :setting(_) | :zero | :nil | :typed_nil | :boolean(_) | :literal(_, _) => true
+    :round(key) => not key.is_counted()
     :scaled(inner, _) => @is_steady(inner)
     :test(_, _) if @tested_cut(value) is some(slot) =>
       @origin_of(value) is :version or @number(:slot(slot.whole())) is not none
