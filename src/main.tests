@@ -1400,3 +1400,39 @@ test "a check that's made before its field is read may refuse the version" with 
 
   expect_record(pair, expected, "versions 1\nversion-in T.Version")
 }
+
+test "an ignored call's error that's returned untested can't be interpreted" with scenarios {
+  pair = `
+    func Enc(w *W, f *T, version int) error {
+      w.U8(f.A)
+      return w.Flush()
+    }
+
+    func Dec(r *R, f *T, version int) error {
+      f.A = r.U8()
+      if version > 1 {
+        return errorf("version %d", version)
+      }
+      return r.err
+    }
+    `
+  expected = CommandResult {
+    exit_code: 3,
+    stdout: `
+      Enc and Dec: CAN'T TELL
+
+      Version 1: the layouts match, and are 8 bits long
+         bit  writer  size  line    |  bit  reader  size  line
+           0  A       8     a.go:4  |    0  A       8     a.go:9
+
+      Version 2: can't tell what happens at bit 8
+         bit  writer  size  line    |  bit  reader  size  line
+           0  A       8     a.go:4  |    0  A       8     a.go:9
+      >                             |    8  ? [v2]        a.go:8  not interpreted
+         a.go:8, in the reader: can't tell whether this succeeds
+
+      `,
+  }
+
+  expect_record(pair, expected, "versions 1 2\nversion-in version")
+}
