@@ -35,7 +35,8 @@ read S.FillReal 64 big
 read S.GetBytes arg1*8
 read S.Fill bytes
 read S.Skip arg1*8
-"""
+""" + "".join(f"ignore {name}\n" for name in (
+    "errorf failed wrap logged S.Flush F.Check F.CheckCopy errors.Join errors.Is os.NewSyscallError".split()))
 
 SOURCE = """package main
 import ("errors"; "fmt"; "io"; "io/fs"; "math"; "os")
@@ -389,6 +390,55 @@ def harmless_checks_on_counters():
         yield from with_check_in_loop(test, ["3 + 3*int(f.Version)"])
     for test in ("i >= 8", "k > 9", "sizes[i] > 1", "len(f.Data) > 9"):
         yield from with_check_in_loop(test, ["int(f.A)"])
+
+
+def ways_to_return(error):
+    """Each is a reader's ending that returns the error in versions 2 and 3."""
+    inner = f"inner{len(declarations)}"
+    declarations.append(f"func {inner}(s *S, f *F) error {{ if f.Version > 1 {{ return {error} }}; return nil }}\n")
+    return [way.replace("ERROR", error).replace("INNER", f"{inner}(s, f)") for way in (
+        "if f.Version > 1 { return ERROR }", "switch f.Version { case 1: default: return wrap(ERROR) }",
+        "var err error; if f.Version > 1 { err = ERROR }; return err",
+        "var err error; if f.Version > 1 { err = ERROR }; if err == io.EOF { return nil }; return err",
+        "var err error; if f.Version > 1 { err = ERROR }; if f.A > 99 { if err != nil { return err } }; return err",
+        "var err error; for range 9 { if f.Version > 1 { err = ERROR } }; return err",
+        "return INNER", "return wrap(INNER)", "if err := INNER; err != nil { return err }",
+        "if err := INNER; err != nil { return wrap(err) }")]
+
+
+def on_each_side(endings):
+    put, get = "s.Put8(f.Version); s.Put8(f.A)", "f.Version = s.Get8(); f.A = s.Get8()"
+    return [pair for ending in endings for pair in ((f"{put}; {ending}", get), (put, f"{get}; {ending}"))]
+
+
+@family("""
+func errorf(format string, values ...any) error { return fmt.Errorf(format, values...) }
+func failed() error { return ErrBad }
+func wrap(err error) error { if err == nil { return nil }; return fmt.Errorf("record: %w", err) }
+func logged(...any) error { return nil }
+func (s *S) Flush() error { return nil }
+func (f *F) Check() error { return nil }
+func (f F) CheckCopy() error { return nil }
+""")
+def errors_from_ignored_calls():
+    for error in ("failed()", 'errorf("%d", f.Version)', 'errorf("%d", f.A)', 'errorf("%p", &f.A)', 'errorf("%d", s.at)',
+                  'errorf("%v", s.buf)', 'errorf("%v", nil)', 'errorf("%v", F{})', 'errorf("%v", new(S))', 'errorf("%v", f.Spec)',
+                  "wrap(ErrBad)", "same(failed())", 'os.NewSyscallError(fmt.Sprintf("%d", f.A), ErrBad)'):
+        yield from on_each_side(ways_to_return(error))
+    yield from on_each_side(["var err error; if f.Version > 1 { err = ErrBad }; " + check for check in (
+        "if errors.Is(err, ErrBad) { return err }", "if err = errors.Join(err); err != nil { return ErrBad }")])
+
+
+@family(must_tell=True)
+def ignored_calls_that_succeed():
+    for error in ("s.Flush()", "wrap(nil)", "wrap(s.Flush())", "f.Check()", "f.CheckCopy()", "logged(1, f)", "logged(s)"):
+        yield from on_each_side(ways_to_return(error))
+    yield from on_each_side([
+        "logged(f.Version)", "if err := logged(f.A); err != nil { return err }",
+        "err := logged(); if err != nil { return err }; return err", "err := logged(); if nil == err { return wrap(err) }; return err",
+        "var err error; for i := range 9 { if err = logged(i); err != nil { break } }; return err",
+        "var err error; for range 9 { if err == nil { err = logged() } }; if err != nil { return err }",
+        "if errors.Is(s.Flush(), io.EOF) { return ErrBad }"])
 
 
 def save(path, text):
