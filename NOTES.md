@@ -53,6 +53,8 @@
 - A reader that takes the version from no field may check the writer's version against a constant. They match in the version that it equals, and are a different field in the others. Skipping the version unchecked is a difference, and so is keeping it in a field that isn't a holder.
 - A function that makes its own stream can't be interpreted in a version in which it calls no helper. That stream only holds the version if it's made with it.
 - An error from a called function that has a check in it has to be passed on, or the pair can't be interpreted. Nor can it if two checks expect different constants in one field.
+- An ignored call's error is tested once it's compared with nil. If a called function returns it untested, or any other error that may not be nil, its caller can't test or return that either.
+- A pointer to the record, or a copy of it, counts as the record itself. A part of the record or of the stream doesn't, even an embedded one. In a reader that returns its record, any value of that type counts. An imported call's result is only known to be an error if it's returned at once.
 - Imports aren't read. A package may have them, unless it can't be type-checked without them, as when it embeds an imported interface. Calls of `errors.New`, `fmt.Errorf`, `fmt.Sprintf` and package `math` are accepted. But `fmt` may call a method such as `String`, so a struct, pointer or list that has one, or an interface, can only be formatted on the way to rejecting a record, unless the table ignores the call.
 - Test files, and files that `go build` would leave out on this machine, aren't read. `int` is taken to have 64 bits. go.mod isn't read, and each round of a loop has its own variables, as from Go 1.22.
 

@@ -38,6 +38,8 @@ See [example/helpers.txt](example/helpers.txt). A method is written `Type.Method
 | `version-in version Frame.Version` | The variables, parameters and struct fields that hold the version. One that the package doesn't have is an error |
 | `pair WRITER READER [VERSION...]` | Two functions to compare, with their own versions if they have any |
 
+Returning an ignored call's error untested can't be interpreted, unless the call is given the stream itself, the record itself or a nil error, as in `return w.Flush()` and `return wrap(r.err)`. **Every other ignored call is taken to succeed, even one that validates the record or panics.** So a version that such a call refuses can still be said to match.
+
 A helper's receiver, or else its first parameter, is the stream. A number of more than 8 bits, or whose width is an argument, needs an order.
 
 | WIDTH | Meaning |

@@ -29,6 +29,7 @@ pub type Value =
   | slice(array: Value, length: Amount?)  // `array` is a pointer
   | raw_bytes(steps: Size)  // the stream's buffer, as it is after this many steps
   | error(check: Size)  // an error that's nil unless a called function's check fails
+  | untested(call: Size)  // an ignored call's error, which is taken to be nil once it's tested
   | test(if_true: List<Fact>, if_false: List<Fact>)  // a Bool, and what each outcome would show
   | parts(Map<Key, Value>, rest: Value)  // a struct or an array
 

@@ -95,13 +95,15 @@ fn Tracer.run_branch(
   @give_up_on_branch(branch, then, site)
 }
 
-// What either side of a branch did with the reader's slots still counts.
+// What either side of a branch did with the reader's slots still counts, and so does an error that
+// it left untested.
 fn State.take_uses(edit self, first: State, second: State) {
   @looked_at = first.looked_at.union(second.looked_at)
   @lost = first.lost.union(second.lost)
   @recalled = first.recalled.union(second.recalled)
   @cut_twice = first.cut_twice.union(second.cut_twice)
   @tangled = first.tangled.union(second.tangled)
+  @untested = first.untested.union(second.untested)
   @used = first.used
   for step, mask in second.used { @used.get_or_insert(step, 0) |= mask }
   @cuts = first.cuts

@@ -1,17 +1,12 @@
 // Calls. A helper is taken at the table's word, and the package's other functions are traced.
 part of reduce
 
-fn Tracer.call(edit self, name: Str, positions: [Size], site: Site) -> List<Value> {
+// `at` is the position of the call, and `positions` has those of its arguments.
+fn Tracer.call(edit self, at: Size, name: Str, positions: [Size]) -> List<Value> {
+  site = @catalog.package.expressions[at].site
   arguments = @evaluate_each(positions)
   function = @catalog.function(name) else return [@lost(site, "can't interpret a call of {name}")]
-  if @catalog.ignored.has(name) {
-    for argument in arguments {
-      @look_into(argument)
-      if on_success(function).has(:unknown) { @note_lost(argument) }
-    }
-
-    return on_success(function).map(each => @or_setting(each, arguments))
-  }
+  if @catalog.ignored.has(name) { return @call_ignored(at, function, positions, arguments) }
 
   if function.is_variadic or arguments.size != function.parameters.size {
     @give_up(site, "can't interpret the arguments of {name}")
@@ -32,17 +27,33 @@ fn on_success(function: Function) -> List<Value> {
 }
 
 // Imports aren't read, so only functions that are known to leave the stream alone are accepted.
-fn Tracer.call_imported(edit self, name: Str, arguments: [Value], site: Site) -> Value {
+// Their results have no types either, so `is_error` says whether this one is known to be an error.
+fn Tracer.call_imported(edit self, at: Size, is_error: Bool = false) -> Value {
+  Expression { form: :imported_call(name, positions, has_formatter), site, .. } =
+    @catalog.package.expressions[at] else panic("it's only given imported calls")
+  arguments = @evaluate_each(positions)
+  if has_formatter { @note_formatter(name, site) }
   if name is "errors.New" | "fmt.Errorf" { return :failure(:new) }
-  if name == "math.Round" and arguments is [only] { return scaled(only) }
-  if cast_by(name) is some(cast) and arguments is [only] { return after_cast(only, cast) }
-
-  for argument in arguments { @note_use(argument) }
-  if name.starts_with("math.") or name == "fmt.Sprintf" or @catalog.ignored.has(name) {
-    return :unknown
+  if arguments is [only] {
+    if name == "math.Round" { return @or_setting(scaled(only), arguments) }
+    if cast_by(name) is some(cast) { return @or_setting(after_cast(only, cast), arguments) }
   }
 
-  @lost(site, "can't interpret a call of {name}")
+  for argument in arguments { @note_use(argument) }
+  if @catalog.ignored.has(name) {
+    is_trusted = @is_trusted(positions, arguments, [])
+    return if is_error {
+      @ignored_error(at, is_trusted)
+    } else {
+      @ignored_result(arguments, is_trusted)
+    }
+  }
+
+  if not name.starts_with("math.") and name != "fmt.Sprintf" {
+    @give_up(site, "can't interpret a call of {name}")
+  }
+
+  @or_setting(:unknown, arguments)
 }
 
 // The methods that fmt calls aren't traced, which is harmless only if the record is then rejected.

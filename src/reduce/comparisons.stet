@@ -2,7 +2,12 @@
 part of reduce
 
 fn Tracer.compare(edit self, operator: Operator, left: Size, right: Size) -> Value {
-  operands = [@compared_with(left, right), @compared_with(right, left)]
+  given = [@compared_with(left, right), @compared_with(right, left)]
+  if given is [:untested(call), :nil] | [:nil, :untested(call)] {
+    _ = @state.untested.swap_remove(call)
+  }
+
+  operands = given.map(each => if_it_succeeds(each))
   has_interface = [left, right].any(each => @catalog.package.expressions[each].has_interface)
   outcome = @test(operator, operands[0], operands[1], has_interface)
   if outcome is :unknown

@@ -39,12 +39,8 @@ fn Tracer.evaluate(edit self, position: Size) -> Value {
       arguments = @evaluate_each(positions)
       @or_setting(@call_builtin(name, arguments, expression), arguments)
     }
-    :imported_call(name, positions, has_formatter) => {
-      arguments = @evaluate_each(positions)
-      if has_formatter { @note_formatter(name, site) }
-      @or_setting(@call_imported(name, arguments, site), arguments)
-    }
-    :call(name, arguments) => match take @call(name, arguments, site) {
+    :imported_call(_, _, _) => @call_imported(position)
+    :call(name, arguments) => match take @call(position, name, arguments) {
       [only] => only
       else => @lost(site, "can't interpret several results as arguments")
     }
@@ -58,9 +54,8 @@ fn Tracer.type_of(self, position: Size) -> Type { @catalog.package.expressions[p
 
 // A call that's alone gives all of its results.
 fn Tracer.evaluate_all(edit self, positions: [Size]) -> List<Value> {
-  if positions is [only] {
-    expression = @catalog.package.expressions[only]
-    if expression.form is :call(name, arguments) { return @call(name, arguments, expression.site) }
+  if positions is [only] and @catalog.package.expressions[only].form is :call(name, arguments) {
+    return @call(only, name, arguments)
   }
 
   @evaluate_each(positions)

@@ -23,7 +23,7 @@ fn Tracer.merge(
   var stores = List<(Address, Value)>()
   for address in first.state.stores[start.stores..] + second.state.stores[start.stores..] {
     if address.cell >= start.cells { continue }
-    value = try chosen(flag, first.state.memory.load(address), second.state.memory.load(address))
+    value = try chosen(flag, first.state.load(address), second.state.load(address))
     if memory.points_from(value, start.cells) { return none }
     stores.push((address, value))
   }
@@ -103,6 +103,8 @@ fn Tracer.merge_write(edit self, flag: Value, first: State, second: State) -> Bo
 fn chosen(flag: Value, if_true: Value, if_false: Value) -> Value? {
   if if_true == if_false { return if_true }
   if (if_true, if_false) is (:failure(_), :failure(_)) { return :failure(:unknown) }
+  if (if_true, if_false) is (:untested(_), :nil | :untested(_)) { return if_true }
+  if (if_true, if_false) is (:nil, :untested(_)) { return if_false }
   if if_true == :boolean(true) and is_false(if_false) { return flag }
   opposite = inverted(flag)
   if is_false(if_true) and (if_false == :boolean(true) or inverted(if_false) == flag) {

@@ -190,7 +190,8 @@ fn Tracer.add_changes(self, edit changes: Changes, before: State, start: Mark, k
     if address.cell >= start.cells { continue }
     if address.keys.find(key) is some(at) {
       changes.items.push_unique(Address { ..address, keys: address.keys[..at + 1] })
-    } else if @resolved(@state.memory.load(address)) != @resolved(before.memory.load(address)) {
+    } else if if_it_succeeds(@resolved(@state.memory.load(address)))
+        != if_it_succeeds(@resolved(before.memory.load(address))) {
       changes.carried.push_unique(address)
     }
   }

@@ -9,7 +9,7 @@ part of reduce
 type Stored { slot: Slot, part: Key? }
 
 fn Tracer.look_at(edit self, address: Address) -> Value {
-  value = @state.memory.load(address)
+  value = @state.load(address)
   if value is :earlier(_) | :unknown { @state.recalled.add(address.cell) }
   if value is :unknown and @steady_item(address) is some(item) { return item }
   if slot_in(value) is some(slot) and address.keys.last() is some(part) {

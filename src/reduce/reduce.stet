@@ -8,6 +8,7 @@ part numbers
 part bitwise
 part floats
 part calls
+part ignored
 part transfers
 part packing
 part unpacking
@@ -43,6 +44,7 @@ type Tracer {
   catalog: read Catalog,
   side: Side,
   version: Int,
+  record: Record? = none,
   unread: Value = :blank,  // what a reader's record starts with
   may_use_unread: Bool = false,
   state: State = State {},  // is put back when a branch or a round is tried again
@@ -51,6 +53,9 @@ type Tracer {
   // that's nested.
   undecided: Map<Size, Undecided> = Map(),
 }
+
+// A record that the function returns has no value until then.
+type Record { type: Type, value: Value? }
 
 type State {
   steps: List<Step> = [],
@@ -66,6 +71,7 @@ type State {
   helper_casts: Map<Size, Cast> = Map(),  // for a step whose helper handles a float's bits
   stores: List<Address> = [],             // in the order that they were made
   checks: List<Check> = [],
+  untested: Set<Size> = Set(),  // the ignored calls whose errors haven't been compared with nil
   known: Map<Amount, Value> = Map(),  // the constants that checks have held numbers to
   narrowed: Set<Slot> = Set(),  // slots that a conversion may have cut short, which can't be counts
   cut_to: Map<Text, Size> = Map(),  // the fewest bits that an input was narrowed to
@@ -201,6 +207,8 @@ fn Tracer.run_top(edit self, function: Function) {
     arguments.push(@argument_for(parameter, at == record_at))
   }
 
+  record_type = copy (function.parameters + function.results)[record_at].type
+  @record = Record { type: record_type, value: arguments.get(record_at) }
   has_own_stream = @state.stream is none
   if has_own_stream
       and @side is :read
@@ -220,7 +228,7 @@ fn Tracer.run_top(edit self, function: Function) {
       :nil => {}
       :error(id) => @state.checks[id].outcome = :passed
       :failure(_) => rejection = function.site
-      else => @give_up(function.site, "can't tell whether this succeeds")
+      else => @give_up(function.site, may_not_succeed)
     }
   }
 
@@ -235,10 +243,9 @@ fn Tracer.run_top(edit self, function: Function) {
   @demand_checked(0)
 
   if @side is :read {
-    variables = function.parameters + function.results
     @note_lost_bits()
     @mark_unused()
-    @name_slots((arguments + results)[record_at], root_path(variables[record_at].type))
+    @name_slots((arguments + results)[record_at], root_path(record_type))
   } else {
     @add_constants(0)
     @name_version()

@@ -10,6 +10,7 @@ const prelude = `
   var global uint8
   func takes(version uint8) {}
   func hash(value any) uint8 { return 0 }
+  func logged(values ...any) error { return nil }
   type W struct{ buf []byte; err error; version int }
   func (w *W) U8(v uint8) {}
   func (w *W) U16(v uint16) error { return nil }
@@ -73,6 +74,8 @@ const helpers = `
   read R.SkipTo align:arg1
   ignore W.Flush
   ignore hash
+  ignore logged
+  ignore errors.Join
   version-in version Frame.Version W.version
   ignore fmt.Println
   pair F F 1
@@ -1559,4 +1562,27 @@ test "a check on a long loop's counter may refuse the version" {
     `
   expect not writes(body, version: 1).contains("?")
   expect writes(body, version: 2) == "repeat 12 \{; ?({may_refuse}); Table[i]:8; }"
+}
+
+test "an error that may not be nil isn't taken to be, even after a check" {
+  ending = each("return logged()", "return other", `if f.On { return logged() }`)
+  expect writes("if f.A > 9 \{ return ErrBad }; w.U8(f.A); {ending}", "var other error")
+    == "A:8; ?({may_not_succeed})"
+}
+
+test "an ignored call that only some records make succeeds if it's tested" {
+  call = each(`if f.On { err = logged() }`, `if f.On { err = logged(1) } else { err = logged(2) }`)
+  expect writes("var err error; {call}; if err != nil \{ return err }; return err") == ""
+  expect writes("var err error; {call}; return err") == "?({may_not_succeed})"
+}
+
+test "an imported call that's ignored may pass on a nil error" {
+  expect reads("return errors.Join(r.err)") == ""
+  expect reads("return errors.Join(ErrBad)") == "?({may_not_succeed})"
+}
+
+test "an ignored call may be given the record that a reader is about to return" {
+  reader = `func F(r *R) (*Point, error) { p := Point{X: r.U8()}; return &p, logged(GIVEN) }`
+  expect reduced(reader.replace("GIVEN", each("p", "&p")), :read) == "X:8"
+  expect reduced(reader.replace("GIVEN", "p.X"), :read) == "X:8; ?({may_not_succeed})"
 }

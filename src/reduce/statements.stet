@@ -53,11 +53,9 @@ fn Tracer.run_function(
   // The trace runs off the end after a branch that it gave up on, which isn't a refusal.
   if @frame().rejects_by_false and flow is not :returned(_) { results[last] = :boolean(true) }
   if @frame().ends_in_error {
-    error = @resolved(results[last])
+    error = @error_returned(results[last], function.site)
     results[last] = if @frame().may_fail {
       @open_check(error, first_check, function.name, site)
-    } else if is_failure(error) and error is not :failure(_) {
-      :failure(:unknown)
     } else {
       error
     }
@@ -67,10 +65,30 @@ fn Tracer.run_function(
   results
 }
 
+const may_not_succeed = "can't tell whether this succeeds"
+
+// An error that may or may not be nil could be there for every record, so no test of it is a check.
+fn Tracer.error_returned(edit self, returned: Value, site: Site) -> Value {
+  error = @resolved(returned)
+  if error is :nil | :error(_) | :failure(_) { return error }
+  if is_failure(error) { return :failure(:unknown) }
+  if error is not :untested(_) and @has_given_up() { return error }
+
+  // The caller would only get the error of the function's checks.
+  if @frame().may_fail { @give_up(site, may_not_succeed) }
+  :setting(:package)
+}
+
 // What a return statement gives, with one value for each of the function's results.
 fn Tracer.results_from(edit self, sources: [Size]) -> List<Value> {
-  var values = @evaluate_all(sources)
   variables = @frame().results
+  var values = if @frame().ends_in_error and sources is [.., last] and @is_ignored_import(last) {
+    others = @evaluate_each(sources[..sources.size - 1])
+    others + [@call_imported(last, is_error: true)]
+  } else {
+    @evaluate_all(sources)
+  }
+
   if sources.is_empty() {
     values = variables.map(each => @state.memory.load(@address_of(each)))
   }
@@ -173,8 +191,8 @@ fn Tracer.assign(edit self, targets: [Size?], sources: [Size], site: Site) {
   }
 
   var values = @evaluate_all(sources)
-  if values is [:setting(:counter)] {
-    values = List.filled(targets.size, Value.setting(:counter))
+  if sources is [only] and @is_ignored_import(only) {
+    values = List.filled(targets.size, values[0])
   } else if values.size != targets.size {
     if values is not [:unknown | :setting(:parameter)] {
       @give_up(site, "can't interpret this assignment")

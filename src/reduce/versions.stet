@@ -134,7 +134,7 @@ fn Tracer.tested_cut(self, test: Value) -> Slot? {
 // Whether the value is the same for every record of this version.
 fn Tracer.is_steady(self, value: Value) -> Bool {
   match value {
-    :setting(_) | :zero | :nil | :typed_nil | :boolean(_) | :literal(_, _) => true
+    :setting(_) | :zero | :nil | :typed_nil | :untested(_) | :boolean(_) | :literal(_, _) => true
     :round(key) => not key.is_counted()
     :scaled(inner, _) => @is_steady(inner)
     :test(_, _) if @tested_cut(value) is some(slot) =>
