@@ -1436,3 +1436,45 @@ test "an ignored call's error that's returned untested can't be interpreted" wit
 
   expect_record(pair, expected, "versions 1 2\nversion-in version")
 }
+
+test "an array that's sliced past its length can't be interpreted" with scenarios {
+  pair = `
+    func Enc(w *W, f *T, version int) error {
+      n := 6
+      if version >= 2 {
+        n = 8
+      }
+      w.Raw(f.Tag[:n])
+      return w.Flush()
+    }
+
+    func Dec(r *R, f *T, version int) error {
+      n := 6
+      if version >= 2 {
+        n = 8
+      }
+      copy(f.Tag[:n], r.Raw(n))
+      return r.err
+    }
+    `
+  expected = CommandResult {
+    exit_code: 3,
+    stdout: `
+      Enc and Dec: CAN'T TELL
+
+      Version 1: the layouts match, and are 48 bits long
+         bit  writer  size  line    |  bit  reader  size  line
+           0  Tag     48    a.go:8  |    0  Tag     48    a.go:17
+
+      Version 2: can't tell what happens at bit 64
+         bit  writer  size  line    |  bit  reader  size  line
+           0  Tag     64    a.go:8  |    0  Tag     64    a.go:17
+      >   64  ? [v2]        a.go:8  |   64  ? [v2]        a.go:17  not interpreted
+         a.go:8, in the writer: can't tell that this list is long enough
+         a.go:17, in the reader: can't tell that this list is long enough
+
+      `,
+  }
+
+  expect_record(pair, expected, "versions 1 2\nversion-in version")
+}

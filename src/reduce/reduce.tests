@@ -1586,3 +1586,8 @@ test "an ignored call may be given the record that a reader is about to return" 
   expect reduced(reader.replace("GIVEN", each("p", "&p")), :read) == "X:8"
   expect reduced(reader.replace("GIVEN", "p.X"), :read) == "X:8; ?({may_not_succeed})"
 }
+
+test "bytes that are read past a list's length aren't kept" {
+  expect reads("f.N = r.U8(); f.Data = make([]byte, 0, f.N); copy(f.Data[:f.N], r.Raw(int(f.N)))")
+    == "N:8; Data:8 * N; ?(can't tell that this list is long enough)"
+}
