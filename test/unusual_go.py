@@ -441,6 +441,48 @@ def ignored_calls_that_succeed():
         "if errors.Is(s.Flush(), io.EOF) { return ErrBad }"])
 
 
+# Each reads END bytes into the list L, and is given with the writer that it's meant for.
+FILLS = [("s.PutBytes(f.Data[:END])", fill) for fill in ("s.Fill(L[:END])", "copy(L[:END], s.GetBytes(int(END)))")] + [
+    ("for i := range END { s.Put8(f.Data[i]) }", "for i := range END { L[:END][i] = s.Get8() }")]
+
+
+def filled(end, put, get):
+    """`end` is 2 to 4, 5 to 15, or the record's 7. Those bytes of Data have to come back."""
+    return (f"s.Put8(f.Version); s.Put8(f.A); {put}".replace("END", end),
+            f"f.Version = s.Get8(); f.A = s.Get8(); {get}".replace("END", end), f"string(f.Data[:{end}][:min(len(f.Data), int({end}))])")
+
+
+ENDS = ["f.Version+1", "5*f.Version", "f.A"]
+
+
+@family()
+def sliced_lists():
+    sizes = ["0", "0, END", "END", "0, END-1", "END-1, END", "1, END", "0, 10", "3, 20", "10", "END, 10", "0, int(f.Version)-2+64*int(f.Version/2)"]
+    shapes = ["f.Data = MAKE; FILL f.Data", "t := MAKE; FILL t; f.Data = t", "t := MAKE; FILL t; f.Data = []byte(string(t))",
+              "t := MAKE; FILL t; f.Data = append(f.Data, t...)", "t := MAKE; FILL t; f.Data = make([]byte, len(t)); copy(f.Data, t)",
+              "t := MAKE; f.Data = t[:1]; FILL t", "t := MAKE; f.Data = t[:END]; FILL f.Data"]
+    for end, size, shape in itertools.product(ENDS, sizes, shapes):
+        put, fill = rng.choice(FILLS)
+        get = re.sub(r"FILL ([\w.]+)", lambda found: fill.replace("L", found[1]), shape)
+        yield filled(end, put, get.replace("MAKE", f"make([]byte, {size})"))
+
+    lists = ["var t [3]byte", "t := new([3]byte)", "t := f.Marks[:1]", "t := []byte{1, 2, 3}", 't := "abc"', "var t []byte",
+             "t := f.Tag[:1]", "t := string(make([]byte, 9))[:3]"]
+    for start, end in itertools.product(lists, ENDS[:2] + ["int(f.Version)-2"]):
+        yield from on_each_side([f"{start}; _ = t[:{end}]", f"{start}; _ = t[{end}]"])
+    yield "s.Put8(f.A)", "f.A = s.Get8(); f.Data = f.Data[:f.A]"
+    yield filled("2", "s.Put8(f.Data[0]); s.Put8(f.Data[1])", "f.Data = make([]byte, 0, 2); _ = append(f.Data, s.Get8(), s.Get8())")
+
+
+@family(must_tell=True)
+def lists_with_room():
+    starts = [f"t := make([]byte, {size})" for size in ("END", "0, END", "0, 20", "1, 20", "0, int(END)+4", "0, 2*int(END)")]
+    starts += ["var t [20]byte", "var a [20]byte; t := a[:0]", "t := make([]byte, END)[:0]"]
+    for end, start, (put, fill) in itertools.product(ENDS, starts, FILLS):
+        yield filled(end, put, f"{start}; f.Data = t[:END]; {fill.replace('L', 'f.Data')}")
+    yield filled("f.A", FILLS[0][0], "f.Data = make([]byte, 0, math.MaxUint8)[:END]; s.Fill(f.Data)")
+
+
 def save(path, text):
     with open(path, "w") as file:
         file.write(text)
