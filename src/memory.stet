@@ -26,7 +26,7 @@ pub type Value =
   | earlier(Address)  // what the loop's last round left there
   | appended(Address, item: Value)  // that list, with one more item
   | outgrown  // an array that `append` may have left behind, or may still be using
-  | slice(array: Value, length: Amount?)  // `array` is a pointer
+  | slice(array: Value, length: Amount?, room: Amount?)  // `array` points to at least `room` items
   | raw_bytes(steps: Size)  // the stream's buffer, as it is after this many steps
   | error(check: Size)  // an error that's nil unless a called function's check fails
   | untested(call: Size)  // an ignored call's error, which is taken to be nil once it's tested
@@ -172,7 +172,7 @@ pub fn inside(place: Value, take key: Key) -> Value {
 pub fn points_from(value: Value, cell: Size) -> Bool {
   match value {
     :pointer(address) => address.cell >= cell
-    :slice(inner, _) | :appended(_, inner) => points_from(inner, cell)
+    :slice(inner, _, _) | :appended(_, inner) => points_from(inner, cell)
     :parts(parts, _) => parts.any((_, part) => points_from(part, cell))
     else => false
   }
@@ -194,7 +194,7 @@ pub fn join(path: Str, key: Key) -> Text {
 // The slot that this value is, or that it points to or into.
 pub fn Memory.slot_behind(self, value: Value) -> Slot? {
   match value {
-    :slice(array, _) => @slot_behind(array)
+    :slice(array, _, _) => @slot_behind(array)
     :pointer(address) => slot_along(@cells[address.cell], address.keys)
     else => slot_along(value, [])
   }
@@ -235,36 +235,37 @@ fn form_of_test(constant: Value, if_equal: Bool) -> Form {
   }
 }
 
-// Lists each slot that can be reached from `value`, with its path from there.
-pub fn Memory.slots_in(self, value: Value, path: Str) -> List<Place> {
-  var found = List<Place>(), above = List<Address>()
+// The slots and the slices that can be reached from a value, with their paths from there.
+pub data Reached { places: List<Place> = [], slices: List<(Text, Value)> = [] }
+
+pub fn Memory.reached_from(self, value: Value, path: Str) -> Reached {
+  var found = Reached {}, above = List<Address>()
   @search(value, path, edit above, edit found)
   found
 }
 
+pub fn Memory.slots_in(self, value: Value, path: Str) -> List<Place> {
+  @reached_from(value, path).places
+}
+
 // `above` has the pointers that led here, since they may form a cycle.
-fn Memory.search(
-  self,
-  value: Value,
-  path: Str,
-  edit above: List<Address>,
-  edit found: List<Place>,
-) {
+fn Memory.search(self, value: Value, path: Str, edit above: List<Address>, edit found: Reached) {
   match value {
-    :slot(slot) => found.push(Place { slot, path })
-    :bits(Bits { runs: [run], .. }) if slot_in(value) is some(slot) => found.push(Place {
+    :slot(slot) => found.places.push(Place { slot, path })
+    :bits(Bits { runs: [run], .. }) if slot_in(value) is some(slot) => found.places.push(Place {
       slot,
       path,
       form: if run.low() > 0 { :shifted(run.low()) } else { :as_read },
     })
     :test(_, _) | :flag(_, _) => if tested_slot(value) is some((slot, form)) {
-      found.push(Place { slot, path, form })
+      found.places.push(Place { slot, path, form })
     }
-    :slice(array, length) => {
+    :slice(array, length, _) => {
+      found.slices.push((path, value))
       @search(array, path, edit above, edit found)
-      if length is some(:slot(slot)) { found.push(Place { slot, path: "len({path})" }) }
+      if length is some(:slot(slot)) { found.places.push(Place { slot, path: "len({path})" }) }
     }
-    :scaled(:slot(slot), casts) => found.push(Place { slot, path, casts })
+    :scaled(:slot(slot), casts) => found.places.push(Place { slot, path, casts })
     :parts(parts, _) => for key, part in parts {
       @search(part, join(path, key), edit above, edit found)
     }

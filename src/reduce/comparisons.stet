@@ -71,7 +71,7 @@ fn Tracer.are_equal(self, a: Value, b: Value, has_interface: Bool) -> Bool? {
 }
 
 fn is_never_nil(value: Value) -> Bool {
-  value is :failure(_) | :pointer(_) | :slice(:pointer(_), some(:fixed(_)))
+  value is :failure(_) | :pointer(_) | :slice(:pointer(_), some(:fixed(_)), _)
 }
 
 fn is_same_error(a: Identity, b: Identity) -> Bool? {
@@ -87,8 +87,8 @@ fn Tracer.look_alike(self, a: Value, b: Value, has_interface: Bool) -> Bool? {
   match (a, b) {
     (:parts(_, _), _) | (_, :parts(_, _)) => @are_parts_equal(a, b, has_interface)
     (:pointer(first), :pointer(second)) if a == b or first.cell != second.cell => a == b
-    (:literal(_, _), :slice(_, _)) => @look_alike(b, a, has_interface)
-    (:slice(_, some(:fixed(length))), :literal(text, size)) if is_zero(@contents(a)) =>
+    (:literal(_, _), :slice(_, _, _)) => @look_alike(b, a, has_interface)
+    (:slice(_, some(:fixed(length)), _), :literal(text, size)) if is_zero(@contents(a)) =>
       size == length and text.count(`\x00`) == length
     else => (try @spelling(a)) == (try @spelling(b))
   }

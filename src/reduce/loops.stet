@@ -232,7 +232,7 @@ fn Tracer.finish_carried(edit self, address: Address, first: Value, key: Key, ro
       last = @new_slice(:parts(Map.of_pairs([(key, item)]), :zero), rounds)
     }
 
-    if first is :slice(:pointer(array), _) { @store_after_loop(array, :outgrown) }
+    if first is :slice(:pointer(array), _, _) { @store_after_loop(array, :outgrown) }
   }
 
   @store_after_loop(address, last)

@@ -78,7 +78,7 @@ fn Tracer.convert(edit self, take value: Value, from: Type, to: Type) -> Value {
     }
     (:integer(_, _) | :float | :imported, :integer(_, _) | :float) => scaled(value)
     (:string, :byte_slice) | (:byte_slice, :string) => @copied(value)
-    (:byte_slice, :array(length)) if length_of(value) == :fixed(length) => @contents(value)
+    (:byte_slice, :array(length)) if length_of(value) == :fixed(length) => @items_to_copy(value)
     else => if from.kind == to.kind or value is :nil or to.kind is :error | :interface {
       value
     } else {

@@ -21,7 +21,7 @@ fn Tracer.look_at(edit self, address: Address) -> Value {
 }
 
 fn Tracer.look_into(edit self, value: Value) {
-  if value is :pointer(_) | :slice(_, _) and @state.memory.slot_behind(value) is some(slot) {
+  if value is :pointer(_) | :slice(_, _, _) and @state.memory.slot_behind(value) is some(slot) {
     @state.looked_at.add(Stored { slot, part: none })
   }
 }

@@ -20,6 +20,7 @@ part comparisons
 part branches
 part flags
 part slices
+part bounds
 part loops
 part streams
 
@@ -240,13 +241,14 @@ fn Tracer.run_top(edit self, function: Function) {
   }
 
   if has_own_stream { @demand_own_stream(results, function.site) }
-  @demand_checked(0)
-
   if @side is :read {
+    places = @places_kept((arguments + results)[record_at], root_path(record_type))
+    @demand_checked(0)
     @note_lost_bits()
     @mark_unused()
-    @name_slots((arguments + results)[record_at], root_path(record_type))
+    @name_slots(places)
   } else {
+    @demand_checked(0)
     @add_constants(0)
     @name_version()
   }

@@ -31,7 +31,7 @@ fn length_of(list: Value) -> Amount? {
   match list {
     :nil | :typed_nil => :fixed(0)
     :literal(_, size) => :fixed(try size)
-    :slice(_, length) => length
+    :slice(_, length, _) => length
     :input(path) => :input("len({path})")
     else => none
   }
@@ -41,7 +41,7 @@ fn length_of(list: Value) -> Amount? {
 fn Tracer.array_behind(edit self, list: Value, site: Site) -> Value {
   @note_possible_use(list)
   match list {
-    :slice(array, _) => array
+    :slice(array, _, _) => array
     :input(_) | :setting(_) | :typed_nil => list
     :literal(_, _) => :setting(:package)
     :raw_bytes(_) => @lost(site, without_helper)
@@ -52,19 +52,19 @@ fn Tracer.array_behind(edit self, list: Value, site: Site) -> Value {
 // All of a slice's items as one value.
 fn Tracer.contents(self, list: Value) -> Value {
   match list {
-    :slice(:pointer(address), _) => @state.memory.load(address)
-    :slice(array, _) => array
+    :slice(:pointer(address), _, _) => @state.memory.load(address)
+    :slice(array, _, _) => array
     else => list
   }
 }
 
 fn Tracer.new_slice(edit self, take contents: Value, length: Amount?) -> Value {
-  :slice(:pointer(@allocate(contents)), length)
+  :slice(:pointer(@allocate(contents)), length, length)
 }
 
 fn Tracer.copied(edit self, take list: Value) -> Value {
-  :slice(:pointer(address), length) = list else return list
-  @new_slice(@state.memory.load(address), length)
+  :slice(:pointer(_), length, _) = list else return list
+  @new_slice(@items_to_copy(list), length)
 }
 
 // Evaluates an array as a slice of all of it, and anything else as it is.
@@ -75,7 +75,7 @@ fn Tracer.evaluate_list(edit self, position: Size) -> Value {
     return :raw_bytes(@state.steps.size)
   }
 
-  :slice(array, :fixed(length))
+  :slice(array, :fixed(length), :fixed(length))
 }
 
 fn Tracer.item_place(edit self, of: Size, at: Size, site: Site) -> Value {
@@ -83,9 +83,10 @@ fn Tracer.item_place(edit self, of: Size, at: Size, site: Site) -> Value {
   array = @array_behind(list, site)
   @look_into(list)
   index = @evaluate(at)
-  if list is :slice(_, length) and @may_overrun(index, length) {
-    @doubt_unless_rejected(site, "can't tell that this list is long enough")
-  }
+  length = length_of(list)
+  has_limit = list is :slice(_, _, _)
+    or (list is not :typed_nil and length is some(amount) and @fixed(amount) is not none)
+  if has_limit and @may_overrun(index, length) { @doubt_unless_rejected(site, too_short) }
 
   if @number(index) is some(number) {
     return @or_setting(memory.inside(array, :item(number)), [array, index])
@@ -97,16 +98,6 @@ fn Tracer.item_place(edit self, of: Size, at: Size, site: Site) -> Value {
   @or_setting(:unknown, [index])
 }
 
-// A fixed index into a list from the record rejects some records, as a check does. So does a count
-// from the record with a list of a fixed length, unless that's 0.
-fn Tracer.may_overrun(self, index: Value, length: Amount?) -> Bool {
-  some(amount) = length else return true
-  room = @fixed(amount)
-  if @number(index) is some(number) { return number < 0 or (room is some(size) and number >= size) }
-  :round(:round(_, rounds)) = index else return false
-  rounds != amount and (room else 0) < (@fixed(rounds) else 1)
-}
-
 fn Tracer.prefix(edit self, of: Size, end: Size?, site: Site) -> Value {
   list = @evaluate_list(of)
   array = @array_behind(list, site)
@@ -116,10 +107,22 @@ fn Tracer.prefix(edit self, of: Size, end: Size?, site: Site) -> Value {
   if length is not none and length == length_of(list) { return list }
   if length == :fixed(0) and list is :typed_nil | :blank { return :nil }
 
+  room = if list is :slice(_, _, capacity) and @type_of(of).kind is not :string {
+    capacity
+  } else {
+    length_of(list)
+  }
+
+  if list is :slice(_, _, _) | :literal(_, _) | :input(_) | :typed_nil
+      and @may_end_past(limit, length_of(list))
+      and @may_end_past(limit, room) {
+    @doubt_unless_rejected(site, too_short)
+  }
+
   // Cutting a slice that's already filled in would drop fields that were read.
   @look_into(list)
   contents = @contents(list)
-  if is_unfilled(contents) or contents is :input(_) { return :slice(array, length) }
+  if is_unfilled(contents) or contents is :input(_) { return :slice(array, length, room) }
   @or_setting(:unknown, [@as_operand(list), limit])
 }
 
@@ -142,8 +145,6 @@ fn Tracer.call_builtin(edit self, name: Str, arguments: [Value], expression: Exp
     ("panic", _) => fail Panic { site }
     ("len", [list]) if length_of(list) is some(length) => value_of(length)
     ("len", [:earlier(_) | :appended(_, _)]) if @state.round.is_fixed => :setting(:counter)
-    ("make", [length, ..]) if expression.type.kind is :slice | :byte_slice =>
-      @new_slice(:zero, @amount_of(length))
     ("append", [list, ..]) => @append(list, arguments[1..], site)
     ("append...", [start, list]) if is_empty(start) => @append_all(start, list, site)
     ("copy", [target, source]) => @copy_into(target, source, site)
@@ -162,7 +163,7 @@ const may_be_shared = "can't tell what this append changes"
 
 // `start` is empty, but it may have room, and then the items are put in its array.
 fn Tracer.append_all(edit self, start: Value, list: Value, site: Site) -> Value {
-  if start is :slice(array, _) {
+  if start is :slice(array, _, _) {
     if not is_unfilled(@contents(start)) { return @lost(site, may_be_shared) }
     @store(array, :outgrown, site)
   }
@@ -174,7 +175,8 @@ fn Tracer.append(edit self, list: Value, items: [Value], site: Site) -> Value {
   if list is :earlier(address) and items is [item] { return :appended(address, item) }
   if list is :raw_bytes(_) { return @lost(site, without_helper) }
   start = if list is :typed_nil | :blank { @new_slice(:zero, :fixed(0)) } else { list }
-  :slice(:pointer(old_array), some(:fixed(length))) = start else return @lost(site, may_be_shared)
+  :slice(:pointer(old_array), some(:fixed(length)), _) =
+    start else return @lost(site, may_be_shared)
 
   // The items that are there may move, so older pointers to them can't be followed any more.
   array = if length == 0 { old_array } else { @allocate(@state.memory.load(old_array)) }
@@ -188,7 +190,8 @@ fn Tracer.append(edit self, list: Value, items: [Value], site: Site) -> Value {
     @store(:pointer(address), item, site)
   }
 
-  :slice(:pointer(array), Size.of(length + items.size).map(size => Amount.fixed(size)))
+  longer = Size.of(length + items.size).map(size => Amount.fixed(size))
+  :slice(:pointer(array), longer, longer)
 }
 
 fn Tracer.copy_into(edit self, target: Value, source: Value, site: Site) -> Value {
@@ -196,6 +199,6 @@ fn Tracer.copy_into(edit self, target: Value, source: Value, site: Site) -> Valu
     return @lost(site, "can't tell that this copies the whole slice")
   }
 
-  @store(@array_behind(target, site), @contents(source), site)
+  @store(@array_behind(target, site), @items_to_copy(source), site)
   :unknown
 }

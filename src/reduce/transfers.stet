@@ -41,7 +41,7 @@ fn Tracer.transfer(
       :argument(at) => @write(step, arguments[at], function.parameters[at].type)
       :result => results[0] = @as_read(slot, function.results[0].type, @bytes_of(helper, arguments))
       :destination(at) => @store(
-        if arguments[at] is :slice(array, _) { array } else { arguments[at] },
+        if arguments[at] is :slice(array, _, _) { array } else { arguments[at] },
         :slot(slot),
         site,
       )

@@ -5,9 +5,9 @@ part of reduce
 type Kept = Map<Slot, List<Place>>
 
 // Names each field that was read after the places that hold it in the finished record.
-fn Tracer.name_slots(edit self, record: Value, root: Str) {
+fn Tracer.name_slots(edit self, in_record: [Place]) {
   var by_step = Map<Size, Kept>()
-  for place in @state.memory.slots_in(record, root) {
+  for place in in_record {
     by_step.get_or_insert(place.slot.step, Map()).get_or_insert(place.slot, []).push(place)
   }
 

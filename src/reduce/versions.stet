@@ -93,7 +93,7 @@ fn Tracer.or_setting(self, take outcome: Value, operands: [Value]) -> Value {
 
 // As an operand, an error, a struct or a list is a setting if the record has no part in it.
 fn Tracer.as_operand(self, value: Value) -> Value {
-  if value is not :failure(_) | :parts(_, _) | :slice(_, some(:fixed(_))) { return value }
+  if value is not :failure(_) | :parts(_, _) | :slice(_, some(:fixed(_)), _) { return value }
   if @steady_origin(@contents(value)) is some(origin) { :setting(origin) } else { value }
 }
 
