@@ -41,7 +41,7 @@
 - A count can't be interpreted if it's converted to fewer bits than its field has, unless that side shifts or masks the word too. A delimited field has as many as its helper's type, so that includes `uint16(r.Uvarint())`.
 - A loop with no field in it isn't a group. If something in it can't be interpreted, only the `?` is shown.
 - An index can't be interpreted if it's past a fixed length, or if it's the counter of a loop that may be longer than the list, as after `make([]T, 0, n)`. A count from the record is taken to fit an array, or a list of a fixed length above 0.
-- Nor can a slice that ends past its list's capacity, by the same rules, or a `make` whose length is negative or above its capacity. A capacity of `n+4` or `2*n` has room for `n`, and one that's a package's variable is only taken to be above 0. A list in the writer's record is taken to be long enough, unless a check has fixed its length.
+- Nor can a slice that ends past its list's capacity, by the same rules, or a `make` whose length is negative or above its capacity. A capacity of `n+4` or `2*n` has room for `n`, unless `n` has also been subtracted from or divided. One that can't be worked out is only taken to be above 0. A list in the writer's record is taken to be long enough, unless a check has fixed its length.
 - A field that's read past a list's length, by a slice or by an `append` whose result is dropped, can't be interpreted unless the reader keeps the longer list. Where there's spare capacity, a count from the record isn't taken to fit a fixed length.
 - Once `append` has added to a list, older pointers into it can't be followed. Nor can a second list that's built in the same buffer, or an `append` to a list whose length or array isn't known.
 - A function rejects a record by a panic, or by a last result of type `error`. A pair's own function also does by a last result that's `false`, even if its type has another name. A `bool` from any other function is an ordinary value, and no other result is looked at.

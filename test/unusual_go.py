@@ -477,10 +477,12 @@ def sliced_lists():
 @family(must_tell=True)
 def lists_with_room():
     starts = [f"t := make([]byte, {size})" for size in ("END", "0, END", "0, 20", "1, 20", "0, int(END)+4", "0, 2*int(END)")]
-    starts += ["var t [20]byte", "var a [20]byte; t := a[:0]", "t := make([]byte, END)[:0]"]
+    starts += ["var t [20]byte", "var a [20]byte; t := a[:0]", "t := make([]byte, END)[:0]",
+               "n := END + 8; t := make([]byte, 0, n)"]
     for end, start, (put, fill) in itertools.product(ENDS, starts, FILLS):
         yield filled(end, put, f"{start}; f.Data = t[:END]; {fill.replace('L', 'f.Data')}")
-    yield filled("f.A", FILLS[0][0], "f.Data = make([]byte, 0, math.MaxUint8)[:END]; s.Fill(f.Data)")
+    for size in ("math.MaxUint8", "max(END, 8)"):
+        yield filled("f.A", FILLS[0][0], f"f.Data = make([]byte, 0, {size})[:END]; s.Fill(f.Data)")
 
 
 def save(path, text):

@@ -101,11 +101,15 @@ fn Tracer.scaled_by(
   constant: Value,
   type: Type,
 ) -> Value {
+  is_negative = @number(constant) is some(number) and number < 0
+  if slot_in(value) is some(slot) and (operator is :minus | :divided or is_negative) {
+    @state.lessened.add(slot)
+  }
+
   outcome = scaled(value)
   (:scaled(:input(_), _), :integer(size, is_signed)) = (outcome, type.kind) else return outcome
   before = @bits_of(value, type) else return outcome
-  may_fall =
-    is_signed and (operator is :minus or (@number(constant) is some(number) and number < 0))
+  may_fall = is_signed and (operator is :minus or is_negative)
   is_loose = before.runs.all(run => run.is_loose) and not may_fall
   @value_with(Bits(outcome, size, is_signed, is_loose), type)
 }

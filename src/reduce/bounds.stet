@@ -25,39 +25,20 @@ fn Tracer.may_end_past(self, end: Value, room: Amount?) -> Bool {
   count != amount and if @fixed(amount) is some(size) { size == 0 } else { amount is :slot(_) }
 }
 
-// `positions` has its length, and then any capacity.
-fn Tracer.make_slice(edit self, positions: [Size], site: Site) -> Value {
-  var sizes = List<Value>(), room: Amount? = none
-  for position in positions {
-    (size, least) = @size_and_least(position)
-    sizes.push(size)
-    room = least
-  }
-
+// `sizes` has its length, and then any capacity.
+fn Tracer.make_slice(edit self, sizes: [Value], site: Site) -> Value {
   numbers = sizes.filter_map(size => @number(size))
   if numbers.any(number => number < 0) or not numbers.is_sorted() {
     @doubt_unless_rejected(site, too_short)
   }
 
-  :slice(:pointer(@allocate(:zero)), @amount_of(sizes[0]), room)
+  :slice(:pointer(@allocate(:zero)), @amount_of(sizes[0]), @room_for(sizes[sizes.size - 1]))
 }
 
-// Evaluates a size, and finds the least that it can be. A setting is taken to be above 0.
-fn Tracer.size_and_least(edit self, position: Size) -> (Value, Amount?) {
-  expression = @catalog.package.expressions[position]
-  if expression.form is :binary(operator, left, right) and operator is :plus | :times {
-    operands = @evaluate_each([left, right])
-    size = @compute(operator, operands, expression.type)
-    others = operands.filter(each => (@number(each) else 0) <= 0)
-    return (size, @least_of(size) else if others is [count] { @least_of(count) } else { none })
-  }
-
-  size = @evaluate(position)
-  (size, @least_of(size))
-}
-
-fn Tracer.least_of(self, size: Value) -> Amount? {
-  if size is :setting(_) { :fixed(1) } else { @amount_of(size) }
+// A capacity that can't be worked out is taken to be above 0.
+fn Tracer.room_for(self, capacity: Value) -> Amount? {
+  :scaled(:slot(count), _) = capacity else return @amount_of(capacity) else Amount.fixed(1)
+  if @state.lessened.has(count) { none } else { :slot(count) }
 }
 
 // The fields that were read into a slice's array, but that its length may leave out.

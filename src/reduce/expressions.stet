@@ -30,10 +30,11 @@ fn Tracer.evaluate(edit self, position: Size) -> Value {
     }
     :binary(:both | :either, _, _) => @condition_value(position, site)
     :binary(operator, left, right) if is_comparison(operator) => @compare(operator, left, right)
-    :binary(operator, left, right) =>
-      @compute(operator, @evaluate_each([left, right]), expression.type)
-    :builtin("make", sizes) if expression.type.kind is :slice | :byte_slice =>
-      @make_slice(sizes, site)
+    :binary(operator, left, right) => {
+      operands = @evaluate_each([left, right])
+      outcome = @operate(operator, operands[0], operands[1], expression.type)
+      @or_setting(outcome, operands.map(each => @as_operand(each)))
+    }
     :builtin(name, positions) => {
       arguments = @evaluate_each(positions)
       @or_setting(@call_builtin(name, arguments, expression), arguments)
@@ -47,11 +48,6 @@ fn Tracer.evaluate(edit self, position: Size) -> Value {
   }
 
   typed(value, expression.type)
-}
-
-fn Tracer.compute(edit self, operator: Operator, operands: [Value], type: Type) -> Value {
-  outcome = @operate(operator, operands[0], operands[1], type)
-  @or_setting(outcome, operands.map(each => @as_operand(each)))
 }
 
 fn Tracer.type_of(self, position: Size) -> Type { @catalog.package.expressions[position].type }

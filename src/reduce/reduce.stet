@@ -75,6 +75,7 @@ type State {
   untested: Set<Size> = Set(),  // the ignored calls whose errors haven't been compared with nil
   known: Map<Amount, Value> = Map(),  // the constants that checks have held numbers to
   narrowed: Set<Slot> = Set(),  // slots that a conversion may have cut short, which can't be counts
+  lessened: Set<Slot> = Set(),  // slots that a smaller number may have been worked out from
   cut_to: Map<Text, Size> = Map(),  // the fewest bits that an input was narrowed to
   version_places: List<Value> = [],  // pointers to the holders that have been seen
   version_source: Value? = none,  // the input or the slot that's the version
