@@ -347,12 +347,15 @@ def checks_before_reading():
              "f.On", "f.Real <= 0", "f.Real < 0.5", "f.Real > -1.5", 'f.Name != "FDR"', "len(f.Name) < 3", "f.Data == nil",
              "len(f.Data) == 0", "f.Data[0] == 1", "f.Tag[1] == 0", "f.Tag != [2]byte{1, 2}", 'string(f.Tag[:]) != "AB"',
              "f.Spec == Spec{}", "Spec{Size: int(f.B)} == Spec{}", "f.Next == nil", "f.Next.On", "int(f.A) > f.Next.Size",
-             "f.Next != nil && f.Next.On"]
+             "f.Next != nil && f.Next.On", "float64(f.Real)*2 < 0.5", "int(f.Real) == 0"]
     # The record that's sent has an A of 7.
     tests = tests + [f"!({test})" for test in tests] + ["f.A > 99 && f.Next.On", "f.A > 99 && f.B == 0"]
     for test, check in itertools.product(tests, ["if (TEST) { return ErrBad }", "if bad := (TEST); !bad {} else { panic(0) }"]):
         yield ("s.Put8(f.A); s.Put8(f.Version); s.Put8(f.B)",
                f"f.A = s.Get8(); {check.replace('TEST', test)}; f.Version = s.Get8(); f.B = s.Get8()")
+    for test in ("f.Marks[i] == 0", "f.Marks[i] > 9"):
+        yield ("for i := range 9 { s.Put8(f.Marks[i]) }",
+               f"for i := range 9 {{ if {test} {{ return ErrBad }}; f.Marks[i] = s.Get8() }}")
 
 
 @family()

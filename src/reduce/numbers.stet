@@ -26,6 +26,7 @@ fn Tracer.operate(edit self, operator: Operator, left: Value, right: Value, type
   @note_use(left)
   @note_use(right)
   if operator is not :plus | :minus | :times | :divided or type.kind is :string { return :unknown }
+  if operator is :times and is_constant(right) and left is :literal("0", _) { return left }
   if is_constant(right) { return @scaled_by(operator, left, right, type) }
   if is_constant(left) { return @scaled_by(operator, right, left, type) }
   :unknown
@@ -76,7 +77,12 @@ fn Tracer.convert(edit self, take value: Value, from: Type, to: Type) -> Value {
       before = @bits_of(value, from) else return value
       @value_with(before.fitted(bits, is_signed), to, slot_in(value))
     }
-    (:integer(_, _) | :float | :imported, :integer(_, _) | :float) => scaled(value)
+    (:integer(_, _) | :float | :imported, :integer(_, _) | :float) => if value is :integer(0)
+        | :literal("0", _) {
+      :zero
+    } else {
+      scaled(value)
+    }
     (:string, :byte_slice) | (:byte_slice, :string) => @copied(value)
     (:byte_slice, :array(length)) if length_of(value) == :fixed(length) => @items_to_copy(value)
     else => if from.kind == to.kind or value is :nil or to.kind is :error | :interface {
