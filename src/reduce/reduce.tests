@@ -1604,3 +1604,9 @@ test "a writer's list is long enough, unless a check has fixed its length" {
   expect writes("{check}; w.Raw(f.Data[:8])") == "Data:64; ?({too_short})"
   expect writes("{check}; w.U8(f.Data[6])") == "Data[6]:8; ?({too_short})"
 }
+
+test "a version that always divides by zero is refused" {
+  body = `var step uint8; if version == 1 { step = 5 }; w.U8(f.A / step)`
+  expect writes(body, version: 1) == "A:8"
+  expect writes(body, version: 2) == "(refuses)"
+}
