@@ -488,6 +488,13 @@ def lists_with_room():
         yield filled("f.A", FILLS[0][0], f"f.Data = make([]byte, 0, {size})[:END]; s.Fill(f.Data)")
 
 
+@family()
+def numbers_that_the_version_chooses():
+    uses = ["_ = f.A / n", "_ = f.A % n", "_ = 8 / n", "_ = newest % n", "a := f.A; a %= n", "_ = float32(f.A) / float32(n)",
+            "if cap(make([]byte, 0, n)) < 1 { return ErrBad }", "if n+4 > uint8(cap(f.Tag[:1])) { return ErrBad }"]
+    yield from on_each_side(f"var n uint8; if f.Version == 1 {{ n = 5 }}; {use}" for use in uses)
+
+
 def save(path, text):
     with open(path, "w") as file:
         file.write(text)
