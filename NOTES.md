@@ -32,7 +32,7 @@
 - A `?` may end a group early if it has a `break` out of that loop, a jump to a label or a `return` that isn't known to reject the record, or if the loop's counter or limit is seen to change. So may one that can skip all of a round's fields, as `continue` or `if i < n { … }` can. One that leaves each round some field doesn't count.
 - A function has one record: a writer's one struct, pointer, slice or array parameter, or a reader's one pointer parameter or result of such a type. If there are two and one is the receiver, it's the other.
 - A reader's record is taken to be empty when it's called. So a check that fails on a field that hasn't been read yet refuses the version. Any other branch on such a field can't be interpreted.
-- Reading through a nil pointer, or an item of a nil list, is a panic. One that `&&` or `||` keeps some records from is a check.
+- Reading through a nil pointer, or an item of a nil list, is a panic, and so is dividing an integer by 0. One that `&&` or `||` keeps some records from is a check.
 - A reader may skip a constant or padding of the same width. Skipping a field of the record, or overwriting it unused with a later one, counts as missing it.
 - A field of the record that's used and then overwritten gives what a local variable in its place would. A check on it counts as a use, and so does a `?` with no size before it's overwritten. What was done with the value before it was stored doesn't.
 - Where neither packs, the two sides have to cut the stream into the same fields. One skip over two fields, or one `bytes` helper against a loop of single bytes, is a difference. A call that uses 0 bits isn't a field.

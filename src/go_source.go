@@ -667,6 +667,8 @@ func operator(symbol token.Token) Operator {
 		return OperatorTimes
 	case token.QUO, token.QUO_ASSIGN:
 		return OperatorDivided
+	case token.REM, token.REM_ASSIGN:
+		return OperatorRemainder
 	case token.EQL:
 		return OperatorEqual
 	case token.NEQ:

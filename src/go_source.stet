@@ -87,6 +87,7 @@ pub type Operator =
   | minus
   | times
   | divided
+  | remainder
   | equal
   | unequal
   | less

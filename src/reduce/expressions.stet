@@ -32,6 +32,12 @@ fn Tracer.evaluate(edit self, position: Size) -> Value {
     :binary(operator, left, right) if is_comparison(operator) => @compare(operator, left, right)
     :binary(operator, left, right) => {
       operands = @evaluate_each([left, right])
+      if operator is :divided | :remainder
+          and expression.type.kind is :integer(_, _)
+          and @number(operands[1]) == 0 {
+        fail Panic { site }
+      }
+
       outcome = @operate(operator, operands[0], operands[1], expression.type)
       @or_setting(outcome, operands.map(each => @as_operand(each)))
     }

@@ -145,6 +145,7 @@ fn Tracer.call_builtin(edit self, name: Str, arguments: [Value], expression: Exp
     ("panic", _) => fail Panic { site }
     ("len", [list]) if length_of(list) is some(length) => value_of(length)
     ("len", [:earlier(_) | :appended(_, _)]) if @state.round.is_fixed => :setting(:counter)
+    ("cap", [:slice(_, _, some(:fixed(_)))]) => :setting(:package)
     ("make", [_, ..]) if expression.type.kind is :slice | :byte_slice =>
       @make_slice(arguments, site)
     ("append", [list, ..]) => @append(list, arguments[1..], site)
