@@ -1610,3 +1610,7 @@ test "a version that always divides by zero is refused" {
   expect writes(body, version: 1) == "A:8"
   expect writes(body, version: 2) == "(refuses)"
 }
+
+test "a zero that's converted to a float isn't taken for a scale" {
+  expect writes("step := 0; w.U8(uint8(f.Volts * float32(step)))") == "?({not_a_field}):8"
+}
