@@ -26,7 +26,7 @@ pub type Value =
   | earlier(Address)  // what the loop's last round left there
   | appended(Address, item: Value)  // that list, with one more item
   | outgrown  // an array that `append` may have left behind, or may still be using
-  | slice(array: Value, length: Amount?, room: Amount?)  // `array` points to at least `room` items
+  | slice(array: Value, length: Amount?, room: Room)  // `array` is a pointer
   | raw_bytes(steps: Size)  // the stream's buffer, as it is after this many steps
   | error(check: Size)  // an error that's nil unless a called function's check fails
   | untested(call: Size)  // an ignored call's error, which is taken to be nil once it's tested
@@ -91,6 +91,13 @@ pub fn Origin.mixed(self, other: Origin) -> Origin {
 
 // A number that something may be counted by.
 pub type Amount = fixed(Size) | input(name: Text) | slot(Slot)
+
+// A slice's capacity, or the least that it's taken to be.
+pub data Room { least: Amount, is_exact: Bool = false }
+
+pub fn exactly(size: Amount?) -> Room {
+  Room { least: size else :fixed(0), is_exact: size is not none }
+}
 
 pub type Fact =
   | equals(Amount, Value)

@@ -460,7 +460,8 @@ ENDS = ["f.Version+1", "5*f.Version", "f.A"]
 
 @family()
 def sliced_lists():
-    sizes = ["0", "0, END", "END", "0, END-1", "END-1, END", "1, END", "0, 10", "3, 20", "10", "END, 10", "0, int(f.Version)-2+64*int(f.Version/2)"]
+    sizes = ["0", "0, END", "END", "0, END-1", "END-1, END", "1, END", "1, max(END, 1)",
+             "0, 10", "3, 20", "10", "END, 10", "0, int(f.Version)-2+64*int(f.Version/2)"]
     shapes = ["f.Data = MAKE; FILL f.Data", "t := MAKE; FILL t; f.Data = t", "t := MAKE; FILL t; f.Data = []byte(string(t))",
               "t := MAKE; FILL t; f.Data = append(f.Data, t...)", "t := MAKE; FILL t; f.Data = make([]byte, len(t)); copy(f.Data, t)",
               "t := MAKE; f.Data = t[:1]; FILL t", "t := MAKE; f.Data = t[:END]; FILL f.Data"]
@@ -473,6 +474,7 @@ def sliced_lists():
              "t := f.Tag[:1]", "t := string(make([]byte, 9))[:3]"]
     for start, end in itertools.product(lists, ENDS[:2] + ["int(f.Version)-2"]):
         yield from on_each_side([f"{start}; _ = t[:{end}]", f"{start}; _ = t[{end}]"])
+    yield from on_each_side(["for i := range 9 + f.Version { _ = f.Marks[:i] }"])
     yield "s.Put8(f.A)", "f.A = s.Get8(); f.Data = f.Data[:f.A]"
     yield filled("2", "s.Put8(f.Data[0]); s.Put8(f.Data[1])", "f.Data = make([]byte, 0, 2); _ = append(f.Data, s.Get8(), s.Get8())")
 

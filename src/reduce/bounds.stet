@@ -20,6 +20,7 @@ fn Tracer.may_end_past(self, end: Value, room: Amount?) -> Bool {
     return number < 0 or (number > 0 and @may_overrun(:integer(number - 1), room))
   }
 
+  if end is :round(:round(_, :fixed(rounds))) { return @may_end_past(:integer(rounds - 1), room) }
   count = @amount_of(end) else return false
   some(amount) = room else return true
   count != amount and if @fixed(amount) is some(size) { size == 0 } else { amount is :slot(_) }
@@ -36,15 +37,16 @@ fn Tracer.make_slice(edit self, sizes: [Value], site: Site) -> Value {
 }
 
 // A capacity that can't be worked out is taken to be above 0.
-fn Tracer.room_for(self, capacity: Value) -> Amount? {
-  :scaled(:slot(count), _) = capacity else return @amount_of(capacity) else Amount.fixed(1)
-  if @state.lessened.has(count) { none } else { :slot(count) }
+fn Tracer.room_for(self, capacity: Value) -> Room {
+  if @amount_of(capacity) is some(amount) { return exactly(amount) }
+  :scaled(:slot(count), _) = capacity else return Room { least: :fixed(1) }
+  Room { least: if @state.lessened.has(count) { :fixed(0) } else { :slot(count) } }
 }
 
 // The fields that were read into a slice's array, but that its length may leave out.
 fn Tracer.places_past_end(self, list: Value, path: Str) -> List<Place> {
   :slice(:pointer(_), length, room) = list else return []
-  if length == room { return [] }
+  if room.is_exact and length == room.least { return [] }
   match @contents(list) {
     :slot(slot) if @bytes_in(slot) is some(count) and not @is_within(count, length) => [
       Place { slot, path },

@@ -35,7 +35,8 @@ import ../layout {
   Boundary, Cast, Content, Count, Encodings, Field, Shape, Site, Step, Width, version_name,
 }
 import ../memory {
-  Address, Amount, Fact, Identity, Key, Memory, Origin, Place, Slot, Value, plain, slot_in,
+  Address, Amount, Fact, Identity, Key, Memory, Origin, Place, Room, Slot, Value, exactly, plain,
+  slot_in,
 }
 import ../padding
 import ../spread { Calls }

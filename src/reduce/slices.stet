@@ -59,7 +59,7 @@ fn Tracer.contents(self, list: Value) -> Value {
 }
 
 fn Tracer.new_slice(edit self, take contents: Value, length: Amount?) -> Value {
-  :slice(:pointer(@allocate(contents)), length, length)
+  :slice(:pointer(@allocate(contents)), length, exactly(length))
 }
 
 fn Tracer.copied(edit self, take list: Value) -> Value {
@@ -75,7 +75,7 @@ fn Tracer.evaluate_list(edit self, position: Size) -> Value {
     return :raw_bytes(@state.steps.size)
   }
 
-  :slice(array, :fixed(length), :fixed(length))
+  :slice(array, :fixed(length), exactly(:fixed(length)))
 }
 
 fn Tracer.item_place(edit self, of: Size, at: Size, site: Site) -> Value {
@@ -110,12 +110,12 @@ fn Tracer.prefix(edit self, of: Size, end: Size?, site: Site) -> Value {
   room = if list is :slice(_, _, capacity) and @type_of(of).kind is not :string {
     capacity
   } else {
-    length_of(list)
+    exactly(length_of(list))
   }
 
   if list is :slice(_, _, _) | :literal(_, _) | :input(_) | :typed_nil
       and @may_end_past(limit, length_of(list))
-      and @may_end_past(limit, room) {
+      and @may_end_past(limit, room.least) {
     @doubt_unless_rejected(site, too_short)
   }
 
@@ -145,7 +145,7 @@ fn Tracer.call_builtin(edit self, name: Str, arguments: [Value], expression: Exp
     ("panic", _) => fail Panic { site }
     ("len", [list]) if length_of(list) is some(length) => value_of(length)
     ("len", [:earlier(_) | :appended(_, _)]) if @state.round.is_fixed => :setting(:counter)
-    ("cap", [:slice(_, _, some(:fixed(_)))]) => :setting(:package)
+    ("cap", [:slice(_, _, Room { least: :fixed(_), .. })]) => :setting(:package)
     ("make", [_, ..]) if expression.type.kind is :slice | :byte_slice =>
       @make_slice(arguments, site)
     ("append", [list, ..]) => @append(list, arguments[1..], site)
@@ -194,7 +194,7 @@ fn Tracer.append(edit self, list: Value, items: [Value], site: Site) -> Value {
   }
 
   longer = Size.of(length + items.size).map(size => Amount.fixed(size))
-  :slice(:pointer(array), longer, longer)
+  :slice(:pointer(array), longer, Room { least: longer else :fixed(length) })
 }
 
 fn Tracer.copy_into(edit self, target: Value, source: Value, site: Site) -> Value {
