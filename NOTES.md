@@ -25,7 +25,7 @@
 - Code is left out if no declared version reaches it, or if it only runs after a helper has failed.
 - A field whose presence depends on a flag in the record can't be interpreted.
 - A swap inside code that can't be interpreted is reported as CAN'T TELL, and may have no `swapped` mark.
-- Range checks, scales, signs and values that are cut short aren't compared, except that a part's size is. The only checks that are, are those on the version or for one constant.
+- Range checks, scales, signs and values that are cut short aren't compared, except that a part's size is. The only checks that are, are those on the version or for one constant. But one that rejects an unsigned number for being at least 0 refuses the version.
 - Only a row that has the same field on both sides can be a "different encoding". Two casts that undo each other count as none.
 - A version differs if its first mismatch is between steps that were interpreted, and otherwise the command can't tell. Marks after a `?` are a best guess.
 - If two groups that are side by side have different counts, and either has a `?` that may end it early, their row is "not interpreted". If it's the first marked row, the command can't tell.
@@ -47,10 +47,10 @@
 - A function rejects a record by a panic, or by a last result of type `error`. A pair's own function also does by a last result that's `false`, even if its type has another name. A `bool` from any other function is an ordinary value, and no other result is looked at.
 - A function that rejects every record of a version refuses it. That's a difference, even if both sides do. So is a panic in every round of a group.
 - A rejection after a `?` is only a guess, and isn't a refusal. But if a reader returns no record there, as in `if f.A < 9 { return f, true }; return nil, false`, none of its fields can be interpreted.
-- A check that doesn't depend on the record or the stream may refuse a whole version, so it can't be interpreted unless it can be worked out. That includes `version > newest` with a package's variable, `known[version]` and `version&1 == 0`. A parameter other than the record only counts as independent of it where it's used with the version, or with something that's worked out from the version. So `version+1 > limit` and `limit > 0 && version > limit` can't be interpreted, but `limit > 3` passes as a check. A number in a stream that's a parameter counts as one too, but the stream's bytes don't.
+- A check that doesn't depend on the record or the stream may refuse a whole version, so it can't be interpreted unless it can be worked out. That includes `version > newest` with a package's variable, `known[version]`, `version&1 == 0` and `n > cap(buf)` with a fixed capacity. A parameter other than the record only counts as independent of it where it's used with the version, or with something that's worked out from the version. So `version+1 > limit` and `limit > 0 && version > limit` can't be interpreted, but `limit > 3` passes as a check. A number in a stream that's a parameter counts as one too, but the stream's bytes don't.
 - Errors, structs, arrays and strings that the record has no part in are compared as Go would. An error that `errors.New` or `fmt.Errorf` made in the package differs from every other named one. Two imported errors with different names may be equal, and so may other values in interfaces that look alike, so a check on those can't be interpreted.
 - A number isn't taken to come from the version if the version only chooses it, by a branch, a loop's count or an index into a local list.
-- The counter of a group with a fixed count doesn't depend on the record, and nor does a number that's only added up beside it. A check on one is only worked out if it compares the counter itself with a number, and every round gives the same answer. With a count from the record, it's a range check.
+- The counter of a group with a fixed count doesn't depend on the record, and nor does a number that's only added up beside it. A check on one is only worked out if it compares the counter itself with a number, and every round gives the same answer. With a count from the record, it's a range check. So is `i == 0 && f.X[i] > 9`, but a check on the counter alone can't be interpreted inside a branch on the record either.
 - Only one field of a record can be the version. One side may leave it out of its record, but if both have it there, it has to be in the same place. A writer's constant matches a reader's version field in the version that it equals.
 - A reader that takes the version from no field may check the writer's version against a constant. They match in the version that it equals, and are a different field in the others. Skipping the version unchecked is a difference, and so is keeping it in a field that isn't a holder.
 - A function that makes its own stream can't be interpreted in a version in which it calls no helper. That stream only holds the version if it's made with it.

@@ -65,6 +65,10 @@ A helper's receiver, or else its first parameter, is the stream. A number of mor
 
 Anything else is shown as `?`, with its line and the reason. That includes fields whose presence depends on a flag, checksums, `defer`, closures, and most calls into other packages. Arithmetic only counts as a step if it affects what's written or read, so `f.Low = f.A & 15` is passed over once `f.A` has been read.
 
+A check that the record has no part in is marked "version refused" if it fails, and is a `?` if it can't be worked out. That includes comparing errors or structs, and testing the counter of a loop with a fixed count. **A reader's record is taken to be empty at first,** so it also includes a check on a field that hasn't been read.
+
+An index or a slice that may be past the end of its list is a `?`. So is reading a field past a list's length, unless the reader keeps the longer slice.
+
 If two groups have different counts, and either has a `?` that may end it early, such as a `break`, or skip its rounds, as a `continue` may, their row is "not interpreted".
 
 A `bool` from any other function is an ordinary value, so a check in there that returns `false` early is shown as `?`. Other results, such as status numbers, aren't looked at, so a version that's refused by one after its last field can still be said to match.
@@ -115,7 +119,7 @@ Range checks, scales, signs and values that are cut short aren't compared. So a 
 - the reader rejects `A > 3`, and the writer allows it
 - the writer multiplies by 10, and the reader divides by 100
 - one side takes a number as signed, and the other doesn't
-- a writer's mask drops a value's high bits, or a conversion does where neither side packs
+- a writer's mask drops a value's high bits, or a conversion does before any shift
 - only part of an array is copied, or a count doesn't fit in its field
 
 ## Missing constants
@@ -171,14 +175,15 @@ These rules are about layouts, which are the two lists of steps that are printed
 - Which bits each part has, whether a boolean is inverted, and whether a field is a float's bits. So is what each of a word's rows holds, their order, and which of the other side's rows divide them.
 - Which calls pad by the same amount in every round of a group, and so which are given a size. So is that two sides which have matched so far, and then pad to the same boundary, match there too. src/padding.tests checks both on random layouts, against a model that runs every round.
 - Which mark a row gets, beyond the rule above. If one side only leaves things out, they're marked missing. So is a surplus constant, as described above.
-- That a version which is always rejected is recorded as a refusal.
+- That a version which is always rejected is recorded as a refusal, or has a `?`.
 - That two groups with different counts do get "can't tell" when one may end early, and that a reader for one version does match in that version.
+- That a list is long enough for what's read into it.
 - Reading the table, and printing.
 
 test/against_go.py runs 400 random pairs in Go itself, with up to three mistakes in each. They have numbers of several types, constants, padding, delimited values and nested groups. Their version is a parameter or in the stream, and the stream is a parameter or their own. It checks the verdicts, both sides' offsets, the first difference and the swaps against what really happened. About three pairs in ten also get a step that can't be interpreted, from a list of some 40 kinds, and that has to be shown in just the versions that reach it.
 
 test/packed_words.py runs 400 random pairs with packed words in Go, with a mistake in half of them. It checks every row against the bits that were really written and read. A pair with no mistake has to agree, one that agrees has to survive the round trip, and swapped parts have to be marked.
 
-test/unusual_go.py runs some 1,400 small pairs, in families that each vary one thing, such as checks on the version, nil errors, shared buffers and lists that are too short. A version that's said to match has to survive a round trip in Go, and one that's said to differ mustn't. Any other Go is only covered by the examples in src/reduce/reduce.tests.
+test/unusual_go.py runs some 3,400 small pairs, in families that each vary one thing, such as checks on the version, checks on unread fields and counters, nil errors, ignored calls, shifts, floats, shared buffers and lists that are too short. A version that's said to match has to survive a round trip in Go, and one that's said to differ mustn't. In some families, "can't tell" is wrong too. Any other Go is only covered by the examples in src/reduce/reduce.tests.
 
 The table is taken at its word: the helpers' own bodies aren't checked.

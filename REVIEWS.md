@@ -1,4 +1,5 @@
 # Reviews
+These have been fixed since: bugs 1 and 2 of the first review, and bugs 1, 2 and 9 of the second, with the panics in its bug 3. So have the gaps on a float's bits, a shift inside the conversion and a pointer that the reader never sets. The other bugs still stand.
 
 ## 2027-01-08, of da1de4f
 
