@@ -119,7 +119,7 @@ Range checks, scales, signs and values that are cut short aren't compared. So a 
 - the reader rejects `A > 3`, and the writer allows it
 - the writer multiplies by 10, and the reader divides by 100
 - one side takes a number as signed, and the other doesn't
-- a writer's mask drops a value's high bits, or a conversion does before any shift
+- a writer's mask drops a value's high bits, or a conversion does where neither side packs or before the writer shifts it
 - only part of an array is copied, or a count doesn't fit in its field
 
 ## Missing constants
