@@ -1,22 +1,14 @@
 # Notes
 
-## Open questions
-- Does a helper whose value is a float, such as `w.F32(f.X)`, handle its bits? The table can't say. For now it does if its width is 32 or 64, so it agrees with `math.Float32frombits(r.U32())`, and is a "different encoding" from `float32(r.U32())`.
-
 ## Rules that must always hold
-1. Two fields of equal width in swapped order are always reported, also when they're the version and a constant.
+1. Two fields or parts of equal width in swapped order are always reported, even single bits, and also when they're the version and a constant.
 2. Offsets are exact in bits up to the first variable-length part, and none is given after it.
 3. A pair containing a step that the command can't interpret is never said to agree.
-4. If a pair is said to agree, the reader takes each field from where the writer put it, with the same width and byte order, in every declared version.
+4. If a pair is said to agree, then in every declared version the reader keeps each field and part, and takes it from the very bits where the writer put it, with the same width and byte order. No boolean comes back inverted, and the reader treats bits as a float's only if the writer does.
 5. The place that's reported is the first one where the two stop agreeing.
-6. The side-by-side view leaves out no step of either layout.
+6. The side-by-side view leaves out no step of either layout. Every bit of a word is in exactly one row, so its rows' sizes add up to its width.
 7. A version that either function always rejects, by an error, a panic or `false`, is never said to match.
-8. Every bit of a word is in exactly one row, so its rows' sizes add up to its width, and later offsets stay exact.
-9. Two parts of equal width in swapped order are always reported, even single bits.
-10. If a pair is said to agree, the reader takes each part from the very bits where the writer put it, and no boolean comes back inverted.
-11. A table without `align:` gives the same answers as it did before there was such a width.
-12. Two sides that have matched so far, and then pad to the same boundary, match there too.
-13. If a pair is said to agree, the reader keeps each field, takes it from the very bits where the writer put it, and treats them as a float's bits only if the writer does.
+8. Two sides that have matched so far, and then pad to the same boundary, match there too.
 
 ## Other rules
 - Two fields are the same if they have the same place in the record: the one that the writer takes a value from, and that the reader leaves it in, such as `Samples[i].Value`. So the two sides may use different types, but need the same field names.
