@@ -1,34 +1,126 @@
 // These tests run the real main on a simulated machine.
 import server/scenarios { CommandResult, run_command, write_file }
 
-const helpers = `
-  versions 1
-  write Stream.Put 16 big
-  read Stream.Get 16 big
+const prelude = `
+  package p
 
+  import (
+    "errors"
+    "fmt"
+  )
+
+  var ErrBad = errors.New("bad record")
+
+  // The table says what each helper does, so their bodies are left out.
+  type W struct{ buf []byte; err error }
+  type R struct{ buf []byte; err error }
+
+  func (w *W) U8(v uint8)           {}
+  func (w *W) U16(v uint16)         {}
+  func (w *W) L16(v uint16)         {}
+  func (w *W) U32(v uint32)         {}
+  func (w *W) Bits(v uint64, n int) {}
+  func (w *W) Raw(v []byte)         {}
+  func (w *W) Pad(bits int)         {}
+  func (w *W) Align()               {}
+  func (w *W) PadTo(bytes int)      {}
+  func (w *W) Flush() error         { return w.err }
+  func (r *R) U8() uint8            { return 0 }
+  func (r *R) U16() uint16          { return 0 }
+  func (r *R) L16() uint16          { return 0 }
+  func (r *R) U32() uint32          { return 0 }
+  func (r *R) Bits(n int) uint64    { return 0 }
+  func (r *R) Raw(n int) []byte     { return nil }
+  func (r *R) Fill(v []byte)        {}
+  func (r *R) Skip(bits int)        {}
+  func (r *R) Align()               {}
+  func (r *R) SkipTo(bits int)      {}
+
+  func bit(b bool) uint8 {
+    if b {
+      return 1
+    }
+    return 0
+  }
+
+  func errorf(s string, a ...any) error { return fmt.Errorf(s, a...) }
+
+  func wrap(err error) error {
+    if err == nil {
+      return nil
+    }
+    return fmt.Errorf("record: %w", err)
+  }
+
+  func known(version int) error {
+    if version > 1 {
+      return ErrBad
+    }
+    return nil
+  }
   `
 
-const source = `
-  package p
-  type Stream struct{}
-  func (s *Stream) Put(v uint16) {}
-  func (s *Stream) Get() uint16 { return 0 }
-  type Fix struct{ Lat, Lon uint16 }
-  func Encode(s *Stream, f Fix) { s.Put(f.Lat); s.Put(f.Lon) }
-  func Decode(s *Stream, f *Fix) { f.Lat = s.Get(); f.Lon = s.Get() }
-  func Swapped(s *Stream, f *Fix) { f.Lon = s.Get(); f.Lat = s.Get() }
-  func Odd(s *Stream, f *Fix) { f.Lat = s.Get(); f.Lon = s.Get(); defer s.Get() }
+const helpers = `
+  write W.U8 8
+  write W.U16 16 big
+  write W.L16 16 little
+  write W.U32 32 big
+  write W.Bits arg2 big
+  write W.Raw bytes
+  write W.Pad arg1
+  write W.Align align:8
+  write W.PadTo align:arg1*8
+  read R.U8 8
+  read R.U16 16 big
+  read R.L16 16 little
+  read R.U32 32 big
+  read R.Bits arg1 big
+  read R.Raw arg1*8
+  read R.Fill bytes
+  read R.Skip arg1
+  read R.Align align:8
+  read R.SkipTo align:arg1
+  ignore W.Flush
+  ignore errorf
+  ignore wrap
   `
 
 fn with_tool(scene: fn()) {
-  files = [("p/a.go", source), ("p/a_test.go", "not Go"), ("p/notes.txt", "not Go")]
+  files = [("p/lib.go", prelude), ("p/a_test.go", "not Go"), ("p/notes.txt", "not Go")]
   scenarios.run(main, autostart: false, files: files.map(x => (x.0, x.1.bytes)), scene)
 }
 
-fn run_with(pairs: Str) -> CommandResult {
-  write_file("table", "{helpers}{pairs}")
+// `source` starts on line 3 of a.go. The table has `versions`, then `pairs`, and then the helpers.
+fn run_on(source: Str, versions: Str = "versions 1", pairs: Str = "pair Enc Dec") -> CommandResult {
+  write_file("p/a.go", "package p\n\n{source}")
+  write_file("table", "{versions}\n{pairs}\n{helpers}")
   run_command("table p")
 }
+
+fn error(message: Str) -> CommandResult {
+  CommandResult { exit_code: 2, stderr: "agreement: {message}\n" }
+}
+
+// The verdict on a writer and a reader that have these bodies.
+fn headline(writer: Str, reader: Str) -> Text {
+  source = """
+    type Fix struct\{ Lat, Lon uint16 }
+    func body(version uint16) \{}
+    func Enc(w *W, f Fix) \{ {writer} }
+    func Dec(r *R, f *Fix) \{ {reader} }
+    """
+  run_on(source, "versions 1\nversion-in version").stdout.lines()[2]
+}
+
+const fixes = `
+  type Fix struct{ Lat, Lon uint16 }
+  func Encode(w *W, f Fix) { w.U16(f.Lat); w.U16(f.Lon) }
+  func Decode(r *R, f *Fix) { f.Lat = r.U16(); f.Lon = r.U16() }
+  func Swapped(r *R, f *Fix) { f.Lon = r.U16(); f.Lat = r.U16() }
+  func Odd(r *R, f *Fix) { f.Lat = r.U16(); f.Lon = r.U16(); defer r.U16() }
+  `
+
+fn run_with(pairs: Str) -> CommandResult { run_on(fixes, pairs: pairs) }
 
 test "a swap is shown, and sets the exit code" with scenarios {
   with_tool(() => {
@@ -39,8 +131,8 @@ test "a swap is shown, and sets the exit code" with scenarios {
 
         Version 1: the first difference is at bit 0: swapped
            bit  writer  size    line    |  bit  reader  size    line
-        >    0  Lat     16 big  a.go:6  |    0  Lon     16 big  a.go:8  swapped
-        !   16  Lon     16 big  a.go:6  |   16  Lat     16 big  a.go:8  swapped
+        >    0  Lat     16 big  a.go:4  |    0  Lon     16 big  a.go:6  swapped
+        !   16  Lon     16 big  a.go:4  |   16  Lat     16 big  a.go:6  swapped
 
         `,
     }
@@ -55,86 +147,44 @@ test "the exit code covers every pair" with scenarios {
   })
 }
 
-fn error(message: Str) -> CommandResult {
-  CommandResult { exit_code: 2, stderr: "agreement: {message}\n" }
-}
-
 test "bad input is explained" with scenarios {
   with_tool(() => {
     expect run_with("") == error("table: no pair is declared")
-    expect run_with("pair Encode Nope") == error("table:4: the package has no function Nope")
+    expect run_with("pair Encode Nope") == error("table:2: the package has no function Nope")
     expect run_command("missing p") == error("missing: no such file or folder")
     expect run_command("table missing") == error("missing: no such file or folder")
     expect run_command("table .") == error("there are no Go files to read")
-    write_file("p/b.go", "package p\nvar x = y")
-    expect run_command("table p") == error("b.go:2:9: undefined: y")
+    write_file("broken/b.go", "package p\nvar x = y")
+    expect run_command("table broken") == error("b.go:2:9: undefined: y")
   })
-}
-
-// The verdict on two more functions, which have these bodies.
-fn headline(writer: Str, reader: Str) -> Text {
-  write_file(
-    "p/b.go",
-    """
-      package p
-      func body(version uint16) \{}
-      func W(s *Stream, f Fix) \{ {writer} }
-      func R(s *Stream, f *Fix) \{ {reader} }
-      """,
-  )
-  run_with("version-in version\npair W R").stdout.lines()[2]
 }
 
 test "the version is a field like any other, if both records have it" with scenarios {
   with_tool(() => {
-    writer = "version := f.Lat; s.Put(version)"
-    expect headline(writer, "version := s.Get(); f.Lon = version")
+    writer = "version := f.Lat; w.U16(version)"
+    expect headline(writer, "version := r.U16(); f.Lon = version")
       == "Version 1: the first difference is at bit 0: different field"
-    expect headline("{writer}; s.Put(f.Lon)", "f.Lon = s.Get(); f.Lat = s.Get(); body(f.Lon)")
+    expect headline("{writer}; w.U16(f.Lon)", "f.Lon = r.U16(); f.Lat = r.U16(); body(f.Lon)")
       == "Version 1: the first difference is at bit 0: swapped"
-    expect headline(writer, "body(s.Get())").contains("the layouts match")
+    expect headline(writer, "body(r.U16())").contains("the layouts match")
   })
 }
 
 test "a field that's passed on as the version needn't be looked at" with scenarios {
   with_tool(() => {
-    expect headline("s.Put(f.Lat); body(f.Lat)", "f.Lat = s.Get(); body(f.Lat)")
+    expect headline("w.U16(f.Lat); body(f.Lat)", "f.Lat = r.U16(); body(f.Lat)")
       .contains("the layouts match")
   })
 }
 
 test "a field that each side holds to a different constant" with scenarios {
   with_tool(() => {
-    writer = `if f.Lat != 7 { panic(0) }; s.Put(f.Lat)`
-    expect headline(writer, `f.Lat = s.Get(); if f.Lat != 8 { panic(0) }`)
+    writer = `if f.Lat != 7 { panic(0) }; w.U16(f.Lat)`
+    expect headline(writer, `f.Lat = r.U16(); if f.Lat != 8 { panic(0) }`)
       == "Version 1: the first difference is at bit 0: different constant"
-    expect headline(writer, `f.Lat = s.Get(); if f.Lat != 7 { panic(0) }`)
+    expect headline(writer, `f.Lat = r.U16(); if f.Lat != 7 { panic(0) }`)
       .contains("the layouts match")
   })
-}
-
-const streams = `
-  package p
-  import "errors"
-  var ErrBad = errors.New("bad")
-  type W struct{ buf []byte }
-  type R struct{ buf []byte }
-  func (w *W) U8(v uint8)   { w.buf = append(w.buf, v) }
-  func (w *W) U16(v uint16) { w.buf = append(w.buf, byte(v>>8), byte(v)) }
-  func (r *R) U8() uint8    { v := r.buf[0]; r.buf = r.buf[1:]; return v }
-  func (r *R) U16() uint16  { hi := r.U8(); return uint16(hi)<<8 | uint16(r.U8()) }
-  type T struct { Version, N uint8; A, B uint16; Vals [20]uint16 }
-  `
-
-// Compares the functions Enc and Dec. `versions` is the start of the table.
-fn run_on(pair: Str, versions: Str) -> CommandResult {
-  write_file("p/lib.go", streams)
-  write_file("p/a.go", "package p\n\n{pair}")
-  write_file(
-    "table",
-    "{versions}\nwrite W.U8 8\nwrite W.U16 16 big\nread R.U8 8\nread R.U16 16 big\npair Enc Dec",
-  )
-  run_command("table p")
 }
 
 test "a misspelled holder of the version is an error" with scenarios {
@@ -150,6 +200,8 @@ test "a misspelled holder of the version is an error" with scenarios {
       f.A = r.U16()
       return nil
     }
+
+    type T struct{ Version uint8; A uint16 }
     `
   expected = error("table:2: the package has no variable, parameter or field T.Verison")
 
@@ -171,6 +223,8 @@ test "a reader that returns false after its last field refuses the version" with
       if f.Version > 1 { return false }
       return true
     }
+
+    type T struct{ Version uint8; A uint16 }
     `
   expected = CommandResult {
     exit_code: 1,
@@ -208,6 +262,8 @@ test "a reader may return false for a bad sync word" with scenarios {
       f.A = r.U16()
       return true
     }
+
+    type T struct{ A uint16 }
     `
   expected = CommandResult {
     exit_code: 0,
@@ -222,7 +278,7 @@ test "a reader may return false for a bad sync word" with scenarios {
       `,
   }
 
-  with_tool(() => { expect run_on(pair, "versions 1") == expected })
+  with_tool(() => { expect run_on(pair) == expected })
 }
 
 test "a sum with the version that's compared with another parameter may refuse it" with scenarios {
@@ -238,6 +294,8 @@ test "a sum with the version that's compared with another parameter may refuse i
       f.A = r.U16()
       return nil
     }
+
+    type T struct{ Version uint8; A uint16 }
     `
   expected = CommandResult {
     exit_code: 3,
@@ -278,6 +336,8 @@ test "a reader for one version matches in that version" with scenarios {
       f.A = r.U16()
       return nil
     }
+
+    type T struct{ Version uint8; A uint16 }
     `
   expected = CommandResult {
     exit_code: 1,
@@ -318,6 +378,8 @@ test "a loop that breaks early isn't said to have a different count" with scenar
         f.Vals[i] = r.U16()
       }
     }
+
+    type T struct{ N uint8; Vals [20]uint16 }
     `
   expected = CommandResult {
     exit_code: 3,
@@ -336,13 +398,13 @@ test "a loop that breaks early isn't said to have a different count" with scenar
       `,
   }
 
-  with_tool(() => { expect run_on(pair, "versions 1") == expected })
+  with_tool(() => { expect run_on(pair) == expected })
 }
 
 test "a group that's missing before one that may end early is still a difference" with scenarios {
   with_tool(() => {
-    writer = `for range 10 { s.Put(1) }; for range 20 { s.Put(2) }`
-    reader = `for range 20 { if f.Lat > 0 { break }; if s.Get() != 2 { panic(0) } }`
+    writer = `for range 10 { w.U16(1) }; for range 20 { w.U16(2) }`
+    reader = `for range 20 { if f.Lat > 0 { break }; if r.U16() != 2 { panic(0) } }`
     expect headline(writer, reader)
       == "Version 1: the first difference is at bit 0: missing in the reader"
   })
@@ -360,6 +422,8 @@ test "a field that's used as scratch isn't said to be missing" with scenarios {
       f.A = f.B & 0xfff
       f.B = r.U16()
     }
+
+    type T struct{ A, B uint16 }
     `
   expected = CommandResult {
     exit_code: 1,
@@ -375,7 +439,7 @@ test "a field that's used as scratch isn't said to be missing" with scenarios {
       `,
   }
 
-  with_tool(() => { expect run_on(pair, "versions 1") == expected })
+  with_tool(() => { expect run_on(pair) == expected })
 }
 
 test "a missing reserved byte isn't a swap when the reader also has an extra field" with scenarios {
@@ -394,6 +458,8 @@ test "a missing reserved byte isn't a swap when the reader also has an extra fie
       f.N = r.U8()
       return nil
     }
+
+    type T struct{ N uint8; A, B uint16 }
     `
   expected = CommandResult {
     exit_code: 1,
@@ -411,60 +477,7 @@ test "a missing reserved byte isn't a swap when the reader also has an extra fie
       `,
   }
 
-  with_tool(() => { expect run_on(pair, "versions 1") == expected })
-}
-
-const word_helpers = `
-  write W.U8 8
-  write W.U16 16 big
-  write W.L16 16 little
-  write W.Bits arg2 big
-  read R.U8 8
-  read R.U16 16 big
-  read R.L16 16 little
-  read R.Bits arg1 big
-  pair Enc Dec
-  `
-
-const word_streams = `
-  package p
-  import "errors"
-  var ErrBad = errors.New("bad")
-  // The table says what each helper does, so their bodies are left out.
-  type W struct{}
-  type R struct{}
-  func (w *W) U8(v uint8)           {}
-  func (w *W) U16(v uint16)         {}
-  func (w *W) L16(v uint16)         {}
-  func (w *W) Bits(v uint64, n int) {}
-  func (r *R) U8() uint8            { return 0 }
-  func (r *R) U16() uint16          { return 0 }
-  func (r *R) L16() uint16          { return 0 }
-  func (r *R) Bits(n int) uint64    { return 0 }
-  func bit(b bool) uint8 {
-    if b {
-      return 1
-    }
-    return 0
-  }
-  type Sample struct{ Channel, Value uint16 }
-  type T struct {
-    Version, N, M             uint8
-    A, B, C                   uint16
-    Trim                      int8
-    Clock                     uint32
-    Gear, Flaps, Stall, Valid bool
-    Samples                   []Sample
-  }
-  `
-
-fn expect_words(pair: Str, expected: CommandResult, versions: Str = "versions 1") {
-  with_tool(() => {
-    write_file("p/lib.go", word_streams)
-    write_file("p/a.go", "package p\n\n{pair}")
-    write_file("table", "{versions}\n{word_helpers}")
-    expect run_command("table p") == expected
-  })
+  with_tool(() => { expect run_on(pair) == expected })
 }
 
 test "each part of a word is a row" with scenarios {
@@ -485,6 +498,8 @@ test "each part of a word is a row" with scenarios {
       f.N = r.U8()
       return nil
     }
+
+    type T struct{ N uint8; A, B, C uint16; Valid bool }
     `
   expected = CommandResult {
     exit_code: 0,
@@ -502,7 +517,7 @@ test "each part of a word is a row" with scenarios {
       `,
   }
 
-  expect_words(pair, expected)
+  with_tool(() => { expect run_on(pair) == expected })
 }
 
 test "swapped and inverted flags are marked" with scenarios {
@@ -518,6 +533,8 @@ test "swapped and inverted flags are marked" with scenarios {
       f.Stall = b&1 == 1
       return nil
     }
+
+    type T struct{ Gear, Flaps, Stall bool }
     `
   expected = CommandResult {
     exit_code: 1,
@@ -534,7 +551,7 @@ test "swapped and inverted flags are marked" with scenarios {
       `,
   }
 
-  expect_words(pair, expected)
+  with_tool(() => { expect run_on(pair) == expected })
 }
 
 test "a reader that leaves out a flag, or masks away bits, differs" with scenarios {
@@ -551,6 +568,8 @@ test "a reader that leaves out a flag, or masks away bits, differs" with scenari
       f.B = v & 0x7ff
       return nil
     }
+
+    type T struct{ A, B uint16; Gear, Flaps bool }
     `
   expected = CommandResult {
     exit_code: 1,
@@ -569,7 +588,7 @@ test "a reader that leaves out a flag, or masks away bits, differs" with scenari
       `,
   }
 
-  expect_words(pair, expected)
+  with_tool(() => { expect run_on(pair) == expected })
 }
 
 test "the version, a count and a group's fields may be parts" with scenarios {
@@ -594,6 +613,9 @@ test "the version, a count and a group's fields may be parts" with scenarios {
       }
       return nil
     }
+
+    type T struct{ Version uint8; Valid bool; Samples []Sample }
+    type Sample struct{ Channel, Value uint16 }
     `
   expected = CommandResult {
     exit_code: 0,
@@ -623,7 +645,9 @@ test "the version, a count and a group's fields may be parts" with scenarios {
       `,
   }
 
-  expect_words(pair, expected, "versions 1 2\nversion-in T.Version")
+  with_tool(() => {
+    expect run_on(pair, "versions 1 2\nversion-in T.Version") == expected
+  })
 }
 
 test "a little word's parts are listed from its lowest bit up" with scenarios {
@@ -641,6 +665,8 @@ test "a little word's parts are listed from its lowest bit up" with scenarios {
       f.B = v >> 3 & 63
       return nil
     }
+
+    type T struct{ N uint8; A, B uint16 }
     `
   expected = CommandResult {
     exit_code: 0,
@@ -658,7 +684,7 @@ test "a little word's parts are listed from its lowest bit up" with scenarios {
       `,
   }
 
-  expect_words(pair, expected)
+  with_tool(() => { expect run_on(pair) == expected })
 }
 
 test "only one side need pack" with scenarios {
@@ -676,6 +702,8 @@ test "only one side need pack" with scenarios {
       f.Valid = r.U8() != 0
       return nil
     }
+
+    type T struct{ N, M uint8; A uint16; Valid bool }
     `
   expected = CommandResult {
     exit_code: 0,
@@ -692,7 +720,7 @@ test "only one side need pack" with scenarios {
       `,
   }
 
-  expect_words(pair, expected)
+  with_tool(() => { expect run_on(pair) == expected })
 }
 
 test "a reader's parts may overlap" with scenarios {
@@ -709,6 +737,8 @@ test "a reader's parts may overlap" with scenarios {
       f.A = r.U16()
       return nil
     }
+
+    type T struct{ N, M uint8; A uint16 }
     `
   expected = CommandResult {
     exit_code: 3,
@@ -725,7 +755,7 @@ test "a reader's parts may overlap" with scenarios {
       `,
   }
 
-  expect_words(pair, expected)
+  with_tool(() => { expect run_on(pair) == expected })
 }
 
 test "a part that may be negative overlaps what's above it" with scenarios {
@@ -740,6 +770,8 @@ test "a part that may be negative overlaps what's above it" with scenarios {
       f.Trim = int8(v)
       return nil
     }
+
+    type T struct{ N uint8; Trim int8 }
     `
   expected = CommandResult {
     exit_code: 3,
@@ -755,86 +787,34 @@ test "a part that may be negative overlaps what's above it" with scenarios {
       `,
   }
 
-  expect_words(pair, expected)
-}
-
-const padding_streams = `
-  package p
-
-  // The table says what each helper does, so their bodies are left out.
-  type W struct{}
-  type R struct{}
-
-  func (w *W) U8(v uint8)           {}
-  func (w *W) U16(v uint16)         {}
-  func (w *W) Bits(v uint64, n int) {}
-  func (w *W) Pad(bits int)         {}
-  func (w *W) Align()               {}
-  func (w *W) PadTo(bytes int)      {}
-  func (r *R) U8() uint8            { return 0 }
-  func (r *R) U16() uint16          { return 0 }
-  func (r *R) Bits(n int) uint64    { return 0 }
-  func (r *R) Skip(bits int)        {}
-  func (r *R) Align()               {}
-  func (r *R) SkipTo(bits int)      {}
-
-  type T struct {
-    N       uint8
-    A, B, C uint16
-    Words   [10]uint16
-    Samples []uint16
-  }
-  `
-
-const padding_helpers = `
-  version-in version
-  write W.U8 8
-  write W.U16 16 big
-  write W.Bits arg2 big
-  write W.Pad arg1
-  read R.U8 8
-  read R.U16 16 big
-  read R.Bits arg1 big
-  read R.Skip arg1
-  pair Enc Dec
-  write W.Align align:8
-  write W.PadTo align:arg1*8
-  read R.Align align:8
-  read R.SkipTo align:arg1
-  `
-
-fn expect_padded(pair: Str, expected: CommandResult, first_line: Str = "versions 1") {
-  with_tool(() => {
-    write_file("p/lib.go", padding_streams)
-    write_file("p/a.go", "package p\n\n{pair}")
-    write_file("table", "{first_line}\n{padding_helpers}")
-    expect run_command("table p") == expected
-  })
+  with_tool(() => { expect run_on(pair) == expected })
 }
 
 test "padding that has no offset only matches the same boundary" with scenarios {
   pair = `
     func Enc(w *W, f *T, version int) {
-    	w.U8(uint8(len(f.Samples)))
-    	for _, s := range f.Samples {
-    		w.Bits(uint64(s), 12)
-    	}
-    	w.Align()
-    	w.U16(f.B)
-    	w.PadTo(4)
-    	w.U16(f.C)
+      w.U8(uint8(len(f.Samples)))
+      for _, s := range f.Samples {
+        w.Bits(uint64(s), 12)
+      }
+      w.Align()
+      w.U16(f.B)
+      w.PadTo(4)
+      w.U16(f.C)
     }
 
     func Dec(r *R, f *T, version int) {
-    	f.Samples = make([]uint16, r.U8())
-    	for i := range f.Samples {
-    		f.Samples[i] = uint16(r.Bits(12))
-    	}
-    	r.SkipTo(8)
-    	f.B = r.U16()
-    	r.SkipTo(16)
-    	f.C = r.U16()
+      f.Samples = make([]uint16, r.U8())
+      for i := range f.Samples {
+        f.Samples[i] = uint16(r.Bits(12))
+      }
+      r.SkipTo(8)
+      f.B = r.U16()
+      r.SkipTo(16)
+      f.C = r.U16()
     }
+
+    type T struct{ B, C uint16; Samples []uint16 }
     `
   expected = CommandResult {
     exit_code: 1,
@@ -855,22 +835,26 @@ test "padding that has no offset only matches the same boundary" with scenarios 
       `,
   }
 
-  expect_padded(pair, expected)
+  with_tool(() => {
+    expect run_on(pair, "versions 1\nversion-in version") == expected
+  })
 }
 
 test "a boundary that isn't constant can't be interpreted" with scenarios {
   pair = `
     func Enc(w *W, f *T, version int) {
-    	w.U8(f.N)
-    	w.PadTo(int(f.N))
-    	w.U16(f.B)
+      w.U8(f.N)
+      w.PadTo(int(f.N))
+      w.U16(f.B)
     }
 
     func Dec(r *R, f *T, version int) {
-    	f.N = r.U8()
-    	r.SkipTo(int(f.N) * 8)
-    	f.B = r.U16()
+      f.N = r.U8()
+      r.SkipTo(int(f.N) * 8)
+      f.B = r.U16()
     }
+
+    type T struct{ N uint8; B uint16 }
     `
   expected = CommandResult {
     exit_code: 3,
@@ -888,35 +872,39 @@ test "a boundary that isn't constant can't be interpreted" with scenarios {
       `,
   }
 
-  expect_padded(pair, expected)
+  with_tool(() => {
+    expect run_on(pair, "versions 1\nversion-in version") == expected
+  })
 }
 
 test "an order after a boundary is an error" with scenarios {
   expected = error("table:1: expected nothing after align:8, since padding has no order")
-  expect_padded("", expected, "read R.Align align:8 big")
+  with_tool(() => { expect run_on("", "read R.Align align:8 big") == expected })
 }
 
 test "padding reaches from its offset to the boundary, and has no row if it's there already"
     with scenarios {
   pair = `
     func Enc(w *W, f *T, version int) {
-    	w.Bits(uint64(f.A), 12)
-    	w.Align()
-    	w.U8(f.N)
-    	w.Align()
-    	w.U16(f.B)
-    	w.PadTo(4)
-    	w.U16(f.C)
+      w.Bits(uint64(f.A), 12)
+      w.Align()
+      w.U8(f.N)
+      w.Align()
+      w.U16(f.B)
+      w.PadTo(4)
+      w.U16(f.C)
     }
 
     func Dec(r *R, f *T, version int) {
-    	f.A = uint16(r.Bits(12))
-    	r.Align()
-    	f.N = r.U8()
-    	f.B = r.U16()
-    	r.SkipTo(32)
-    	f.C = r.U16()
+      f.A = uint16(r.Bits(12))
+      r.Align()
+      f.N = r.U8()
+      f.B = r.U16()
+      r.SkipTo(32)
+      f.C = r.U16()
     }
+
+    type T struct{ N uint8; A, B, C uint16 }
     `
   expected = CommandResult {
     exit_code: 0,
@@ -935,21 +923,25 @@ test "padding reaches from its offset to the boundary, and has no row if it's th
       `,
   }
 
-  expect_padded(pair, expected)
+  with_tool(() => {
+    expect run_on(pair, "versions 1\nversion-in version") == expected
+  })
 }
 
 test "a reader that forgets to skip to the boundary differs" with scenarios {
   pair = `
     func Enc(w *W, f *T, version int) {
-    	w.Bits(uint64(f.A), 12)
-    	w.Align()
-    	w.U16(f.B)
+      w.Bits(uint64(f.A), 12)
+      w.Align()
+      w.U16(f.B)
     }
 
     func Dec(r *R, f *T, version int) {
-    	f.A = uint16(r.Bits(12))
-    	f.B = r.U16()
+      f.A = uint16(r.Bits(12))
+      f.B = r.U16()
     }
+
+    type T struct{ A, B uint16 }
     `
   expected = CommandResult {
     exit_code: 1,
@@ -965,24 +957,28 @@ test "a reader that forgets to skip to the boundary differs" with scenarios {
       `,
   }
 
-  expect_padded(pair, expected)
+  with_tool(() => {
+    expect run_on(pair, "versions 1\nversion-in version") == expected
+  })
 }
 
 test "each version's padding goes by its own offsets" with scenarios {
   pair = `
     func Enc(w *W, f *T, version int) {
-    	w.Bits(uint64(f.A), 10)
-    	if version >= 2 { w.Bits(uint64(f.N), 2) }
-    	w.Align()
-    	w.U16(f.B)
+      w.Bits(uint64(f.A), 10)
+      if version >= 2 { w.Bits(uint64(f.N), 2) }
+      w.Align()
+      w.U16(f.B)
     }
 
     func Dec(r *R, f *T, version int) {
-    	f.A = uint16(r.Bits(10))
-    	if version >= 2 { f.N = uint8(r.Bits(2)) }
-    	r.Skip(6)
-    	f.B = r.U16()
+      f.A = uint16(r.Bits(10))
+      if version >= 2 { f.N = uint8(r.Bits(2)) }
+      r.Skip(6)
+      f.B = r.U16()
     }
+
+    type T struct{ N uint8; A, B uint16 }
     `
   expected = CommandResult {
     exit_code: 1,
@@ -1005,27 +1001,31 @@ test "each version's padding goes by its own offsets" with scenarios {
       `,
   }
 
-  expect_padded(pair, expected, "versions 1 2")
+  with_tool(() => {
+    expect run_on(pair, "versions 1 2\nversion-in version") == expected
+  })
 }
 
 test "padding in a group has a size if that's the same in every round" with scenarios {
   pair = `
     func Enc(w *W, f *T, version int) {
-    	w.U8(f.N)
-    	for _, v := range f.Words {
-    		w.Bits(uint64(v), 12)
-    		w.Align()
-    	}
-    	w.U16(f.B)
+      w.U8(f.N)
+      for _, v := range f.Words {
+        w.Bits(uint64(v), 12)
+        w.Align()
+      }
+      w.U16(f.B)
     }
 
     func Dec(r *R, f *T, version int) {
-    	f.N = r.U8()
-    	for i := range f.Words {
-    		f.Words[i] = r.U16() >> 4
-    	}
-    	f.B = r.U16()
+      f.N = r.U8()
+      for i := range f.Words {
+        f.Words[i] = r.U16() >> 4
+      }
+      f.B = r.U16()
     }
+
+    type T struct{ N uint8; B uint16; Words [10]uint16 }
     `
   expected = CommandResult {
     exit_code: 0,
@@ -1044,7 +1044,9 @@ test "padding in a group has a size if that's the same in every round" with scen
       `,
   }
 
-  expect_padded(pair, expected)
+  with_tool(() => {
+    expect run_on(pair, "versions 1\nversion-in version") == expected
+  })
 }
 
 test "padding isn't blamed for a later mistake in its round" with scenarios {
@@ -1062,6 +1064,8 @@ test "padding isn't blamed for a later mistake in its round" with scenarios {
       }
       f.N = r.U8()
     }
+
+    type T struct{ N uint8; Words [10]uint16 }
     `
   expected = CommandResult {
     exit_code: 1,
@@ -1080,88 +1084,8 @@ test "padding isn't blamed for a later mistake in its round" with scenarios {
       `,
   }
 
-  expect_padded(pair, expected)
-}
-
-const record_streams = `
-  package p
-
-  import (
-    "errors"
-    "fmt"
-  )
-
-  var ErrBad = errors.New("bad record")
-
-  func errorf(s string, a ...any) error { return fmt.Errorf(s, a...) }
-
-  func wrap(err error) error {
-    if err == nil {
-      return nil
-    }
-    return fmt.Errorf("record: %w", err)
-  }
-
-  func known(version int) error {
-    if version > 1 {
-      return ErrBad
-    }
-    return nil
-  }
-
-  // The table says what each helper does, so their bodies are left out.
-  type W struct{ err error }
-  type R struct{ err error }
-
-  func (w *W) U8(v uint8)           {}
-  func (w *W) U16(v uint16)         {}
-  func (w *W) U32(v uint32)         {}
-  func (w *W) Bits(v uint64, n int) {}
-  func (w *W) Raw(v []byte)         {}
-  func (w *W) Flush() error         { return w.err }
-  func (r *R) U8() uint8            { return 0 }
-  func (r *R) U16() uint16          { return 0 }
-  func (r *R) U32() uint32          { return 0 }
-  func (r *R) Bits(n int) uint64    { return 0 }
-  func (r *R) Raw(n int) []byte     { return nil }
-  func (r *R) Fill(v []byte)        {}
-
-  type T struct {
-    Version, N, A, B, C, D, E uint8
-    X, Y                      float32
-    Tag                       [6]byte
-    Data                      []byte
-  }
-  `
-
-const record_helpers = `
-  write W.U8 8
-  write W.U16 16 big
-  write W.U32 32 big
-  write W.Bits arg2 big
-  write W.Raw bytes
-  read R.U8 8
-  read R.U16 16 big
-  read R.U32 32 big
-  read R.Bits arg1 big
-  read R.Raw arg1*8
-  read R.Fill bytes
-  ignore W.Flush
-  ignore errorf
-  ignore wrap
-  pair Enc Dec
-  `
-
-fn expect_record(
-  pair: Str,
-  expected: CommandResult,
-  versions: Str = "versions 1\nversion-in version",
-) {
   with_tool(() => {
-    write_file("p/lib.go", record_streams)
-    write_file("p/a.go", "package p\n\n{pair}")
-    write_file("table", "{versions}\n{record_helpers}")
-    expect run_command("table p") == expected
+    expect run_on(pair, "versions 1\nversion-in version") == expected
   })
 }
 
@@ -1190,6 +1114,8 @@ test "shifts that lose nothing, and floats that are encoded alike, agree" with s
       f.Y = float32(r.U16()) / 10
       return r.err
     }
+
+    type T struct{ A, B, C, D, E uint8; X, Y float32 }
     `
   expected = CommandResult {
     exit_code: 0,
@@ -1215,7 +1141,9 @@ test "shifts that lose nothing, and floats that are encoded alike, agree" with s
       `,
   }
 
-  expect_record(pair, expected)
+  with_tool(() => {
+    expect run_on(pair, "versions 1\nversion-in version") == expected
+  })
 }
 
 test "errors that are passed through ignored calls, and slices that have room, agree"
@@ -1242,6 +1170,8 @@ test "errors that are passed through ignored calls, and slices that have room, a
       copy(f.Tag[:4], r.Raw(4))
       return r.err
     }
+
+    type T struct{ N uint8; Tag [6]byte; Data []byte }
     `
   expected = CommandResult {
     exit_code: 0,
@@ -1262,7 +1192,9 @@ test "errors that are passed through ignored calls, and slices that have room, a
       `,
   }
 
-  expect_record(pair, expected, "versions 1 2\nversion-in version")
+  with_tool(() => {
+    expect run_on(pair, "versions 1 2\nversion-in version") == expected
+  })
 }
 
 test "a shift inside a conversion leaves a part fewer bits" with scenarios {
@@ -1278,6 +1210,8 @@ test "a shift inside a conversion leaves a part fewer bits" with scenarios {
       f.B = uint8(v & 15)
       return r.err
     }
+
+    type T struct{ A, B uint8 }
     `
   expected = CommandResult {
     exit_code: 1,
@@ -1294,7 +1228,9 @@ test "a shift inside a conversion leaves a part fewer bits" with scenarios {
       `,
   }
 
-  expect_record(pair, expected)
+  with_tool(() => {
+    expect run_on(pair, "versions 1\nversion-in version") == expected
+  })
 }
 
 test "a float's bits that are read as its value have a different encoding" with scenarios {
@@ -1314,6 +1250,8 @@ test "a float's bits that are read as its value have a different encoding" with 
       f.B = r.U8()
       return r.err
     }
+
+    type T struct{ A, B uint8; X float32 }
     `
   expected = CommandResult {
     exit_code: 1,
@@ -1329,7 +1267,9 @@ test "a float's bits that are read as its value have a different encoding" with 
       `,
   }
 
-  expect_record(pair, expected)
+  with_tool(() => {
+    expect run_on(pair, "versions 1\nversion-in version") == expected
+  })
 }
 
 test "a version that's rejected by comparing two errors is refused" with scenarios {
@@ -1346,6 +1286,8 @@ test "a version that's rejected by comparing two errors is refused" with scenari
       f.A = r.U8()
       return r.err
     }
+
+    type T struct{ A uint8 }
     `
   expected = CommandResult {
     exit_code: 1,
@@ -1364,7 +1306,9 @@ test "a version that's rejected by comparing two errors is refused" with scenari
       `,
   }
 
-  expect_record(pair, expected, "versions 1 2\nversion-in version")
+  with_tool(() => {
+    expect run_on(pair, "versions 1 2\nversion-in version") == expected
+  })
 }
 
 test "a check that's made before its field is read may refuse the version" with scenarios {
@@ -1383,6 +1327,8 @@ test "a check that's made before its field is read may refuse the version" with 
       f.A = r.U8()
       return r.err
     }
+
+    type T struct{ Version, A uint8 }
     `
   expected = CommandResult {
     exit_code: 1,
@@ -1398,7 +1344,9 @@ test "a check that's made before its field is read may refuse the version" with 
       `,
   }
 
-  expect_record(pair, expected, "versions 1\nversion-in T.Version")
+  with_tool(() => {
+    expect run_on(pair, "versions 1\nversion-in T.Version") == expected
+  })
 }
 
 test "an ignored call's error that's returned untested can't be interpreted" with scenarios {
@@ -1415,6 +1363,8 @@ test "an ignored call's error that's returned untested can't be interpreted" wit
       }
       return r.err
     }
+
+    type T struct{ A uint8 }
     `
   expected = CommandResult {
     exit_code: 3,
@@ -1434,7 +1384,9 @@ test "an ignored call's error that's returned untested can't be interpreted" wit
       `,
   }
 
-  expect_record(pair, expected, "versions 1 2\nversion-in version")
+  with_tool(() => {
+    expect run_on(pair, "versions 1 2\nversion-in version") == expected
+  })
 }
 
 test "an array that's sliced past its length can't be interpreted" with scenarios {
@@ -1456,6 +1408,8 @@ test "an array that's sliced past its length can't be interpreted" with scenario
       copy(f.Tag[:n], r.Raw(n))
       return r.err
     }
+
+    type T struct{ Tag [6]byte }
     `
   expected = CommandResult {
     exit_code: 3,
@@ -1476,5 +1430,7 @@ test "an array that's sliced past its length can't be interpreted" with scenario
       `,
   }
 
-  expect_record(pair, expected, "versions 1 2\nversion-in version")
+  with_tool(() => {
+    expect run_on(pair, "versions 1 2\nversion-in version") == expected
+  })
 }
