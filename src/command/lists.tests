@@ -1,0 +1,148 @@
+// What the whole command prints for groups and lists.
+import server/scenarios { CommandResult }
+import ../main { headline, run_on, with_tool }
+
+test "a loop that breaks early isn't said to have a different count" with scenarios {
+  pair = `
+    func Enc(w *W, f *T) {
+      w.U8(f.N)
+      for i := 0; i < int(f.N); i++ {
+        w.U16(f.Vals[i])
+      }
+    }
+
+    func Dec(r *R, f *T) {
+      f.N = r.U8()
+      for i := range f.Vals {
+        if i >= int(f.N) { break }
+        f.Vals[i] = r.U16()
+      }
+    }
+
+    type T struct{ N uint8; Vals [20]uint16 }
+    `
+  expected = CommandResult {
+    exit_code: 3,
+    stdout: `
+      Enc and Dec: CAN'T TELL
+
+      Version 1: can't tell what happens at bit 8
+         bit  writer      size    line    |  bit  reader       size    line
+           0  N           8       a.go:4  |    0  N            8       a.go:11
+      >    8  repeat N {          a.go:5  |    8  repeat 20 {          a.go:12  not interpreted
+      !                                   |    8    ?                  a.go:13  not interpreted
+                Vals[i]   16 big  a.go:6  |         Vals[i]    16 big  a.go:14
+              }                           |       }
+         a.go:13, in the reader: this branch depends on something other than the version
+
+      `,
+  }
+
+  with_tool(() => { expect run_on(pair) == expected })
+}
+
+test "a group that's missing before one that may end early is still a difference" with scenarios {
+  with_tool(() => {
+    writer = `for range 10 { w.U16(1) }; for range 20 { w.U16(2) }`
+    reader = `for range 20 { if f.Lat > 0 { break }; if r.U16() != 2 { panic(0) } }`
+    expect headline(writer, reader)
+      == "Version 1: the first difference is at bit 0: missing in the reader"
+  })
+}
+
+test "errors that are passed through ignored calls, and slices that have room, agree"
+    with scenarios {
+  pair = `
+    func Enc(w *W, f *T, version int) error {
+      w.U8(f.N)
+      w.Raw(f.Data[:f.N])
+      if version == 1 {
+        return w.Flush()
+      }
+      w.Raw(f.Tag[:4])
+      return w.Flush()
+    }
+
+    func Dec(r *R, f *T, version int) error {
+      f.N = r.U8()
+      room := make([]byte, 0, f.N)
+      f.Data = room[:f.N]
+      r.Fill(f.Data)
+      if version == 1 {
+        return wrap(r.err)
+      }
+      copy(f.Tag[:4], r.Raw(4))
+      return r.err
+    }
+
+    type T struct{ N uint8; Tag [6]byte; Data []byte }
+    `
+  expected = CommandResult {
+    exit_code: 0,
+    stdout: `
+      Enc and Dec: agree
+
+      Version 1: the layouts match, and their length varies
+         bit  writer  size   line    |  bit  reader        size              line
+           0  N       8      a.go:4  |    0  N, len(Data)  8                 a.go:14
+           8  Data    8 * N  a.go:5  |    8  Data          8 * N, len(Data)  a.go:17
+
+      Version 2: the layouts match, and their length varies
+         bit  writer    size   line    |  bit  reader        size              line
+           0  N         8      a.go:4  |    0  N, len(Data)  8                 a.go:14
+           8  Data      8 * N  a.go:5  |    8  Data          8 * N, len(Data)  a.go:17
+              Tag [v2]  32     a.go:9  |       Tag [v2]      32                a.go:21
+
+      `,
+  }
+
+  with_tool(() => {
+    expect run_on(pair, "versions 1 2\nversion-in version") == expected
+  })
+}
+
+test "an array that's sliced past its length can't be interpreted" with scenarios {
+  pair = `
+    func Enc(w *W, f *T, version int) error {
+      n := 6
+      if version >= 2 {
+        n = 8
+      }
+      w.Raw(f.Tag[:n])
+      return w.Flush()
+    }
+
+    func Dec(r *R, f *T, version int) error {
+      n := 6
+      if version >= 2 {
+        n = 8
+      }
+      copy(f.Tag[:n], r.Raw(n))
+      return r.err
+    }
+
+    type T struct{ Tag [6]byte }
+    `
+  expected = CommandResult {
+    exit_code: 3,
+    stdout: `
+      Enc and Dec: CAN'T TELL
+
+      Version 1: the layouts match, and are 48 bits long
+         bit  writer  size  line    |  bit  reader  size  line
+           0  Tag     48    a.go:8  |    0  Tag     48    a.go:17
+
+      Version 2: can't tell what happens at bit 64
+         bit  writer  size  line    |  bit  reader  size  line
+           0  Tag     64    a.go:8  |    0  Tag     64    a.go:17
+      >   64  ? [v2]        a.go:8  |   64  ? [v2]        a.go:17  not interpreted
+         a.go:8, in the writer: can't tell that this list is long enough
+         a.go:17, in the reader: can't tell that this list is long enough
+
+      `,
+  }
+
+  with_tool(() => {
+    expect run_on(pair, "versions 1 2\nversion-in version") == expected
+  })
+}
