@@ -20,6 +20,8 @@ const prelude = `
   func (w *W) U16(v uint16)         {}
   func (w *W) L16(v uint16)         {}
   func (w *W) U32(v uint32)         {}
+  func (w *W) F32(v float32)        {}
+  func (w *W) Varint(v uint64)      {}
   func (w *W) Bits(v uint64, n int) {}
   func (w *W) Raw(v []byte)         {}
   func (w *W) Pad(bits int)         {}
@@ -30,6 +32,7 @@ const prelude = `
   func (r *R) U16() uint16          { return 0 }
   func (r *R) L16() uint16          { return 0 }
   func (r *R) U32() uint32          { return 0 }
+  func (r *R) Varint() uint64       { return 0 }
   func (r *R) Bits(n int) uint64    { return 0 }
   func (r *R) Raw(n int) []byte     { return nil }
   func (r *R) Fill(v []byte)        {}
@@ -66,6 +69,8 @@ const helpers = `
   write W.U16 16 big
   write W.L16 16 little
   write W.U32 32 big
+  write W.F32 32 big
+  write W.Varint delimited:varint
   write W.Bits arg2 big
   write W.Raw bytes
   write W.Pad arg1
@@ -75,6 +80,7 @@ const helpers = `
   read R.U16 16 big
   read R.L16 16 little
   read R.U32 32 big
+  read R.Varint delimited:varint
   read R.Bits arg1 big
   read R.Raw arg1*8
   read R.Fill bytes
@@ -161,5 +167,56 @@ test "bad input is explained" with scenarios {
     expect run_command("table .") == error("there are no Go files to read")
     write_file("broken/b.go", "package p\nvar x = y")
     expect run_command("table broken") == error("b.go:2:9: undefined: y")
+  })
+}
+
+test "each pair gets its own verdict, in its own versions" with scenarios {
+  source = `
+    func PutOdd(w *W, f *T) {
+      w.U16(f.A ^ f.B)
+    }
+
+    func PutLittle(w *W, f *T) {
+      w.L16(f.A)
+    }
+
+    func Enc(w *W, f *T) {
+      w.U16(f.A)
+    }
+
+    func Dec(r *R, f *T) error {
+      f.A = r.U16()
+      return r.err
+    }
+
+    type T struct{ A, B uint16 }
+    `
+  expected = CommandResult {
+    exit_code: 1,
+    stdout: `
+      PutOdd and Dec: CAN'T TELL
+
+      Version 1: can't tell what happens at bit 0
+         bit  writer  size    line    |  bit  reader  size    line
+      >    0  ?       16 big  a.go:4  |    0  A       16 big  a.go:16  not interpreted
+         a.go:4, in the writer: can't tell which part of the record is written
+
+      PutLittle and Dec: DIFFER
+
+      Version 7: the first difference is at bit 0: different byte order
+         bit  writer  size       line    |  bit  reader  size    line
+      >    0  A       16 little  a.go:8  |    0  A       16 big  a.go:16  different byte order
+
+      Enc and Dec: agree
+
+      Version 1: the layouts match, and are 16 bits long
+         bit  writer  size    line     |  bit  reader  size    line
+           0  A       16 big  a.go:12  |    0  A       16 big  a.go:16
+
+      `,
+  }
+
+  with_tool(() => {
+    expect run_on(source, pairs: "pair PutOdd Dec\npair PutLittle Dec 7\npair Enc Dec") == expected
   })
 }

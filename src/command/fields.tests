@@ -151,3 +151,77 @@ test "a float's bits that are read as its value have a different encoding" with 
     expect run_on(pair, "versions 1\nversion-in version") == expected
   })
 }
+
+test "a different constant and an overwritten field are both marked" with scenarios {
+  pair = `
+    func Enc(w *W, f *T) error {
+      if f.Kind != 7 {
+        return ErrBad
+      }
+      w.U8(f.Kind)
+      w.U16(f.A)
+      w.U16(f.B)
+      return nil
+    }
+
+    func Dec(r *R, f *T) error {
+      f.Kind = r.U8()
+      if f.Kind != 8 {
+        return ErrBad
+      }
+      f.B = r.U16()
+      f.B = r.U16()
+      return r.err
+    }
+
+    type T struct{ Kind uint8; A, B uint16 }
+    `
+  expected = CommandResult {
+    exit_code: 1,
+    stdout: `
+      Enc and Dec: DIFFER
+
+      Version 1: the first difference is at bit 0: different constant
+         bit  writer    size    line    |  bit  reader         size    line
+      >    0  Kind = 7  8       a.go:7  |    0  Kind = 8       8       a.go:14  different constant
+      !    8  A         16 big  a.go:8  |    8  (overwritten)  16 big  a.go:18  missing in the reader
+          24  B         16 big  a.go:9  |   24  B              16 big  a.go:19
+
+      `,
+  }
+
+  with_tool(() => { expect run_on(pair) == expected })
+}
+
+test "a helper whose value is a float handles its bits" with scenarios {
+  pair = `
+    import "math"
+
+    func Enc(w *W, f *T) {
+      w.F32(f.X)
+      w.F32(f.Y)
+    }
+
+    func Dec(r *R, f *T) error {
+      f.X = math.Float32frombits(r.U32())
+      f.Y = float32(r.U32())
+      return r.err
+    }
+
+    type T struct{ X, Y float32 }
+    `
+  expected = CommandResult {
+    exit_code: 1,
+    stdout: `
+      Enc and Dec: DIFFER
+
+      Version 1: the first difference is at bit 32: different encoding
+         bit  writer  size    line    |  bit  reader  size    line
+           0  X       32 big  a.go:6  |    0  X       32 big  a.go:11
+      >   32  Y       32 big  a.go:7  |   32  Y       32 big  a.go:12  different encoding
+
+      `,
+  }
+
+  with_tool(() => { expect run_on(pair) == expected })
+}

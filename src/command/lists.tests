@@ -146,3 +146,93 @@ test "an array that's sliced past its length can't be interpreted" with scenario
     expect run_on(pair, "versions 1 2\nversion-in version") == expected
   })
 }
+
+test "a short loop is written out, and offsets go on past nested groups" with scenarios {
+  pair = `
+    func Enc(w *W, f *T) {
+      for _, v := range f.Pair {
+        w.U8(v)
+      }
+      for i := range f.Grid {
+        for j := range f.Grid[i] {
+          w.Bits(uint64(f.Grid[i][j]), 3)
+        }
+      }
+      w.Varint(f.Seq)
+      w.U16(f.A)
+    }
+
+    func Dec(r *R, f *T) error {
+      f.Pair[0] = r.U8()
+      f.Pair[1] = r.U8()
+      for i := 0; i < 10; i++ {
+        for j := range 12 {
+          f.Grid[i][j] = uint8(r.Bits(3))
+        }
+      }
+      f.Seq = r.Varint()
+      f.A = r.U16()
+      return r.err
+    }
+
+    type T struct{ A uint16; Seq uint64; Pair [2]uint8; Grid [10][12]uint8 }
+    `
+  expected = CommandResult {
+    exit_code: 0,
+    stdout: `
+      Enc and Dec: agree
+
+      Version 1: the layouts match, and their length varies
+         bit  writer          size    line     |  bit  reader          size    line
+           0  Pair[0]         8       a.go:5   |    0  Pair[0]         8       a.go:17
+           8  Pair[1]         8       a.go:5   |    8  Pair[1]         8       a.go:18
+          16  repeat 10 {             a.go:7   |   16  repeat 10 {             a.go:19
+          16    repeat 12 {           a.go:8   |   16    repeat 12 {           a.go:20
+          16      Grid[i][j]  3 big   a.go:9   |   16      Grid[i][j]  3 big   a.go:21
+                }                              |         }
+              }                                |       }
+         376  Seq             varint  a.go:12  |  376  Seq             varint  a.go:24
+              A               16 big  a.go:13  |       A               16 big  a.go:25
+
+      `,
+  }
+
+  with_tool(() => { expect run_on(pair) == expected })
+}
+
+test "a group that's counted by a length that isn't written differs" with scenarios {
+  pair = `
+    func Enc(w *W, f *T) {
+      w.U8(f.N)
+      for _, v := range f.Vals {
+        w.U16(v)
+      }
+    }
+
+    func Dec(r *R, f *T) error {
+      f.N = r.U8()
+      for range f.N {
+        f.Vals = append(f.Vals, r.U16())
+      }
+      return r.err
+    }
+
+    type T struct{ N uint8; Vals []uint16 }
+    `
+  expected = CommandResult {
+    exit_code: 1,
+    stdout: `
+      Enc and Dec: DIFFER
+
+      Version 1: the first difference is at bit 8: different count
+         bit  writer                            size    line    |  bit  reader                 size    line
+           0  N                                 8       a.go:4  |    0  N, len(Vals)           8       a.go:11
+      >    8  repeat len(Vals) (not written) {          a.go:5  |    8  repeat N, len(Vals) {          a.go:12  different count
+                Vals[i]                         16 big  a.go:6  |         Vals[i]              16 big  a.go:13
+              }                                                 |       }
+
+      `,
+  }
+
+  with_tool(() => { expect run_on(pair) == expected })
+}

@@ -300,3 +300,46 @@ test "an order after a boundary is an error" with scenarios {
   expected = error("table:1: expected nothing after align:8, since padding has no order")
   with_tool(() => { expect run_on("", "read R.Align align:8 big") == expected })
 }
+
+test "padding in a group has no size if its rounds differ" with scenarios {
+  pair = `
+    func Enc(w *W, f *T) {
+      w.Bits(uint64(f.N), 4)
+      for _, v := range f.Words {
+        w.Bits(uint64(v), 12)
+        w.Align()
+      }
+      w.U16(f.A)
+    }
+
+    func Dec(r *R, f *T) error {
+      f.N = uint8(r.Bits(4))
+      for i := range f.Words {
+        f.Words[i] = uint16(r.Bits(12))
+        r.Align()
+      }
+      f.A = r.U16()
+      return r.err
+    }
+
+    type T struct{ N uint8; A uint16; Words [10]uint16 }
+    `
+  expected = CommandResult {
+    exit_code: 0,
+    stdout: `
+      Enc and Dec: agree
+
+      Version 1: the layouts match, and their length varies
+         bit  writer       size    line    |  bit  reader       size    line
+           0  N            4 big   a.go:4  |    0  N            4 big   a.go:13
+           4  repeat 10 {          a.go:5  |    4  repeat 10 {          a.go:14
+           4    Words[i]   12 big  a.go:6  |    4    Words[i]   12 big  a.go:15
+          16    (unused)   to 8    a.go:7  |   16    (unused)   to 8    a.go:16
+              }                            |       }
+              A            16 big  a.go:9  |       A            16 big  a.go:18
+
+      `,
+  }
+
+  with_tool(() => { expect run_on(pair) == expected })
+}

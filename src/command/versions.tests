@@ -280,3 +280,116 @@ test "an ignored call's error that's returned untested can't be interpreted" wit
     expect run_on(pair, "versions 1 2\nversion-in version") == expected
   })
 }
+
+test "functions that make their own streams are compared in each version" with scenarios {
+  pair = `
+    func (f *T) Marshal() []byte {
+      var w W
+      w.U8(f.Version)
+      w.U16(f.A)
+      if f.Version >= 2 {
+        w.U16(f.B)
+      }
+      return w.buf
+    }
+
+    func Parse(data []byte) (*T, error) {
+      r := &R{buf: data}
+      v := r.U8()
+      if v > 2 {
+        return nil, ErrBad
+      }
+      f := &T{Version: v, A: r.U16()}
+      if v == 2 {
+        f.B = r.U16()
+      }
+      return f, r.err
+    }
+
+    type T struct{ Version uint8; A, B uint16 }
+    `
+  expected = CommandResult {
+    exit_code: 1,
+    stdout: `
+      T.Marshal and Parse: DIFFER
+
+      Version 1: the layouts match, and are 24 bits long
+         bit  writer         size    line    |  bit  reader         size    line
+           0  <version> = 1  8       a.go:5  |    0  <version> = 1  8       a.go:15
+           8  A              16 big  a.go:6  |    8  A              16 big  a.go:19
+
+      Version 2: the layouts match, and are 40 bits long
+         bit  writer         size    line    |  bit  reader         size    line
+           0  <version> = 2  8       a.go:5  |    0  <version> = 2  8       a.go:15
+           8  A              16 big  a.go:6  |    8  A              16 big  a.go:19
+          24  B [v2 v3]      16 big  a.go:8  |   24  B [v2]         16 big  a.go:21
+
+      Version 3: the first difference is at bit 0: version refused
+         bit  writer         size    line    |  bit  reader     size  line
+      >                                      |    0  (refuses)        a.go:13  version refused
+      !    0  <version> = 3  8       a.go:5  |                                 missing in the reader
+      !    8  A              16 big  a.go:6  |                                 missing in the reader
+      !   24  B [v2 v3]      16 big  a.go:8  |                                 missing in the reader
+
+      `,
+  }
+
+  with_tool(() => {
+    expect run_on(pair, "versions 1 2 3\nversion-in T.Version", "pair T.Marshal Parse") == expected
+  })
+}
+
+test "a check on a field that only later versions read refuses the earlier ones" with scenarios {
+  pair = `
+    func Enc(w *W, f *T, version int) {
+      v := f.Kind << 1
+      if f.Gear {
+        v |= 1
+      }
+      w.U8(v)
+      if version >= 2 {
+        w.U16(f.A)
+      }
+    }
+
+    func Dec(r *R, f *T, version int) error {
+      v := r.U8()
+      f.Kind = v >> 1
+      if v&1 != 0 {
+        f.Gear = true
+      }
+      if version >= 2 {
+        f.A = r.U16()
+      }
+      if f.A == 0 {
+        return ErrBad
+      }
+      return r.err
+    }
+
+    type T struct{ Kind uint8; A uint16; Gear bool }
+    `
+  expected = CommandResult {
+    exit_code: 1,
+    stdout: `
+      Enc and Dec: DIFFER
+
+      Version 1: the first difference is at bit 0: version refused
+         bit  writer  size   line    |  bit  reader     size  line
+      >                              |    0  (refuses)        a.go:14  version refused
+      !    0  Kind    7 big  a.go:8  |                                 missing in the reader
+      !    7  Gear    1 big  a.go:8  |                                 missing in the reader
+
+      Version 2: the layouts match, and are 24 bits long
+         bit  writer  size    line     |  bit  reader  size    line
+           0  Kind    7 big   a.go:8   |    0  Kind    7 big   a.go:15
+           7  Gear    1 big   a.go:8   |    7  Gear    1 big   a.go:15
+           8  A [v2]  16 big  a.go:10  |    8  A       16 big  a.go:21
+
+      `,
+  }
+
+  with_tool(() => {
+    expect run_on(pair, "versions 1 2\nversion-in version") == expected
+  })
+}
