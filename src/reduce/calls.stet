@@ -5,7 +5,8 @@ part of reduce
 fn Tracer.call(edit self, at: Size, name: Str, positions: [Size]) -> List<Value> {
   site = @catalog.package.expressions[at].site
   arguments = @evaluate_each(positions)
-  function = @catalog.function(name) else return [@lost(site, "can't interpret a call of {name}")]
+  function = @catalog.function(name)
+    else return [@give_up_on_value(site, "can't interpret a call of {name}")]
   if @catalog.ignored.has(name) { return @call_ignored(at, function, positions, arguments) }
 
   if function.is_variadic or arguments.size != function.parameters.size {

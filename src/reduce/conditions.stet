@@ -109,7 +109,7 @@ fn Tracer.operand(edit self, position: Size, negate: Bool) -> Condition {
 // For a condition whose outcome is kept, and not branched on at once.
 fn Tracer.condition_value(edit self, position: Size, site: Site) -> Value {
   condition = @condition(position)
-  if condition.skips_work_if is not none { return @lost(site, partly_run) }
+  if condition.skips_work_if is not none { return @give_up_on_value(site, partly_run) }
   if condition.truth is some(truth) { return :boolean(truth) }
   if condition.flag is some(flag) { return flag }
   origins = assumed_in(condition.if_true + condition.if_false)

@@ -48,9 +48,9 @@ fn Tracer.evaluate(edit self, position: Size) -> Value {
     :imported_call(_, _, _) => @call_imported(position)
     :call(name, arguments) => match take @call(position, name, arguments) {
       [only] => only
-      else => @lost(site, "can't interpret several results as arguments")
+      else => @give_up_on_value(site, "can't interpret several results as arguments")
     }
-    :unsupported(what) => @lost(site, "can't interpret {what}")
+    :unsupported(what) => @give_up_on_value(site, "can't interpret {what}")
   }
 
   typed(value, expression.type)

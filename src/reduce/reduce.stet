@@ -291,8 +291,7 @@ fn Tracer.emit(edit self, take shape: Shape, site: Site) -> Size {
 
 fn Tracer.give_up(edit self, site: Site, reason: Str) { _ = @emit(:unknown(reason), site) }
 
-// Gives up on something that has a value.
-fn Tracer.lost(edit self, site: Site, reason: Str) -> Value {
+fn Tracer.give_up_on_value(edit self, site: Site, reason: Str) -> Value {
   @give_up(site, reason)
   :unknown
 }

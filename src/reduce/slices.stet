@@ -44,7 +44,7 @@ fn Tracer.array_behind(edit self, list: Value, site: Site) -> Value {
     :slice(array, _, _) => array
     :input(_) | :setting(_) | :typed_nil => list
     :literal(_, _) => :setting(:package)
-    :raw_bytes(_) => @lost(site, without_helper)
+    :raw_bytes(_) => @give_up_on_value(site, without_helper)
     else => :unknown
   }
 }
@@ -155,7 +155,7 @@ fn Tracer.call_builtin(edit self, name: Str, arguments: [Value], expression: Exp
       for argument in arguments { @note_use(argument) }
       :unknown
     }
-    else => @lost(site, "can't interpret this use of {name}")
+    else => @give_up_on_value(site, "can't interpret this use of {name}")
   }
 }
 
@@ -167,7 +167,7 @@ const may_be_shared = "can't tell what this append changes"
 // `start` is empty, but it may have room, and then the items are put in its array.
 fn Tracer.append_all(edit self, start: Value, list: Value, site: Site) -> Value {
   if start is :slice(array, _, _) {
-    if not is_unfilled(@contents(start)) { return @lost(site, may_be_shared) }
+    if not is_unfilled(@contents(start)) { return @give_up_on_value(site, may_be_shared) }
     @store(array, :outgrown, site)
   }
 
@@ -176,10 +176,10 @@ fn Tracer.append_all(edit self, start: Value, list: Value, site: Site) -> Value 
 
 fn Tracer.append(edit self, list: Value, items: [Value], site: Site) -> Value {
   if list is :earlier(address) and items is [item] { return :appended(address, item) }
-  if list is :raw_bytes(_) { return @lost(site, without_helper) }
+  if list is :raw_bytes(_) { return @give_up_on_value(site, without_helper) }
   start = if list is :typed_nil | :blank { @new_slice(:zero, :fixed(0)) } else { list }
   :slice(:pointer(old_array), some(:fixed(length)), _) =
-    start else return @lost(site, may_be_shared)
+    start else return @give_up_on_value(site, may_be_shared)
 
   // The items that are there may move, so older pointers to them can't be followed any more.
   array = if length == 0 { old_array } else { @allocate(@state.memory.load(old_array)) }
@@ -188,7 +188,9 @@ fn Tracer.append(edit self, list: Value, items: [Value], site: Site) -> Value {
     address = Address { ..array, keys: array.keys + [Key.item(length + at)] }
 
     // Whether a shared array is overwritten depends on its capacity, which isn't traced.
-    if @state.memory.load(address) is not :zero | :blank { return @lost(site, may_be_shared) }
+    if @state.memory.load(address) is not :zero | :blank {
+      return @give_up_on_value(site, may_be_shared)
+    }
 
     @store(:pointer(address), item, site)
   }
@@ -199,7 +201,7 @@ fn Tracer.append(edit self, list: Value, items: [Value], site: Site) -> Value {
 
 fn Tracer.copy_into(edit self, target: Value, source: Value, site: Site) -> Value {
   if length_of(target) is none or length_of(target) != length_of(source) {
-    return @lost(site, "can't tell that this copies the whole slice")
+    return @give_up_on_value(site, "can't tell that this copies the whole slice")
   }
 
   @store(@array_behind(target, site), @items_to_copy(source), site)

@@ -39,7 +39,7 @@ fn Tracer.demand_own_stream(edit self, results: [Value], site: Site) {
 // The trace follows a run in which no helper fails, so the stream holds no error.
 fn Tracer.load_from_stream(edit self, address: Address, expression: Expression) -> Value {
   if address.keys.is_empty() and expression.type.kind is not :byte_slice {
-    return @lost(expression.site, "this copies the stream")
+    return @give_up_on_value(expression.site, "this copies the stream")
   }
 
   match expression.type.kind {

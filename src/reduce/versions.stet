@@ -57,7 +57,7 @@ fn Tracer.take_as_version(edit self, source: Value, site: Site) -> Value {
   }
 
   if @state.version_source is some(earlier) and earlier != source {
-    return @lost(site, "more than one field holds the version")
+    return @give_up_on_value(site, "more than one field holds the version")
   }
 
   @state.version_source = source
