@@ -23,7 +23,7 @@ fn Tracer.bits_of(self, value: Value, type: Type) -> Bits? {
 // The width of a reader's step, if its bits are traced.
 fn Tracer.word_size(self, step: Size) -> Size? {
   :bits(width) = @state.field(step).width else return none
-  if width <= 64 and not @state.whole.has(step) { width } else { none }
+  if width <= 64 and not @state.reading.whole.has(step) { width } else { none }
 }
 
 fn constant_bits(value: Value) -> u64? {
@@ -39,8 +39,8 @@ fn constant_bits(value: Value) -> u64? {
 fn Tracer.value_with(edit self, bits: Bits, type: Type, before: Slot? = none) -> Value {
   if bits.runs is [run] and @bits_of(run.source, type) == bits { return run.source }
   if bits.is_packed and slot_in(:bits(bits)) is some(slot) {
-    if before != slot and @state.cuts.has(slot) { @state.cut_twice.add(slot) }
-    @state.cuts[slot] = bits.is_stored and @state.cuts.get(slot) != false
+    if before != slot and @state.uses.cuts.has(slot) { @state.uses.cut_twice.add(slot) }
+    @state.uses.cuts[slot] = bits.is_stored and @state.uses.cuts.get(slot) != false
   }
 
   :bits(bits)
@@ -51,7 +51,7 @@ fn Tracer.note_tangle(edit self, value: Value) {
   if slot_in(value) is some(slot)
       and @word_size(slot.step) is not none
       and value is :slot(_) | :bits(Bits { is_stored: false, .. }) {
-    @state.tangled.add(slot.step)
+    @state.uses.tangled.add(slot.step)
   }
 }
 
@@ -103,7 +103,7 @@ fn Tracer.scaled_by(
 ) -> Value {
   is_negative = @number(constant) is some(number) and number < 0
   if slot_in(value) is some(slot) and (operator is :minus | :divided or is_negative) {
-    @state.lessened.add(slot)
+    @state.reading.lessened.add(slot)
   }
 
   outcome = scaled(value)

@@ -40,7 +40,7 @@ fn Tracer.make_slice(edit self, sizes: [Value], site: Site) -> Value {
 fn Tracer.room_for(self, capacity: Value) -> Room {
   if @amount_of(capacity) is some(amount) { return exactly(amount) }
   :scaled(:slot(count), _) = capacity else return Room { least: :fixed(1) }
-  Room { least: if @state.lessened.has(count) { :fixed(0) } else { :slot(count) } }
+  Room { least: if @state.reading.lessened.has(count) { :fixed(0) } else { :slot(count) } }
 }
 
 // The fields that were read into a slice's array, but that its length may leave out.
@@ -64,7 +64,7 @@ fn Tracer.places_past_end(self, list: Value, path: Str) -> List<Place> {
 
 fn Tracer.bytes_in(self, slot: Slot) -> Amount? {
   if @state.field(slot.step).width is :bits(bits) { return :fixed(bits / 8) }
-  :slot(try @state.counted_by.get(slot.step))
+  :slot(try @state.reading.counted_by.get(slot.step))
 }
 
 fn Tracer.is_within(self, count: Amount, length: Amount?) -> Bool {

@@ -67,7 +67,7 @@ fn Tracer.run_branch(
       and not second.has_worked
       and condition.skips_work_if is none {
     @frame().may_fail = first.may_fail or second.may_fail
-    @state.take_uses(after_first, after_second)
+    @state.uses = after_first.uses.union(after_second.uses)
 
     // What's returned may refer to the checks that were made on the way, which have all passed.
     @state.checks.extend(after_first.checks[@state.checks.size..])
@@ -93,21 +93,6 @@ fn Tracer.run_branch(
 
   @undecided[test] = branch
   @give_up_on_branch(branch, then, site)
-}
-
-// What either side of a branch did with the reader's slots still counts, and so does an error that
-// it left untested.
-fn State.take_uses(edit self, first: State, second: State) {
-  @looked_at = first.looked_at.union(second.looked_at)
-  @lost = first.lost.union(second.lost)
-  @recalled = first.recalled.union(second.recalled)
-  @cut_twice = first.cut_twice.union(second.cut_twice)
-  @tangled = first.tangled.union(second.tangled)
-  @untested = first.untested.union(second.untested)
-  @used = first.used
-  for step, mask in second.used { @used.get_or_insert(step, 0) |= mask }
-  @cuts = first.cuts
-  for slot, is_stored in second.cuts { _ = @cuts.get_or_insert(slot, is_stored) }
 }
 
 // In `if !ok { return ok }`, the result is false, whatever `ok` was worked out from.

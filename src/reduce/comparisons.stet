@@ -4,7 +4,7 @@ part of reduce
 fn Tracer.compare(edit self, operator: Operator, left: Size, right: Size) -> Value {
   given = [@compared_with(left, right), @compared_with(right, left)]
   if given is [:untested(call), :nil] | [:nil, :untested(call)] {
-    _ = @state.untested.swap_remove(call)
+    _ = @state.uses.untested.swap_remove(call)
   }
 
   operands = given.map(each => if_it_succeeds(each))

@@ -36,7 +36,7 @@ fn Tracer.merge(
   }
 
   @frame().may_fail = first.attempt.may_fail or second.attempt.may_fail
-  @state.take_uses(first.state, second.state)
+  @state.uses = first.state.uses.union(second.state.uses)
   for (address, value) in stores { @store(:pointer(address), value, site) }
   flow
 }
@@ -80,8 +80,8 @@ fn merged_flow(flag: Value, first: Flow, second: Flow) -> Flow? {
 // Makes one step of the two in `if b { w.U8(1) } else { w.U8(0) }`. Returns false if it can't.
 fn Tracer.merge_write(edit self, flag: Value, first: State, second: State) -> Bool {
   step = @state.steps.size
-  some(if_true) = first.last_written else return false
-  some(if_false) = second.last_written else return false
+  some(if_true) = first.writing.last_written else return false
+  some(if_false) = second.writing.last_written else return false
   if if_true.step != step or if_false.step != step or if_true.value == if_false.value {
     return false
   }

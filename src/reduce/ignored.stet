@@ -29,7 +29,7 @@ fn Tracer.call_ignored(
 
 fn Tracer.ignored_error(edit self, call: Size, is_trusted: Bool) -> Value {
   if is_trusted { return :nil }
-  @state.untested.add(call)
+  @state.uses.untested.add(call)
   :untested(call)
 }
 
@@ -75,7 +75,7 @@ fn Tracer.is_ignored_import(self, position: Size) -> Bool {
 // What's at the address, given which errors have been tested.
 fn State.load(self, address: Address) -> Value {
   value = @memory.load(address)
-  if value is :untested(call) and not @untested.has(call) { :nil } else { value }
+  if value is :untested(call) and not @uses.untested.has(call) { :nil } else { value }
 }
 
 fn if_it_succeeds(take value: Value) -> Value {

@@ -173,8 +173,8 @@ fn Tracer.run_group(edit self, source: Loop, course: Course, site: Site) {
 
   // What was checked inside wasn't checked at all if there were no rounds.
   @unlearn(before.known, before.checks, start)
-  if @state.version_source is some(version_source)
-      and version_source != before.version_source
+  if @state.holders.source is some(version_source)
+      and version_source != before.holders.source
       and is_per_round(version_source) {
     @give_up(site, "each round has its own version")
   }
@@ -231,7 +231,7 @@ fn Tracer.close_group(edit self, opening: Size, site: Site) {
     _ = @emit(:end(opening), site)
   } else {
     _ = @state.steps.remove(opening)
-    @state.counted_by.retain((step, _) => step != opening)
+    @state.reading.counted_by.retain((step, _) => step != opening)
   }
 }
 

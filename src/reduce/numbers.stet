@@ -6,7 +6,7 @@ fn Tracer.number(self, value: Value) -> Int? {
   match plain(value) {
     :integer(number) | :derived(number) => number
     :version => @version
-    :slot(_) | :input(_) if @state.version_source == plain(value) => @version
+    :slot(_) | :input(_) if @state.holders.source == plain(value) => @version
     else => @number(try @state.known.get(try source_of(value)))
   }
 }
@@ -72,9 +72,9 @@ fn Tracer.convert(edit self, take value: Value, from: Type, to: Type) -> Value {
       if value is :integer(number) | :derived(number) { return as_type(number, to) }
       match plain(value) {
         :version => if as_type(@version, to) is :unknown { return :unknown }
-        :slot(slot) if @bits_read(slot, from_bits) > bits => @state.narrowed.add(slot)
+        :slot(slot) if @bits_read(slot, from_bits) > bits => @state.reading.narrowed.add(slot)
         :input(path) if from_bits > bits =>
-          @state.cut_to[path] = min(bits, @state.cut_to.get(path) else bits)
+          @state.writing.cut_to[path] = min(bits, @state.writing.cut_to.get(path) else bits)
         :round(_) if from_bits > bits => return :unknown
         else => {}
       }
@@ -110,8 +110,8 @@ fn Tracer.bits_read(self, slot: Slot, type_bits: Size) -> Size {
 // field.
 fn Tracer.unless_cut_short(self, take count: Amount) -> Amount? {
   is_cut_short = count is :input(path)
-    and @state.cut_to.get(path) is some(bits)
-    and @state.written.get(path) is some(room)
+    and @state.writing.cut_to.get(path) is some(bits)
+    and @state.writing.written.get(path) is some(room)
     and bits < room
   if is_cut_short { none } else { count }
 }

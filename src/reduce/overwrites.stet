@@ -10,10 +10,10 @@ type Stored { slot: Slot, part: Key? }
 
 fn Tracer.look_at(edit self, address: Address) -> Value {
   value = @state.load(address)
-  if value is :earlier(_) | :unknown { @state.recalled.add(address.cell) }
+  if value is :earlier(_) | :unknown { @state.uses.recalled.add(address.cell) }
   if value is :unknown and @steady_item(address) is some(item) { return item }
   if slot_in(value) is some(slot) and address.keys.last() is some(part) {
-    @state.looked_at.add(Stored { slot, part })
+    @state.uses.looked_at.add(Stored { slot, part })
     if value is :bits(bits) { return :bits(Bits { ..bits, is_stored: true }) }
   }
 
@@ -22,7 +22,7 @@ fn Tracer.look_at(edit self, address: Address) -> Value {
 
 fn Tracer.look_into(edit self, value: Value) {
   if value is :pointer(_) | :slice(_, _, _) and @state.memory.slot_behind(value) is some(slot) {
-    @state.looked_at.add(Stored { slot, part: none })
+    @state.uses.looked_at.add(Stored { slot, part: none })
   }
 }
 
@@ -34,21 +34,21 @@ fn Tracer.note_overwrite(edit self, address: Address, value: Value) {
   if earlier == later { return }
 
   // What was done with a value before it got here doesn't count.
-  _ = @state.looked_at.swap_remove(Stored { slot: later, part })
-  _ = @state.looked_at.swap_remove(Stored { slot: later, part: none })
+  _ = @state.uses.looked_at.swap_remove(Stored { slot: later, part })
+  _ = @state.uses.looked_at.swap_remove(Stored { slot: later, part: none })
 
   // An unknown step may have looked at anything.
   if earlier is some(slot)
       and not @state.steps[slot.step..].any(step => step.shape is :unknown(_)) {
-    @state.overwritten.push(Stored { slot, part })
+    @state.reading.overwritten.push(Stored { slot, part })
   }
 }
 
 fn Tracer.overwritten_slots(self) -> List<Slot> {
-  @state.overwritten
+  @state.reading.overwritten
     .filter(
-      stored => not @state.looked_at.has(stored)
-        and not @state.looked_at.has(Stored { ..stored, part: none })
+      stored => not @state.uses.looked_at.has(stored)
+        and not @state.uses.looked_at.has(Stored { ..stored, part: none })
     )
     .map(stored => stored.slot)
 }

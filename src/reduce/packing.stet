@@ -7,7 +7,7 @@ type Written { step: Size, value: Value, type: Type }
 fn Tracer.write(edit self, step: Size, value: Value, type: Type) {
   width = copy @state.field(step).width
   whole = plain(value)
-  @state.last_written = Written { step, value, type }
+  @state.writing.last_written = Written { step, value, type }
   @set_content(step, @content_written(@contents(whole), width))
   @state.field(step).inverted = inverted_in(whole)
   @state.field(step).encodings = @encodings_written(step, whole)
@@ -22,7 +22,7 @@ fn inverted_in(source: Value) -> List<Text> {
 }
 
 fn Tracer.note_written(edit self, source: Value, room: Size) {
-  if source is :input(path) | :flag(:input(path), _) { @state.written[path] = room }
+  if source is :input(path) | :flag(:input(path), _) { @state.writing.written[path] = room }
 }
 
 fn Tracer.pack(edit self, step: Size, given: Bits, size: Size, type: Type) {
@@ -35,7 +35,7 @@ fn Tracer.pack(edit self, step: Size, given: Bits, size: Size, type: Type) {
 
   for run in bits.runs {
     if run.dropped() > 0 {
-      @state.shifted.push(run)
+      @state.writing.shifted.push(run)
     } else if bits.is_packed {
       @note_written(run.source, run.end() - run.low())
     }
@@ -109,7 +109,7 @@ fn State.has_piece_of(self, step: Size, name: Str, size: Size) -> Bool {
 // A field that's written without its lowest bits may be split. Unless the reader puts it back in
 // the same way, no piece of it is the field.
 fn doubt_shifted(edit writer: State, altered: [Place]) {
-  for run in copy writer.shifted {
+  for run in copy writer.writing.shifted {
     :input(path) | :scaled(:input(path), _) = run.source else continue
     if altered.any(place => place.path == path and place.form == :shifted(run.dropped())) {
       continue

@@ -2,6 +2,7 @@
 //
 // Whatever the trace can't follow becomes an unknown step, which never matches anything. The trace
 // then carries on as well as it can, so that later differences are shown too.
+part state
 part statements
 part expressions
 part numbers
@@ -59,55 +60,6 @@ type Tracer {
 // A record that the function returns has no value until then.
 type Record { type: Type, value: Value? }
 
-type State {
-  steps: List<Step> = [],
-  words: Map<Size, Word> = Map(),  // what's inside the steps that may be divided
-  memory: Memory = Memory.new(),
-  frames: List<Frame> = [],
-  depth: Size = 0,          // how many groups are open
-  round: Round = Round {},  // of the innermost
-  // the inputs that are in the stream as they are, and their bits
-  written: Map<Text, Size> = Map(),
-  last_written: Written? = none,
-  counted_by: Map<Size, Slot> = Map(),    // for a reader's step, the slot that has its count
-  helper_casts: Map<Size, Cast> = Map(),  // for a step whose helper handles a float's bits
-  stores: List<Address> = [],             // in the order that they were made
-  checks: List<Check> = [],
-  untested: Set<Size> = Set(),  // the ignored calls whose errors haven't been compared with nil
-  known: Map<Amount, Value> = Map(),  // the constants that checks have held numbers to
-  narrowed: Set<Slot> = Set(),  // slots that a conversion may have cut short, which can't be counts
-  lessened: Set<Slot> = Set(),  // slots that a smaller number may have been worked out from
-  cut_to: Map<Text, Size> = Map(),  // the fewest bits that an input was narrowed to
-  version_places: List<Value> = [],  // pointers to the holders that have been seen
-  version_source: Value? = none,  // the input or the slot that's the version
-  version_fields: List<Text> = [],  // where the record has it, once the trace has ended
-  used: Map<Size, u64> = Map(),  // each step's bits that were computed with, and not just skipped
-  shifted: List<Run> = [],  // the fields that were written without their lowest bits
-  altered: List<Place> = [],  // the reader's places that may not get what was written
-  // the slots that shifts and masks gave, and whether only from what was already stored
-  cuts: Map<Slot, Bool> = Map(),
-  cut_twice: Set<Slot> = Set(),
-  tangled: Set<Size> = Set(),  // steps with a shift or a mask that couldn't be followed
-  whole: Set<Size> = Set(),  // steps that turned out to be one row, so their bits aren't traced
-  in_variables: Set<Size> = Set(),  // steps whose number has been in an integer variable
-  lost: Set<Lost> = Set(),
-  recalled: Set<Size> = Set(),  // cells that were loaded while the trace didn't know their values
-  looked_at: Set<Stored> = Set(),
-  overwritten: List<Stored> = [],
-  stream: Size? = none,  // the cell that the helpers have to be given
-}
-
-// One call that's under way.
-type Frame {
-  function: Text,
-  ends_in_error: Bool,
-  rejects_by_false: Bool,  // it's a pair's own function, and its last result is a bool
-  results: List<Variable>,
-  may_fail: Bool = false,  // it has passed a check that returns an error
-  exits: Exits = Exits {},
-  cells: Map<Int, Size> = Map(),
-}
-
 // Returns the writer's layout and the reader's.
 pub fn layouts_of(
   catalog: Catalog,
@@ -116,7 +68,7 @@ pub fn layouts_of(
   version: Int,
 ) -> (List<Step>, List<Step>) {
   var put = traced(catalog, writer, :write, version), got = traced(catalog, reader, :read, version)
-  doubt_shifted(edit put, got.altered)
+  doubt_shifted(edit put, got.reading.altered)
   doubt_altered(put, edit got)
   if is_version_misplaced(put, got) {
     put.name_version_by_place()
@@ -128,10 +80,14 @@ pub fn layouts_of(
 
   // The reader's other checks on such a field are checks on the version, and may refuse it.
   for slot in checked_versions(written, expected) {
-    var whole = copy got.whole
-    if not got.cuts.any((cut, _) => cut.step == slot.step) { whole.add(slot.step) }
+    var whole = copy got.reading.whole
+    if not got.uses.cuts.any((cut, _) => cut.step == slot.step) { whole.add(slot.step) }
     var again = Tracer { catalog, side: :read, version }
-    again.restart(reader, State { version_source: :slot(slot), whole })
+    again.restart(reader, State {
+      holders: Holders { source: :slot(slot) },
+      reading: Reading { whole },
+    })
+
     if again.state.steps.any(
       step => step.shape is :refusal or (step.doubt() == may_refuse and not got.steps.has(step))
     ) {
@@ -161,16 +117,16 @@ fn traced(catalog: Catalog, function: Function, side: Side, version: Int) -> Sta
 // Some bits of a word may be taken for a count or the version, and then get no row of their own.
 // The function is then traced again, with that word among the `whole` ones.
 fn Tracer.run_until_settled(edit self, function: Function, whole: Set<Size> = Set()) {
-  @restart(function, State { whole })
-  if @state.whole == whole and @late_version() is some(source) {
+  @restart(function, State { reading: Reading { whole } })
+  if @state.reading.whole == whole and @late_version() is some(source) {
     (first, is_guess) = (copy @state, @has_given_up())
-    @restart(function, State { version_source: source, whole })
+    @restart(function, State { holders: Holders { source }, reading: Reading { whole } })
 
     // After an unknown step the source is only a guess, which mustn't lead to agreement.
     if is_guess and not @state.is_refusal() { @state = first }
   }
 
-  if @state.whole != whole { @run_until_settled(function, copy @state.whole) }
+  if @state.reading.whole != whole { @run_until_settled(function, copy @state.reading.whole) }
 }
 
 fn Tracer.restart(edit self, function: Function, take state: State) {

@@ -4,13 +4,13 @@ part of reduce
 const without_helper = "this uses the stream's bytes without a helper"
 
 fn Tracer.amount_of(self, value: Value) -> Amount? {
-  if value is :slot(at) and @state.narrowed.has(at) { return none }
+  if value is :slot(at) and @state.reading.narrowed.has(at) { return none }
 
   // A mask that leaves all that was written leaves the count that the reader finds.
   if value is :bits(Bits { ones: 0, runs: [run], is_packed: true, .. })
       and run is Run { source: :input(path), shift: 0, signs: 0, .. }
       and run.low() == 0 {
-    return if run.end() >= try @state.written.get(path) { :input(path) } else { none }
+    return if run.end() >= try @state.writing.written.get(path) { :input(path) } else { none }
   }
 
   @unless_cut_short(source_of(value) else :fixed(try Size.of(try @number(value))))

@@ -218,7 +218,7 @@ fn Tracer.store(edit self, place: Value, take value: Value, site: Site) {
     return @give_up(site, "this changes the stream without a helper")
   }
 
-  if @state.version_places.has(place) { @note_version(value, site) }
+  if @state.holders.places.has(place) { @note_version(value, site) }
   @note_overwrite(address, value)
   @state.stores.push(address)
   if not @state.memory.store(address, value) { @give_up(site, "can't tell what this changes") }

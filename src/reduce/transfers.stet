@@ -32,7 +32,7 @@ fn Tracer.transfer(
     if helper.payload is :destination(at)
         and function.parameters[at].type.kind is :pointer(:integer(_, _))
         and arguments[at] is :pointer(Address { keys: [], .. }) {
-      @state.in_variables.add(step)
+      @state.reading.in_variables.add(step)
     }
 
     if width is not :up_to(_) { @note_field() }
@@ -94,10 +94,10 @@ fn Tracer.count_next_step(edit self, amount: Amount) -> Count {
   if @fixed(amount) is some(number) { return :fixed(number) }
   match amount {
     :fixed(number) => :fixed(number)
-    :input(name) => if @state.written.has(name) { :field([name]) } else { :unwritten(name) }
+    :input(name) => if @state.writing.written.has(name) { :field([name]) } else { :unwritten(name) }
     :slot(slot) => {
       @note_bits(slot)
-      @state.counted_by[@state.steps.size] = slot
+      @state.reading.counted_by[@state.steps.size] = slot
       :field([])
     }
   }
@@ -171,13 +171,15 @@ fn Tracer.note_possible_use(edit self, value: Value) {
   if @state.field(slot.step).content is :filler { @set_content(slot.step, :unknown(not_kept)) }
 }
 
-fn Tracer.note_bits(edit self, slot: Slot) { @state.used.get_or_insert(slot.step, 0) |= slot.mask }
+fn Tracer.note_bits(edit self, slot: Slot) {
+  @state.uses.used.get_or_insert(slot.step, 0) |= slot.mask
+}
 
-fn Tracer.used_bits(self, step: Size) -> u64 { @state.used.get(step) else 0 }
+fn Tracer.used_bits(self, step: Size) -> u64 { @state.uses.used.get(step) else 0 }
 
 // This only matters if the slot doesn't end up in the record after all.
 fn Tracer.discard(edit self, value: Value) {
-  if plain(@contents(value)) is :slot(slot) and not @state.used.has(slot.step) {
+  if plain(@contents(value)) is :slot(slot) and not @state.uses.used.has(slot.step) {
     @set_content(slot.step, :filler)
   }
 }
@@ -185,7 +187,7 @@ fn Tracer.discard(edit self, value: Value) {
 // Gives each field that was written unscaled, from step `first` on, the constant that it's held to.
 fn Tracer.add_constants(edit self, first: Size) {
   var known = copy @state.known
-  known.retain((source, _) => source is :input(path) and @state.written.has(path))
+  known.retain((source, _) => source is :input(path) and @state.writing.written.has(path))
   for at in first..@state.steps.size {
     @state.edit_contents(at, content => {
       :value([path], none) = content else return none

@@ -35,8 +35,8 @@ fn Tracer.name_slots(edit self, in_record: [Place]) {
     }
   }
 
-  for step, slot in @state.counted_by {
-    if not slot.is_whole() and one_row.has(slot.step) { @state.whole.add(slot.step) }
+  for step, slot in @state.reading.counted_by {
+    if not slot.is_whole() and one_row.has(slot.step) { @state.reading.whole.add(slot.step) }
     count = Count.field(names.get(slot) else continue)
     match edit @state.steps[step].shape {
       :field(field) => field.width = :bytes(count)
@@ -51,7 +51,7 @@ fn Tracer.checked_slots(self) -> List<Slot> {
   var slots = @state.known.filter_map((source, _) => slot_in(value_of(source)))
 
   // The version may be from an earlier trace, which had another step there.
-  if @state.version_source is some(:slot(slot))
+  if @state.holders.source is some(:slot(slot))
       and @state.steps.get(slot.step) is some(Step { shape: :field(_), .. })
       and (slot.is_whole() or slot.mask.bit_width() <= (@word_size(slot.step) else 0)) {
     slots.push(slot)
@@ -61,18 +61,18 @@ fn Tracer.checked_slots(self) -> List<Slot> {
 }
 
 fn Tracer.packed_steps(self) -> Set<Size> {
-  Set.of(@state.cuts.map((slot, _) => slot.step)).union(@state.tangled)
+  Set.of(@state.uses.cuts.map((slot, _) => slot.step)).union(@state.uses.tangled)
 }
 
 fn paths_of(places: [Place]) -> List<Text> { Set.of(places.map(place => place.path)).keys() }
 
 fn Tracer.is_only_converted(self, slot: Slot) -> Bool {
-  not slot.is_whole() and not @state.cuts.has(slot)
+  not slot.is_whole() and not @state.uses.cuts.has(slot)
 }
 
 // Whether the slot is kept as a number, so that what's cut from it adds nothing.
 fn Tracer.is_kept(self, slot: Slot, places: [Place]) -> Bool {
-  @state.version_source == :slot(slot) or places.any(place => place.form is :as_read)
+  @state.holders.source == :slot(slot) or places.any(place => place.form is :as_read)
 }
 
 fn Tracer.is_kept_whole(self, step: Size, kept: Kept) -> Bool {
@@ -87,11 +87,11 @@ fn Tracer.is_kept_whole(self, step: Size, kept: Kept) -> Bool {
 // Names a step that's one row, in which values that are cut short aren't told apart. Returns its
 // places.
 fn Tracer.name_whole(edit self, step: Size, kept: Kept) -> List<Text> {
-  if @state.version_source is some(:slot(source))
+  if @state.holders.source is some(:slot(source))
       and source.step == step
       and (kept.size > 1 or (@used_bits(step) & ~source.mask) != 0)
       and not source.is_whole() {
-    @state.whole.add(step)
+    @state.reading.whole.add(step)
   }
 
   var slots = List<Slot>(), places = List<Place>()
@@ -113,9 +113,9 @@ fn inverted_among(places: [Place]) -> List<Text> {
 }
 
 fn Tracer.content_read(edit self, slots: [Slot], places: [Place]) -> Content {
-  @state.altered.extend(places.filter(place => place.form is :shifted(_) | :compared))
-  if slots.any(slot => @state.version_source == :slot(slot)) {
-    @state.version_fields = paths_of(places)
+  @state.reading.altered.extend(places.filter(place => place.form is :shifted(_) | :compared))
+  if slots.any(slot => @state.holders.source == :slot(slot)) {
+    @state.holders.fields = paths_of(places)
     return @version_content()
   }
 
@@ -143,7 +143,7 @@ fn Tracer.unpack(edit self, step: Size, kept: Kept, overwritten: [Slot], is_pack
 
     // Two fields that each cut out these bits are two parts. A copy of one, or a length, isn't.
     fields = places.filter(place => not place.path.starts_with("len("))
-    if fields.size > 1 and @state.cut_twice.has(slot) {
+    if fields.size > 1 and @state.uses.cut_twice.has(slot) {
       parts.extend(fields.map(place => Part { ..part, content: :value([place.path], none) }))
     } else {
       parts.push(part)
@@ -160,7 +160,7 @@ fn Tracer.unpack(edit self, step: Size, kept: Kept, overwritten: [Slot], is_pack
   }
 
   is_lost = (@used_bits(step) & ~covered) != 0
-    or (is_packed and @state.tangled.has(step))
+    or (is_packed and @state.uses.tangled.has(step))
     or (parts.is_empty() and @state.field(step).content is not :filler)
   may_use_more = @state.steps[step..].any(later => later.shape is :unknown(_))
   doubt: Text? = if is_lost { not_kept } else { none }
@@ -175,8 +175,8 @@ fn Tracer.unpack(edit self, step: Size, kept: Kept, overwritten: [Slot], is_pack
 // As with `f.Low = f.A & 15`, once `f.A` has been read.
 fn Tracer.is_passed_over(self, slot: Slot, kept: Kept) -> Bool {
   if not slot.is_whole() and @is_kept_whole(slot.step, kept) { return true }
-  @state.cuts.get(slot) == true
-    and @state.version_source != :slot(slot)
+  @state.uses.cuts.get(slot) == true
+    and @state.holders.source != :slot(slot)
     and kept.any((other, places) => slot.is_inside(other) and @is_kept(other, places))
 }
 
@@ -187,8 +187,8 @@ fn part_at(slot: Slot, size: Size, take content: Content) -> Part {
 // A boolean that's compared with some other constant may come back inverted, and a number that's
 // left shifted comes back changed, unless the writer allows for that.
 fn doubt_altered(writer: State, edit reader: State) {
-  for place in copy reader.altered {
-    is_written = writer.written.has(place.path)
+  for place in copy reader.reading.altered {
+    is_written = writer.writing.written.has(place.path)
     if place.form is :compared {
       if is_written {
         reader.doubt_word(place.slot.step, "{place.path} isn't compared with 0 or 1")

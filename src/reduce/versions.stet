@@ -10,16 +10,16 @@ fn Tracer.is_version_field(self, field: FieldName) -> Bool {
 
 // Remembers the holders' places, since a value may get into one through a pointer.
 fn Tracer.noted(edit self, take place: Value, is_holder: Bool) -> Value {
-  if is_holder and place is not :unknown { @state.version_places.push_unique(place) }
+  if is_holder and place is not :unknown { @state.holders.places.push_unique(place) }
   place
 }
 
 // Returns the version if the place is a holder that the function's caller filled in.
 fn Tracer.given_version(edit self, place: Value, expression: Expression) -> Value? {
   match place {
-    :input(_) if @state.version_places.has(place) => @take_as_version(place, expression.site)
+    :input(_) if @state.holders.places.has(place) => @take_as_version(place, expression.site)
     :pointer(address) if @state.stream != address.cell => {
-      if not @state.version_places.has(place) { return none }
+      if not @state.holders.places.has(place) { return none }
       value = plain(@state.memory.load(address))
       if value is :input(_) { @take_as_version(value, expression.site) } else { none }
     }
@@ -48,19 +48,19 @@ fn Tracer.note_version(edit self, value: Value, site: Site) {
 // Only one field can be the version, or a swap of two of them would go unseen.
 fn Tracer.take_as_version(edit self, source: Value, site: Site) -> Value {
   // A holder may have a whole word in it until the version is cut from that.
-  if (copy @state.version_source, source) is (some(:slot(earlier)), :slot(slot)) {
+  if (copy @state.holders.source, source) is (some(:slot(earlier)), :slot(slot)) {
     if earlier.is_inside(slot) { return :version }
     if slot.is_inside(earlier) {
       @note_bits(slot)
-      @state.version_source = source
+      @state.holders.source = source
     }
   }
 
-  if @state.version_source is some(earlier) and earlier != source {
+  if @state.holders.source is some(earlier) and earlier != source {
     return @give_up_on_value(site, "more than one field holds the version")
   }
 
-  @state.version_source = source
+  @state.holders.source = source
   :version
 }
 
@@ -76,12 +76,12 @@ fn Tracer.or_setting(self, take outcome: Value, operands: [Value]) -> Value {
   // A test of a word's bits may be a part of its own. It's only a setting once it's relied on.
   if outcome is :test([:equals(:slot(slot), :integer(_))], _)
         | :test(_, [:equals(:slot(slot), :integer(_))])
-      and @state.cuts.has(slot) {
+      and @state.uses.cuts.has(slot) {
     return outcome
   }
 
   has_version =
-    operands.any(each => plain(each) is :version or @state.version_source == plain(each))
+    operands.any(each => plain(each) is :version or @state.holders.source == plain(each))
   if operands.all(
     each => @is_steady(each) or (has_version and plain(each) is :unknown | :bits(_))
   ) {
@@ -109,7 +109,7 @@ fn Tracer.steady_origin(self, value: Value) -> Origin? {
 
 fn Tracer.origin_of(self, value: Value) -> Origin {
   if slot_in(value) is some(slot) {
-    has_version = @state.version_source is some(:slot(source)) and slot.overlaps(source)
+    has_version = @state.holders.source is some(:slot(source)) and slot.overlaps(source)
     return if has_version { :version } else { :package }
   }
 
@@ -121,14 +121,14 @@ fn Tracer.origin_of(self, value: Value) -> Origin {
     :test(_, _) if @tested_cut(value) is some(slot) => @origin_of(:slot(slot))
     :bits(bits) if bits.is_derived or bits.runs.any(run => @origin_of(run.source) is :version) =>
       :version
-    else => if @state.version_source == value { :version } else { :package }
+    else => if @state.holders.source == value { :version } else { :package }
   }
 }
 
 // The bits that a test is of, if they're cut from a word and aren't the version itself.
 fn Tracer.tested_cut(self, test: Value) -> Slot? {
   (slot, _) = try memory.tested_slot(test)
-  if @state.cuts.has(slot) and @state.version_source != :slot(slot) { slot } else { none }
+  if @state.uses.cuts.has(slot) and @state.holders.source != :slot(slot) { slot } else { none }
 }
 
 // Whether the value is the same for every record of this version.
@@ -150,11 +150,11 @@ fn Tracer.is_steady(self, value: Value) -> Bool {
 // The field that turned out to be the version, if it may have been checked or computed with before
 // it reached a holder. The function then has to be traced again, knowing that from the start.
 fn Tracer.late_version(self) -> Value? {
-  source = try @state.version_source
+  source = try @state.holders.source
   is_late = if source is :slot(slot) {
     (@used_bits(slot.step) & slot.mask) != 0
   } else {
-    not @state.version_places.has(source)
+    not @state.holders.places.has(source)
   }
 
   if is_late { source } else { none }
@@ -162,9 +162,9 @@ fn Tracer.late_version(self) -> Value? {
 
 // The field may have been written before it was put in a holder.
 fn Tracer.name_version(edit self) {
-  some(:input(path)) = copy @state.version_source else return
+  some(:input(path)) = copy @state.holders.source else return
   version = @version_content()
-  @state.version_fields = [path]
+  @state.holders.fields = [path]
   for at in 0..@state.steps.size {
     @state.edit_contents(at, content => if name_of(content) == path { version } else { none })
   }
@@ -172,14 +172,14 @@ fn Tracer.name_version(edit self) {
 
 // Whether both records have the version, but not in the same place.
 fn is_version_misplaced(writer: State, reader: State) -> Bool {
-  writer.version_fields is [place]
-    and not reader.version_fields.is_empty()
-    and not reader.version_fields.has(place)
+  writer.holders.fields is [place]
+    and not reader.holders.fields.is_empty()
+    and not reader.holders.fields.has(place)
 }
 
 // Names the version after its places in the record, so that it's compared as any field is.
 fn State.name_version_by_place(edit self) {
-  places = copy @version_fields
+  places = copy @holders.fields
   for at in 0..@steps.size {
     @edit_contents(at, content => match content {
       :value(names, constant) if names.has(version_name) => Content.value(places, constant)
