@@ -5,9 +5,9 @@ import ./layout { Cast }
 
 pub type Value =
   | unknown
-  | setting(Origin)  // unknown too, but the record has no part in it, as with a package's variable
-  | zero             // the zero value of whatever its type is
-  | blank            // a part of the reader's record that it hasn't filled in yet
+  | independent(Origin)  // unknown too, but the record is taken to have no part in it
+  | zero                 // the zero value of whatever its type is
+  | blank                // a part of the reader's record that it hasn't filled in yet
   | nil
   | typed_nil          // a nil pointer or slice, which isn't nil once it's in an interface
   | version            // the version that's being traced
@@ -81,9 +81,12 @@ pub fn plain(value: Value) -> Value {
   }
 }
 
-// What a setting is worked out from. If that's several of these, it goes by the last. A `counter`
-// is that of a group with a fixed count, whose rounds every record goes through.
-pub type Origin = package | counter | parameter | version
+// What an independent value is worked out from. If that's several of these, it goes by the last.
+pub type Origin =
+  | elsewhere  // none of those below, as with a package's variable
+  | counter    // that of a group with a fixed count, whose rounds every record goes through
+  | parameter
+  | version
 
 pub fn Origin.mixed(self, other: Origin) -> Origin {
   if Int(other) > Int(self) { other } else { self }
@@ -103,7 +106,7 @@ pub type Fact =
   | equals(Amount, Value)
   | passed(check: Size)
   | failed(check: Size)
-  | assumed(Origin)  // a setting allows this outcome, and if it doesn't, no record has it
+  | assumed(Origin)  // an independent value allows this outcome, or else no record has it
 
 // `round` stands for each item that a loop visits. `depth` is the number of loops around that loop.
 pub type Key = field(Text) | item(Int) | round(depth: Size, rounds: Amount)
@@ -139,7 +142,7 @@ pub fn select(whole: Value, keys: [Key]) -> Value {
       none => if may_overlap(parts, key) { :unknown } else { rest }
     }
     :input(path) => select(:input(join(path, key)), keys[1..])
-    :zero | :blank | :setting(_) => whole
+    :zero | :blank | :independent(_) => whole
     else => :unknown
   }
 }
@@ -152,7 +155,7 @@ fn update(edit whole: Value, keys: [Key], take value: Value) -> Bool {
   }
 
   if whole is :earlier(_) | :appended(_, _) { whole = :unknown }
-  if whole is :zero | :blank | :unknown | :setting(_) { whole = :parts(Map(), whole) }
+  if whole is :zero | :blank | :unknown | :independent(_) { whole = :parts(Map(), whole) }
   :parts(parts, rest) = edit whole else return false
   if not parts.has(key) and may_overlap(parts, key) { return false }
   update(edit parts.get_or_insert(key, copy rest), keys[1..], value)
@@ -170,7 +173,7 @@ pub fn inside(place: Value, take key: Key) -> Value {
   match place {
     :pointer(address) => :pointer(Address { ..address, keys: address.keys + [key] })
     :input(path) => :input(join(path, key))
-    :setting(_) | :typed_nil => place
+    :independent(_) | :typed_nil => place
     else => :unknown
   }
 }

@@ -177,7 +177,7 @@ fn Tracer.learn(edit self, facts: [Fact], site: Site) {
       :passed(id) => @state.checks[id].outcome = :passed
       :failed(id) => @state.checks[id].outcome = :failed
       :assumed(:parameter) => {}  // Without the version, it may describe this one record.
-      :assumed(:package | :counter | :version) => @give_up(site, may_refuse)
+      :assumed(:elsewhere | :counter | :version) => @give_up(site, may_refuse)
       :equals(:slot(at), :version) => _ = @take_as_version(:slot(at), site)
       :equals(source, constant) => {
         if @state.known.get(source) is some(earlier) and not @is_same_constant(earlier, constant) {

@@ -36,8 +36,8 @@ fn Tracer.call_imported(edit self, at: Size, is_error: Bool = false) -> Value {
   if has_formatter { @note_formatter(name, site) }
   if name is "errors.New" | "fmt.Errorf" { return :failure(:new) }
   if arguments is [only] {
-    if name == "math.Round" { return @or_setting(scaled(only), arguments) }
-    if cast_by(name) is some(cast) { return @or_setting(after_cast(only, cast), arguments) }
+    if name == "math.Round" { return @or_independent(scaled(only), arguments) }
+    if cast_by(name) is some(cast) { return @or_independent(after_cast(only, cast), arguments) }
   }
 
   for argument in arguments { @note_use(argument) }
@@ -54,7 +54,7 @@ fn Tracer.call_imported(edit self, at: Size, is_error: Bool = false) -> Value {
     @give_up(site, "can't interpret a call of {name}")
   }
 
-  @or_setting(:unknown, arguments)
+  @or_independent(:unknown, arguments)
 }
 
 // The methods that fmt calls aren't traced, which is harmless only if the record is then rejected.

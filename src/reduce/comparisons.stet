@@ -1,4 +1,4 @@
-// Comparisons. One that the record has no part in is worked out, or else it's a setting.
+// Comparisons. One that's independent of the record is worked out where it can be.
 part of reduce
 
 fn Tracer.compare(edit self, operator: Operator, left: Size, right: Size) -> Value {
@@ -17,7 +17,7 @@ fn Tracer.compare(edit self, operator: Operator, left: Size, right: Size) -> Val
     return :boolean(truth)
   }
 
-  @or_setting(outcome, operands.map(each => @as_operand(each)))
+  @or_independent(outcome, operands.map(each => @as_operand(each)))
 }
 
 // Go puts a value in an interface to compare it with one.

@@ -30,8 +30,8 @@ fn Tracer.condition(edit self, position: Size) -> Condition {
 }
 
 fn Tracer.condition_of(edit self, take value: Value) -> Condition {
-  if value is :test(_, _) and @is_steady(value) {
-    return @condition_of(:setting(@origin_of(value)))
+  if value is :test(_, _) and @is_independent(value) {
+    return @condition_of(:independent(@origin_of(value)))
   }
 
   is_flag =
@@ -41,7 +41,7 @@ fn Tracer.condition_of(edit self, take value: Value) -> Condition {
   match take value {
     :boolean(truth) => Condition { truth }
     :test(if_true, if_false) => Condition { if_true, if_false, flag }
-    :setting(origin) => Condition { if_true: [:assumed(origin)], if_false: [:assumed(origin)] }
+    :independent(origin) => Condition { if_true: [:assumed(origin)], if_false: [:assumed(origin)] }
     else => Condition { flag }
   }
 }
@@ -114,14 +114,14 @@ fn Tracer.condition_value(edit self, position: Size, site: Site) -> Value {
   if condition.flag is some(flag) { return flag }
   origins = assumed_in(condition.if_true + condition.if_false)
   if origins.is_empty() { return :unknown }
-  :setting(origins.first_where(origin => origin is not :parameter) else :parameter)
+  :independent(origins.first_where(origin => origin is not :parameter) else :parameter)
 }
 
 fn inverted(take value: Value) -> Value {
   match take value {
     :boolean(truth) => :boolean(not truth)
     :test(if_true, if_false) => :test(if_false, if_true)
-    :setting(origin) => :setting(origin)
+    :independent(origin) => :independent(origin)
     :input(path) => :flag(:input(path), true)
     :slot(at) => :flag(:slot(at), true)
     :flag(source, is_inverted) => :flag(source, not is_inverted)

@@ -10,7 +10,7 @@ fn Tracer.evaluate(edit self, position: Size) -> Value {
     :literal(text, size) => :literal(text, size)
     :nil => return :nil
     :zero => return settle(:zero, expression.type)
-    :global(name) => if @holds_version(name) { :version } else { :setting(:package) }
+    :global(name) => if @holds_version(name) { :version } else { :independent(:elsewhere) }
     :sentinel(name, is_unique) => :failure(:sentinel(name, is_unique))
     :variable(_) | :field(_, _) | :index(_, _) | :follow(_) => @load(@place(position), expression)
     :address(of) => @place(of)
@@ -21,7 +21,7 @@ fn Tracer.evaluate(edit self, position: Size) -> Value {
       operand = @evaluate(of)
       converted = @convert(operand, @type_of(of), expression.type)
       if converted is :unknown { @note_use(operand) }
-      @or_setting(converted, [@as_operand(operand)])
+      @or_independent(converted, [@as_operand(operand)])
     }
     :invert(of) => {
       operand = @evaluate(of)
@@ -39,11 +39,11 @@ fn Tracer.evaluate(edit self, position: Size) -> Value {
       }
 
       outcome = @operate(operator, operands[0], operands[1], expression.type)
-      @or_setting(outcome, operands.map(each => @as_operand(each)))
+      @or_independent(outcome, operands.map(each => @as_operand(each)))
     }
     :builtin(name, positions) => {
       arguments = @evaluate_each(positions)
-      @or_setting(@call_builtin(name, arguments, expression), arguments)
+      @or_independent(@call_builtin(name, arguments, expression), arguments)
     }
     :imported_call(_, _, _) => @call_imported(position)
     :call(name, arguments) => match take @call(position, name, arguments) {
@@ -93,7 +93,7 @@ fn typed(take value: Value, type: Type) -> Value {
     (:nil, :pointer(_) | :slice | :byte_slice) => :typed_nil
     (:typed_nil, :error | :interface) => :failure(:unknown)
     (:zero, :struct | :array(_)) => :parts(Map(), :zero)
-    (:zero | :nil, :imported | :other) => :setting(:package)
+    (:zero | :nil, :imported | :other) => :independent(:elsewhere)
     (other, _) => other
   }
 }
@@ -103,7 +103,7 @@ fn Tracer.place(edit self, position: Size) -> Value {
   expression = @catalog.package.expressions[position]
   match expression.form {
     :variable(variable) => @noted(:pointer(@address_of(variable)), @holds_version(variable.name))
-    :global(_) | :sentinel(_, _) => :setting(:package)
+    :global(_) | :sentinel(_, _) => :independent(:elsewhere)
     :follow(pointer) => @evaluate(pointer)
     :index(of, at) => @item_place(of, at, expression.site)
     :field(of, field) => {
@@ -120,7 +120,7 @@ fn Tracer.load(edit self, place: Value, expression: Expression) -> Value {
   match place {
     :pointer(address) if @state.stream == address.cell => @load_from_stream(address, expression)
     :pointer(address) => @look_at(address)
-    :input(_) | :setting(_) => place
+    :input(_) | :independent(_) => place
     :typed_nil => fail Panic { site: expression.site }
     else => :unknown
   }

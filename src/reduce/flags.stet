@@ -115,7 +115,7 @@ fn chosen(flag: Value, if_true: Value, if_false: Value) -> Value? {
 
   // A word that one side loses track of is `?` where it's written, and so keeps its size.
   if is_untraced_word(if_true, if_false) or is_untraced_word(if_false, if_true) {
-    return :setting(:package)
+    return may_be_independent
   }
 
   first = try bits_beside(if_true, if_false)
@@ -135,7 +135,8 @@ fn chosen(flag: Value, if_true: Value, if_false: Value) -> Value? {
 }
 
 fn is_untraced_word(value: Value, other: Value) -> Bool {
-  value is :unknown | :setting(_) and other is :unknown | :setting(_) | :integer(_) | :bits(_)
+  value is :unknown | :independent(_)
+    and other is :unknown | :independent(_) | :integer(_) | :bits(_)
 }
 
 // The reader's record is taken to start out empty.

@@ -34,8 +34,8 @@ fn Tracer.ignored_error(edit self, call: Size, is_trusted: Bool) -> Value {
 }
 
 fn Tracer.ignored_result(self, arguments: [Value], is_trusted: Bool) -> Value {
-  if is_trusted { return @or_setting(:unknown, arguments) }
-  @or_setting(:unknown, arguments.map(each => @as_operand(each)))
+  if is_trusted { return @or_independent(:unknown, arguments) }
+  @or_independent(:unknown, arguments.map(each => @as_operand(each)))
 }
 
 // Whether the call is given the stream itself, the record itself or a nil error.

@@ -10,13 +10,13 @@ type Course { list: Value, rounds: Amount }
 
 // The older places that a loop's body changes.
 type Changes {
-  items: List<Address> = [],             // each round has its own, as with list[i]
-  carried: List<Address> = [],           // one round's value is seen by the next
-  steady: Map<Address, Origin> = Map(),  // the carried ones that the record has no part in
+  items: List<Address> = [],                  // each round has its own, as with list[i]
+  carried: List<Address> = [],                // one round's value is seen by the next
+  independent: Map<Address, Origin> = Map(),  // the carried ones that the record has no part in
 }
 
 fn Changes.left_at(self, address: Address) -> Value {
-  if @steady.get(address) is some(origin) { :setting(origin) } else { :earlier(address) }
+  if @independent.get(address) is some(origin) { :independent(origin) } else { :earlier(address) }
 }
 
 type Round {
@@ -39,7 +39,7 @@ fn Tracer.run_loop(edit self, source: Loop, statement: Statement) -> Flow {
     return :onward
   }
 
-  if source.is_retested and @has_worked_since(start) { @give_up(site, unsteady) }
+  if source.is_retested and @has_worked_since(start) { @give_up(site, loop_changes) }
   if @unread is :zero and @first_round_returns(source, course, site) is some(flow) { return flow }
   if @fixed(course.rounds) is some(rounds) and rounds <= max_written_out {
     for round in 0..rounds {
@@ -66,7 +66,7 @@ fn Tracer.first_round_returns(edit self, source: Loop, course: Course, site: Sit
   none
 }
 
-const unsteady = "this loop's counter or limit changes as it runs"
+const loop_changes = "this loop's counter or limit changes as it runs"
 
 fn Tracer.course_of(edit self, source: Loop) -> Course? {
   match @type_of(source.over).kind {
@@ -101,10 +101,10 @@ fn Tracer.run_round(
   flow = @run(source.body)
   @frame().exits.may_continue = outer.may_continue
   if source.is_retested and flow is :onward | :continued and source.counter is some(counter) {
-    is_steady = @state.memory.load(@address_of(counter)) == index
+    is_unchanged = @state.memory.load(@address_of(counter)) == index
       and @amount_of(@evaluate(source.over)) == course.rounds
-    if not is_steady {
-      @give_up(site, unsteady)
+    if not is_unchanged {
+      @give_up(site, loop_changes)
       @frame().exits.may_break = true
     }
   }
@@ -158,7 +158,7 @@ fn Tracer.run_group(edit self, source: Loop, course: Course, site: Site) {
   for address in changes.carried {
     // What every round ends with is still there after the last.
     if is_sure_to_run and is_plain_constant(@state.memory.load(address)) { continue }
-    if is_sure_to_run and changes.steady.has(address) {
+    if is_sure_to_run and changes.independent.has(address) {
       @store_after_loop(address, changes.left_at(address))
       continue
     }
@@ -185,7 +185,7 @@ fn Tracer.unknown_since(self, start: Mark) -> Step? {
 }
 
 fn is_plain_constant(value: Value) -> Bool {
-  value is :boolean(_) | :integer(_) | :derived(_) | :version | :setting(_)
+  value is :boolean(_) | :integer(_) | :derived(_) | :version | :independent(_)
     or (value is :bits(bits) and bits.runs.all(run => run.source is :version))
 }
 
@@ -195,8 +195,10 @@ fn is_per_round(source: Value) -> Bool {
 
 // Returns whether there were any new ones.
 fn Tracer.add_changes(self, edit changes: Changes, before: State, start: Mark, key: Key) -> Bool {
-  known = (changes.items.size, changes.carried.size, changes.steady.size)
-  changes.steady.retain((address, _) => @steady_origin(@state.memory.load(address)) is not none)
+  known = (changes.items.size, changes.carried.size, changes.independent.size)
+  changes.independent.retain(
+    (address, _) => @origin_if_independent(@state.memory.load(address)) is not none
+  )
   for address in @state.stores[start.stores..] {
     if address.cell >= start.cells { continue }
     if address.keys.find(key) is some(at) {
@@ -209,20 +211,12 @@ fn Tracer.add_changes(self, edit changes: Changes, before: State, start: Mark, k
 
   for address in changes.carried[known.1..] {
     ends = [before.memory.load(address), @state.memory.load(address), Value.round(key)]
-    if @or_setting(:unknown, ends.map(each => @as_operand(each))) is :setting(origin) {
-      changes.steady[address] = origin
+    if @or_independent(:unknown, ends.map(each => @as_operand(each))) is :independent(origin) {
+      changes.independent[address] = origin
     }
   }
 
-  (changes.items.size, changes.carried.size, changes.steady.size) != known
-}
-
-// Which item a round has isn't known. But the record may have no part in any of them.
-fn Tracer.steady_item(self, address: Address) -> Value? {
-  if address.keys.any(key => key.is_counted()) { return none }
-  at = try address.keys.find_where(key => key is not :field(_))
-  list = @state.memory.load(Address { ..address, keys: address.keys[..at] })
-  :setting((try @steady_origin(list)).mixed(:counter))
+  (changes.items.size, changes.carried.size, changes.independent.size) != known
 }
 
 // A loop that isn't known to touch the stream leaves no group, only what couldn't be interpreted.

@@ -11,7 +11,7 @@ type Stored { slot: Slot, part: Key? }
 fn Tracer.look_at(edit self, address: Address) -> Value {
   value = @state.load(address)
   if value is :earlier(_) | :unknown { @state.uses.recalled.add(address.cell) }
-  if value is :unknown and @steady_item(address) is some(item) { return item }
+  if value is :unknown and @independent_item(address) is some(item) { return item }
   if slot_in(value) is some(slot) and address.keys.last() is some(part) {
     @state.uses.looked_at.add(Stored { slot, part })
     if value is :bits(bits) { return :bits(Bits { ..bits, is_stored: true }) }

@@ -16,6 +16,7 @@ part unpacking
 part unused
 part overwrites
 part versions
+part independence
 part conditions
 part comparisons
 part branches
@@ -223,12 +224,12 @@ fn Tracer.argument_for(edit self, parameter: Variable, is_record: Bool) -> Value
   }
 
   if @is_stream(parameter) and @state.stream is none {
-    address = @allocate(:setting(:parameter))
+    address = @allocate(:independent(:parameter))
     @state.stream = address.cell
     return :pointer(address)
   }
 
-  :setting(:parameter)
+  :independent(:parameter)
 }
 
 // A struct's fields are names enough.

@@ -525,9 +525,9 @@ test "a range over a pointer to an array sees changes to it" {
 }
 
 test "loops that can't be followed" {
-  expect reads(`for i := 0; i < int(r.U8()); i++ { }`).contains(unsteady)
-  expect writes(`for i := 0; i < 20; i++ { w.U8(f.Table[i]); i++ }`).contains(unsteady)
-  expect writes(`n := 4; for i := 0; i < n; i++ { w.U8(0); n-- }`).contains(unsteady)
+  expect reads(`for i := 0; i < int(r.U8()); i++ { }`).contains(loop_changes)
+  expect writes(`for i := 0; i < 20; i++ { w.U8(f.Table[i]); i++ }`).contains(loop_changes)
+  expect writes(`n := 4; for i := 0; i < n; i++ { w.U8(0); n-- }`).contains(loop_changes)
   expect writes(`for i := 1; i < 20; i++ { w.U8(0) }`).starts_with("?(can't interpret a loop")
   expect writes(`for i := 0; i < 20-i; i++ { w.U8(0) }`).starts_with("?(can't interpret a loop")
   expect writes(`for range f.Name { w.U8(0) }`) == "?(can't tell how many rounds this loop has)"

@@ -42,8 +42,8 @@ fn Tracer.array_behind(edit self, list: Value, site: Site) -> Value {
   @note_possible_use(list)
   match list {
     :slice(array, _, _) => array
-    :input(_) | :setting(_) | :typed_nil => list
-    :literal(_, _) => :setting(:package)
+    :input(_) | :independent(_) | :typed_nil => list
+    :literal(_, _) => :independent(:elsewhere)
     :raw_bytes(_) => @give_up_on_value(site, without_helper)
     else => :unknown
   }
@@ -89,13 +89,16 @@ fn Tracer.item_place(edit self, of: Size, at: Size, site: Site) -> Value {
   if has_limit and @may_overrun(index, length) { @doubt_unless_rejected(site, too_short) }
 
   if @number(index) is some(number) {
-    return @or_setting(memory.inside(array, :item(number)), [array, index])
+    return @or_independent(memory.inside(array, :item(number)), [array, index])
   }
 
   if index is :round(key) { return memory.inside(array, key) }
   @note_use(index)
-  if index is :setting(:counter) { return @or_setting(:unknown, [@as_operand(list), index]) }
-  @or_setting(:unknown, [index])
+  if index is :independent(:counter) {
+    return @or_independent(:unknown, [@as_operand(list), index])
+  }
+
+  @or_independent(:unknown, [index])
 }
 
 fn Tracer.prefix(edit self, of: Size, end: Size?, site: Site) -> Value {
@@ -123,7 +126,7 @@ fn Tracer.prefix(edit self, of: Size, end: Size?, site: Site) -> Value {
   @look_into(list)
   contents = @contents(list)
   if is_unfilled(contents) or contents is :input(_) { return :slice(array, length, room) }
-  @or_setting(:unknown, [@as_operand(list), limit])
+  @or_independent(:unknown, [@as_operand(list), limit])
 }
 
 fn is_unfilled(value: Value) -> Bool { value is :blank or is_zero(value) }
@@ -144,8 +147,8 @@ fn Tracer.call_builtin(edit self, name: Str, arguments: [Value], expression: Exp
   match (name, arguments) {
     ("panic", _) => fail Panic { site }
     ("len", [list]) if length_of(list) is some(length) => value_of(length)
-    ("len", [:earlier(_) | :appended(_, _)]) if @state.round.is_fixed => :setting(:counter)
-    ("cap", [:slice(_, _, Room { least: :fixed(_), .. })]) => :setting(:package)
+    ("len", [:earlier(_) | :appended(_, _)]) if @state.round.is_fixed => :independent(:counter)
+    ("cap", [:slice(_, _, Room { least: :fixed(_), .. })]) => may_be_independent
     ("make", [_, ..]) if expression.type.kind is :slice | :byte_slice =>
       @make_slice(arguments, site)
     ("append", [list, ..]) => @append(list, arguments[1..], site)

@@ -76,7 +76,7 @@ fn Tracer.error_returned(edit self, returned: Value, site: Site) -> Value {
 
   // The caller would only get the error of the function's checks.
   if @frame().may_fail { @give_up(site, may_not_succeed) }
-  :setting(:package)
+  may_be_independent
 }
 
 // What a return statement gives, with one value for each of the function's results.
@@ -194,7 +194,7 @@ fn Tracer.assign(edit self, targets: [Size?], sources: [Size], site: Site) {
   if sources is [only] and @is_ignored_import(only) {
     values = List.filled(targets.size, values[0])
   } else if values.size != targets.size {
-    if values is not [:unknown | :setting(:parameter)] {
+    if values is not [:unknown | :independent(:parameter)] {
       @give_up(site, "can't interpret this assignment")
     }
 

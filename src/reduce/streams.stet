@@ -45,6 +45,6 @@ fn Tracer.load_from_stream(edit self, address: Address, expression: Expression) 
   match expression.type.kind {
     :error => :nil
     :byte_slice | :slice | :string | :array(_) => :raw_bytes(@state.steps.size)
-    else => @or_setting(:unknown, [@state.memory.load(Address { cell: address.cell })])
+    else => @or_independent(:unknown, [@state.memory.load(Address { cell: address.cell })])
   }
 }

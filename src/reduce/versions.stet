@@ -27,7 +27,7 @@ fn Tracer.given_version(edit self, place: Value, expression: Expression) -> Valu
       // A stream of the function's own may not have been given it, though a helper may set it.
       is_unset = place is :pointer(address)
         and @state.memory.load(address) is :zero | :integer(0) | :derived(0)
-      if is_unset { :setting(:version) } else { :version }
+      if is_unset { :independent(:version) } else { :version }
     } else {
       none
     }
@@ -62,89 +62,6 @@ fn Tracer.take_as_version(edit self, source: Value, site: Site) -> Value {
 
   @state.holders.source = source
   :version
-}
-
-// A result that wasn't worked out is a setting if the record has no part in it, or if the version
-// is all that's known to have a part in it. A check on that may refuse the whole version, so a
-// number that was worked out also keeps whether it comes from the version.
-fn Tracer.or_setting(self, take outcome: Value, operands: [Value]) -> Value {
-  var origin = Origin.package
-  for each in operands { origin = origin.mixed(@origin_of(each)) }
-  if outcome is :integer(number) and origin is :version { return :derived(number) }
-  if outcome is not :unknown | :test(_, _) | :setting(_) { return outcome }
-
-  // A test of a word's bits may be a part of its own. It's only a setting once it's relied on.
-  if outcome is :test([:equals(:slot(slot), :integer(_))], _)
-        | :test(_, [:equals(:slot(slot), :integer(_))])
-      and @state.uses.cuts.has(slot) {
-    return outcome
-  }
-
-  has_version =
-    operands.any(each => plain(each) is :version or @state.holders.source == plain(each))
-  if operands.all(
-    each => @is_steady(each) or (has_version and plain(each) is :unknown | :bits(_))
-  ) {
-    :setting(origin)
-  } else {
-    outcome
-  }
-}
-
-// As an operand, an error, a struct or a list is a setting if the record has no part in it.
-fn Tracer.as_operand(self, value: Value) -> Value {
-  if value is not :failure(_) | :parts(_, _) | :slice(_, some(:fixed(_)), _) { return value }
-  if @steady_origin(@contents(value)) is some(origin) { :setting(origin) } else { value }
-}
-
-// Returns none unless every part of the value is the same for every record of this version.
-fn Tracer.steady_origin(self, value: Value) -> Origin? {
-  if value is :failure(identity) and identity is not :checked { return :package }
-  :parts(parts, rest) = value else return if @is_steady(value) { @origin_of(value) } else { none }
-  if parts.any((key, _) => key.is_counted()) { return none }
-  var origin = try @steady_origin(rest)
-  for _, part in parts { origin = origin.mixed(try @steady_origin(part)) }
-  origin
-}
-
-fn Tracer.origin_of(self, value: Value) -> Origin {
-  if slot_in(value) is some(slot) {
-    has_version = @state.holders.source is some(:slot(source)) and slot.overlaps(source)
-    return if has_version { :version } else { :package }
-  }
-
-  match value {
-    :setting(origin) => origin
-    :round(_) => :counter
-    :version | :derived(_) => :version
-    :scaled(inner, _) => @origin_of(inner)
-    :test(_, _) if @tested_cut(value) is some(slot) => @origin_of(:slot(slot))
-    :bits(bits) if bits.is_derived or bits.runs.any(run => @origin_of(run.source) is :version) =>
-      :version
-    else => if @state.holders.source == value { :version } else { :package }
-  }
-}
-
-// The bits that a test is of, if they're cut from a word and aren't the version itself.
-fn Tracer.tested_cut(self, test: Value) -> Slot? {
-  (slot, _) = try memory.tested_slot(test)
-  if @state.uses.cuts.has(slot) and @state.holders.source != :slot(slot) { slot } else { none }
-}
-
-// Whether the value is the same for every record of this version.
-fn Tracer.is_steady(self, value: Value) -> Bool {
-  match value {
-    :setting(_) | :zero | :nil | :typed_nil | :untested(_) | :boolean(_) | :literal(_, _) => true
-    :round(key) => not key.is_counted()
-    :scaled(inner, _) => @is_steady(inner)
-    :test(_, _) if @tested_cut(value) is some(slot) =>
-      @origin_of(value) is :version or @number(:slot(slot.whole())) is not none
-    // The version's bits alone may decide a check on a whole word, and so may the constants that a
-    // flag chooses between.
-    :bits(bits) => @origin_of(value) is :version
-      or bits.runs.all(run => run.source is :flag(_, _) or @number(run.source) is not none)
-    else => @origin_of(value) is :version or @number(value) is not none
-  }
 }
 
 // The field that turned out to be the version, if it may have been checked or computed with before
