@@ -40,7 +40,7 @@ fn Tracer.run_loop(edit self, source: Loop, statement: Statement) -> Flow {
   }
 
   if source.is_retested and @has_worked_since(start) { @give_up(site, loop_changes) }
-  if @unread is :zero and @first_round_returns(source, course, site) is some(flow) { return flow }
+  if @first_round_on_empty_record(source, course, site) is some(flow) { return flow }
   if @fixed(course.rounds) is some(rounds) and rounds <= max_written_out {
     for round in 0..rounds {
       match take @run_round(source, course, :integer(round), :item(round), site) {
@@ -54,16 +54,6 @@ fn Tracer.run_loop(edit self, source: Loop, statement: Statement) -> Flow {
   }
 
   :onward
-}
-
-// A group's first round may already reject the empty record. If it doesn't return, it's undone.
-fn Tracer.first_round_returns(edit self, source: Loop, course: Course, site: Site) -> Flow? {
-  if (try @fixed(course.rounds)) <= max_written_out { return none }
-  before = copy @state
-  flow = @run_round(source, course, :integer(0), :item(0), site)
-  if flow is :returned(_) { return flow }
-  @state = before
-  none
 }
 
 const loop_changes = "this loop's counter or limit changes as it runs"

@@ -26,15 +26,10 @@ fn Tracer.operate(edit self, operator: Operator, left: Value, right: Value, type
   @note_use(left)
   @note_use(right)
   if operator is not :plus | :minus | :times | :divided or type.kind is :string { return :unknown }
-  if operator is :times and is_constant(right) and @is_empty_number(left) { return left }
+  if operator is :times and is_constant(right) and @is_zero_on_empty_record(left) { return left }
   if is_constant(right) { return @scaled_by(operator, left, right, type) }
   if is_constant(left) { return @scaled_by(operator, right, left, type) }
   :unknown
-}
-
-// Floats aren't worked out, except to keep an empty record's zeros through a change of units.
-fn Tracer.is_empty_number(self, value: Value) -> Bool {
-  @unread is :zero and value is :integer(0) | :literal("0", _)
 }
 
 fn is_constant(value: Value) -> Bool { plain(value) is :integer(_) | :derived(_) | :literal(_, _) }
@@ -82,7 +77,9 @@ fn Tracer.convert(edit self, take value: Value, from: Type, to: Type) -> Value {
       before = @bits_of(value, from) else return value
       @value_with(before.fitted(bits, is_signed), to, slot_in(value))
     }
-    (:integer(_, _) | :float | :imported, :integer(_, _) | :float) => if @is_empty_number(value) {
+    (:integer(_, _) | :float | :imported, :integer(_, _) | :float) => if @is_zero_on_empty_record(
+      value
+    ) {
       :zero
     } else {
       scaled(value)

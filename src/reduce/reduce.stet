@@ -2,6 +2,7 @@
 //
 // Whatever the trace can't follow becomes an unknown step, which never matches anything. The trace
 // then carries on as well as it can, so that later differences are shown too.
+part traces
 part state
 part statements
 part expressions
@@ -25,6 +26,7 @@ part slices
 part bounds
 part loops
 part streams
+part unread
 
 import ../bits { Bits, Run, has_gaps }
 import ../catalog { Catalog, Helper }
@@ -48,10 +50,10 @@ type Tracer {
   catalog: read Catalog,
   side: Side,
   version: Int,
+  is_record_empty: Bool,
   record: Record? = none,
-  unread: Value = :blank,  // what a reader's record starts with
-  may_use_unread: Bool = false,
-  state: State = State {},  // is put back when a branch or a round is tried again
+  may_use_unread: Bool = false,  // even in a branch or a round that was then undone
+  state: State,                  // is put back when a branch or a round is tried again
 
   // The conditions that were given up on. Trying them again would double the time for each one
   // that's nested.
@@ -68,7 +70,9 @@ pub fn layouts_of(
   reader: Function,
   version: Int,
 ) -> (List<Step>, List<Step>) {
-  var put = traced(catalog, writer, :write, version), got = traced(catalog, reader, :read, version)
+  encoder = Subject { catalog, function: writer, side: :write, version }
+  decoder = Subject { catalog, function: reader, side: :read, version }
+  var put = encoder.best_trace(), got = decoder.best_trace()
   doubt_shifted(edit put, got.reading.altered)
   doubt_altered(put, edit got)
   if is_version_misplaced(put, got) {
@@ -78,67 +82,14 @@ pub fn layouts_of(
 
   (divided, expected) = padding.layouts(put.calls(), got.calls())
   written = compare.for_reader(divided, expected)
-
-  // The reader's other checks on such a field are checks on the version, and may refuse it.
   for slot in checked_versions(written, expected) {
-    var whole = copy got.reading.whole
-    if not got.uses.cuts.any((cut, _) => cut.step == slot.step) { whole.add(slot.step) }
-    var again = Tracer { catalog, side: :read, version }
-    again.restart(reader, State {
-      holders: Holders { source: :slot(slot) },
-      reading: Reading { whole },
-    })
-
-    if again.state.steps.any(
-      step => step.shape is :refusal or (step.doubt() == may_refuse and not got.steps.has(step))
-    ) {
-      return padding.layouts(put.calls(), again.state.calls())
+    if decoder.trace_with_checked_version(got, slot) is some(refusing) {
+      return padding.layouts(put.calls(), refusing.calls())
     }
   }
 
   (written, expected)
 }
-
-fn State.calls(self) -> Calls { Calls { steps: @steps, words: @words } }
-
-// A layout never rests on what a reader's record starts with. But that's taken to be empty, so a
-// reader that looks at it is traced again with zeros there, in case it then rejects every record.
-fn traced(catalog: Catalog, function: Function, side: Side, version: Int) -> State {
-  var tracer = Tracer { catalog, side, version }
-  tracer.run_until_settled(function)
-  if not tracer.may_use_unread { return tracer.state }
-
-  var on_empty = Tracer { catalog, side, version, unread: :zero }
-  on_empty.run_until_settled(function)
-  may_reject =
-    on_empty.state.is_refusal() or (on_empty.has_given_up() and not tracer.has_given_up())
-  if may_reject { on_empty.state } else { tracer.state }
-}
-
-// Some bits of a word may be taken for a count or the version, and then get no row of their own.
-// The function is then traced again, with that word among the `whole` ones.
-fn Tracer.run_until_settled(edit self, function: Function, whole: Set<Size> = Set()) {
-  @restart(function, State { reading: Reading { whole } })
-  if @state.reading.whole == whole and @late_version() is some(source) {
-    (first, is_guess) = (copy @state, @has_given_up())
-    @restart(function, State { holders: Holders { source }, reading: Reading { whole } })
-
-    // After an unknown step the source is only a guess, which mustn't lead to agreement.
-    if is_guess and not @state.is_refusal() { @state = first }
-  }
-
-  if @state.reading.whole != whole { @run_until_settled(function, copy @state.reading.whole) }
-}
-
-fn Tracer.restart(edit self, function: Function, take state: State) {
-  @state = state
-  @undecided = Map()
-  @run_top(function)
-}
-
-fn State.is_refusal(self) -> Bool { @steps is [Step { shape: :refusal, .. }] }
-
-fn Tracer.has_given_up(self) -> Bool { @state.steps.any(step => step.shape is :unknown(_)) }
 
 // Where a function has its record. Results count on from the parameters.
 fn Tracer.record_position(self, function: Function) -> Size? {
@@ -194,7 +145,7 @@ fn Tracer.run_top(edit self, function: Function) {
 
   // A function that always fails in this version has no layout. If part of it wasn't understood,
   // though, it may not always fail.
-  if rejection is some(site) and not @has_given_up() {
+  if rejection is some(site) and not @state.has_given_up() {
     @state.steps = [Step { shape: :refusal, site }]
     return
   }
@@ -219,7 +170,7 @@ fn Tracer.argument_for(edit self, parameter: Variable, is_record: Bool) -> Value
     return if @side is :write {
       :input(root_path(parameter.type))
     } else {
-      :pointer(@allocate(@unread))
+      :pointer(@allocate(@unread_value()))
     }
   }
 

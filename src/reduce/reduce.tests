@@ -86,7 +86,7 @@ fn reduced(source: Str, side: Side, version: Int = 1) -> Text {
   package = GoSource.load([SourceFile { name: "a.go", contents: "{prelude}\n{source}".bytes }])
   found = Catalog(package, helper_table.parse(helpers))
   function = found.function("F") else panic("the source has an F")
-  var state = traced(found, function, side, version)
+  var state = Subject { catalog: found, function, side, version }.best_trace()
   doubt_shifted(edit state, [])
   on_one_line(padding.layouts(state.calls(), Calls {}).0)
 }

@@ -26,6 +26,12 @@ type State {
   uses: Uses = Uses(),
 }
 
+fn State.calls(self) -> Calls { Calls { steps: @steps, words: @words } }
+
+fn State.is_refusal(self) -> Bool { @steps is [Step { shape: :refusal, .. }] }
+
+fn State.has_given_up(self) -> Bool { @steps.any(step => step.shape is :unknown(_)) }
+
 // One call that's under way.
 type Frame {
   function: Text,

@@ -72,7 +72,7 @@ fn Tracer.error_returned(edit self, returned: Value, site: Site) -> Value {
   error = @resolved(returned)
   if error is :nil | :error(_) | :failure(_) { return error }
   if is_failure(error) { return :failure(:unknown) }
-  if error is not :untested(_) and @has_given_up() { return error }
+  if error is not :untested(_) and @state.has_given_up() { return error }
 
   // The caller would only get the error of the function's checks.
   if @frame().may_fail { @give_up(site, may_not_succeed) }

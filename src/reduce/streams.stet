@@ -29,7 +29,7 @@ fn Tracer.is_at_start(self, stream: Value) -> Bool {
 
 // For a function that has no stream parameter.
 fn Tracer.demand_own_stream(edit self, results: [Value], site: Site) {
-  if @has_given_up() { return }
+  if @state.has_given_up() { return }
   if @state.stream is none { return @give_up(site, "no helper is used") }
   if @side is :write and not results.has(:raw_bytes(@state.steps.size)) {
     @give_up(site, "can't tell that the result is all that was written, and no more")

@@ -175,7 +175,7 @@ fn Tracer.note_bits(edit self, slot: Slot) {
   @state.uses.used.get_or_insert(slot.step, 0) |= slot.mask
 }
 
-fn Tracer.used_bits(self, step: Size) -> u64 { @state.uses.used.get(step) else 0 }
+fn State.used_bits(self, step: Size) -> u64 { @uses.used.get(step) else 0 }
 
 // This only matters if the slot doesn't end up in the record after all.
 fn Tracer.discard(edit self, value: Value) {

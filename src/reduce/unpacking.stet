@@ -89,7 +89,7 @@ fn Tracer.is_kept_whole(self, step: Size, kept: Kept) -> Bool {
 fn Tracer.name_whole(edit self, step: Size, kept: Kept) -> List<Text> {
   if @state.holders.source is some(:slot(source))
       and source.step == step
-      and (kept.size > 1 or (@used_bits(step) & ~source.mask) != 0)
+      and (kept.size > 1 or (@state.used_bits(step) & ~source.mask) != 0)
       and not source.is_whole() {
     @state.reading.whole.add(step)
   }
@@ -159,7 +159,7 @@ fn Tracer.unpack(edit self, step: Size, kept: Kept, overwritten: [Slot], is_pack
     }
   }
 
-  is_lost = (@used_bits(step) & ~covered) != 0
+  is_lost = (@state.used_bits(step) & ~covered) != 0
     or (is_packed and @state.uses.tangled.has(step))
     or (parts.is_empty() and @state.field(step).content is not :filler)
   may_use_more = @state.steps[step..].any(later => later.shape is :unknown(_))

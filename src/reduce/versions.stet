@@ -65,13 +65,13 @@ fn Tracer.take_as_version(edit self, source: Value, site: Site) -> Value {
 }
 
 // The field that turned out to be the version, if it may have been checked or computed with before
-// it reached a holder. The function then has to be traced again, knowing that from the start.
-fn Tracer.late_version(self) -> Value? {
-  source = try @state.holders.source
+// it reached a holder.
+fn State.late_version(self) -> Value? {
+  source = try @holders.source
   is_late = if source is :slot(slot) {
     (@used_bits(slot.step) & slot.mask) != 0
   } else {
-    not @state.holders.places.has(source)
+    not @holders.places.has(source)
   }
 
   if is_late { source } else { none }
