@@ -264,3 +264,7 @@ fn Tracer.has_worked_since(self, start: Mark) -> Bool {
     or @state.stores[start.stores..].any(address => address.cell < start.cells)
     or @state.checks[start.checks..].any(check => check.outcome is not :passed)
 }
+
+fn Tracer.unknown_since(self, start: Mark) -> Step? {
+  @state.steps[start.steps..].first_where(step => step.shape is :unknown(_))
+}

@@ -25,6 +25,7 @@ part flags
 part slices
 part bounds
 part loops
+part groups
 part streams
 part unread
 
