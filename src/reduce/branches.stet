@@ -11,6 +11,16 @@ type Panic { site: Site }
 type Check { doubt: Text, site: Site, outcome: CheckOutcome = :open }
 type CheckOutcome = open | passed | failed
 
+// A branch whose condition isn't the same in every run. `rest` has the statements that come next.
+type Branch {
+  test: Size,
+  condition: read Condition,
+  then: Size,
+  otherwise: Size?,
+  rest: [Size],
+  site: Site,
+}
+
 // Where one side of a branch leads. `flow` is none if it panics.
 type Attempt {
   flow: Flow?,
@@ -21,9 +31,18 @@ type Attempt {
   exits: Exits,     // how the records that aren't rejected may leave it
 }
 
+// One side of a branch, after it has been tried.
+type Arm { state: State, attempt: Attempt }
+
 // A branch that was given up on. `carries_on` is whether its first side does, and `has_field` is
 // whether both sides have one.
 type Undecided { carries_on: Bool, has_field: Bool, exits: Exits }
+
+// How the trace goes on from a branch.
+type Resolution =
+  | second_side  // the first side rejects the record, and the second is still to be run
+  | done(Flow)
+  | undecided(Undecided)
 
 fn Tracer.run_branch(
   edit self,
@@ -39,60 +58,88 @@ fn Tracer.run_branch(
   }
 
   @note_flag(condition)
-  if @undecided.get(test) is some(branch) { return @give_up_on_branch(branch, then, site) }
+  if @undecided.get(test) is some(undecided) { return @give_up_on_branch(undecided, then, site) }
 
+  match take @resolve(Branch { test, condition, then, otherwise, rest, site }) {
+    :second_side => @run_optional(otherwise, rest)
+    :done(flow) => flow
+    :undecided(undecided) => {
+      @undecided[test] = undecided
+      @give_up_on_branch(undecided, then, site)
+    }
+  }
+}
+
+// Tries the branch's sides, and leaves the state that the trace goes on from.
+fn Tracer.resolve(edit self, branch: Branch) -> Resolution {
+  first = @try_side(branch, true)
+  if first.attempt.rejects and branch.condition.skips_work_if != false {
+    @note_rejection(first.attempt)
+    @learn(branch.condition.if_false, branch.site)
+    return :second_side
+  }
+
+  second = @try_side(branch, false)
+  if second.attempt.rejects
+      and branch.condition.skips_work_if != true
+      and first.attempt.flow is some(flow) {
+    @state = take first.state
+    @note_rejection(second.attempt)
+    return :done(flow)
+  }
+
+  if @pass_over_branch(branch.condition, first, second) is some(flow) { return :done(flow) }
+
+  undecided = Undecided {
+    carries_on: first.attempt.flow == :onward,
+    has_field: first.attempt.has_field and second.attempt.has_field,
+    exits: first.attempt.exits.union(second.attempt.exits),
+  }
+
+  if branch.condition.flag is some(flag)
+      and @merge(flag, first, second, branch.rest, branch.site) is some(flow) {
+    return :done(flow)
+  }
+
+  :undecided(undecided)
+}
+
+// Runs the side that's taken when the condition has this outcome, and then puts the state back.
+fn Tracer.try_side(edit self, branch: Branch, outcome: Bool) -> Arm {
   before = copy @state
-  @note_false_variable(test, site)
-  first = @attempt(condition.if_true, then, site)
-  if first.rejects and condition.skips_work_if != false {
-    @state = before
-    @note_rejection(first)
-    @learn(condition.if_false, site)
-    return @run_optional(otherwise, rest)
+  attempt = if outcome {
+    @note_false_variable(branch.test, branch.site)
+    @attempt(branch.condition.if_true, branch.then, branch.site)
+  } else {
+    @attempt(branch.condition.if_false, branch.otherwise, branch.site)
   }
 
-  after_first = replace(edit @state, copy before)
-  second = @attempt(condition.if_false, otherwise, site)
-  if second.rejects and condition.skips_work_if != true and first.flow is some(flow) {
-    @state = after_first
-    @note_rejection(second)
-    return flow
+  Arm { state: replace(edit @state, before), attempt }
+}
+
+// Goes on past a branch whose sides end alike, and do nothing that the rest depends on. Returns
+// none, and changes nothing, for any other.
+fn Tracer.pass_over_branch(edit self, condition: Condition, first: Arm, second: Arm) -> Flow? {
+  flow = try first.attempt.flow
+  if second.attempt.flow != flow
+      or returns_new_memory(flow, @state.memory.size())
+      or first.attempt.has_worked
+      or second.attempt.has_worked
+      or condition.skips_work_if is not none {
+    return none
   }
 
-  after_second = replace(edit @state, before)
-  if first.flow == second.flow
-      and first.flow is some(flow)
-      and not returns_new_memory(flow, @state.memory.size())
-      and not first.has_worked
-      and not second.has_worked
-      and condition.skips_work_if is none {
-    @frame().may_fail = first.may_fail or second.may_fail
-    @state.uses = after_first.uses.union(after_second.uses)
+  @go_on_from_both(first, second)
 
-    // What's returned may refer to the checks that were made on the way, which have all passed.
-    @state.checks.extend(after_first.checks[@state.checks.size..])
-    return flow
-  }
+  // What's returned may refer to the checks that were made on the way, which have all passed.
+  @state.checks.extend(first.state.checks[@state.checks.size..])
+  flow
+}
 
-  if condition.flag is some(flag)
-      and @merge(
-        flag,
-        Arm { state: after_first, attempt: first },
-        Arm { state: after_second, attempt: second },
-        rest,
-        site,
-      ) is some(flow) {
-    return flow
-  }
-
-  branch = Undecided {
-    carries_on: first.flow == :onward,
-    has_field: first.has_field and second.has_field,
-    exits: first.exits.union(second.exits),
-  }
-
-  @undecided[test] = branch
-  @give_up_on_branch(branch, then, site)
+// Keeps what still counts if just one side did it.
+fn Tracer.go_on_from_both(edit self, first: Arm, second: Arm) {
+  @frame().may_fail = first.attempt.may_fail or second.attempt.may_fail
+  @state.uses = first.state.uses.union(second.state.uses)
 }
 
 // In `if !ok { return ok }`, the result is false, whatever `ok` was worked out from.
@@ -118,12 +165,12 @@ fn returns_new_memory(flow: Flow, first_cell: Size) -> Bool {
 }
 
 // The first side is still shown, since it usually has the optional fields.
-fn Tracer.give_up_on_branch(edit self, branch: Undecided, then: Size, site: Site) -> Flow {
+fn Tracer.give_up_on_branch(edit self, undecided: Undecided, then: Size, site: Site) -> Flow {
   @give_up(site, "this branch depends on something other than the version")
-  if branch.has_field { @note_field() }
-  @frame().exits = @frame().exits.union(branch.exits)
+  if undecided.has_field { @note_field() }
+  @frame().exits = @frame().exits.union(undecided.exits)
   round = @state.round
-  flow = if branch.carries_on { @run(then) } else { Flow.onward }
+  flow = if undecided.carries_on { @run(then) } else { Flow.onward }
   @state.round = round
   flow
 }

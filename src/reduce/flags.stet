@@ -2,9 +2,6 @@
 // a boolean into a number, and how a reader may turn it back.
 part of reduce
 
-// One side of a branch, after it has been tried.
-type Arm { state: State, attempt: Attempt }
-
 // Goes on as if both sides had run. Returns none, and changes nothing, if they differ in more than
 // the flag's bit.
 fn Tracer.merge(
@@ -35,8 +32,7 @@ fn Tracer.merge(
     return none
   }
 
-  @frame().may_fail = first.attempt.may_fail or second.attempt.may_fail
-  @state.uses = first.state.uses.union(second.state.uses)
+  @go_on_from_both(first, second)
   for (address, value) in stores { @store(:pointer(address), value, site) }
   flow
 }
