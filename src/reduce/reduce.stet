@@ -4,6 +4,7 @@
 // then carries on as well as it can, so that later differences are shown too.
 part traces
 part state
+part top
 part statements
 part expressions
 part numbers
@@ -61,9 +62,6 @@ type Tracer {
   undecided: Map<Size, Undecided> = Map(),
 }
 
-// A record that the function returns has no value until then.
-type Record { type: Type, value: Value? }
-
 // Returns the writer's layout and the reader's.
 pub fn layouts_of(
   catalog: Catalog,
@@ -90,103 +88,6 @@ pub fn layouts_of(
   }
 
   (written, expected)
-}
-
-// Where a function has its record. Results count on from the parameters.
-fn Tracer.record_position(self, function: Function) -> Size? {
-  var found = List<Size>()
-  for at, variable in function.parameters + function.results {
-    is_result = at >= function.parameters.size
-    can_be_record = match variable.type.kind {
-      :pointer(_) => @side is :read or not is_result
-      :struct | :slice | :byte_slice | :array(_) => is_result == (@side is :read)
-      else => false
-    }
-
-    if can_be_record and not @is_stream(variable) { found.push(at) }
-  }
-
-  if found.size == 2 and function.has_receiver and found[0] == 0 { return found[1] }
-  if found.size == 1 { found[0] } else { none }
-}
-
-fn Tracer.run_top(edit self, function: Function) {
-  record_at = @record_position(function)
-    else return @give_up(function.site, "can't tell which parameter or result is the record")
-
-  var arguments = List<Value>()
-  for at, parameter in function.parameters {
-    arguments.push(@argument_for(parameter, at == record_at))
-  }
-
-  record_type = copy (function.parameters + function.results)[record_at].type
-  @record = Record { type: record_type, value: arguments.get(record_at) }
-  has_own_stream = @state.stream is none
-  if has_own_stream
-      and @side is :read
-      and function.parameters.find_where(each => each.type.kind is :byte_slice) is some(at) {
-    arguments[at] = :raw_bytes(0)
-  }
-
-  var rejection: Site? = none
-  results = @run_function(function, arguments, function.site) catch Panic(stop) {
-    rejection = stop.site
-    on_success(function)
-  }
-
-  if ends_in_bool(function) and results.last() == :boolean(false) { rejection = function.site }
-  if ends_in_error(function) {
-    match results[results.size - 1] {
-      :nil => {}
-      :error(id) => @state.checks[id].outcome = :passed
-      :failure(_) => rejection = function.site
-      else => @give_up(function.site, may_not_succeed)
-    }
-  }
-
-  // A function that always fails in this version has no layout. If part of it wasn't understood,
-  // though, it may not always fail.
-  if rejection is some(site) and not @state.has_given_up() {
-    @state.steps = [Step { shape: :refusal, site }]
-    return
-  }
-
-  if has_own_stream { @demand_own_stream(results, function.site) }
-  if @side is :read {
-    places = @places_kept((arguments + results)[record_at], root_path(record_type))
-    @demand_checked(0)
-    @note_lost_bits()
-    @mark_unused()
-    @name_slots(places)
-  } else {
-    @demand_checked(0)
-    @add_constants(0)
-    @name_version()
-  }
-}
-
-fn Tracer.argument_for(edit self, parameter: Variable, is_record: Bool) -> Value {
-  if @holds_version(parameter.name) { return :version }
-  if is_record {
-    return if @side is :write {
-      :input(root_path(parameter.type))
-    } else {
-      :pointer(@allocate(@unread_value()))
-    }
-  }
-
-  if @is_stream(parameter) and @state.stream is none {
-    address = @allocate(:independent(:parameter))
-    @state.stream = address.cell
-    return :pointer(address)
-  }
-
-  :independent(:parameter)
-}
-
-// A struct's fields are names enough.
-fn root_path(record: Type) -> Text {
-  if record.kind is :struct | :pointer(:struct) { "" } else { "record" }
 }
 
 fn Tracer.frame(self) -> edit Frame { @state.frames[@state.frames.size - 1] }
