@@ -1,7 +1,7 @@
 // Lines two layouts up in rows, and marks what's wrong in each. Whether they agree, and where
 // they stop agreeing, doesn't depend on this.
 import ./compare
-import ./layout { Field, Step }
+import ./layout { Field, Meaning, Step }
 import ./pairing { Partners, find_partners, is_same_subject }
 
 pub table Mark      | label: Str {
@@ -149,7 +149,7 @@ fn strays_in(row: Row, writer: [Step], reader: [Step]) -> Strays {
 fn places_at(steps: [Step], position: Size?) -> List<Text> {
   if position is some(at)
       and steps[at].shape is :field(field)
-      and field.content is :value(names, _) {
+      and field.meaning.content is :value(names, _) {
     names
   } else {
     []
@@ -242,23 +242,27 @@ fn differences(put: Step, got: Step) -> List<Mark> {
 
   match (put.shape, got.shape) {
     (:field(a), :field(b)) => {
-      if marks.is_empty() and not compare.contents_match(a.content, b.content) {
+      if marks.is_empty() and not compare.contents_match(a.meaning.content, b.meaning.content) {
         marks.push(
-          if b.content is :filler | :overwritten { :missing_in_reader } else { :other_field }
+          if b.meaning.content is :filler | :overwritten {
+            :missing_in_reader
+          } else {
+            :other_field
+          }
         )
       }
 
-      if marks.is_empty() and not compare.constants_match(a.content, b.content) {
+      if marks.is_empty() and not compare.constants_match(a.meaning.content, b.meaning.content) {
         marks.push(:other_constant)
       }
 
-      if marks.is_empty() and compare.is_inverted(a, b) { marks.push(:inverted) }
+      if marks.is_empty() and compare.is_inverted(a.meaning, b.meaning) { marks.push(:inverted) }
       if not compare.widths_match(a.width, b.width) { marks.push(:other_size) }
       if not compare.orders_match(a, b) and (a.width == b.width or marks.is_empty()) {
         marks.push(:other_order)
       }
 
-      if not compare.encodings_match(a, b) { marks.push(:other_encoding) }
+      if not compare.encodings_match(a.meaning, b.meaning) { marks.push(:other_encoding) }
     }
     (:repeat(_), :repeat(_)) =>
       marks.push(if compare.is_count_in_doubt(put, got) { :uninterpreted } else { :other_count })
@@ -274,11 +278,13 @@ fn differences(put: Step, got: Step) -> List<Mark> {
 
 // Whether a reader's step could be meant for a writer's: they share a place or a constant.
 spec fn has_something_in_common(put: Step, got: Step) -> Bool {
-  put.shape is :field(a) and got.shape is :field(b) and match (a.content, b.content) {
-    (:value([], constant), :value(_, checked)) => constant is not none and constant == checked
-    (:value(names, _), :value(places, _)) => any name in names { places.has(name) }
-    else => false
-  }
+  put.shape is :field(a)
+    and got.shape is :field(b)
+    and match (a.meaning.content, b.meaning.content) {
+      (:value([], constant), :value(_, checked)) => constant is not none and constant == checked
+      (:value(names, _), :value(places, _)) => any name in names { places.has(name) }
+      else => false
+    }
 }
 
 // The writer takes one named field at `put`, the reader stores it at `got`, and neither has any
@@ -286,7 +292,7 @@ spec fn has_something_in_common(put: Step, got: Step) -> Bool {
 spec fn is_one_field(writer: [Step], reader: [Step], put: Int, got: Int) -> Bool {
   0 <= put < writer.size
     and 0 <= got < reader.size
-    and writer[put].shape is :field(Field { content: :value([_], _), .. })
+    and writer[put].shape is :field(Field { meaning: Meaning { content: :value([_], _), .. }, .. })
     and (every at in 0..reader.size {
       has_something_in_common(writer[put], reader[at]) == (at == got)
     })

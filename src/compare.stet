@@ -1,5 +1,5 @@
 // Decides whether a writer's layout and a reader's agree, and where they stop agreeing.
-import ./layout { Content, Count, Field, Order, Step, Width, version_name }
+import ./layout { Content, Count, Field, Meaning, Order, Step, Width, version_name }
 
 // `at` is the position of the first step that has no match. Both layouts match before it.
 pub type Verdict = agree | differ(at: Size) | unclear(at: Size)
@@ -39,26 +39,27 @@ fn is_doubtful(steps: [Step], at: Size) -> Bool {
 pub fn for_reader(writer: [Step], reader: [Step]) -> List<Step> {
   if reader.any(step => version_in(step) is not none) { return writer }
   writer.map(step => if step.shape is :field(field) and version_in(step) is some(number) {
-    Step { ..step, shape: :field(Field { ..field, content: :version(number) }) }
+    meaning = Meaning { ..field.meaning, content: :version(number) }
+    Step { ..step, shape: :field(Field { ..field, meaning }) }
   } else {
     step
   })
 }
 
 fn version_in(step: Step) -> Text? {
-  :field(Field { content: :value([name], number), .. }) = step.shape else return none
+  some(:value([name], number)) = step.content() else return none
   if name == version_name { number } else { none }
 }
 
 pub fn steps_match(written: Step, expected: Step) -> Bool {
   match written.shape {
     :field(put) => expected.shape is :field(got)
-      and contents_match(put.content, got.content)
-      and constants_match(put.content, got.content)
-      and not is_inverted(put, got)
+      and contents_match(put.meaning.content, got.meaning.content)
+      and constants_match(put.meaning.content, got.meaning.content)
+      and not is_inverted(put.meaning, got.meaning)
       and widths_match(put.width, got.width)
       and orders_match(put, got)
-      and encodings_match(put, got)
+      and encodings_match(put.meaning, got.meaning)
     :repeat(put) => expected.shape is :repeat(got) and counts_match(put, got)
     :end(_) => expected.shape is :end(_) and not written.is_uneven and not expected.is_uneven
     :refusal | :unknown(_) => false
@@ -87,12 +88,12 @@ pub fn constants_match(put: Content, got: Content) -> Bool {
 }
 
 // Whether just one side takes 1 to mean false.
-pub fn is_inverted(put: Field, got: Field) -> Bool {
+pub fn is_inverted(put: Meaning, got: Meaning) -> Bool {
   put.content is :value([name, ..], _) and put.inverted.has(name) != got.inverted.has(name)
 }
 
 // Only a field that both steps have can be encoded differently.
-pub fn encodings_match(put: Field, got: Field) -> Bool {
+pub fn encodings_match(put: Meaning, got: Meaning) -> Bool {
   :value([name, ..], _) = put.content else return true
   not contents_match(put.content, got.content) or put.encodings.get(name) == got.encodings.get(name)
 }
@@ -107,7 +108,7 @@ pub fn widths_match(put: Width, got: Width) -> Bool {
 // Skipped bits have no order, and nor has a single byte. But two helpers that both give an order
 // for a few bits may pack them from different ends. So may a word and a helper that gives none.
 pub fn orders_match(put: Field, got: Field) -> Bool {
-  if put.order == got.order or got.content is :filler { return true }
+  if put.order == got.order or got.meaning.content is :filler { return true }
   :bits(bits) = put.width else return false
   has_part = put.low_bit is not none or got.low_bit is not none
   (bits == 8 or (bits < 8 and not has_part))
@@ -141,7 +142,8 @@ spec fn match_up_to(writer: [Step], reader: [Step], end: Int) -> Bool {
 // The rules below say what must never happen, without using the matching rules above.
 
 spec fn is_uninterpreted(step: Step) -> Bool {
-  step.shape is :unknown(_) or (step.shape is :field(field) and field.content is :unknown(_))
+  step.shape is :unknown(_)
+    or (step.shape is :field(field) and field.meaning.content is :unknown(_))
 }
 
 pub proof fn an_uninterpreted_step_never_agrees(writer: [Step], reader: [Step], at: Size) {
@@ -151,13 +153,13 @@ pub proof fn an_uninterpreted_step_never_agrees(writer: [Step], reader: [Step], 
 }
 
 spec fn holds_only(step: Step, name: Text) -> Bool {
-  step.shape is :field(field) and field.content is :value(names, _) and names == [name]
+  step.shape is :field(field) and field.meaning.content is :value(names, _) and names == [name]
 }
 
 // The reader may keep the value in other places too.
 spec fn is_read_into(step: Step, name: Text, instead_of: Text) -> Bool {
   step.shape is :field(field)
-    and field.content is :value(names, _)
+    and field.meaning.content is :value(names, _)
     and names.has(name)
     and not names.has(instead_of)
 }
@@ -186,7 +188,7 @@ pub proof fn a_field_is_read_as_it_was_written(
   require at < writer.size, holds_only(writer[at], name)
   claim if verdict(writer, reader) is :agree and writer[at].shape is :field(put) {
     reader[at].shape is :field(got)
-      and got.content is :value(places, _)
+      and got.meaning.content is :value(places, _)
       and places.has(name)
       and (if put.width is :bits(bits) {
         got.width == :bits(bits) and (bits <= 8 or got.order == put.order)
@@ -207,7 +209,7 @@ pub proof fn no_boolean_comes_back_inverted(
 
 // A boolean on its way into a step's bit, or out of it.
 spec fn passed_through(step: Step, name: Text, truth: Bool) -> Bool {
-  if step.shape is :field(field) and field.inverted.has(name) { not truth } else { truth }
+  if step.shape is :field(field) and field.meaning.inverted.has(name) { not truth } else { truth }
 }
 
 // A float's bits are never taken for a number, or for those of a float of another size.
@@ -224,7 +226,7 @@ pub proof fn both_sides_handle_a_floats_bits_or_neither(
 
 spec fn has_float_bits(step: Step, name: Text, size: Size) -> Bool {
   step.shape is :field(field)
-    and field.encodings.get(name) is some(casts)
+    and field.meaning.encodings.get(name) is some(casts)
     and casts.has(:to_bits(size))
 }
 
@@ -268,7 +270,7 @@ spec fn counted_by(step: Step) -> [Text] {
 }
 
 spec fn places_of(step: Step) -> [Text] {
-  if step.shape is :field(field) and field.content is :value(names, _) { names } else { [] }
+  if step.shape is :field(field) and field.meaning.content is :value(names, _) { names } else { [] }
 }
 
 // The reader never counts by the wrong field. If the writer's count is the field at `source`, and
@@ -294,15 +296,15 @@ pub proof fn a_constant_is_skipped_or_expected(writer: [Step], reader: [Step], a
   require verdict(writer, reader) is :agree, at < writer.size
   claim if writer[at].shape is :field(put) and places_of(writer[at]).is_empty() {
     reader[at].shape is :field(got)
-      and (got.content is :filler
-        or (put.content is :value(_, some(constant)) | :version(constant)
-          and got.content is :value(_, some(expected))
+      and (got.meaning.content is :filler
+        or (put.meaning.content is :value(_, some(constant)) | :version(constant)
+          and got.meaning.content is :value(_, some(expected))
           and expected == constant))
   }
 }
 
 spec fn holds(step: Step, names: [Text], constant: Text) -> Bool {
-  step.shape is :field(Field { content: :value(places, some(number)), .. })
+  step.shape is :field(Field { meaning: Meaning { content: :value(places, some(number)), .. }, .. })
     and places == names
     and number == constant
 }
@@ -352,8 +354,10 @@ pub proof fn only_the_version_depends_on_the_reader(writer: [Step], reader: [Ste
 // Whether or not the field has a name, the reader doesn't reject the only value that's written.
 pub proof fn no_field_is_held_to_two_constants(writer: [Step], reader: [Step], at: Size) {
   require verdict(writer, reader) is :agree, at < writer.size
-  claim if writer[at].shape is :field(Field { content: :value(_, some(written)), .. })
-      and reader[at].shape is :field(Field { content: :value(_, some(expected)), .. }) {
+  claim if writer[at].shape
+        is :field(Field { meaning: Meaning { content: :value(_, some(written)), .. }, .. })
+      and reader[at].shape
+        is :field(Field { meaning: Meaning { content: :value(_, some(expected)), .. }, .. }) {
     written == expected
   }
 }
@@ -362,7 +366,7 @@ pub proof fn nothing_is_read_in_another_byte_order(writer: [Step], reader: [Step
   require verdict(writer, reader) is :agree, at < writer.size
   claim if writer[at].shape is :field(put)
       and reader[at].shape is :field(got)
-      and got.content is not :filler {
+      and got.meaning.content is not :filler {
     (put.order, got.order) is not (:big, :little) | (:little, :big)
       and (got.order == put.order or (put.width is :bits(bits) and bits <= 8))
   }
@@ -374,7 +378,7 @@ pub proof fn a_part_is_read_from_the_same_end(writer: [Step], reader: [Step], at
   claim if writer[at].shape is :field(put)
       and reader[at].shape is :field(got)
       and (put.low_bit, got.low_bit) is not (none, none)
-      and got.content is not :filler {
+      and got.meaning.content is not :filler {
     got.order == put.order
       or (put.width == :bits(8) and (put.order, got.order) is (:unordered, _) | (_, :unordered))
   }
@@ -394,7 +398,7 @@ pub proof fn an_uneven_group_never_agrees(writer: [Step], reader: [Step], at: Si
 
 spec fn is_plain(step: Step) -> Bool {
   match step.shape {
-    :field(field) => (field.content is :filler | :value([_, ..], _) | :value(_, some(_)))
+    :field(field) => (field.meaning.content is :filler | :value([_, ..], _) | :value(_, some(_)))
       and (if field.width is :bytes(count) { count is :fixed(_) | :field([_, ..]) })
     :repeat(count) => count is :fixed(_) | :field([_, ..])
     :end(_) => not step.is_uneven

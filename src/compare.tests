@@ -60,8 +60,13 @@ test "a version that both sides refuse isn't agreed on" {
 
 test "a part only matches a helper without an order if that skips or handles a whole byte" {
   bits: Size = each(1, 4, 8)
-  part =
-    step(:field(Field { width: :bits(bits), order: :big, content: :value([], "1"), low_bit: 0 }))
+  part = step(:field(Field {
+    width: :bits(bits),
+    order: :big,
+    meaning: Meaning { content: :value([], "1") },
+    low_bit: 0,
+  }))
+
   plain = holding(:value([], "1"), :bits(bits), :unordered)
   expect steps_match(part, plain) == (bits == 8) and steps_match(plain, part) == (bits == 8)
   expect steps_match(part, holding(:filler, :bits(bits), :unordered))

@@ -43,12 +43,17 @@ pub fn Cast.inverse(self) -> Cast {
 // For each place in the record that has any, the casts that lead from there to the stream.
 pub type Encodings = Map<Text, List<Cast>>
 
-pub data Field {
-  width: Width,
-  order: Order,
+// What a field, or a part of a word, stands for.
+pub data Meaning {
   content: Content,
   inverted: List<Text> = [],  // the booleans among its names that are false when it's 1
   encodings: Encodings = Map(),
+}
+
+pub data Field {
+  width: Width,
+  order: Order,
+  meaning: Meaning,
   low_bit: Size? = none,  // in its word, if it's only a part of that
 }
 
@@ -69,10 +74,16 @@ pub data Step {
   origin: Size = 0,             // its position before words were divided
 }
 
+// Returns none unless it's a field.
+pub fn Step.content(self) -> read Content? {
+  if @shape is :field(field) { field.meaning.content } else { none }
+}
+
 // Why this step couldn't be interpreted, if it couldn't.
 pub fn Step.doubt(self) -> Text? {
   match @shape {
-    :unknown(reason) | :field(Field { content: :unknown(reason), .. }) => reason
+    :unknown(reason) | :field(Field { meaning: Meaning { content: :unknown(reason), .. }, .. }) =>
+      reason
     :field(_) | :repeat(_) | :end(_) | :refusal => none
   }
 }

@@ -47,7 +47,7 @@ pub fn find_partners(writer: [Step], reader: [Step]) -> Partners {
 // A constant shares a row with the first step that it matches, which may not be its partner. That
 // one mustn't then look as if it had moved, so it gets another partner, or none.
 pub fn Partners.note_row(edit self, writer: [Step], reader: [Step], left: Size, right: Size) {
-  is_constant = writer[left].shape is :field(Field { content: :value([], _) | :version(_), .. })
+  is_constant = writer[left].content() is some(:value([], _) | :version(_))
   if not (@are_names_in_order and is_constant and is_same_subject(writer[left], reader[right])) {
     return
   }
@@ -82,17 +82,16 @@ pub fn Partners.are_both_missing(self, put: Step, got: Step) -> Bool {
 }
 
 fn Partners.is_surplus(self, step: Step) -> Bool {
-  step.shape is :field(Field { content: :value([], some(constant)), .. })
-    and @shared_constants.has(constant)
+  step.content() is some(:value([], some(constant))) and @shared_constants.has(constant)
 }
 
 fn is_named(step: Step) -> Bool {
-  step.shape is :field(Field { content: :value([name, ..], _), .. }) and name != version_name
+  step.content() is some(:value([name, ..], _)) and name != version_name
 }
 
 pub fn is_same_subject(put: Step, got: Step) -> Bool {
   match (put.shape, got.shape) {
-    (:field(a), :field(b)) => compare.contents_match(a.content, b.content)
+    (:field(a), :field(b)) => compare.contents_match(a.meaning.content, b.meaning.content)
     (:end(_), :end(_)) => true
     else => compare.steps_match(put, got)
   }
@@ -124,7 +123,7 @@ type Subject = place(Text) | constant(Text) | rounds(Size) | counted_by(Text)
 fn subjects(step: Step) -> List<Subject> {
   match step.shape {
     :field(field) => {
-      :value(names, constant) = field.content else return []
+      :value(names, constant) = field.meaning.content else return []
       var found = names.map(name => Subject.place(name))
       if constant is some(text) { found.push(:constant(text)) }
       found
@@ -288,7 +287,7 @@ fn Partners.join_padding(edit self, writer: [Step], reader: [Step]) {
 fn left_over(steps: [Step], partners: [Size?], is_wanted: fn(Content) -> Bool) -> List<Size> {
   var found = List<Size>()
   for at, step in steps {
-    if partners[at] is none and step.shape is :field(field) and is_wanted(field.content) {
+    if partners[at] is none and step.shape is :field(field) and is_wanted(field.meaning.content) {
       found.push(at)
     }
   }

@@ -2,7 +2,7 @@
 import unicode
 import ./align { Row }
 import ./findings { Comparison, Finding }
-import ./layout { Count, Field, Site, Step, version_name }
+import ./layout { Count, Field, Meaning, Site, Step, version_name }
 import ./offsets
 
 pub fn of(finding: Finding) -> Text {
@@ -105,7 +105,7 @@ fn place(site: Site) -> Text { "{site.file}:{site.line}" }
 
 pub fn subject(step: Step) -> Text {
   match step.shape {
-    :field(field) => holding(field)
+    :field(field) => holding(field.meaning)
     :repeat(count) => "repeat {amount(count)} \{"
     :end(_) => "}"
     :refusal => "(refuses)"
@@ -113,11 +113,11 @@ pub fn subject(step: Step) -> Text {
   }
 }
 
-fn holding(field: Field) -> Text {
-  match field.content {
-    :value(names, none) => listed(names, field.inverted)
+fn holding(meaning: Meaning) -> Text {
+  match meaning.content {
+    :value(names, none) => listed(names, meaning.inverted)
     :value([], some(constant)) => "= {constant}"
-    :value(names, some(constant)) => "{listed(names, field.inverted)} = {constant}"
+    :value(names, some(constant)) => "{listed(names, meaning.inverted)} = {constant}"
     :version(constant) => "{version_name} = {constant}"
     :filler => "(unused)"
     :overwritten => "(overwritten)"
@@ -168,9 +168,9 @@ fn Presence.note(self, step: Step) -> Text {
 
 // A named field's constant is left out, since the version's own field has another in each version.
 fn identity(step: Step) -> Text {
-  match step.shape {
-    :field(Field { content: :value([name, ..], _), .. }) => "{place(step.site)} {name}"
-    :field(Field { content: :version(_), .. }) => "{place(step.site)} {version_name}"
+  match step.content() {
+    some(:value([name, ..], _)) => "{place(step.site)} {name}"
+    some(:version(_)) => "{place(step.site)} {version_name}"
     else => "{place(step.site)} {subject(step)}"
   }
 }

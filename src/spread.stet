@@ -28,7 +28,9 @@ fn placed(calls: Calls) -> List<Call> {
   var found = List<Call>(), start: i128 = 0
   for at, step in calls.steps {
     var word: Word? = copy calls.words.get(at)
-    if word is none and step.shape is :field(Field { width: :bits(_), content: :filler, .. }) {
+    if word is none
+        and step.shape is :field(Field { width: :bits(_), .. })
+        and step.content() is some(:filler) {
       word = Word {}
     }
 
@@ -97,7 +99,7 @@ fn Call.opposite(self, others: [Call]) -> List<Part> {
     if end <= @start or start >= @end() { continue }
     (from, to) = (Int(max(start, @start) - @start), Int(min(end, @end()) - @start))
     low = if @is_little() { from } else { @bits - to }
-    found.push(Part { low, end: low + to - from, content: row.content })
+    found.push(Part { low, end: low + to - from, meaning: row.meaning })
   }
 
   found
@@ -130,7 +132,7 @@ fn spots(calls: [Call]) -> Map<Text, Spot> {
   var found = Map<Text, Spot>()
   for at, call in calls {
     for (start, end, row) in call.placed_rows() {
-      :value(names, _) = row.content else continue
+      :value(names, _) = row.meaning.content else continue
       spot = Spot { call: at, low: if call.is_little() { start } else { end } }
       for name in names { _ = found.get_or_insert(name, spot) }
     }

@@ -1,10 +1,11 @@
+import ./layout { Meaning }
 import ./offsets
 import ./report
 import ./samples { holding, named, repeat, step }
 
 // A packed byte with a field in its lowest bits.
 fn byte_with(name: Str, end: Size, fixed: u64? = none) -> (Step, Word?) {
-  parts: List<Part> = [Part { low: 0, end, content: :value([name], none) }]
+  parts: List<Part> = [Part { low: 0, end, meaning: Meaning { content: :value([name], none) } }]
   (holding(:unknown("it's packed"), :bits(8)), Word { parts, fixed, is_packed: true })
 }
 

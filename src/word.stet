@@ -1,13 +1,11 @@
 // A word is a fixed-width number that one helper call handles. This divides one into rows.
-import ./layout { Content, Encodings, Field, version_name }
+import ./layout { Content, Field, Meaning, version_name }
 
 // Bits count from the word's lowest, and `end` is the first that's above the part.
 pub data Part {
   low: Size,
   end: Size,
-  content: Content,
-  inverted: List<Text> = [],
-  encodings: Encodings = Map(),
+  meaning: Meaning,
   is_cut: Bool = false,  // it has lost its highest bits, so the zeros above it don't stand for them
 }
 
@@ -26,7 +24,7 @@ pub fn Word.widen(edit self, opposite: [Part]) {
   starts = @parts.map(part => part.low)
   for edit part in @parts {
     field = opposite.first_where(each => each.has(part.end - 1)) else continue
-    if part.is_cut or not takes_in(field.content, part.content) { continue }
+    if part.is_cut or not takes_in(field.meaning.content, part.meaning.content) { continue }
     while part.end < field.end and not starts.has(part.end) and ((fixed >> part.end) & 1) == 0 {
       part.end += 1
     }
@@ -55,14 +53,7 @@ pub fn Word.rows(self, whole: Field, bits: Size, opposite: [Part]) -> List<Field
     }
 
     part = @part_from(low, bits, opposite)
-    row = Field {
-      ..whole,
-      width: :bits(part.end - low),
-      content: part.content,
-      inverted: part.inverted,
-      encodings: part.encodings,
-      low_bit: none,
-    }
+    row = Field { ..whole, width: :bits(part.end - low), meaning: part.meaning, low_bit: none }
 
     if part.end - low < bits {
       rows.push(Field {
@@ -72,7 +63,7 @@ pub fn Word.rows(self, whole: Field, bits: Size, opposite: [Part]) -> List<Field
       })
     } else {
       // An undivided constant keeps its sign.
-      rows.push(if @parts.is_empty() { Field { ..row, content: whole.content } } else { row })
+      rows.push(if @parts.is_empty() { Field { ..row, meaning: whole.meaning } } else { row })
     }
 
     low = part.end
@@ -106,11 +97,11 @@ fn Word.part_from(self, low: Size, bits: Size, opposite: [Part]) -> Part {
   content: Content = if @fixed is some(fixed) {
     :value([], layout.spelled((fixed <<% (64 - end)) >> (64 - end + low)))
   } else if @may_use_more
-      and opposite.any(part => part.has(low) and part.content is :value([_, ..], _)) {
+      and opposite.any(part => part.has(low) and part.meaning.content is :value([_, ..], _)) {
     :unknown("can't tell whether a later step uses these bits")
   } else {
     :filler
   }
 
-  Part { low, end, content }
+  Part { low, end, meaning: Meaning { content } }
 }

@@ -3,11 +3,11 @@ import ./report
 import ./samples
 
 fn part(name: Str, low: Size, end: Size) -> Part {
-  Part { low, end, content: :value([name], none) }
+  Part { low, end, meaning: Meaning { content: :value([name], none) } }
 }
 
 fn shown(word: Word, opposite: [Part], order: Order = :big) -> Text {
-  word.rows(Field { width: :bits(8), order, content: :filler }, 8, opposite)
+  word.rows(Field { width: :bits(8), order, meaning: Meaning { content: :filler } }, 8, opposite)
     .map(row => "{report.subject(samples.step(:field(row)))}:{report.size(row)}")
     .join("; ")
 }
@@ -40,6 +40,11 @@ test "a part gets the zeros above it, up to the end of the reader's field, a 1 o
   expect widened(Word { parts: [low, part("B", 6, 8)], fixed: 0 }, part("A", 0, 8))
     == "B:2 big; A:6 big"
 
-  other = each(part("A", 0, 1), part("B", 2, 8), Part { low: 0, end: 8, content: :filler })
+  other = each(part("A", 0, 1), part("B", 2, 8), Part {
+    low: 0,
+    end: 8,
+    meaning: Meaning { content: :filler },
+  })
+
   expect widened(Word { parts: [low], fixed: 0 }, other) == "= 0:6 big; A:2 big"
 }

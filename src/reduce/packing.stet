@@ -8,17 +8,20 @@ fn Tracer.write(edit self, step: Size, value: Value, type: Type) {
   width = copy @state.field(step).width
   whole = plain(value)
   @state.writing.last_written = Written { step, value, type }
-  @set_content(step, @content_written(@contents(whole), width))
-  @state.field(step).inverted = inverted_in(whole)
-  @state.field(step).encodings = @encodings_written(step, whole)
+  @state.field(step).meaning = @meaning_written(step, whole, width)
   @note_written(whole, room_in(width, type))
   if width is :bits(size) and size <= 64 and @bits_of(value, type) is some(bits) {
     @pack(step, bits, size, type)
   }
 }
 
-fn inverted_in(source: Value) -> List<Text> {
-  if source is :flag(:input(path), true) { [path] } else { [] }
+// `source` is all that the step is given, or one part of that.
+fn Tracer.meaning_written(self, step: Size, source: Value, width: Width) -> Meaning {
+  Meaning {
+    content: @content_written(@contents(source), width),
+    inverted: if source is :flag(:input(path), true) { [path] } else { [] },
+    encodings: @encodings_written(step, source),
+  }
 }
 
 fn Tracer.note_written(edit self, source: Value, room: Size) {
@@ -49,9 +52,7 @@ fn Tracer.pack(edit self, step: Size, given: Bits, size: Size, type: Type) {
   parts = bits.runs.map(run => Part {
     low: run.low(),
     end: run.end(),
-    content: @content_written(run.source, :bits(run.end() - run.low())),
-    inverted: inverted_in(run.source),
-    encodings: @encodings_written(step, run.source),
+    meaning: @meaning_written(step, run.source, :bits(run.end() - run.low())),
     is_cut: run.is_cut and @number(run.source) is none,  // A known number fits, or else is a `?`.
   })
 
@@ -61,8 +62,9 @@ fn Tracer.pack(edit self, step: Size, given: Bits, size: Size, type: Type) {
 
 // Names the first two that share a bit, among the parts and the fixed ones.
 fn overlap(parts: [Part], ones: u64) -> Text? {
-  var named =
-    parts.map(part => (name_of(part.content), bits.lowest(part.end) ^ bits.lowest(part.low)))
+  var named = parts.map(
+    part => (name_of(part.meaning.content), bits.lowest(part.end) ^ bits.lowest(part.low))
+  )
   named.push((name_of(:filler), ones))
   named.sort_by(each => each.0.lower_ascii())
   for at, (first, mask) in named {
@@ -81,29 +83,29 @@ fn name_of(content: Content) -> Text {
 // Changes what a step holds, and what each of its parts does.
 fn State.edit_contents(edit self, step: Size, change: fn(Content) -> Content?) {
   :field(field) = edit @steps[step].shape else return
-  if change(field.content) is some(content) { field.content = content }
+  if change(field.meaning.content) is some(content) { field.meaning.content = content }
   edit word = @words.get(step) else return
   for edit part in word.parts {
-    if change(part.content) is some(content) { part.content = content }
+    if change(part.meaning.content) is some(content) { part.meaning.content = content }
   }
 }
 
 // Makes a whole word one `?`.
 fn State.doubt_word(edit self, step: Size, reason: Str) {
-  @field(step).content = :unknown(reason)
+  @field(step).meaning.content = :unknown(reason)
   _ = @words.swap_remove(step)
 }
 
 // Whether the step has this field, in fewer bits than `size`.
 fn State.has_piece_of(self, step: Size, name: Str, size: Size) -> Bool {
-  :field(Field { width: :bits(end), content, .. }) = @steps[step].shape else return false
+  :field(Field { width: :bits(end), meaning, .. }) = @steps[step].shape else return false
   parts: List<Part> = if @words.get(step) is some(word) {
     word.parts
   } else {
-    [Part { low: 0, end, content }]
+    [Part { low: 0, end, meaning }]
   }
 
-  parts.any(part => part.end - part.low < size and name_of(part.content) == name)
+  parts.any(part => part.end - part.low < size and name_of(part.meaning.content) == name)
 }
 
 // A field that's written without its lowest bits may be split. Unless the reader puts it back in

@@ -38,7 +38,7 @@ import ../go_source {
 }
 import ../helper_table { Side }
 import ../layout {
-  Boundary, Cast, Content, Count, Encodings, Field, Shape, Site, Step, Width, version_name,
+  Boundary, Cast, Content, Count, Encodings, Field, Meaning, Shape, Site, Step, Width, version_name,
 }
 import ../memory {
   Address, Amount, Fact, Identity, Key, Memory, Origin, Place, Room, Slot, Value, exactly, plain,

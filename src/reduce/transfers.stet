@@ -27,7 +27,7 @@ fn Tracer.transfer(
     }
 
     content: Content = if helper.payload is :padding { :filler } else { :unknown(not_kept) }
-    step = @emit(:field(Field { width, order: helper.order, content }), site)
+    step = @emit(:field(Field { width, order: helper.order, meaning: Meaning { content } }), site)
     slot = Slot { step }
     if helper.payload is :destination(at)
         and function.parameters[at].type.kind is :pointer(:integer(_, _))
@@ -153,7 +153,7 @@ fn State.field(self, step: Size) -> edit Field {
 }
 
 fn Tracer.set_content(edit self, step: Size, take content: Content) {
-  @state.field(step).content = content
+  @state.field(step).meaning.content = content
 }
 
 fn Tracer.note_use(edit self, value: Value) {
@@ -168,7 +168,9 @@ fn Tracer.note_possible_use(edit self, value: Value) {
   if value is :blank { @may_use_unread = true }
   slot = @state.memory.slot_behind(value) else return
   @note_bits(slot)
-  if @state.field(slot.step).content is :filler { @set_content(slot.step, :unknown(not_kept)) }
+  if @state.field(slot.step).meaning.content is :filler {
+    @set_content(slot.step, :unknown(not_kept))
+  }
 }
 
 fn Tracer.note_bits(edit self, slot: Slot) {

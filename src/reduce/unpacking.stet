@@ -102,14 +102,18 @@ fn Tracer.name_whole(edit self, step: Size, kept: Kept) -> List<Text> {
     }
   }
 
-  @set_content(step, @content_read(slots, places))
-  @state.field(step).inverted = inverted_among(places)
-  @state.field(step).encodings = @encodings_of(places)
+  meaning = @meaning_read(slots, places)
+  @state.field(step).meaning = meaning
   paths_of(places)
 }
 
-fn inverted_among(places: [Place]) -> List<Text> {
-  paths_of(places.filter(place => place.form is :flag(true)))
+// For the slots of one row, and the places that they end up in.
+fn Tracer.meaning_read(edit self, slots: [Slot], places: [Place]) -> Meaning {
+  Meaning {
+    content: @content_read(slots, places),
+    inverted: paths_of(places.filter(place => place.form is :flag(true))),
+    encodings: @encodings_of(places),
+  }
 }
 
 fn Tracer.content_read(edit self, slots: [Slot], places: [Place]) -> Content {
@@ -129,22 +133,24 @@ fn Tracer.unpack(edit self, step: Size, kept: Kept, overwritten: [Slot], is_pack
   var parts = List<Part>(), covered: u64 = ~bits.lowest(size)
   for slot, places in kept {
     if @is_passed_over(slot, kept) { continue }
-    var part = part_at(slot, size, @content_read([slot], places))
-    part.inverted = inverted_among(places)
-    part.encodings = @encodings_of(places)
+    var part = part_at(slot, size, @meaning_read([slot], places))
 
     // The writer's constant parts have no sign.
-    if part.content is :value([], _)
+    if part.meaning.content is :value([], _)
         and @number(:slot(slot)) is some(number)
         and number < 0
         and not slot.is_whole() {
-      part.content = :value([], layout.spelled(u64.wrap(number) & bits.lowest(part.end - part.low)))
+      part.meaning.content =
+        :value([], layout.spelled(u64.wrap(number) & bits.lowest(part.end - part.low)))
     }
 
     // Two fields that each cut out these bits are two parts. A copy of one, or a length, isn't.
     fields = places.filter(place => not place.path.starts_with("len("))
     if fields.size > 1 and @state.uses.cut_twice.has(slot) {
-      parts.extend(fields.map(place => Part { ..part, content: :value([place.path], none) }))
+      for place in fields {
+        part.meaning.content = :value([place.path], none)
+        parts.push(part)
+      }
     } else {
       parts.push(part)
     }
@@ -154,19 +160,19 @@ fn Tracer.unpack(edit self, step: Size, kept: Kept, overwritten: [Slot], is_pack
 
   for slot in overwritten {
     if slot.step == step and (slot.mask & covered) == 0 {
-      parts.push(part_at(slot, size, :overwritten))
+      parts.push(part_at(slot, size, Meaning { content: :overwritten }))
       covered |= slot.mask
     }
   }
 
   is_lost = (@state.used_bits(step) & ~covered) != 0
     or (is_packed and @state.uses.tangled.has(step))
-    or (parts.is_empty() and @state.field(step).content is not :filler)
+    or (parts.is_empty() and @state.field(step).meaning.content is not :filler)
   may_use_more = @state.steps[step..].any(later => later.shape is :unknown(_))
   doubt: Text? = if is_lost { not_kept } else { none }
   if (overlap(parts, 0) else doubt) is some(reason) {
     if is_packed { return @set_content(step, :unknown(reason)) }
-    parts = [Part { low: 0, end: size, content: :unknown(reason) }]
+    parts = [Part { low: 0, end: size, meaning: Meaning { content: :unknown(reason) } }]
   }
 
   @state.words[step] = Word { parts, is_packed, may_use_more }
@@ -180,8 +186,8 @@ fn Tracer.is_passed_over(self, slot: Slot, kept: Kept) -> Bool {
     and kept.any((other, places) => slot.is_inside(other) and @is_kept(other, places))
 }
 
-fn part_at(slot: Slot, size: Size, take content: Content) -> Part {
-  Part { low: slot.mask.trailing_zeros(), end: min(slot.mask.bit_width(), size), content }
+fn part_at(slot: Slot, size: Size, take meaning: Meaning) -> Part {
+  Part { low: slot.mask.trailing_zeros(), end: min(slot.mask.bit_width(), size), meaning }
 }
 
 // A boolean that's compared with some other constant may come back inverted, and a number that's

@@ -109,7 +109,7 @@ fn State.name_version_by_place(edit self) {
 fn checked_versions(writer: [Step], reader: [Step]) -> List<Slot> {
   var found = List<Slot>()
   for at, step in writer {
-    if step.shape is :field(Field { content: :version(_), .. })
+    if step.content() is some(:version(_))
         and reader.get(at) is some(opposite)
         and compare.steps_match(step, opposite) {
       found.push(slot_of(opposite))
