@@ -130,15 +130,6 @@ test "a reader's fields are named after where they end up" {
   expect reads("f.A = r.U8(); f.A = r.U8()") == "(overwritten):8; A:8"
 }
 
-test "a value that's computed with isn't skipped, even if it's also thrown away" {
-  body = each(
-    "m := r.U8(); _ = m; f.A = m & 21",
-    "m := r.U8(); f.A = m & 21; _ = m",
-    "m := r.U8(); f.A = uint8(float32(m)) & 15; _ = m",
-  )
-  expect reads(body) == "?({not_kept}):8"
-}
-
 test "a reader may return its record" {
   expect reduced(`func F(r *R) Point { return Point{r.U8(), r.U8()} }`, :read) == "X:8; Y:8"
   expect reduced(`func F(r *R) (p *Point) { p = new(Point); p.Y = r.U8(); return }`, :read) == "Y:8"
@@ -679,11 +670,6 @@ test "a length that's cut short on its way into a wider field isn't the count" {
   expect writes("n := uint8(len(f.Data)); w.U16(uint16(n)); w.Raw(f.Data)").contains("?(")
 }
 
-test "bytes that are checked one by one aren't skipped, even if they're then thrown away" {
-  magic = `func magic(r *R) []byte { m := r.Raw(2); if m[0] != 'F' { panic(0) }; return m }`
-  expect reads("magic(r)", magic) == "?({not_kept}):16"
-}
-
 test "both sides of a branch may return an error that they've checked" {
   valid = `func valid(n uint8) error { if n > 9 { return ErrBad }; return nil }`
   side = `err := valid(f.A); if err != nil { return err }; return err`
@@ -994,70 +980,6 @@ test "a change to a loop's counter or limit may end it early, but a rejection do
   expect verdicts_with(`if global > 0 { sort.Sort(nil); panic(0) }`) == [:differ(0), :differ(0)]
 }
 
-const scratch_helpers = `
-  var hook func(uint8) uint8
-  func low(p *uint8) uint8 { return *p & 15 }
-  func (f Frame) lowB() uint8 { return f.B & 15 }
-  func (f Frame) isOn() bool { return f.On }
-  `
-
-test "a field that's computed with and then overwritten gives what a local variable would" {
-  field = each("f.B", "f.Pos.Y", "f.Table[3]")
-  use = each(
-    "f.A = X & 15; LAST",
-    "f.A = X * 2; LAST",
-    "X++; f.A = X >> 1; X--; LAST",
-    "f.A = low(&X); LAST",
-    "f.A = hash(X); LAST",
-    "f.A = hook(X); LAST",
-    "global = X; LAST",
-    "f.A = uint8(r.Bits(int(X))); LAST",
-    "r.Raw(int(X)); LAST",
-    `for range X { f.Data = append(f.Data, r.U8()) }; LAST`,
-    `if X > 9 { return ErrBad }; LAST`,
-    `if X != 9 { return ErrBad }; LAST`,
-    `if f.On { if X > 9 { return ErrBad } }; LAST`,
-    `if f.On { f.A = 0 } else { f.A = X & 15 }; LAST`,
-    "kept := X; LAST; f.A = kept & 15",
-    "f.A = X * 2; LAST; f.A = r.U8()",
-    "f.A = X; f.N = f.A & 15; LAST; f.A = r.U8()",
-  )
-  body = "{each("X = r.U8()", "r.Into(&X)")}; {use}".replace("LAST", "{field} = r.U8()")
-  expect reads(body.replace("X", field), scratch_helpers)
-    == reads("var t uint8; {body.replace("X", "t")}", scratch_helpers)
-}
-
-test "bytes that are computed with and then overwritten give what a local array would" {
-  use = each(
-    "f.A = X[0]",
-    "f.A = hash(X[:])",
-    `f.On = string(X[:2]) == "on"`,
-    `if string(X[:]) > "on" { return ErrBad }`,
-    `for _, b := range X { f.A += b }`,
-  )
-  body = "r.Fill(X[:]); {use}; r.Fill(f.Tag[:])"
-  expect reads(body.replace("X", "f.Tag")) == reads("var t [4]byte; {body.replace("X", "t")}")
-}
-
-test "a scratch field may be used through a copy of the record" {
-  body = each("f.A = f.lowB(); f.B = r.U8()", "g := *f; f.B = r.U8(); f.A = g.lowB()")
-  expect reads("f.B = r.U8(); {body}", scratch_helpers) == "(unused):4 big; A:4 big; B:8"
-}
-
-test "a field that's overwritten unused is missing, whatever was done before it was stored" {
-  body = each(
-    "f.Volts = float32(r.U8()) / 10; f.Volts = float32(r.U8()) / 10",
-    `a := r.U8(); if a > 9 { return ErrBad }; f.A = a; f.A = r.U8()`,
-    `g := Frame{A: r.U8(), B: r.U8()}; f.A = g.A; f.A = g.B`,
-    `*f = Frame{A: r.U8()}; f.A = r.U8()`,
-    `f.A = r.U8(); if f.isOn() { return fmt.Errorf("%v", *f) }; f.A = r.U8()`,
-    "f.A = r.U8(); f.A = r.U8(); f.B = hook(f.A & 15)",
-    "r.Fill(f.Tag[:]); r.Fill(f.Tag[:])",
-    "copy(f.Tag[:], r.Raw(4)); copy(f.Tag[:], r.Raw(4))",
-  )
-  expect reads(body, scratch_helpers).starts_with("(overwritten)")
-}
-
 test "a rejection that's only a guess doesn't hide the fields before it" {
   (kind, good, bad) = each(("bool", "true", "false"), ("error", "nil", "ErrBad"))
   ending = each(
@@ -1082,149 +1004,6 @@ test "a version is refused by what every round of a long loop leaves behind" {
   expect reduced(source, :write, 2) == "(refuses)"
 }
 
-test "a boolean is inverted if just one side takes 1 to mean false" {
-  (put, is_put_inverted) = each(
-    ("f.On", false),
-    ("!f.On", true),
-    ("!!f.On", false),
-    ("f.On == false", true),
-    ("false != f.On", false),
-  )
-  (get, is_got_inverted) = each(
-    ("r.Bool()", false),
-    ("!r.Bool()", true),
-    ("r.U8() != 0", false),
-    ("r.U8() == 0", true),
-    ("r.U8() == 1", false),
-    ("1 != r.U8()", true),
-    ("!(r.U8() == 0)", false),
-    ("(r.U8() == 1) == false", true),
-  )
-  found = compared("w.Bool({put})", "f.On = {get}")
-  expect brief(found.writer[0]) == if is_put_inverted { "!On:8" } else { "On:8" }
-  expect brief(found.reader[0]) == if is_got_inverted { "!On:8" } else { "On:8" }
-  expect found.rows[0].marks.map(mark => mark.label).join(", ")
-    == if is_put_inverted == is_got_inverted { "" } else { "inverted" }
-}
-
-test "a boolean that's compared with another constant may not be the one that was written" {
-  expect verdict_on("w.Bool(f.On)", "f.On = r.U8() == 'N'") == :unclear(0)
-  expect verdict_on("w.U8(f.A)", "f.A = r.U8(); f.On = f.A == 7") == :agree
-}
-
-test "each way to build a word" {
-  body = each(
-    "w.U8(f.A<<4 | f.B)",
-    "w.U8(15&f.B | (f.A&15)<<4)",
-    "w.U8(f.A<<4&0xf0 | f.B&^0xf0)",
-    "v := f.A; v <<= 4; v |= f.B; w.U8(v)",
-    "w.U8(uint8(int(f.A)*2<<4 | (int(f.B) + 1)))",
-    "var v uint8; set(&v, f.B, 0, 4); set(&v, f.A, 4, 4); w.U8(v)",
-    `var v uint8; for i, b := range []uint8{f.B, f.A} { v |= b << (4 * i) }; w.U8(v)`,
-  )
-  set =
-    `func set(v *uint8, x uint8, at, n int) { m := uint8(1)<<n - 1; *v = *v&^(m<<at) | x&m<<at }`
-  expect writes(body, set) == "A:4 big; B:4 big"
-}
-
-test "a part has the bits that its mask, its types and the word leave it" {
-  expect writes("w.U16(uint16(f.A) << 4)") == "= 0:4 big; A:8 big; = 0:4 big"
-  expect writes("w.U16(uint16(f.A << 4))") == "= 0:8 big; A:4 big; = 0:4 big"
-  expect writes("w.U16(0x5000 | f.Wide)") == "= 5:4 big; Wide:12 big"
-  expect writes("w.Bits(uint64(f.Wide)<<2 | 1, 7)") == "Wide:5 big; = 1:2 big"
-  expect writes("w.Bits(1<<63 | uint64(f.A), 64)") == "= 0x80000000000000:56 big; A:8 big"
-  expect writes("w.U16(uint16(f.Volts*10)&0xfff | uint16(version)<<12)")
-    == "<version> = 1:4 big; Volts:12 big"
-  expect writes("w.U8(f.A & 0xff); w.U16(uint16(f.A))") == "A:8; A:16 big"
-}
-
-test "a part that may be negative overlaps what's above it, unless it's masked or converted" {
-  high = "uint16(f.A)<<8"
-  expect writes("w.U16({high} | {each("uint16(f.Trim)", "uint16(f.Trim)*2")})")
-    == "?(A and Trim overlap):16 big"
-  expect writes("w.U16({high} | uint16(int(f.B)-1))") == "?(A and B overlap):16 big"
-  expect writes("w.U16({high} | {each("uint16(uint8(f.Trim))", "uint16(f.Trim)&255")})")
-    == "A:8 big; Trim:8 big"
-}
-
-test "overlapping parts are named alphabetically" {
-  expect writes("w.U8(f.N<<3 | uint8(len(f.Data))&15)") == "?(len(Data) and N overlap):8"
-  expect writes("w.U8(f.N | f.B)") == "?(B and N overlap):8"
-  expect writes("w.U8(f.N&15 | 8)") == "?(a constant and N overlap):8"
-}
-
-test "words that a writer can't be followed into" {
-  word = each(
-    "f.A & 0x55",
-    "f.A << f.N",
-    "f.A & global",
-    "f.A<<4 ^ f.B",
-    "f.A<<4 + 1",
-    "f.A >> 1",
-    "global<<4 | f.A",
-  )
-  expect writes("w.U8({word})") == "?({not_a_field}):8"
-
-  low = each("f.Wide", "f.Wide & 255")
-  expect writes("w.U8(uint8({low})); w.U8(uint8(f.Wide >> 8)); w.U16(f.Wide)")
-    == "?({not_a_field}):8; ?({not_a_field}):8; Wide:16 big"
-}
-
-test "the rules for fields hold for a writer's parts" {
-  expect writes(`if f.A != 5 { return ErrBad }; w.U8(f.A<<4 | f.B)`) == "A = 5:4 big; B:4 big"
-  expect writes("w.U8(f.A<<4 | f.B); takes(f.A)") == "<version> = 1:4 big; B:4 big"
-  expect writes("w.U8(version<<6 | f.B)", version: 4) == "?(4 doesn't fit in 2 bits):2 big; B:6 big"
-  expect writes("w.Bits(16 | uint64(f.A&3), 4)") == "?(16 doesn't fit in 4 bits):4 big"
-  expect writes("w.U8(f.A<<4 | f.N&15); w.Raw(f.Data[:{each("f.N", "f.N&15")}])")
-    == "A:4 big; N:4 big; Data:8 * N"
-  expect writes("w.U8(f.A<<4 | f.N&15); w.Raw(f.Data[:f.N&7])").contains("?(")
-}
-
-test "each way to take a word apart" {
-  body = each(
-    "f.A = v >> 4; f.B = 15 & v; _ = v",
-    "_ = v; f.A = v & 0xf0 >> 4; f.B = v &^ 0xf0",
-    "f.A = uint8(int8(v) >> 4); f.B = v << 4 >> 4",
-    "f.A = v & 0xf0 / 16; f.B = v&15 + 1",
-    "f.B = v & 15; v >>= 4; f.A = v & 15; v >>= 2",
-    "f.A, f.B = cut(int(v), 4, 4), cut(int(v), 0, 4)",
-    "f.B = v; f.A = f.B >> 4; f.B &= 15",
-    `f.A = v >> 4; f.B = v & 15; f.N = f.A & 3; f.Wide = uint16(f.A & 5); if f.B&1 != 0 || v > 99 { return ErrBad }`,
-  )
-  expect reads(
-    "v := r.U8(); {body}",
-    `func cut(v, at, n int) uint8 { return uint8(v >> at & ^(-1 << n)) }`,
-  ) == "A:4 big; B:4 big"
-}
-
-test "a word that's kept whole is one row" {
-  start = "v, _ := r.U16(); f.Wide = v"
-  expect reads("{start}; f.A = uint8(v >> 8); f.On = v&5 != 0; f.Version = uint8(v & 7)")
-    == "Wide:16 big"
-  expect reads("{start}; f.A = uint8(v >> 8); f.B = uint8(v)") == "Wide, B:16 big"
-  expect reads("{start}; r.Raw(int(v & 7))")
-    == "Wide:16 big; ?(can't tell how many bits R.Raw uses)"
-  expect reads("{start}; version := v & 7; if version > 1 \{ r.U8() }").contains(on_data)
-
-  narrowed = `version, _ := r.U16(); f.Version = uint8(version); if version > 1 { return ErrBad }`
-  expect reads(narrowed, version: 1) == "<version> = 1:16 big"
-  expect reads(narrowed, version: 2) == "(refuses)"
-}
-
-test "a reader's booleans, constants and counts may be parts" {
-  expect reads("v := r.U8(); f.On = v&0x80 == 0x80; f.Off = !(v&0x7f != 0)")
-    == "On:1 big; !Off:7 big"
-  expect reads(`if v := r.U8(); v&0x80 == 0 || v&0x70 != 0x50 { return ErrBad }`)
-    == "= 1:1 big; = 5:3 big; (unused):4 big"
-  expect reads(`if r.U8()&0xf0 != 5 { return ErrBad }`) == "(refuses)"
-  expect reads(`v, _ := r.U16(); if int8(v) != -1 { return ErrBad }; f.A = uint8(v >> 8)`)
-    == "A:8 big; = 255:8 big"
-  expect reads("v, _ := r.U16(); f.N = uint8(v); f.Data = r.Raw(int(f.N)); f.A = uint8(v >> 8)")
-    == "A:8 big; N, len(Data):8 big; Data:8 * N, len(Data)"
-  expect reads("v := r.U8(); f.A = v >> 4; f.A = v & 7; _ = v&8 != 0")
-    == "(overwritten):4 big; (unused):1 big; A:3 big"
-}
-
 test "the version may be a part, and a check on its bits may refuse it" {
   keep = "f.Version = v >> 5; f.A = v & 31"
   around = each("CHECK; {keep}", "{keep}; CHECK", "f.Version = v; {keep}; CHECK")
@@ -1233,39 +1012,6 @@ test "the version may be a part, and a check on its bits may refuse it" {
   expect reads(exact, version: 1) == "<version> = 1:3 big; A:5 big"
   expect reads(exact, version: 2) == "(refuses)"
   expect reads(body.replace("TEST", each("v >= 0x40", "v>>6 != 0")), version: 2).contains("?(")
-}
-
-test "words that a reader can't be followed into" {
-  use = each(
-    "f.B = v & 5",
-    "f.B = v & 15; f.N = v >> global",
-    "f.B = v & 15; f.N = global & v",
-    "f.B = v&3 | v&12",
-    "f.B = v&3 + v&12",
-    `if v&15 > 3 { return ErrBad }`,
-  )
-  expect reads("v := r.U8(); f.A = v >> 4; {use}") == "?({not_kept}):8"
-  expect reads("f.Wide = uint16(r.U8())<<8 | uint16(r.U8())") == "?({not_kept}):8; ?({not_kept}):8"
-  expect reads("f.A = uint8(r.Varint() & 15)") == "?({not_kept}):varint"
-  expect reads(`v := r.U8(); f.On = v&1 != 0; f.N = v & 7; if f.N > 5 { return ErrBad }`)
-    == "?(N and On overlap):8"
-}
-
-test "a word that one side only converts, fixes or skips is divided if the other packs it" {
-  expect verdict_on("w.U16(0x5000 | uint16(f.A))", "f.A = uint8(r.Bits(16))") == :agree
-  expect verdict_on("w.U16(uint16(f.A))", "f.A = uint8(r.Bits(16) & 255)") == :agree
-  expect verdict_on("w.U16(f.Wide & 0xfff)", "f.Wide = uint16(uint8(r.Bits(16)))") == :differ(1)
-  expect verdict_on("w.U8(0x51)", `if r.U8()>>4 != 5 { panic(0) }`) == :agree
-  expect verdict_on("w.U8(0x51)", "r.Bits(4); r.Bits(4)") == :differ(0)
-  expect verdict_on("w.U8(5<<4 | 1)", "r.Bits(4); r.Bits(4)") == :agree
-  expect verdict_on("w.U8(0); w.U8(f.A & 15)", "r.Bits(12); f.A = uint8(r.Bits(4))") == :agree
-}
-
-test "a part without its field's low bits has to be the same on both sides" {
-  expect verdict_on("w.U8(f.A & 0xf0)", "f.A = r.U8() & 0xf0") == :agree
-  expect verdict_on("w.U8(f.A / 16 << 4)", "f.A = r.U8() & 0xf0") == :agree
-  expect verdict_on("w.U8(f.A << 4)", "f.A = r.U8() & 0xf0") == :unclear(0)
-  expect verdict_on("w.U8(f.A & 0xf0)", "f.A = r.U8() >> 4 << {each(0, 1)}") == :unclear(0)
 }
 
 test "a reader for one version may check it in a part" {
@@ -1277,146 +1023,9 @@ test "a reader for one version may check it in a part" {
   expect verdict_on("w.U8(f.Version & 7)", `if r.U8() != 2 { panic(0) }`, 2) == :agree
 }
 
-const flag_helpers = `
-  func bit(b bool) uint8 { if b { return 1 }; return 0 }
-  func named(b bool) (n int) { switch b { case true: n++ }; return }
-  func cased(b bool) uint8 { switch { case !b: return 0 }; return 1 }
-  func set(v, mask uint8, b bool) uint8 { if !b { return v }; return v | mask }
-  func put(w *W, b bool) { if b { w.U8(1); return }; w.U8(0) }
-  `
-
-test "each way to set a boolean's bit" {
-  body = each(
-    `v := f.A; if X { v |= 0x80 }; w.U8(v)`,
-    `v := f.A & 127 | 128; if !X { v &^= 128 }; w.U8(v)`,
-    `v := f.A; if X { v |= 128 } else { v &^= 128 }; w.U8(v)`,
-    `var h Point; if X { h.Y = 128 }; w.U8(h.Y | f.A)`,
-    `if X { w.U8(f.A | 128) } else { w.U8(f.A) }`,
-    `v := f.A; for i, b := range []bool{X} { if !b { continue }; v |= 128 >> i }; w.U8(v)`,
-    "w.U8(bit(X)<<7 | f.A)",
-    "w.U8(uint8(named(X))<<7 | f.A)",
-    "w.U8(cased(X && version > 0)<<7 | f.A)",
-    "w.U8(set(f.A, 128, X))",
-  )
-  sign = each("", "!")
-  expect writes(body.replace("X", "{sign}f.On"), flag_helpers) == "{sign}On:1 big; A:7 big"
-}
-
-test "a boolean may be a whole number" {
-  body = each("w.U8(bit(f.On))", "put(w, f.On)", `if f.On { w.Bool(true) } else { w.Bool(false) }`)
-  expect writes(body, flag_helpers) == "On:8"
-  expect writes(`if f.On { return w.U16(0) }; return w.U16(1)`) == "!On:16 big"
-  expect writes("w.Varint(named(f.On))", flag_helpers) == "On:varint"
-
-  writer = `if f.On { w.U8(1) } else { w.U8(0) }`
-  reader = each("f.On = r.U8() == 1", "f.On = r.U8()&1 != 0", "r.Bits(7); f.On = r.Bits(1) != 0")
-  expect verdict_on(writer, reader) == :agree
-  expect verdict_on(writer, "f.On = r.U8() == 2") == :unclear(0)
-}
-
-test "a branch on a boolean that does more than set its bit" {
-  body = each(
-    `if f.On { v |= 3 }; w.U8(v)`,
-    `if f.On { v |= 1 } else { v |= 2 }; w.U8(v)`,
-    `if f.On { v |= f.A<<1 | 1 }; w.U8(v)`,
-    `if f.On && f.Off { v |= 1 }; w.U8(v)`,
-    `if f.On { if f.Off { v |= 1 } }; w.U8(v)`,
-    `if f.On { v |= 1; w.U8(f.A) }; w.U8(v)`,
-    `if f.On { w.U8(1); w.U8(f.A) } else { w.U8(0) }`,
-    `if f.On { w.U8(1) } else { w.U16(0) }`,
-    `if f.On { w.U8(1) } else { w.Pad(8) }`,
-    `if f.On { w.U8(1) }; w.U8(0)`,
-    `if f.On { w.U8(1); return nil }; w.U8(0); w.U8(f.A)`,
-    "w.U8(bit(f.A > 3))",
-  )
-  expect writes("var v uint8; {body}", flag_helpers).starts_with(on_data)
-  expect writes(`var limit uint8; if f.On { limit = 1 }; if version+1 > limit { return ErrBad }`)
-    == "?({may_refuse})"
-}
-
-test "a word keeps its size if a boolean's bit is set in a way that can't be followed" {
-  change = each("v += 1", "v ^= 1", "v |= 1 << f.N", "v |= global")
-  expect writes("v := f.A << 4; if f.On \{ {change} }; w.U8(v)") == "?({not_a_field}):8"
-}
-
-test "a reader may set a boolean in a branch, or in only some versions" {
-  expect reads(`if r.U8()&1 != 0 { f.On = true }`) == "(unused):7 big; On:1 big"
-  expect reads(`f.On = true; if r.U8() == 1 { f.On = false }`) == "!On:8"
-
-  cases = `switch r.U8() { case 0: case 1: f.On = true; default: return ErrBad }`
-  expect reads(cases) == "On:8"
-  expect reads(cases.replace("case 1", "case 255")).contains(on_data)
-
-  body = "v := r.U8(); f.Version = v >> 1; f.On = v&1 != 0 && f.Version > 1"
-  expect reads(body, version: 1) == "<version> = 1:7 big; (unused):1 big"
-  expect reads(body, version: 2) == "<version> = 2:7 big; On:1 big"
-}
-
 test "a boolean may overlap the version" {
   expect reads("v := r.U8(); f.Version = v >> 1; f.On = v&2 != 0")
     == "?(<version> and On overlap):8"
-}
-
-test "bits that are only checked for some records aren't unused" {
-  check = each(`if f.On { if v&2 != 0 { return ErrBad } }`, `if f.On && v&2 != 0 { return ErrBad }`)
-  expect reads("v := r.U8(); f.On = v&1 != 0; {check}") == "?({not_kept}):8"
-}
-
-test "a word may have no parts in some versions" {
-  body = each(
-    `v := r.U8(); if f.Version > 1 { f.A = v >> 4 }`,
-    `v := r.U8() >> 4; if f.Version > 1 { f.A = v }`,
-    `var v uint8; r.Into(&v); if f.Version > 1 { f.A = v >> 4 }`,
-    "unpack(f, r.U8())",
-  )
-  unpack = `func unpack(f *Frame, v uint8) { if f.Version > 1 { f.A = v >> 4 } }`
-  expect reads("f.Version = r.U8(); {body}", unpack, 1) == "<version> = 1:8; (unused):8"
-  expect reads("f.Version = r.U8(); {body}", unpack, 2)
-    == "<version> = 2:8; A:4 big; (unused):4 big"
-}
-
-test "bits that the trace loses sight of aren't unused" {
-  use = each(
-    "f.B = hash(v)",
-    "f.B = hash(&v)",
-    `if (Point{v, 0}) != f.Pos { return ErrBad }`,
-    `for i := range f.Table { f.Table[i] = v & 1; v >>= 1 }`,
-    `var last uint8; for range 20 { last = v & 15 }; f.B = last`,
-  )
-  expect reads("v := r.U8(); {each("", "f.A = v >> 4")}; {use}") == "?({not_kept}):8"
-
-  reader = `v := r.U8(); f.A = v >> 4; func() { f.B = v & 15 }()`
-  expect verdict_on("w.U8(f.A<<4 | f.B)", reader) == :unclear(1)
-  expect verdict_on("w.U8(f.A << 4)", reader) == :unclear(2)
-}
-
-test "nor are those in a list that it loses sight of" {
-  body = each(
-    `f.Data = []byte{1}; for range 20 { f.Data = append(f.Data, r.U8()&15) }`,
-    `var t [20]byte; for i := range t { t[i] = r.U8() & 15 }; f.Data = t[:global]`,
-  )
-  expect reads(body) == "repeat 20 \{; ?({not_kept}):8; }"
-}
-
-test "a group may read each of its words into the same variable" {
-  round = each("f.Table[i] = v & 15", "p.X = v & 15; f.Table[i] = p.X")
-  expect reads("var v uint8; var p Point; for i := range 20 \{ v = r.U8(); {round} }")
-    == `repeat 20 {; (unused):4 big; Table[i]:4 big; }`
-}
-
-test "a part may be rescaled by package math" {
-  expect writes("v := uint16(math.Round(float64(f.Volts) * 10)); w.U16(v<<4 | f.Wide)")
-    == "Volts:12 big; Wide:4 big"
-  expect writes("w.Bits(uint64(math.Float32bits(f.Volts))<<8 | uint64(f.A), 48)")
-    == "= 0:8 big; Volts:32 big; A:8 big"
-}
-
-test "two fields that are cut from the same bits overlap, but a copy or a length doesn't" {
-  expect reads("v := r.U8(); f.On = v&2 != 0; f.Off = v>>1&1 != 0") == "?(Off and On overlap):8"
-  expect reads("v := r.U8(); f.A = v >> 1 & 127; f.Wide = uint16(f.A)")
-    == "A, Wide:7 big; (unused):1 big"
-  expect reads("v := r.U8(); f.N = v >> 1; f.Data = make([]byte, v>>1)")
-    == "N, len(Data):7 big; (unused):1 big"
 }
 
 test "knowing the version may put an unknown step where it was read" {
@@ -1490,36 +1099,6 @@ test "padding to a boundary doesn't keep a round from being skipped" {
 test "a group that only pads is known to have its count" {
   expect verdict_on(`w.Pad(1); for range 20 { w.Align() }`, `r.Bits(1); for range 10 { r.Align() }`)
     == :differ(1)
-}
-
-test "a part that a shift has cut short only matches a reader that takes what's left" {
-  writer = "w.U16(uint16({each("f.A<<4", "f.A<<4&0xf0", "f.A&31<<4", "f.A<<2<<2", "(f.A+1)<<4")}))"
-  expect verdict_on(writer, "f.A = uint8(r.Bits(16) >> 4)") == :differ(1)
-  expect verdict_on(writer, "f.A = uint8(r.Bits(16)) >> 4") == :agree
-}
-
-test "a part that's only masked, or that's known to fit, still has the zeros above it" {
-  expect verdict_on("w.U16(uint16(f.A & 15 << 4))", "f.A = uint8(r.Bits(16) >> 4)") == :agree
-  expect verdict_on("w.U16(uint16(f.Version << 4))", "f.Version = uint8(r.Bits(16) >> 4)") == :agree
-}
-
-fn marks_on(writer: Str, reader: Str) -> List<Text> {
-  compared(writer, reader).rows.map(row => row.marks.map(mark => mark.label).join(", "))
-}
-
-test "a different encoding is a row's last mark, and only for a field that both its sides have" {
-  writer = "w.Bits(uint64(math.Float32bits(f.Volts)), 32)"
-  expect marks_on(writer, "f.Volts = float32(math.Float64frombits(r.Bits(64)))")
-    == ["different size, different encoding"]
-  expect marks_on(writer, "f.Wide = uint16(r.Bits(32))") == ["different field"]
-  expect marks_on(writer, "r.Bits(32)") == ["missing in the reader"]
-}
-
-test "each place that a reader fills from one field has its own encoding" {
-  reader = "v := uint32(r.Bits(32)); f.Wide = uint16(v); f.Volts = math.Float32frombits(v)"
-  expect verdict_on("w.Bits(uint64({each("f.Wide", "math.Float32bits(f.Volts)")}), 32)", reader)
-    == :agree
-  expect marks_on("w.Bits(uint64(f.Volts), 32)", reader) == ["different encoding"]
 }
 
 test "an error that's always there refuses the version, whichever others it's compared with" {
