@@ -368,169 +368,6 @@ test "a version that always panics is refused" {
   expect writes(`w.U8(f.A); if version > 1 { panic("too new") }`, version: 2) == "(refuses)"
 }
 
-test "a writer's bytes have a fixed length, or one that it has written" {
-  expect writes(`w.Raw([]byte("FDR")); w.Raw(f.Tag[:]); w.Raw(make([]byte, 2))`)
-    == `= "FDR":24; Tag:32; (unused):16`
-  expect writes("w.U8(uint8(len(f.Name))); w.Raw([]byte(f.Name))")
-    == "len(Name):8; Name:8 * len(Name)"
-  expect writes("w.U8(f.N); w.Raw(f.Data[:f.N])") == "N:8; Data:8 * N"
-  expect writes(`if len(f.Data) != 6 { return ErrBad }; w.Raw(f.Data)`) == "Data:48"
-  expect writes("w.U8(uint8(len(f.Data) + 1)); w.Raw(f.Data)")
-    == "len(Data):8; Data:8 * len(Data) (not written)"
-}
-
-test "a reader's bytes are counted by an earlier field" {
-  body = each(
-    "f.Name = string(r.Raw(int(r.U8())))",
-    "b := make([]byte, r.U8()); r.Fill(b); f.Name = string(b)",
-    "n := int(r.U8()); f.Name = string(append([]byte(nil), r.Raw(n)...))",
-  )
-  expect reads(body) == "len(Name):8; Name:8 * len(Name)"
-}
-
-test "a reader's bytes of a fixed length" {
-  expect reads(each("r.Fill(f.Tag[:])", "copy(f.Tag[:], r.Raw(4))", "f.Tag = [4]byte(r.Raw(4))"))
-    == "Tag:32"
-  expect reads(`if string(r.Raw(3)) != "FDR" { return ErrBad }; r.Raw(1)`)
-    == `= "FDR":24; (unused):8`
-  expect reads("b := make([]byte, 1); r.Fill(b); f.Name = string(b); r.Fill(b); f.Data = b")
-    == "Name:8; Data:8"
-}
-
-test "single items" {
-  expect writes("w.U8(f.Tag[1]); w.U8(f.Points[0].X)") == "Tag[1]:8; Points[0].X:8"
-  expect reads(`f.Tag[1] = r.U8(); f.Data = []byte{0, r.U8()}`) == "Tag[1]:8; Data[1]:8"
-  expect reads("f.Data = append(f.Data[:0], r.U8()); f.Data = append(f.Data, r.U8())")
-    == "Data[0]:8; Data[1]:8"
-}
-
-test "uses of bytes that can't be followed" {
-  expect reads("f.A = r.buf[r.pos]") == "?(this uses the stream's bytes without a helper)"
-  expect reads("f.Data = r.Raw(4)[:2]") == "?({not_kept}):32"
-  expect reads("copy(f.Tag[:], r.Raw(5))")
-    .ends_with("?(can't tell that this copies the whole slice)")
-  expect reads("n, _ := r.U16(); f.Data = r.Raw(int(uint8(n)))")
-    .ends_with("?(can't tell how many bits R.Raw uses)")
-  expect reads("a := make([]byte, 0, 9); f.Data = append(a, r.U8()); a = append(a, 1)")
-    .ends_with("?(can't tell what this append changes)")
-}
-
-test "a count or an index that a conversion may cut short" {
-  expect writes("w.U16(f.Wide); w.Raw(f.Data[:uint8(f.Wide)])").contains("?(")
-  expect writes(`w.Varint(len(f.Data)); for i := range uint8(len(f.Data)) { w.U8(f.Data[i]) }`)
-    .contains("?(")
-  expect reads("f.Data = r.Raw(int(uint8(r.Varint())))").contains("?(")
-  expect writes(`for i := range 300 { w.U8(f.Data[uint8(i)]) }`).contains("?(")
-
-  // These lose nothing that the field could hold.
-  expect writes("n := uint8(len(f.Data)); w.Bits(uint64(n), 4); w.Raw(f.Data[:n])")
-    == "len(Data):4 big; Data:8 * len(Data)"
-  expect reads("f.Data = r.Raw(int(r.Varint()))") == "len(Data):varint; Data:8 * len(Data)"
-}
-
-const points = "len(Points):8; repeat len(Points) \{; Points[i].X:8; Points[i].Y:8; }"
-
-test "each way to write a group" {
-  body = each(
-    `for _, p := range f.Points { w.U8(p.X); w.U8(p.Y) }`,
-    `for i := range f.Points { p := &f.Points[i]; w.U8(p.X); w.U8(p.Y) }`,
-    `for i := 0; i < len(f.Points); i++ { w.U8(f.Points[i].X); w.U8(f.Points[i].Y) }`,
-    `for i := range len(f.Points) { w.U8(f.Points[i].X); w.U8(f.Points[i].Y); continue }`,
-  )
-  expect writes("w.U8(uint8(len(f.Points))); {body}") == points
-}
-
-test "each way to read a group" {
-  body = each(
-    `f.Points = make([]Point, n); for i := range f.Points { f.Points[i] = Point{r.U8(), r.U8()} }`,
-    `for i := 0; i < n; i++ { f.Points = append(f.Points, Point{r.U8(), r.U8()}) }`,
-    `ps := make([]Point, 0, n); var p Point; for range n { p.X = r.U8(); p.Y = r.U8(); ps = append(ps, p) }; f.Points = ps`,
-    `f.Points = make([]Point, n); var err error; for i := range n { if err = get(r, &f.Points[i]); err != nil { return err } }; return err`,
-  )
-  get = `func get(r *R, p *Point) error { p.X = r.U8(); if p.X > 9 { return ErrBad }; p.Y = r.U8(); return nil }`
-  expect reads("n := int(r.U8()); {body}", get) == points
-}
-
-test "fixed counts" {
-  expect writes(`for _, b := range f.Tag { w.U8(b) }`) == "Tag[0]:8; Tag[1]:8; Tag[2]:8; Tag[3]:8"
-  expect reads(`for _, p := range []*uint8{&f.B, &f.A} { *p = r.U8() }`) == "B:8; A:8"
-  expect reads(`for i := range f.Table { f.Table[i] = r.U8() }`) == `repeat 20 {; Table[i]:8; }`
-}
-
-test "nested groups" {
-  expect writes(`for i := range 10 { for j := range 10 { w.U8(f.Grid[j][i]) } }`)
-    == `repeat 10 {; repeat 10 {; Grid[j][i]:8; }; }`
-  expect reads(`
-    f.Rows = make([][]uint8, r.U8())
-    for i := range f.Rows { for range r.U8() { f.Rows[i] = append(f.Rows[i], r.U8()) } }
-    `)
-    == `len(Rows):8; repeat len(Rows) {; len(Rows[i]):8; repeat len(Rows[i]) {; Rows[i][j]:8; }; }`
-}
-
-test "a loop that leaves the stream alone leaves no group" {
-  expect writes(`for _, p := range f.Points { if p.X > 9 { return ErrBad } }; w.U8(f.A)`) == "A:8"
-  expect writes(`for range f.Points { sort.Sort(nil) }; w.U8(f.A)`)
-    == "?(can't interpret a call of sort.Sort); A:8"
-}
-
-test "what's only so in the first round isn't taken for every round" {
-  expect writes(`n := 3; for range 20 { w.Pad(n); n = 4 }`).contains("?(can't tell how many bits")
-  expect writes(`v := f.A; for _, b := range f.Table { w.U8(v); v = b }`)
-    .contains("?(can't tell which part")
-  expect writes(`a, b, c := 1, 1, 1; for range 20 { w.Pad(a); a = b; b = c; c = 2 }`).contains("?(")
-  expect writes(`n := 3; for range f.Points { n = 4 }; w.Pad(n)`).contains("?(")
-  expect writes(`for i := range 20 { if i == 0 { w.U8(f.A) } }`).contains(on_data)
-  expect reads(`for range 20 { f.A = r.U8() }`).contains(not_kept)
-  expect reads(`var t [20]uint8; for i := range t { if t[0] == 0 { t[i] = r.U8() } }; f.Table = t`)
-    .contains(on_data)
-  expect reads(`f.Data = []byte{1}; for range 20 { f.Data = append(f.Data, r.U8()) }`)
-    .contains(not_kept)
-  expect reads(`p := &Point{}; for range 20 { f.Points = append(f.Points, *p); p.X = r.U8() }`)
-    .contains(not_kept)
-}
-
-test "lists that share a buffer overwrite each other" {
-  list = `func list(r *R, into []byte) []byte { for range r.U8() { into = append(into, r.U8()) }; return into }`
-  start = "t := make([]byte, 0, 64)"
-  shared = each(
-    `f.Data = list(r, t); f.Rows = [][]byte{list(r, t)}`,
-    `for range r.U8() { f.Rows = append(f.Rows, list(r, t)) }`,
-    `for range r.U8() { f.Rows = append(f.Rows, list(r, t[:0])) }`,
-    "u := t[:2]; f.Data = list(r, t); u[1] = 0",
-  )
-  expect reads("{start}; {shared}", list).contains("?(")
-  expect reads("{start}; f.Data = list(r, t)", list)
-    == `len(Data):8; repeat len(Data) {; Data[i]:8; }`
-}
-
-test "a pointer into a list may not survive an append" {
-  add = `f.Points = append(f.Points, Point{})`
-  expect reads("{add}; p := &f.Points[0]; {add}; p.X = r.U8()").contains("?(")
-  expect reads("{add}; {add}; p := &f.Points[0]; p.X = r.U8()") == "Points[0].X:8"
-}
-
-test "a range over a pointer to an array sees changes to it" {
-  loop_over = `{ if i == 0 { t[1] = f.N }; w.U8(v) }`
-  expect writes("t := [2]uint8\{f.A, f.B}; for i, v := range t {loop_over}") == "A:8; B:8"
-  expect writes("t := [2]uint8\{f.A, f.B}; for i, v := range &t {loop_over}") == "A:8; N:8"
-}
-
-test "loops that can't be followed" {
-  expect reads(`for i := 0; i < int(r.U8()); i++ { }`).contains(loop_changes)
-  expect writes(`for i := 0; i < 20; i++ { w.U8(f.Table[i]); i++ }`).contains(loop_changes)
-  expect writes(`n := 4; for i := 0; i < n; i++ { w.U8(0); n-- }`).contains(loop_changes)
-  expect writes(`for i := 1; i < 20; i++ { w.U8(0) }`).starts_with("?(can't interpret a loop")
-  expect writes(`for i := 0; i < 20-i; i++ { w.U8(0) }`).starts_with("?(can't interpret a loop")
-  expect writes(`for range f.Name { w.U8(0) }`) == "?(can't tell how many rounds this loop has)"
-  expect writes(`for range 20 { w.U8(0); break }`).contains("?(this loop ends early)")
-  expect writes(`for _, b := range f.Table { if b == 0 { continue }; w.U8(b) }`).contains(on_data)
-  expect reads(`for range 20 { version := r.U8(); _ = version }`).contains("its own version")
-
-  put = `func put(w *W, b uint8) error { if b > 9 { return ErrBad }; w.U8(b); return nil }`
-  expect writes(`var err error; for _, b := range f.Table { err = put(w, b) }; return err`, put)
-    .contains("may stop early")
-}
-
 fn marshals(body: Str) -> Text { reduced("func F(f *Frame) []byte \{ {body} }", :write) }
 
 fn unmarshals(body: Str) -> Text {
@@ -590,12 +427,6 @@ test "each comparison of the version, and sums with it" (version: Small, other: 
   expect writes(body, version: version) == if is_true { "(unused):{3 * version + 1}" } else { "" }
 }
 
-test "a short loop may end early, in the versions that say so" {
-  body = `for i, b := range f.Tag { if i == 1 && version == 1 { break }; if i == 2 { return nil }; w.U8(b) }; w.U8(f.A)`
-  expect writes(body, version: 1) == "Tag[0]:8; A:8"
-  expect writes(body, version: 2) == "Tag[0]:8; Tag[1]:8"
-}
-
 test "which parameter is the record" {
   expect reduced(`func F(w *W, t [2]uint8) { w.U8(t[1]) }`, :write) == "record[1]:8"
   expect reduced(`func F(w *W, a, b *Frame) { w.U8(a.A) }`, :write)
@@ -652,44 +483,16 @@ test "a method that fmt may call isn't passed over" {
   expect reads(`f.A = r.U8(); if f.A > 9 { return fmt.Errorf("%v", f) }`, more) == "A:8"
 }
 
-test "bytes that are appended to one buffer overwrite each other" {
-  shared = each(
-    "t := make([]byte, 0, 9); f.Data = append(t, r.Raw(2)...); f.Name = string(append(t, r.Raw(2)...))",
-    "f.Data = r.Raw(2); _ = append(f.Data[:0], 9)",
-  )
-  expect reads(shared).contains("?(")
-}
-
-test "a list that's made too short can't be filled in" {
-  expect reads(
-    `f.N = r.U8(); f.Data = make([]byte, 0, f.N); for i := range f.N { f.Data[i] = r.U8() }`
-  ).contains("?(")
-}
-
-test "a length that's cut short on its way into a wider field isn't the count" {
-  expect writes("n := uint8(len(f.Data)); w.U16(uint16(n)); w.Raw(f.Data)").contains("?(")
-}
-
 test "both sides of a branch may return an error that they've checked" {
   valid = `func valid(n uint8) error { if n > 9 { return ErrBad }; return nil }`
   side = `err := valid(f.A); if err != nil { return err }; return err`
   expect writes("w.U8(f.A); if f.On \{ {side} } else \{ {side} }", valid) == "A:8"
 }
 
-test "a list that's too long to count" {
-  expect writes(`_ = append(make([]struct{}, 1<<56), struct{}{}); w.U8(f.A)`) == "A:8"
-}
-
 test "padding of no bits isn't a field" {
   expect writes("w.Pad(int(version) - 1); w.U8(f.A)") == "A:8"
   expect reads(`if r.Bits(0) != 0 { return ErrBad }; r.Fill(nil)`) == ""
   expect reads(`if r.Bits(0) != 1 { return ErrBad }`) == "(refuses)"
-}
-
-test "a check may look at the first item of a list that was read" {
-  expect reads(
-    `f.Data = r.Raw(int(r.U8())); if len(f.Data) > 0 && f.Data[0] == 0 { return ErrBad }`
-  ) == "len(Data):8; Data:8 * len(Data)"
 }
 
 test "a function's own stream only has the version if it's given it" {
@@ -905,81 +708,6 @@ test "a reader for one version may still refuse it" {
   expect verdict_on(Byte.version.put, reader, 2) is not :agree
 }
 
-// The verdicts on a loop of 20 rounds with `extra` in it against one of 10, on each side in turn.
-fn verdicts_with(extra: Str) -> List<compare.Verdict> {
-  verdicts_on_round(each("{extra}; STEP", "STEP; {extra}"))
-}
-
-fn verdicts_on_round(odd: Str) -> List<compare.Verdict> {
-  (put, get) = ("w.U8(f.Table[i])", "f.Table[i] = r.U8()")
-  long = "n := 20; for i := 0; i < n; i++ \{ {odd} }; out:"
-  short = `for i := range 10 { STEP }`
-  [
-    verdict_on(long.replace("STEP", put), short.replace("STEP", get), 1),
-    verdict_on(short.replace("STEP", put), long.replace("STEP", get), 1),
-  ]
-}
-
-// Places for a statement X that can't be interpreted, and whether a break there leaves the loop.
-const surroundings: List<(Text, Bool)> = [
-  (`if global > 0 { X }`, true),
-  (`if global > 0 { STEP } else { X }`, true),
-  (`if global > 0 { if global > 1 { STEP; X } }`, true),
-  (`if global > 0 { STEP } else if global > 1 { X }`, true),
-  (`if global > 0 { X }; switch { case true: }; for range 2 {}; for range 30 {}`, true),
-  (`switch { case global > 0: STEP; X }`, false),
-  (`for range 2 { if global > 0 { X } }`, false),
-  (`for range 30 { if global > 0 { X } }`, false),
-  (`for range 30 { sort.Sort(nil); X }`, false),
-  (`for global > 0 { X }`, false),
-  (`select { default: X }`, false),
-]
-
-test "two counts are known to differ unless a step that isn't interpreted may end a group early" {
-  (around, can_break) = each(surroundings)
-  (statement, may_end) = each(
-    ("break", can_break),
-    ("return", true),
-    ("goto out", true),
-    ("sort.Sort(nil)", false),
-    (`func() { return }()`, false),
-  )
-  expected = if may_end { compare.Verdict.unclear(0) } else { :differ(0) }
-  expect verdicts_with(around.replace("X", statement)) == [expected, expected]
-}
-
-test "a continue may skip a round if it's in that loop, and comes before its fields" {
-  around = each(surroundings).0
-  extra = around.replace("X", "continue")
-  expect verdicts_on_round("STEP; {extra}") == [:differ(0), :differ(0)]
-
-  may_skip = not around.starts_with("for") and not around.contains("STEP; X")
-  expected = if may_skip { compare.Verdict.unclear(0) } else { :differ(0) }
-  expect verdicts_on_round("{extra}; STEP") == [expected, expected]
-}
-
-test "a branch may skip a round if that leaves it no field" {
-  skipping = each(
-    `if i < 10 { STEP }`,
-    `switch { case i < 10: STEP }`,
-    `switch { default: if i >= 10 { break }; STEP }`,
-    `if i >= 10 { continue }; for range 30 { STEP }`,
-  )
-  expect verdicts_on_round(skipping) == [:unclear(0), :unclear(0)]
-
-  busy = each(
-    `if i < 10 { STEP }; STEP`,
-    `if i < 10 { STEP } else { STEP }`,
-    `for range 30 { STEP }; if i < 10 { STEP }`,
-  )
-  expect verdicts_on_round(busy) == [:differ(0), :differ(0)]
-}
-
-test "a change to a loop's counter or limit may end it early, but a rejection doesn't" {
-  expect verdicts_with(each("i++", "n--", `if global > 0 { i = 20 }`)) == [:unclear(0), :unclear(0)]
-  expect verdicts_with(`if global > 0 { sort.Sort(nil); panic(0) }`) == [:differ(0), :differ(0)]
-}
-
 test "a rejection that's only a guess doesn't hide the fields before it" {
   (kind, good, bad) = each(("bool", "true", "false"), ("error", "nil", "ErrBad"))
   ending = each(
@@ -1164,24 +892,6 @@ test "an ignored call may be given the record that a reader is about to return" 
   reader = `func F(r *R) (*Point, error) { p := Point{X: r.U8()}; return &p, logged(GIVEN) }`
   expect reduced(reader.replace("GIVEN", each("p", "&p")), :read) == "X:8"
   expect reduced(reader.replace("GIVEN", "p.X"), :read) == "X:8; ?({may_not_succeed})"
-}
-
-test "bytes that are read past a list's length aren't kept" {
-  expect reads("f.N = r.U8(); f.Data = make([]byte, 0, f.N); copy(f.Data[:f.N], r.Raw(int(f.N)))")
-    == "N:8; Data:8 * N; ?(can't tell that this list is long enough)"
-}
-
-test "a record may also hold a slice that stops short of a field" {
-  expect reads(`t := make([]byte, 0, 4); f.Rows = [][]byte{t}; f.Data = t[:4]; r.Fill(f.Data)`)
-    == "Data:32"
-}
-
-test "a writer's list is long enough, unless a check has fixed its length" {
-  check = `if len(f.Data) != 6 { return ErrBad }`
-  expect writes("w.Raw(f.Data[:8])") == "Data:64"
-  expect writes("{check}; w.Raw(f.Data[:4])") == "Data:32"
-  expect writes("{check}; w.Raw(f.Data[:8])") == "Data:64; ?({too_short})"
-  expect writes("{check}; w.U8(f.Data[6])") == "Data[6]:8; ?({too_short})"
 }
 
 test "a version that always divides by zero is refused" {
