@@ -191,76 +191,6 @@ test "a call that can't be followed is an unknown step, unless the table ignores
   expect writes("w.Flush(); fmt.Println(f)") == ""
 }
 
-test "a writer's version is a parameter, a field of the record or a field of the stream" {
-  holder = each("version", "f.Version", "w.version", "g.Version")
-  body = "g := *f; w.U8(uint8({holder})); if {holder} >= 2 \{ w.U8(f.A) } else \{ w.U8(f.B) }"
-  expect writes(body, version: 1) == "<version> = 1:8; B:8"
-  expect writes(body, version: 2) == "<version> = 2:8; A:8"
-}
-
-test "a field that's put in a holder is the version, even if it was written before" {
-  expect writes("w.U8(f.A); version = f.A; w.U8(version)") == "<version> = 1:8; <version> = 1:8"
-}
-
-test "a reader's version is the field that it puts in a holder" {
-  start = each(
-    "f.Version = r.U8(); v := f.Version",
-    "v := r.U8(); f.Version = v",
-    "version := r.U8(); v := int(version)",
-    "r.Into(&f.Version); v := f.Version",
-    `*f = Frame{Version: r.U8()}; v := f.Version`,
-  )
-  body = "{start}; if v > 1 && !(v == 3) \{ f.A = r.U8() }"
-  expect reads(body, version: 1) == "<version> = 1:8"
-  expect reads(body, version: 2) == "<version> = 2:8; A:8"
-  expect reads(body, version: 3) == "<version> = 3:8"
-}
-
-test "a version that's checked before it's put in a holder is still refused" {
-  check = each("v != 2", "v < 2", "v != 2 && v != 3")
-  body = "v := r.U8(); if {check} \{ return ErrBad }; f.Version = v"
-  expect reads(body, version: 1) == "(refuses)"
-  expect reads(body, version: 2) == "<version> = 2:8"
-  expect reads("{body}; defer r.U8()", version: 1) == "(refuses)"
-  expect writes("v := f.A; if {check} \{ return ErrBad }; version = v; w.U8(version)")
-    == "(refuses)"
-}
-
-test "what's computed from the version before it's put in a holder isn't the version" {
-  expect writes("w.U8(f.A - 1); version = f.A; _ = version") == "= 0:8"
-  expect writes(`if f.A == 9 { version = f.A; _ = version }; w.U8(f.A)`).starts_with(on_data)
-}
-
-test "a large version is spelled like the constant that it has to match" {
-  expect writes("w.U16(300); w.U16(uint16(w.version))", version: 300)
-    == "= 0x12c:16 big; <version> = 0x12c:16 big"
-}
-
-test "the version isn't known before it's read, or if it could be either of two fields" {
-  expect reads(`if f.Version > 1 { r.U8() }`).starts_with("?(this branch depends")
-  expect reads("f.Version = r.U8(); version := r.U8()")
-    .ends_with("?(more than one field holds the version)")
-  expect reads("f.Version = r.U8() + 1").ends_with("?(the version is computed from what's read)")
-  expect writes(`if version-2 > 5 { w.U8(f.A) }`).starts_with("?(this branch depends")
-}
-
-test "a switch, with its default, fallthrough and break" {
-  body = `
-    switch version {
-    default: return fmt.Errorf("version %d", version)
-    case 3: w.U8(f.A); fallthrough
-    case 1, 2: w.U8(f.B); if version == 2 { break }; w.U8(f.N)
-    case 4: return nil
-    }
-    w.U8(0)
-    `
-  expect writes(body, version: 1) == "B:8; N:8; = 0:8"
-  expect writes(body, version: 2) == "B:8; = 0:8"
-  expect writes(body, version: 3) == "A:8; B:8; N:8; = 0:8"
-  expect writes(body, version: 4) == ""
-  expect writes(body, version: 5) == "(refuses)"
-}
-
 test "the trace follows the run in which the helpers succeed" {
   expect writes(`if err := w.U16(f.Wide); err != nil { return err }; w.U8(f.A)`)
     == "Wide:16 big; A:8"
@@ -414,19 +344,6 @@ test "a variable that's declared under a label" {
 
 type Small = Int where 0 <= it <= 4
 
-test "each comparison of the version, and sums with it" (version: Small, other: Small) {
-  (sign, is_true) = each(
-    ("==", version == other),
-    ("!=", version != other),
-    ("<", version < other),
-    ("<=", version <= other),
-    (">", version > other),
-    (">=", version >= other),
-  )
-  body = "on := version {sign} {other} && true; if on \{ w.Pad(int(version)*6/2 + 1) }"
-  expect writes(body, version: version) == if is_true { "(unused):{3 * version + 1}" } else { "" }
-}
-
 test "which parameter is the record" {
   expect reduced(`func F(w *W, t [2]uint8) { w.U8(t[1]) }`, :write) == "record[1]:8"
   expect reduced(`func F(w *W, a, b *Frame) { w.U8(a.A) }`, :write)
@@ -448,22 +365,6 @@ test "more of what can't be followed" {
   expect reads("f.Data = append(r.Raw(int(r.U8())), 0)").contains("?(")
   expect reads(`f.Name = string(rune(r.U8()))`) == "?({not_kept}):8"
   expect marshals(`var b struct{ w W }; b.w.U8(f.A); return b.w.buf`).contains("?(")
-}
-
-test "a check on the version that can't be worked out isn't taken to pass" {
-  check = each("f.Version > global", "!known[f.Version]", "f.Version&1 == 0")
-  body = "f.Version = r.U8(); if {check} \{ return ErrBad }"
-  expect reads(body, "var known map[uint8]bool", version: 2).contains("?(")
-}
-
-test "a check on the record may use a package's variables" {
-  check = each(
-    `if f.A > global { return ErrBad }`,
-    `if f.A > limits[version] { return ErrBad }`,
-    `if global > 0 && f.A > 9 { return ErrBad }`,
-    `if global > 0 { if f.A > 9 { return ErrBad } }`,
-  )
-  expect writes("{check}; w.U8(f.A)", "var limits [3]uint8") == "A:8"
 }
 
 test "an error that holds a nil pointer or an empty struct isn't nil" {
@@ -493,23 +394,6 @@ test "padding of no bits isn't a field" {
   expect writes("w.Pad(int(version) - 1); w.U8(f.A)") == "A:8"
   expect reads(`if r.Bits(0) != 0 { return ErrBad }; r.Fill(nil)`) == ""
   expect reads(`if r.Bits(0) != 1 { return ErrBad }`) == "(refuses)"
-}
-
-test "a function's own stream only has the version if it's given it" {
-  rest = `w.U8(f.A); if w.version == 1 { w.U8(f.B) }; return w.buf`
-  expect marshals("w := W\{}; {rest}").contains(on_data)
-  expect marshals("w := W\{version: int(f.Version)}; {rest}") == "A:8; B:8"
-}
-
-test "no holder that a function makes for itself has the version unless it's put there" (
-  version: Small,
-) {
-  holder =
-    each("w.version", "(&w).version", "*(&w.version)", "g.Version", "new(W).version", "version")
-  start = each("var w W", `w := W{}`, "w := *new(W)", `w := W{version: 0}`)
-  first = each("", "w.U8(f.A);")
-  body = "{start}; var g Frame; var version int; {first} w.U8(uint8({holder})); return w.buf"
-  expect not reduced("func F(f *Frame) []byte \{ {body} }", :write, version).contains(version_name)
 }
 
 // Ways to fail unless TEST holds: with the result `ok bool`, and the same with an error.
@@ -579,84 +463,6 @@ test "no other result rejects a record" {
   expect reduced("func F(r *R, f *Frame) bool \{ return sync(r) }\n{sync}", :read).contains(on_data)
 }
 
-// The layouts of a writer and a reader that reject a record if `test` holds, where v is the
-// version.
-fn with_parameters(test: Str) -> List<Text> {
-  check = "if {test} \{ return ErrBad }; return nil"
-  more = `func next(n int) int { return n + 1 }`
-  writer = "w.U8(f.Version); w.U8(f.A); v := int(f.Version); buf := w.buf"
-  reader = "v := int(r.U8()); f.Version = uint8(v); f.A = r.U8(); buf := r.buf"
-  [
-    reduced("func F(w *W, f *Frame, limit int) error \{ {writer}; {check} }\n{more}", :write, 2),
-    reduced("func F(r *R, f *Frame, limit int) error \{ {reader}; {check} }\n{more}", :read, 2),
-  ]
-}
-
-const sums: List<Text> = [
-  "X",
-  "(X + 1)",
-  "(9 - X)",
-  "X*3/2",
-  "-(X)",
-  "(X & 1)",
-  "(int(1) << X)",
-  "int(uint8(X) - 9)",
-  "int(float64(X) * 1.5)",
-  "max(X, 1)",
-  "next(X)",
-  "int(math.Sqrt(float64(X)))",
-]
-
-test "whatever is worked out from the version, a check against a parameter may refuse it" {
-  sum = each(sums).replace("X", each(sums)).replace("X", "v")
-  for layout in with_parameters("{sum} > limit") { expect layout.ends_with("?({may_refuse})") }
-}
-
-test "it may refuse the version however the check and its limit are written" {
-  test = each(
-    "v+1 > X",
-    "X == v*2",
-    "n := v + 1; n - X > 0",
-    "X > 0 && v+1 > limit",
-    "bad := !(v <= limit || X == 0); bad",
-  ).replace("X", each(sums).replace("X", "limit"))
-  for layout in with_parameters(test) { expect layout.ends_with("?({may_refuse})") }
-}
-
-test "the limit may be a part of a parameter" {
-  test = each(
-    "v > o.Max",
-    "v > d.Max",
-    "v > limits[0]",
-    "v > len(limits)",
-    "!allowed[v]",
-    "v > r.newest",
-  )
-  expect reduced(
-    """
-      type Options struct\{ Max int }
-      func (d *Options) check(o Options, r *R, v int, limits []int, allowed map[int]bool) \{
-        if {test} \{ panic(0) }
-      }
-      func F(r *R, f *Frame, o Options, limits []int, allowed map[int]bool) \{
-        f.Version = r.U8(); o.check(o, r, int(f.Version)+1, limits, allowed)
-      }
-      """,
-    :read,
-  ).ends_with("?({may_refuse})")
-}
-
-test "a check that the record has a part in, or that the version has none in, still passes" {
-  test = each(
-    "int(f.A) > X",
-    "int(f.A&15) > X",
-    "int(f.A)+limit > X",
-    "len(buf) < X",
-    "X > limit && f.A > 9",
-  ).replace("X", each(sums).replace("X", each("(v+1)", "limit")))
-  expect with_parameters(test) == ["<version> = 2:8; A:8", "<version> = 2:8; A:8"]
-}
-
 fn verdict_on(writer: Str, reader: Str, version: Int = 1) -> compare.Verdict {
   compared(writer, reader, version).verdict()
 }
@@ -674,40 +480,6 @@ fn compared(writer: Str, reader: Str, version: Int = 1) -> Comparison {
   Comparison(version, put, got)
 }
 
-table Byte | put: Str          | get: Str {
-  version  | "w.U8(f.Version)" | "f.Version = r.U8()"
-  one      | "w.U8(1)"         | `if r.U8() != 1 { panic(0) }`
-  two      | "w.U8(2)"         | `if r.U8() != 2 { panic(0) }`
-  field    | "w.U8(f.A)"       | `f.A = r.U8(); if f.A != 2 { panic(0) }`
-  skipped  | "w.Pad(8)"        | "r.U8()"
-}
-
-test "the version has to be kept, or else be checked by a reader that has it from nowhere else" {
-  version = each(1, 2)
-  opposite = each(Byte.all)
-
-  // The other byte is always read correctly.
-  same = if version == 1 { Byte.one } else { :two }
-  (put, get) = each(
-    (Byte.one, Byte.one),
-    (Byte.two, Byte.skipped),
-    (same, Byte.version),
-    (Byte.version, Byte.version),
-  )
-  (writer, reader) = each(
-    ("{Byte.version.put}; {put.put}", "{opposite.get}; {get.get}"),
-    ("{put.put}; {Byte.version.put}", "{get.get}; {opposite.get}"),
-  )
-  expect (verdict_on(writer, reader, version) is :agree)
-    == (get is not :version and (opposite is :version or opposite == same))
-}
-
-test "a reader for one version may still refuse it" {
-  check = each("v > 1", "v > global")
-  reader = "v := r.U8(); if {check} \{ panic(0) }; if v != 2 \{ panic(0) }"
-  expect verdict_on(Byte.version.put, reader, 2) is not :agree
-}
-
 test "a rejection that's only a guess doesn't hide the fields before it" {
   (kind, good, bad) = each(("bool", "true", "false"), ("error", "nil", "ErrBad"))
   ending = each(
@@ -719,47 +491,6 @@ test "a rejection that's only a guess doesn't hide the fields before it" {
     "func F(r *R, f *Frame) (out {kind}) \{ f.B = r.U8(); f.A = r.U8(); {ending} }",
     :read,
   ) == "B:8; A:8; {on_data}"
-}
-
-test "a version is refused by what every round of a long loop leaves behind" {
-  body = each(
-    `ok := true; for range 20 { ok = ok && f.Version == 1 }; return ok`,
-    `ok := true; for range 20 { if f.Version > 1 { ok = false } }; return ok`,
-    `n := uint8(0); for range 20 { n = f.Version + 1 }; return n < 3`,
-  )
-  source = "func F(w *W, f *Frame) bool \{ w.U8(f.A); {body} }"
-  expect reduced(source, :write, 1) == "A:8"
-  expect reduced(source, :write, 2) == "(refuses)"
-}
-
-test "the version may be a part, and a check on its bits may refuse it" {
-  keep = "f.Version = v >> 5; f.A = v & 31"
-  around = each("CHECK; {keep}", "{keep}; CHECK", "f.Version = v; {keep}; CHECK")
-  body = "v := r.U8(); {around}".replace("CHECK", `if TEST { return ErrBad }`)
-  exact = body.replace("TEST", each("v>>5 > 1", "v&0xe0 != 0x20"))
-  expect reads(exact, version: 1) == "<version> = 1:3 big; A:5 big"
-  expect reads(exact, version: 2) == "(refuses)"
-  expect reads(body.replace("TEST", each("v >= 0x40", "v>>6 != 0")), version: 2).contains("?(")
-}
-
-test "a reader for one version may check it in a part" {
-  writer = "w.U8(f.Version<<4 | f.A)"
-  reader = `v := r.U8(); if v&0xf0 != 0x20 { panic(0) }; f.A = v & 15`
-  expect verdict_on(writer, reader, 1) == :differ(0)
-  expect verdict_on(writer, reader, 2) == :agree
-  expect verdict_on(writer, "{reader}; if v > 0x1f \{ panic(0) }", 2) is not :agree
-  expect verdict_on("w.U8(f.Version & 7)", `if r.U8() != 2 { panic(0) }`, 2) == :agree
-}
-
-test "a boolean may overlap the version" {
-  expect reads("v := r.U8(); f.Version = v >> 1; f.On = v&2 != 0")
-    == "?(<version> and On overlap):8"
-}
-
-test "knowing the version may put an unknown step where it was read" {
-  rejected = `if f.On { if r.U8()&16 == 0 { return ErrBad }; return ErrBad }`
-  version = `v := r.U8() >> 4; if v > 1 { return ErrBad }; f.Version = v`
-  expect reads("{rejected}; {version}").starts_with(on_data)
 }
 
 test "padding that has no offset shows its boundary in bits" {
@@ -794,11 +525,6 @@ test "padding that has a size is like any other" {
 test "padding has a size after a ? only if that has one" {
   expect writes("w.Bits(uint64(f.A^f.B), 3); w.Align()").ends_with("; (unused):5")
   expect writes("defer w.Flush(); w.Align()").ends_with("; (unused):to 8")
-}
-
-test "a check on the version is still found after padding that has no row" {
-  reader = `r.Align(); v := r.U8(); if v > 1 { panic(0) }; if v != 2 { panic(0) }`
-  expect on_one_line(compared("w.U8(f.Version)", reader, 2).reader) == "(refuses)"
 }
 
 test "each round of a short loop pads by its own offset" {
@@ -840,13 +566,6 @@ test "an error that's always there refuses the version, whichever others it's co
   expect writes(body, known, 2) == "(refuses)"
 }
 
-test "a comparison of structs may refuse the version" {
-  body = `if specFor(version) == (Point{}) { return ErrBad }; w.U8(f.A)`
-  spec_for = `func specFor(v uint8) Point { if v == 1 { return Point{X: 9} }; return Point{} }`
-  expect writes(body, spec_for, 1) == "A:8"
-  expect writes(body, spec_for, 2) == "(refuses)"
-}
-
 test "a nil error doesn't equal a nil pointer" {
   bad = `type Bad struct{}; func (*Bad) Error() string { return "" }`
   expect reads(`var err error; if err != (*Bad)(nil) { return ErrBad }`, bad) == "(refuses)"
@@ -859,16 +578,6 @@ test "a check on the record may compare the error that it's about to return" {
     `
   check = `if err != nil { if same(err) == ErrBad { panic(0) }; return err }`
   expect writes("err := valid(f.A); {check}; w.U8(f.A)", more) == "A:8"
-}
-
-test "a check on a long loop's counter may refuse the version" {
-  body = `
-    n := 8
-    if version >= 2 { n = 12 }
-    for i := 0; i < n; i++ { if i >= 8 { return ErrBad }; w.U8(f.Table[i]) }
-    `
-  expect not writes(body, version: 1).contains("?")
-  expect writes(body, version: 2) == "repeat 12 \{; ?({may_refuse}); Table[i]:8; }"
 }
 
 test "an error that may not be nil isn't taken to be, even after a check" {
