@@ -6,11 +6,6 @@ part of reduce
 // A panic in the traced code.
 type Panic { site: Site }
 
-// The error that a function with a check returns. Its caller has to reject the record in turn, or
-// the rest would be written or read after a part was cut short. `doubt` is shown if it's left open.
-type Check { doubt: Text, site: Site, outcome: CheckOutcome = :open }
-type CheckOutcome = open | passed | failed
-
 // A branch whose condition isn't the same in every run. `rest` has the statements that come next.
 type Branch {
   test: Size,
@@ -251,46 +246,6 @@ fn Tracer.unlearn(edit self, known: Map<Amount, Value>, checks: [Check], start: 
     (number, _) => known.has(number) or (number is :slot(slot) and slot.step >= start.steps)
   )
   for id, check in checks { @state.checks[id].outcome = check.outcome }
-}
-
-// A function's error, as far as the branches that were taken have settled it.
-fn Tracer.resolved(self, value: Value) -> Value {
-  :error(id) = value else return value
-  match @state.checks[id].outcome {
-    :open => value
-    :passed => :nil
-    :failed => :failure(:checked)
-  }
-}
-
-// What a function with a check in it returns, in place of the error that it returned in the trace.
-// `first` is the first check that was opened during the call.
-fn Tracer.open_check(edit self, returned: Value, first: Size, function: Str, site: Site) -> Value {
-  // That already has to be passed on.
-  if returned is :error(id) and id >= first { return returned }
-  @state.checks.push(Check {
-    doubt: "{function} may stop early, and its error isn't passed on",
-    site,
-  })
-
-  if is_failure(returned) { :failure(:checked) } else { :error(@state.checks.size - 1) }
-}
-
-// Opens a check that nothing can pass. Unlike giving up, it lets the steps after it be compared.
-fn Tracer.doubt_unless_rejected(edit self, site: Site, doubt: Str) {
-  @state.checks.push(Check { doubt, site })
-}
-
-// The trace followed the records that pass, so it doesn't describe a run that goes on after a
-// failure.
-fn Tracer.demand_checked(edit self, first: Size) {
-  for id in first..@state.checks.size {
-    check = @state.checks[id]
-    if check.outcome is not :passed {
-      @give_up(check.site, check.doubt)
-      @state.checks[id].outcome = :passed
-    }
-  }
 }
 
 // How far the trace had got at some point.

@@ -22,6 +22,7 @@ part independence
 part conditions
 part comparisons
 part branches
+part errors
 part flags
 part slices
 part bounds

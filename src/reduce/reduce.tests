@@ -191,108 +191,7 @@ test "a call that can't be followed is an unknown step, unless the table ignores
   expect writes("w.Flush(); fmt.Println(f)") == ""
 }
 
-test "the trace follows the run in which the helpers succeed" {
-  expect writes(`if err := w.U16(f.Wide); err != nil { return err }; w.U8(f.A)`)
-    == "Wide:16 big; A:8"
-  expect reads("f.A = r.U8(); return r.err") == "A:8"
-  expect reads("return other", "var other error") == "?(can't tell whether this succeeds)"
-}
-
 const on_data = "?(this branch depends on something other than the version)"
-
-test "a check that rejects some records isn't part of the layout" {
-  reject = each("return ErrBad", `return fmt.Errorf("%v", f)`, "return &Bad\{}", `panic("bad")`)
-  bad = `type Bad struct{}; func (*Bad) Error() string { return "" }`
-  expect writes("if f.A > 9 \{ {reject} }; w.U8(f.A)", bad) == "A:8"
-  expect writes("if f.A <= 9 \{ w.U8(f.A) } else \{ {reject} }", bad) == "A:8"
-  expect writes("if f.A > 1 \{ if f.B > 2 && f.On \{ {reject} } }; w.U8(f.A)", bad) == "A:8"
-}
-
-test "a check tells which constant a reader expects" {
-  expect reads(`if r.U8() != 7 { return ErrBad }`) == "= 7:8"
-  expect reads(`if r.U8() != 'F' || 'D' != r.U8() { return ErrBad }`) == "= 70:8; = 68:8"
-  expect reads(`f.A = r.U8(); ok := f.A == 7; if !ok { return ErrBad }`) == "A = 7:8"
-  expect reads(`switch r.U8() { case 7: default: return ErrBad }`) == "= 7:8"
-  expect reads(`if m := r.U8(); m != 7 && m != 8 { return ErrBad }`) == "?({not_kept}):8"
-  expect reads(`f.On = r.U8() != 0`) == "On:8"
-  expect reduced(
-    `func F(r *R, f *Frame, version uint8) { if r.U8() != version { panic(0) } }`,
-    :read,
-  ) == "<version> = 1:8"
-}
-
-test "any other branch on the record is an unknown step" {
-  expect writes(`if f.On { w.U8(f.A); w.U8(f.B) }`) == "{on_data}; A:8; B:8"
-  expect writes(`if f.On { return nil }; w.U8(f.A)`) == "{on_data}; A:8"
-  expect writes(`a := f.A; if f.On { a = f.B }; w.U8(a)`) == "{on_data}; B:8"
-  expect writes(`if f.On { goto end; return ErrBad }; end:`).starts_with(on_data)
-  expect reads(`if global > 1 && r.U8() != 7 { return ErrBad }`).contains(on_data)
-  expect reads(`f.On = global > 1 || r.U8() == 7`).contains(partly_run)
-  expect reads(`if (global > 1 || r.U8() == 7) && global > 2 { return ErrBad }`)
-    .contains(partly_run)
-}
-
-test "two sides of a branch that each return a new value aren't the same" {
-  pick = each(
-    `func pick(f *Frame) *Point { if f.On { return &Point{X: f.A} } else { return &Point{X: f.B} } }`,
-    `type Box struct{ *Point }; func pick(f *Frame) Box { if f.On { return Box{&Point{X: f.A}} } else { return Box{&Point{X: f.B}} } }`,
-  )
-  expect writes("w.U8(pick(f).X)", pick).starts_with(on_data)
-  expect reads(
-    "same(f).A = r.U8()",
-    `func same(f *Frame) *Frame { if global > 0 { return f } else { return f } }`,
-  ) == "A:8"
-}
-
-test "a called function's check counts only if its error is passed on" {
-  put = `func put(w *W, p Point) error { if p.X > 9 { return ErrBad }; w.U8(p.X); return nil }`
-  expect writes(`if err := put(w, f.Pos); err != nil { return err }; w.U8(f.A)`, put)
-    == "Pos.X:8; A:8"
-  expect writes("return put(w, f.Pos)", put) == "Pos.X:8"
-  expect writes("put(w, f.Pos); w.U8(f.A)", put)
-    == "Pos.X:8; A:8; ?(put may stop early, and its error isn't passed on)"
-  expect writes(`if put(w, f.Pos) != nil { return nil }; w.U8(f.A)`, put).contains(on_data)
-  expect writes(`if f.On { put(w, Point{X: 1}) }`, put).starts_with(on_data)
-}
-
-test "checks that no record could pass" {
-  expect reads(`if m := r.U8(); m != 7 || m != 8 { return ErrBad }`).contains(contradiction)
-  expect reads(`s := string(r.Raw(1)); if s != "A" { panic(0) }; if s != "B" { panic(0) }`)
-    .contains(contradiction)
-  expect reads(`if m := r.U8(); m != 7 || m != 7 { return ErrBad }`) == "= 7:8"
-}
-
-test "a function that may stop early isn't taken to finish" {
-  more = `
-    func put(w *W, f *Frame) error { if f.A > 9 { return ErrBad }; w.U8(f.A); return nil }
-    func fails(w *W, f *Frame) error { if f.A > 9 { return ErrBad }; w.U8(f.A); return ErrBad }
-    func either(w *W, f *Frame) error { if f.A > 9 { if f.On { return ErrBad }; panic(0) }; w.U8(f.A); return nil }
-    func next(w *W, f *Frame, err error) error { if f.B > 9 { return ErrBad }; w.U8(f.B); return err }
-    func must(err error) bool { if err != nil { panic(err) }; return true }
-    func outer(w *W, f *Frame) error { if f.B > 9 { return ErrBad }; return put(w, f) }
-    `
-  unchecked = each(
-    `if err := put(w, f); err == nil { return fmt.Errorf("%w", err) }`,
-    "fails(w, f)",
-    "either(w, f)",
-    "err := put(w, f); next(w, f, err); return err",
-    `err := put(w, f); for range f.Points { if err != nil { return err } }`,
-    "err := put(w, f); _ = f.On || must(err)",
-    "outer(w, f)",
-  )
-  expect writes(unchecked, more).contains("may stop early")
-  expect writes("return outer(w, f)", more) == "A:8"
-  expect writes("return fails(w, f)", more) == "(refuses)"
-  expect writes(`if f.On { return fails(w, f) }; w.U8(f.B)`, more) == "B:8"
-}
-
-test "a check that only some records reach shows nothing about the rest" {
-  three = `func three(n uint8) bool { if n != 3 { panic(0) }; return true }`
-  expect writes("_ = three(f.N); w.Pad(int(f.N))", three) == "(unused):3"
-  partly =
-    each("_ = f.On || three(f.N)", `for range f.Points { three(f.N) }`, `if f.On { three(f.N) }`)
-  expect writes("{partly}; w.Pad(int(f.N))", three) == "?(can't tell how many bits W.Pad uses)"
-}
 
 test "a version that always panics is refused" {
   expect writes(`w.U8(f.A); if version > 1 { panic("too new") }`, version: 2) == "(refuses)"
@@ -332,11 +231,6 @@ test "a reader's own stream has to start at the first byte" {
   expect unmarshals(spoiled).contains("?(")
 }
 
-test "nested branches on the record don't take exponential time" {
-  body = "if f.On \{ w.U8(f.A); ".repeat(40) + "}".repeat(40)
-  expect writes(body).count(on_data) == 40
-}
-
 test "a variable that's declared under a label" {
   expect writes(`again: a := f.A; w.U8(a); goto again`)
     == "?(can't interpret a label); A:8; ?(can't interpret a jump by goto)"
@@ -367,27 +261,11 @@ test "more of what can't be followed" {
   expect marshals(`var b struct{ w W }; b.w.U8(f.A); return b.w.buf`).contains("?(")
 }
 
-test "an error that holds a nil pointer or an empty struct isn't nil" {
-  more = `
-    type Bad struct{}
-    func (Bad) Error() string { return "" }
-    func check() *Bad { return nil }
-    `
-  expect reads(each("return check()", "var bad Bad; return bad"), more) == "(refuses)"
-  expect reads(`if bad := check(); bad != nil { return bad }; f.A = r.U8()`, more) == "A:8"
-}
-
 test "a method that fmt may call isn't passed over" {
   more = `func (f *Frame) String() string { f.A, f.B = f.B, f.A; return "" }`
   expect reads(`f.A = r.U8(); f.B = r.U8(); f.Name = fmt.Sprintf("%v", f)`, more).contains("?(")
   expect reads(`f.A = r.U8(); f.Name = fmt.Sprintf("%v", f.Pos)`, more) == "A:8"
   expect reads(`f.A = r.U8(); if f.A > 9 { return fmt.Errorf("%v", f) }`, more) == "A:8"
-}
-
-test "both sides of a branch may return an error that they've checked" {
-  valid = `func valid(n uint8) error { if n > 9 { return ErrBad }; return nil }`
-  side = `err := valid(f.A); if err != nil { return err }; return err`
-  expect writes("w.U8(f.A); if f.On \{ {side} } else \{ {side} }", valid) == "A:8"
 }
 
 test "padding of no bits isn't a field" {
@@ -553,54 +431,6 @@ test "padding to a boundary doesn't keep a round from being skipped" {
 test "a group that only pads is known to have its count" {
   expect verdict_on(`w.Pad(1); for range 20 { w.Align() }`, `r.Bits(1); for range 10 { r.Align() }`)
     == :differ(1)
-}
-
-test "an error that's always there refuses the version, whichever others it's compared with" {
-  known = `func known(v uint8) error { if v > 1 { return ErrBad }; return nil }`
-  test = each(
-    `if err != nil && err != errors.ErrUnsupported { return err }`,
-    `switch err { case nil, errors.ErrUnsupported: default: return err }`,
-  )
-  body = "err := known(version); {test}; w.U8(f.A)"
-  expect writes(body, known, 1) == "A:8"
-  expect writes(body, known, 2) == "(refuses)"
-}
-
-test "a nil error doesn't equal a nil pointer" {
-  bad = `type Bad struct{}; func (*Bad) Error() string { return "" }`
-  expect reads(`var err error; if err != (*Bad)(nil) { return ErrBad }`, bad) == "(refuses)"
-}
-
-test "a check on the record may compare the error that it's about to return" {
-  more = `
-    func valid(n uint8) error { if n > 9 { return ErrBad }; return nil }
-    func same(err error) error { return err }
-    `
-  check = `if err != nil { if same(err) == ErrBad { panic(0) }; return err }`
-  expect writes("err := valid(f.A); {check}; w.U8(f.A)", more) == "A:8"
-}
-
-test "an error that may not be nil isn't taken to be, even after a check" {
-  ending = each("return logged()", "return other", `if f.On { return logged() }`)
-  expect writes("if f.A > 9 \{ return ErrBad }; w.U8(f.A); {ending}", "var other error")
-    == "A:8; ?({may_not_succeed})"
-}
-
-test "an ignored call that only some records make succeeds if it's tested" {
-  call = each(`if f.On { err = logged() }`, `if f.On { err = logged(1) } else { err = logged(2) }`)
-  expect writes("var err error; {call}; if err != nil \{ return err }; return err") == ""
-  expect writes("var err error; {call}; return err") == "?({may_not_succeed})"
-}
-
-test "an imported call that's ignored may pass on a nil error" {
-  expect reads("return errors.Join(r.err)") == ""
-  expect reads("return errors.Join(ErrBad)") == "?({may_not_succeed})"
-}
-
-test "an ignored call may be given the record that a reader is about to return" {
-  reader = `func F(r *R) (*Point, error) { p := Point{X: r.U8()}; return &p, logged(GIVEN) }`
-  expect reduced(reader.replace("GIVEN", each("p", "&p")), :read) == "X:8"
-  expect reduced(reader.replace("GIVEN", "p.X"), :read) == "X:8; ?({may_not_succeed})"
 }
 
 test "a version that always divides by zero is refused" {

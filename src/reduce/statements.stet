@@ -65,20 +65,6 @@ fn Tracer.run_function(
   results
 }
 
-const may_not_succeed = "can't tell whether this succeeds"
-
-// An error that may or may not be nil could be there for every record, so no test of it is a check.
-fn Tracer.error_returned(edit self, returned: Value, site: Site) -> Value {
-  error = @resolved(returned)
-  if error is :nil | :error(_) | :failure(_) { return error }
-  if is_failure(error) { return :failure(:unknown) }
-  if error is not :untested(_) and @state.has_given_up() { return error }
-
-  // The caller would only get the error of the function's checks.
-  if @frame().may_fail { @give_up(site, may_not_succeed) }
-  may_be_independent
-}
-
 // What a return statement gives, with one value for each of the function's results.
 fn Tracer.results_from(edit self, sources: [Size]) -> List<Value> {
   variables = @frame().results
@@ -115,16 +101,6 @@ fn ends_in_bool(function: Function) -> Bool {
 
 fn ends_in_error(function: Function) -> Bool {
   function.results.last() is some(last) and last.type.kind is :error
-}
-
-// Whether this value, as an error, can't be nil.
-fn is_failure(value: Value) -> Bool {
-  plain(value) is :failure(_)
-    | :pointer(_)
-    | :parts(_, _)
-    | :literal(_, _)
-    | :integer(_)
-    | :derived(_)
 }
 
 fn unknowns(count: Size) -> List<Value> { List.filled(count, Value.unknown) }
