@@ -11,11 +11,11 @@ import collections
 import copy
 import itertools
 import json
-import os
 import random
 import re
-import subprocess
 import sys
+
+from harness import run_both
 
 VERSIONS = (1, 2, 3)
 SEED = int(sys.argv[1]) if len(sys.argv) > 1 else 1
@@ -496,11 +496,6 @@ def check(section, run, case):
     check_swaps(rows, case.writer_parts, case.reader_parts)
 
 
-def save(path, text):
-    with open(path, "w") as file:
-        file.write(text)
-
-
 source, tries, table, pairs = ['package main\nimport ("math"; "math/bits")\nvar _, _ = math.Pi, bits.UintSize'], [], TABLE, []
 odd_steps, odd_values = itertools.cycle(ODD_STEPS + ODD_MOVES + ODD_USES), itertools.cycle(ODD_VALUES)
 for pair in range(PAIRS):
@@ -524,19 +519,13 @@ for pair in range(PAIRS):
 
 source = "\n".join(source) + "\n"
 labels = {number: line.partition(" // ")[2] for number, line in enumerate(source.splitlines(), 1)}
-os.mkdir("p")
-save("p/stream.go", STREAM + "func main() {\n" + "\n".join(tries) + "\n}\n")
-save("p/pairs.go", source)
-save("p/go.mod", "module p\ngo 1.23\n")
-save("table", table)
-real = subprocess.run(["go", "run", "-gcflags=-N -l", "."], cwd="p", stdout=subprocess.PIPE, text=True, check=True)
-said = subprocess.run([os.environ["PROGRAM"], "table", "p"], stdout=subprocess.PIPE, text=True)
+real, said = run_both({"stream.go": STREAM + "func main() {\n" + "\n".join(tries) + "\n}\n", "pairs.go": source}, table)
 sections = said.stdout.split("\nVersion ")[1:]
 assert len(sections) == PAIRS * len(VERSIONS), said.returncode
 
 tally = collections.Counter()
 cases = itertools.product(enumerate(pairs), VERSIONS)
-for ((pair, sides), version), run, section in zip(cases, real.stdout.splitlines(), sections, strict=True):
+for ((pair, sides), version), run, section in zip(cases, real.splitlines(), sections, strict=True):
     try:
         check(section, json.loads(run), sides[version])
     except AssertionError:

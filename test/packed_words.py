@@ -9,11 +9,11 @@ import collections
 import copy
 import itertools
 import json
-import os
 import random
 import re
-import subprocess
 import sys
+
+from harness import run_both
 
 VERSIONS = (1, 2)
 rng = random.Random(int(sys.argv[1]) if len(sys.argv) > 1 else 1)
@@ -219,11 +219,6 @@ def check(section, runs, has_mistake, swapped):
     tally["agreed" if agrees else "differed"] += 1
 
 
-def save(path, text):
-    with open(path, "w") as file:
-        file.write(text)
-
-
 table, pairs = TABLE, []
 for at in range(PAIRS):
     written = [new_word(has_version=index == 0) for index in range(rng.randint(2, 4))]
@@ -244,16 +239,11 @@ func Get{at}(s *S, f *T{at}) bool {{\n{get}\nreturn true\n}}
     table += f"pair Put{at} Get{at}\nversion-in T{at}.Version\n"
 
 tries = "".join(f"try(fill{at}, Put{at}, Get{at})\n" for at in range(PAIRS))
-os.mkdir("p")
-save("p/a.go", SOURCE + "".join(pair[2] for pair in pairs) + f"func main() {{\n{tries}}}\n")
-save("p/go.mod", "module p\ngo 1.23\n")
-save("table", table)
-real = subprocess.run(["go", "run", "-gcflags=-N -l", "."], cwd="p", stdout=subprocess.PIPE, text=True, check=True)
-said = subprocess.run([os.environ["PROGRAM"], "table", "p"], stdout=subprocess.PIPE, text=True)
+real, said = run_both({"a.go": SOURCE + "".join(pair[2] for pair in pairs) + f"func main() {{\n{tries}}}\n"}, table)
 
 tally = collections.Counter()
 for ((has_mistake, swapped, code), version), runs, section in zip(
-        itertools.product(pairs, VERSIONS), real.stdout.splitlines(), said.stdout.split("\nVersion ")[1:], strict=True):
+        itertools.product(pairs, VERSIONS), real.splitlines(), said.stdout.split("\nVersion ")[1:], strict=True):
     try:
         check(section, json.loads(runs), has_mistake, [part for part in swapped if part["since"] <= version])
     except AssertionError:

@@ -7,11 +7,11 @@ says that it differs, they mustn't. Arguments: [SEED].
 """
 import collections
 import itertools
-import os
 import random
 import re
-import subprocess
 import sys
+
+from harness import run_both
 
 VERSIONS = (1, 2, 3)
 rng = random.Random(int(sys.argv[1]) if len(sys.argv) > 1 else 1)
@@ -497,25 +497,16 @@ def numbers_that_the_version_chooses():
     yield from on_each_side(f"var n uint8; if f.Version == 1 {{ n = 5 }}; {use}" for use in uses)
 
 
-def save(path, text):
-    with open(path, "w") as file:
-        file.write(text)
-
-
 functions = [f"func {name}{at}(s *S, f *F) error {{ {body}\nreturn nil }}\n"
              for at, pair in enumerate(pairs) for name, body in (("Put", pair.writer), ("Get", pair.reader))]
 tries = "".join(f"try(Put{at}, Get{at}, func(f *F) any {{ return {pair.kept} }})\n" for at, pair in enumerate(pairs))
-os.mkdir("p")
-save("p/a.go", SOURCE + "".join(declarations + functions) + f"func main() {{\n{tries}}}\n")
-save("p/go.mod", "module p\ngo 1.23\n")
-save("table", TABLE + "".join(f"pair Put{at} Get{at}\n" for at in range(len(pairs))))
-real = subprocess.run(["go", "run", "-gcflags=-N -l", "."], cwd="p", stdout=subprocess.PIPE, text=True, check=True)
-said = subprocess.run([os.environ["PROGRAM"], "table", "p"], stdout=subprocess.PIPE, text=True)
+table = TABLE + "".join(f"pair Put{at} Get{at}\n" for at in range(len(pairs)))
+real, said = run_both({"a.go": SOURCE + "".join(declarations + functions) + f"func main() {{\n{tries}}}\n"}, table)
 headlines = [line for line in said.stdout.splitlines() if line.startswith("Version ")]
 assert len(headlines) == len(pairs) * len(VERSIONS), f"the command exited with {said.returncode}"
 
 tallies, wrong = collections.defaultdict(collections.Counter), []
-for (pair, _), survives, headline in zip(itertools.product(pairs, VERSIONS), real.stdout.split(), headlines, strict=True):
+for (pair, _), survives, headline in zip(itertools.product(pairs, VERSIONS), real.split(), headlines, strict=True):
     verdict = "agreed" if "the layouts match" in headline else "unclear" if "can't tell" in headline else "differed"
     tallies[pair.family][verdict] += 1
     if verdict == {"true": "differed", "false": "agreed"}[survives] or (verdict == "unclear" and pair.must_tell):
