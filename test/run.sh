@@ -26,6 +26,16 @@ diff "$example/expected.txt" out
 expect_exit 0 table "$example/recorder"
 expect_text out 'EncodeFrame and DecodeFrame: agree'
 
+# README.md shows this example's table, its functions and what it prints.
+expect_exit 1 "$example/fix/table.txt" "$example/fix"
+readme=$(sed 's/^    //' "$example/../README.md")
+for shown in "$example/fix/table.txt" "$example/fix/fix.go" out; do
+  case $readme in
+    *"$(cat "$shown")"*) ;;
+    *) echo "README.md doesn't show $shown as it is: $(cat "$shown")"; exit 1 ;;
+  esac
+done
+
 expect_exit 2 table missing
 expect_text err 'no such file or folder'
 
